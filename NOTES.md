@@ -1,0 +1,49 @@
+# Notes
+
+## Open questions
+The brief leaves these open. Each has the answer that the app gives today.
+
+1. **Does a purchase count before it's accepted?** Its cost is set aside as soon as it's entered, and shown as "being checked", so that spent money can't also be handed over. The item stays missing until the family confirms it, so its list price is held back as well until then. The free amount can be too low for a while, which seemed better than too high.
+2. **Does a donation need the family's tick?** The brief only says that a purchase does. Here a donation does too, since one that never arrived would free the money for a bed that's still missing.
+3. **Is money that's handed over recorded?** Yes, as a line that the family confirms and a supervisor accepts, like a purchase.
+4. **Does a new list price change a family's figures?** Not by itself. A sheet keeps the list that it was opened with, until a supervisor brings it up to date.
+5. **What about a family with no email address?** They need one to sign in. Staff can't tick for them, even at their request.
+6. **Who vouches that an address is the family's?** A supervisor, and never the caseworker who spends the money. The app can't tell if a supervisor invites an address of their own, or if an admin makes up a colleague.
+
+## Who may see and do what
+| Person | Sees | Does |
+|-|-|-|
+| A family member | Their own family's sheet | Confirms or questions each line |
+| A caseworker | The sheets of the families given to them, and the list of essentials | Enters, corrects and withdraws lines, and replies to questions |
+| A supervisor | Every sheet, and the list of essentials | Accepts or returns lines, opens sheets, gives families their sign-ins, and keeps the list of essentials |
+| An admin | What a supervisor does, and the staff's accounts | What a supervisor does. Invites staff, gives roles and disables accounts |
+
+## Rules that always hold
+- Nobody can confirm or question a line for a family.
+- A line isn't accepted until the family has confirmed it.
+- A tick is for the line as the family saw it. If the line is corrected, they're asked again.
+- Only the family's caseworker enters, corrects or withdraws a line.
+- Only a supervisor accepts or returns a line, and nobody accepts a line that they wrote.
+- An accepted line stays as it is, unless a supervisor returns it.
+- No line is ever deleted, and each change to one is added to its history under the name of whoever made it.
+- Donations fill needs without reducing the allowance.
+- The amount held back is the missing quantities times their list prices, capped at what remains.
+- Every cent of the allowance is spent, being checked, handed over, held back or free.
+- A sheet never comes to more than its allowance.
+- Money that's held back for essentials can't be handed over.
+- An allowance is fixed once its sheet has a line.
+- Only a supervisor opens or changes a sheet, gives a family a sign-in, or changes the list of essentials.
+- No account is both a family's and the staff's.
+- A family sees only their own sheet, and a caseworker only their own families'.
+
+## Other rules
+- Nobody joins by themselves. Everyone is invited, and chooses their own password by a mailed link.
+- An essential is needed for each person, each adult, each child or each home. More of one than is needed doesn't make up for another.
+- Something that the family already owns is entered as a donation.
+- A purchase that isn't on the list may use any of what remains, including what's held back.
+- A family can change their answer until the line is accepted.
+- Once the family has confirmed a line, the caseworker can only change it if a supervisor returns it.
+- A returned or questioned purchase stays set aside until it's corrected or withdrawn. Returning a line doesn't take away the family's tick.
+- The family can read every note on their lines, including a supervisor's.
+- A line can't be dated in the future, but can be dated before the family arrived.
+- Amounts are in US dollars.
