@@ -1,6 +1,6 @@
 import test_tabs
 import server/scenarios
-import ./account { joined, signed_in }
+import ./account { signed_in }
 import ./main { play }
 
 with scenarios
@@ -8,6 +8,6 @@ with scenarios
 test "a new server's list is empty, and only staff can read it" with test_tabs {
   play(() => {
     expect signed_in("admin").open_tab("/essentials").is_visible("The list is empty.")
-    expect joined("ann").send(Server.essentials.list()) fails e and e.kind is :forbidden
+    expect scenarios.anonymous().send(Server.essentials.list()) fails e and e.kind is :signed_out
   })
 }

@@ -1,6 +1,9 @@
 // What the screens share.
 import avatar { Avatar }
 import icons { Icon }
+import router
+import widgets/dialog
+import widgets/toasts
 import ../../src/account
 import ./sign_in { SignInAgain }
 
@@ -23,21 +26,35 @@ pub view Doorway(children: view()) in Layout {
 
 // Goes around the screens that need an account.
 pub view Shell(children: view()) in Layout {
-  live name = await Server.account.my_name()
+  live me = await Server.account.me()
+  live section = Text(router.segments().first() else "")
 
   task live { await Server.follow_changes() }
 
   <div class="shell">
     <header>
       <Brand/>
-      <nav><a href="/essentials">"Essentials"</a></nav>
+      <nav>
+        if @me.duties.has(:read_list) {
+          <a href="/essentials" aria-current={if @section == "essentials" { "page" }}>
+            <Icon name={icons.bed_double}/>"Essentials"
+          </a>
+        }
+        if @me.duties.has(:manage_staff) {
+          <a href="/people" aria-current={if @section == "people" { "page" }}>
+            <Icon name={icons.id_card}/>"Staff"
+          </a>
+        }
+      </nav>
       <div class="row">
-        <a href="/account" aria-label="Your account"><Avatar name={@name}/></a>
+        <a href="/account" aria-label="Your account"><Avatar name={@me.name}/></a>
         <button class="ghost" on.click={Server.sign_out("/")}>"Sign out"</button>
       </div>
     </header>
     <main class="flow">children()</main>
   </div>
+  <dialog.ConfirmDialog/>
+  <toasts.ToastList/>
 }
 
 view Brand() {
