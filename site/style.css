@@ -10,3 +10,16 @@
 .sign-in-again > .row { order: -1 }
 .sign-in-again::backdrop { background: var(--background) }
 .short-form { max-width: 28rem }
+
+/* Forms */
+.form-dialog { width: 34rem; white-space: normal; text-align: start }
+.field-row { display: grid; grid-template-columns: repeat(auto-fit, minmax(8rem, 1fr)); gap: 1rem; align-items: start }
+.pictures { display: flex; flex-flow: row wrap; gap: .5rem }
+.pictures label { position: relative; cursor: pointer }
+.pictures :checked + .picture { background: var(--primary); color: var(--primary-foreground) }
+.pictures :focus-visible + .picture { outline: 2px solid var(--ring); outline-offset: 2px }
+
+/* An essential's picture */
+.picture { display: inline-grid; place-items: center; flex: none; width: 2.4em; height: 2.4em; border-radius: .7em; background: var(--selected); color: var(--primary-text) }
+.picture svg { width: 1.35em; height: 1.35em }
+.pictured { display: inline-flex; align-items: center; gap: .75rem }

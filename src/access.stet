@@ -19,16 +19,18 @@ pub fn of_change(tx: Tx) -> Caller { Caller { id: tx.user_id, role: roles.with_r
 
 // ## The agency
 
-pub type Duty = read_list | manage_staff
+pub type Duty = read_list | supervise | manage_staff
 
 table has_duty(role: Role, duty: Duty) -> Bool {
   :admin                     | _          => true
+  :supervisor                | :supervise => true
   :supervisor or :caseworker | :read_list => true
   _                          | _          => false
 }
 
 table Duty.refusal(self) -> Str {
   :read_list    => "Only the agency's staff can see that."
+  :supervise    => "Only a supervisor can do that."
   :manage_staff => "Only an admin can see or change the staff's accounts."
 }
 

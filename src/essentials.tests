@@ -1,13 +1,64 @@
-import test_tabs
+import test_tabs { css }
 import server/scenarios
 import ./account { signed_in }
 import ./main { play }
+import ./people { invited }
 
 with scenarios
 
-test "a new server's list is empty, and only staff can read it" with test_tabs {
+const bed = Essential { name: "Bed", list_price: 140 }
+
+test "a supervisor adds an essential, reprices it and removes it" with test_tabs {
   play(() => {
-    expect signed_in("admin").open_tab("/essentials").is_visible("The list is empty.")
-    expect scenarios.anonymous().send(Server.essentials.list()) fails e and e.kind is :signed_out
+    tab = invited("sue", :supervisor).0.open_tab("/essentials")
+    tab.click("Add an essential")
+    tab.type("Name", "Towel")
+    tab.type("Quantity", "2")
+    tab.type("Needed for", "child")
+    tab.type("Price of one ($)", "0")
+    tab.click("Add to the list")
+    expect tab.is_visible("Enter an amount from 0.01 to 1,000,000.")
+    tab.type("Price of one ($)", "6.5")
+    tab.click("Add to the list")
+    expect tab.texts(css("tbody td")) == ["Towel", "2 for each child", "$6.50", ""]
+
+    tab.click("Edit Towel")
+    tab.type("Price of one ($)", "7")
+    tab.click("Save")
+    expect tab.is_visible("$7.00")
+    tab.click("Remove Towel")
+    tab.click("Remove")
+    expect tab.is_visible("The list is empty.")
+  })
+}
+
+test "nothing is listed twice, however it's spelled" {
+  play(() => {
+    admin = signed_in("admin")
+    admin.send(Server.essentials.add_standard_list())
+    expect admin.send(Server.essentials.add_standard_list()) fails e
+      and e.message == "Someone has already started the list."
+    expect admin.send(Server.essentials.add(Essential { ..bed, name: "BED" })) fails e
+      and e.message == "“BED” is already on the list."
+    expect admin.send(Server.essentials.list()).size == 14
+  })
+}
+
+test "a caseworker reads the list, but can't change it" with test_tabs {
+  play(() => {
+    id = signed_in("admin").send(Server.essentials.add(bed))
+    (cam, _) = invited("cam", :caseworker)
+    tab = cam.open_tab("/essentials")
+    expect tab.is_visible("$140.00")
+      and not tab.is_visible("Edit Bed")
+      and not tab.is_visible("Add an essential")
+
+    cheaper = Essential { ..bed, list_price: 1 }
+    expect cam.send(Server.essentials.add(cheaper)) fails e and e.kind is :forbidden
+    expect cam.send(Server.essentials.add_standard_list()) fails e and e.kind is :forbidden
+    expect cam.send(Server.essentials.update(id, Edit.of(bed, cheaper))) fails e
+      and e.kind is :forbidden
+    expect cam.send(Server.essentials.remove(Seen.of(Listed { id, essential: bed }))) fails e
+      and e.kind is :forbidden
   })
 }

@@ -43,12 +43,15 @@ pub State is saved_state.Stored {
   // nothing is saved. To add a rule, copy one of these, and test it in state.tests.
   fn rules(before: State, after: State, edit tx: saved_state.Tx) {
     // A new table won't compile until it's listed here. Give it a rule, or write `name: _`.
-    State { names, essentials: _ } = after
+    State { names, essentials } = after
+    is_supervisor = tx.role >= Role.supervisor.rank
 
     only_own_name = names.all_changes(before.names, (member_id, _, _) => member_id == tx.user_id)
-    tx.guard_rule(
-      "only staff can set someone else's name",
-      only_own_name or tx.role >= Role.caseworker.rank,
-    )
+    tx.guard_rule("only a supervisor can set someone else's name", only_own_name or is_supervisor)
+
+    same_list = essentials.all_changes(before.essentials, (_, _, _) => false)
+    kept_list =
+      tx.keeps_rule("only a supervisor changes the list of essentials", same_list or is_supervisor)
+    proved require kept_list
   }
 }

@@ -1,0 +1,47 @@
+// Small pieces that several screens draw.
+import icons { Icon }
+import locale
+import widgets/dialog
+import ../../share/money { Money, currency }
+import ../../share/needs { Picture }
+
+pub fn dollars(amount: Money) -> Text { locale.money(amount, currency) }
+
+pub view PictureIcon(picture: Picture) {
+  <span class="picture">
+    match picture {
+      :bed => <Icon name={icons.bed_single}/>
+      :bedding => <Icon name={icons.layers}/>
+      :table => <Icon name={icons.hand_platter}/>
+      :chair => <Icon name={icons.armchair}/>
+      :sofa => <Icon name={icons.sofa}/>
+      :lamp => <Icon name={icons.lamp}/>
+      :cooking => <Icon name={icons.cooking_pot}/>
+      :dishes => <Icon name={icons.utensils}/>
+      :bath => <Icon name={icons.bath}/>
+      :cleaning => <Icon name={icons.spray_can}/>
+      :food => <Icon name={icons.shopping_basket}/>
+      :clothes => <Icon name={icons.shirt}/>
+      :school => <Icon name={icons.backpack}/>
+      :baby => <Icon name={icons.baby}/>
+      :phone => <Icon name={icons.smartphone}/>
+      :travel => <Icon name={icons.bus}/>
+      :box => <Icon name={icons.package}/>
+    }
+  </span>
+}
+
+// A dialog for a form, which a stray click outside doesn't close.
+pub view FormDialog(title: Str, children: view(), on.close) {
+  <dialog.AlertDialog class="form-dialog" aria-label={title} on.close={on.close()}>
+    <h2>{title}</h2>
+    children()
+  </dialog.AlertDialog>
+}
+
+pub view FormButtons(submit: Str, on.cancel) {
+  <footer>
+    <button type="button" on.click={on.cancel()}>"Cancel"</button>
+    <button class="primary">{submit}</button>
+  </footer>
+}
