@@ -1,0 +1,41 @@
+// The steps that a line goes through once it has been entered.
+import ./entries { Entry }
+
+pub type Remark = Text where it.char_count() <= 500, "Keep this to 500 characters."
+
+pub type Reason = Text
+  where not it.is_blank() and it.char_count() <= 500, "Write a note of up to 500 characters."
+
+// A family picks one of these, so they can question a line without writing in the staff's language.
+pub type Concern = not_received | wrong_number | damaged | wrong_price | other
+
+pub data Question { concern: Concern, remark: Remark = "" }
+
+pub type Step =
+  | entered(Entry)
+  | corrected(Entry)
+  | replied(Reason)
+  | withdrawn(Reason)
+  | confirmed
+  | questioned(Question)
+  | accepted
+  | returned(Reason)
+
+// A step without its details, for asking who may take it and when.
+pub type Action = enter | correct | reply | withdraw | confirm | question | accept | send_back
+
+pub fn Step.action(self) -> Action {
+  match self {
+    :entered(_) => :enter
+    :corrected(_) => :correct
+    :replied(_) => :reply
+    :withdrawn(_) => :withdraw
+    :confirmed => :confirm
+    :questioned(_) => :question
+    :accepted => :accept
+    :returned(_) => :send_back
+  }
+}
+
+// Where a line stands, which says whose turn it is.
+pub type Stage = waiting | questioned | confirmed | returned | accepted | withdrawn

@@ -1,0 +1,81 @@
+// One line of a family's sheet, and when each step can be taken on it. access.stet says by whom.
+import ../share/entries { Entry }
+import ../share/steps { Action, Stage, Step }
+
+// What the family has said about the line as it's now written.
+pub type Answer = waiting | confirmed | questioned
+
+// What the agency has decided.
+pub type Review = pending | returned | accepted | withdrawn
+
+pub data Event { step: Step, by_id: Text, at: Moment }
+
+pub data Line {
+  entry: Entry,
+  answer: Answer = :waiting,
+  review: Review = :pending,
+  history: List<Event> = [],
+} where review is not :accepted or answer is :confirmed
+
+pub fn Line.stage(self) -> Stage { stage_of(@review, @answer) }
+
+table stage_of(review: Review, answer: Answer) -> Stage {
+  :withdrawn | _           => :withdrawn
+  :accepted  | _           => :accepted
+  :returned  | _           => :returned
+  :pending   | :waiting    => :waiting
+  :pending   | :questioned => :questioned
+  :pending   | :confirmed  => :confirmed
+}
+
+// Returns why the action can't be taken now, or none if it can.
+pub fn Line.obstacle(self, action: Action) -> Str? {
+  claim if action is :accept {
+    (result is none) == (@answer is :confirmed and @review is :pending)
+  }
+
+  // Nothing that the staff do short of accepting or withdrawing a line can silence the family.
+  claim if action is :question and @review is :pending | :returned { result is none }
+
+  obstacles(action, @review, @answer)
+}
+
+// The first row that matches wins.
+table obstacles(action: Action, review: Review, answer: Answer) -> Str? {
+  :enter                | _          | _          => "This line has already been entered."
+  _                     | :withdrawn | _          => "This line has been withdrawn."
+  :send_back or :accept | :returned  | _          => "This line is back with the caseworker."
+  :send_back            | _          | _          => none
+  _                     | :accepted  | _          => "This line has already been accepted."
+  :confirm              | _          | :confirmed => "Your family has already confirmed this."
+  :confirm or :question | _          | _          => none
+  :accept               | _          | :confirmed => none
+  :accept               | _          | _          => "The family has to confirm this first."
+  _                     | :returned  | _          => none
+  _                     | _          | :confirmed => "The family has confirmed this, so a supervisor has to return it first."
+  :reply                | _          | :waiting   => "There's no question to reply to."
+  _                     | _          | _          => none
+}
+
+// Returns the line as it is once the event has happened.
+pub fn Line.after(self, event: Event) -> Line {
+  require @obstacle(event.step.action()) is none
+
+  history = @history + [copy event]
+  match event.step {
+    :entered(entry) | :corrected(entry) => Line { entry, history }
+    :replied(_) => {
+      answer: Answer = if @answer is :confirmed { :confirmed } else { :waiting }
+      Line { entry: @entry, answer, history }
+    }
+    :withdrawn(_) => Line { ..self, review: :withdrawn, history }
+    :confirmed => Line { ..self, answer: :confirmed, history }
+    :questioned(_) => Line { ..self, answer: :questioned, history }
+    :accepted => Line { ..self, review: :accepted, history }
+    :returned(_) => Line { ..self, review: :returned, history }
+  }
+}
+
+pub fn Line.was_written_by(self, user_id: Str) -> Bool {
+  @history.any(event => event.by_id == user_id and event.step is :entered(_) | :corrected(_))
+}

@@ -1,0 +1,60 @@
+import time
+import ../share/entries { Goods, Handover, Origin }
+import ../share/money { Amount }
+import ../share/needs { Quantity, Title }
+import ../share/steps { Question }
+
+// Scenes start on this day.
+pub fn today() -> time.Date { time.Date.of(2027, 3, 1) else panic("that's a date") }
+
+pub fn goods(title: Title, quantity: Quantity, origin: Origin, need_id: Text? = none) -> Entry {
+  :goods(Goods { need_id, title, quantity, origin, date: today() })
+}
+
+pub fn handover(amount: Amount) -> Entry { :handover(Handover { amount, date: today() }) }
+
+const doubt: Step = :questioned(Question { concern: :not_received })
+
+// Takes each of the steps that's possible when its turn comes.
+fn line_after(steps: [Step]) -> Line {
+  var line = Line { entry: goods("Bed", 1, :bought(100)) }
+  for step in steps {
+    if line.obstacle(step.action()) is none {
+      line = line.after(Event { step, by_id: "someone", at: Moment.epoch() })
+    }
+  }
+
+  line
+}
+
+fn possible_after(steps: [Step]) -> List<Action> {
+  Action.all.filter(action => line_after(steps).obstacle(action) is none)
+}
+
+test "each stage allows just the steps that make sense" {
+  expect possible_after([]) == [:correct, :withdraw, :confirm, :question, :send_back]
+  expect possible_after([doubt]) == [:correct, :reply, :withdraw, :confirm, :question, :send_back]
+  expect possible_after([:confirmed]) == [:question, :accept, :send_back]
+  expect possible_after([:confirmed, :returned("Why?")]) == [:correct, :reply, :withdraw, :question]
+  expect possible_after([:confirmed, :accepted]) == [:send_back]
+  expect possible_after([:withdrawn("A slip")]) == []
+}
+
+test "a reply asks the family again after a question, but keeps their tick after a return" {
+  expect line_after([doubt, :replied("It came today.")]).stage() is :waiting
+  expect line_after([:confirmed, :returned("Why?"), :replied("Because.")]).stage() is :confirmed
+}
+
+test "a correction takes away the family's tick" {
+  dearer = goods("Bed", 1, :bought(900))
+  line = line_after([:confirmed, :returned("Why?"), :corrected(dearer), :accepted])
+  expect line.entry == dearer and line.stage() is :waiting
+}
+
+test "after any steps, a line is only accepted if the last word on it was the family's yes" (
+  steps: List<Step>,
+) {
+  line = line_after(steps + [:accepted])
+  last_word = line.history.last_where(it => it.step is :confirmed | :questioned(_) | :corrected(_))
+  if line.stage() is :accepted { expect last_word?.step == :confirmed }
+}
