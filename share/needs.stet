@@ -41,3 +41,19 @@ pub data Essential {
   basis: Basis = :person,
   list_price: Amount,
 }
+
+pub type Adults = Int where 1 <= it <= 30, "Enter a number from 1 to 30."
+pub type Children = Int where 0 <= it <= 30, "Enter a number from 0 to 30."
+pub data Household { adults: Adults, children: Children }
+
+// An essential on one family's list. `id` is the one that it has on the agency's.
+pub data Need { key id: Text, essential: Essential }
+
+pub fn Essential.needed_by(self, household: Household) -> Int {
+  @quantity * match @basis {
+    :person => household.adults + household.children
+    :adult => household.adults
+    :child => household.children
+    :home => 1
+  }
+}

@@ -1,0 +1,100 @@
+// The sums on a family's sheet: what's missing, what's held back for it, and what's free.
+import ../share/money { Amount, Money }
+import ../share/needs { Household, Need }
+import ./line { Line }
+
+pub data Sheet { allowance: Amount, household: Household, needs: List<Need>, lines: List<Line> }
+
+// ## Essentials
+
+// How many of a need the line says were brought, whether or not the family agrees.
+pub fn brought(line: Line, need_id: Str) -> Int {
+  if line.review is :withdrawn { return 0 }
+  if line.entry is :goods(goods) and goods.need_id == need_id { goods.quantity } else { 0 }
+}
+
+// Only the family's tick fills a need, and it does so whether the goods were bought or donated.
+fn confirmed(line: Line, need_id: Str) -> Int {
+  if line.answer is :confirmed { brought(line, need_id) } else { 0 }
+}
+
+pub fn Sheet.received(self, need: Need) -> Int { @lines.sum(line => confirmed(line, need.id)) }
+
+pub fn Sheet.missing(self, need: Need) -> Int {
+  max(0, need.essential.needed_by(@household) - @received(need))
+}
+
+// ## Money
+
+// What a line takes from the allowance. It does so from the moment that it's entered, or else money
+// that had been spent could be handed over as well.
+pub fn charge(line: Line) -> Money {
+  if line.review is :withdrawn { 0 } else { line.entry.cost() }
+}
+
+fn spent(line: Line) -> Money {
+  if line.review is :accepted and line.entry is :goods(_) { charge(line) } else { 0 }
+}
+
+fn handed_over(line: Line) -> Money {
+  if line.review is :accepted and line.entry is :handover(_) { charge(line) } else { 0 }
+}
+
+fn being_checked(line: Line) -> Money {
+  if line.review is :accepted { 0 } else { charge(line) }
+}
+
+pub data Figures {
+  allowance: Money,
+  spent: Money,
+  handed_over: Money,
+  being_checked: Money,
+  remaining: Money,
+  missing_cost: Money,  // what the missing essentials come to at their list prices
+  held_back: Money,
+  free: Money,
+}
+
+pub fn Sheet.remaining(self) -> Money { @allowance - @lines.sum(charge) }
+
+pub fn Sheet.missing_cost(self) -> Money {
+  @needs.sum(need => need.essential.list_price * @missing(need))
+}
+
+pub fn Sheet.figures(self) -> Figures {
+  // The amount held back is the missing quantities times their list prices, capped at what remains.
+  claim result.held_back
+    == min(@needs.sum(need => need.essential.list_price * @missing(need)), result.remaining)
+
+  // Every cent of the allowance is accounted for.
+  claim result.spent + result.handed_over + result.being_checked + result.remaining == @allowance
+  claim result.held_back + result.free == result.remaining
+
+  // Nothing is called free unless what's left without it would buy everything that's missing.
+  claim result.free == 0 or result.remaining - result.free >= @missing_cost()
+
+  // Nothing is kept from a family that has all of its essentials.
+  claim if result.remaining >= 0 and every need in @needs { @missing(need) == 0 } {
+    result.free == result.remaining
+  }
+
+  (remaining, missing_cost) = (@remaining(), @missing_cost())
+  held_back = min(missing_cost, remaining)
+  Figures {
+    allowance: @allowance,
+    spent: @lines.sum(spent),
+    handed_over: @lines.sum(handed_over),
+    being_checked: @lines.sum(being_checked),
+    remaining,
+    missing_cost,
+    held_back,
+    free: remaining - held_back,
+  }
+}
+
+// A donation leaves as much of the allowance as there was, whatever has been said about it.
+pub proof fn donations_cost_nothing(before: Sheet, after: Sheet, donation: Line) {
+  require donation.entry.is_donation()
+  require after.allowance == before.allowance and after.lines == before.lines + [donation]
+  claim after.remaining() == before.remaining()
+}
