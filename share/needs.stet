@@ -46,7 +46,7 @@ pub type Adults = Int where 1 <= it <= 30, "Enter a number from 1 to 30."
 pub type Children = Int where 0 <= it <= 30, "Enter a number from 0 to 30."
 pub data Household { adults: Adults, children: Children }
 
-// An essential on one family's list. `id` is the one that it has on the agency's.
+// An essential on the agency's list, or on a family's copy of it, where it has the same id.
 pub data Need { key id: Text, essential: Essential }
 
 pub fn Essential.needed_by(self, household: Household) -> Int {

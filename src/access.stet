@@ -2,8 +2,10 @@
 // test the caller themselves.
 import calls
 import server/backend { Staff, Tx, User }
+import server/private_rows
 import ../share/roles { Role }
-import ./state { Listing, State }
+import ./sheet { Sheet }
+import ./state { Family, State }
 
 // Who is asking. Only this module can make one, so an export can't ask as someone else.
 pub check Caller { pub readonly id: Text, pub readonly role: Role }
@@ -40,8 +42,54 @@ pub fn Caller.permit(self, duty: Duty) {
   if not has_duty(@role, duty) { fail calls.forbidden(duty.refusal()) }
 }
 
-// The agency's list, by id, in the order that it was written.
-pub fn essentials(db: State, caller: Caller) -> List<(Text, Listing)> {
-  caller.permit(:read_list)
-  db.essentials.all().to_list()
+// ## One family's sheet
+
+// What someone is to a family.
+pub type Part = caseworker | supervisor
+
+// A caller who may see one family's sheet. There's no other way to read one.
+pub check Viewer {
+  pub readonly family_id: Text,
+  pub readonly family: Family,
+  pub readonly part: Part,
+}
+
+pub fn find_viewer(db: State, caller: Caller, family_id: Str) -> Viewer? {
+  claim if result is some(found) {
+    found.family_id == family_id and match found.part {
+      :caseworker => caller.role is :caseworker and found.family.details.caseworker_id == caller.id
+      :supervisor => caller.role is :supervisor | :admin
+    }
+  }
+
+  reader = private_rows.read_as(family_id)
+  stored = try db.families.get(family_id)
+  family = try stored.read(reader)
+  part: Part = match caller.role {
+    :supervisor | :admin => :supervisor
+    :caseworker if family.details.caseworker_id == caller.id => :caseworker
+    else => return none
+  }
+
+  Viewer { family_id, family, part }
+}
+
+// Someone who may not see a sheet can't tell whether it exists.
+pub fn viewer(db: State, caller: Caller, family_id: Str) -> Viewer {
+  find_viewer(db, caller, family_id) else fail calls.not_found("That isn't one of your sheets.")
+}
+
+// Every sheet that the caller may see, oldest first.
+pub fn viewers(db: State, caller: Caller) -> List<Viewer> {
+  db.families.all().keys().filter_map(id => find_viewer(db, caller, id))
+}
+
+pub fn Viewer.sheet(self) -> Sheet {
+  details = @family.details
+  Sheet {
+    allowance: details.allowance,
+    household: details.household,
+    needs: @family.needs,
+    lines: [],
+  }
 }

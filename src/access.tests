@@ -2,15 +2,18 @@ import server/access_test { Customer }
 import server/scenarios { anonymous }
 import server/two_worlds
 import ./account { signed_in }
+import ./agency { details_for }
 import ./main { play }
 import ./people { invited }
+import ./essentials
+import ./families
 
 // This fails if a user can see or change what's another's, or use what's only for staff. It finds
 // each export by itself, so keep it when you replace the example. If the app is meant to share
 // something, list that here.
 test "each route keeps users apart" with scenarios {
   set_time_limit(5m)
-  access_test.run(play, set_up_users, [
+  access_test.run(play_with_list, set_up_users, [
     :shared("/_calls/reset/*"), :shared("/_calls/essentials/list"),
   ])
 }
@@ -31,17 +34,31 @@ test "only an admin can tell what a colleague's email address is" with scenarios
   })
 }
 
+fn play_with_list(scene: fn()) {
+  play(() => {
+    signed_in("admin").send(Server.essentials.add_standard_list())
+    scene()
+  })
+}
+
 // This is called for each of two users, on one server. If the test can't make an export work, it
 // prints a line to add here, and a release waits for that.
 fn set_up_users(name: Str) -> Customer {
   (admin, (signed_out, _)) = (signed_in("admin"), invited("old-{name}", :caseworker))
   expect signed_out.post("/_calls/sign_out", "").status() == 204
-  ((user, _), (leaver, leaver_id)) =
+  ((user, user_id), (leaver, leaver_id)) =
     (invited(name, :caseworker), invited("left-{name}", :supervisor))
+
+  // The second user shares the first's.
+  _ = admin.send(Server.families.open(details_for(name, user_id)))
   Customer {
     people: [user],
     staff: [copy admin],  // They may see every user's data.
-    staff_only: ["/_calls/people/*", "/_calls/essentials/* except /_calls/essentials/list"],
+    staff_only: [
+      "/_calls/people/*",
+      "/_calls/families/*",
+      "/_calls/essentials/* except /_calls/essentials/list",
+    ],
     refused: [(signed_out, "/_calls/account/me")],
     leavers: [(leaver, admin.new_call(Server.people.set_disabled(leaver_id, true)))],
   }

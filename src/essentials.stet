@@ -2,16 +2,19 @@
 import calls { Edit, Seen }
 import unicode
 import server/backend { Tx, User }
-import ../share/needs { Essential }
+import ../share/needs { Essential, Need }
 import ./access
 import ./standard_list
 import ./state { Listing, State }
 
-pub data Listed { key id: Text, essential: Essential }
+// The list, in the order that it was written.
+pub fn as_needs(db: State) -> List<Need> {
+  db.essentials.all().map(row => Need { id: row.key(), essential: row.value().essential })
+}
 
-export query list(user: User, db: State) -> List<Listed> {
-  rows = access.essentials(db, access.of_user(user))
-  rows.map(((id, row)) => Listed { id, essential: row.essential })
+export query list(user: User, db: State) -> List<Need> {
+  access.of_user(user).permit(:read_list)
+  as_needs(db)
 }
 
 export mutation add(edit db: State, edit tx: Tx, essential: Essential) -> Text {
@@ -41,15 +44,15 @@ export mutation update(
   essential
 }
 
-export mutation remove(edit db: State, edit tx: Tx, seen: Seen<Listed>) {
+export mutation remove(edit db: State, edit tx: Tx, seen: Seen<Need>) {
   access.of_change(tx).permit(:supervise)
   seen.check_unchanged(find(db, seen.value.id))
   db.essentials.remove(seen.value.id)
 }
 
-fn find(db: State, id: Str) -> Listed {
+fn find(db: State, id: Str) -> Need {
   row = db.essentials.get(id) else fail calls.not_found("That has been taken off the list.")
-  Listed { id, essential: row.essential }
+  Need { id, essential: row.essential }
 }
 
 // If an essential were listed twice, money would be held back for it twice.

@@ -58,7 +58,7 @@ test "a caseworker reads the list, but can't change it" with test_tabs {
     expect cam.send(Server.essentials.add_standard_list()) fails e and e.kind is :forbidden
     expect cam.send(Server.essentials.update(id, Edit.of(bed, cheaper))) fails e
       and e.kind is :forbidden
-    expect cam.send(Server.essentials.remove(Seen.of(Listed { id, essential: bed }))) fails e
+    expect cam.send(Server.essentials.remove(Seen.of(Need { id, essential: bed }))) fails e
       and e.kind is :forbidden
   })
 }

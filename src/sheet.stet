@@ -8,7 +8,7 @@ pub data Sheet { allowance: Amount, household: Household, needs: List<Need>, lin
 // ## Essentials
 
 // How many of a need the line says were brought, whether or not the family agrees.
-pub fn brought(line: Line, need_id: Str) -> Int {
+fn brought(line: Line, need_id: Str) -> Int {
   if line.review is :withdrawn { return 0 }
   if line.entry is :goods(goods) and goods.need_id == need_id { goods.quantity } else { 0 }
 }
@@ -17,6 +17,8 @@ pub fn brought(line: Line, need_id: Str) -> Int {
 fn confirmed(line: Line, need_id: Str) -> Int {
   if line.answer is :confirmed { brought(line, need_id) } else { 0 }
 }
+
+pub fn Sheet.entered(self, need: Need) -> Int { @lines.sum(line => brought(line, need.id)) }
 
 pub fn Sheet.received(self, need: Need) -> Int { @lines.sum(line => confirmed(line, need.id)) }
 

@@ -1,9 +1,12 @@
 // What the server saves, and the rules that it follows. Rows are held in memory, and each change is
 // synced to a log on disk before the reply is sent.
+import time
 import server/members
+import server/private_rows { Private }
 import server/saved_state
 import server/store
-import ../share/needs { Essential }
+import ../share/money { Amount }
+import ../share/needs { Essential, Household, Need }
 import ../share/roles { Role }
 
 // A form shows the message that follows each `where`.
@@ -13,10 +16,24 @@ pub type UserName = Text
 // A row of the agency's list.
 pub data Listing { essential: Essential }
 
+// What a supervisor says about a family.
+pub data Details {
+  name: UserName,
+  household: Household,
+  arrived: time.Date,
+  caseworker_id: Text,
+  allowance: Amount,
+}
+
+// `needs` is a copy of the agency's list, so that a new price doesn't move their figures unnoticed.
+pub data Family { details: Details, needs: List<Need> }
+
+// A private row's owner is its family's id.
 pub type State {
   // By user id. Show these to others, and not email addresses.
   pub names: store.Table<Text, UserName> = store.Table(),
-  pub essentials: store.Table<Text, Listing> = store.Table(),  // by id
+  pub essentials: store.Table<Text, Listing> = store.Table(),        // by id
+  pub families: store.Table<Text, Private<Family>> = store.Table(),  // by id
 }
 
 pub State is store.Tables
@@ -43,7 +60,7 @@ pub State is saved_state.Stored {
   // nothing is saved. To add a rule, copy one of these, and test it in state.tests.
   fn rules(before: State, after: State, edit tx: saved_state.Tx) {
     // A new table won't compile until it's listed here. Give it a rule, or write `name: _`.
-    State { names, essentials } = after
+    State { names, essentials, families } = after
     is_supervisor = tx.role >= Role.supervisor.rank
 
     only_own_name = names.all_changes(before.names, (member_id, _, _) => member_id == tx.user_id)
@@ -53,5 +70,10 @@ pub State is saved_state.Stored {
     kept_list =
       tx.keeps_rule("only a supervisor changes the list of essentials", same_list or is_supervisor)
     proved require kept_list
+
+    same_families = families.all_changes(before.families, (_, _, _) => false)
+    kept_families =
+      tx.keeps_rule("only a supervisor opens or changes a sheet", same_families or is_supervisor)
+    proved require kept_families
   }
 }

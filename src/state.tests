@@ -1,5 +1,6 @@
 // These tests break each rule in `State.rules` on purpose. The mutations never do, so nothing else
-// would notice if a rule were weakened or removed. The same works for a rule that you add.
+// would notice if a rule were weakened or removed.
+import ./agency { bed, details_for }
 
 // Returns whether the rules let `user_id` make this edit.
 fn is_allowed(user_id: Str, role: Int = 0, make_edit: fn(edit State)) -> Bool {
@@ -16,8 +17,6 @@ test "only a supervisor can set someone else's name" {
   expect is_allowed("bo", Role.supervisor.rank, current => current.names.put("ann", "Ann"))
 }
 
-const bed = Essential { name: "Bed", list_price: 140 }
-
 test "only a supervisor changes the list of essentials" {
   role = each(Role.all)
   is_added = is_allowed("ann", role.rank, current => current.essentials.put("bed", Listing {
@@ -25,4 +24,17 @@ test "only a supervisor changes the list of essentials" {
   }))
 
   expect is_added == (role is :supervisor | :admin)
+}
+
+fn haddads(allowance: Amount = 1_000) -> Private<Family> {
+  Private("haddad", Family {
+    details: details_for("Haddad", "cam", allowance),
+    needs: [Need { id: "bed", essential: bed }],
+  })
+}
+
+test "only a supervisor opens or changes a sheet" {
+  role = each(Role.all)
+  is_opened = is_allowed("cam", role.rank, current => current.families.put("haddad", haddads()))
+  expect is_opened == (role is :supervisor | :admin)
 }

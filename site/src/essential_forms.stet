@@ -3,8 +3,8 @@ import calls
 import editing { Draft }
 import icons { Icon }
 import widgets/dialog
-import ../../share/needs { Basis, Essential, Picture }
-import ../../src/essentials { Listed }
+import ../../share/needs { Basis, Essential, Need, Picture }
+import ../../src/essentials
 import ./layout { Field }
 import ./parts { FormButtons, FormDialog, PictureIcon }
 
@@ -26,7 +26,7 @@ pub view NewEssential(on.close) {
   </FormDialog>
 }
 
-pub view EssentialButtons(listed: Listed) {
+pub view EssentialButtons(listed: Need) {
   live name = listed.essential.name
   live decision = calls.deciding_on(listed)
   var is_editing = false
@@ -56,7 +56,7 @@ pub view EssentialButtons(listed: Listed) {
   }
 }
 
-view EssentialEditor(listed: Listed, on.close) {
+view EssentialEditor(listed: Need, on.close) {
   var draft = Draft.of(listed.essential)
 
   <FormDialog title="Edit an essential" on.close={on.close()}>

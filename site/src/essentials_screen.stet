@@ -3,16 +3,17 @@ import fields
 import icons { Icon }
 import extra/data_table
 import ../../share/money { Money }
-import ../../src/essentials { Listed }
+import ../../src/essentials
 import ./essential_forms { EssentialButtons, NewEssential }
 import ./layout { Shell }
 import ./parts { PictureIcon, dollars }
+import ../../share/needs { Need }
 import ../../src/account
 
 data Row { id: Text, name: Text, needed: Text, list_price: Money }
 Row is fields.Fields
 
-fn Row.new(listed: Listed) -> Row {
+fn Row.new(listed: Need) -> Row {
   essential = listed.essential
   Row {
     id: listed.id,
@@ -55,7 +56,7 @@ view EssentialsScreen() at "/essentials" in Shell {
   if @is_adding { <NewEssential on.close={@is_adding = false}/> }
 }
 
-view EssentialsTable(list: List<Listed>, may_edit: Bool) {
+view EssentialsTable(list: List<Need>, may_edit: Bool) {
   live columns = [
     data_table.column("name", "Essential"),
     data_table.column("needed", "How many"),

@@ -1,0 +1,44 @@
+// The agency that the scenes begin with.
+import server/scenarios { TestClient }
+import ../share/money { Amount }
+import ../share/needs { Essential, Household }
+import ./essentials
+import ./families
+import ./line { today }
+import ./people { invited }
+import ./sheets { ShownSheet }
+import ./state { Details, UserName }
+
+// Sue supervises, and Cam is the Haddads' caseworker. The Haddads are two adults and a child, and
+// have $1,000. They need three beds at $100 and a table at $60, which come to $360.
+pub data Agency {
+  sue: TestClient,
+  cam: TestClient,
+  cam_id: Text,
+  family_id: Text,
+  bed_id: Text,
+  table_id: Text,
+}
+
+pub const bed = Essential { name: "Bed", picture: :bed, list_price: 100 }
+
+pub fn Agency.new() -> Agency {
+  ((sue, _), (cam, cam_id)) = (invited("sue", :supervisor), invited("cam", :caseworker))
+  bed_id = sue.send(Server.essentials.add(bed))
+  table_id =
+    sue.send(Server.essentials.add(Essential { name: "Table", basis: :home, list_price: 60 }))
+  family_id = sue.send(Server.families.open(details_for("Haddad", cam_id)))
+  Agency { sue, cam, cam_id, family_id, bed_id, table_id }
+}
+
+pub fn details_for(name: UserName, caseworker_id: Str, allowance: Amount = 1_000) -> Details {
+  Details {
+    name,
+    household: Household { adults: 2, children: 1 },
+    arrived: today(),
+    caseworker_id,
+    allowance,
+  }
+}
+
+pub fn Agency.sheet(self) -> ShownSheet { @sue.send(Server.sheets.get(@family_id)) }

@@ -1,0 +1,79 @@
+// A family's sheet as its screens show it, and the list of those that someone may see.
+import time
+import server/backend { User }
+import ../share/money { Money }
+import ../share/needs { Essential, Need }
+import ./access { Part, Viewer }
+import ./account
+import ./sheet { Figures, Sheet }
+import ./state { Details, State }
+
+pub data ShownNeed {
+  key id: Text,
+  essential: Essential,
+  needed: Int,
+  missing: Int,
+  unconfirmed: Int,  // how many of the missing ones are on the sheet, but haven't been ticked
+  missing_cost: Money,
+}
+
+pub data ShownSheet {
+  id: Text,
+  details: Details,
+  caseworker: Text,
+  part: Part,
+  figures: Figures,
+  needs: List<ShownNeed>,
+}
+
+export query get(user: User, db: State, id: Text) -> ShownSheet {
+  viewer = access.viewer(db, access.of_user(user), id)
+  sheet = viewer.sheet()
+  ShownSheet {
+    id,
+    details: viewer.family.details,
+    caseworker: account.name_of(db, viewer.family.details.caseworker_id),
+    part: viewer.part,
+    figures: sheet.figures(),
+    needs: sheet.needs.map(need => show_need(sheet, need)).filter(need => need.needed > 0),
+  }
+}
+
+fn show_need(sheet: Sheet, need: Need) -> ShownNeed {
+  missing = sheet.missing(need)
+  ShownNeed {
+    id: need.id,
+    essential: need.essential,
+    needed: need.essential.needed_by(sheet.household),
+    missing,
+    unconfirmed: min(missing, sheet.entered(need) - sheet.received(need)),
+    missing_cost: need.essential.list_price * missing,
+  }
+}
+
+pub data Summary {
+  key id: Text,
+  name: Text,
+  people: Int,
+  arrived: time.Date,
+  caseworker: Text,
+  missing: Int,
+  figures: Figures,
+}
+
+export query list(user: User, db: State) -> List<Summary> {
+  access.viewers(db, access.of_user(user)).map(viewer => summarize(db, viewer))
+}
+
+fn summarize(db: State, viewer: Viewer) -> Summary {
+  (details, sheet) = (viewer.family.details, viewer.sheet())
+  Summary {
+    id: viewer.family_id,
+    name: details.name,
+    people: details.household.adults + details.household.children,
+    arrived: details.arrived,
+    caseworker: account.name_of(db, details.caseworker_id),
+    missing: sheet.needs.sum(need => sheet.missing(need)),
+    figures: sheet.figures(),
+  }
+}
