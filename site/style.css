@@ -1,8 +1,26 @@
 @import "stet/look";
 
-/* The build works out the page's colors from this one. `stet doc PAGE-PARTS.look` has the other settings, and the classes. */
-@palette { color: #0f766e }
+@palette { color: #1f7a5c; gray: warm }
 
+:root {
+  --radius: .65rem;
+  --font-size: 1rem;
+  --font-heading: Charter, "Bitstream Charter", "Sitka Text", Cambria, "DejaVu Serif", serif;
+}
+
+@media screen {
+  :root { --background: light-dark(#fcfaf6, #171614) }
+}
+
+/* A sheet, with its sum beside it if there's room */
+.with-sum { display: grid; grid-template-columns: minmax(0, 1fr); gap: 2rem; align-items: start }
+
+@media (min-width: 60rem) {
+  .with-sum { grid-template-columns: minmax(0, 1fr) 23rem }
+}
+
+/* Signing in */
+.doorway { max-width: 27rem; padding-top: 8vh }
 .sign-in { width: 100%; max-width: 24rem; margin-inline: auto }
 .signed-out { visibility: hidden }
 .sign-in-again { width: 26rem; border: 0; background: none; box-shadow: none }

@@ -49,7 +49,6 @@ fn set_up_users(name: Str) -> Customer {
   ((user, user_id), (leaver, leaver_id)) =
     (invited(name, :caseworker), invited("left-{name}", :supervisor))
 
-  // The second user shares the first's.
   _ = admin.send(Server.families.open(details_for(name, user_id)))
   Customer {
     people: [user],

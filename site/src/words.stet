@@ -1,0 +1,34 @@
+// Everything that a family reads. Keep it plain, since many are reading a second language.
+import messages
+
+pub table Say                           | text: Literal? {
+  household(adults: Int, children: Int) | `{adults, plural, one {# adult} other {# adults}}{children, plural, =0 {} one {, # child} other {, # children}}`
+  arrival(date: Text)                   | `Arrival: {date}`
+  caseworker(name: Text)                | `Caseworker: {name}`
+
+  // The money
+  allowance                             | `Allowance`
+  allowance_hint                        | `A fixed amount that belongs to the family.`
+  spent                                 | `Spent`
+  spent_hint                            | `Purchases that were confirmed and accepted. Donations cost nothing.`
+  handed_over                           | `Already handed over`
+  handed_over_hint                      | `Money that the family has received.`
+  being_checked                         | `Being checked`
+  being_checked_hint                    | `Set aside until the family confirms it and a supervisor accepts it.`
+  remaining                             | `What remains`
+  held_back                             | `Held back`
+  held_back_hint                        | `To buy the essentials that are still missing.`
+  capped_hint(cost: Text)               | `The missing essentials cost {cost}, so all that remains is held back.`
+  free                                  | `Free to hand over`
+  of_allowance(allowance: Text)         | `from an allowance of {allowance}`
+  how_it_adds_up                        | `How it adds up`
+
+  // The essentials
+  still_missing                         | `Still missing`
+  nothing_missing                       | `Every essential has arrived.`
+  have_arrived                          | `Arrived`
+  count_of(count: Int, needed: Int)     | `{count} of {needed} received`
+  unconfirmed(count: Int)               | `Not confirmed yet: {count}`
+}
+
+pub Say is translated
