@@ -41,3 +41,6 @@
 .picture { display: inline-grid; place-items: center; flex: none; width: 2.4em; height: 2.4em; border-radius: .7em; background: var(--selected); color: var(--primary-text) }
 .picture svg { width: 1.35em; height: 1.35em }
 .pictured { display: inline-flex; align-items: center; gap: .75rem }
+
+/* A message with a button beside it */
+.notice { display: flex; flex-wrap: wrap; align-items: center; justify-content: space-between; gap: .5rem 1rem }

@@ -1,13 +1,16 @@
 // Opening a family's sheet, and changing what it's based on.
-import calls { Edit }
+import calls { Edit, Seen }
 import server/backend { Staff, Tx }
 import server/members { Member }
 import server/private_rows { Private }
+import ../share/needs { Need }
 import ../share/roles { Role }
 import ./access
 import ./account
 import ./essentials
-import ./state { database, Details, Family, State }
+import ./state { database, Family, State }
+
+pub type Details = state.Details
 
 pub data Caseworker { key id: Text, name: Text }
 
@@ -24,13 +27,8 @@ export query caseworkers(staff: Staff) -> List<Caseworker> {
 export mutation open(edit db: State, edit tx: Tx, details: Details) -> Text {
   access.of_change(tx).permit(:supervise)
   check_caseworker(tx.members.get(details.caseworker_id))
-
-  // With no list, nothing would be held back and the whole allowance would look free.
-  needs = essentials.as_needs(db)
-  if needs.is_empty() { fail calls.invalid("Write the list of essentials first.") }
-
   id = tx.new_id()
-  db.families.insert(id, Private(id, Family { details, needs }))
+  db.families.insert(id, Private(id, Family { details, needs: current_list(db) }))
   id
 }
 
@@ -45,6 +43,22 @@ export mutation update(edit db: State, edit tx: Tx, id: Text, change: Edit<Detai
 
   db.families.put(id, Private(id, Family { ..family, details }))
   details
+}
+
+// Replaces a family's copy of the list with the agency's, as the supervisor has just seen it.
+export mutation renew_list(edit db: State, edit tx: Tx, id: Text, seen: Seen<List<Need>>) {
+  caller = access.of_change(tx)
+  caller.permit(:supervise)
+  (family, needs) = (access.viewer(db, caller, id).family, current_list(db))
+  seen.check_unchanged(needs)
+  db.families.put(id, Private(id, Family { ..family, needs }))
+}
+
+// With an empty list, nothing would be held back and the whole allowance would look free.
+fn current_list(db: State) -> List<Need> {
+  needs = essentials.as_needs(db)
+  if needs.is_empty() { fail calls.invalid("Write the list of essentials first.") }
+  needs
 }
 
 fn is_caseworker(member: Member) -> Bool {

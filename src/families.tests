@@ -1,6 +1,7 @@
+import test_tabs { css }
 import server/scenarios { anonymous }
 import ./account { signed_in }
-import ./agency { Agency, details_for }
+import ./agency { Agency, bed, details_for }
 import ./main { play }
 import ./people { id_of, invited }
 import ./sheets
@@ -50,5 +51,58 @@ test "a sheet isn't opened before there's a list of essentials" {
     opening = Server.families.open(details_for("Okoro", invited("cam", :caseworker).1))
     expect signed_in("admin").send(opening) fails e
       and e.message == "Write the list of essentials first."
+  })
+}
+
+// ## Through the page
+
+test "a supervisor opens a sheet, and finds it in the list of families" with test_tabs {
+  play(() => {
+    tab = Agency().sue.open_tab("/")
+    tab.click("Open a sheet")
+    tab.type("Family's name", "Okoro")
+    tab.type("Adults", "1")
+    tab.type("Children", "4")
+    tab.type("Arrival date", "2027-03-09")
+    tab.type("Their caseworker", "cam")
+    tab.type("Allowance ($)", "2000")
+    tab.click("Open the sheet")
+    expect tab.texts(css(".headline strong")) == ["$1,440.00"]
+
+    tab.visit("/")
+    expect tab.texts(css("tbody td")) == [
+      "Okoro", "Mar 9, 2027", "cam", "6", "$560.00", "$1,440.00",
+      "Haddad", "Mar 1, 2027", "cam", "4", "$360.00", "$640.00",
+    ]
+  })
+}
+
+test "a new child needs a bed too" with test_tabs {
+  play(() => {
+    agency = Agency()
+    tab = agency.sue.open_tab("/families/{agency.family_id}")
+    tab.click("Edit details")
+    tab.type("Children", "2")
+    tab.click("Save")
+    expect tab.is_visible("4 × $100.00 = $400.00")
+  })
+}
+
+test "a new list price only reaches a sheet when a supervisor says so" with test_tabs {
+  play(() => {
+    agency = Agency()
+    dearer = needs.Essential { ..bed, list_price: 150 }
+    _ = agency.sue.send(Server.essentials.update(agency.bed_id, Edit.of(bed, dearer)))
+    renewing = Server.families.renew_list(
+      agency.family_id,
+      Seen.of(agency.cam.send(Server.essentials.list())),
+    )
+    expect agency.cam.send(renewing) fails e and e.kind is :forbidden
+    expect agency.sheet().figures.held_back == 360
+
+    tab = agency.sue.open_tab("/families/{agency.family_id}")
+    expect tab.has_text(css("main"), "With today's list, $510.00 would be held back.")
+    tab.click("Use today's list")
+    expect agency.sheet().figures.held_back == 510 and not tab.is_visible("Use today's list")
   })
 }

@@ -5,6 +5,7 @@ import ../share/money { Money }
 import ../share/needs { Essential, Need }
 import ./access { Part, Viewer }
 import ./account
+import ./essentials
 import ./sheet { Figures, Sheet }
 import ./state { Details, State }
 
@@ -17,6 +18,9 @@ pub data ShownNeed {
   missing_cost: Money,
 }
 
+// The agency's list, if it has changed since it was copied, and what it would hold back.
+pub data NewerList { needs: List<Need>, held_back: Money }
+
 pub data ShownSheet {
   id: Text,
   details: Details,
@@ -24,6 +28,7 @@ pub data ShownSheet {
   part: Part,
   figures: Figures,
   needs: List<ShownNeed>,
+  newer_list: NewerList?,
 }
 
 export query get(user: User, db: State, id: Text) -> ShownSheet {
@@ -36,7 +41,14 @@ export query get(user: User, db: State, id: Text) -> ShownSheet {
     part: viewer.part,
     figures: sheet.figures(),
     needs: sheet.needs.map(need => show_need(sheet, need)).filter(need => need.needed > 0),
+    newer_list: if viewer.part is :supervisor { newer_list(db, sheet) } else { none },
   }
+}
+
+fn newer_list(db: State, sheet: Sheet) -> NewerList? {
+  needs = essentials.as_needs(db)
+  if needs == sheet.needs or needs.is_empty() { return none }
+  NewerList { needs, held_back: Sheet { ..sheet, needs }.figures().held_back }
 }
 
 fn show_need(sheet: Sheet, need: Need) -> ShownNeed {
@@ -54,7 +66,6 @@ fn show_need(sheet: Sheet, need: Need) -> ShownNeed {
 pub data Summary {
   key id: Text,
   name: Text,
-  people: Int,
   arrived: time.Date,
   caseworker: Text,
   missing: Int,
@@ -70,7 +81,6 @@ fn summarize(db: State, viewer: Viewer) -> Summary {
   Summary {
     id: viewer.family_id,
     name: details.name,
-    people: details.household.adults + details.household.children,
     arrived: details.arrived,
     caseworker: account.name_of(db, details.caseworker_id),
     missing: sheet.needs.sum(need => sheet.missing(need)),

@@ -36,6 +36,9 @@ pub view Shell(children: view()) in Layout {
       <Brand/>
       <nav>
         if @me.duties.has(:read_list) {
+          <a href="/" aria-current={if @section is "" | "families" { "page" }}>
+            <Icon name={icons.users}/>"Families"
+          </a>
           <a href="/essentials" aria-current={if @section == "essentials" { "page" }}>
             <Icon name={icons.bed_double}/>"Essentials"
           </a>

@@ -1,16 +1,31 @@
 // One family's sheet.
+import calls
+import icons { Icon }
 import locale
-import ../../src/sheets { ShownSheet }
+import ../../src/families
+import ../../src/sheets { NewerList, ShownSheet }
+import ./family_forms { FamilyEditor }
 import ./layout { Shell }
 import ./money_views { MoneyBanner, MoneySum }
 import ./need_views { Essentials }
+import ./parts { dollars }
 import ./words { say }
 
 view SheetScreen(id: Text) at "/families/{id}" in Shell {
   live sheet = await Server.sheets.get(id)
+  var is_editing = false
 
   <title>{@sheet.details.name}</title>
-  <header><SheetHeading sheet={@sheet}/></header>
+  <header>
+    <SheetHeading sheet={@sheet}/>
+    if @sheet.part is :supervisor {
+      <button on.click={@is_editing = true}><Icon name={icons.pencil}/>"Edit details"</button>
+    }
+  </header>
+  if @is_editing {
+    <FamilyEditor sheet={@sheet} on.close={@is_editing = false}/>
+  }
+  if @sheet.newer_list is some(newer) { <NewerListNotice family_id={id} newer={newer}/> }
   <MoneyBanner figures={@sheet.figures}/>
   <div class="with-sum">
     <Essentials sheet={@sheet}/>
@@ -28,4 +43,17 @@ pub view SheetHeading(sheet: ShownSheet) {
       "{say(:arrival(locale.date(sheet.details.arrived)))} · {say(:caseworker(sheet.caseworker))}"
     </p>
   </hgroup>
+}
+
+view NewerListNotice(family_id: Str, newer: NewerList) {
+  live decision = calls.deciding_on(newer.needs)
+
+  <div class="alert notice">
+    <p>
+      "The agency's list has changed. With today's list, {dollars(newer.held_back)} would be held back."
+    </p>
+    <button on.click={await Server.families.renew_list(family_id, @decision.seen)}>
+      "Use today's list"
+    </button>
+  </div>
 }
