@@ -45,7 +45,7 @@ pub fn Caller.permit(self, duty: Duty) {
 // ## One family's sheet
 
 // What someone is to a family.
-pub type Part = caseworker | supervisor
+pub type Part = family | caseworker | supervisor
 
 // A caller who may see one family's sheet. There's no other way to read one.
 pub check Viewer {
@@ -57,6 +57,7 @@ pub check Viewer {
 pub fn find_viewer(db: State, caller: Caller, family_id: Str) -> Viewer? {
   claim if result is some(found) {
     found.family_id == family_id and match found.part {
+      :family => caller.role is :family and db.family_of(caller.id) == family_id
       :caseworker => caller.role is :caseworker and found.family.details.caseworker_id == caller.id
       :supervisor => caller.role is :supervisor | :admin
     }
@@ -68,6 +69,7 @@ pub fn find_viewer(db: State, caller: Caller, family_id: Str) -> Viewer? {
   part: Part = match caller.role {
     :supervisor | :admin => :supervisor
     :caseworker if family.details.caseworker_id == caller.id => :caseworker
+    :family if db.family_of(caller.id) == family_id => :family
     else => return none
   }
 

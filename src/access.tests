@@ -5,6 +5,7 @@ import ./account { signed_in }
 import ./agency { details_for }
 import ./main { play }
 import ./people { invited }
+import ./sign_ins { family_member }
 import ./essentials
 import ./families
 
@@ -49,13 +50,15 @@ fn set_up_users(name: Str) -> Customer {
   ((user, user_id), (leaver, leaver_id)) =
     (invited(name, :caseworker), invited("left-{name}", :supervisor))
 
-  _ = admin.send(Server.families.open(details_for(name, user_id)))
+  family_id = admin.send(Server.families.open(details_for(name, user_id)))
+  family = family_member(admin, family_id, "home-{name}")
   Customer {
-    people: [user],
+    people: [user, family],
     staff: [copy admin],  // They may see every user's data.
     staff_only: [
       "/_calls/people/*",
       "/_calls/families/*",
+      "/_calls/sign_ins/* except /_calls/sign_ins/list",
       "/_calls/essentials/* except /_calls/essentials/list",
     ],
     refused: [(signed_out, "/_calls/account/me")],

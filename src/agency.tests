@@ -7,6 +7,7 @@ import ./families
 import ./line { today }
 import ./people { invited }
 import ./sheets { ShownSheet }
+import ./sign_ins { family_member }
 import ./state { Details, UserName }
 
 // Sue supervises, and Cam is the Haddads' caseworker. The Haddads are two adults and a child, and
@@ -14,6 +15,7 @@ import ./state { Details, UserName }
 pub data Agency {
   sue: TestClient,
   cam: TestClient,
+  amal: TestClient,  // She is one of the Haddads.
   cam_id: Text,
   family_id: Text,
   bed_id: Text,
@@ -28,7 +30,8 @@ pub fn Agency.new() -> Agency {
   table_id =
     sue.send(Server.essentials.add(Essential { name: "Table", basis: :home, list_price: 60 }))
   family_id = sue.send(Server.families.open(details_for("Haddad", cam_id)))
-  Agency { sue, cam, cam_id, family_id, bed_id, table_id }
+  amal = family_member(sue, family_id, "amal")
+  Agency { sue, cam, amal, cam_id, family_id, bed_id, table_id }
 }
 
 pub fn details_for(name: UserName, caseworker_id: Str, allowance: Amount = 1_000) -> Details {

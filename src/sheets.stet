@@ -32,10 +32,18 @@ pub data ShownSheet {
 }
 
 export query get(user: User, db: State, id: Text) -> ShownSheet {
-  viewer = access.viewer(db, access.of_user(user), id)
+  show(db, access.viewer(db, access.of_user(user), id))
+}
+
+// This is none for the staff.
+export query own(user: User, db: State) -> ShownSheet? {
+  show(db, access.viewer(db, access.of_user(user), try db.family_of(user.id)))
+}
+
+fn show(db: State, viewer: Viewer) -> ShownSheet {
   sheet = viewer.sheet()
   ShownSheet {
-    id,
+    id: viewer.family_id,
     details: viewer.family.details,
     caseworker: account.name_of(db, viewer.family.details.caseworker_id),
     part: viewer.part,

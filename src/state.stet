@@ -28,15 +28,29 @@ pub data Details {
 // `needs` is a copy of the agency's list, so that a new price doesn't move their figures unnoticed.
 pub data Family { details: Details, needs: List<Need> }
 
+// Says that an account is a family's.
+pub data SignIn { family_id: Text }
+
+pub data SignInIndexes { family: store.Index<Text> }
+
+pub SignInIndexes is store.Indexes<Text, SignIn> {
+  fn add_keys(edit self, _user_id: Text, sign_in: SignIn) { @family.add(sign_in.family_id) }
+}
+
 // A private row's owner is its family's id.
 pub type State {
   // By user id. Show these to others, and not email addresses.
   pub names: store.Table<Text, UserName> = store.Table(),
   pub essentials: store.Table<Text, Listing> = store.Table(),        // by id
   pub families: store.Table<Text, Private<Family>> = store.Table(),  // by id
+
+  // By user id.
+  pub sign_ins: store.Table<Text, SignIn, store.InMemory, SignInIndexes> = store.Table(),
 }
 
 pub State is store.Tables
+
+pub fn State.family_of(self, user_id: Str) -> Text? { @sign_ins.get(user_id)?.family_id }
 
 pub const database = saved_state.Database<State>.new()
 
@@ -60,7 +74,7 @@ pub State is saved_state.Stored {
   // nothing is saved. To add a rule, copy one of these, and test it in state.tests.
   fn rules(before: State, after: State, edit tx: saved_state.Tx) {
     // A new table won't compile until it's listed here. Give it a rule, or write `name: _`.
-    State { names, essentials, families } = after
+    State { names, essentials, families, sign_ins } = after
     is_supervisor = tx.role >= Role.supervisor.rank
 
     only_own_name = names.all_changes(before.names, (member_id, _, _) => member_id == tx.user_id)
@@ -75,5 +89,18 @@ pub State is saved_state.Stored {
     kept_families =
       tx.keeps_rule("only a supervisor opens or changes a sheet", same_families or is_supervisor)
     proved require kept_families
+
+    same_sign_ins = sign_ins.all_changes(before.sign_ins, (_, _, _) => false)
+    kept_sign_ins =
+      tx.keeps_rule("only a supervisor gives a family a sign-in", same_sign_ins or is_supervisor)
+    proved require kept_sign_ins
+
+    are_apart = tx.members.new_roles()
+        .all(given => not sign_ins.has(given.id) or given.role == Role.family.rank)
+      and sign_ins.all_changes(before.sign_ins, (id, _, sign_in) => {
+        sign_in is none or tx.members.get(id)?.role == Role.family.rank
+      })
+
+    tx.guard_rule("no account is both a family's and the staff's", are_apart)
   }
 }

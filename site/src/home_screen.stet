@@ -1,29 +1,39 @@
-// The first screen that someone sees.
+// The first screen. A family sees their own sheet, and the staff see their families.
 import icons { Icon }
 import ../../src/account
-import ../../src/sheets
+import ../../src/sheets { Summary }
 import ./family_forms { NewFamily }
 import ./family_table { FamilyTable }
 import ./layout { Shell }
+import ./sheet_screen { SheetPage }
 
 view Home() at "/" in Shell {
   live me = await Server.account.me()
   live families = await Server.sheets.list()
-  live may_open = @me.duties.has(:supervise)
+  live own = await Server.sheets.own()
+
+  if @own is some(sheet) {
+    <SheetPage sheet={sheet}/>
+  } else {
+    <Families families={@families} may_open={@me.duties.has(:supervise)}/>
+  }
+}
+
+view Families(families: List<Summary>, may_open: Bool) {
   var is_opening = false
 
   <title>"Families"</title>
   <header>
     <h1>"Families"</h1>
-    if @may_open {
+    if may_open {
       <button class="primary" on.click={@is_opening = true}>
         <Icon name={icons.plus}/>"Open a sheet"
       </button>
     }
   </header>
-  if not @families.is_empty() {
-    <FamilyTable families={@families}/>
-  } else if @may_open {
+  if not families.is_empty() {
+    <FamilyTable families={families}/>
+  } else if may_open {
     <FirstSteps/>
   } else {
     <p class="empty">

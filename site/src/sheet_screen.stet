@@ -9,27 +9,36 @@ import ./layout { Shell }
 import ./money_views { MoneyBanner, MoneySum }
 import ./need_views { Essentials }
 import ./parts { dollars }
+import ./sign_in_list { SignInList }
 import ./words { say }
 
 view SheetScreen(id: Text) at "/families/{id}" in Shell {
   live sheet = await Server.sheets.get(id)
+
+  <SheetPage sheet={@sheet}/>
+}
+
+pub view SheetPage(sheet: ShownSheet) {
   var is_editing = false
 
-  <title>{@sheet.details.name}</title>
+  <title>{sheet.details.name}</title>
   <header>
-    <SheetHeading sheet={@sheet}/>
-    if @sheet.part is :supervisor {
+    <SheetHeading sheet={sheet}/>
+    if sheet.part is :supervisor {
       <button on.click={@is_editing = true}><Icon name={icons.pencil}/>"Edit details"</button>
     }
   </header>
   if @is_editing {
-    <FamilyEditor sheet={@sheet} on.close={@is_editing = false}/>
+    <FamilyEditor sheet={sheet} on.close={@is_editing = false}/>
   }
-  if @sheet.newer_list is some(newer) { <NewerListNotice family_id={id} newer={newer}/> }
-  <MoneyBanner figures={@sheet.figures}/>
+  if sheet.newer_list is some(newer) { <NewerListNotice family_id={sheet.id} newer={newer}/> }
+  <MoneyBanner figures={sheet.figures}/>
   <div class="with-sum">
-    <Essentials sheet={@sheet}/>
-    <aside><MoneySum figures={@sheet.figures}/></aside>
+    <Essentials sheet={sheet}/>
+    <aside class="stack">
+      <MoneySum figures={sheet.figures}/>
+      <SignInList family_id={sheet.id} may_change={sheet.part is :supervisor}/>
+    </aside>
   </div>
 }
 

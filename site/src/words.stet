@@ -5,6 +5,9 @@ pub table Say                           | text: Literal? {
   household(adults: Int, children: Int) | `{adults, plural, one {# adult} other {# adults}}{children, plural, =0 {} one {, # child} other {, # children}}`
   arrival(date: Text)                   | `Arrival: {date}`
   caseworker(name: Text)                | `Caseworker: {name}`
+  who_can_confirm                       | `Who can confirm`
+  only_the_family                       | `Only the family can say what has reached them. The staff cannot do it for them.`
+  invited                               | `Invited`
 
   // The money
   allowance                             | `Allowance`

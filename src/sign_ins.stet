@@ -1,0 +1,64 @@
+// A family's own accounts. A supervisor gives these, because a caseworker who could would be able
+// to invite themselves and confirm their own spending.
+import calls
+import server/backend { After, Staff, Tx, User }
+import server/members
+import server/password_reset
+import ./access
+import ./account { UserName }
+import ./account_mail
+import ./state { database, SignIn, State }
+
+pub data FamilyMember { key id: Text, name: Text, email: Text, is_invited: Bool }
+
+// The family sees this too, so they know who can answer in their name.
+export query list(user: User, family_id: Text) -> List<FamilyMember> {
+  viewer = access.viewer(database.state(), access.of_user(user), family_id)
+  ids = database.state().sign_ins.all_with_key(it => it.family, viewer.family_id).keys()
+  ids.filter_map(id => {
+    member = try database.members().get(id)
+    name = account.name_of(database.state(), id)
+    FamilyMember { id, name, email: member.name, is_invited: member.invited }
+  })
+}
+
+// Mails them a link to choose a password. Until they've used it, inviting them again sends a new
+// one.
+export mutation invite(
+  staff: Staff,
+  family_id: Text,
+  name: UserName,
+  email: Text,
+) -> After<Invitation, ()> {
+  access.of_staff(staff).permit(:supervise)
+  account_mail.check_can_send()
+  After(Invitation { family_id, name, email })
+}
+
+data Invitation { family_id: Text, name: UserName, email: Text }
+
+Invitation is backend.Change {
+  fn save(self, staff: Staff, edit db: State, edit tx: Tx) {
+    caller = access.of_change(tx)
+    caller.permit(:supervise)
+    family_id = access.viewer(db, caller, @family_id).family_id
+    if tx.members.any_by_name(@email) is some(known) and db.family_of(known.id) != family_id {
+      fail calls.invalid("That address belongs to the staff or to another family.", field: "email")
+    }
+
+    member = password_reset.invite(edit tx, @email, members.as_staff(staff), database)
+    db.names.put(member.id, @name)
+    db.sign_ins.put(member.id, SignIn { family_id })
+  }
+}
+
+// Their name is kept, for the history of the lines that they answered.
+export mutation remove(staff: Staff, edit db: State, edit tx: Tx, id: Text) {
+  access.of_change(tx).permit(:supervise)
+  if not db.sign_ins.has(id) {
+    fail calls.not_found("That sign-in has already been removed.")
+  }
+
+  members.remove_account(edit tx, id, members.as_staff(staff), database)
+  db.sign_ins.remove(id)
+}

@@ -1,0 +1,91 @@
+import test_tabs { css }
+import server/scenarios { TestClient, anonymous, checkpoint }
+import ./account { mailed_code, signed_in }
+import ./agency { Agency, details_for }
+import ./families
+import ./main { play }
+import ./people
+import ./reset
+import ./sheets
+
+with scenarios
+
+// Returns a member of the family, who has been invited and has chosen a password.
+pub fn family_member(supervisor: TestClient, family_id: Str, name: Str) -> TestClient {
+  since = checkpoint()
+  supervisor.send(Server.sign_ins.invite(family_id, name, "{name}@example.com"))
+  anonymous().send(Server.reset.set_password(mailed_code(name, since), "a-password"))
+  signed_in(name)
+}
+
+test "a supervisor gives a sign-in, which opens on the family's sheet until it's removed"
+    with test_tabs {
+  play(() => {
+    (agency, since) = (Agency(), checkpoint())
+    office = agency.sue.open_tab("/families/{agency.family_id}")
+    office.click("Give a sign-in")
+    office.type("Their name", "Omar")
+    office.type("Their email", "omar@example.com")
+    office.click("Send the invitation")
+    expect office.is_visible("Invited")
+    anonymous().send(Server.reset.set_password(mailed_code("omar", since), "a-password"))
+
+    omar = signed_in("omar")
+    home = omar.open_tab("/")
+    expect home.texts(css("h1")) == ["Haddad"] and not home.is_visible("Give a sign-in")
+    expect home.texts(css(".sign-ins small")) == ["amal@example.com", "omar@example.com"]
+
+    office.click("Change omar@example.com")
+    office.click("Remove this sign-in")
+    office.click("Remove")
+    expect omar.send(Server.sheets.get(agency.family_id)) fails e and e.kind is :signed_out
+  })
+}
+
+test "neither a caseworker nor the family can give a sign-in or remove one" {
+  play(() => {
+    agency = Agency()
+    amal_id = agency.cam.send(Server.sign_ins.list(agency.family_id))[0].id
+    inviting = Server.sign_ins.invite(agency.family_id, "Me", "me@example.com")
+    for caller in [copy agency.cam, copy agency.amal] {
+      expect caller.send(inviting) fails e and e.kind is :forbidden
+      expect caller.send(Server.sign_ins.remove(amal_id)) fails e and e.kind is :forbidden
+    }
+
+    expect agency.sue.send(Server.sign_ins.remove(agency.cam_id)) fails e and e.kind is :not_found
+  })
+}
+
+test "the staff's addresses and another family's can't be given to a family" {
+  play(() => {
+    agency = Agency()
+    signed_in("admin").send(Server.people.invite("New", "new@example.com", :caseworker))
+    okoro = agency.sue.send(Server.families.open(details_for("Okoro", agency.cam_id)))
+    for name in ["cam", "sue", "NEW", "amal"] {
+      expect agency.sue.send(Server.sign_ins.invite(okoro, "Ada", "{name}@example.com")) fails e
+        and e.message == "That address belongs to the staff or to another family."
+    }
+  })
+}
+
+test "not even an admin can move an account between a family and the staff" {
+  play(() => {
+    (agency, admin) = (Agency(), signed_in("admin"))
+    amal_id = admin.send(Server.sign_ins.list(agency.family_id))[0].id
+    admin.send(Server.sign_ins.invite(agency.family_id, "Omar", "omar@example.com"))
+    expect admin.send(Server.people.set_role(amal_id, :caseworker)) fails e and e.kind is :invalid
+    expect admin.send(Server.people.set_role(agency.cam_id, :family)) fails e and e.kind is :invalid
+    expect admin.send(Server.people.invite("Omar", "omar@example.com", :caseworker)) fails e
+      and e.kind is :invalid
+  })
+}
+
+test "a family can't see another's sheet or sign-ins" {
+  play(() => {
+    agency = Agency()
+    okoro = agency.sue.send(Server.families.open(details_for("Okoro", agency.cam_id)))
+    expect agency.amal.send(Server.sheets.get(okoro)) fails e and e.kind is :not_found
+    expect agency.amal.send(Server.sign_ins.list(okoro)) fails e and e.kind is :not_found
+    expect agency.amal.send(Server.sheets.list()).map(it => it.name) == ["Haddad"]
+  })
+}
