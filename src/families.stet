@@ -37,6 +37,10 @@ export mutation update(edit db: State, edit tx: Tx, id: Text, change: Edit<Detai
   caller.permit(:supervise)
   family = access.viewer(db, caller, id).family
   details = change.over(family.details)
+  if details.allowance != family.details.allowance and db.lines.count_under(id) > 0 {
+    fail calls.invalid("The allowance is fixed, now that the sheet has a line.")
+  }
+
   if details.caseworker_id != family.details.caseworker_id {
     check_caseworker(tx.members.get(details.caseworker_id))
   }

@@ -1,13 +1,17 @@
 // What the server saves, and the rules that it follows. Rows are held in memory, and each change is
 // synced to a log on disk before the reply is sent.
+part line_rules
+
 import time
 import server/members
 import server/private_rows { Private }
 import server/saved_state
 import server/store
-import ../share/money { Amount }
+import ../share/money { Amount, Money }
 import ../share/needs { Essential, Household, Need }
 import ../share/roles { Role }
+import ./line { Line, Review }
+import ./sheet { Sheet }
 
 // A form shows the message that follows each `where`.
 pub type UserName = Text
@@ -28,6 +32,10 @@ pub data Details {
 // `needs` is a copy of the agency's list, so that a new price doesn't move their figures unnoticed.
 pub data Family { details: Details, needs: List<Need> }
 
+pub fn Family.sheet(self, lines: List<Line>) -> Sheet {
+  Sheet { allowance: @details.allowance, household: @details.household, needs: @needs, lines }
+}
+
 // Says that an account is a family's.
 pub data SignIn { family_id: Text }
 
@@ -41,8 +49,9 @@ pub SignInIndexes is store.Indexes<Text, SignIn> {
 pub type State {
   // By user id. Show these to others, and not email addresses.
   pub names: store.Table<Text, UserName> = store.Table(),
-  pub essentials: store.Table<Text, Listing> = store.Table(),        // by id
-  pub families: store.Table<Text, Private<Family>> = store.Table(),  // by id
+  pub essentials: store.Table<Text, Listing> = store.Table(),           // by id
+  pub families: store.Table<Text, Private<Family>> = store.Table(),     // by id
+  pub lines: store.Table<(Text, Text), Private<Line>> = store.Table(),  // by family and id
 
   // By user id.
   pub sign_ins: store.Table<Text, SignIn, store.InMemory, SignInIndexes> = store.Table(),
@@ -74,7 +83,7 @@ pub State is saved_state.Stored {
   // nothing is saved. To add a rule, copy one of these, and test it in state.tests.
   fn rules(before: State, after: State, edit tx: saved_state.Tx) {
     // A new table won't compile until it's listed here. Give it a rule, or write `name: _`.
-    State { names, essentials, families, sign_ins } = after
+    State { names, essentials, families, sign_ins, lines: _ } = after
     is_supervisor = tx.role >= Role.supervisor.rank
 
     only_own_name = names.all_changes(before.names, (member_id, _, _) => member_id == tx.user_id)
@@ -102,5 +111,8 @@ pub State is saved_state.Stored {
       })
 
     tx.guard_rule("no account is both a family's and the staff's", are_apart)
+
+    check_lines(before, after, edit tx)
+    check_money(before, after, edit tx)
   }
 }

@@ -38,3 +38,12 @@ test "only a supervisor opens or changes a sheet" {
   is_opened = is_allowed("cam", role.rank, current => current.families.put("haddad", haddads()))
   expect is_opened == (role is :supervisor | :admin)
 }
+
+test "a caseworker can't make their own account a family's" {
+  sign_in = SignIn { family_id: "haddad" }
+  expect not is_allowed(
+    "cam",
+    Role.caseworker.rank,
+    current => current.sign_ins.put("cam", sign_in),
+  )
+}

@@ -36,7 +36,7 @@ pub view FamilyEditor(sheet: ShownSheet, on.close) {
         on.close()
       }
     >
-      <FamilyFields details={edit @draft} saved={sheet}/>
+      <FamilyFields details={edit @draft} saved={copy sheet}/>
       <FormButtons submit="Save" on.cancel={on.close()}/>
     </form>
   </FormDialog>

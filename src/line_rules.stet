@@ -1,0 +1,126 @@
+// The rules about lines and money that every change has to follow. They look only at the rows, and
+// not at which step a mutation says that it took, so they'd catch a mistake in line.stet too.
+part of state
+
+// One line as it was and as it is, and what the person who changed it is to its family.
+data LineChange { was: Line?, now: Line, by_family: Bool, by_caseworker: Bool, family_id: Text }
+
+fn check_lines(before: State, after: State, edit tx: saved_state.Tx) {
+  (user_id, at, is_supervisor) = (copy tx.user_id, tx.now, tx.role >= Role.supervisor.rank)
+
+  family_answers = all_line_changes(before, after, tx, it => {
+    it.now.answer is :waiting or it.now.answer == it.was?.answer or it.by_family
+  })
+
+  kept_answers = tx.keeps_rule("nobody can confirm or question a line for a family", family_answers)
+  proved require kept_answers
+
+  asked_again = all_line_changes(before, after, tx, it => {
+    it.now.entry == it.was?.entry or it.now.answer is :waiting
+  })
+
+  kept_ticks = tx.keeps_rule("a tick is for the line as the family saw it", asked_again)
+  proved require kept_ticks
+
+  caseworker_writes = all_line_changes(before, after, tx, it => {
+    it.by_caseworker or (it.now.entry == it.was?.entry and not it.becomes(:withdrawn))
+  })
+
+  kept_writer = tx.keeps_rule("only the family's caseworker writes a line", caseworker_writes)
+  proved require kept_writer
+
+  supervisor_decides = all_line_changes(before, after, tx, it => {
+    is_supervisor or not (it.becomes(:accepted) or it.becomes(:returned))
+  })
+
+  kept_review = tx.keeps_rule("only a supervisor accepts or returns a line", supervisor_decides)
+  proved require kept_review
+
+  second_person = all_line_changes(before, after, tx, it => {
+    not it.becomes(:accepted) or it.was?.was_written_by(user_id) == false
+  })
+
+  kept_second_person = tx.keeps_rule("nobody accepts a line that they wrote", second_person)
+  proved require kept_second_person
+
+  stays_accepted = all_line_changes(before, after, tx, it => {
+    it.was?.review != :accepted or it.becomes(:returned)
+  })
+
+  kept_accepted = tx.keeps_rule("an accepted line only changes by being returned", stays_accepted)
+  proved require kept_accepted
+
+  is_recorded = all_line_changes(before, after, tx, it => it.adds_one_event(user_id, at))
+  kept_history = tx.keeps_rule("each change to a line is added to its history", is_recorded)
+  proved require kept_history
+}
+
+fn check_money(before: State, after: State, edit tx: saved_state.Tx) {
+  is_fixed = after.families.all_changes(before.families, (id, was, now) => {
+    was is none
+      or before.lines.count_under(id) == 0
+      or opened(was)?.details.allowance == opened(now)?.details.allowance
+  })
+
+  kept_allowance = tx.keeps_rule("an allowance is fixed once its sheet has a line", is_fixed)
+  proved require kept_allowance
+
+  is_within_allowance = all_line_changes(before, after, tx, it => {
+    after.whole_sheet(it.family_id) is some(sheet) and sheet.remaining() >= 0
+  })
+
+  tx.guard_rule("a sheet never comes to more than its allowance", is_within_allowance)
+
+  leaves_enough = all_line_changes(before, after, tx, it => {
+    handed_over(it.now) <= handed_over(it.was)
+      or (after.whole_sheet(it.family_id) is some(sheet)
+        and sheet.remaining() >= sheet.missing_cost())
+  })
+
+  tx.guard_rule("money that's held back can't be handed over", leaves_enough)
+}
+
+// Tests each line that was added or edited. A line that was deleted fails every rule.
+fn all_line_changes(
+  before: State,
+  after: State,
+  tx: saved_state.Tx,
+  rule: fn(LineChange) -> Bool,
+) -> Bool {
+  after.lines.all_changes(before.lines, (key, was, now) => {
+    family_id = key.0
+    caseworker_id = opened(before.families.get(family_id))?.details.caseworker_id
+    rule(LineChange {
+      was: opened(was),
+      now: opened(now) else return false,
+      by_family: tx.role < Role.caseworker.rank and before.family_of(tx.user_id) == family_id,
+      by_caseworker: tx.role == Role.caseworker.rank and caseworker_id == tx.user_id,
+      family_id,
+    })
+  })
+}
+
+fn LineChange.becomes(self, review: Review) -> Bool {
+  @now.review == review and @was?.review != review
+}
+
+fn LineChange.adds_one_event(self, user_id: Str, at: Moment) -> Bool {
+  event = @now.history.last() else return false
+  earlier = @was?.history else []
+  event.by_id == user_id and event.at == at and @now.history[..@now.history.size - 1] == earlier
+}
+
+fn handed_over(line: Line?) -> Money {
+  if line?.entry is some(:handover(handover)) { handover.amount } else { 0 }
+}
+
+// The rules read every family's rows. main.stet keeps any other code from calling this.
+fn opened<T: Copy>(stored: Private<T>?) -> T? {
+  row = try stored
+  row.read(private_rows.read_as(row.owner))
+}
+
+fn State.whole_sheet(self, family_id: Str) -> Sheet? {
+  family = try opened(@families.get(family_id))
+  family.sheet(@lines.all().under(family_id).values().filter_map(stored => opened(some(stored))))
+}

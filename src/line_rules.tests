@@ -1,0 +1,103 @@
+// These tests break each rule about lines on purpose, as state.tests does for the others.
+import ./line { Answer, Event, goods, handover }
+
+// Amal is one of the Haddads, and Ada is of another family. Cam is their caseworker, and Dee isn't.
+table Person | role: Role {
+  amal       | :family
+  ada        | :family
+  cam        | :caseworker
+  dee        | :caseworker
+  sue        | :supervisor
+  ali        | :admin
+}
+
+fn beds(answer: Answer = :waiting, review: Review = :pending) -> Line {
+  Line { entry: goods("Beds", 3, :bought(250), "bed"), answer, review }
+}
+
+// The Haddads have $1,000, of which $300 is held back for beds.
+fn state_with(line: Line?) -> State {
+  var sample = State {}
+  sample.families.put("haddad", haddads())
+  sample.sign_ins.put("amal", SignIn { family_id: "haddad" })
+  sample.sign_ins.put("ada", SignIn { family_id: "okoro" })
+  if line is some(saved) { sample.lines.put(("haddad", "1"), Private("haddad", saved)) }
+  sample
+}
+
+fn who_may(was: Line?, make_edit: fn(edit State, Person)) -> List<Person> {
+  Person.all.filter(person => {
+    before = state_with(was)
+    var after = copy before, tx = saved_state.fake_tx(person.name, Moment.epoch(), person.role.rank)
+    make_edit(edit after, person)
+    saved_state.run_rules(before, after, edit tx)
+    tx.broken_rule is none
+  })
+}
+
+// Returns who may turn one line into the other, if they add to its history as they should.
+fn who_may_save(was: Line?, now: Line, signed_as: Str? = none) -> List<Person> {
+  who_may(was, (current, person) => {
+    event = Event { step: :confirmed, by_id: signed_as else person.name, at: Moment.epoch() }
+    current.lines.put(("haddad", "1"), Private("haddad", Line {
+      ..now,
+      history: now.history + [event],
+    }))
+  })
+}
+
+test "nobody can confirm or question a line for a family" {
+  expect who_may_save(beds(), beds(each(:confirmed, :questioned))) == [:amal]
+  expect who_may_save(none, beds(:confirmed)) == []
+  expect who_may_save(beds(), beds(:confirmed, :accepted)) == []
+}
+
+test "a tick is for the line as the family saw it" {
+  dearer = goods("Beds", 3, :bought(900), "bed")
+  expect who_may_save(beds(:confirmed, :returned), Line { entry: dearer, answer: :confirmed }) == []
+  expect who_may_save(beds(:confirmed, :returned), Line { entry: dearer }) == [:cam]
+}
+
+test "only the family's caseworker writes a line" {
+  expect who_may_save(none, beds()) == [:cam]
+  expect who_may_save(beds(), beds(review: :withdrawn)) == [:cam]
+}
+
+test "only a supervisor accepts or returns a line, and nobody accepts their own" {
+  expect who_may_save(beds(:confirmed), beds(:confirmed, each(:accepted, :returned)))
+    == [:sue, :ali]
+
+  entered = Event { step: :entered(beds().entry), by_id: "sue", at: Moment.epoch() }
+  by_sue = Line { ..beds(:confirmed), history: [entered] }
+  expect who_may_save(by_sue, Line { ..by_sue, review: :accepted }) == [:ali]
+}
+
+test "an accepted line only changes by being returned" {
+  accepted = beds(:confirmed, :accepted)
+  expect who_may_save(accepted, beds(:confirmed, each(:pending, :withdrawn))) == []
+  expect who_may_save(accepted, beds(:confirmed, :returned)) == [:sue, :ali]
+}
+
+test "a line's history can't be forged, cut short or deleted" {
+  expect who_may_save(none, beds(), signed_as: "amal") == []
+
+  event = Event { step: :replied("Soon."), by_id: "cam", at: Moment.epoch() }
+  expect who_may_save(Line { ..beds(), history: [copy event, event] }, beds(:confirmed)) == []
+  expect who_may(beds(), (current, _) => current.lines.remove(("haddad", "1"))) == []
+}
+
+test "an allowance is fixed once its sheet has a line" {
+  expect who_may(none, (current, _) => current.families.put("haddad", haddads(900))) == [:sue, :ali]
+  expect who_may(beds(), (current, _) => current.families.put("haddad", haddads(900))) == []
+}
+
+test "a sheet never comes to more than its allowance" {
+  expect who_may_save(none, Line { entry: goods("Rent", 1, :bought(1_000)) }) == [:cam]
+  expect who_may_save(none, Line { entry: goods("Rent", 1, :bought(1_000.01)) }) == []
+}
+
+test "money that's held back can't be handed over" {
+  expect who_may_save(none, Line { entry: handover(700) }) == [:cam]
+  expect who_may_save(each(none, Line { entry: handover(5) }), Line { entry: handover(700.01) })
+    == []
+}
