@@ -2,8 +2,10 @@
 // test the caller themselves.
 import calls
 import server/backend { Staff, Tx, User }
-import server/private_rows
+import server/private_rows { Reader }
 import ../share/roles { Role }
+import ../share/steps { Action }
+import ./line { Line }
 import ./sheet { Sheet }
 import ./state { Family, State }
 
@@ -52,6 +54,8 @@ pub check Viewer {
   pub readonly family_id: Text,
   pub readonly family: Family,
   pub readonly part: Part,
+  user_id: Text,
+  reader: Reader,
 }
 
 pub fn find_viewer(db: State, caller: Caller, family_id: Str) -> Viewer? {
@@ -73,7 +77,7 @@ pub fn find_viewer(db: State, caller: Caller, family_id: Str) -> Viewer? {
     else => return none
   }
 
-  Viewer { family_id, family, part }
+  Viewer { family_id, family, part, user_id: caller.id, reader }
 }
 
 // Someone who may not see a sheet can't tell whether it exists.
@@ -86,12 +90,58 @@ pub fn viewers(db: State, caller: Caller) -> List<Viewer> {
   db.families.all().keys().filter_map(id => find_viewer(db, caller, id))
 }
 
-pub fn Viewer.sheet(self) -> Sheet {
-  details = @family.details
-  Sheet {
-    allowance: details.allowance,
-    household: details.household,
-    needs: @family.needs,
-    lines: [],
+// The family's lines with their ids, oldest first.
+pub fn Viewer.lines(self, db: State) -> List<(Text, Line)> {
+  rows = db.lines.all().under(@family_id).to_list()
+  rows.map(
+    ((key, stored)) => (
+      copy key.1,
+      copy (stored.read(@reader) else panic("a line's key begins with its owner")),
+    )
+  )
+}
+
+pub fn Viewer.sheet(self, db: State, without: Str? = none) -> Sheet {
+  @family.sheet(@lines(db).filter(((id, _)) => id != without).map(((_, line)) => line))
+}
+
+// ## One line
+
+// Each step belongs to just one part, so no rank lets the staff answer for a family.
+pub table part_for(action: Action) -> Part {
+  :confirm or :question                     => :family
+  :enter or :correct or :reply or :withdraw => :caseworker
+  :accept or :send_back                     => :supervisor
+}
+
+table Part.refusal(self) -> Str {
+  :family     => "Only the family can say what has reached them."
+  :caseworker => "Only the family's caseworker can do that."
+  :supervisor => "Only a supervisor can do that."
+}
+
+pub fn Viewer.permit(self, action: Action) {
+  if part_for(action) != @part { fail calls.forbidden(part_for(action).refusal()) }
+}
+
+fn Viewer.obstacle(self, line: Line, action: Action) -> Str? {
+  if action is :accept and line.was_written_by(@user_id) {
+    return "You wrote this line, so another supervisor has to accept it."
   }
+
+  line.obstacle(action)
+}
+
+// What the page offers, which is what `line_for` allows.
+pub fn Viewer.actions(self, line: Line) -> List<Action> {
+  Action.all.filter(action => part_for(action) == @part and @obstacle(line, action) is none)
+}
+
+// Returns the line if the viewer can take this action on it now, and otherwise says why not.
+pub fn Viewer.line_for(self, db: State, id: Str, action: Action) -> Line {
+  @permit(action)
+  stored = db.lines.get((@family_id, id)) else fail calls.not_found("That line isn't on the sheet.")
+  line = stored.read(@reader) else panic("a line's key begins with its owner")
+  if @obstacle(line, action) is some(reason) { fail calls.invalid(reason) }
+  line
 }

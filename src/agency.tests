@@ -1,12 +1,17 @@
 // The agency that the scenes begin with.
+import calls { Edit, Seen }
 import server/scenarios { TestClient }
+import ../share/entries { Entry, Origin }
 import ../share/money { Amount }
-import ../share/needs { Essential, Household }
+import ../share/needs { Essential, Household, Quantity }
+import ./access { Part }
 import ./essentials
 import ./families
-import ./line { today }
+import ./line { goods, today }
+import ./lines { Version }
 import ./people { invited }
 import ./sheets { ShownSheet }
+import ./shown_lines { ShownLine }
 import ./sign_ins { family_member }
 import ./state { Details, UserName }
 
@@ -45,3 +50,41 @@ pub fn details_for(name: UserName, caseworker_id: Str, allowance: Amount = 1_000
 }
 
 pub fn Agency.sheet(self) -> ShownSheet { @sue.send(Server.sheets.get(@family_id)) }
+
+pub fn Agency.acting_as(self, part: Part) -> TestClient {
+  match part {
+    :family => @amal
+    :caseworker => @cam
+    :supervisor => @sue
+  }
+}
+
+pub fn Agency.beds(self, quantity: Quantity, origin: Origin) -> Entry {
+  goods("Beds", quantity, origin, @bed_id)
+}
+
+pub fn Agency.line(self, id: Str) -> ShownLine {
+  @sheet().lines.first_where(it => it.version.id == id) else panic("no such line")
+}
+
+pub fn Agency.seen(self, id: Str) -> Seen<Version> { Seen.of(@line(id).version) }
+
+pub fn Agency.correct(self, id: Str, entry: Entry) {
+  _ = @cam.send(Server.lines.correct(@family_id, id, Edit.of(@line(id).entry, entry)))
+}
+
+// These three add a line, take it as far as their names say, and return its id.
+
+pub fn Agency.enter(self, entry: Entry) -> Text { @cam.send(Server.lines.enter(@family_id, entry)) }
+
+pub fn Agency.confirmed(self, entry: Entry) -> Text {
+  id = @enter(entry)
+  @amal.send(Server.lines.confirm(@seen(id)))
+  id
+}
+
+pub fn Agency.accepted(self, entry: Entry) -> Text {
+  id = @confirmed(entry)
+  @sue.send(Server.lines.accept(@seen(id)))
+  id
+}

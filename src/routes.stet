@@ -5,6 +5,7 @@ import ./account
 import ./account_mail
 import ./essentials
 import ./families
+import ./lines
 import ./people
 import ./reset
 import ./sheets
@@ -23,6 +24,7 @@ pub fn add(edit router: backend.Router) {
   account.add_routes(edit router)
   essentials.add_routes(edit router)
   families.add_routes(edit router)
+  lines.add_routes(edit router)
   people.add_routes(edit router)
   reset.add_routes(edit router)
   sheets.add_routes(edit router)

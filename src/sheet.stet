@@ -1,4 +1,5 @@
 // The sums on a family's sheet: what's missing, what's held back for it, and what's free.
+import ../share/entries { Entry }
 import ../share/money { Amount, Money }
 import ../share/needs { Household, Need }
 import ./line { Line }
@@ -92,6 +93,25 @@ pub fn Sheet.figures(self) -> Figures {
     held_back,
     free: remaining - held_back,
   }
+}
+
+// The most that one more entry may cost. If it corrects a handover, that money has already gone, so
+// the same amount may be written again even though less is free by now.
+pub fn Sheet.limit_for(self, entry: Entry, replaced: read Entry?) -> Money {
+  if entry is :goods(_) { return @remaining() }
+  free = @figures().free
+  if replaced is some(:handover(earlier)) { max(free, earlier.amount) } else { free }
+}
+
+// After a new handover that's within its limit, there's still enough for every missing essential.
+pub proof fn handovers_leave_enough(before: Sheet, after: Sheet, line: Line) {
+  require line.entry is :handover(_) and line.entry.cost() <= before.limit_for(line.entry, none)
+  require identical(after, Sheet { ..before, lines: after.lines })
+    and after.lines == before.lines + [line]
+  claim after.remaining() >= after.missing_cost()
+
+  prove every need in before.needs { after.missing(need) == before.missing(need) }
+  prove after.missing_cost() == before.missing_cost()
 }
 
 // A donation leaves as much of the allowance as there was, whatever has been said about it.

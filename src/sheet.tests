@@ -1,4 +1,3 @@
-import ../share/entries { Entry }
 import ../share/needs { Essential }
 import ./line { goods, handover }
 

@@ -7,6 +7,7 @@ import ./access { Part, Viewer }
 import ./account
 import ./essentials
 import ./sheet { Figures, Sheet }
+import ./shown_lines { ShownLine }
 import ./state { Details, State }
 
 pub data ShownNeed {
@@ -28,6 +29,7 @@ pub data ShownSheet {
   part: Part,
   figures: Figures,
   needs: List<ShownNeed>,
+  lines: List<ShownLine>,
   newer_list: NewerList?,
 }
 
@@ -41,7 +43,7 @@ export query own(user: User, db: State) -> ShownSheet? {
 }
 
 fn show(db: State, viewer: Viewer) -> ShownSheet {
-  sheet = viewer.sheet()
+  sheet = viewer.sheet(db)
   ShownSheet {
     id: viewer.family_id,
     details: viewer.family.details,
@@ -49,6 +51,7 @@ fn show(db: State, viewer: Viewer) -> ShownSheet {
     part: viewer.part,
     figures: sheet.figures(),
     needs: sheet.needs.map(need => show_need(sheet, need)).filter(need => need.needed > 0),
+    lines: shown_lines.all(db, viewer),
     newer_list: if viewer.part is :supervisor { newer_list(db, sheet) } else { none },
   }
 }
@@ -85,7 +88,7 @@ export query list(user: User, db: State) -> List<Summary> {
 }
 
 fn summarize(db: State, viewer: Viewer) -> Summary {
-  (details, sheet) = (viewer.family.details, viewer.sheet())
+  (details, sheet) = (viewer.family.details, viewer.sheet(db))
   Summary {
     id: viewer.family_id,
     name: details.name,

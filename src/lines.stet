@@ -1,0 +1,114 @@
+// Each step that someone can take on a line. access.stet says who may, and line.stet says when.
+import calls { Edit, Seen }
+import time
+import server/backend { Tx }
+import server/private_rows { Private }
+import ../share/entries { Entry }
+import ../share/steps { Action, Question, Reason, Step }
+import ./access { Viewer }
+import ./line { Event, Line }
+import ./sheet { Sheet }
+import ./state { State }
+
+// A line as someone saw it when they decided. Every step adds 1 to its revision.
+pub data Version { family_id: Text, id: Text, revision: Int }
+
+pub fn Version.new(viewer: Viewer, id: Str, line: Line) -> Version {
+  Version { family_id: viewer.family_id, id, revision: line.history.size }
+}
+
+// ## The caseworker
+
+export mutation enter(edit db: State, edit tx: Tx, family_id: Text, entry: Entry) -> Text {
+  viewer = access.viewer(db, access.of_change(tx), family_id)
+  viewer.permit(:enter)
+  check_entry(entry, viewer.sheet(db), replaced: none, tx.now)
+
+  id = tx.new_id()
+  line = Line { entry, history: [Event { step: :entered(entry), by_id: tx.user_id, at: tx.now }] }
+  db.lines.insert((family_id, id), Private(family_id, line))
+  id
+}
+
+export mutation correct(
+  edit db: State,
+  edit tx: Tx,
+  family_id: Text,
+  id: Text,
+  change: Edit<Entry>,
+) -> Entry {
+  viewer = access.viewer(db, access.of_change(tx), family_id)
+  line = viewer.line_for(db, id, :correct)
+  entry = change.over(line.entry)
+  if entry == line.entry { fail calls.invalid("You haven't changed anything.") }
+  check_entry(entry, viewer.sheet(db, without: id), replaced: line.entry, tx.now)
+
+  corrected = line.after(Event { step: :corrected(entry), by_id: tx.user_id, at: tx.now })
+  db.lines.put((family_id, id), Private(family_id, corrected))
+  entry
+}
+
+export mutation reply(edit db: State, edit tx: Tx, seen: Seen<Version>, reason: Reason) {
+  take_step(edit db, tx, seen, :replied(reason))
+}
+
+export mutation withdraw(edit db: State, edit tx: Tx, seen: Seen<Version>, reason: Reason) {
+  take_step(edit db, tx, seen, :withdrawn(reason))
+}
+
+// ## The family
+
+export mutation confirm(edit db: State, edit tx: Tx, seen: Seen<Version>) {
+  take_step(edit db, tx, seen, :confirmed)
+}
+
+export mutation question(edit db: State, edit tx: Tx, seen: Seen<Version>, asked: Question) {
+  take_step(edit db, tx, seen, :questioned(asked))
+}
+
+// ## The supervisor
+
+export mutation accept(edit db: State, edit tx: Tx, seen: Seen<Version>) {
+  take_step(edit db, tx, seen, :accepted)
+}
+
+export mutation send_back(edit db: State, edit tx: Tx, seen: Seen<Version>, reason: Reason) {
+  take_step(edit db, tx, seen, :returned(reason))
+}
+
+// ## What they share
+
+fn take_step(edit db: State, tx: Tx, seen: Seen<Version>, step: Step) {
+  Version { family_id, id, .. } = seen.value
+  viewer = access.viewer(db, access.of_change(tx), family_id)
+  line = viewer.line_for(db, id, step.action())
+  seen.check_unchanged(Version(viewer, id, line))
+
+  changed = line.after(Event { step, by_id: tx.user_id, at: tx.now })
+  db.lines.put((family_id, id), Private(family_id, changed))
+}
+
+// The first place to reach a new date is this far ahead of UTC.
+const earliest_zone = 14h
+
+// `others` is the sheet without the line that's being written.
+fn check_entry(entry: Entry, others: Sheet, replaced: read Entry?, now: Moment) {
+  if entry.date() > time.date(now + earliest_zone) {
+    fail calls.invalid("That date hasn't come yet. Enter the line once it has happened.")
+  }
+
+  if entry is :goods(goods)
+      and goods.need_id is some(id)
+      and not others.needs.any(it => it.id == id) {
+    fail calls.invalid("That essential isn't on this family's list.")
+  }
+
+  limit = others.limit_for(entry, replaced)
+  if entry.cost() > limit {
+    most = "${limit.text().with_commas()}"
+    fail calls.invalid(match entry {
+      :goods(_) => "That's more than the {most} that remains of the allowance."
+      :handover(_) => "That's more than the {most} that's free to hand over."
+    })
+  }
+}

@@ -1,0 +1,171 @@
+// These call the server directly, as anyone could.
+import server/scenarios { TestClient }
+import ../share/entries { Handover }
+import ./account { signed_in }
+import ./agency { Agency, details_for }
+import ./families
+import ./line { goods, handover, today }
+import ./main { play }
+import ./people { invited }
+import ./sheets
+import ./sign_ins { family_member }
+
+with scenarios
+
+pub const not_received = Question { concern: :not_received }
+
+// Takes the action on the line as it now is.
+fn attempt(agency: Agency, person: TestClient, id: Str, action: Action) {
+  (seen, rug) = (agency.seen(id), goods("Rug", 1, :bought(5)))
+  match action {
+    :enter => _ = person.send(Server.lines.enter(agency.family_id, rug))
+    :correct => _ =
+      person.send(Server.lines.correct(agency.family_id, id, Edit.of(agency.line(id).entry, rug)))
+    :reply => person.send(Server.lines.reply(seen, "It came today."))
+    :withdraw => person.send(Server.lines.withdraw(seen, "A slip"))
+    :confirm => person.send(Server.lines.confirm(seen))
+    :question => person.send(Server.lines.question(seen, not_received))
+    :accept => person.send(Server.lines.accept(seen))
+    :send_back => person.send(Server.lines.send_back(seen, "Why?"))
+  }
+}
+
+test "nothing is accepted until the family confirms it, and nobody can confirm for them" {
+  play(() => {
+    agency = Agency()
+    for entry in [agency.beds(3, :bought(270)), agency.beds(1, :donated), handover(20)] {
+      id = agency.enter(entry)
+      for staff in [copy agency.cam, copy agency.sue, signed_in("admin")] {
+        expect attempt(agency, staff, id, :confirm) fails e
+          and e.message == "Only the family can say what has reached them."
+      }
+
+      expect attempt(agency, agency.sue, id, :accept) fails e
+        and e.message == "The family has to confirm this first."
+      attempt(agency, agency.amal, id, :confirm)
+      attempt(agency, agency.sue, id, :accept)
+      expect agency.line(id).stage is :accepted
+    }
+  })
+}
+
+test "at each stage, the server refuses just the steps that a person isn't offered" {
+  set_time_limit(2m)
+  routes: List<List<Action>> = [
+    [],
+    [:question],
+    [:confirm],
+    [:confirm, :send_back],
+    [:confirm, :accept],
+    [:withdraw],
+  ]
+  route = routes[each(0..6)]
+  play(() => {
+    agency = Agency()
+    for person in [copy agency.amal, copy agency.cam, copy agency.sue] {
+      for action in Action.all.filter(it => it is not :enter) {
+        id = agency.enter(agency.beds(1, :bought(1)))
+        for earlier in route {
+          attempt(agency, agency.acting_as(access.part_for(earlier)), id, earlier)
+        }
+
+        shown = person.send(Server.sheets.get(agency.family_id)).lines
+        is_offered = shown.any(it => it.version.id == id and it.actions.has(action))
+        expect is_offered
+          != (attempt(agency, person, id, action) fails e and e.kind is :forbidden | :invalid)
+      }
+    }
+  })
+}
+
+test "another family and another caseworker can't take any step" {
+  play(() => {
+    (agency, (dee, dee_id)) = (Agency(), invited("dee", :caseworker))
+    ada = family_member(
+      agency.sue,
+      agency.sue.send(Server.families.open(details_for("Okoro", dee_id))),
+      "ada",
+    )
+    id = agency.enter(agency.beds(3, :bought(270)))
+    for action in Action.all {
+      expect attempt(agency, ada, id, action) fails e and e.kind is :not_found
+      expect attempt(agency, dee, id, action) fails e and e.kind is :not_found
+    }
+  })
+}
+
+test "a caseworker who is promoted can't accept what they entered" {
+  play(() => {
+    agency = Agency()
+    id = agency.confirmed(agency.beds(3, :bought(270)))
+    signed_in("admin").send(Server.people.set_role(agency.cam_id, :supervisor))
+    expect attempt(agency, agency.cam, id, :accept) fails e
+      and e.message.starts_with("You wrote this line")
+    attempt(agency, agency.sue, id, :accept)
+  })
+}
+
+test "purchases can use up the allowance but not pass it, and donations go on after that" {
+  play(() => {
+    agency = Agency()
+    rent = agency.enter(goods("Rent", 1, :bought(900)))
+    expect agency.enter(agency.beds(1, :bought(100.01))) fails e
+      and e.message == "That's more than the $100.00 that remains of the allowance."
+    expect agency.correct(rent, goods("Rent", 1, :bought(1_000.01))) fails e
+      and e.message.contains("$1,000.00")
+    agency.correct(rent, goods("Rent", 1, :bought(1_000)))
+    _ = agency.enter(agency.beds(3, :donated))
+    expect agency.sheet().figures.remaining == 0
+  })
+}
+
+test "only what's free is handed over, and a donation frees nothing until it's confirmed" {
+  play(() => {
+    agency = Agency()
+    beds = agency.enter(agency.beds(3, :donated))
+    expect agency.enter(handover(640.01)) fails e
+      and e.message == "That's more than the $640.00 that's free to hand over."
+    expect agency.correct(beds, handover(640.01)) fails e and e.kind is :invalid
+    attempt(agency, agency.amal, beds, :confirm)
+    _ = agency.enter(handover(940))
+    expect agency.sheet().figures.held_back == 60 and agency.sheet().figures.free == 0
+  })
+}
+
+test "a handover can be corrected downward after an essential turns out to be missing" {
+  play(() => {
+    agency = Agency()
+    beds = agency.confirmed(agency.beds(3, :donated))
+    cash = agency.enter(handover(940))
+    attempt(agency, agency.amal, beds, :question)
+    agency.correct(cash, handover(900))
+    expect agency.correct(cash, handover(901)) fails e and e.kind is :invalid
+    expect agency.sheet().figures.held_back == 100
+  })
+}
+
+test "a line can be dated in the past but not the future, and has to name a real essential" {
+  play(() => {
+    agency = Agency()
+    (last_month, tomorrow) = (
+      today().plus_days(-30) else panic("that is a date"),
+      today().plus_days(1) else panic("that is a date"),
+    )
+    _ = agency.enter(:handover(Handover { amount: 5, date: last_month }))
+    expect agency.enter(:handover(Handover { amount: 5, date: tomorrow })) fails e
+      and e.message.starts_with("That date hasn't come yet.")
+    expect agency.enter(goods("Piano", 1, :donated, "piano")) fails e
+      and e.message == "That essential isn't on this family's list."
+  })
+}
+
+test "an allowance can be corrected until the first line is entered" {
+  play(() => {
+    agency = Agency()
+    (first, second) = (agency.sheet().details, details_for("Haddad", agency.cam_id, 1_100))
+    _ = agency.sue.send(Server.families.update(agency.family_id, Edit.of(first, second)))
+    _ = agency.enter(agency.beds(1, :donated))
+    expect agency.sue.send(Server.families.update(agency.family_id, Edit.of(second, first))) fails e
+      and e.message == "The allowance is fixed, now that the sheet has a line."
+  })
+}

@@ -1,0 +1,41 @@
+// A line as a screen shows it to one person.
+import ../share/entries { Entry }
+import ../share/needs { Essential }
+import ../share/steps { Action, Stage, Step }
+import ./access { Viewer }
+import ./account
+import ./line { Line }
+import ./lines { Version }
+import ./state { State }
+
+pub data ShownEvent { step: Step, name: Text, at: Moment }
+
+pub data ShownLine {
+  version: Version,
+  entry: Entry,
+  essential: Essential?,  // what it counts toward
+  stage: Stage,
+  history: List<ShownEvent>,
+  actions: List<Action>,  // what this person can do to it now
+}
+
+// A family's lines, oldest first.
+pub fn all(db: State, viewer: Viewer) -> List<ShownLine> {
+  viewer.lines(db).map(((id, line)) => ShownLine {
+    version: Version(viewer, id, line),
+    entry: line.entry,
+    essential: essential_for(viewer, line),
+    stage: line.stage(),
+    history: line.history.map(it => ShownEvent {
+      step: it.step,
+      name: account.name_of(db, it.by_id),
+      at: it.at,
+    }),
+    actions: viewer.actions(line),
+  })
+}
+
+fn essential_for(viewer: Viewer, line: Line) -> Essential? {
+  :goods(goods) = line.entry else return none
+  viewer.family.needs.first_where(need => need.id == goods.need_id)?.essential
+}
