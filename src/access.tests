@@ -1,13 +1,18 @@
+import calls { Edit, Seen }
 import server/access_test { Customer }
-import server/scenarios { anonymous }
+import server/scenarios { TestClient, anonymous }
 import server/two_worlds
+import ../share/needs { Title }
 import ./account { signed_in }
-import ./agency { details_for }
+import ./agency { Agency, details_for }
+import ./line { goods }
+import ./lines { Version, not_received }
 import ./main { play }
 import ./people { invited }
 import ./sign_ins { family_member }
 import ./essentials
 import ./families
+import ./sheets
 
 // This fails if a user can see or change what's another's, or use what's only for staff. It finds
 // each export by itself, so keep it when you replace the example. If the app is meant to share
@@ -35,6 +40,23 @@ test "only an admin can tell what a colleague's email address is" with scenarios
   })
 }
 
+test "other families and caseworkers learn nothing of what's on a sheet" with scenarios {
+  set_time_limit(5m)
+  two_worlds.run(play, worlds => {
+    (agency, (dee, dee_id)) = (Agency(), invited("dee", :caseworker))
+    okoro = agency.sue.send(Server.families.open(details_for("Okoro", dee_id)))
+    ada = family_member(agency.sue, okoro, "ada")
+    _ = worlds.secretly_either(
+      owner: agency.cam,
+      outsiders: [ada, dee, anonymous()],
+      () => agency.cam.post_call(Server.lines.enter(agency.family_id, agency.beds(3, :donated))),
+      () => agency.cam.post_call(
+        Server.lines.enter(agency.family_id, goods("Rug", 1, :bought(40)))
+      ),
+    )
+  })
+}
+
 fn play_with_list(scene: fn()) {
   play(() => {
     signed_in("admin").send(Server.essentials.add_standard_list())
@@ -52,16 +74,48 @@ fn set_up_users(name: Str) -> Customer {
 
   family_id = admin.send(Server.families.open(details_for(name, user_id)))
   family = family_member(admin, family_id, "home-{name}")
+  take_every_step(family_id, name, family, user, admin)
   Customer {
-    people: [user, family],
+    people: [family, user],
     staff: [copy admin],  // They may see every user's data.
     staff_only: [
       "/_calls/people/*",
       "/_calls/families/*",
+      "/_calls/lines/accept",
+      "/_calls/lines/send_back",
       "/_calls/sign_ins/* except /_calls/sign_ins/list",
       "/_calls/essentials/* except /_calls/essentials/list",
     ],
     refused: [(signed_out, "/_calls/account/me")],
     leavers: [(leaver, admin.new_call(Server.people.set_disabled(leaver_id, true)))],
   }
+}
+
+// This leaves one line accepted and another questioned, for the test to try as other people.
+fn take_every_step(
+  family_id: Str,
+  name: Str,
+  family: TestClient,
+  caseworker: TestClient,
+  supervisor: TestClient,
+) {
+  title = Title.of("{name}'s rug") else panic("that's short enough")
+  (rug, cheaper) = (goods(title, 1, :bought(40)), goods(title, 1, :bought(30)))
+  id = caseworker.send(Server.lines.enter(family_id, rug))
+  family.send(Server.lines.question(newest_line(family), not_received))
+  caseworker.send(Server.lines.reply(newest_line(family), "It came today."))
+  supervisor.send(Server.lines.send_back(newest_line(family), "Check the price."))
+  _ = caseworker.send(Server.lines.correct(family_id, id, Edit.of(rug, cheaper)))
+  family.send(Server.lines.confirm(newest_line(family)))
+  supervisor.send(Server.lines.accept(newest_line(family)))
+
+  _ = caseworker.send(Server.lines.enter(family_id, rug))
+  caseworker.send(Server.lines.withdraw(newest_line(family), "I entered it twice."))
+  _ = caseworker.send(Server.lines.enter(family_id, rug))
+  family.send(Server.lines.question(newest_line(family), not_received))
+}
+
+fn newest_line(family: TestClient) -> Seen<Version> {
+  sheet = family.send(Server.sheets.own()) else panic("they have a sheet")
+  Seen.of(sheet.lines[sheet.lines.size - 1].version)
 }

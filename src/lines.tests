@@ -1,5 +1,6 @@
 // These call the server directly, as anyone could.
-import server/scenarios { TestClient }
+import tasks
+import server/scenarios { TestClient, kill, start }
 import ../share/entries { Handover }
 import ./account { signed_in }
 import ./agency { Agency, details_for }
@@ -167,5 +168,77 @@ test "an allowance can be corrected until the first line is entered" {
     _ = agency.enter(agency.beds(1, :donated))
     expect agency.sue.send(Server.families.update(agency.family_id, Edit.of(second, first))) fails e
       and e.message == "The allowance is fixed, now that the sheet has a line."
+  })
+}
+
+// ## Between people
+
+test "a tick for a line that has since been corrected isn't saved" {
+  play(() => {
+    agency = Agency()
+    id = agency.enter(agency.beds(3, :bought(270)))
+    seen = agency.seen(id)
+    agency.correct(id, agency.beds(3, :bought(720)))
+    expect agency.amal.send(Server.lines.confirm(seen)) fails e and e.code == "changed_elsewhere"
+    expect agency.line(id).stage is :waiting
+  })
+}
+
+test "a late tick doesn't overrule a relative's question" {
+  play(() => {
+    agency = Agency()
+    id = agency.enter(agency.beds(3, :bought(270)))
+    seen = agency.seen(id)
+    attempt(agency, family_member(agency.sue, agency.family_id, "omar"), id, :question)
+    expect agency.amal.send(Server.lines.confirm(seen)) fails e and e.code == "changed_elsewhere"
+  })
+}
+
+test "of four handovers that are sent at once, only those that fit are saved" {
+  play(() => {
+    agency = Agency()
+    handing_over = Server.lines.enter(agency.family_id, handover(300))
+    replies = simulate(only: [], () => tasks.map_index(4, _ => agency.cam.post_call(handing_over)))
+    expect replies.count(it => it.status() == 200) == 2 and agency.sheet().figures.free == 40
+  })
+}
+
+test "if a line is questioned as it's being accepted, just one of those is saved" {
+  play(() => {
+    agency = Agency()
+    id = agency.confirmed(agency.beds(3, :bought(270)))
+    seen = agency.seen(id)
+    both = [
+      (copy agency.sue, Server.lines.accept(seen)),
+      (copy agency.amal, Server.lines.question(seen, not_received)),
+    ]
+    are_saved = simulate(only: [], () => {
+      tasks.map_index(2, i => both[i].0.post_call(both[i].1).status() == 200)
+    })
+
+    expect are_saved[0] != are_saved[1]
+    expect agency.line(id).stage == if are_saved[0] { :accepted } else { :questioned }
+  })
+}
+
+test "a purchase is charged once, even if the server crashes or its disk fails" {
+  play(() => {
+    agency = Agency()
+    same_call = agency.cam.with_header("idempotency-key", "beds")
+    entering = Server.lines.enter(agency.family_id, agency.beds(3, :bought(270)))
+    _ = simulate(() => same_call.post_call(entering))
+    _ = same_call.send(entering)
+    expect agency.sheet().figures.remaining == 730
+  })
+}
+
+test "a sheet is the same after a restart" {
+  play(() => {
+    agency = Agency()
+    _ = (agency.accepted(agency.beds(2, :bought(170))), agency.confirmed(handover(50)))
+    before = agency.amal.send(Server.sheets.own())
+    kill()
+    start([])
+    expect agency.amal.send(Server.sheets.own()) == before and before?.figures.free == 620
   })
 }
