@@ -19,6 +19,9 @@
   .with-sum { grid-template-columns: minmax(0, 1fr) 23rem }
 }
 
+.lines { display: grid; gap: .75rem; margin: 0; padding: 0; list-style: none }
+.lines:not(:has(li)) { display: none }
+
 /* Signing in */
 .doorway { max-width: 27rem; padding-top: 8vh }
 .sign-in { width: 100%; max-width: 24rem; margin-inline: auto }

@@ -132,6 +132,15 @@ fn Viewer.obstacle(self, line: Line, action: Action) -> Str? {
   line.obstacle(action)
 }
 
+pub fn Viewer.has_turn(self, line: Line) -> Bool {
+  match line.stage() {
+    :waiting => @part is :family
+    :questioned | :returned => @part is :caseworker
+    :confirmed => @part is :supervisor and not line.was_written_by(@user_id)
+    :accepted | :withdrawn => false
+  }
+}
+
 // What the page offers, which is what `line_for` allows.
 pub fn Viewer.actions(self, line: Line) -> List<Action> {
   Action.all.filter(action => part_for(action) == @part and @obstacle(line, action) is none)

@@ -1,8 +1,11 @@
 // These read back the figures on a sheet, and compare them with sums that were done by hand.
+import calls { Seen }
 import test_tabs { BrowserTab, css }
 import server/scenarios
 import ./agency { Agency, details_for }
 import ./families
+import ./line { goods, handover }
+import ./lines { not_received }
 import ./main { play }
 
 with scenarios
@@ -30,5 +33,84 @@ test "if the allowance won't cover the list, the sheet says why nothing is free"
     expect shown_sum(tab).ends_with("$250.00 | − $250.00 | $0.00")
     expect tab.texts(css(".missing-total")) == ["$360.00"]
     expect tab.is_visible("The missing essentials cost $360.00, so all that remains is held back.")
+  })
+}
+
+// $170 is spent, $50 handed over, and $95 + $24.50 being checked, which leaves $660.50. One bed is
+// missing, since the family has questioned it, and the table was a gift.
+pub fn busy_agency() -> Agency {
+  agency = Agency()
+  _ = agency.accepted(agency.beds(2, :bought(170)))
+  _ = agency.confirmed(goods("Oak table", 1, :donated, agency.table_id))
+  _ = agency.accepted(handover(50))
+  agency.amal.send(
+    Server.lines.question(agency.seen(agency.enter(agency.beds(1, :bought(95)))), not_received)
+  )
+  agency.cam.send(
+    Server.lines.withdraw(agency.seen(agency.enter(goods("Fan", 1, :bought(33)))), "Wrong family")
+  )
+  _ = agency.enter(goods("Rug", 1, :bought(24.50)))
+  agency
+}
+
+test "the family, the caseworker and the supervisor all see the same figures" with test_tabs {
+  play(() => {
+    agency = busy_agency()
+    tab = agency.acting_as(each(Part.all)).open_tab("/families/{agency.family_id}")
+    expect tab.texts(css(".headline strong")) == ["$560.50"]
+    expect shown_sum(tab)
+      == "$1,000.00 | − $170.00 | − $50.00 | − $119.50 | $660.50 | − $100.00 | $560.50"
+    expect tab.texts(css(".legend li")) == [
+      "Spent $170.00",
+      "Already handed over $50.00",
+      "Being checked $119.50",
+      "Held back $100.00",
+      "Free to hand over $560.50",
+    ]
+
+    widths = ["spent", "handed_over", "being_checked", "held_back", "free"].map(share => {
+      tab.attribute(css(".bar .share-{share}"), "style") else ""
+    })
+
+    expect widths.join(" ") == "width: 17%; width: 5%; width: 11.95%; width: 10%; width: 56.05%;"
+
+    tab.click(css("[role=tab]:nth-child(2)"))
+    expect tab.texts(css(".need :is(h3, p)"))
+      == ["Bed", "2 of 3 received", "1 × $100.00 = $100.00", "Not confirmed yet: 1"]
+    expect tab.texts(css(".arrived li")) == ["Table × 1"]
+  })
+}
+
+test "every line is listed, newest first, with its price and where it stands" with test_tabs {
+  play(() => {
+    tab = busy_agency().amal.open_tab("/")
+    tab.click("All lines")
+    expect tab.texts(css(".line h3"))
+      == ["Rug × 1", "Fan × 1", "Beds × 1", "Money handed over", "Oak table × 1", "Beds × 2"]
+    expect tab.texts(css(".line .price"))
+      == ["$24.50", "$33.00", "$95.00", "$50.00", "Donated", "$170.00"]
+    expect tab.texts(css(".line .badge")) == [
+      "Waiting for the family",
+      "Withdrawn",
+      "Questioned by the family",
+      "Accepted",
+      "Confirmed by the family",
+      "Accepted",
+    ]
+    expect tab.texts(css(".note p")) == ["Wrong family", "We did not get this."]
+  })
+}
+
+test "a sheet opens on the lines that are waiting for whoever opened it" with test_tabs {
+  play(() => {
+    agency = busy_agency()
+    first_seen = Part.all.map(part => {
+      agency.acting_as(part)
+        .open_tab("/families/{agency.family_id}")
+        .texts(css(".line h3"))
+        .join(", ")
+    })
+
+    expect first_seen == ["Rug × 1", "Beds × 1", "Oak table × 1"]
   })
 }

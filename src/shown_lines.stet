@@ -15,6 +15,7 @@ pub data ShownLine {
   entry: Entry,
   essential: Essential?,  // what it counts toward
   stage: Stage,
+  is_my_turn: Bool,
   history: List<ShownEvent>,
   actions: List<Action>,  // what this person can do to it now
 }
@@ -26,6 +27,7 @@ pub fn all(db: State, viewer: Viewer) -> List<ShownLine> {
     entry: line.entry,
     essential: essential_for(viewer, line),
     stage: line.stage(),
+    is_my_turn: viewer.has_turn(line),
     history: line.history.map(it => ShownEvent {
       step: it.step,
       name: account.name_of(db, it.by_id),

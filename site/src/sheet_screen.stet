@@ -7,8 +7,8 @@ import ../../src/sheets { NewerList, ShownSheet }
 import ./family_forms { FamilyEditor }
 import ./layout { Shell }
 import ./money_views { MoneyBanner, MoneySum }
-import ./need_views { Essentials }
 import ./parts { dollars }
+import ./sheet_tabs { SheetTabs }
 import ./sign_in_list { SignInList }
 import ./words { say }
 
@@ -34,7 +34,7 @@ pub view SheetPage(sheet: ShownSheet) {
   if sheet.newer_list is some(newer) { <NewerListNotice family_id={sheet.id} newer={newer}/> }
   <MoneyBanner figures={sheet.figures}/>
   <div class="with-sum">
-    <Essentials sheet={sheet}/>
+    <SheetTabs sheet={sheet}/>
     <aside class="stack">
       <MoneySum figures={sheet.figures}/>
       <SignInList family_id={sheet.id} may_change={sheet.part is :supervisor}/>

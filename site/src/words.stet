@@ -32,6 +32,42 @@ pub table Say                           | text: Literal? {
   have_arrived                          | `Arrived`
   count_of(count: Int, needed: Int)     | `{count} of {needed} received`
   unconfirmed(count: Int)               | `Not confirmed yet: {count}`
+
+  // The lines
+  for_you                               | `For you`
+  essentials                            | `Essentials`
+  all_lines                             | `All lines`
+  nothing_for_you                       | `Nothing is waiting for you.`
+  no_lines                              | `Nothing has been entered yet.`
+  money_handed_over                     | `Money handed over`
+  donated                               | `Donated`
+  cash                                  | `Cash`
+  bank_check                            | `Check`
+  card                                  | `Prepaid card`
+  transfer                              | `Bank transfer`
+  counts_toward(name: Text)             | `On the list as: {name}`
+  is_waiting                            | `Waiting for the family`
+  is_questioned                         | `Questioned by the family`
+  is_confirmed                          | `Confirmed by the family`
+  is_returned                           | `Returned to the caseworker`
+  is_accepted                           | `Accepted`
+  is_withdrawn                          | `Withdrawn`
+
+  // A line's history
+  history                               | `History`
+  entered_by(name: Text)                | `Entered by {name}`
+  corrected_by(name: Text)              | `Corrected by {name}`
+  reply_from(name: Text)                | `Reply from {name}`
+  withdrawn_by(name: Text)              | `Withdrawn by {name}`
+  confirmed_by(name: Text)              | `Confirmed by {name}`
+  questioned_by(name: Text)             | `Question from {name}`
+  accepted_by(name: Text)               | `Accepted by {name}`
+  returned_by(name: Text)               | `Returned by {name}`
+  not_received                          | `We did not get this.`
+  wrong_number                          | `We got a different number or amount.`
+  damaged                               | `It is broken or we cannot use it.`
+  wrong_price                           | `The price looks wrong.`
+  other_concern                         | `We have another question.`
 }
 
 pub Say is translated

@@ -1,0 +1,26 @@
+.line {
+  display: grid;
+  grid-template-columns: minmax(0, 1fr);
+  gap: .75rem;
+  margin: 0;
+  padding: 1rem;
+  border: 1px solid var(--border);
+  border-radius: var(--radius);
+  background: var(--card);
+  overflow-wrap: anywhere;
+}
+.top { display: grid; grid-template-columns: auto minmax(0, 1fr) auto; align-items: start; gap: .85rem }
+h3 { font: 600 1.1rem / 1.25 var(--font-sans) }
+.about { color: var(--muted-foreground); font-size: .875rem }
+.price { font-size: 1.1rem; line-height: 1.25; font-variant-numeric: tabular-nums }
+.is-withdrawn :is(h3, .price) { color: var(--muted-foreground); text-decoration: line-through }
+
+.note { padding: .55rem .85rem; border-radius: .5rem; background: var(--secondary) }
+:is(.is-questioned, .is-returned) .note { background: var(--destructive-soft) }
+.note p, .history p { white-space: pre-line }
+
+details { margin: 0; padding: 0; border: 0 }
+summary { display: flex; align-items: center; gap: .5rem; min-height: 0; padding: 0 }
+summary > span:not(.badge) { margin-inline-start: auto; color: var(--muted-foreground); font-size: .875rem; font-weight: 400 }
+.history { display: grid; gap: .6rem; margin: .85rem 0 0; padding: 0; list-style: none }
+.history li { margin: 0; padding-inline-start: .85rem; border-inline-start: 2px solid var(--border) }

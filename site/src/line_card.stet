@@ -1,0 +1,68 @@
+// One line of a sheet, with where it stands and how it got there.
+import icons { Icon }
+import locale
+import ../../share/steps { Stage }
+import ../../src/shown_lines { ShownEvent, ShownLine }
+import ./line_words
+import ./parts { PictureIcon }
+import ./words { say }
+
+pub view LineCard(line: ShownLine, ...li) {
+  <li class="line is-{line.stage.name}" tabindex="-1" ...>
+    <div class="top">
+      if line.entry is :handover(_) {
+        <span class="picture"><Icon name={icons.banknote}/></span>
+      } else {
+        <PictureIcon picture={line.essential?.picture else :box}/>
+      }
+      <div>
+        <h3><bdi>{line_words.title(line.entry)}</bdi></h3>
+        <p class="about">
+          {line_words.circumstances(line.entry)}
+          if line.essential is some(essential) { " · {say(:counts_toward(essential.name))}" }
+        </p>
+      </div>
+      <b class="price" class.success={line.entry.is_donation()}>{line_words.price(line.entry)}</b>
+    </div>
+    if open_note(line) is some(event) { <div class="note"><Happening event={event}/></div> }
+    <details>
+      <summary><StageBadge stage={line.stage}/> <span>{say(:history)}</span></summary>
+      <ol class="history">
+        for i, event in line.history key i { <li><Happening event={event}/></li> }
+      </ol>
+    </details>
+  </li>
+}
+
+// The latest thing that anyone has said about a line, until it's settled by being accepted.
+fn open_note(line: ShownLine) -> ShownEvent? {
+  if line.stage is :accepted { return none }
+  line.history.last_where(event => event.step is not :entered(_) | :confirmed | :accepted)
+}
+
+view Happening(event: ShownEvent) {
+  <small><b>{line_words.who_did_what(event)}</b> " · {locale.date_time(event.at)}"</small>
+  if line_words.detail(event.step) is some(detail) { <p><bdi>{detail}</bdi></p> }
+}
+
+table tone(stage: Stage) -> Literal {
+  :waiting                 => "warning"
+  :questioned or :returned => "danger"
+  :confirmed               => "primary"
+  :accepted                => "success"
+  :withdrawn               => "muted"
+}
+
+pub view StageBadge(stage: Stage) {
+  <span class="badge {tone(stage)}">
+    match stage {
+      :waiting => <Icon name={icons.hourglass}/>
+      :questioned => <Icon name={icons.message_circle_question_mark}/>
+      :confirmed => <Icon name={icons.check}/>
+      :returned => <Icon name={icons.undo_2}/>
+      :accepted => <Icon name={icons.check_check}/>
+      :withdrawn => <Icon name={icons.x}/>
+    }
+    {say(line_words.stage(stage))}
+  </span>
+}

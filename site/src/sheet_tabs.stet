@@ -1,0 +1,70 @@
+// The body of a sheet: the lines that are waiting for this person, the essentials, and every line.
+import widgets/tabs
+import ../../src/sheets { ShownSheet }
+import ../../src/shown_lines { ShownLine }
+import ./line_card { LineCard }
+import ./need_views { Essentials }
+import ./words { say }
+
+type Tab = for_you | essentials | lines
+
+pub view SheetTabs(sheet: ShownSheet) {
+  live waiting = sheet.lines.count(line => line.is_my_turn)
+  live missing = sheet.needs.count(need => need.missing > 0)
+  var chosen: Tab = if @waiting > 0 { :for_you } else { :essentials }
+
+  <div class="stack">
+    <tabs.Tabs
+      id="sheet"
+      aria-label={sheet.details.name}
+      items={Tab.all}
+      selected={@chosen}
+      on.select={@chosen = value}
+    >
+      view label(tab) {
+        match tab {
+          :for_you => <TabLabel name={say(:for_you)} count={@waiting}/>
+          :essentials => <TabLabel name={say(:essentials)} count={@missing}/>
+          :lines => <TabLabel name={say(:all_lines)} count={0}/>
+        }
+      }
+    </tabs.Tabs>
+    <tabs.Panel id="sheet" class="stack">
+      match @chosen {
+        :for_you => <ForYou lines={sheet.lines}/>
+        :essentials => <Essentials sheet={sheet}/>
+        :lines => <AllLines lines={sheet.lines}/>
+      }
+    </tabs.Panel>
+  </div>
+}
+
+view TabLabel(name: Str, count: Int) {
+  {name}
+  if count > 0 {
+    <span class="badge warning" aria-hidden="true">"{count}"</span>
+  }
+}
+
+// A line stays in its place once it has been dealt with. If the next one slid up under the finger,
+// a double tap would confirm or accept it unread.
+view ForYou(lines: List<ShownLine>) {
+  var touched = Set<Text>()
+  live shown = lines.filter(line => line.is_my_turn or @touched.has(line.version.id))
+
+  <ul class="lines">
+    for line in @shown key line.version.id {
+      <LineCard line={line} on.click={_ = @touched.add(line.version.id)}/>
+    }
+  </ul>
+  if not lines.any(line => line.is_my_turn) {
+    <p class="empty" role="status">{say(:nothing_for_you)}</p>
+  }
+}
+
+view AllLines(lines: List<ShownLine>) {
+  <ul class="lines">
+    for line in lines.reversed() key line.version.id { <LineCard line={line}/> }
+  </ul>
+  if lines.is_empty() { <p class="empty">{say(:no_lines)}</p> }
+}
