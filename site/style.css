@@ -35,6 +35,10 @@
 /* Forms */
 .form-dialog { width: 34rem; white-space: normal; text-align: start }
 .field-row { display: grid; grid-template-columns: repeat(auto-fit, minmax(8rem, 1fr)); gap: 1rem; align-items: start }
+.choices { display: grid; gap: .5rem }
+.choices.side-by-side { grid-template-columns: 1fr 1fr; gap: 1rem }
+.choices label { width: auto; padding: .7rem .9rem; border: 1px solid var(--input); border-radius: var(--radius); cursor: pointer }
+.choices label:has(:checked) { border-color: var(--ring); background: var(--selected) }
 .pictures { display: flex; flex-flow: row wrap; gap: .5rem }
 .pictures label { position: relative; cursor: pointer }
 .pictures :checked + .picture { background: var(--primary); color: var(--primary-foreground) }

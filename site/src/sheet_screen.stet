@@ -4,6 +4,7 @@ import icons { Icon }
 import locale
 import ../../src/families
 import ../../src/sheets { NewerList, ShownSheet }
+import ./entry_forms { EntryButtons }
 import ./family_forms { FamilyEditor }
 import ./layout { Shell }
 import ./money_views { MoneyBanner, MoneySum }
@@ -24,9 +25,12 @@ pub view SheetPage(sheet: ShownSheet) {
   <title>{sheet.details.name}</title>
   <header>
     <SheetHeading sheet={sheet}/>
-    if sheet.part is :supervisor {
-      <button on.click={@is_editing = true}><Icon name={icons.pencil}/>"Edit details"</button>
-    }
+    <div class="row">
+      if sheet.part is :caseworker { <EntryButtons sheet={sheet}/> }
+      if sheet.part is :supervisor {
+        <button on.click={@is_editing = true}><Icon name={icons.pencil}/>"Edit details"</button>
+      }
+    </div>
   </header>
   if @is_editing {
     <FamilyEditor sheet={sheet} on.close={@is_editing = false}/>

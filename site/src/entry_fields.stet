@@ -1,0 +1,79 @@
+// The fields of a line, which the forms for entering and for correcting one share.
+import editing { Draft }
+import ../../share/entries { Goods, Handover, Method }
+import ../../share/needs { Quantity }
+import ../../src/sheets { ShownNeed }
+import ./layout { Field }
+import ./line_words
+import ./parts { dollars }
+import ./words { say }
+
+pub view GoodsFields(edit goods: Draft<Goods>, needs: List<ShownNeed>) {
+  live chosen = needs.first_where(need => need.id == @goods.need_id.text())
+
+  // Choosing an essential suggests the rest, but leaves a description that the caseworker wrote.
+  fn suggest() {
+    need = @chosen else return
+    typed = @goods.title.text()
+    if not typed.is_blank() and not needs.any(other => other.essential.name == typed) { return }
+    @goods.title.set(need.essential.name)
+    @goods.quantity.set(Quantity.of(still_to_find(need)) else 1)
+  }
+
+  <label>
+    "Essential"
+    <select value={edit @goods.need_id} on.change={suggest()}>
+      <option value="">"Something that isn't on the list"</option>
+      for need in needs { <option value={need.id}>{option_label(need)}</option> }
+    </select>
+  </label>
+  <Field label="Description" value={edit @goods.title} required/>
+  <div class="field-row">
+    <Field label="How many" inputmode="numeric" value={edit @goods.quantity} required/>
+    <Field label="Date" type="date" value={edit @goods.date} required/>
+  </div>
+  <fieldset class="choices side-by-side" aria-label="Where it came from">
+    <label><input type="radio" value="bought" checked={edit @goods.origin}/>"Bought"</label>
+    <label><input type="radio" value="donated" checked={edit @goods.origin}/>"Donated"</label>
+  </fieldset>
+  if @goods.origin.bought.is_on() {
+    <div class="field-row">
+      <Field label="Total cost ($)" inputmode="decimal" value={edit @goods.origin.bought} required/>
+      <Field label="Shop" value={edit @goods.source}/>
+    </div>
+    if @chosen is some(need) and @goods.quantity.value() is some(quantity) {
+      <p class="muted">
+        "At the list price, that would be {dollars(need.essential.list_price * quantity)}."
+      </p>
+    }
+  } else if @goods.origin.value() == :donated {
+    <Field label="Donor" value={edit @goods.source}/>
+    <p class="muted">"A donation takes nothing from the allowance."</p>
+  }
+}
+
+fn still_to_find(need: ShownNeed) -> Int { need.missing - need.unconfirmed }
+
+fn option_label(need: ShownNeed) -> Text {
+  count = still_to_find(need)
+  if count == 0 {
+    "{need.essential.name} (covered)"
+  } else {
+    "{need.essential.name} ({count} to find)"
+  }
+}
+
+pub view HandoverFields(edit handover: Draft<Handover>) {
+  <div class="field-row">
+    <Field label="Amount ($)" inputmode="decimal" value={edit @handover.amount} required/>
+    <Field label="Date" type="date" value={edit @handover.date} required/>
+  </div>
+  <label>
+    "Given as"
+    <select value={edit @handover.method}>
+      for method in Method.all {
+        <option value={method.name}>{say(line_words.method(method))}</option>
+      }
+    </select>
+  </label>
+}

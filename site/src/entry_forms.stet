@@ -1,0 +1,76 @@
+// The forms with which a caseworker writes a line.
+import editing { Draft }
+import icons { Icon }
+import locale
+import time
+import widgets/toasts
+import ../../share/entries { Entry, Goods, Handover }
+import ../../src/lines
+import ../../src/sheets { ShownSheet }
+import ./entry_fields { GoodsFields, HandoverFields }
+import ./parts { FormButtons, FormDialog, dollars }
+
+type Form = goods | handover
+
+pub view EntryButtons(sheet: ShownSheet) {
+  var open: Form? = none
+
+  <button on.click={@open = :handover}><Icon name={icons.banknote}/>"Hand over money"</button>
+  <button class="primary" on.click={@open = :goods}><Icon name={icons.plus}/>"Add an item"</button>
+  if @open == :goods { <NewGoods sheet={sheet} on.close={@open = none}/> }
+  if @open == :handover { <NewHandover sheet={sheet} on.close={@open = none}/> }
+}
+
+view NewGoods(sheet: ShownSheet, on.close) {
+  var opened_on = today()
+  var draft = Draft<Goods>.blank().preset((edit new) => new.date.set(@opened_on))
+
+  fn save(goods: Goods) { await enter(sheet.id, :goods(goods)) }
+
+  <FormDialog title="What was bought or donated?" on.close={on.close()}>
+    <form
+      edits={edit @draft}
+      key={sheet.id}
+      on.submit={
+        await save(form)
+        form.reset()
+        on.close()
+      }
+    >
+      <GoodsFields goods={edit @draft} needs={sheet.needs}/>
+      <FormButtons submit="Add to the sheet" on.cancel={on.close()}/>
+    </form>
+  </FormDialog>
+}
+
+view NewHandover(sheet: ShownSheet, on.close) {
+  var opened_on = today()
+  var draft = Draft<Handover>.blank().preset((edit new) => new.date.set(@opened_on))
+
+  fn save(handover: Handover) { await enter(sheet.id, :handover(handover)) }
+
+  <FormDialog title="How much are you handing over?" on.close={on.close()}>
+    <form
+      edits={edit @draft}
+      key={sheet.id}
+      on.submit={
+        await save(form)
+        form.reset()
+        on.close()
+      }
+    >
+      <p class="muted">
+        "{dollars(sheet.figures.free)} is free, and {dollars(sheet.figures.held_back)} is held back for essentials."
+      </p>
+      <HandoverFields handover={edit @draft}/>
+      <FormButtons submit="Add to the sheet" on.cancel={on.close()}/>
+    </form>
+  </FormDialog>
+}
+
+fn enter(family_id: Str, entry: Entry) {
+  _ = await Server.lines.enter(family_id, entry)
+  toasts.show("Added. The family can confirm it now.", kind: :success)
+}
+
+fn today() -> time.Date { locale.local_date(Clock.now()) else time.date(Clock.now()) }
