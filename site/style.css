@@ -22,6 +22,11 @@
 .lines { display: grid; gap: .75rem; margin: 0; padding: 0; list-style: none }
 .lines:not(:has(li)) { display: none }
 
+/* A family's two answers, which are large enough for a thumb */
+.answers { display: grid; grid-template-columns: repeat(auto-fit, minmax(13rem, 1fr)); gap: .5rem }
+.answers button { height: auto; min-height: 3rem; font-size: 1.05rem; white-space: normal }
+.answers .ticked { border-color: transparent; background: var(--success-soft); color: var(--success); opacity: 1 }
+
 /* Signing in */
 .doorway { max-width: 27rem; padding-top: 8vh }
 .sign-in { width: 100%; max-width: 24rem; margin-inline: auto }

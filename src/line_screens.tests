@@ -1,8 +1,9 @@
 // What each person does to a line, through the page.
 import test_tabs { BrowserTab, css }
-import server/scenarios { wait }
+import server/scenarios { becomes_true, wait }
 import ./access { Part }
 import ./agency { Agency }
+import ./line { handover }
 import ./main { play }
 
 with scenarios, test_tabs
@@ -78,5 +79,92 @@ test "a line is entered once, whatever the network does" {
     tab.click("Add to the sheet")
     wait(45s)
     expect agency.sheet().lines.size == 1 and free(tab) == "$540.00"
+  })
+}
+
+// ## Answering and deciding
+
+test "the family's tick frees what was held back, and lets the supervisor accept" {
+  play(() => {
+    agency = Agency()
+    id = agency.enter(agency.beds(3, :bought(270)))
+    (home, office) = (agency.amal.open_tab("/"), open_sheet(agency, :supervisor))
+    office.click("All lines")
+    expect free(home) == "$370.00" and office.texts(css(".line button")) == ["Return"]
+
+    home.click("Yes, we got it: Beds × 3")
+    expect free(home) == "$670.00" and home.is_disabled("Yes, we got it: Beds × 3")
+    expect home.is_visible("Nothing is waiting for you.")
+
+    expect becomes_true(15s, () => office.is_visible("Accept Beds × 3"))
+    office.click("Accept Beds × 3")
+    expect agency.line(id).stage is :accepted and free(office) == "$670.00"
+  })
+}
+
+test "a question reaches the caseworker, whose correction goes back to the family" {
+  play(() => {
+    agency = Agency()
+    _ = agency.enter(agency.beds(3, :bought(270)))
+    home = agency.amal.open_tab("/")
+    home.click("Something is wrong: Beds × 3")
+    home.click("We got a different number or amount.")
+    home.type("Tell us more if you wish, in any language", "Only two came.")
+    home.click("Send the question")
+
+    desk = open_sheet(agency, :caseworker)
+    expect desk.texts(css(".note p")) == ["We got a different number or amount. Only two came."]
+    desk.click("Correct Beds × 3")
+    desk.type("How many", "2")
+    desk.type("Total cost ($)", "180")
+    desk.click("Save the correction")
+
+    home.reload()
+    home.click("Yes, we got it: Beds × 2")
+    expect free(home) == "$660.00"
+    home.click(css("summary"))
+    expect home.texts(css(".history b"))
+      == ["Entered by cam", "Question from amal", "Corrected by cam", "Confirmed by amal"]
+    expect home.texts(css(".history p"))[0] == "Beds × 3 · $270.00 · Mar 1, 2027"
+  })
+}
+
+test "a supervisor returns a line, and the caseworker replies or withdraws it" {
+  play(() => {
+    agency = Agency()
+    id = agency.confirmed(handover(100))
+    office = open_sheet(agency, :supervisor)
+    office.click("Return Money handed over")
+    office.type("What should the caseworker look at?", "Is this entered twice?")
+    office.click("Return the line")
+
+    desk = open_sheet(agency, :caseworker)
+    expect desk.texts(css(".note p")) == ["Is this entered twice?"]
+    if each(true, false) {
+      desk.click("Reply Money handed over")
+      desk.type("Your reply", "No, there were two.")
+      desk.click("Send the reply")
+      expect agency.line(id).stage is :confirmed and free(desk) == "$540.00"
+    } else {
+      desk.click("Withdraw Money handed over")
+      desk.type("Why shouldn't it count?", "Yes, sorry.")
+      desk.click("Withdraw the line")
+      expect agency.line(id).stage is :withdrawn and free(desk) == "$640.00"
+    }
+  })
+}
+
+test "a tick is stopped once if the amount changed while the family was looking away" {
+  play(() => {
+    agency = Agency()
+    id = agency.enter(handover(50))
+    home = agency.amal.open_tab("/")
+    agency.correct(id, handover(500))
+    expect becomes_true(15s, () => home.texts(css(".price")) == ["$500.00"])
+
+    home.click("Yes, we got it: Money handed over")
+    expect home.has_text(css("body"), "has changed since") and agency.line(id).stage is :waiting
+    home.click("Yes, we got it: Money handed over")
+    expect agency.line(id).stage is :confirmed
   })
 }

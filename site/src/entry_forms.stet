@@ -6,7 +6,8 @@ import time
 import widgets/toasts
 import ../../share/entries { Entry, Goods, Handover }
 import ../../src/lines
-import ../../src/sheets { ShownSheet }
+import ../../src/sheets { ShownNeed, ShownSheet }
+import ../../src/shown_lines { ShownLine }
 import ./entry_fields { GoodsFields, HandoverFields }
 import ./parts { FormButtons, FormDialog, dollars }
 
@@ -64,6 +65,29 @@ view NewHandover(sheet: ShownSheet, on.close) {
       </p>
       <HandoverFields handover={edit @draft}/>
       <FormButtons submit="Add to the sheet" on.cancel={on.close()}/>
+    </form>
+  </FormDialog>
+}
+
+pub view Correction(line: ShownLine, needs: List<ShownNeed>, on.close) {
+  var draft = Draft.of(line.entry)
+
+  <FormDialog title="Correct the line" on.close={on.close()}>
+    <form
+      edits={edit @draft}
+      key={line.version.id}
+      on.submit={
+        await Server.lines.correct(line.version.family_id, line.version.id, form)
+        on.close()
+      }
+    >
+      if @draft.goods.is_on() {
+        <GoodsFields goods={edit @draft.goods} needs={needs}/>
+      } else {
+        <HandoverFields handover={edit @draft.handover}/>
+      }
+      <p class="muted">"The family will be asked to confirm it again."</p>
+      <FormButtons submit="Save the correction" on.cancel={on.close()}/>
     </form>
   </FormDialog>
 }

@@ -2,12 +2,15 @@
 import icons { Icon }
 import locale
 import ../../share/steps { Stage }
+import ../../src/sheets { ShownNeed }
 import ../../src/shown_lines { ShownEvent, ShownLine }
+import ./answer_buttons { AnswerButtons }
 import ./line_words
 import ./parts { PictureIcon }
+import ./staff_buttons { StaffButtons }
 import ./words { say }
 
-pub view LineCard(line: ShownLine, ...li) {
+pub view LineCard(line: ShownLine, needs: List<ShownNeed>, ...li) {
   <li class="line is-{line.stage.name}" tabindex="-1" ...>
     <div class="top">
       if line.entry is :handover(_) {
@@ -31,6 +34,11 @@ pub view LineCard(line: ShownLine, ...li) {
         for i, event in line.history key i { <li><Happening event={event}/></li> }
       </ol>
     </details>
+    if line.actions.has(:question) {
+      <AnswerButtons line={line}/>
+    } else if not line.actions.is_empty() {
+      <StaffButtons line={line} needs={needs}/>
+    }
   </li>
 }
 

@@ -4,6 +4,7 @@ import locale
 import widgets/dialog
 import ../../share/money { Money, currency }
 import ../../share/needs { Picture }
+import ./words { say }
 
 pub fn dollars(amount: Money) -> Text { locale.money(amount, currency) }
 
@@ -41,7 +42,7 @@ pub view FormDialog(title: Str, children: view(), on.close) {
 
 pub view FormButtons(submit: Str, on.cancel) {
   <footer>
-    <button type="button" on.click={on.cancel()}>"Cancel"</button>
+    <button type="button" on.click={on.cancel()}>{say(:cancel)}</button>
     <button class="primary">{submit}</button>
   </footer>
 }

@@ -1,7 +1,6 @@
 // The body of a sheet: the lines that are waiting for this person, the essentials, and every line.
 import widgets/tabs
 import ../../src/sheets { ShownSheet }
-import ../../src/shown_lines { ShownLine }
 import ./line_card { LineCard }
 import ./need_views { Essentials }
 import ./words { say }
@@ -31,9 +30,9 @@ pub view SheetTabs(sheet: ShownSheet) {
     </tabs.Tabs>
     <tabs.Panel id="sheet" class="stack">
       match @chosen {
-        :for_you => <ForYou lines={sheet.lines}/>
+        :for_you => <ForYou sheet={sheet}/>
         :essentials => <Essentials sheet={sheet}/>
-        :lines => <AllLines lines={sheet.lines}/>
+        :lines => <AllLines sheet={sheet}/>
       }
     </tabs.Panel>
   </div>
@@ -48,23 +47,28 @@ view TabLabel(name: Str, count: Int) {
 
 // A line stays in its place once it has been dealt with. If the next one slid up under the finger,
 // a double tap would confirm or accept it unread.
-view ForYou(lines: List<ShownLine>) {
+view ForYou(sheet: ShownSheet) {
   var touched = Set<Text>()
-  live shown = lines.filter(line => line.is_my_turn or @touched.has(line.version.id))
+  live shown = sheet.lines.filter(line => line.is_my_turn or @touched.has(line.version.id))
 
+  if sheet.part is :family and not @shown.is_empty() {
+    <hgroup><h2>{say(:did_these_reach_you)}</h2><p>{say(:say_yes_only)}</p></hgroup>
+  }
   <ul class="lines">
     for line in @shown key line.version.id {
-      <LineCard line={line} on.click={_ = @touched.add(line.version.id)}/>
+      <LineCard line={line} needs={sheet.needs} on.click={_ = @touched.add(line.version.id)}/>
     }
   </ul>
-  if not lines.any(line => line.is_my_turn) {
+  if not sheet.lines.any(line => line.is_my_turn) {
     <p class="empty" role="status">{say(:nothing_for_you)}</p>
   }
 }
 
-view AllLines(lines: List<ShownLine>) {
+view AllLines(sheet: ShownSheet) {
   <ul class="lines">
-    for line in lines.reversed() key line.version.id { <LineCard line={line}/> }
+    for line in sheet.lines.reversed() key line.version.id {
+      <LineCard line={line} needs={sheet.needs}/>
+    }
   </ul>
-  if lines.is_empty() { <p class="empty">{say(:no_lines)}</p> }
+  if sheet.lines.is_empty() { <p class="empty">{say(:no_lines)}</p> }
 }

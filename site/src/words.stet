@@ -53,6 +53,17 @@ pub table Say                           | text: Literal? {
   is_accepted                           | `Accepted`
   is_withdrawn                          | `Withdrawn`
 
+  // The family's answer
+  did_these_reach_you                   | `Did these reach you?`
+  say_yes_only                          | `Say yes only to what you really received.`
+  we_got_it                             | `Yes, we got it`
+  something_wrong                       | `Something is wrong`
+  what_is_wrong                         | `What is wrong?`
+  tell_us_more                          | `Tell us more if you wish, in any language`
+  asking_is_safe                        | `It is always OK to ask. Your caseworker and their supervisor can read your question.`
+  send_question                         | `Send the question`
+  cancel                                | `Cancel`
+
   // A line's history
   history                               | `History`
   entered_by(name: Text)                | `Entered by {name}`

@@ -1,0 +1,63 @@
+// How a family ticks a line or questions it.
+import calls
+import icons { Icon }
+import ../../share/steps { Concern, Question }
+import ../../src/lines
+import ../../src/shown_lines { ShownLine }
+import ./line_words
+import ./parts { FormButtons, FormDialog }
+import ./words { say }
+
+pub view AnswerButtons(line: ShownLine) {
+  live decision = calls.deciding_on(line.version)
+  live title = line_words.title(line.entry)
+  live is_ticked = not line.actions.has(:confirm)
+  var is_asking = false
+
+  <div class="answers">
+    // This stays in its place once it's ticked, so that a second tap lands on nothing else.
+    <button
+      class.primary={line.stage is :waiting}
+      class.ticked={@is_ticked}
+      disabled={@is_ticked}
+      aria-label="{say(:we_got_it)}: {@title}"
+      on.click={await Server.lines.confirm(@decision.seen)}
+    >
+      <Icon name={icons.check}/>{say(:we_got_it)}
+    </button>
+    <button aria-label="{say(:something_wrong)}: {@title}" on.click={@is_asking = true}>
+      <Icon name={icons.message_circle_question_mark}/>{say(:something_wrong)}
+    </button>
+  </div>
+  if @is_asking {
+    <QuestionForm
+      about={@title}
+      on.ask={await Server.lines.question(@decision.seen, value)}
+      on.close={@is_asking = false}
+    />
+  }
+}
+
+view QuestionForm(about: Str, on.ask: Question, on.close) {
+  <FormDialog title={say(:what_is_wrong)} on.close={on.close()}>
+    <form
+      on.submit={
+        await on.ask(form)
+        await on.close()
+      }
+    >
+      <fieldset class="choices" name="concern">
+        <legend><bdi>{about}</bdi></legend>
+        for concern in Concern.all {
+          <label>
+            <input type="radio" name="concern" value={concern.name} required/>
+            {say(line_words.concern(concern))}
+          </label>
+        }
+      </fieldset>
+      <label>{say(:tell_us_more)} <textarea name="remark" dir="auto"></textarea></label>
+      <p class="muted">{say(:asking_is_safe)}</p>
+      <FormButtons submit={say(:send_question)} on.cancel={on.close()}/>
+    </form>
+  </FormDialog>
+}
