@@ -17,6 +17,7 @@
 
 @media (min-width: 60rem) {
   .with-sum { grid-template-columns: minmax(0, 1fr) 23rem }
+  .to-do { display: grid; grid-template-columns: 19rem minmax(0, 1fr); gap: 2rem; align-items: start }
 }
 
 .lines { display: grid; gap: .75rem; margin: 0; padding: 0; list-style: none }

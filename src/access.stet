@@ -141,6 +141,10 @@ pub fn Viewer.has_turn(self, line: Line) -> Bool {
   }
 }
 
+pub fn Viewer.turn_count(self, db: State) -> Int {
+  @lines(db).count(((_, line)) => @has_turn(line))
+}
+
 // What the page offers, which is what `line_for` allows.
 pub fn Viewer.actions(self, line: Line) -> List<Action> {
   Action.all.filter(action => part_for(action) == @part and @obstacle(line, action) is none)

@@ -11,6 +11,7 @@ import ./reset
 import ./sheets
 import ./sign_ins
 import ./state { database }
+import ./to_do
 
 // To keep one user from filling the server, add `calls_per_tenant` (`stet doc OVERLOAD`).
 pub fn config() -> http.Config {
@@ -29,6 +30,7 @@ pub fn add(edit router: backend.Router) {
   reset.add_routes(edit router)
   sheets.add_routes(edit router)
   sign_ins.add_routes(edit router)
+  to_do.add_routes(edit router)
   backend.add_sign_out(edit router, database)
   router.background(() => account_mail.send_links(database))
 }

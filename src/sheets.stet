@@ -42,7 +42,7 @@ export query own(user: User, db: State) -> ShownSheet? {
   show(db, access.viewer(db, access.of_user(user), try db.family_of(user.id)))
 }
 
-fn show(db: State, viewer: Viewer) -> ShownSheet {
+pub fn show(db: State, viewer: Viewer) -> ShownSheet {
   sheet = viewer.sheet(db)
   ShownSheet {
     id: viewer.family_id,
@@ -79,6 +79,9 @@ pub data Summary {
   name: Text,
   arrived: time.Date,
   caseworker: Text,
+  has_sign_in: Bool,
+  lines_for_me: Int,
+  lines_for_family: Int,
   missing: Int,
   figures: Figures,
 }
@@ -94,6 +97,9 @@ fn summarize(db: State, viewer: Viewer) -> Summary {
     name: details.name,
     arrived: details.arrived,
     caseworker: account.name_of(db, details.caseworker_id),
+    has_sign_in: db.sign_ins.count_by(it => it.family, viewer.family_id) > 0,
+    lines_for_me: viewer.turn_count(db),
+    lines_for_family: sheet.lines.count(line => line.stage() is :waiting),
     missing: sheet.needs.sum(need => sheet.missing(need)),
     figures: sheet.figures(),
   }

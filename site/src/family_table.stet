@@ -12,6 +12,9 @@ data Row {
   name: Text,
   arrived: time.Date,
   caseworker: Text,
+  has_sign_in: Bool,
+  lines_for_me: Int,
+  lines_for_family: Int,
   missing: Int,
   held_back: Money,
   free: Money,
@@ -20,8 +23,18 @@ data Row {
 Row is fields.Fields
 
 fn Row.new(family: Summary) -> Row {
-  Summary { id, name, arrived, caseworker, missing, figures, .. } = family
-  Row { id, name, arrived, caseworker, missing, held_back: figures.held_back, free: figures.free }
+  Row {
+    id: family.id,
+    name: family.name,
+    arrived: family.arrived,
+    caseworker: family.caseworker,
+    has_sign_in: family.has_sign_in,
+    lines_for_me: family.lines_for_me,
+    lines_for_family: family.lines_for_family,
+    missing: family.missing,
+    held_back: family.figures.held_back,
+    free: family.figures.free,
+  }
 }
 
 pub view FamilyTable(families: List<Summary>) {
@@ -29,6 +42,7 @@ pub view FamilyTable(families: List<Summary>) {
     data_table.column("name", "Family"),
     data_table.column("arrived", "Arrival"),
     data_table.column("caseworker", "Caseworker", filter: true),
+    data_table.column("waiting", "Waiting", has_data: false),
     data_table.column("missing", "Items missing"),
     data_table.column("held_back", "Held back"),
     data_table.column("free", "Free"),
@@ -45,10 +59,24 @@ pub view FamilyTable(families: List<Summary>) {
       match field {
         "name" => <a class="row-link" href="/families/{row.id}">{row.name}</a>
         "arrived" => "{locale.date(row.arrived)}"
+        "waiting" => <Waiting row={row}/>
         "held_back" => "{dollars(row.held_back)}"
         "free" => <b>{dollars(row.free)}</b>
         else => "{@table.cell_text(row, field)}"
       }
     }
   </DataTable>
+}
+
+view Waiting(row: Row) {
+  <span>
+    if row.lines_for_me > 0 {
+      <span class="badge warning">"{row.lines_for_me} for you"</span> " "
+    }
+    if not row.has_sign_in {
+      <span class="badge danger">"No sign-in yet"</span>
+    } else if row.lines_for_family > 0 {
+      <span class="badge">"{row.lines_for_family} for the family"</span>
+    }
+  </span>
 }

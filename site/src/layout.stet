@@ -4,7 +4,8 @@ import icons { Icon }
 import router
 import widgets/dialog
 import widgets/toasts
-import ../../src/account
+import ../../src/account { Me }
+import ../../src/to_do
 import ./sign_in { SignInAgain }
 
 // Goes around every screen.
@@ -27,28 +28,13 @@ pub view Doorway(children: view()) in Layout {
 // Goes around the screens that need an account.
 pub view Shell(children: view()) in Layout {
   live me = await Server.account.me()
-  live section = Text(router.segments().first() else "")
 
   task live { await Server.follow_changes() }
 
   <div class="shell">
     <header>
       <Brand/>
-      <nav>
-        if @me.duties.has(:read_list) {
-          <a href="/" aria-current={if @section is "" | "families" { "page" }}>
-            <Icon name={icons.users}/>"Families"
-          </a>
-          <a href="/essentials" aria-current={if @section == "essentials" { "page" }}>
-            <Icon name={icons.bed_double}/>"Essentials"
-          </a>
-        }
-        if @me.duties.has(:manage_staff) {
-          <a href="/people" aria-current={if @section == "people" { "page" }}>
-            <Icon name={icons.id_card}/>"Staff"
-          </a>
-        }
-      </nav>
+      if @me.role is not :family { <StaffNav me={@me}/> }
       <div class="row">
         <a href="/account" aria-label="Your account"><Avatar name={@me.name}/></a>
         <button class="ghost" on.click={Server.sign_out("/")}>"Sign out"</button>
@@ -58,6 +44,29 @@ pub view Shell(children: view()) in Layout {
   </div>
   <dialog.ConfirmDialog/>
   <toasts.ToastList/>
+}
+
+view StaffNav(me: Me) {
+  live section = Text(router.segments().first() else "")
+  live waiting = Server.to_do.count()
+
+  <nav>
+    <a href="/" aria-current={if @section is "" | "families" { "page" }}>
+      <Icon name={icons.users}/>"Families"
+    </a>
+    <a href="/to-do" aria-current={if @section == "to-do" { "page" }}>
+      <Icon name={icons.list_checks}/>"To do"
+      if @waiting is some(count) and count > 0 { <span class="badge warning">"{count}"</span> }
+    </a>
+    <a href="/essentials" aria-current={if @section == "essentials" { "page" }}>
+      <Icon name={icons.bed_double}/>"Essentials"
+    </a>
+    if me.duties.has(:manage_staff) {
+      <a href="/people" aria-current={if @section == "people" { "page" }}>
+        <Icon name={icons.id_card}/>"Staff"
+      </a>
+    }
+  </nav>
 }
 
 view Brand() {
