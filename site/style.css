@@ -28,9 +28,13 @@
 .answers button { height: auto; min-height: 3rem; font-size: 1.05rem; white-space: normal }
 .answers .ticked { border-color: transparent; background: var(--success-soft); color: var(--success); opacity: 1 }
 
+.to-do { border-top: 1px solid var(--border) }
+.sign-ins { --gap: .5rem; overflow-wrap: anywhere }
+
 /* Signing in */
 .doorway { max-width: 27rem; padding-top: 8vh }
-.sign-in { width: 100%; max-width: 24rem; margin-inline: auto }
+.doorway .brand { display: flex; align-items: center; gap: .75rem; color: var(--primary-text); font: 700 1.4rem var(--font-heading); text-decoration: none }
+.doorway .brand svg { width: 2.5rem; height: 2.5rem }
 .signed-out { visibility: hidden }
 .sign-in-again { width: 26rem; border: 0; background: none; box-shadow: none }
 .sign-in-again[open] { display: grid; gap: 1rem }
@@ -46,7 +50,7 @@
 .choices label { width: auto; padding: .7rem .9rem; border: 1px solid var(--input); border-radius: var(--radius); cursor: pointer }
 .choices label:has(:checked) { border-color: var(--ring); background: var(--selected) }
 .pictures { display: flex; flex-flow: row wrap; gap: .5rem }
-.pictures label { position: relative; cursor: pointer }
+.pictures label { position: relative; display: block; cursor: pointer }
 .pictures :checked + .picture { background: var(--primary); color: var(--primary-foreground) }
 .pictures :focus-visible + .picture { outline: 2px solid var(--ring); outline-offset: 2px }
 

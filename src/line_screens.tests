@@ -36,7 +36,7 @@ test "a caseworker enters a purchase, starting from what's missing" {
 
     tab.click("All lines")
     expect tab.texts(css(".line .top :is(h3, p, b)"))
-      == ["Bed × 2", "Mar 1, 2027 · Sleep Well · On the list as: Bed", "$170.00"]
+      == ["Bed × 2", "$170.00", "Mar 1, 2027 · Sleep Well · On the list: Bed, $100.00 each"]
     tab.click("Add an item")
     tab.type("Essential", "Bed (1 to find)")
   })

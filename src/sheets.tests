@@ -11,7 +11,7 @@ import ./main { play }
 with scenarios
 
 // The allowance, then what's spent, handed over, being checked, remaining, held back and free.
-pub fn shown_sum(tab: BrowserTab) -> Text { tab.texts(css(".sum dd")).join(" | ") }
+pub fn shown_sum(tab: BrowserTab) -> Text { tab.texts(css(".sum .amount")).join(" | ") }
 
 test "a new sheet holds back the price of everything on the list" with test_tabs {
   play(() => {

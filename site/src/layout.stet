@@ -21,7 +21,7 @@ pub view Layout(children: view()) {
 }
 
 // Goes around the screens that a visitor can reach.
-pub view Doorway(children: view()) in Layout {
+pub view Doorway(children: view()) {
   <main class="flow narrow doorway"><Brand/> children()</main>
 }
 

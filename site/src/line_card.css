@@ -9,9 +9,11 @@
   background: var(--card);
   overflow-wrap: anywhere;
 }
-.top { display: grid; grid-template-columns: auto minmax(0, 1fr) auto; align-items: start; gap: .85rem }
+.top { display: grid; grid-template-columns: auto minmax(0, 1fr) auto; align-items: start; gap: .1rem .85rem }
+.top > :global(.picture) { grid-row: span 2 }
+h3, p { margin: 0 }
 h3 { font: 600 1.1rem / 1.25 var(--font-sans) }
-.about { color: var(--muted-foreground); font-size: .875rem }
+.about { grid-column: 2 / -1; color: var(--muted-foreground); font-size: .875rem }
 .price { font-size: 1.1rem; line-height: 1.25; font-variant-numeric: tabular-nums }
 .is-withdrawn :is(h3, .price) { color: var(--muted-foreground); text-decoration: line-through }
 
@@ -21,6 +23,6 @@ h3 { font: 600 1.1rem / 1.25 var(--font-sans) }
 
 details { margin: 0; padding: 0; border: 0 }
 summary { display: flex; align-items: center; gap: .5rem; min-height: 0; padding: 0 }
-summary > span:not(.badge) { margin-inline-start: auto; color: var(--muted-foreground); font-size: .875rem; font-weight: 400 }
+summary > span:not(.badge) { flex: 1; text-align: end; color: var(--muted-foreground); font-size: .875rem; font-weight: 400 }
 .history { display: grid; gap: .6rem; margin: .85rem 0 0; padding: 0; list-style: none }
 .history li { margin: 0; padding-inline-start: .85rem; border-inline-start: 2px solid var(--border) }

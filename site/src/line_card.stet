@@ -6,7 +6,7 @@ import ../../src/sheets { ShownNeed }
 import ../../src/shown_lines { ShownEvent, ShownLine }
 import ./answer_buttons { AnswerButtons }
 import ./line_words
-import ./parts { PictureIcon }
+import ./parts { PictureIcon, dollars }
 import ./staff_buttons { StaffButtons }
 import ./words { say }
 
@@ -18,14 +18,14 @@ pub view LineCard(line: ShownLine, needs: List<ShownNeed>, ...li) {
       } else {
         <PictureIcon picture={line.essential?.picture else :box}/>
       }
-      <div>
-        <h3><bdi>{line_words.title(line.entry)}</bdi></h3>
-        <p class="about">
-          {line_words.circumstances(line.entry)}
-          if line.essential is some(essential) { " · {say(:counts_toward(essential.name))}" }
-        </p>
-      </div>
+      <h3><bdi>{line_words.title(line.entry)}</bdi></h3>
       <b class="price" class.success={line.entry.is_donation()}>{line_words.price(line.entry)}</b>
+      <p class="about">
+        {line_words.circumstances(line.entry)}
+        if line.essential is some(essential) {
+          " · {say(:counts_toward(essential.name, dollars(essential.list_price)))}"
+        }
+      </p>
     </div>
     if open_note(line) is some(event) { <div class="note"><Happening event={event}/></div> }
     <details>
@@ -56,7 +56,7 @@ view Happening(event: ShownEvent) {
 table tone(stage: Stage) -> Literal {
   :waiting                 => "warning"
   :questioned or :returned => "danger"
-  :confirmed               => "primary"
+  :confirmed               => "hue-1"
   :accepted                => "success"
   :withdrawn               => "muted"
 }

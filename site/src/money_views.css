@@ -7,7 +7,7 @@
   border-radius: calc(var(--radius) * 1.5);
   background: var(--selected);
 }
-.headline { display: grid; font-weight: 600 }
+.headline { display: grid; margin: 0; font-weight: 600 }
 .headline strong { font: 700 2.75rem / 1.15 var(--font-heading); color: var(--primary-text) }
 .headline small { font-weight: 400 }
 
@@ -18,6 +18,11 @@
 .legend li { display: grid; margin: 0 }
 .legend b { padding-inline-start: 1.25em }
 
+@media (max-width: 36rem) {
+  .legend { display: grid; gap: .15rem }
+  .legend li { display: flex; justify-content: space-between }
+}
+
 .swatch { display: inline-block; width: .75em; height: .75em; margin-inline-end: .5em; border-radius: .2em }
 .swatch, .bar { print-color-adjust: exact }
 .share-spent { background: light-dark(#52627a, #93a3bb) }
@@ -27,10 +32,11 @@
 .share-free { background: var(--chart-1) }
 
 .sum dl { display: grid; gap: .8rem; margin-block: 1rem 0 }
-.sum dl > div { display: flex; justify-content: space-between; gap: 1rem }
+.sum dl > div { display: grid; grid-template-columns: 1fr auto; gap: 0 1rem }
 .sum dt { color: var(--foreground); font-size: inherit; font-weight: inherit }
-.sum dd { margin: 0; white-space: nowrap; font-variant-numeric: tabular-nums }
-.sum small { display: block; color: var(--muted-foreground); font-weight: 400 }
+.sum dd { margin: 0 }
+.amount { white-space: nowrap; font-variant-numeric: tabular-nums }
+.hint { grid-column: 1 / -1; color: var(--muted-foreground); font-size: .85rem; font-weight: 400 }
 .total { font-weight: 650 }
 .total:not(:first-child) { padding-top: .8rem; border-top: 1px solid var(--input) }
 .sum .result > * { color: var(--primary-text); font-size: 1.1rem }

@@ -65,23 +65,29 @@ pub view MoneySum(figures: Figures) {
     <h2>{say(:how_it_adds_up)}</h2>
     <dl>
       <div class="total">
-        <dt>{say(:allowance)} <small>{say(:allowance_hint)}</small></dt>
-        <dd>{dollars(figures.allowance)}</dd>
+        <dt>{say(:allowance)}</dt>
+        <dd class="amount">{dollars(figures.allowance)}</dd>
+        <dd class="hint">{say(:allowance_hint)}</dd>
       </div>
       <Deduction share={:spent} hint={:spent_hint} figures={figures}/>
       <Deduction share={:handed_over} hint={:handed_over_hint} figures={figures}/>
       <Deduction share={:being_checked} hint={:being_checked_hint} figures={figures}/>
-      <div class="total"><dt>{say(:remaining)}</dt><dd>{dollars(figures.remaining)}</dd></div>
+      <div class="total">
+        <dt>{say(:remaining)}</dt><dd class="amount">{dollars(figures.remaining)}</dd>
+      </div>
       <Deduction share={:held_back} hint={@held_back_hint} figures={figures}/>
-      <div class="total result"><dt>{say(:free)}</dt><dd>{dollars(figures.free)}</dd></div>
+      <div class="total result">
+        <dt>{say(:free)}</dt><dd class="amount">{dollars(figures.free)}</dd>
+      </div>
     </dl>
   </div>
 }
 
 view Deduction(share: Share, hint: Say, figures: Figures) {
   <div>
-    <dt><Swatch share={share}/>{say(share.label())} <small>{say(hint)}</small></dt>
-    <dd>"− {dollars(share.amount(figures))}"</dd>
+    <dt><Swatch share={share}/>{say(share.label())}</dt>
+    <dd class="amount">"− {dollars(share.amount(figures))}"</dd>
+    <dd class="hint">{say(hint)}</dd>
   </div>
 }
 

@@ -1,5 +1,5 @@
 ul { margin: 0; padding: 0; list-style: none }
-li { margin: 0 }
+li, .need :is(h3, p) { margin: 0 }
 
 .needs { display: grid; grid-template-columns: repeat(auto-fill, minmax(12.5rem, 1fr)); gap: .75rem }
 .need {

@@ -13,13 +13,13 @@ pub view PictureIcon(picture: Picture) {
     match picture {
       :bed => <Icon name={icons.bed_single}/>
       :bedding => <Icon name={icons.layers}/>
-      :table => <Icon name={icons.hand_platter}/>
+      :table => <TableIcon/>
       :chair => <Icon name={icons.armchair}/>
       :sofa => <Icon name={icons.sofa}/>
       :lamp => <Icon name={icons.lamp}/>
       :cooking => <Icon name={icons.cooking_pot}/>
       :dishes => <Icon name={icons.utensils}/>
-      :bath => <Icon name={icons.bath}/>
+      :bath => <Icon name={icons.towel_rack}/>
       :cleaning => <Icon name={icons.spray_can}/>
       :food => <Icon name={icons.shopping_basket}/>
       :clothes => <Icon name={icons.shirt}/>
@@ -30,6 +30,21 @@ pub view PictureIcon(picture: Picture) {
       :box => <Icon name={icons.package}/>
     }
   </span>
+}
+
+// Lucide's only tables are spreadsheets.
+view TableIcon() {
+  <svg
+    viewBox="0 0 24 24"
+    fill="none"
+    stroke="currentColor"
+    stroke-width="1.8"
+    stroke-linecap="round"
+    stroke-linejoin="round"
+    aria-hidden="true"
+  >
+    <path d="M2 11l4-5h12l4 5zM4 11v8M20 11v8M8 11v4M16 11v4"/>
+  </svg>
 }
 
 // A dialog for a form, which a stray click outside doesn't close.

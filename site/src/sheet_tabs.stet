@@ -45,8 +45,8 @@ view TabLabel(name: Str, count: Int) {
   }
 }
 
-// A line stays in its place once it has been dealt with. If the next one slid up under the finger,
-// a double tap would confirm or accept it unread.
+// A line stays in its place once it has been dealt with, so that the person sees what they
+// did and can put a slip right.
 view ForYou(sheet: ShownSheet) {
   var touched = Set<Text>()
   live shown = sheet.lines.filter(line => line.is_my_turn or @touched.has(line.version.id))

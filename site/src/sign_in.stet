@@ -4,7 +4,10 @@ import ./layout { Field }
 
 pub view SignInForm() {
   <form class="card sign-in" on.submit={await Server.account.sign_in(form)}>
-    <h1>"Welcome"</h1>
+    <hgroup>
+      <h1>"Welcome"</h1>
+      <p>"See what has arrived, what is still missing, and what money is yours."</p>
+    </hgroup>
     <Field label="Email" name="email" type="email" required autocomplete="username"/>
     <Field
       label="Password"

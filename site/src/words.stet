@@ -1,84 +1,84 @@
 // Everything that a family reads. Keep it plain, since many are reading a second language.
 import messages
 
-pub table Say                           | text: Literal? {
-  household(adults: Int, children: Int) | `{adults, plural, one {# adult} other {# adults}}{children, plural, =0 {} one {, # child} other {, # children}}`
-  arrival(date: Text)                   | `Arrival: {date}`
-  caseworker(name: Text)                | `Caseworker: {name}`
-  who_can_confirm                       | `Who can confirm`
-  only_the_family                       | `Only the family can say what has reached them. The staff cannot do it for them.`
-  invited                               | `Invited`
+pub table Say                            | text: Literal? {
+  household(adults: Int, children: Int)  | `{adults, plural, one {# adult} other {# adults}}{children, plural, =0 {} one {, # child} other {, # children}}`
+  arrival(date: Text)                    | `Arrival: {date}`
+  caseworker(name: Text)                 | `Caseworker: {name}`
+  who_can_confirm                        | `Who can confirm`
+  only_the_family                        | `Only the family can say what has reached them. The staff cannot do it for them.`
+  invited                                | `Invited`
 
   // The money
-  allowance                             | `Allowance`
-  allowance_hint                        | `A fixed amount that belongs to the family.`
-  spent                                 | `Spent`
-  spent_hint                            | `Purchases that were confirmed and accepted. Donations cost nothing.`
-  handed_over                           | `Already handed over`
-  handed_over_hint                      | `Money that the family has received.`
-  being_checked                         | `Being checked`
-  being_checked_hint                    | `Set aside until the family confirms it and a supervisor accepts it.`
-  remaining                             | `What remains`
-  held_back                             | `Held back`
-  held_back_hint                        | `To buy the essentials that are still missing.`
-  capped_hint(cost: Text)               | `The missing essentials cost {cost}, so all that remains is held back.`
-  free                                  | `Free to hand over`
-  of_allowance(allowance: Text)         | `from an allowance of {allowance}`
-  how_it_adds_up                        | `How it adds up`
+  allowance                              | `Allowance`
+  allowance_hint                         | `A fixed amount that belongs to the family.`
+  spent                                  | `Spent`
+  spent_hint                             | `Purchases that were confirmed and accepted. Donations cost nothing.`
+  handed_over                            | `Already handed over`
+  handed_over_hint                       | `Money that the family has received.`
+  being_checked                          | `Being checked`
+  being_checked_hint                     | `Set aside until the family confirms it and a supervisor accepts it.`
+  remaining                              | `What remains`
+  held_back                              | `Held back`
+  held_back_hint                         | `To buy the essentials that are still missing.`
+  capped_hint(cost: Text)                | `The missing essentials cost {cost}, so all that remains is held back.`
+  free                                   | `Free to hand over`
+  of_allowance(allowance: Text)          | `from an allowance of {allowance}`
+  how_it_adds_up                         | `How it adds up`
 
   // The essentials
-  still_missing                         | `Still missing`
-  nothing_missing                       | `Every essential has arrived.`
-  have_arrived                          | `Arrived`
-  count_of(count: Int, needed: Int)     | `{count} of {needed} received`
-  unconfirmed(count: Int)               | `Not confirmed yet: {count}`
+  still_missing                          | `Still missing`
+  nothing_missing                        | `Every essential has arrived.`
+  have_arrived                           | `Arrived`
+  count_of(count: Int, needed: Int)      | `{count} of {needed} received`
+  unconfirmed(count: Int)                | `Not confirmed yet: {count}`
 
   // The lines
-  for_you                               | `For you`
-  essentials                            | `Essentials`
-  all_lines                             | `All lines`
-  nothing_for_you                       | `Nothing is waiting for you.`
-  no_lines                              | `Nothing has been entered yet.`
-  money_handed_over                     | `Money handed over`
-  donated                               | `Donated`
-  cash                                  | `Cash`
-  bank_check                            | `Check`
-  card                                  | `Prepaid card`
-  transfer                              | `Bank transfer`
-  counts_toward(name: Text)             | `On the list as: {name}`
-  is_waiting                            | `Waiting for the family`
-  is_questioned                         | `Questioned by the family`
-  is_confirmed                          | `Confirmed by the family`
-  is_returned                           | `Returned to the caseworker`
-  is_accepted                           | `Accepted`
-  is_withdrawn                          | `Withdrawn`
+  for_you                                | `For you`
+  essentials                             | `Essentials`
+  all_lines                              | `All lines`
+  nothing_for_you                        | `Nothing is waiting for you.`
+  no_lines                               | `Nothing has been entered yet.`
+  money_handed_over                      | `Money handed over`
+  donated                                | `Donated`
+  cash                                   | `Cash`
+  bank_check                             | `Check`
+  card                                   | `Prepaid card`
+  transfer                               | `Bank transfer`
+  counts_toward(name: Text, price: Text) | `On the list: {name}, {price} each`
+  is_waiting                             | `Waiting for the family`
+  is_questioned                          | `Questioned by the family`
+  is_confirmed                           | `Confirmed by the family`
+  is_returned                            | `Returned to the caseworker`
+  is_accepted                            | `Accepted`
+  is_withdrawn                           | `Withdrawn`
 
   // The family's answer
-  did_these_reach_you                   | `Did these reach you?`
-  say_yes_only                          | `Say yes only to what you really received.`
-  we_got_it                             | `Yes, we got it`
-  something_wrong                       | `Something is wrong`
-  what_is_wrong                         | `What is wrong?`
-  tell_us_more                          | `Tell us more if you wish, in any language`
-  asking_is_safe                        | `It is always OK to ask. Your caseworker and their supervisor can read your question.`
-  send_question                         | `Send the question`
-  cancel                                | `Cancel`
+  did_these_reach_you                    | `Did these reach you?`
+  say_yes_only                           | `Say yes only to what you really received.`
+  we_got_it                              | `Yes, we got it`
+  something_wrong                        | `Something is wrong`
+  what_is_wrong                          | `What is wrong?`
+  tell_us_more                           | `Tell us more if you wish, in any language`
+  asking_is_safe                         | `It is always OK to ask. Your caseworker and their supervisor can read your question.`
+  send_question                          | `Send the question`
+  cancel                                 | `Cancel`
 
   // A line's history
-  history                               | `History`
-  entered_by(name: Text)                | `Entered by {name}`
-  corrected_by(name: Text)              | `Corrected by {name}`
-  reply_from(name: Text)                | `Reply from {name}`
-  withdrawn_by(name: Text)              | `Withdrawn by {name}`
-  confirmed_by(name: Text)              | `Confirmed by {name}`
-  questioned_by(name: Text)             | `Question from {name}`
-  accepted_by(name: Text)               | `Accepted by {name}`
-  returned_by(name: Text)               | `Returned by {name}`
-  not_received                          | `We did not get this.`
-  wrong_number                          | `We got a different number or amount.`
-  damaged                               | `It is broken or we cannot use it.`
-  wrong_price                           | `The price looks wrong.`
-  other_concern                         | `We have another question.`
+  history                                | `History`
+  entered_by(name: Text)                 | `Entered by {name}`
+  corrected_by(name: Text)               | `Corrected by {name}`
+  reply_from(name: Text)                 | `Reply from {name}`
+  withdrawn_by(name: Text)               | `Withdrawn by {name}`
+  confirmed_by(name: Text)               | `Confirmed by {name}`
+  questioned_by(name: Text)              | `Question from {name}`
+  accepted_by(name: Text)                | `Accepted by {name}`
+  returned_by(name: Text)                | `Returned by {name}`
+  not_received                           | `We did not get this.`
+  wrong_number                           | `We got a different number or amount.`
+  damaged                                | `It is broken or we cannot use it.`
+  wrong_price                            | `The price looks wrong.`
+  other_concern                          | `We have another question.`
 }
 
 pub Say is translated
