@@ -61,3 +61,7 @@
 
 /* A message with a button beside it */
 .notice { display: flex; flex-wrap: wrap; align-items: center; justify-content: space-between; gap: .5rem 1rem }
+
+@media print {
+  .screen-only { display: none }
+}

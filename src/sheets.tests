@@ -114,3 +114,19 @@ test "a sheet opens on the lines that are waiting for whoever opened it" with te
     expect first_seen == ["Rug × 1", "Beds × 1", "Oak table × 1"]
   })
 }
+
+test "the statement has every line that counts, and the same sum as the sheet" with test_tabs {
+  play(() => {
+    tab = busy_agency().amal.open_tab("/")
+    on_sheet = shown_sum(tab)
+    tab.click("Statement")
+    expect tab.texts(css("tbody td")).chunks(4).map(cells => cells.join(" | ")) == [
+      "Beds × 2 | Mar 1, 2027 | Accepted | $170.00",
+      "Oak table × 1 | Mar 1, 2027 | Confirmed by the family | Donated",
+      "Money handed over | Mar 1, 2027 | Accepted | $50.00",
+      "Beds × 1 | Mar 1, 2027 | Questioned by the family | $95.00",
+      "Rug × 1 | Mar 1, 2027 | Waiting for the family | $24.50",
+    ]
+    expect shown_sum(tab) == on_sheet
+  })
+}

@@ -10,6 +10,7 @@ import ./people_screen
 import ./reset_screens
 import ./sheet_screen
 import ./sign_in { SignInForm }
+import ./statement_screen
 import ./to_do_screen
 
 // The page's settings, which an ordinary app leaves as they are.

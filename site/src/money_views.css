@@ -31,6 +31,7 @@
 .share-held_back { background: #e0a030 }
 .share-free { background: var(--chart-1) }
 
+.sum { break-inside: avoid }
 .sum dl { display: grid; gap: .8rem; margin-block: 1rem 0 }
 .sum dl > div { display: grid; grid-template-columns: 1fr auto; gap: 0 1rem }
 .sum dt { color: var(--foreground); font-size: inherit; font-weight: inherit }

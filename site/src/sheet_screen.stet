@@ -26,6 +26,9 @@ pub view SheetPage(sheet: ShownSheet) {
   <header>
     <SheetHeading sheet={sheet}/>
     <div class="row">
+      <a class="button ghost" href="/families/{sheet.id}/statement">
+        <Icon name={icons.file_text}/>{say(:statement)}
+      </a>
       if sheet.part is :caseworker { <EntryButtons sheet={sheet}/> }
       if sheet.part is :supervisor {
         <button on.click={@is_editing = true}><Icon name={icons.pencil}/>"Edit details"</button>

@@ -79,6 +79,15 @@ pub table Say                            | text: Literal? {
   damaged                                | `It is broken or we cannot use it.`
   wrong_price                            | `The price looks wrong.`
   other_concern                          | `We have another question.`
+
+  // The statement
+  statement                              | `Statement`
+  print                                  | `Print`
+  back                                   | `Back`
+  item                                   | `Item`
+  date                                   | `Date`
+  status                                 | `Status`
+  amount                                 | `Amount`
 }
 
 pub Say is translated
