@@ -45,5 +45,6 @@ The brief leaves these open. Each has the answer that the app gives today.
 - Once the family has confirmed a line, the caseworker can only change it if a supervisor returns it.
 - A returned or questioned purchase stays set aside until it's corrected or withdrawn. Returning a line doesn't take away the family's tick.
 - The family can read every note on their lines, including a supervisor's.
+- A caseworker can add a receipt to a line, or replace it, until the line is accepted, and the family's tick stays. It's a photo or a PDF of up to 10 MB, and is shown as it was sent, with any location that the camera put in it.
 - A line can't be dated in the future, but can be dated before the family arrived.
 - Amounts are in US dollars.

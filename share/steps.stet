@@ -14,6 +14,7 @@ pub data Question { concern: Concern, remark: Remark = "" }
 pub type Step =
   | entered(Entry)
   | corrected(Entry)
+  | attached
   | replied(Reason)
   | withdrawn(Reason)
   | confirmed
@@ -22,12 +23,22 @@ pub type Step =
   | returned(Reason)
 
 // A step without its details, for asking who may take it and when.
-pub type Action = enter | correct | reply | withdraw | confirm | question | accept | send_back
+pub type Action =
+  | enter
+  | correct
+  | attach
+  | reply
+  | withdraw
+  | confirm
+  | question
+  | accept
+  | send_back
 
 pub fn Step.action(self) -> Action {
   match self {
     :entered(_) => :enter
     :corrected(_) => :correct
+    :attached => :attach
     :replied(_) => :reply
     :withdrawn(_) => :withdraw
     :confirmed => :confirm

@@ -21,7 +21,7 @@
 }
 
 .lines { display: grid; gap: .75rem; margin: 0; padding: 0; list-style: none }
-.lines:not(:has(li)) { display: none }
+:is(.lines, .receipt-progress):not(:has(li)) { display: none }
 
 /* A family's two answers, which are large enough for a thumb */
 .answers { display: grid; grid-template-columns: repeat(auto-fit, minmax(13rem, 1fr)); gap: .5rem }

@@ -2,7 +2,7 @@
 // test the caller themselves.
 import calls
 import server/backend { Staff, Tx, User }
-import server/private_rows { Reader }
+import server/private_rows { Private, Reader }
 import ../share/roles { Role }
 import ../share/steps { Action }
 import ./line { Line }
@@ -92,13 +92,7 @@ pub fn viewers(db: State, caller: Caller) -> List<Viewer> {
 
 // The family's lines with their ids, oldest first.
 pub fn Viewer.lines(self, db: State) -> List<(Text, Line)> {
-  rows = db.lines.all().under(@family_id).to_list()
-  rows.map(
-    ((key, stored)) => (
-      copy key.1,
-      copy (stored.read(@reader) else panic("a line's key begins with its owner")),
-    )
-  )
+  db.lines.all().under(@family_id).map(row => (copy row.key().1, @open(row.value())))
 }
 
 pub fn Viewer.sheet(self, db: State, without: Str? = none) -> Sheet {
@@ -107,11 +101,19 @@ pub fn Viewer.sheet(self, db: State, without: Str? = none) -> Sheet {
 
 // ## One line
 
+pub fn Viewer.line(self, db: State, id: Str) -> Line {
+  @open(db.lines.get((@family_id, id)) else fail calls.not_found("That line isn't on the sheet."))
+}
+
+fn Viewer.open(self, stored: Private<Line>) -> Line {
+  stored.read(@reader) else panic("a line's key begins with its owner")
+}
+
 // Each step belongs to just one part, so no rank lets the staff answer for a family.
 pub table part_for(action: Action) -> Part {
-  :confirm or :question                     => :family
-  :enter or :correct or :reply or :withdraw => :caseworker
-  :accept or :send_back                     => :supervisor
+  :confirm or :question                                => :family
+  :enter or :correct or :attach or :reply or :withdraw => :caseworker
+  :accept or :send_back                                => :supervisor
 }
 
 table Part.refusal(self) -> Str {
@@ -153,8 +155,7 @@ pub fn Viewer.actions(self, line: Line) -> List<Action> {
 // Returns the line if the viewer can take this action on it now, and otherwise says why not.
 pub fn Viewer.line_for(self, db: State, id: Str, action: Action) -> Line {
   @permit(action)
-  stored = db.lines.get((@family_id, id)) else fail calls.not_found("That line isn't on the sheet.")
-  line = stored.read(@reader) else panic("a line's key begins with its owner")
+  line = @line(db, id)
   if @obstacle(line, action) is some(reason) { fail calls.invalid(reason) }
   line
 }

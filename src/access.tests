@@ -12,6 +12,7 @@ import ./people { invited }
 import ./sign_ins { family_member }
 import ./essentials
 import ./families
+import ./receipts { attaching }
 import ./sheets
 
 // This fails if a user can see or change what's another's, or use what's only for staff. It finds
@@ -102,6 +103,7 @@ fn take_every_step(
   title = Title.of("{name}'s rug") else panic("that's short enough")
   (rug, cheaper) = (goods(title, 1, :bought(40)), goods(title, 1, :bought(30)))
   id = caseworker.send(Server.lines.enter(family_id, rug))
+  caseworker.send(attaching(family_id, id, "%PDF-1.4 {title}"))
   family.send(Server.lines.question(newest_line(family), not_received))
   caseworker.send(Server.lines.reply(newest_line(family), "It came today."))
   supervisor.send(Server.lines.send_back(newest_line(family), "Check the price."))

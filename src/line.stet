@@ -1,4 +1,5 @@
 // One line of a family's sheet, and when each step can be taken on it. access.stet says by whom.
+import server/backend_uploads { SavedFile }
 import ../share/entries { Entry }
 import ../share/steps { Action, Stage, Step }
 
@@ -14,6 +15,7 @@ pub data Line {
   entry: Entry,
   answer: Answer = :waiting,
   review: Review = :pending,
+  receipt: SavedFile? = none,
   history: List<Event> = [],
 } where review is not :accepted or answer is :confirmed
 
@@ -48,6 +50,7 @@ table obstacles(action: Action, review: Review, answer: Answer) -> Str? {
   :send_back            | _          | _          => none
   _                     | :accepted  | _          => "This line has already been accepted."
   :confirm              | _          | :confirmed => "Your family has already confirmed this."
+  :attach               | _          | _          => none
   :confirm or :question | _          | _          => none
   :accept               | _          | :confirmed => none
   :accept               | _          | _          => "The family has to confirm this first."
@@ -63,10 +66,11 @@ pub fn Line.after(self, event: Event) -> Line {
 
   history = @history + [copy event]
   match event.step {
-    :entered(entry) | :corrected(entry) => Line { entry, history }
+    :entered(entry) | :corrected(entry) => Line { entry, receipt: @receipt, history }
+    :attached => Line { ..self, history }
     :replied(_) => {
       answer: Answer = if @answer is :confirmed { :confirmed } else { :waiting }
-      Line { entry: @entry, answer, history }
+      Line { ..self, answer, review: :pending, history }
     }
     :withdrawn(_) => Line { ..self, review: :withdrawn, history }
     :confirmed => Line { ..self, answer: :confirmed, history }

@@ -32,10 +32,12 @@ fn possible_after(steps: [Step]) -> List<Action> {
 }
 
 test "each stage allows just the steps that make sense" {
-  expect possible_after([]) == [:correct, :withdraw, :confirm, :question, :send_back]
-  expect possible_after([doubt]) == [:correct, :reply, :withdraw, :confirm, :question, :send_back]
-  expect possible_after([:confirmed]) == [:question, :accept, :send_back]
-  expect possible_after([:confirmed, :returned("Why?")]) == [:correct, :reply, :withdraw, :question]
+  expect possible_after([]) == [:correct, :attach, :withdraw, :confirm, :question, :send_back]
+  expect possible_after([doubt])
+    == [:correct, :attach, :reply, :withdraw, :confirm, :question, :send_back]
+  expect possible_after([:confirmed]) == [:attach, :question, :accept, :send_back]
+  expect possible_after([:confirmed, :returned("Why?")])
+    == [:correct, :attach, :reply, :withdraw, :question]
   expect possible_after([:confirmed, :accepted]) == [:send_back]
   expect possible_after([:withdrawn("A slip")]) == []
 }

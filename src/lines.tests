@@ -8,6 +8,7 @@ import ./families
 import ./line { goods, handover, today }
 import ./main { play }
 import ./people { invited }
+import ./receipts { attaching }
 import ./sheets
 import ./sign_ins { family_member }
 
@@ -22,6 +23,7 @@ fn attempt(agency: Agency, person: TestClient, id: Str, action: Action) {
     :enter => _ = person.send(Server.lines.enter(agency.family_id, rug))
     :correct => _ =
       person.send(Server.lines.correct(agency.family_id, id, Edit.of(agency.line(id).entry, rug)))
+    :attach => person.send(attaching(agency.family_id, id))
     :reply => person.send(Server.lines.reply(seen, "It came today."))
     :withdraw => person.send(Server.lines.withdraw(seen, "A slip"))
     :confirm => person.send(Server.lines.confirm(seen))

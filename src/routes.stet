@@ -1,12 +1,14 @@
 // The server's routes.
 import server/backend
 import server/http
+import server/verbs { Verbs }
 import ./account
 import ./account_mail
 import ./essentials
 import ./families
 import ./lines
 import ./people
+import ./receipts
 import ./reset
 import ./sheets
 import ./sign_ins
@@ -27,10 +29,12 @@ pub fn add(edit router: backend.Router) {
   families.add_routes(edit router)
   lines.add_routes(edit router)
   people.add_routes(edit router)
+  receipts.add_routes(edit router)
   reset.add_routes(edit router)
   sheets.add_routes(edit router)
   sign_ins.add_routes(edit router)
   to_do.add_routes(edit router)
+  router.stream("GET /receipts/:family_id/:id", receipts.send)
   backend.add_sign_out(edit router, database)
   router.background(() => account_mail.send_links(database))
 }

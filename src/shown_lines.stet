@@ -14,6 +14,7 @@ pub data ShownLine {
   version: Version,
   entry: Entry,
   essential: Essential?,  // what it counts toward
+  has_receipt: Bool,
   stage: Stage,
   is_my_turn: Bool,
   history: List<ShownEvent>,
@@ -26,6 +27,7 @@ pub fn all(db: State, viewer: Viewer) -> List<ShownLine> {
     version: Version(viewer, id, line),
     entry: line.entry,
     essential: essential_for(viewer, line),
+    has_receipt: line.receipt is not none,
     stage: line.stage(),
     is_my_turn: viewer.has_turn(line),
     history: line.history.map(it => ShownEvent {

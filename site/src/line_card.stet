@@ -25,6 +25,12 @@ pub view LineCard(line: ShownLine, needs: List<ShownNeed>, ...li) {
         if line.essential is some(essential) {
           " · {say(:counts_toward(essential.name, dollars(essential.list_price)))}"
         }
+        if line.has_receipt {
+          " · "
+          <a href="/receipts/{line.version.family_id}/{line.version.id}" target="_blank">
+            {say(:see_receipt)}
+          </a>
+        }
       </p>
     </div>
     if open_note(line) is some(event) { <div class="note"><Happening event={event}/></div> }
@@ -45,7 +51,9 @@ pub view LineCard(line: ShownLine, needs: List<ShownNeed>, ...li) {
 // The latest thing that anyone has said about a line, until it's settled by being accepted.
 fn open_note(line: ShownLine) -> ShownEvent? {
   if line.stage is :accepted { return none }
-  line.history.last_where(event => event.step is not :entered(_) | :confirmed | :accepted)
+  line.history.last_where(
+    event => event.step is not :entered(_) | :attached | :confirmed | :accepted
+  )
 }
 
 view Happening(event: ShownEvent) {

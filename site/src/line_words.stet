@@ -56,6 +56,7 @@ pub fn who_did_what(event: ShownEvent) -> Text {
   say(match event.step {
     :entered(_) => :entered_by(name)
     :corrected(_) => :corrected_by(name)
+    :attached => :receipt_from(name)
     :replied(_) => :reply_from(name)
     :withdrawn(_) => :withdrawn_by(name)
     :confirmed => :confirmed_by(name)
@@ -72,6 +73,6 @@ pub fn detail(step: Step) -> Text? {
       "{title(entry)} · {price(entry)} · {circumstances(entry)}"
     :replied(reason) | :withdrawn(reason) | :returned(reason) => Text(reason)
     :questioned(question) => Text("{say(concern(question.concern))} {question.remark}".trim())
-    :confirmed | :accepted => none
+    :attached | :confirmed | :accepted => none
   }
 }

@@ -1,8 +1,10 @@
 // What a caseworker or a supervisor can do to a line. The server says which of these to offer.
 import calls
 import icons { Icon }
+import uploads
 import ../../share/steps { Action, Reason }
 import ../../src/lines
+import ../../src/receipts
 import ../../src/sheets { ShownNeed }
 import ../../src/shown_lines { ShownLine }
 import ./entry_forms { Correction }
@@ -45,12 +47,14 @@ pub view StaffButtons(line: ShownLine, needs: List<ShownNeed>) {
         "Correct"
       </button>
     }
+    if line.actions.has(:attach) { <ReceiptButton line={line}/> }
     for step in Noted.all if line.actions.has(step.action) {
       <button class="small" aria-label="{step.button} {@title}" on.click={@noting = step}>
         {step.button}
       </button>
     }
   </div>
+  <uploads.UploadList group={line.version.id} class="receipt-progress"/>
   if @is_correcting {
     <Correction line={line} needs={needs} on.close={@is_correcting = false}/>
   }
@@ -62,6 +66,23 @@ pub view StaffButtons(line: ShownLine, needs: List<ShownNeed>) {
       on.close={@noting = none}
     />
   }
+}
+
+view ReceiptButton(line: ShownLine) {
+  action attach(file: File, family_id: Text, id: Text) {
+    queue if running
+
+    _ = await uploads.send(file, () => await Server.receipts.attach(family_id, id, file), group: id)
+  }
+
+  <uploads.FileButton
+    class="small"
+    accept="image/jpeg,image/png,image/webp,application/pdf"
+    multiple={false}
+    on.files={for file in value { attach(file, line.version.family_id, line.version.id) }}
+  >
+    if line.has_receipt { "Replace receipt" } else { "Add receipt" }
+  </uploads.FileButton>
 }
 
 view NoteForm(step: Noted, about: Str, on.send: Reason, on.close) {

@@ -46,6 +46,7 @@ pub table Say                            | text: Literal? {
   card                                   | `Prepaid card`
   transfer                               | `Bank transfer`
   counts_toward(name: Text, price: Text) | `On the list: {name}, {price} each`
+  see_receipt                            | `See the receipt`
   is_waiting                             | `Waiting for the family`
   is_questioned                          | `Questioned by the family`
   is_confirmed                           | `Confirmed by the family`
@@ -68,6 +69,7 @@ pub table Say                            | text: Literal? {
   history                                | `History`
   entered_by(name: Text)                 | `Entered by {name}`
   corrected_by(name: Text)               | `Corrected by {name}`
+  receipt_from(name: Text)               | `Receipt added by {name}`
   reply_from(name: Text)                 | `Reply from {name}`
   withdrawn_by(name: Text)               | `Withdrawn by {name}`
   confirmed_by(name: Text)               | `Confirmed by {name}`

@@ -1,0 +1,48 @@
+// A line's receipt, which everyone who can see the line can open.
+import calls
+import server/backend { After, Request, Tx, User }
+import server/backend_uploads { SavedFile }
+import server/http
+import server/private_rows { Private }
+import ./access
+import ./line { Event }
+import ./state { database, State }
+
+// A second receipt replaces the first.
+export mutation attach(
+  _: User,
+  family_id: Text,
+  id: Text,
+  receipt: calls.Upload<10_000_000>,
+) -> After<NewReceipt, ()> {
+  After(NewReceipt { family_id, id, receipt })
+}
+
+data NewReceipt { family_id: Text, id: Text, receipt: calls.Upload<10_000_000> }
+
+NewReceipt is backend_uploads.Change {
+  fn save(self, _: User, edit db: State, edit tx: Tx, file: SavedFile) {
+    line = access.viewer(db, access.of_change(tx), @family_id).line_for(db, @id, :attach)
+    if not file.is_picture() and file.media_type != "application/pdf" {
+      fail calls.invalid("Choose a photo or a PDF of the receipt.")
+    }
+
+    var changed = line.after(Event { step: :attached, by_id: tx.user_id, at: tx.now })
+    changed.receipt = copy file
+    db.lines.put((@family_id, @id), Private(@family_id, changed))
+  }
+}
+
+pub fn send(
+  caller: http.SignedIn<Text>,
+  edit out: http.Stream,
+  request: Request,
+  family_id: Str,
+  id: Str,
+) {
+  folder = database.upload_folder()
+  backend_uploads.send(request, caller, database.state(), folder, edit out, (db, user) => {
+    line = access.viewer(db, access.of_user(user), family_id).line(db, id)
+    line.receipt else fail calls.not_found("That line has no receipt.")
+  })
+}

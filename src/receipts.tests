@@ -1,0 +1,67 @@
+import calls { ExportCall }
+import test_tabs { css }
+import server/scenarios { anonymous, becomes_true }
+import ./agency { Agency }
+import ./lines
+import ./main { play }
+import ./people { invited }
+
+with scenarios
+
+const pdf: Str = "%PDF-1.4 Three beds, $270"
+
+pub fn attaching(family_id: Str, id: Str, bytes: [u8] = pdf.bytes) -> ExportCall<()> {
+  Server.receipts.attach(family_id, id, calls.Upload {
+    client_file_name: "beds.pdf",
+    client_content_type: "application/pdf",
+    bytes,
+  })
+}
+
+test "the family can open a receipt that their caseworker adds, and outsiders can't"
+    with test_tabs {
+  play(() => {
+    agency = Agency()
+    id = agency.confirmed(agency.beds(3, :bought(270)))
+    desk = agency.cam.open_tab("/families/{agency.family_id}")
+    desk.click("All lines")
+    desk.add_file("beds.pdf", "application/pdf", pdf.bytes)
+    desk.type(css("input[type=file]"), "beds.pdf")
+    expect becomes_true(15s, () => desk.is_visible("See the receipt"))
+    expect agency.line(id).stage is :confirmed
+
+    address = desk.attribute("See the receipt", "href") else ""
+    expect agency.amal.get(address).contains("Three beds")
+    expect invited("dee", :caseworker).0.get(address).status() == 404
+    expect anonymous().get(address).status() == 401
+  })
+}
+
+test "only the caseworker adds a receipt, which is a photo or a PDF and outlasts a correction" {
+  play(() => {
+    agency = Agency()
+    (family_id, id) = (copy agency.family_id, agency.enter(agency.beds(3, :bought(270))))
+    expect agency.amal.send(attaching(family_id, id)) fails e and e.kind is :forbidden
+    expect agency.sue.send(attaching(family_id, id)) fails e and e.kind is :forbidden
+    expect agency.cam.send(attaching(family_id, id, "<script>")) fails e
+      and e.message == "Choose a photo or a PDF of the receipt."
+
+    agency.cam.send(attaching(family_id, id))
+    agency.correct(id, agency.beds(3, :bought(207)))
+    expect agency.line(id).has_receipt
+  })
+}
+
+test "a receipt can't be swapped behind the supervisor's back, or after they've accepted" {
+  play(() => {
+    agency = Agency()
+    id = agency.confirmed(agency.beds(3, :bought(270)))
+    seen = agency.seen(id)
+    agency.cam.send(attaching(agency.family_id, id))
+    expect agency.sue.send(Server.lines.accept(seen)) fails e and e.code == "changed_elsewhere"
+
+    agency.sue.send(Server.lines.accept(agency.seen(id)))
+    expect agency.cam.send(attaching(agency.family_id, id)) fails e
+      and e.message == "This line has already been accepted."
+  })
+}
