@@ -35,6 +35,7 @@
 .doorway { max-width: 27rem; padding-top: 8vh }
 .doorway .brand { display: flex; align-items: center; gap: .75rem; color: var(--primary-text); font: 700 1.4rem var(--font-heading); text-decoration: none }
 .doorway .brand svg { width: 2.5rem; height: 2.5rem }
+.languages { --gap: .5rem 1.25rem; justify-content: center }
 .signed-out { visibility: hidden }
 .sign-in-again { width: 26rem; border: 0; background: none; box-shadow: none }
 .sign-in-again[open] { display: grid; gap: 1rem }

@@ -1,13 +1,14 @@
 // A user's own account.
 import ../../src/account
 import ./layout { Field, Shell }
+import ./words { say }
 
 view AccountScreen() at "/account" in Shell {
   live me = await Server.account.me()
   var is_changed = false
 
-  <title>"Your account"</title>
-  <hgroup><h1>"Your account"</h1><p>{@me.name}</p></hgroup>
+  <title>{say(:your_account)}</title>
+  <hgroup><h1>{say(:your_account)}</h1><p>{@me.name}</p></hgroup>
   <form
     class="card short-form"
     on.submit={
@@ -18,22 +19,22 @@ view AccountScreen() at "/account" in Shell {
     }
   >
     <Field
-      label="Current password"
+      label={say(:current_password)}
       name="old_password"
       type="password"
       required
       autocomplete="current-password"
     />
     <Field
-      label="New password"
+      label={say(:new_password)}
       name="new_password"
       type="password"
       required
       autocomplete="new-password"
     />
-    <button class="primary">"Change password"</button>
+    <button class="primary">{say(:change_password)}</button>
     <p role="status">
-      if @is_changed { "Your password has been changed." }
+      if @is_changed { {say(:password_changed)} }
     </p>
   </form>
 }

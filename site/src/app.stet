@@ -12,6 +12,7 @@ import ./sheet_screen
 import ./sign_in { SignInForm }
 import ./statement_screen
 import ./to_do_screen
+import ./words { say }
 
 // The page's settings, which an ordinary app leaves as they are.
 const config = site.Config {}
@@ -25,7 +26,7 @@ view ErrorPage(error: CallError) at else in Layout {
       <SignInForm/>
     } else {
       <h1>{error.message}</h1>
-      <a href="/">"Go to the first page"</a>
+      <a href="/">{say(:first_page)}</a>
     }
   </Doorway>
 }

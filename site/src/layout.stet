@@ -3,10 +3,13 @@ import avatar { Avatar }
 import icons { Icon }
 import router
 import widgets/dialog
+import widgets/menus
 import widgets/toasts
 import ../../src/account { Me }
 import ../../src/to_do
+import ./languages { LanguageLinks, LanguageMenu }
 import ./sign_in { SignInAgain }
+import ./words { say }
 
 // Goes around every screen.
 pub view Layout(children: view()) {
@@ -17,12 +20,12 @@ pub view Layout(children: view()) {
   <div class.signed-out={Server.session_ended}>children()</div>
 
   // The last title wins, and the screen's may be private.
-  if Server.session_ended { <title>"Sign in again"</title> }
+  if Server.session_ended { <title>{say(:sign_in_again)}</title> }
 }
 
 // Goes around the screens that a visitor can reach.
 pub view Doorway(children: view()) {
-  <main class="flow narrow doorway"><Brand/> children()</main>
+  <main class="flow narrow doorway"><Brand/> children() <LanguageLinks/></main>
 }
 
 // Goes around the screens that need an account.
@@ -36,8 +39,12 @@ pub view Shell(children: view()) in Layout {
       <Brand/>
       if @me.role is not :family { <StaffNav me={@me}/> }
       <div class="row">
-        <a href="/account" aria-label="Your account"><Avatar name={@me.name}/></a>
-        <button class="ghost" on.click={Server.sign_out("/")}>"Sign out"</button>
+        <LanguageMenu/>
+        <menus.Menu class="plain" aria-label={say(:your_account)}>
+          view label() { <Avatar name={@me.name}/> }
+          <menus.MenuLink href="/account">{say(:change_password)}</menus.MenuLink>
+          <menus.MenuItem on.click={Server.sign_out("/")}>{say(:sign_out)}</menus.MenuItem>
+        </menus.Menu>
       </div>
     </header>
     <main class="flow">children()</main>

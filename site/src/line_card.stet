@@ -8,7 +8,7 @@ import ./answer_buttons { AnswerButtons }
 import ./line_words
 import ./parts { PictureIcon, dollars }
 import ./staff_buttons { StaffButtons }
-import ./words { say }
+import ./words { item_name, say }
 
 pub view LineCard(line: ShownLine, needs: List<ShownNeed>, ...li) {
   <li class="line is-{line.stage.name}" tabindex="-1" ...>
@@ -23,11 +23,15 @@ pub view LineCard(line: ShownLine, needs: List<ShownNeed>, ...li) {
       <p class="about">
         {line_words.circumstances(line.entry)}
         if line.essential is some(essential) {
-          " · {say(:counts_toward(essential.name, dollars(essential.list_price)))}"
+          " · {say(:counts_toward(item_name(essential.name), dollars(essential.list_price)))}"
         }
         if line.has_receipt {
           " · "
-          <a href="/receipts/{line.version.family_id}/{line.version.id}" target="_blank">
+          <a
+            href="/receipts/{line.version.family_id}/{line.version.id}"
+            target="_blank"
+            rel="external"
+          >
             {say(:see_receipt)}
           </a>
         }

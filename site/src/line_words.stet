@@ -4,11 +4,11 @@ import ../../share/entries { Entry, Method }
 import ../../share/steps { Concern, Stage, Step }
 import ../../src/shown_lines { ShownEvent }
 import ./parts { dollars }
-import ./words { Say, say }
+import ./words { Say, item_name, say }
 
 pub fn title(entry: Entry) -> Text {
   match entry {
-    :goods(goods) => "{goods.title} × {goods.quantity}"
+    :goods(goods) => "{item_name(goods.title)} × {goods.quantity}"
     :handover(_) => say(:money_handed_over)
   }
 }

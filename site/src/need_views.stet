@@ -2,7 +2,7 @@
 import icons { Icon }
 import ../../src/sheets { ShownNeed, ShownSheet }
 import ./parts { PictureIcon, dollars }
-import ./words { say }
+import ./words { item_name, say }
 
 pub view Essentials(sheet: ShownSheet) {
   live missing = sheet.needs.filter(need => need.missing > 0)
@@ -24,7 +24,7 @@ pub view Essentials(sheet: ShownSheet) {
       <h3>{say(:have_arrived)}</h3>
       <ul class="arrived">
         for need in @arrived {
-          <li><Icon name={icons.check}/>"{need.essential.name} × {need.needed}"</li>
+          <li><Icon name={icons.check}/>"{item_name(need.essential.name)} × {need.needed}"</li>
         }
       </ul>
     }
@@ -37,7 +37,7 @@ view MissingNeed(need: ShownNeed) {
   <li class="need">
     <PictureIcon picture={need.essential.picture}/>
     <div>
-      <h3>{need.essential.name}</h3>
+      <h3>{item_name(need.essential.name)}</h3>
       <p class="count">{say(:count_of(@received, need.needed))}</p>
     </div>
     <progress value={@received} max={need.needed} aria-hidden="true"></progress>

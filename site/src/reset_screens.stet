@@ -2,14 +2,15 @@
 import router
 import ../../src/reset
 import ./layout { Doorway, Field, Layout }
+import ./words { say }
 
 view ResetLayout(children: view()) in Layout { <Doorway>children()</Doorway> }
 
 view ForgotPassword() at "/forgot-password" in ResetLayout {
   var is_sent = false
 
-  <title>"Forgot your password?"</title>
-  <h1>"Forgot your password?"</h1>
+  <title>{say(:forgot_password)}</title>
+  <h1>{say(:forgot_password)}</h1>
   <form
     class="card"
     on.submit={
@@ -18,14 +19,12 @@ view ForgotPassword() at "/forgot-password" in ResetLayout {
       @is_sent = true
     }
   >
-    <Field label="Email" name="email" type="email" required autocomplete="email" autofocus/>
-    <button class="primary">"Send a link"</button>
+    <Field label={say(:email)} name="email" type="email" required autocomplete="email" autofocus/>
+    <button class="primary">{say(:send_link)}</button>
     <p role="status">
-      if @is_sent {
-        "If that address has an account, a link is on its way. We send at most one every ten minutes. If your invitation has expired, ask to be invited again."
-      }
+      if @is_sent { {say(:link_sent)} }
     </p>
-    <a href="/">"Back"</a>
+    <a href="/">{say(:back)}</a>
   </form>
 }
 
@@ -33,12 +32,14 @@ view ForgotPassword() at "/forgot-password" in ResetLayout {
 view ChoosePassword() at "/reset" in ResetLayout {
   var is_set = false
 
-  <title>"Choose a password"</title>
-  <h1>"Choose a password"</h1>
+  <title>{say(:choose_password)}</title>
+  <h1>{say(:choose_password)}</h1>
   if @is_set and router.fragment().is_empty() {
-    <p role="status">"Your password has been set."</p>
+    <p role="status">{say(:password_set)}</p>
     // Someone else may be signed in on this browser.
-    <button class="primary" autofocus on.click={Server.sign_out("/")}>"Sign in with it"</button>
+    <button class="primary" autofocus on.click={Server.sign_out("/")}>
+      {say(:sign_in_with_it)}
+    </button>
   } else {
     <form
       class="card"
@@ -48,9 +49,15 @@ view ChoosePassword() at "/reset" in ResetLayout {
         router.replace("/reset")
       }
     >
-      <Field label="Password" name="password" type="password" required autocomplete="new-password"/>
-      <button class="primary">"Set password"</button>
-      <a href="/forgot-password">"Get a new link"</a>
+      <Field
+        label={say(:password)}
+        name="password"
+        type="password"
+        required
+        autocomplete="new-password"
+      />
+      <button class="primary">{say(:set_password)}</button>
+      <a href="/forgot-password">{say(:get_new_link)}</a>
     </form>
   }
 }

@@ -48,15 +48,23 @@ view TabLabel(name: Str, count: Int) {
 // A line stays in its place once it has been dealt with, so that the person sees what they
 // did and can put a slip right.
 view ForYou(sheet: ShownSheet) {
-  var touched = Set<Text>()
-  live shown = sheet.lines.filter(line => line.is_my_turn or @touched.has(line.version.id))
+  var were_waiting = Set<Text>()
+  live shown = sheet.lines.filter(line => line.is_my_turn or @were_waiting.has(line.version.id))
+
+  task remember {
+    restart on sheet
+
+    for line in sheet.lines {
+      if line.is_my_turn { _ = @were_waiting.add(line.version.id) }
+    }
+  }
 
   if sheet.part is :family and not @shown.is_empty() {
     <hgroup><h2>{say(:did_these_reach_you)}</h2><p>{say(:say_yes_only)}</p></hgroup>
   }
   <ul class="lines">
     for line in @shown key line.version.id {
-      <LineCard line={line} needs={sheet.needs} on.click={_ = @touched.add(line.version.id)}/>
+      <LineCard line={line} needs={sheet.needs}/>
     }
   </ul>
   if not sheet.lines.any(line => line.is_my_turn) {

@@ -90,6 +90,34 @@ pub table Say                            | text: Literal? {
   date                                   | `Date`
   status                                 | `Status`
   amount                                 | `Amount`
+
+  // Accounts
+  welcome                                | `Welcome`
+  tagline                                | `See what has arrived, what is still missing, and what money is yours.`
+  email                                  | `Email`
+  password                               | `Password`
+  sign_in                                | `Sign in`
+  forgot_password                        | `Forgot your password?`
+  sign_in_again                          | `Sign in again`
+  session_ended                          | `Your session has ended.`
+  start_again                            | `Start again`
+  your_account                           | `Your account`
+  change_password                        | `Change password`
+  sign_out                               | `Sign out`
+  current_password                       | `Current password`
+  new_password                           | `New password`
+  password_changed                       | `Your password has been changed.`
+  send_link                              | `Send a link`
+  link_sent                              | `If that address has an account, a link is on its way. We send at most one every ten minutes. If your invitation has expired, ask to be invited again.`
+  choose_password                        | `Choose a password`
+  password_set                           | `Your password has been set.`
+  sign_in_with_it                        | `Sign in with it`
+  set_password                           | `Set password`
+  get_new_link                           | `Get a new link`
+  first_page                             | `Go to the first page`
 }
 
 pub Say is translated
+
+// The catalogs have the names on the standard list. Any other is shown as the staff wrote it.
+pub fn item_name(name: Str) -> Text { messages.translate(name) }

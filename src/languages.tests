@@ -1,0 +1,36 @@
+// A family that doesn't read English.
+import test_tabs { css, open_tab }
+import server/scenarios { checkpoint }
+import ./account { mailed_code, signed_in }
+import ./agency { Agency }
+import ./main { play }
+import ./sign_ins
+
+with scenarios, test_tabs
+
+test "a question that's asked in Spanish reaches the caseworker in English" {
+  play(() => {
+    agency = Agency()
+    _ = agency.enter(agency.beds(3, :bought(270)))
+    home = agency.amal.open_tab("/")
+    home.click("Language: English")
+    home.click("Español")
+    home.click("Algo no está bien: Beds × 3")
+    home.click("No recibimos esto.")
+    home.click("Enviar la pregunta")
+    expect home.texts(css(".about"))[0].contains("En la lista: Cama")
+    expect agency.cam.open_tab("/to-do").texts(css(".note p")) == ["We did not get this."]
+  })
+}
+
+test "an invitation's link still works after its reader chooses a language" {
+  play(() => {
+    (agency, since) = (Agency(), checkpoint())
+    agency.sue.send(Server.sign_ins.invite(agency.family_id, "Omar", "omar@example.com"))
+    tab = open_tab("/reset#{mailed_code("omar", since)}")
+    tab.click("Español")
+    tab.type("Contraseña", "a-password")
+    tab.click("Guardar la contraseña")
+    expect signed_in("omar").send(Server.account.me()).name == "Omar"
+  })
+}
