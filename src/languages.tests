@@ -34,3 +34,18 @@ test "an invitation's link still works after its reader chooses a language" {
     expect signed_in("omar").send(Server.account.me()).name == "Omar"
   })
 }
+
+test "a family can tick a line in each language" {
+  (language, yes) = each(
+    ("es", "Sí, lo recibimos"),
+    ("fr", "Oui, nous l’avons reçu"),
+    ("uk", "Так, отримали"),
+    ("ar", "نعم، استلمناه"),
+  )
+  play(() => {
+    agency = Agency()
+    id = agency.enter(agency.beds(3, :bought(270)))
+    agency.amal.open_tab("/?lang={language}").click("{yes}: Beds × 3")
+    expect agency.line(id).stage is :confirmed
+  })
+}

@@ -8,6 +8,9 @@ import widgets/menus
 table Language | own_name: Str {
   en           | "English"
   es           | "Español"
+  fr           | "Français"
+  uk           | "Українська"
+  ar           | "العربية"
 }
 
 pub view LanguageMenu() {
