@@ -71,8 +71,8 @@ test "a supervisor opens a sheet, and finds it in the list of families" with tes
 
     tab.visit("/")
     expect tab.texts(css("tbody td")) == [
-      "Okoro", "Mar 9, 2027", "cam", "No sign-in yet", "6", "$560.00", "$1,440.00",
-      "Haddad", "Mar 1, 2027", "cam", "", "4", "$360.00", "$640.00",
+      "Okoro", "Mar 9, 2027", "cam", "No sign-in yet", "0", "6", "$560.00", "$1,440.00",
+      "Haddad", "Mar 1, 2027", "cam", "", "0", "4", "$360.00", "$640.00",
     ]
   })
 }

@@ -32,8 +32,16 @@ test "a question is only on the list of the family's own caseworker" {
     tab = busy_agency().cam.open_tab("/to-do")
     expect tab.texts(css("main h3")) == ["Beds × 1"]
     tab.visit("/")
-    expect tab.texts(css("tbody td"))
-      == ["Haddad", "Mar 1, 2027", "cam", "1 for you 1 for the family", "1", "$100.00", "$560.50"]
+    expect tab.texts(css("tbody td")) == [
+      "Haddad",
+      "Mar 1, 2027",
+      "cam",
+      "1 for you 1 for the family",
+      "1",
+      "1",
+      "$100.00",
+      "$560.50",
+    ]
     expect invited("dee", :caseworker).0
       .open_tab("/to-do")
       .is_visible("Nothing is waiting for you.")

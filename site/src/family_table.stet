@@ -15,6 +15,7 @@ data Row {
   has_sign_in: Bool,
   lines_for_me: Int,
   lines_for_family: Int,
+  questions: Int,
   missing: Int,
   held_back: Money,
   free: Money,
@@ -31,6 +32,7 @@ fn Row.new(family: Summary) -> Row {
     has_sign_in: family.has_sign_in,
     lines_for_me: family.lines_for_me,
     lines_for_family: family.lines_for_family,
+    questions: family.questions,
     missing: family.missing,
     held_back: family.figures.held_back,
     free: family.figures.free,
@@ -43,6 +45,7 @@ pub view FamilyTable(families: List<Summary>) {
     data_table.column("arrived", "Arrival"),
     data_table.column("caseworker", "Caseworker", filter: true),
     data_table.column("waiting", "Waiting", has_data: false),
+    data_table.column("questions", "Open questions"),
     data_table.column("missing", "Items missing"),
     data_table.column("held_back", "Held back"),
     data_table.column("free", "Free"),
@@ -60,6 +63,7 @@ pub view FamilyTable(families: List<Summary>) {
         "name" => <a class="row-link" href="/families/{row.id}">{row.name}</a>
         "arrived" => "{locale.date(row.arrived)}"
         "waiting" => <Waiting row={row}/>
+        "questions" => <span class.danger={row.questions > 0}>"{row.questions}"</span>
         "held_back" => "{dollars(row.held_back)}"
         "free" => <b>{dollars(row.free)}</b>
         else => "{@table.cell_text(row, field)}"
