@@ -45,6 +45,8 @@
 
 /* Forms */
 .form-dialog { width: 34rem; white-space: normal; text-align: start }
+.row-buttons { display: inline-flex; gap: .25rem }
+.row-buttons button { margin: 0 }
 .field-row { display: grid; grid-template-columns: repeat(auto-fit, minmax(8rem, 1fr)); gap: 1rem; align-items: start }
 .choices { display: grid; gap: .5rem }
 .choices.side-by-side { grid-template-columns: 1fr 1fr; gap: 1rem }

@@ -77,11 +77,13 @@ test "a supervisor opens a sheet, and finds it in the list of families" with tes
   })
 }
 
-test "a new child needs a bed too" with test_tabs {
+test "a new child needs a bed too, though the allowance stays fixed" with test_tabs {
   play(() => {
     agency = Agency()
+    _ = agency.enter(agency.beds(1, :donated))
     tab = agency.sue.open_tab("/families/{agency.family_id}")
     tab.click("Edit details")
+    expect tab.is_disabled("Allowance ($)")
     tab.type("Children", "2")
     tab.click("Save")
     expect tab.is_visible("4 × $100.00 = $400.00")

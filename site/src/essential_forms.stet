@@ -45,12 +45,14 @@ pub view EssentialButtons(listed: Need) {
     }
   }
 
-  <button class="ghost icon" aria-label="Edit {@name}" on.click={@is_editing = true}>
-    <Icon name={icons.pencil}/>
-  </button>
-  <button class="ghost icon" aria-label="Remove {@name}" on.click={remove()}>
-    <Icon name={icons.trash}/>
-  </button>
+  <span class="row-buttons">
+    <button class="ghost icon" aria-label="Edit {@name}" on.click={@is_editing = true}>
+      <Icon name={icons.pencil}/>
+    </button>
+    <button class="ghost icon" aria-label="Remove {@name}" on.click={remove()}>
+      <Icon name={icons.trash}/>
+    </button>
+  </span>
   if @is_editing {
     <EssentialEditor listed={listed} on.close={@is_editing = false}/>
   }

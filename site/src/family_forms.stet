@@ -45,6 +45,7 @@ pub view FamilyEditor(sheet: ShownSheet, on.close) {
 view FamilyFields(edit details: Draft<Details>, saved: ShownSheet? = none) {
   live loaded = Server.families.caseworkers()
   live caseworkers = @loaded else []
+  live is_fixed = saved?.lines.is_empty() == false
 
   <Field label="Family's name" value={edit @details.name} placeholder="Haddad family" required/>
   <div class="field-row">
@@ -67,5 +68,12 @@ view FamilyFields(edit details: Draft<Details>, saved: ShownSheet? = none) {
       <small>"There are no caseworkers yet. An admin invites them under Staff."</small>
     }
   </label>
-  <Field label="Allowance ($)" inputmode="decimal" value={edit @details.allowance} required/>
+  <Field
+    label="Allowance ($)"
+    inputmode="decimal"
+    value={edit @details.allowance}
+    disabled={@is_fixed}
+    required
+  />
+  <p class="muted">"The allowance is fixed once the sheet has a line."</p>
 }

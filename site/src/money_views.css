@@ -8,7 +8,7 @@
   background: var(--selected);
 }
 .headline { display: grid; margin: 0; font-weight: 600 }
-.headline strong { font: 700 2.75rem / 1.15 var(--font-heading); color: var(--primary-text) }
+.headline strong { font: 700 clamp(1.75rem, 9vw, 2.75rem) / 1.15 var(--font-heading); color: var(--primary-text) }
 .headline small { font-weight: 400 }
 
 .shares { flex: 1 1 22rem; display: grid; gap: .9rem }
