@@ -60,7 +60,7 @@ pub check Viewer {
 
 pub fn find_viewer(db: State, caller: Caller, family_id: Str) -> Viewer? {
   claim if result is some(found) {
-    found.family_id == family_id and match found.part {
+    found.family_id == family_id and found.reader.owner == family_id and match found.part {
       :family => caller.role is :family and db.family_of(caller.id) == family_id
       :caseworker => caller.role is :caseworker and found.family.details.caseworker_id == caller.id
       :supervisor => caller.role is :supervisor | :admin

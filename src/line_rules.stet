@@ -15,6 +15,13 @@ fn check_lines(before: State, after: State, edit tx: saved_state.Tx) {
   kept_answers = tx.keeps_rule("nobody can confirm or question a line for a family", family_answers)
   proved require kept_answers
 
+  confirmed_first = all_line_changes(before, after, tx, it => {
+    not it.becomes(:accepted) or (it.was?.answer == :confirmed and it.was?.entry == it.now.entry)
+  })
+
+  kept_order = tx.keeps_rule("a line isn't accepted until it's confirmed", confirmed_first)
+  proved require kept_order
+
   asked_again = all_line_changes(before, after, tx, it => {
     it.now.entry == it.was?.entry or it.now.answer is :waiting
   })

@@ -103,6 +103,8 @@ pub fn Sheet.limit_for(self, entry: Entry, replaced: read Entry?) -> Money {
   if replaced is some(:handover(earlier)) { max(free, earlier.amount) } else { free }
 }
 
+// ## What one more line does
+
 // After a new handover that's within its limit, there's still enough for every missing essential.
 pub proof fn handovers_leave_enough(before: Sheet, after: Sheet, line: Line) {
   require line.entry is :handover(_) and line.entry.cost() <= before.limit_for(line.entry, none)
@@ -112,6 +114,22 @@ pub proof fn handovers_leave_enough(before: Sheet, after: Sheet, line: Line) {
 
   prove every need in before.needs { after.missing(need) == before.missing(need) }
   prove after.missing_cost() == before.missing_cost()
+}
+
+// Nothing that the staff write can make an essential stop being missing, without the family's tick.
+pub proof fn only_a_tick_fills_a_need(before: Sheet, after: Sheet, line: Line, need: Need) {
+  require line.answer is not :confirmed
+  require after.household == before.household and after.lines == before.lines + [line]
+  claim after.missing(need) == before.missing(need)
+}
+
+// Goods that the family has confirmed fill their need one for one, whether bought or donated.
+pub proof fn confirmed_goods_fill_a_need(before: Sheet, after: Sheet, line: Line, need: Need) {
+  require line.answer is :confirmed and line.review is not :withdrawn
+  require after.household == before.household and after.lines == before.lines + [line]
+  claim if line.entry is :goods(goods) and goods.need_id == need.id {
+    after.missing(need) == max(0, before.missing(need) - goods.quantity)
+  }
 }
 
 // A donation leaves as much of the allowance as there was, whatever has been said about it.

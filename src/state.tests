@@ -4,7 +4,8 @@ import ./agency { bed, details_for }
 
 // Returns whether the rules let `user_id` make this edit.
 fn is_allowed(user_id: Str, role: Int = 0, make_edit: fn(edit State)) -> Bool {
-  before = State {}
+  var before = State {}
+  before.sign_ins.put("amal", SignIn { family_id: "haddad" })
   var after = copy before, tx = saved_state.fake_tx(user_id, Moment.epoch(), role)
   make_edit(edit after)
   saved_state.run_rules(before, after, edit tx)
@@ -39,11 +40,15 @@ test "only a supervisor opens or changes a sheet" {
   expect is_opened == (role is :supervisor | :admin)
 }
 
-test "a caseworker can't make their own account a family's" {
+// The fake transaction knows no accounts, so this one doesn't have the family's role.
+test "not even a supervisor can give a family an account that isn't a family's" {
   sign_in = SignIn { family_id: "haddad" }
-  expect not is_allowed(
-    "cam",
-    Role.caseworker.rank,
-    current => current.sign_ins.put("cam", sign_in),
-  )
+  role = each(Role.all)
+  expect not is_allowed("cam", role.rank, current => current.sign_ins.put("cam", sign_in))
+}
+
+test "only a supervisor changes a family's sign-ins" {
+  role = each(Role.all)
+  is_removed = is_allowed("cam", role.rank, current => current.sign_ins.remove("amal"))
+  expect is_removed == (role is :supervisor | :admin)
 }
