@@ -1,5 +1,6 @@
 import calls { Edit, Seen }
 import server/access_test { Customer }
+import server/request_search
 import server/scenarios { TestClient, anonymous }
 import server/two_worlds
 import ../share/needs { Title }
@@ -56,6 +57,13 @@ test "other families and caseworkers learn nothing of what's on a sheet" with sc
       ),
     )
   })
+}
+
+// The rules about money are checked and not proved, so this looks for a call that gets past a
+// mutation's own refusals and is only stopped by a rule.
+test "no request breaks a rule or panics" (seed: request_search.Seed) with scenarios {
+  set_time_limit(5m)
+  request_search.run(play_with_list, seed, set_up_users)
 }
 
 fn play_with_list(scene: fn()) {
