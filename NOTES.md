@@ -39,10 +39,13 @@ The brief leaves these open. Each has the answer that the app gives today.
 ## Other rules
 - Nobody joins by themselves. Everyone is invited, and chooses their own password by a mailed link.
 - An essential is needed for each person, each adult, each child or each home. More of one than is needed doesn't make up for another.
+- An essential that's taken off the list and added again is a new one, so earlier lines don't count toward it.
+- If a caseworker leaves or is promoted, nothing can be entered for their families until a supervisor gives them another.
 - Something that the family already owns is entered as a donation.
 - A purchase that isn't on the list may use any of what remains, including what's held back.
+- A handover can be corrected to the same amount or less, even if less is free by then.
 - A family can change their answer until the line is accepted.
-- Once the family has confirmed a line, the caseworker can only change it if a supervisor returns it.
+- Once the family has confirmed a line, the caseworker can only correct or withdraw it if a supervisor returns it.
 - A returned or questioned purchase stays set aside until it's corrected or withdrawn. Returning a line doesn't take away the family's tick.
 - The family can read every note on their lines, including a supervisor's.
 - A caseworker can add a receipt to a line, or replace it, until the line is accepted, and the family's tick stays. It's a photo or a PDF of up to 10 MB, and is shown as it was sent, with any location that the camera put in it.
