@@ -130,3 +130,35 @@ test "the statement has every line that counts, and the same sum as the sheet" w
     expect shown_sum(tab) == on_sheet
   })
 }
+
+test "the tabs and tiles count what's received, unconfirmed and missing apart" with test_tabs {
+  play(() => {
+    agency = Agency()
+    _ = agency.confirmed(goods("Table", 1, :donated, agency.table_id))
+    _ = (agency.confirmed(agency.beds(1, :donated)), agency.enter(agency.beds(1, :donated)))
+    _ = (agency.enter(handover(5)), agency.enter(handover(6)))
+
+    home = agency.amal.open_tab("/")
+    expect home.texts(css("[role=tab] .badge")) == ["3", "1"]
+    home.click(css("[role=tab]:nth-child(2)"))
+    expect home.texts(css(".need p"))
+      == ["1 of 3 received", "2 × $100.00 = $200.00", "Not confirmed yet: 1"]
+    expect agency.sue.open_tab("/").texts(css("td .badge")) == ["2 for you", "3 for the family"]
+  })
+}
+
+test "a family with no children isn't shown a child's essentials" with test_tabs {
+  play(() => {
+    agency = Agency()
+    _ = agency.sue.send(Server.essentials.add(Essential {
+      name: "Bag",
+      basis: :child,
+      list_price: 25,
+    }))
+
+    var details = details_for("Okoro", agency.cam_id)
+    details.household.children = 0
+    tab = agency.cam.open_tab("/families/{agency.sue.send(Server.families.open(details))}")
+    expect tab.texts(css(".need h3, .arrived li")) == ["Bed", "Table"]
+  })
+}
