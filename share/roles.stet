@@ -16,3 +16,5 @@ pub fn with_rank(rank: Int) -> Role {
   if rank >= Role.supervisor.rank { return :supervisor }
   if rank >= Role.caseworker.rank { :caseworker } else { :family }
 }
+
+claim every role: Role { with_rank(role.rank) == role }

@@ -5,9 +5,7 @@ part of state
 // One line as it was and as it is, and what the person who changed it is to its family.
 data LineChange { was: Line?, now: Line, by_family: Bool, by_caseworker: Bool, family_id: Text }
 
-fn check_lines(before: State, after: State, edit tx: saved_state.Tx) {
-  (user_id, at, is_supervisor) = (copy tx.user_id, tx.now, tx.role >= Role.supervisor.rank)
-
+fn check_answers(before: State, after: State, edit tx: saved_state.Tx) {
   family_answers = all_line_changes(before, after, tx, it => {
     it.now.answer is :waiting or it.now.answer == it.was?.answer or it.by_family
   })
@@ -28,6 +26,10 @@ fn check_lines(before: State, after: State, edit tx: saved_state.Tx) {
 
   kept_ticks = tx.keeps_rule("a tick is for the line as the family saw it", asked_again)
   proved require kept_ticks
+}
+
+fn check_staff(before: State, after: State, edit tx: saved_state.Tx) {
+  (user_id, is_supervisor) = (copy tx.user_id, tx.role >= Role.supervisor.rank)
 
   caseworker_writes = all_line_changes(before, after, tx, it => {
     it.by_caseworker or (it.now.entry == it.was?.entry and not it.becomes(:withdrawn))
@@ -49,7 +51,9 @@ fn check_lines(before: State, after: State, edit tx: saved_state.Tx) {
 
   kept_second_person = tx.keeps_rule("nobody accepts a line that they wrote", second_person)
   proved require kept_second_person
+}
 
+fn check_record(before: State, after: State, edit tx: saved_state.Tx) {
   stays_accepted = all_line_changes(before, after, tx, it => {
     it.was?.review != :accepted or it.becomes(:returned)
   })
@@ -57,7 +61,7 @@ fn check_lines(before: State, after: State, edit tx: saved_state.Tx) {
   kept_accepted = tx.keeps_rule("an accepted line only changes by being returned", stays_accepted)
   proved require kept_accepted
 
-  is_recorded = all_line_changes(before, after, tx, it => it.adds_one_event(user_id, at))
+  is_recorded = all_line_changes(before, after, tx, it => it.adds_one_event(tx.user_id, tx.now))
   kept_history = tx.keeps_rule("each change to a line is added to its history", is_recorded)
   proved require kept_history
 }

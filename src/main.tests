@@ -1,4 +1,4 @@
-// Scenes run the real main on a simulated network, disk and clock. items.tests has examples.
+// Scenes run the real main on a simulated network, disk and clock. agency.tests sets one up.
 import server/scenarios
 import ./account { signed_in }  // so that stet eval has it
 

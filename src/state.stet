@@ -59,7 +59,12 @@ pub type State {
 
 pub State is store.Tables
 
-pub fn State.family_of(self, user_id: Str) -> Text? { @sign_ins.get(user_id)?.family_id }
+pub fn State.family_of(self, user_id: Str) -> Text? {
+  // The rules and access.stet both call this, so only this claim would notice a mistake in it.
+  claim result == @sign_ins.row(user_id)?.family_id
+
+  @sign_ins.get(user_id)?.family_id
+}
 
 pub const database = saved_state.Database<State>.new()
 
@@ -113,7 +118,9 @@ pub State is saved_state.Stored {
 
     tx.guard_rule("no account is both a family's and the staff's", are_apart)
 
-    check_lines(before, after, edit tx)
+    check_answers(before, after, edit tx)
+    check_staff(before, after, edit tx)
+    check_record(before, after, edit tx)
     check_money(before, after, edit tx)
   }
 }
