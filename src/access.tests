@@ -115,7 +115,7 @@ fn take_every_step(
   family.send(Server.lines.question(newest_line(family), not_received))
   caseworker.send(Server.lines.reply(newest_line(family), "It came today."))
   supervisor.send(Server.lines.send_back(newest_line(family), "Check the price."))
-  _ = caseworker.send(Server.lines.correct(family_id, id, Edit.of(rug, cheaper)))
+  _ = caseworker.send(Server.lines.correct(newest_line(family), Edit.of(rug, cheaper)))
   family.send(Server.lines.confirm(newest_line(family)))
   supervisor.send(Server.lines.accept(newest_line(family)))
 

@@ -70,7 +70,7 @@ pub fn Agency.line(self, id: Str) -> ShownLine {
 pub fn Agency.seen(self, id: Str) -> Seen<Version> { Seen.of(@line(id).version) }
 
 pub fn Agency.correct(self, id: Str, entry: Entry) {
-  _ = @cam.send(Server.lines.correct(@family_id, id, Edit.of(@line(id).entry, entry)))
+  _ = @cam.send(Server.lines.correct(@seen(id), Edit.of(@line(id).entry, entry)))
 }
 
 // These three add a line, take it as far as their names say, and return its id.

@@ -30,21 +30,21 @@ export mutation enter(edit db: State, edit tx: Tx, family_id: Text, entry: Entry
   id
 }
 
+// `seen` keeps a correction from clearing a question or a return that the caseworker hasn't read.
 export mutation correct(
   edit db: State,
   edit tx: Tx,
-  family_id: Text,
-  id: Text,
+  seen: Seen<Version>,
   change: Edit<Entry>,
 ) -> Entry {
+  Version { family_id, id, .. } = seen.value
   viewer = access.viewer(db, access.of_change(tx), family_id)
   line = viewer.line_for(db, id, :correct)
   entry = change.over(line.entry)
   if entry == line.entry { fail calls.invalid("You haven't changed anything.") }
   check_entry(entry, viewer.sheet(db, without: id), replaced: line.entry, tx.now)
 
-  corrected = line.after(Event { step: :corrected(entry), by_id: tx.user_id, at: tx.now })
-  db.lines.put((family_id, id), Private(family_id, corrected))
+  take_step(edit db, tx, seen, :corrected(entry))
   entry
 }
 

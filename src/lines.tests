@@ -21,8 +21,7 @@ fn attempt(agency: Agency, person: TestClient, id: Str, action: Action) {
   (seen, rug) = (agency.seen(id), goods("Rug", 1, :bought(5)))
   match action {
     :enter => _ = person.send(Server.lines.enter(agency.family_id, rug))
-    :correct => _ =
-      person.send(Server.lines.correct(agency.family_id, id, Edit.of(agency.line(id).entry, rug)))
+    :correct => _ = person.send(Server.lines.correct(seen, Edit.of(agency.line(id).entry, rug)))
     :attach => person.send(attaching(agency.family_id, id))
     :reply => person.send(Server.lines.reply(seen, "It came today."))
     :withdraw => person.send(Server.lines.withdraw(seen, "A slip"))
@@ -193,6 +192,18 @@ test "a late tick doesn't overrule a relative's question" {
     seen = agency.seen(id)
     attempt(agency, family_member(agency.sue, agency.family_id, "omar"), id, :question)
     expect agency.amal.send(Server.lines.confirm(seen)) fails e and e.code == "changed_elsewhere"
+  })
+}
+
+test "a late correction doesn't clear a question or a return that the caseworker hasn't read" {
+  play(() => {
+    agency = Agency()
+    (first, second) = (agency.beds(3, :bought(270)), agency.beds(3, :bought(207)))
+    id = agency.enter(first)
+    correcting = Server.lines.correct(agency.seen(id), Edit.of(first, second))
+    action: Action = each(:question, :send_back)
+    attempt(agency, agency.acting_as(access.part_for(action)), id, action)
+    expect agency.cam.send(correcting) fails e and e.code == "changed_elsewhere"
   })
 }
 

@@ -1,4 +1,5 @@
 // The forms with which a caseworker writes a line.
+import calls
 import editing { Draft }
 import icons { Icon }
 import locale
@@ -70,6 +71,7 @@ view NewHandover(sheet: ShownSheet, on.close) {
 }
 
 pub view Correction(line: ShownLine, needs: List<ShownNeed>, on.close) {
+  live decision = calls.deciding_on(line.version)
   var draft = Draft.of(line.entry)
 
   <FormDialog title="Correct the line" on.close={on.close()}>
@@ -77,7 +79,7 @@ pub view Correction(line: ShownLine, needs: List<ShownNeed>, on.close) {
       edits={edit @draft}
       key={line.version.id}
       on.submit={
-        await Server.lines.correct(line.version.family_id, line.version.id, form)
+        await Server.lines.correct(@decision.seen, form)
         on.close()
       }
     >
