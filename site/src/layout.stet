@@ -38,7 +38,7 @@ pub view Shell(children: view()) in Layout {
     <header>
       <Brand/>
       if @me.role is not :family { <StaffNav me={@me}/> }
-      <div class="row">
+      <div class="row screen-only">
         <LanguageMenu/>
         <menus.Menu class="plain" aria-label={say(:your_account)}>
           view label() { <Avatar name={@me.name}/> }
