@@ -22,9 +22,13 @@ The brief leaves these open. Each has the answer that the app gives today.
 - Nobody can confirm or question a line for a family.
 - A line isn't accepted until the family has confirmed it.
 - A tick is for the line as the family saw it. If the line is corrected, they're asked again.
-- Only the family's caseworker enters, corrects or withdraws a line.
+- Only their caseworker can ask a family again, by correcting the line or by replying to their question.
+- Only the family's caseworker enters, corrects or withdraws a line, or adds or replaces its receipt. Nobody removes a receipt.
+- Once the family has confirmed a line, the caseworker can only correct or withdraw it if a supervisor returns it.
 - Only a supervisor accepts or returns a line, and nobody accepts a line that they wrote.
 - An accepted line stays as it is, unless a supervisor returns it.
+- A returned line stays returned until the caseworker replies, corrects it or withdraws it.
+- A withdrawn line never changes.
 - No line is ever deleted, and each change to one is added to its history under the name of whoever made it.
 - Donations fill needs without reducing the allowance.
 - The amount held back is the missing quantities times their list prices, capped at what remains.
@@ -45,7 +49,6 @@ The brief leaves these open. Each has the answer that the app gives today.
 - A purchase that isn't on the list may use any of what remains, including what's held back.
 - A handover can be corrected to the same amount or less, even if less is free by then.
 - A family can change their answer until the line is accepted.
-- Once the family has confirmed a line, the caseworker can only correct or withdraw it if a supervisor returns it.
 - A returned or questioned purchase stays set aside until it's corrected or withdrawn. Returning a line doesn't take away the family's tick.
 - The family can read every note on their lines, including a supervisor's.
 - A caseworker can add a receipt to a line, or replace it, until the line is accepted, and the family's tick stays. It's a photo or a PDF of up to 10 MB, and is shown as it was sent, with any location that the camera put in it.

@@ -26,17 +26,48 @@ fn check_answers(before: State, after: State, edit tx: saved_state.Tx) {
 
   kept_ticks = tx.keeps_rule("a tick is for the line as the family saw it", asked_again)
   proved require kept_ticks
+
+  // A question can also be met with a reply, but a tick is only lost if the line is rewritten.
+  answers_stand = all_line_changes(before, after, tx, it => {
+    it.now.answer is not :waiting or match it.was?.answer {
+      none | some(:waiting) => true
+      some(:questioned) => it.by_caseworker
+      some(:confirmed) => it.by_caseworker and it.now.entry != it.was?.entry
+    }
+  })
+
+  kept_standing = tx.keeps_rule("only the caseworker asks the family again", answers_stand)
+  proved require kept_standing
+
+  returned_first = all_line_changes(before, after, tx, it => {
+    it.was?.answer != :confirmed or it.was?.review == :returned or not it.writes()
+  })
+
+  kept_confirmed = tx.keeps_rule("a confirmed line is returned before it's changed", returned_first)
+  proved require kept_confirmed
 }
 
 fn check_staff(before: State, after: State, edit tx: saved_state.Tx) {
   (user_id, is_supervisor) = (copy tx.user_id, tx.role >= Role.supervisor.rank)
 
-  caseworker_writes = all_line_changes(before, after, tx, it => {
-    it.by_caseworker or (it.now.entry == it.was?.entry and not it.becomes(:withdrawn))
-  })
-
+  caseworker_writes = all_line_changes(before, after, tx, it => it.by_caseworker or not it.writes())
   kept_writer = tx.keeps_rule("only the family's caseworker writes a line", caseworker_writes)
   proved require kept_writer
+
+  caseworker_attaches = all_line_changes(before, after, tx, it => {
+    it.now.receipt == it.was?.receipt or (it.by_caseworker and it.now.receipt is not none)
+  })
+
+  kept_receipt =
+    tx.keeps_rule("a receipt only changes if the caseworker adds one", caseworker_attaches)
+  proved require kept_receipt
+
+  caseworker_responds = all_line_changes(before, after, tx, it => {
+    it.was?.review != :returned or it.now.review is :returned or it.by_caseworker
+  })
+
+  kept_return = tx.keeps_rule("a returned line waits for the caseworker", caseworker_responds)
+  proved require kept_return
 
   supervisor_decides = all_line_changes(before, after, tx, it => {
     is_supervisor or not (it.becomes(:accepted) or it.becomes(:returned))
@@ -60,6 +91,10 @@ fn check_record(before: State, after: State, edit tx: saved_state.Tx) {
 
   kept_accepted = tx.keeps_rule("an accepted line only changes by being returned", stays_accepted)
   proved require kept_accepted
+
+  stays_withdrawn = all_line_changes(before, after, tx, it => it.was?.review != :withdrawn)
+  kept_withdrawn = tx.keeps_rule("a withdrawn line never changes", stays_withdrawn)
+  proved require kept_withdrawn
 
   is_recorded = all_line_changes(before, after, tx, it => it.adds_one_event(tx.user_id, tx.now))
   kept_history = tx.keeps_rule("each change to a line is added to its history", is_recorded)
@@ -115,6 +150,9 @@ fn LineChange.becomes(self, review: Review) -> Bool {
   @now.review == review and @was?.review != review
 }
 
+// Whether the line is being entered, corrected or withdrawn.
+fn LineChange.writes(self) -> Bool { @now.entry != @was?.entry or @becomes(:withdrawn) }
+
 fn LineChange.adds_one_event(self, user_id: Str, at: Moment) -> Bool {
   event = @now.history.last() else return false
   earlier = @was?.history else []
@@ -122,6 +160,7 @@ fn LineChange.adds_one_event(self, user_id: Str, at: Moment) -> Bool {
 }
 
 fn handed_over(line: Line?) -> Money {
+  if line?.review == :withdrawn { return 0 }
   if line?.entry is some(:handover(handover)) { handover.amount } else { 0 }
 }
 

@@ -1,4 +1,6 @@
 // These tests break each rule about lines on purpose, as state.tests does for the others.
+import server/attachments
+import server/backend_uploads { SavedFile }
 import ./line { Answer, Event, goods, handover }
 
 // Amal is one of the Haddads, and Ada is of another family. Cam is their caseworker, and Dee isn't.
@@ -56,6 +58,47 @@ test "a tick is for the line as the family saw it" {
   dearer = goods("Beds", 3, :bought(900), "bed")
   expect who_may_save(beds(:confirmed, :returned), Line { entry: dearer, answer: :confirmed }) == []
   expect who_may_save(beds(:confirmed, :returned), Line { entry: dearer }) == [:cam]
+}
+
+test "only the caseworker asks the family again, and a tick is only lost to a correction" {
+  expect who_may_save(beds(:questioned), beds()) == [:cam]
+  expect who_may_save(beds(:confirmed, each(:pending, :returned)), beds()) == []
+  expect who_may_save(beds(each(:confirmed, :questioned)), beds(:waiting, :returned)) == []
+}
+
+test "a confirmed line has to be returned before it's corrected or withdrawn" {
+  changed =
+    each(Line { entry: goods("Beds", 3, :bought(900), "bed") }, beds(:confirmed, :withdrawn))
+  expect who_may_save(beds(:confirmed), changed) == []
+  expect who_may_save(beds(:confirmed, :returned), changed) == [:cam]
+}
+
+fn with_receipt(line: Line, contents: Str) -> Line {
+  file = attachments.fake_file(contents)
+  Line { ..line, receipt: SavedFile { file, name: "beds.pdf", media_type: "application/pdf" } }
+}
+
+test "only the caseworker adds or replaces a receipt, and nobody removes one" {
+  (first, second) = (with_receipt(beds(), "$250"), with_receipt(beds(), "$520"))
+  expect who_may_save(each(beds(), first), second) == [:cam]
+  expect who_may_save(first, beds()) == []
+  expect who_may_save(first, Line { ..second, answer: :confirmed }) == []
+  expect who_may_save(first, Line { ..second, review: :returned }) == []
+
+  accepted = beds(:confirmed, :accepted)
+  expect who_may_save(accepted, with_receipt(accepted, "$250")) == []
+}
+
+test "a returned line waits for the caseworker" {
+  expect who_may_save(beds(:confirmed, :returned), beds(:confirmed)) == [:cam]
+  expect who_may_save(beds(:confirmed, :returned), beds(:confirmed, :accepted)) == []
+  expect who_may_save(beds(:waiting, :returned), beds(:confirmed)) == []
+}
+
+test "a withdrawn line never changes" {
+  withdrawn = Line { entry: handover(900), review: :withdrawn }
+  expect who_may_save(withdrawn, Line { ..withdrawn, review: each(:pending, :returned) }) == []
+  expect who_may_save(beds(review: :withdrawn), each(beds(), beds(:confirmed, :withdrawn))) == []
 }
 
 test "only the family's caseworker writes a line" {
