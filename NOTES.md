@@ -29,7 +29,7 @@ The brief leaves these open. Each has the answer that the app gives today.
 - An accepted line stays as it is, unless a supervisor returns it.
 - A returned line stays returned until the caseworker replies, corrects it or withdraws it.
 - A withdrawn line never changes.
-- No line is ever deleted, and each change to one is added to its history under the name of whoever made it.
+- No line is ever deleted. Each change to one is added to its history, as the step that it really was, under the name of whoever made it.
 - Donations fill needs without reducing the allowance.
 - The amount held back is the missing quantities times their list prices, capped at what remains.
 - Every cent of the allowance is spent, being checked, handed over, held back or free.

@@ -81,5 +81,10 @@ pub fn Line.after(self, event: Event) -> Line {
 }
 
 pub fn Line.was_written_by(self, user_id: Str) -> Bool {
+  // The rules and access.stet both call this, so only this claim would notice a mistake in it.
+  claim result == any event in @history {
+    event.by_id == user_id and (event.step is :entered(_) or event.step is :corrected(_))
+  }
+
   @history.any(event => event.by_id == user_id and event.step is :entered(_) | :corrected(_))
 }

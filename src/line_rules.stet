@@ -99,6 +99,17 @@ fn check_record(before: State, after: State, edit tx: saved_state.Tx) {
   is_recorded = all_line_changes(before, after, tx, it => it.adds_one_event(tx.user_id, tx.now))
   kept_history = tx.keeps_rule("each change to a line is added to its history", is_recorded)
   proved require kept_history
+
+  is_true = all_line_changes(before, after, tx, it => {
+    it.now.history.last() is some(event) and it.is_described_by(event.step)
+  })
+
+  kept_truth = tx.keeps_rule("a line's history says what was done to it", is_true)
+  proved require kept_truth
+
+  has_owner = after.lines.all_changes(before.lines, (key, _, now) => now?.owner == key.0)
+  kept_owner = tx.keeps_rule("a line belongs to the family whose sheet it's on", has_owner)
+  proved require kept_owner
 }
 
 fn check_money(before: State, after: State, edit tx: saved_state.Tx) {
@@ -157,6 +168,28 @@ fn LineChange.adds_one_event(self, user_id: Str, at: Moment) -> Bool {
   event = @now.history.last() else return false
   earlier = @was?.history else []
   event.by_id == user_id and event.at == at and @now.history[..@now.history.size - 1] == earlier
+}
+
+// Whatever changed has to be named by its own step, so a step can't hide a second change.
+fn LineChange.is_described_by(self, step: Step) -> Bool {
+  was = @was else return step == :entered(@now.entry) and @now.review is :pending
+  names_changes = (@now.entry == was.entry or step is :corrected(_))
+    and (@now.receipt == was.receipt or step is :attached)
+    and (@now.answer == was.answer
+      or step is :confirmed | :questioned(_) | :corrected(_) | :replied(_))
+    and (@now.review == was.review or step is not :confirmed | :questioned(_) | :attached)
+
+  names_changes and match step {
+    :entered(_) => false
+    :corrected(entry) => @by_caseworker and @now.entry == entry and @now.review is :pending
+    :attached => @by_caseworker and @now.receipt is not none
+    :replied(_) => @by_caseworker and @now.review is :pending
+    :withdrawn(_) => @becomes(:withdrawn)
+    :confirmed => @by_family and @now.answer is :confirmed
+    :questioned(_) => @by_family and @now.answer is :questioned
+    :accepted => @becomes(:accepted)
+    :returned(_) => @becomes(:returned)
+  }
 }
 
 fn handed_over(line: Line?) -> Money {

@@ -1,7 +1,10 @@
 // These tests break each rule about lines on purpose, as state.tests does for the others.
 import server/attachments
 import server/backend_uploads { SavedFile }
+import ../share/entries { Entry }
+import ../share/steps { Action }
 import ./line { Answer, Event, goods, handover }
+import ./lines { not_received }
 
 // Amal is one of the Haddads, and Ada is of another family. Cam is their caseworker, and Dee isn't.
 table Person | role: Role {
@@ -37,15 +40,42 @@ fn who_may(was: Line?, make_edit: fn(edit State, Person)) -> List<Person> {
   })
 }
 
-// Returns who may turn one line into the other, if they add to its history as they should.
-fn who_may_save(was: Line?, now: Line, signed_as: Str? = none) -> List<Person> {
+// Returns who may turn one line into the other, if they add this step to its history.
+fn who_may_record(
+  was: Line?,
+  now: Line,
+  step: Step,
+  signed_as: Str? = none,
+  owner: Str = "haddad",
+) -> List<Person> {
   who_may(was, (current, person) => {
-    event = Event { step: :confirmed, by_id: signed_as else person.name, at: Moment.epoch() }
-    current.lines.put(("haddad", "1"), Private("haddad", Line {
+    event = Event { step, by_id: signed_as else person.name, at: Moment.epoch() }
+    current.lines.put(("haddad", "1"), Private(owner, Line {
       ..now,
       history: now.history + [event],
     }))
   })
+}
+
+fn every_step(entry: Entry) -> List<Step> {
+  [
+    :entered(entry),
+    :corrected(entry),
+    :attached,
+    :replied("Soon."),
+    :withdrawn("A slip"),
+    :confirmed,
+    :questioned(not_received),
+    :accepted,
+    :returned("Why?"),
+  ]
+}
+
+// Returns who may turn one line into the other, whichever step they say that they took.
+fn who_may_save(was: Line?, now: Line, signed_as: Str? = none) -> List<Person> {
+  allowed =
+    every_step(now.entry).flat_map(step => who_may_record(was, now, step, signed_as: signed_as))
+  Person.all.filter(person => allowed.has(person))
 }
 
 test "nobody can confirm or question a line for a family" {
@@ -127,6 +157,39 @@ test "a line's history can't be forged, cut short or deleted" {
   event = Event { step: :replied("Soon."), by_id: "cam", at: Moment.epoch() }
   expect who_may_save(Line { ..beds(), history: [copy event, event] }, beds(:confirmed)) == []
   expect who_may(beds(), (current, _) => current.lines.remove(("haddad", "1"))) == []
+}
+
+// Returns the steps that anyone may record for turning one line into the other.
+fn recorded_as(was: Line?, now: Line) -> List<Action> {
+  allowed = every_step(now.entry).filter(step => not who_may_record(was, now, step).is_empty())
+  allowed.map(step => step.action())
+}
+
+test recorded_as {
+  none, beds()                                     => [:enter]
+  none, beds(review: :withdrawn)                   => []
+  beds(), Line { entry: handover(5) }              => [:correct]
+  beds(), with_receipt(beds(), "$250")             => [:attach]
+  beds(:questioned), beds(:questioned, :withdrawn) => [:withdraw]
+  beds(), beds(:confirmed)                         => [:confirm]
+  beds(), beds(:questioned)                        => [:question]
+  beds(:confirmed), beds(:confirmed, :accepted)    => [:accept]
+  beds(), beds(review: :returned)                  => [:send_back]
+  beds(), Line { entry: handover(5), review: :withdrawn } => []
+  beds(:questioned), beds(:waiting, :withdrawn)    => []
+  beds(:questioned), with_receipt(beds(), "$250")  => []
+  beds(review: :returned), with_receipt(beds(), "$250") => []
+}
+
+test "the staff can't put words in the family's mouth, even if the line stays as it is" {
+  (ticked, doubted) = (beds(:confirmed), beds(:questioned))
+  expect who_may_record(ticked, ticked, :confirmed) == [:amal]
+  expect who_may_record(doubted, doubted, :questioned(not_received)) == [:amal]
+}
+
+test "a line belongs to the family whose sheet it's on" {
+  expect who_may_record(none, beds(), :entered(beds().entry), owner: "haddad") == [:cam]
+  expect who_may_record(none, beds(), :entered(beds().entry), owner: "okoro") == []
 }
 
 test "an allowance is fixed once its sheet has a line" {

@@ -10,6 +10,7 @@ import server/store
 import ../share/money { Amount, Money }
 import ../share/needs { Essential, Household, Need }
 import ../share/roles { Role }
+import ../share/steps { Step }
 import ./line { Line, Review }
 import ./sheet { Sheet }
 
