@@ -3,6 +3,7 @@ import ../share/entries { Entry }
 import ../share/money { Amount, Money }
 import ../share/needs { Household, Need }
 import ./line { Line }
+import ./sheet_spec
 
 pub data Sheet { allowance: Amount, household: Household, needs: List<Need>, lines: List<Line> }
 
@@ -24,6 +25,8 @@ pub fn Sheet.entered(self, need: Need) -> Int { @lines.sum(line => brought(line,
 pub fn Sheet.received(self, need: Need) -> Int { @lines.sum(line => confirmed(line, need.id)) }
 
 pub fn Sheet.missing(self, need: Need) -> Int {
+  claim result == sheet_spec.missing(need, @household, @lines)
+
   max(0, need.essential.needed_by(@household) - @received(need))
 }
 
@@ -58,23 +61,38 @@ pub data Figures {
   free: Money,
 }
 
-pub fn Sheet.remaining(self) -> Money { @allowance - @lines.sum(charge) }
+pub fn Sheet.remaining(self) -> Money {
+  claim result == @allowance - @lines.sum(line => sheet_spec.taken_by(line))
+
+  @allowance - @lines.sum(charge)
+}
 
 pub fn Sheet.missing_cost(self) -> Money {
+  claim result == sheet_spec.missing_cost(@needs, @household, @lines)
+
   @needs.sum(need => need.essential.list_price * @missing(need))
 }
 
 pub fn Sheet.figures(self) -> Figures {
   // The amount held back is the missing quantities times their list prices, capped at what remains.
-  claim result.held_back
-    == min(@needs.sum(need => need.essential.list_price * @missing(need)), result.remaining)
+  claim result.missing_cost == sheet_spec.missing_cost(@needs, @household, @lines)
+  claim result.held_back == min(result.missing_cost, result.remaining)
+
+  // Each line is charged just what's written on it, under the right heading.
+  claim result.spent == @lines.sum(line => sheet_spec.spent_on(line))
+  claim result.handed_over == @lines.sum(line => sheet_spec.handed_over_on(line))
+  claim result.being_checked == @lines.sum(line => sheet_spec.being_checked_on(line))
 
   // Every cent of the allowance is accounted for.
+  claim result.allowance == @allowance
   claim result.spent + result.handed_over + result.being_checked + result.remaining == @allowance
   claim result.held_back + result.free == result.remaining
 
   // Nothing is called free unless what's left without it would buy everything that's missing.
   claim result.free == 0 or result.remaining - result.free >= @missing_cost()
+
+  // A family whose sheet is within its allowance is never told that they owe money.
+  claim if result.remaining >= 0 { result.held_back >= 0 and result.free >= 0 }
 
   // Nothing is kept from a family that has all of its essentials.
   claim if result.remaining >= 0 and every need in @needs { @missing(need) == 0 } {
@@ -137,4 +155,19 @@ pub proof fn donations_cost_nothing(before: Sheet, after: Sheet, donation: Line)
   require donation.entry.is_donation()
   require after.allowance == before.allowance and after.lines == before.lines + [donation]
   claim after.remaining() == before.remaining()
+}
+
+// Goods for one essential leave the others as they were, and so does anything that isn't listed.
+pub proof fn other_lines_fill_nothing(before: Sheet, after: Sheet, line: Line, need: Need) {
+  require not (line.entry is :goods(goods) and goods.need_id == need.id)
+  require after.household == before.household and after.lines == before.lines + [line]
+  claim after.missing(need) == before.missing(need)
+}
+
+// Wherever it is on the sheet, a withdrawn line fills nothing and costs nothing.
+pub proof fn withdrawn_lines_count_for_nothing(sheet: Sheet, rest: Sheet, at: Int, need: Need) {
+  require 0 <= at < sheet.lines.size and sheet.lines[at].review is :withdrawn
+  require identical(rest, Sheet { ..sheet, lines: rest.lines })
+    and rest.lines == sheet.lines.without(at)
+  claim sheet.missing(need) == rest.missing(need) and sheet.remaining() == rest.remaining()
 }

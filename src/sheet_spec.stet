@@ -1,0 +1,60 @@
+// What each figure on a sheet means, written from SPEC.md and NOTES.md for the claims to use. It
+// calls none of the code that it judges, so keep it apart from sheet.stet, however alike they look.
+import ../share/money { Money }
+import ../share/needs { Essential, Household, Need }
+import ./line { Line }
+
+// ## One line
+
+// What the goods on a line were bought for, which is nothing if they were donated.
+spec fn price(line: Line) -> Money {
+  if line.entry is :goods(goods) and goods.origin is :bought(amount) { amount } else { 0 }
+}
+
+spec fn cash(line: Line) -> Money {
+  if line.entry is :handover(handover) { handover.amount } else { 0 }
+}
+
+pub spec fn spent_on(line: Line) -> Money {
+  if line.review is :accepted { price(line) } else { 0 }
+}
+
+pub spec fn handed_over_on(line: Line) -> Money {
+  if line.review is :accepted { cash(line) } else { 0 }
+}
+
+pub spec fn being_checked_on(line: Line) -> Money {
+  if line.review is :pending | :returned { price(line) + cash(line) } else { 0 }
+}
+
+pub spec fn taken_by(line: Line) -> Money {
+  spent_on(line) + handed_over_on(line) + being_checked_on(line)
+}
+
+pub spec fn filled_by(line: Line, need: Need) -> Int {
+  counts = line.answer is :confirmed and line.review is not :withdrawn
+  if counts and line.entry is :goods(goods) and goods.need_id == need.id {
+    goods.quantity
+  } else {
+    0
+  }
+}
+
+// ## A whole sheet
+
+pub spec fn needed(essential: Essential, household: Household) -> Int {
+  match essential.basis {
+    :person => essential.quantity * (household.adults + household.children)
+    :adult => essential.quantity * household.adults
+    :child => essential.quantity * household.children
+    :home => essential.quantity
+  }
+}
+
+pub spec fn missing(need: Need, household: Household, lines: [Line]) -> Int {
+  max(0, needed(need.essential, household) - lines.sum(line => filled_by(line, need)))
+}
+
+pub spec fn missing_cost(needs: [Need], household: Household, lines: [Line]) -> Money {
+  needs.sum(need => need.essential.list_price * missing(need, household, lines))
+}
