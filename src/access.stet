@@ -67,6 +67,8 @@ pub fn find_viewer(db: State, caller: Caller, family_id: Str) -> Viewer? {
     }
   }
 
+  claim if result is some(found) { identical(db.saved_family(family_id), some(found.family)) }
+
   reader = private_rows.read_as(family_id)
   stored = try db.families.get(family_id)
   family = try stored.read(reader)
@@ -87,15 +89,23 @@ pub fn viewer(db: State, caller: Caller, family_id: Str) -> Viewer {
 
 // Every sheet that the caller may see, oldest first.
 pub fn viewers(db: State, caller: Caller) -> List<Viewer> {
+  claim every found in result {
+    identical(db.saved_family(found.family_id), some(found.family))
+  }
+
   db.families.all().keys().filter_map(id => find_viewer(db, caller, id))
 }
 
 // The family's lines with their ids, oldest first.
 pub fn Viewer.lines(self, db: State) -> List<(Text, Line)> {
-  db.lines.all().under(@family_id).map(row => (copy row.key().1, @open(row.value())))
+  claim identical(result, db.saved_rows(@family_id).map(row => (row.0.1, state.inside(row.1))))
+
+  db.line_rows(@family_id).map(((key, stored)) => (copy key.1, @open(stored)))
 }
 
 pub fn Viewer.sheet(self, db: State, without: Str? = none) -> Sheet {
+  claim if without is none { identical(result.lines, db.saved_lines(@family_id)) }
+
   @family.sheet(@lines(db).filter(((id, _)) => id != without).map(((_, line)) => line))
 }
 

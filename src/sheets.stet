@@ -2,13 +2,15 @@
 import time
 import server/backend { User }
 import ../share/money { Money }
-import ../share/needs { Essential, Need }
+import ../share/needs { Essential, Household, Need }
 import ./access { Part, Viewer }
 import ./account
 import ./essentials
+import ./line { Line }
 import ./sheet { Figures, Sheet }
+import ./sheet_spec
 import ./shown_lines { ShownLine }
-import ./state { Details, State }
+import ./state { Details, Family, State }
 
 pub data ShownNeed {
   key id: Text,
@@ -34,23 +36,36 @@ pub data ShownSheet {
 }
 
 export query get(user: User, db: State, id: Text) -> ShownSheet {
+  claim if succeeds {
+    result.id == id and result.has_true_sums(db) and result.has_every_line(db)
+  }
+
   show(db, access.viewer(db, access.of_user(user), id))
 }
 
 // This is none for the staff.
 export query own(user: User, db: State) -> ShownSheet? {
+  claim if succeeds { result?.id == db.sign_ins.row(user.id)?.family_id }
+  claim if succeeds and result is some(shown) {
+    shown.has_true_sums(db) and shown.has_every_line(db)
+  }
+
   show(db, access.viewer(db, access.of_user(user), try db.family_of(user.id)))
 }
 
 pub fn show(db: State, viewer: Viewer) -> ShownSheet {
+  proved require identical(db.saved_family(viewer.family_id), some(viewer.family))
+  claim result.id == viewer.family_id and result.has_true_sums(db) and result.has_every_line(db)
+
   sheet = viewer.sheet(db)
+  needs = sheet.needs.filter(need => need.essential.needed_by(sheet.household) > 0)
   ShownSheet {
     id: viewer.family_id,
     details: viewer.family.details,
     caseworker: account.name_of(db, viewer.family.details.caseworker_id),
     part: viewer.part,
     figures: sheet.figures(),
-    needs: sheet.needs.map(need => show_need(sheet, need)).filter(need => need.needed > 0),
+    needs: needs.map(need => show_need(sheet, need)),
     lines: shown_lines.all(db, viewer),
     newer_list: if viewer.part is :supervisor { newer_list(db, sheet) } else { none },
   }
@@ -88,10 +103,15 @@ pub data Summary {
 }
 
 export query list(user: User, db: State) -> List<Summary> {
+  claim succeeds and every summary in result { summary.has_true_sums(db) }
+
   access.viewers(db, access.of_user(user)).map(viewer => summarize(db, viewer))
 }
 
 fn summarize(db: State, viewer: Viewer) -> Summary {
+  proved require identical(db.saved_family(viewer.family_id), some(viewer.family))
+  claim result.id == viewer.family_id and result.has_true_sums(db)
+
   (details, sheet) = (viewer.family.details, viewer.sheet(db))
   Summary {
     id: viewer.family_id,
@@ -105,4 +125,53 @@ fn summarize(db: State, viewer: Viewer) -> Summary {
     missing: sheet.needs.sum(need => sheet.missing(need)),
     figures: sheet.figures(),
   }
+}
+
+// ## What the claims above mean
+
+// Its figures and its missing essentials are those of the saved family that it names.
+pub spec fn ShownSheet.has_true_sums(self, db: State) -> Bool {
+  family = db.saved_family(@id) else return false
+  (household, lines) = (family.details.household, db.saved_lines(@id))
+  needs = family.needs.filter(need => sheet_spec.needed(need.essential, household) > 0)
+  @details == family.details
+    and are_true(@figures, family, lines)
+    and @needs.size == needs.size
+    and every i, need in needs { @needs[i].describes(need, household, lines) }
+}
+
+spec fn ShownNeed.describes(self, need: Need, household: Household, lines: [Line]) -> Bool {
+  @id == need.id
+    and @essential == need.essential
+    and @needed == sheet_spec.needed(need.essential, household)
+    and @missing == sheet_spec.missing(need, household, lines)
+    and @missing_cost == need.essential.list_price * @missing
+}
+
+// Each line is shown as it's written, with the version that a tick for it has to name.
+spec fn ShownSheet.has_every_line(self, db: State) -> Bool {
+  rows = db.saved_rows(@id)
+  @lines.size == rows.size
+    and every i, row in rows { @lines[i].describes(row.0, state.inside(row.1)) }
+}
+
+spec fn Summary.has_true_sums(self, db: State) -> Bool {
+  family = db.saved_family(@id) else return false
+  (household, lines) = (family.details.household, db.saved_lines(@id))
+  @name == family.details.name
+    and are_true(@figures, family, lines)
+    and @missing == family.needs.sum(need => sheet_spec.missing(need, household, lines))
+}
+
+spec fn are_true(figures: Figures, family: Family, lines: [Line]) -> Bool {
+  figures.allowance == family.details.allowance
+    and figures.spent == lines.sum(line => sheet_spec.spent_on(line))
+    and figures.handed_over == lines.sum(line => sheet_spec.handed_over_on(line))
+    and figures.being_checked == lines.sum(line => sheet_spec.being_checked_on(line))
+    and figures.remaining
+      == figures.allowance - figures.spent - figures.handed_over - figures.being_checked
+    and figures.missing_cost
+      == sheet_spec.missing_cost(family.needs, family.details.household, lines)
+    and figures.held_back == min(figures.missing_cost, figures.remaining)
+    and figures.free == figures.remaining - figures.held_back
 }

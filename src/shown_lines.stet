@@ -43,3 +43,9 @@ fn essential_for(viewer: Viewer, line: Line) -> Essential? {
   :goods(goods) = line.entry else return none
   viewer.family.needs.first_where(need => need.id == goods.need_id)?.essential
 }
+
+pub spec fn ShownLine.describes(self, key: (Text, Text), line: Line) -> Bool {
+  (@version.family_id, @version.id) == key
+    and @version.revision == line.history.size
+    and @entry == line.entry
+}

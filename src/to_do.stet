@@ -6,6 +6,8 @@ import ./state { State }
 
 // Each sheet has only those lines. The family that has waited longest comes first.
 export query list(user: User, db: State) -> List<ShownSheet> {
+  claim succeeds and every sheet in result { sheet.has_true_sums(db) }
+
   var waiting = List<ShownSheet>()
   for viewer in access.viewers(db, access.of_user(user)) {
     if viewer.turn_count(db) == 0 { continue }
