@@ -105,17 +105,24 @@ pub fn Viewer.lines(self, db: State) -> List<(Text, Line)> {
 
 pub fn Viewer.sheet(self, db: State, without: Str? = none) -> Sheet {
   claim if without is none { identical(result.lines, db.saved_lines(@family_id)) }
+  claim if without is some(id) { identical(result.lines, db.other_lines(@family_id, id)) }
 
-  @family.sheet(@lines(db).filter(((id, _)) => id != without).map(((_, line)) => line))
+  rows = db.line_rows(@family_id).filter(((key, _)) => key.1 != without)
+  @family.sheet(rows.map(((_, stored)) => @open(stored)))
 }
 
 // ## One line
 
 pub fn Viewer.line(self, db: State, id: Str) -> Line {
+  claim succeeds == (db.saved_line(@family_id, id) is not none)
+  claim if succeeds { identical(db.saved_line(@family_id, id), some(result)) }
+
   @open(db.lines.get((@family_id, id)) else fail calls.not_found("That line isn't on the sheet."))
 }
 
 fn Viewer.open(self, stored: Private<Line>) -> Line {
+  claim identical(result, state.inside(stored))
+
   stored.read(@reader) else panic("a line's key begins with its owner")
 }
 
@@ -164,6 +171,8 @@ pub fn Viewer.actions(self, line: Line) -> List<Action> {
 
 // Returns the line if the viewer can take this action on it now, and otherwise says why not.
 pub fn Viewer.line_for(self, db: State, id: Str, action: Action) -> Line {
+  claim if succeeds { identical(db.saved_line(@family_id, id), some(result)) }
+
   @permit(action)
   line = @line(db, id)
   if @obstacle(line, action) is some(reason) { fail calls.invalid(reason) }

@@ -30,6 +30,14 @@ pub spec fn State.saved_lines(self, family_id: Str) -> [Line] {
   @saved_rows(family_id).map(row => inside(row.1))
 }
 
+pub spec fn State.other_lines(self, family_id: Str, id: Str) -> [Line] {
+  @saved_rows(family_id).filter(row => row.0.1 != id).map(row => inside(row.1))
+}
+
+pub spec fn State.saved_line(self, family_id: Str, id: Str) -> Line? {
+  inside(try @lines.row((family_id, id)))
+}
+
 pub spec fn State.saved_family(self, family_id: Str) -> Family? {
   inside(try @families.row(family_id))
 }

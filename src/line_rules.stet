@@ -106,10 +106,6 @@ fn check_record(before: State, after: State, edit tx: saved_state.Tx) {
 
   kept_truth = tx.keeps_rule("a line's history says what was done to it", is_true)
   proved require kept_truth
-
-  has_owner = after.lines.all_changes(before.lines, (key, _, now) => now?.owner == key.0)
-  kept_owner = tx.keeps_rule("a line belongs to the family whose sheet it's on", has_owner)
-  proved require kept_owner
 }
 
 fn check_money(before: State, after: State, edit tx: saved_state.Tx) {
@@ -122,11 +118,10 @@ fn check_money(before: State, after: State, edit tx: saved_state.Tx) {
   kept_allowance = tx.keeps_rule("an allowance is fixed once its sheet has a line", is_fixed)
   proved require kept_allowance
 
-  is_within_allowance = all_line_changes(before, after, tx, it => {
-    after.whole_sheet(it.family_id) is some(sheet) and sheet.remaining() >= 0
-  })
-
-  tx.guard_rule("a sheet never comes to more than its allowance", is_within_allowance)
+  // No mutation relies on `State.invariants` to keep a sheet within its allowance.
+  if not tx.skips_proof {
+    proved require if before.is_within_allowances() { after.is_within_allowances() }
+  }
 
   leaves_enough = all_line_changes(before, after, tx, it => {
     handed_over(it.now) <= handed_over(it.was)
@@ -199,11 +194,36 @@ fn handed_over(line: Line?) -> Money {
 
 // The rules read every family's rows. main.stet keeps any other code from calling this.
 fn opened<T: Copy>(stored: Private<T>?) -> T? {
+  claim if stored is some(row) { identical(result, some(inside(row))) } else { result is none }
+
   row = try stored
   row.read(private_rows.read_as(row.owner))
 }
 
+fn changed_sheets_fit(before: State, after: State) -> Bool {
+  after.families.all_changes(
+    before.families,
+    (id, _, now) => now is none or after.fits_allowance(id),
+  ) and after.lines.all_changes(before.lines, (key, _, _) => after.fits_allowance(key.0))
+}
+
+fn State.every_sheet_fits(self) -> Bool {
+  claim if result { @is_within_allowances() }
+
+  @families.all().keys().all(id => @fits_allowance(id))
+    and @lines.all().keys().all(key => @families.has(key.0))
+}
+
+fn State.fits_allowance(self, family_id: Str) -> Bool {
+  claim result
+    == (@saved_family(family_id) is some(family) and @taken(family_id) <= family.details.allowance)
+
+  @whole_sheet(family_id) is some(sheet) and sheet.remaining() >= 0
+}
+
 fn State.whole_sheet(self, family_id: Str) -> Sheet? {
+  claim if result is some(sheet) { identical(sheet.lines, @saved_lines(family_id)) }
+
   family = try opened(@families.get(family_id))
-  family.sheet(@lines.all().under(family_id).values().filter_map(stored => opened(some(stored))))
+  family.sheet(@line_rows(family_id).map(row => opened(some(row.1)) else never))
 }

@@ -202,6 +202,16 @@ test "a sheet never comes to more than its allowance" {
   expect who_may_save(none, Line { entry: goods("Rent", 1, :bought(1_000.01)) }) == []
 }
 
+test "a start's check finds a sheet that's over its allowance, or a line with no sheet" {
+  expect not state_with(Line { entry: handover(1_000.01) }).every_sheet_fits()
+  expect state_with(Line { entry: handover(1_000) }).every_sheet_fits()
+  expect state_with(Line { entry: handover(5_000), review: :withdrawn }).every_sheet_fits()
+
+  var orphaned = state_with(beds())
+  orphaned.families.remove("haddad")
+  expect not orphaned.every_sheet_fits()
+}
+
 test "money that's held back can't be handed over" {
   expect who_may_save(none, Line { entry: handover(700) }) == [:cam]
   expect who_may_save(each(none, Line { entry: handover(5) }), Line { entry: handover(700.01) })

@@ -2,7 +2,6 @@
 import calls { Edit, Seen }
 import time
 import server/backend { Tx }
-import server/private_rows { Private }
 import ../share/entries { Entry }
 import ../share/steps { Action, Question, Reason, Step }
 import ./access { Viewer }
@@ -25,8 +24,9 @@ export mutation enter(edit db: State, edit tx: Tx, family_id: Text, entry: Entry
   check_entry(entry, viewer.sheet(db), replaced: none, tx.now)
 
   id = tx.new_id()
+  if db.lines.has((family_id, id)) { panic("a new id is never in use") }
   line = Line { entry, history: [Event { step: :entered(entry), by_id: tx.user_id, at: tx.now }] }
-  db.lines.insert((family_id, id), Private(family_id, line))
+  db.put_line(family_id, id, line)
   id
 }
 
@@ -85,7 +85,7 @@ fn take_step(edit db: State, tx: Tx, seen: Seen<Version>, step: Step) {
   seen.check_unchanged(Version(viewer, id, line))
 
   changed = line.after(Event { step, by_id: tx.user_id, at: tx.now })
-  db.lines.put((family_id, id), Private(family_id, changed))
+  db.put_line(family_id, id, changed)
 }
 
 // The first place to reach a new date is this far ahead of UTC.

@@ -18,7 +18,11 @@ import ./routes
 import ./state { database }
 
 // Only a Viewer and the rules can look inside a family's rows. This doesn't cover a copy of one.
-claim never uses private_rows.read_as except [access.find_viewer, state.State.rules]
+claim never uses private_rows.read_as except [
+  access.find_viewer,
+  state.State.rules,
+  state.State.invariants,
+]
 
 fn main() {
   system.private_file_modes()  // so that this machine's other users can't read what it saves

@@ -3,7 +3,6 @@ import calls
 import server/backend { After, Request, Tx, User }
 import server/backend_uploads { SavedFile }
 import server/http
-import server/private_rows { Private }
 import ./access
 import ./line { Event }
 import ./state { database, State }
@@ -29,7 +28,7 @@ NewReceipt is backend_uploads.Change {
 
     var changed = line.after(Event { step: :attached, by_id: tx.user_id, at: tx.now })
     changed.receipt = copy file
-    db.lines.put((@family_id, @id), Private(@family_id, changed))
+    db.put_line(@family_id, @id, changed)
   }
 }
 

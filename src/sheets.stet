@@ -58,14 +58,13 @@ pub fn show(db: State, viewer: Viewer) -> ShownSheet {
   claim result.id == viewer.family_id and result.has_true_sums(db) and result.has_every_line(db)
 
   sheet = viewer.sheet(db)
-  needs = sheet.needs.filter(need => need.essential.needed_by(sheet.household) > 0)
   ShownSheet {
     id: viewer.family_id,
     details: viewer.family.details,
     caseworker: account.name_of(db, viewer.family.details.caseworker_id),
     part: viewer.part,
     figures: sheet.figures(),
-    needs: needs.map(need => show_need(sheet, need)),
+    needs: show_needs(sheet),
     lines: shown_lines.all(db, viewer),
     newer_list: if viewer.part is :supervisor { newer_list(db, sheet) } else { none },
   }
@@ -75,6 +74,13 @@ fn newer_list(db: State, sheet: Sheet) -> NewerList? {
   needs = essentials.as_needs(db)
   if needs == sheet.needs or needs.is_empty() { return none }
   NewerList { needs, held_back: Sheet { ..sheet, needs }.figures().held_back }
+}
+
+fn show_needs(sheet: Sheet) -> List<ShownNeed> {
+  claim describe(result, sheet.needs, sheet.household, sheet.lines)
+
+  needs = sheet.needs.filter(need => need.essential.needed_by(sheet.household) > 0)
+  needs.map(need => show_need(sheet, need))
 }
 
 fn show_need(sheet: Sheet, need: Need) -> ShownNeed {
@@ -132,12 +138,15 @@ fn summarize(db: State, viewer: Viewer) -> Summary {
 // Its figures and its missing essentials are those of the saved family that it names.
 pub spec fn ShownSheet.has_true_sums(self, db: State) -> Bool {
   family = db.saved_family(@id) else return false
-  (household, lines) = (family.details.household, db.saved_lines(@id))
-  needs = family.needs.filter(need => sheet_spec.needed(need.essential, household) > 0)
+  lines = db.saved_lines(@id)
   @details == family.details
     and are_true(@figures, family, lines)
-    and @needs.size == needs.size
-    and every i, need in needs { @needs[i].describes(need, household, lines) }
+    and describe(@needs, family.needs, family.details.household, lines)
+}
+
+spec fn describe(shown: [ShownNeed], listed: [Need], household: Household, lines: [Line]) -> Bool {
+  needs = listed.filter(need => sheet_spec.needed(need.essential, household) > 0)
+  shown.size == needs.size and every i, need in needs { shown[i].describes(need, household, lines) }
 }
 
 spec fn ShownNeed.describes(self, need: Need, household: Household, lines: [Line]) -> Bool {

@@ -2,6 +2,7 @@
 // synced to a log on disk before the reply is sent.
 part family_rows
 part line_rules
+part money_proofs
 
 import time
 import server/members
@@ -14,6 +15,7 @@ import ../share/roles { Role }
 import ../share/steps { Step }
 import ./line { Line, Review }
 import ./sheet { Sheet }
+import ./sheet_spec { taken_by }
 
 // A form shows the message that follows each `where`.
 pub type UserName = Text
@@ -124,5 +126,29 @@ pub State is saved_state.Stored {
     check_staff(before, after, edit tx)
     check_record(before, after, edit tx)
     check_money(before, after, edit tx)
+  }
+
+  // These run after every change too, and on all the rows when a new release first starts.
+  fn invariants(before: State, after: State, edit checks: saved_state.Checks) {
+    has_owner = after.lines.all_changes(before.lines, (key, _, now) => {
+      now is none or (now?.owner == key.0 and after.families.has(key.0))
+    })
+
+    kept_owner = checks.keeps_rule("a line belongs to the family whose sheet it's on", has_owner)
+    proved require kept_owner
+
+    // At a start every row counts as new, so this adds up each sheet once, and not for each line.
+    all_fit = if before.families.size() == 0 {
+      after.every_sheet_fits()
+    } else {
+      changed_sheets_fit(before, after)
+    }
+
+    checks.guard_rule("a sheet never comes to more than its allowance", all_fit)
+
+    // That guard misses nothing, so a release only starts on rows that keep the rule.
+    proved require if before.is_within_allowances() and checks.have_passed() and all_fit {
+      after.is_within_allowances()
+    }
   }
 }
