@@ -59,8 +59,8 @@ test "other families and caseworkers learn nothing of what's on a sheet" with sc
   })
 }
 
-// The rules about money are checked and not proved, so this looks for a call that gets past a
-// mutation's own refusals and is only stopped by a rule.
+// No proof covers a panic, or a rule that's only checked. This looks for a call that gets past a
+// mutation's own refusals and reaches one.
 test "no request breaks a rule or panics" (seed: request_search.Seed) with scenarios {
   set_time_limit(5m)
   request_search.run(play_with_list, seed, set_up_users)

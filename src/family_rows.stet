@@ -31,6 +31,8 @@ pub spec fn State.saved_lines(self, family_id: Str) -> [Line] {
 }
 
 pub spec fn State.other_lines(self, family_id: Str, id: Str) -> [Line] {
+  claim if @lines.row((family_id, id)) is none { identical(result, @saved_lines(family_id)) }
+
   @saved_rows(family_id).filter(row => row.0.1 != id).map(row => inside(row.1))
 }
 

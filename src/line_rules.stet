@@ -124,12 +124,11 @@ fn check_money(before: State, after: State, edit tx: saved_state.Tx) {
   }
 
   leaves_enough = all_line_changes(before, after, tx, it => {
-    handed_over(it.now) <= handed_over(it.was)
-      or (after.whole_sheet(it.family_id) is some(sheet)
-        and sheet.remaining() >= sheet.missing_cost())
+    handed_over(it.now) <= handed_over(it.was) or after.covers_what_is_missing(it.family_id)
   })
 
-  tx.guard_rule("money that's held back can't be handed over", leaves_enough)
+  kept_enough = tx.keeps_rule("money that's held back can't be handed over", leaves_enough)
+  proved require kept_enough
 }
 
 // Tests each line that was added or edited. A line that was deleted fails every rule.
@@ -219,6 +218,15 @@ fn State.fits_allowance(self, family_id: Str) -> Bool {
     == (@saved_family(family_id) is some(family) and @taken(family_id) <= family.details.allowance)
 
   @whole_sheet(family_id) is some(sheet) and sheet.remaining() >= 0
+}
+
+fn State.covers_what_is_missing(self, family_id: Str) -> Bool {
+  claim result
+    == (@saved_family(family_id) is some(family)
+      and family.details.allowance - @taken(family_id)
+        >= family.missing_cost(@saved_lines(family_id)))
+
+  @whole_sheet(family_id) is some(sheet) and sheet.remaining() >= sheet.missing_cost()
 }
 
 fn State.whole_sheet(self, family_id: Str) -> Sheet? {

@@ -38,14 +38,52 @@ pub fn State.put_line(edit self, family_id: Str, id: Str, line: Line) {
     other_id == family_id or @taken(other_id) == (old self).taken(other_id)
   }
 
+  // A handover fills no need.
+  claim if line.entry is :handover(_) and @saved_family(family_id) is some(family) {
+    family.missing_cost(@saved_lines(family_id))
+      == family.missing_cost((old self).other_lines(family_id, id))
+  }
+
   @lines.put((family_id, id), Private(family_id, line))
   proof other_sheets_stay(old self, self, family_id, id)
   proof sum_splits(old self, family_id, id, it => taken_by(it).units)
   proof sum_moves(old self, self, family_id, id, it => taken_by(it).units)
+  proof {
+    if line.entry is :handover(_) and @saved_family(family_id) is some(family) {
+      a_handover_fills_nothing(old self, self, family_id, id, family)
+    }
+  }
+}
+
+spec fn Family.missing_cost(self, lines: [Line]) -> Money {
+  sheet_spec.missing_cost(@needs, @details.household, lines)
 }
 
 spec fn State.taken_by_line(self, family_id: Str, id: Str) -> Money {
   if @lines.row((family_id, id)) is some(row) { taken_by(inside(row)) } else { 0 }
+}
+
+proof fn a_handover_fills_nothing(
+  before: State,
+  after: State,
+  family_id: Str,
+  id: Str,
+  family: Family,
+) {
+  require after.lines.differs_only_at(before.lines, (family_id, id))
+  require after.saved_line(family_id, id)?.entry is some(:handover(_))
+
+  spec lines = after.saved_lines(family_id)
+  spec others = before.other_lines(family_id, id)
+  claim family.missing_cost(lines) == family.missing_cost(others)
+
+  household = family.details.household
+  prove every need in family.needs {
+    sheet_spec.missing(need, household, lines) == sheet_spec.missing(need, household, others)
+  } by {
+    sum_splits(before, family_id, id, it => filled_by(it, need))
+    sum_moves(before, after, family_id, id, it => filled_by(it, need))
+  }
 }
 
 // ## Any sum over a family's lines
@@ -86,12 +124,28 @@ proof fn sum_moves(before: State, after: State, family_id: Str, id: Str, amount:
 
   sum_over_table(before, family_id, amount)
   sum_over_table(after, family_id, amount)
+  total_moves(before, after, family_id, id, amount)
 }
 
 // The prover follows a sum in this form through an edit of the table.
+spec fn State.total(self, family_id: Str, amount: fn(Line) -> Int) -> Int {
+  @lines.entries().sum(row => if row.0.0 == family_id { amount(inside(row.1)) } else { 0 })
+}
+
 proof fn sum_over_table(db: State, family_id: Str, amount: fn(Line) -> Int) {
-  claim db.saved_lines(family_id).sum(amount)
-    == db.lines.entries().sum(row => if row.0.0 == family_id { amount(inside(row.1)) } else { 0 })
+  claim db.saved_lines(family_id).sum(amount) == db.total(family_id, amount)
+}
+
+proof fn total_moves(
+  before: State,
+  after: State,
+  family_id: Str,
+  id: Str,
+  amount: fn(Line) -> Int,
+) {
+  require after.lines.differs_only_at(before.lines, (family_id, id))
+  claim after.total(family_id, amount) - after.share(family_id, id, amount)
+    == before.total(family_id, amount) - before.share(family_id, id, amount)
 }
 
 proof fn other_sheets_stay(before: State, after: State, family_id: Str, id: Str) {

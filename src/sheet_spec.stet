@@ -32,6 +32,8 @@ pub spec fn taken_by(line: Line) -> Money {
 }
 
 pub spec fn filled_by(line: Line, need: Need) -> Int {
+  opaque
+
   counts = line.answer is :confirmed and line.review is not :withdrawn
   if counts and line.entry is :goods(goods) and goods.need_id == need.id {
     goods.quantity

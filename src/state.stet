@@ -15,7 +15,7 @@ import ../share/roles { Role }
 import ../share/steps { Step }
 import ./line { Line, Review }
 import ./sheet { Sheet }
-import ./sheet_spec { taken_by }
+import ./sheet_spec { filled_by, taken_by }
 
 // A form shows the message that follows each `where`.
 pub type UserName = Text
