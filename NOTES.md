@@ -37,7 +37,7 @@ The brief leaves these open. Each has the answer that the app gives today.
 - Money that's held back for essentials can't be handed over.
 - An allowance is fixed once its sheet has a line.
 - Only a supervisor opens or changes a sheet, gives a family a sign-in, or changes the list of essentials.
-- No account is both a family's and the staff's.
+- No account is both a family's and the staff's, and none moves from one to the other. Only an admin gives a role.
 - A family sees only their own sheet, and a caseworker only their own families'.
 
 ## Other rules

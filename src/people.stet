@@ -69,9 +69,9 @@ data Invitation { name: UserName, email: Text, role: Role }
 Invitation is backend.Change {
   fn save(self, staff: Staff, edit db: State, edit tx: Tx) {
     access.of_change(tx).permit(:manage_staff)
-    check_stays_staff(tx.members.any_by_name(@email), @role)
+    check_is_staff(tx.members.any_by_name(@email))
     member = password_reset.invite(edit tx, @email, members.as_staff(staff), database)
-    members.set_role(edit tx, member.id, @role.rank, members.as_staff(staff), database)
+    give_role(db, edit tx, staff, member.id, @role)
     db.names.put(member.id, @name)
   }
 }
@@ -84,10 +84,10 @@ export mutation withdraw(staff: Staff, edit db: State, edit tx: Tx, id: Text) {
   db.names.remove(id)
 }
 
-export mutation set_role(staff: Staff, edit _db: State, edit tx: Tx, id: Text, role: Role) {
+export mutation set_role(staff: Staff, edit db: State, edit tx: Tx, id: Text, role: Role) {
   access.of_change(tx).permit(:manage_staff)
-  check_stays_staff(tx.members.get(id), role)
-  members.set_role(edit tx, id, role.rank, members.as_staff(staff), database)
+  check_is_staff(tx.members.get(id))
+  give_role(db, edit tx, staff, id, role)
 }
 
 // For someone who has left. They're signed out and can't sign in, and their rows stay.
@@ -108,15 +108,25 @@ export mutation set_disabled(
 }
 
 fn check_is_staff(existing: members.Member?) {
-  if existing is some(member) and not is_staff(member) {
-    fail calls.invalid("That's a family's sign-in, so it can't be one of the staff's.")
-  }
+  if existing is some(member) and not is_staff(member) { fail belongs_to_a_family() }
+}
+
+fn belongs_to_a_family() -> calls.CallError {
+  calls.invalid("That's a family's sign-in, so it can't be one of the staff's.")
 }
 
 // An account that could cross between a family and the staff could confirm its own spending.
-fn check_stays_staff(existing: members.Member?, role: Role) {
-  check_is_staff(existing)
+// main.stet keeps any other mutation from setting a role.
+pub fn give_role(db: State, edit tx: Tx, staff: Staff, id: Str, role: Role) {
+  proved require tx.role >= Role.admin.rank
+  claim before members.set_role(_, given_to, rank, _, _) {
+    rank > Role.family.rank and db.sign_ins.row(given_to) is none
+  }
+
   if role is :family {
     fail calls.invalid("A family's sign-in is given on their sheet.")
   }
+
+  if db.sign_ins.has(id) { fail belongs_to_a_family() }
+  members.set_role(edit tx, id, role.rank, members.as_staff(staff), database)
 }

@@ -4,6 +4,7 @@ import calls
 import server/backend { After, Staff, Tx, User }
 import server/members
 import server/password_reset
+import ../share/roles { Role }
 import ./access
 import ./account { UserName }
 import ./account_mail
@@ -43,13 +44,18 @@ Invitation is backend.Change {
     caller.permit(:supervise)
     family_id = access.viewer(db, caller, @family_id).family_id
     if tx.members.any_by_name(@email) is some(known) and db.family_of(known.id) != family_id {
-      fail calls.invalid("That address belongs to the staff or to another family.", field: "email")
+      fail address_is_taken()
     }
 
     member = password_reset.invite(edit tx, @email, members.as_staff(staff), database)
+    if tx.members.get(member.id)?.role != Role.family.rank { fail address_is_taken() }
     db.names.put(member.id, @name)
     db.sign_ins.put(member.id, SignIn { family_id })
   }
+}
+
+fn address_is_taken() -> calls.CallError {
+  calls.invalid("That address belongs to the staff or to another family.", field: "email")
 }
 
 // Their name is kept, for the history of the lines that they answered.

@@ -77,6 +77,10 @@ test "not even an admin can move an account between a family and the staff" {
     expect admin.send(Server.people.set_role(agency.cam_id, :family)) fails e and e.kind is :invalid
     expect admin.send(Server.people.invite("Omar", "omar@example.com", :caseworker)) fails e
       and e.kind is :invalid
+
+    expect admin.send(Server.people.invite("Ivy", "ivy@example.com", :family)) fails e
+      and e.kind is :invalid
+    admin.send(Server.sign_ins.invite(agency.family_id, "Ivy", "ivy@example.com"))
   })
 }
 

@@ -114,13 +114,18 @@ pub State is saved_state.Stored {
       tx.keeps_rule("only a supervisor gives a family a sign-in", same_sign_ins or is_supervisor)
     proved require kept_sign_ins
 
-    are_apart = tx.members.new_roles()
-        .all(given => not sign_ins.has(given.id) or given.role == Role.family.rank)
-      and sign_ins.all_changes(before.sign_ins, (id, _, sign_in) => {
-        sign_in is none or tx.members.get(id)?.role == Role.family.rank
-      })
+    // A proof doesn't know that a change begins with no new roles, so `people.give_role` has the
+    // claim for this one.
+    stay_apart = tx.members.new_roles()
+      .all(given => given.role > Role.family.rank and not sign_ins.has(given.id))
+    tx.guard_rule("no account moves between a family and the staff", stay_apart)
 
-    tx.guard_rule("no account is both a family's and the staff's", are_apart)
+    not_staff = sign_ins.all_changes(before.sign_ins, (id, _, sign_in) => {
+      sign_in is none or tx.members.get(id)?.role == Role.family.rank
+    })
+
+    kept_apart = tx.keeps_rule("none of the staff is given a family's sign-in", not_staff)
+    proved require kept_apart
 
     check_answers(before, after, edit tx)
     check_staff(before, after, edit tx)

@@ -52,3 +52,23 @@ test "only a supervisor changes a family's sign-ins" {
   is_removed = is_allowed("cam", role.rank, current => current.sign_ins.remove("amal"))
   expect is_removed == (role is :supervisor | :admin)
 }
+
+// Returns the rule that an admin breaks by adding an account, with a role or a sign-in or both.
+fn rule_broken_by_account(role: Role?, has_sign_in: Bool) -> Text? {
+  var after = State {}, tx = saved_state.fake_tx("ali", Moment.epoch(), Role.admin.rank)
+  id = members.add_account(edit tx, "ann@example.com", members.no_password(), database).id
+  if role is some(given) {
+    members.set_role(edit tx, id, given.rank, members.allowed_by_app(), database)
+  }
+
+  if has_sign_in { after.sign_ins.put(id, SignIn { family_id: "haddad" }) }
+  saved_state.run_rules(State {}, after, edit tx)
+  tx.broken_rule.map(rule => "{rule.text()}")
+}
+
+test rule_broken_by_account {
+  none, true         => none
+  :caseworker, false => none
+  :caseworker, true  => "no account moves between a family and the staff"
+  :family, false     => "no account moves between a family and the staff"
+}
