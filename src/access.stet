@@ -93,6 +93,18 @@ pub fn viewers(db: State, caller: Caller) -> List<Viewer> {
     identical(db.saved_family(found.family_id), some(found.family))
   }
 
+  claim every found in result {
+    identical(find_viewer(db, caller, found.family_id), some(found))
+  }
+
+  claim every id: Text {
+    if find_viewer(db, caller, id) is not none {
+      any found in result { found.family_id == id }
+    }
+  }
+
+  claim every i in 1..result.size { result[i - 1].family_id < result[i].family_id }
+
   db.families.all().keys().filter_map(id => find_viewer(db, caller, id))
 }
 

@@ -21,15 +21,19 @@ data NewReceipt { family_id: Text, id: Text, receipt: calls.Upload<10_000_000> }
 
 NewReceipt is backend_uploads.Change {
   fn save(self, _: User, edit db: State, edit tx: Tx, file: SavedFile) {
-    line = access.viewer(db, access.of_change(tx), @family_id).line_for(db, @id, :attach)
-    if not file.is_picture() and file.media_type != "application/pdf" {
-      fail calls.invalid("Choose a photo or a PDF of the receipt.")
-    }
-
-    var changed = line.after(Event { step: :attached, by_id: tx.user_id, at: tx.now })
-    changed.receipt = copy file
-    db.put_line(@family_id, @id, changed)
+    save_receipt(edit db, tx, @family_id, @id, file)
   }
+}
+
+pub fn save_receipt(edit db: State, tx: Tx, family_id: Str, id: Str, file: SavedFile) {
+  line = access.viewer(db, access.of_change(tx), family_id).line_for(db, id, :attach)
+  if not file.is_picture() and file.media_type != "application/pdf" {
+    fail calls.invalid("Choose a photo or a PDF of the receipt.")
+  }
+
+  var changed = line.after(Event { step: :attached, by_id: tx.user_id, at: tx.now })
+  changed.receipt = copy file
+  db.put_line(family_id, id, changed)
 }
 
 pub fn send(
@@ -41,7 +45,11 @@ pub fn send(
 ) {
   folder = database.upload_folder()
   backend_uploads.send(request, caller, database.state(), folder, edit out, (db, user) => {
-    line = access.viewer(db, access.of_user(user), family_id).line(db, id)
-    line.receipt else fail calls.not_found("That line has no receipt.")
+    find(user, db, family_id, id)
   })
+}
+
+pub fn find(user: User, db: State, family_id: Str, id: Str) -> SavedFile {
+  line = access.viewer(db, access.of_user(user), family_id).line(db, id)
+  line.receipt else fail calls.not_found("That line has no receipt.")
 }

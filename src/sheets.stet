@@ -65,7 +65,7 @@ pub fn show(db: State, viewer: Viewer) -> ShownSheet {
     part: viewer.part,
     figures: sheet.figures(),
     needs: show_needs(sheet),
-    lines: shown_lines.all(db, viewer),
+    lines: shown_lines.all(db, viewer, viewer.lines(db)),
     newer_list: if viewer.part is :supervisor { newer_list(db, sheet) } else { none },
   }
 }

@@ -21,9 +21,8 @@ pub data ShownLine {
   actions: List<Action>,  // what this person can do to it now
 }
 
-// A family's lines, oldest first.
-pub fn all(db: State, viewer: Viewer) -> List<ShownLine> {
-  viewer.lines(db).map(((id, line)) => ShownLine {
+pub fn all(db: State, viewer: Viewer, saved: [(Text, Line)]) -> List<ShownLine> {
+  saved.map(((id, line)) => ShownLine {
     version: Version(viewer, id, line),
     entry: line.entry,
     essential: essential_for(viewer, line),

@@ -14,13 +14,16 @@ pub data FamilyMember { key id: Text, name: Text, email: Text, is_invited: Bool 
 
 // The family sees this too, so they know who can answer in their name.
 export query list(user: User, family_id: Text) -> List<FamilyMember> {
-  viewer = access.viewer(database.state(), access.of_user(user), family_id)
-  ids = database.state().sign_ins.all_with_key(it => it.family, viewer.family_id).keys()
-  ids.filter_map(id => {
+  account_ids(user, database.state(), family_id).filter_map(id => {
     member = try database.members().get(id)
     name = account.name_of(database.state(), id)
     FamilyMember { id, name, email: member.name, is_invited: member.invited }
   })
+}
+
+pub fn account_ids(user: User, db: State, family_id: Str) -> List<Text> {
+  viewer = access.viewer(db, access.of_user(user), family_id)
+  db.sign_ins.all_with_key(it => it.family, viewer.family_id).keys()
 }
 
 // Mails them a link to choose a password. Until they've used it, inviting them again sends a new

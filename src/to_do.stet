@@ -1,6 +1,6 @@
 // The lines that are waiting for someone, across all of their families.
 import server/backend { User }
-import ./access
+import ./access { Viewer }
 import ./sheets { ShownSheet }
 import ./state { State }
 
@@ -8,15 +8,35 @@ import ./state { State }
 export query list(user: User, db: State) -> List<ShownSheet> {
   claim succeeds and every sheet in result { sheet.has_true_sums(db) }
 
-  var waiting = List<ShownSheet>()
-  for viewer in access.viewers(db, access.of_user(user)) {
-    if viewer.turn_count(db) == 0 { continue }
-    var sheet = sheets.show(db, viewer)
-    sheet.lines.retain(line => line.is_my_turn)
-    waiting.push(sheet)
+  in_order(all_waiting(db, access.viewers(db, access.of_user(user))))
+}
+
+// The proof in privacy.stet can follow a `map` with these claims, but not a loop.
+fn all_waiting(db: State, viewers: [Viewer]) -> List<ShownSheet?> {
+  proved require every it in viewers { identical(db.saved_family(it.family_id), some(it.family)) }
+  claim result.size == viewers.size
+  claim every i, viewer in viewers {
+    waiting_for(db, viewer) returns _ and identical(result[i], waiting_for(db, viewer))
   }
 
-  waiting.sorted_by(sheet => waiting_since(sheet))
+  viewers.map(viewer => waiting_for(db, viewer))
+}
+
+pub fn waiting_for(db: State, viewer: Viewer) -> ShownSheet? {
+  proved require identical(db.saved_family(viewer.family_id), some(viewer.family))
+  claim if result is some(shown) { shown.has_true_sums(db) }
+
+  if viewer.turn_count(db) == 0 { return none }
+  with_only_my_lines(sheets.show(db, viewer))
+}
+
+fn with_only_my_lines(take sheet: ShownSheet) -> ShownSheet {
+  sheet.lines.retain(line => line.is_my_turn)
+  sheet
+}
+
+fn in_order(waiting: [ShownSheet?]) -> List<ShownSheet> {
+  waiting.filter_map(sheet => copy sheet).sorted_by(sheet => waiting_since(sheet))
 }
 
 fn waiting_since(sheet: ShownSheet) -> Moment {
