@@ -1,0 +1,236 @@
+// A plain model of the Haddads' sheet, written from NOTES.md. The proofs say what the server never
+// saves, and this also says what it has to: each call succeeds just when the model allows it.
+import calls { Edit, Seen }
+import server/scenarios
+import ../share/entries { Entry }
+import ../share/money { Amount, Money }
+import ./agency { Agency }
+import ./line { Answer, Review, goods, handover }
+import ./lines { not_received }
+import ./main { play }
+import ./sheets
+import ./shown_lines { ShownLine }
+
+// ## The model
+
+type Kind = bought_beds | donated_beds | donated_table | rent | cash
+
+// Beds come two at a time. `cost` is 0 for a donation.
+data Item { kind: Kind, cost: Money }
+type Deed = correct(Item) | reply | withdraw | confirm | question | accept | send_back
+
+// A step names its line by position, and has the revision that its sender saw.
+type Call = enter(Item) | step(at: Int, seen: Int, deed: Deed)
+
+data Row { item: Item, answer: Answer = :waiting, review: Review = :pending, revision: Int = 1 }
+data Model { rows: List<Row> = [] }
+
+fn Model.total(self, counts: fn(Row) -> Bool) -> Money {
+  @rows.filter(row => row.review is not :withdrawn and counts(row)).sum(row => row.item.cost)
+}
+
+fn Model.remaining(self) -> Money { 1_000 - @total(_ => true) }
+
+// Returns how many beds and tables are missing.
+fn Model.missing(self) -> (Int, Int) {
+  ticked = @rows.filter(row => row.answer is :confirmed and row.review is not :withdrawn)
+  beds = 2 * ticked.count(row => row.item.kind is :bought_beds | :donated_beds)
+  (max(0, 3 - beds), max(0, 1 - ticked.count(row => row.item.kind is :donated_table)))
+}
+
+const bed_price: Money = 100
+const table_price: Money = 60
+
+fn Model.free(self) -> Money {
+  (beds, tables) = @missing()
+  max(0, @remaining() - bed_price * beds - table_price * tables)
+}
+
+fn Model.has_room_for(self, item: Item) -> Bool {
+  item.cost <= if item.kind is :cash { @free() } else { @remaining() }
+}
+
+fn Model.allows(self, at: Int, deed: Deed) -> Bool {
+  row = @rows[at]
+  (is_pending, is_returned) = (row.review is :pending, row.review is :returned)
+  can_be_rewritten = is_returned or (is_pending and row.answer is not :confirmed)
+  match deed {
+    :correct(item) => {
+      var others = copy self
+      others.rows.remove(at)
+      is_no_more_cash = item.kind is :cash and row.item.kind is :cash and item.cost <= row.item.cost
+      can_be_rewritten and item != row.item and (is_no_more_cash or others.has_room_for(item))
+    }
+    :reply => is_returned or (is_pending and row.answer is :questioned)
+    :withdraw => can_be_rewritten
+    :confirm => (is_pending or is_returned) and row.answer is not :confirmed
+    :question => is_pending or is_returned
+    :accept => is_pending and row.answer is :confirmed
+    :send_back => is_pending or row.review is :accepted
+  }
+}
+
+// Returns whether the call is saved.
+fn Model.apply(edit self, call: Call) -> Bool {
+  match call {
+    :enter(item) if @has_room_for(item) => @rows.push(Row { item })
+    :step(at, seen, deed) if seen == @rows[at].revision and @allows(at, deed) =>
+      @rows[at].apply(deed)
+    else => return false
+  }
+
+  true
+}
+
+fn Row.apply(edit self, deed: Deed) {
+  @revision += 1
+  match deed {
+    :correct(item) => self = Row { item, revision: @revision }
+    :reply => {
+      @review = :pending
+      if @answer is :questioned { @answer = :waiting }
+    }
+    :withdraw => @review = :withdrawn
+    :confirm => @answer = :confirmed
+    :question => @answer = :questioned
+    :accept => @review = :accepted
+    :send_back => @review = :returned
+  }
+}
+
+// ## What both show
+
+// `money` is what's spent, handed over, being checked, held back and free.
+data Shown { money: List<Money>, missing: (Int, Int), lines: List<(Money, Text, Int)> }
+
+fn Model.shown(self) -> Shown {
+  Shown {
+    money: [
+      @total(row => row.review is :accepted and row.item.kind is not :cash),
+      @total(row => row.review is :accepted and row.item.kind is :cash),
+      @total(row => row.review is not :accepted),
+      @remaining() - @free(),
+      @free(),
+    ],
+    missing: @missing(),
+    lines: @rows.map(row => {
+      stage: Text = if row.review is :pending { row.answer.name } else { row.review.name }
+      (row.item.cost, stage, row.revision)
+    }),
+  }
+}
+
+fn shown_by(agency: Agency) -> Shown {
+  sheet = agency.amal.send(Server.sheets.get(agency.family_id))
+  sums = sheet.figures
+  Shown {
+    money: [sums.spent, sums.handed_over, sums.being_checked, sums.held_back, sums.free],
+    missing: (sheet.needs[0].missing, sheet.needs[1].missing),
+    lines: sheet.lines.map(it => (it.entry.cost(), "{it.stage.name}", it.version.revision)),
+  }
+}
+
+// ## Making the same calls to the server
+
+fn entry_for(agency: Agency, item: Item) -> Entry {
+  amount = Amount.of(max(item.cost, 0.01)) else panic("no cost is that large")
+  match item.kind {
+    :bought_beds => agency.beds(2, :bought(amount))
+    :donated_beds => agency.beds(2, :donated)
+    :donated_table => goods("Table", 1, :donated, agency.table_id)
+    :rent => goods("Rent", 1, :bought(amount))
+    :cash => handover(amount)
+  }
+}
+
+// Returns whether the call is saved. `screen` is the lines as its sender last saw them.
+fn send(agency: Agency, screen: [ShownLine], call: Call) -> Bool {
+  {
+    match call {
+      :enter(item) => _ = agency.enter(entry_for(agency, item))
+      :step(at, _, deed) => send_step(agency, screen[at], deed)
+    }
+  } catch refusal {
+    expect refusal.kind is :invalid or refusal.code == "changed_elsewhere"
+    return false
+  }
+
+  true
+}
+
+fn send_step(agency: Agency, line: ShownLine, deed: Deed) {
+  seen = Seen.of(line.version)
+  match deed {
+    :correct(item) => {
+      change = Edit.of(line.entry, entry_for(agency, item))
+      _ = agency.cam.send(Server.lines.correct(seen, change))
+    }
+    :reply => agency.cam.send(Server.lines.reply(seen, "It came today."))
+    :withdraw => agency.cam.send(Server.lines.withdraw(seen, "A slip"))
+    :confirm => agency.amal.send(Server.lines.confirm(seen))
+    :question => agency.amal.send(Server.lines.question(seen, not_received))
+    :accept => agency.sue.send(Server.lines.accept(seen))
+    :send_back => agency.sue.send(Server.lines.send_back(seen, "Why?"))
+  }
+}
+
+// ## Generating calls
+
+// A generated amount would seldom be at a limit, so these are worked out from the model.
+type Price = small | large | all_free | over_free | all_remaining | over_remaining
+type Verb = enter | correct | reply | withdraw | confirm | question | accept | send_back
+data Move { verb: Verb, line: u8, kind: Kind, price: Price }
+
+fn Model.call_for(self, move: Move) -> Call {
+  price: Money = match move.price {
+    :small => 12.34
+    :large => 300
+    :all_free => max(@free(), 0.01)
+    :over_free => @free() + 0.01
+    :all_remaining => max(@remaining(), 0.01)
+    :over_remaining => @remaining() + 0.01
+  }
+
+  is_donated = move.kind is :donated_beds | :donated_table
+  item = Item { kind: move.kind, cost: if is_donated { 0 } else { price } }
+  at = Int(move.line) % @rows.size
+  :step(at, @rows[at].revision, match move.verb {
+    :enter => return :enter(item)
+    :correct => :correct(item)
+    :reply => :reply
+    :withdraw => :withdraw
+    :confirm => :confirm
+    :question => :question
+    :accept => :accept
+    :send_back => :send_back
+  })
+}
+
+fn call_both(agency: Agency, edit model: Model, call: Call) {
+  is_allowed = model.apply(call)
+  expect send(agency, agency.sheet().lines, call) == is_allowed
+  expect shown_by(agency) == model.shown()
+}
+
+// The sheet starts with confirmed beds, a confirmed table and a handover that's waiting.
+fn start_both(agency: Agency) -> Model {
+  _ = agency.confirmed(agency.beds(2, :bought(170)))
+  _ = agency.confirmed(goods("Table", 1, :donated, agency.table_id))
+  _ = agency.enter(handover(500))
+  Model {
+    rows: [
+      Row { item: Item { kind: :bought_beds, cost: 170 }, answer: :confirmed, revision: 2 },
+      Row { item: Item { kind: :donated_table, cost: 0 }, answer: :confirmed, revision: 2 },
+      Row { item: Item { kind: :cash, cost: 500 } },
+    ],
+  }
+}
+
+test "the server saves just the calls that the model allows" (moves: [Move; 32]) with scenarios {
+  set_time_limit(2m)
+  play(() => {
+    agency = Agency()
+    var model = start_both(agency)
+    for move in moves { call_both(agency, edit model, model.call_for(move)) }
+  })
+}
