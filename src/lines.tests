@@ -1,12 +1,13 @@
 // These call the server directly, as anyone could.
 import tasks
-import server/scenarios { TestClient, kill, start }
+import server/scenarios { TestClient, kill, start, wait }
 import ../share/entries { Handover }
 import ./account { signed_in }
 import ./agency { Agency, details_for }
 import ./families
 import ./line { goods, handover, today }
 import ./main { play }
+import ./model { Delay }
 import ./people { invited }
 import ./receipts { attaching }
 import ./sheets
@@ -207,16 +208,22 @@ test "a late correction doesn't clear a question or a return that the caseworker
   })
 }
 
-test "of four handovers that are sent at once, only those that fit are saved" {
+test "of four handovers that are sent at once, only those that fit are saved" (delays: [Delay; 4]) {
   play(() => {
     agency = Agency()
     handing_over = Server.lines.enter(agency.family_id, handover(300))
-    replies = simulate(only: [], () => tasks.map_index(4, _ => agency.cam.post_call(handing_over)))
+    replies = simulate(only: [], () => tasks.map_index(4, i => {
+      wait(1ms * delays[i])
+      agency.cam.post_call(handing_over)
+    }))
+
     expect replies.count(it => it.status() == 200) == 2 and agency.sheet().figures.free == 40
   })
 }
 
-test "if a line is questioned as it's being accepted, just one of those is saved" {
+test "if a line is questioned as it's being accepted, just one of those is saved" (
+  delays: [Delay; 2],
+) {
   play(() => {
     agency = Agency()
     id = agency.confirmed(agency.beds(3, :bought(270)))
@@ -226,7 +233,10 @@ test "if a line is questioned as it's being accepted, just one of those is saved
       (copy agency.amal, Server.lines.question(seen, not_received)),
     ]
     are_saved = simulate(only: [], () => {
-      tasks.map_index(2, i => both[i].0.post_call(both[i].1).status() == 200)
+      tasks.map_index(2, i => {
+        wait(1ms * delays[i])
+        both[i].0.post_call(both[i].1).status() == 200
+      })
     })
 
     expect are_saved[0] != are_saved[1]

@@ -1,7 +1,8 @@
 // A plain model of the Haddads' sheet, written from NOTES.md. The proofs say what the server never
 // saves, and this also says what it has to: each call succeeds just when the model allows it.
 import calls { Edit, Seen }
-import server/scenarios
+import tasks
+import server/scenarios { wait }
 import ../share/entries { Entry }
 import ../share/money { Amount, Money }
 import ./agency { Agency }
@@ -232,5 +233,46 @@ test "the server saves just the calls that the model allows" (moves: [Move; 32])
     agency = Agency()
     var model = start_both(agency)
     for move in moves { call_both(agency, edit model, model.call_for(move)) }
+  })
+}
+
+// ## Calls at the same time
+
+// Returns whether making the calls one at a time, in some order, gives these results.
+fn explains(model: Model, results: [(Call, Bool)], end: Shown) -> Bool {
+  if results.is_empty() { return model.shown() == end }
+  for i, (call, was_saved) in results {
+    var next = copy model
+    if next.apply(call) == was_saved and explains(next, results[..i] + results[i + 1..], end) {
+      return true
+    }
+  }
+
+  false
+}
+
+// Each call is sent from the same screen, after its own delay in milliseconds.
+fn race(agency: Agency, model: Model, racing: [Call], delays: [Delay]) {
+  screen = agency.sheet().lines
+  results = simulate(only: [], () => tasks.map_index(racing.size, i => {
+    wait(1ms * delays[i])
+    (copy racing[i], send(agency, screen, racing[i]))
+  }))
+
+  expect explains(model, results, shown_by(agency))
+}
+
+// A scene is too long for `simulate` to try many orders by itself, so each race generates these.
+pub type Delay = Int where 0 <= it <= 3
+
+test "calls at the same time end as if they had come one by one" (
+  moves: [Move; 5],
+  delays: [Delay; 5],
+) with scenarios {
+  set_time_limit(2m)
+  play(() => {
+    agency = Agency()
+    model = start_both(agency)
+    race(agency, model, moves.map(move => model.call_for(move)), delays)
   })
 }
