@@ -3,10 +3,10 @@ import server/access_test { Customer }
 import server/request_search
 import server/scenarios { TestClient, anonymous }
 import server/two_worlds
-import ../share/needs { Title }
+import ../share/needs { Essential, Need, Title }
 import ./account { signed_in }
 import ./agency { Agency, details_for }
-import ./line { goods }
+import ./line { goods, handover }
 import ./lines { Version, not_received }
 import ./main { play }
 import ./people { invited }
@@ -59,6 +59,35 @@ test "other families and caseworkers learn nothing of what's on a sheet" with sc
   })
 }
 
+// privacy.stet stops at finding the receipt, so this covers storing its file and sending it.
+test "other families and caseworkers learn nothing of a receipt" with scenarios {
+  set_time_limit(5m)
+  two_worlds.run(play, worlds => {
+    (agency, (dee, dee_id)) = (Agency(), invited("dee", :caseworker))
+    okoro = agency.sue.send(Server.families.open(details_for("Okoro", dee_id)))
+    ada = family_member(agency.sue, okoro, "ada")
+    id = agency.enter(agency.beds(3, :bought(270)))
+    rug = dee.send(Server.lines.enter(okoro, goods("Rug", 1, :bought(40))))
+
+    // A server's first upload is a few milliseconds slower, whoever sends it, so it's made here.
+    dee.send(attaching(okoro, rug, "%PDF-1.4 A rug"))
+    ada.send(Server.lines.question(newest_line(ada), not_received))
+    outsiders = [ada, copy dee, anonymous()]
+    _ = worlds.secretly(
+      owner: agency.cam,
+      outsiders: outsiders,
+      () => agency.cam.post_call(attaching(agency.family_id, id)),
+    )
+
+    for outsider in outsiders {
+      _ = outsider.get("/receipts/{agency.family_id}/{id}")
+      _ = outsider.get("/receipts/{okoro}/{id}")
+      _ = outsider.post_call(attaching(agency.family_id, id))
+      _ = outsider.post_call(attaching(okoro, rug))  // This has the same bytes as the secret.
+    }
+  })
+}
+
 // No proof covers a panic, or a rule that's only checked. This looks for a call that gets past a
 // mutation's own refusals and reaches one.
 test "no request breaks a rule or panics" (seed: request_search.Seed) with scenarios {
@@ -81,9 +110,10 @@ fn set_up_users(name: Str) -> Customer {
   ((user, user_id), (leaver, leaver_id)) =
     (invited(name, :caseworker), invited("left-{name}", :supervisor))
 
-  family_id = admin.send(Server.families.open(details_for(name, user_id)))
+  family_id = admin.send(Server.families.open(details_for(name, user_id, allowance: 10_000)))
   family = family_member(admin, family_id, "home-{name}")
   take_every_step(family_id, name, family, user, admin)
+  change_the_list(family_id, admin)
   Customer {
     people: [family, user],
     staff: [copy admin],  // They may see every user's data.
@@ -100,7 +130,15 @@ fn set_up_users(name: Str) -> Customer {
   }
 }
 
-// This leaves one line accepted and another questioned, for the test to try as other people.
+fn change_the_list(family_id: Str, supervisor: TestClient) {
+  essential = Essential { name: "Clock", list_price: 9 }
+  id = supervisor.send(Server.essentials.add(essential))
+  listed = supervisor.send(Server.essentials.list())
+  supervisor.send(Server.families.renew_list(family_id, Seen.of(listed)))
+  supervisor.send(Server.essentials.remove(Seen.of(Need { id, essential })))
+}
+
+// This leaves lines accepted, confirmed and questioned, for the test to try as other people.
 fn take_every_step(
   family_id: Str,
   name: Str,
@@ -119,6 +157,8 @@ fn take_every_step(
   family.send(Server.lines.confirm(newest_line(family)))
   supervisor.send(Server.lines.accept(newest_line(family)))
 
+  _ = caseworker.send(Server.lines.enter(family_id, handover(5)))
+  family.send(Server.lines.confirm(newest_line(family)))
   _ = caseworker.send(Server.lines.enter(family_id, rug))
   caseworker.send(Server.lines.withdraw(newest_line(family), "I entered it twice."))
   _ = caseworker.send(Server.lines.enter(family_id, rug))
