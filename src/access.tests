@@ -95,9 +95,15 @@ test "no request breaks a rule or panics" (seed: request_search.Seed) with scena
   request_search.run(play_with_list, seed, set_up_users)
 }
 
+// The list is cut short, since the search varies every field of the one that `renew_list` is sent.
 fn play_with_list(scene: fn()) {
   play(() => {
-    signed_in("admin").send(Server.essentials.add_standard_list())
+    admin = signed_in("admin")
+    admin.send(Server.essentials.add_standard_list())
+    for need in admin.send(Server.essentials.list())[2..] {
+      admin.send(Server.essentials.remove(Seen.of(need)))
+    }
+
     scene()
   })
 }
@@ -110,7 +116,7 @@ fn set_up_users(name: Str) -> Customer {
   ((user, user_id), (leaver, leaver_id)) =
     (invited(name, :caseworker), invited("left-{name}", :supervisor))
 
-  family_id = admin.send(Server.families.open(details_for(name, user_id, allowance: 10_000)))
+  family_id = admin.send(Server.families.open(details_for(name, user_id)))
   family = family_member(admin, family_id, "home-{name}")
   take_every_step(family_id, name, family, user, admin)
   change_the_list(family_id, admin)
