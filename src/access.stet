@@ -173,7 +173,8 @@ pub fn Viewer.has_turn(self, line: Line) -> Bool {
 }
 
 pub fn Viewer.turn_count(self, db: State) -> Int {
-  @lines(db).count(((_, line)) => @has_turn(line))
+  db.line_rows(@family_id)
+    .count(((_, stored)) => stored.read(@reader) is some(line) and @has_turn(line))
 }
 
 // What the page offers, which is what `line_for` allows.
