@@ -119,6 +119,25 @@ test "only the caseworker adds or replaces a receipt, and nobody removes one" {
   expect who_may_save(accepted, with_receipt(accepted, "$250")) == []
 }
 
+// Returns the first rule that's broken when a supervisor turns one line into the other.
+fn first_broken_rule(was: Line, now: Line) -> Text? {
+  var tx = saved_state.fake_tx("sue", Moment.epoch(), Role.supervisor.rank)
+  before = state_with(was)
+  var after = copy before
+  after.put_line("haddad", "1", now)
+  saved_state.run_rules(before, after, edit tx)
+  tx.broken_rule.map(rule => "{rule.text()}")
+}
+
+// The rule on history refuses these too, so only their names show that they're still there.
+test "the rules on accepting and on receipts each refuse by themselves" {
+  altered = Line { ..beds(:confirmed, :accepted), entry: goods("Beds", 3, :bought(900), "bed") }
+  expect first_broken_rule(beds(:confirmed), altered)
+    == "a line isn't accepted until it's confirmed"
+  expect first_broken_rule(beds(), with_receipt(beds(), "$250"))
+    == "a receipt only changes if the caseworker adds one"
+}
+
 test "a returned line waits for the caseworker" {
   expect who_may_save(beds(:confirmed, :returned), beds(:confirmed)) == [:cam]
   expect who_may_save(beds(:confirmed, :returned), beds(:confirmed, :accepted)) == []
