@@ -21,34 +21,48 @@ What a family reads is also in Spanish, French, Ukrainian and Arabic (site/catal
     stet prove --thorough
     stet test --thorough --scripts
 
-**Proved for every change that the server can make** (src/state.stet and src/line_rules.stet):
-- Only one of the family's own sign-ins can mark a line as confirmed or questioned.
+The proofs take Stet's store and sign-in at their word, and say nothing about a call that panics.
+
+**Proved for every change that the server can make,** and checked again as each one is saved (src/state.stet and src/line_rules.stet):
+- Only one of the family's own sign-ins can mark a line as confirmed or questioned. Only their caseworker can ask them again, by a correction, or by a reply if it's a question.
 - A line isn't accepted until the family has confirmed it, and a correction takes their tick away.
-- Only the family's caseworker enters, corrects or withdraws a line.
-- Only a supervisor accepts or returns a line. An accepted line only changes by being returned.
-- Nobody accepts a line if its history says that they wrote it. Reading that from the history is only tested.
-- No line is deleted. Each change adds one step to its history, under the account that made it. That the step describes the change is only tested.
-- An allowance is fixed once its sheet has a line.
+- Only the family's caseworker enters, corrects or withdraws a line, and a confirmed one has to be returned first.
+- Only that caseworker adds or replaces a receipt, and nobody removes one.
+- Only a supervisor accepts or returns a line, and nobody accepts one that they entered or corrected.
+- A returned line stays returned until the caseworker acts. An accepted one only changes by being returned, and a withdrawn one never changes.
+- No line is deleted. Each change adds one step to its history, of the right kind, under the account that made it.
+- A sheet never comes to more than its allowance, which is fixed once it has a line. A new release also refuses to start on a sheet that's over.
+- A handover is only added or raised if what's left would buy everything that's missing at that moment. More can be missing later, as when a family takes back a tick.
 - Only a supervisor changes the list of essentials, a family's details, or which accounts are a family's.
 
-**Proved about the sums** (src/sheet.stet):
-- The amount held back is the missing quantities times their list prices, capped at what remains. How many a household needs is only tested.
-- What's spent, handed over, being checked, held back and free adds up to the allowance. How much each purchase or handover adds, and to which of those, is only tested.
-- A donation doesn't reduce what remains.
-- Confirmed goods fill their need one for one, and unconfirmed ones fill nothing.
-- A new handover that's within the free amount leaves enough for everything that's missing.
+**Proved about accounts:** a family's sign-in is never given to one of the staff. Apart from the admin in the server's settings, only an admin gives a role, never the family's role, and never to an account that has a family's sign-in (`give_role` in src/people.stet). Both hold because the code tests the account on every call, and a rule checks them again as the change is saved. Accounts that an earlier release saved aren't looked at.
 
-**Proved about who sees a sheet** (src/access.stet): the one function that opens a family's rows for a caller only does so for that family, their caseworker or a supervisor.
+**Proved about what the page is sent** (src/sheets.stet and src/sheet.stet), against src/sheet_spec.stet, which shares no code with the sums:
+- The money on a sheet, in the list of families and in the to-do list is worked out from all of that family's saved lines, and nobody else's. So is how many of each essential is needed and missing.
+- Each purchase and handover is charged just the amount on its line. That counts as spent or as handed over once it's accepted, and as being checked until then. A donation is charged nothing.
+- Confirmed goods fill their own need one for one, and no other. Unconfirmed goods fill nothing, and a withdrawn line neither fills nor costs anything.
+- The amount held back is the missing quantities times their list prices, capped at what remains, and the rest is free. So the figures add up to the allowance.
+- A sheet lists each of its lines once, with what the caseworker wrote on it.
 
-**Checked on every change, but not proved:** a sheet never comes to more than its allowance, money that's held back isn't handed over, and no account is both a family's and the staff's.
+**Proved about who sees a sheet** (src/privacy.stet):
+- A family, their caseworker and any supervisor can open the family's sheet, and have it in their list.
+- For anyone else, nothing on that sheet, nor whether it exists, makes any difference to a reply or a refusal. That covers opening a sheet, the list of families, the to-do list and its count, finding a receipt or a family's accounts, and every step on a line.
+- It covers only those calls, so a new one needs its own proof. It doesn't cover sending a receipt's file, people's names and addresses, or how long a reply takes. Nor does it cover new ids, whose gaps hint at how busy the agency is.
 
-**Only tested:** everything on the page, that the right people's calls succeed, that no reply leaks another family's sheet or receipt, who manages the staff, and what happens with stale screens, simultaneous calls, lost replies, crashes and restarts.
+**Checked on every change, but not proved:** only a supervisor sets someone else's name.
+
+**Only tested:**
+- Everything on the page, and the rest of what it's sent, such as a line's stage and history, whose turn it is, how many goods are unconfirmed, and what a newer list would hold back.
+- That the right people's changes succeed, and save what they sent. src/model.tests compares the server with a plain model, on generated calls that come one at a time or all at once.
+- That the calls which the privacy proof leaves out leak nothing, and who may list, disable or remove the staff.
+- Stale screens, lost replies, crashes and restarts, and that no request panics.
 
 Nothing can show that the person behind an email address is the family. The supervisor who gives the sign-in vouches for that.
 
 ## Finding your way
 - share/ has the values that both sides use: money, essentials, entries and steps.
 - In src/, start with line.stet (a line's life), sheet.stet (the sums) and access.stet (who may do what). state.stet is what's saved, and routes.stet lists the files that the page calls.
+- sheet_spec.stet says what each figure means, money_proofs.stet how saving a line moves them, and privacy.stet what stays hidden.
 - site/src/ is the page, from app.stet. words.stet has everything that a family reads.
 - package.stet limits what the server and the page can access. After changing a saved type, run `stet accept`.
 
