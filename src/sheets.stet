@@ -125,7 +125,7 @@ fn summarize(db: State, viewer: Viewer) -> Summary {
     arrived: details.arrived,
     caseworker: account.name_of(db, details.caseworker_id),
     has_sign_in: db.sign_ins.count_by(it => it.family, viewer.family_id) > 0,
-    lines_for_me: sheet.lines.count(line => viewer.has_turn(line)),
+    lines_for_me: viewer.turn_count(db),
     lines_for_family: sheet.lines.count(line => line.stage() is :waiting),
     questions: sheet.lines.count(line => line.stage() is :questioned),
     missing: sheet.needs.sum(need => sheet.missing(need)),
