@@ -135,6 +135,11 @@ pub State is saved_state.Stored {
 
   // These run after every change too, and on all the rows when a new release first starts.
   fn invariants(before: State, after: State, edit checks: saved_state.Checks) {
+    is_own =
+      after.families.all_changes(before.families, (id, _, now) => now is none or now?.owner == id)
+    kept_own = checks.keeps_rule("a sheet belongs to its own family", is_own)
+    proved require kept_own
+
     has_owner = after.lines.all_changes(before.lines, (key, _, now) => {
       now is none or (now?.owner == key.0 and after.families.has(key.0))
     })

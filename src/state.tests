@@ -40,6 +40,14 @@ test "only a supervisor opens or changes a sheet" {
   expect is_opened == (role is :supervisor | :admin)
 }
 
+test "a sheet belongs to its own family" {
+  expect not is_allowed(
+    "sue",
+    Role.supervisor.rank,
+    current => current.families.put("okoro", haddads()),
+  )
+}
+
 // The fake transaction knows no accounts, so this one doesn't have the family's role.
 test "not even a supervisor can give a family an account that isn't a family's" {
   sign_in = SignIn { family_id: "haddad" }
