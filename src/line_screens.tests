@@ -4,7 +4,9 @@ import server/scenarios { becomes_true, wait }
 import ./access { Part }
 import ./agency { Agency }
 import ./line { handover }
+import ./lines { not_received }
 import ./main { play }
+import ./sheets
 
 with scenarios, test_tabs
 
@@ -166,5 +168,27 @@ test "a tick is stopped once if the amount changed while the family was looking 
     expect home.has_text(css("body"), "has changed since") and agency.line(id).stage is :waiting
     home.click("Yes, we got it: Money handed over")
     expect agency.line(id).stage is :confirmed
+  })
+}
+
+// ## Notes that are waiting for an answer
+
+test "a question and a return on one line are both shown, and the question is counted" {
+  is_questioned_first = each(true, false)
+  play(() => {
+    agency = Agency()
+    id = agency.enter(agency.beds(3, :bought(270)))
+    if is_questioned_first {
+      agency.amal.send(Server.lines.question(agency.seen(id), not_received))
+    }
+
+    agency.sue.send(Server.lines.send_back(agency.seen(id), "Add the receipt."))
+    if not is_questioned_first {
+      agency.amal.send(Server.lines.question(agency.seen(id), not_received))
+    }
+
+    notes = agency.cam.open_tab("/to-do").texts(css(".note p")).sorted()
+    questions = agency.sue.send(Server.sheets.list())[0].questions
+    expect notes == ["Add the receipt.", "We did not get this."] and questions == 1
   })
 }
