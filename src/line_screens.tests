@@ -1,10 +1,11 @@
 // What each person does to a line, through the page.
 import test_tabs { BrowserTab, css }
 import server/scenarios { becomes_true, wait }
+import ../share/steps { Action, Question, Reason }
 import ./access { Part }
 import ./agency { Agency }
 import ./line { handover }
-import ./lines { not_received }
+import ./lines { attempt, can_take, not_received }
 import ./main { play }
 import ./sheets
 
@@ -190,5 +191,50 @@ test "a question and a return on one line are both shown, and the question is co
     notes = agency.cam.open_tab("/to-do").texts(css(".note p")).sorted()
     questions = agency.sue.send(Server.sheets.list())[0].questions
     expect notes == ["Add the receipt.", "We did not get this."] and questions == 1
+  })
+}
+
+// Takes the step, and returns what the card should say if it's a question or a return.
+fn take_with_note(agency: Agency, id: Str, action: Action, number: Int) -> Text? {
+  note = Reason.of("Note {number}") else panic("that's short enough")
+  match action {
+    :question => {
+      asked = Question { concern: :not_received, remark: Text(note) }
+      agency.amal.send(Server.lines.question(agency.seen(id), asked))
+      return "We did not get this. {note}"
+    }
+    :send_back => {
+      agency.sue.send(Server.lines.send_back(agency.seen(id), note))
+      return Text(note)
+    }
+    :correct => agency.correct(id, agency.beds(3, :bought(agency.line(id).entry.cost() + 1)))
+    else => attempt(agency, agency.acting_as(access.part_for(action)), id, action)
+  }
+
+  none
+}
+
+test "after any steps, no question or return is out of sight until it's been dealt with" (
+  actions: [Action; 60],
+) {
+  set_time_limit(2m)
+  play(() => {
+    agency = Agency()
+    var id = agency.enter(agency.beds(3, :bought(270)))
+    desk = open_sheet(agency, :caseworker)
+    var unanswered: List<Text> = [], is_asking = false
+    for number, action in actions {
+      if agency.line(id).stage is :withdrawn { id = agency.enter(agency.beds(3, :bought(270))) }
+      if not can_take(agency, id, action) { continue }
+      if take_with_note(agency, id, action, number) is some(note) { unanswered.push(note) }
+      if action is :reply | :correct | :withdraw | :accept { unanswered.clear() }
+      if action is :reply | :correct | :withdraw | :confirm { is_asking = false }
+      if action is :question { is_asking = true }
+
+      desk.reload()
+      desk.click("All lines")
+      expect desk.texts(css(".note p")).filter(it => it.contains("Note ")) == unanswered
+      expect agency.sue.send(Server.sheets.list())[0].questions == if is_asking { 1 } else { 0 }
+    }
   })
 }

@@ -18,7 +18,7 @@ with scenarios
 pub const not_received = Question { concern: :not_received }
 
 // Takes the action on the line as it now is.
-fn attempt(agency: Agency, person: TestClient, id: Str, action: Action) {
+pub fn attempt(agency: Agency, person: TestClient, id: Str, action: Action) {
   (seen, rug) = (agency.seen(id), goods("Rug", 1, :bought(5)))
   match action {
     :enter => _ = person.send(Server.lines.enter(agency.family_id, rug))
@@ -31,6 +31,12 @@ fn attempt(agency: Agency, person: TestClient, id: Str, action: Action) {
     :accept => person.send(Server.lines.accept(seen))
     :send_back => person.send(Server.lines.send_back(seen, "Why?"))
   }
+}
+
+// Whether the page offers the action to the person whose step it is.
+pub fn can_take(agency: Agency, id: Str, action: Action) -> Bool {
+  shown = agency.acting_as(access.part_for(action)).send(Server.sheets.get(agency.family_id))
+  shown.lines.any(it => it.version.id == id and it.actions.has(action))
 }
 
 test "nothing is accepted until the family confirms it, and nobody can confirm for them" {
