@@ -50,6 +50,7 @@ The brief leaves these open. Each has the answer that the app gives today.
 - A handover can be corrected to the same amount or less, even if less is free by then.
 - A family can change their answer until the line is accepted.
 - A returned or questioned purchase stays set aside until it's corrected or withdrawn. Returning a line doesn't take away the family's tick.
+- A question counts as open, even on a returned line, until the caseworker replies, corrects or withdraws, or the family confirms. A line's card shows every question and return since the caseworker last answered.
 - The family can read every note on their lines, including a supervisor's.
 - A caseworker can add a receipt to a line, or replace it, until the line is accepted, and the family's tick stays. It's a photo or a PDF of up to 10 MB, and is shown as it was sent, with any location that the camera put in it.
 - A line can't be dated in the future, but can be dated before the family arrived.

@@ -30,6 +30,9 @@ table stage_of(review: Review, answer: Answer) -> Stage {
   :pending   | :confirmed  => :confirmed
 }
 
+// The stage doesn't say this, since a line can be both questioned and returned.
+pub fn Line.has_open_question(self) -> Bool { @answer is :questioned and @review is not :withdrawn }
+
 // Returns why the action can't be taken now, or none if it can.
 pub fn Line.obstacle(self, action: Action) -> Str? {
   claim if action is :accept {

@@ -222,6 +222,7 @@ test "after any steps, no question or return is out of sight until it's been dea
     agency = Agency()
     var id = agency.enter(agency.beds(3, :bought(270)))
     desk = open_sheet(agency, :caseworker)
+    desk.click("All lines")
     var unanswered: List<Text> = [], is_asking = false
     for number, action in actions {
       if agency.line(id).stage is :withdrawn { id = agency.enter(agency.beds(3, :bought(270))) }
@@ -231,8 +232,7 @@ test "after any steps, no question or return is out of sight until it's been dea
       if action is :reply | :correct | :withdraw | :confirm { is_asking = false }
       if action is :question { is_asking = true }
 
-      desk.reload()
-      desk.click("All lines")
+      wait(15s)  // The open sheet follows the change.
       expect desk.texts(css(".note p")).filter(it => it.contains("Note ")) == unanswered
       expect agency.sue.send(Server.sheets.list())[0].questions == if is_asking { 1 } else { 0 }
     }

@@ -127,7 +127,7 @@ fn summarize(db: State, viewer: Viewer) -> Summary {
     has_sign_in: db.sign_ins.count_by(it => it.family, viewer.family_id) > 0,
     lines_for_me: viewer.turn_count(db),
     lines_for_family: sheet.lines.count(line => line.stage() is :waiting),
-    questions: sheet.lines.count(line => line.stage() is :questioned),
+    questions: sheet.lines.count(line => line.has_open_question()),
     missing: sheet.needs.sum(need => sheet.missing(need)),
     figures: sheet.figures(),
   }

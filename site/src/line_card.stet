@@ -37,7 +37,9 @@ pub view LineCard(line: ShownLine, needs: List<ShownNeed>, ...li) {
         }
       </p>
     </div>
-    if open_note(line) is some(event) { <div class="note"><Happening event={event}/></div> }
+    for i, event in open_notes(line.history) key i {
+      <div class="note"><Happening event={event}/></div>
+    }
     <details>
       <summary><StageBadge stage={line.stage}/> <span>{say(:history)}</span></summary>
       <ol class="history">
@@ -52,12 +54,17 @@ pub view LineCard(line: ShownLine, needs: List<ShownNeed>, ...li) {
   </li>
 }
 
-// The latest thing that anyone has said about a line, until it's settled by being accepted.
-fn open_note(line: ShownLine) -> ShownEvent? {
-  if line.stage is :accepted { return none }
-  line.history.last_where(
-    event => event.step is not :entered(_) | :attached | :confirmed | :accepted
-  )
+// One reply answers every question and return before it, so the card shows all that are waiting.
+// If none is, it shows the caseworker's last word, until the line is settled by being accepted.
+fn open_notes(history: [ShownEvent]) -> List<ShownEvent> {
+  dealt_with_at = history.find_last_where(event => {
+    event.step is :replied(_) | :corrected(_) | :withdrawn(_) | :accepted
+  })
+
+  recent = history[(dealt_with_at else 0)..]
+  unanswered = recent.filter(event => event.step is :questioned(_) | :returned(_))
+  if not unanswered.is_empty() { return unanswered }
+  recent.filter(event => event.step is :replied(_) | :corrected(_) | :withdrawn(_))
 }
 
 view Happening(event: ShownEvent) {
