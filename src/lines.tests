@@ -179,6 +179,15 @@ test "an allowance can be corrected until the first line is entered" {
   })
 }
 
+test "a family that questions a line over and over is stopped" {
+  play(() => {
+    agency = Agency()
+    id = agency.enter(agency.beds(3, :bought(270)))
+    for _ in 0..20 { attempt(agency, agency.amal, id, :question) }
+    expect attempt(agency, agency.amal, id, :question) fails e and e.kind is :invalid
+  })
+}
+
 // ## Between people
 
 test "a tick for a line that has since been corrected isn't saved" {
