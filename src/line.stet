@@ -19,6 +19,9 @@ pub data Line {
   history: List<Event> = [],
 } where review is not :accepted or answer is :confirmed
 
+// Each step saves the whole history again, so one side can't be allowed to go on for ever.
+pub const max_steps_in_a_row = 20
+
 pub fn Line.stage(self) -> Stage { stage_of(@review, @answer) }
 
 table stage_of(review: Review, answer: Answer) -> Stage {

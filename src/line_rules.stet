@@ -106,6 +106,16 @@ fn check_record(before: State, after: State, edit tx: saved_state.Tx) {
 
   kept_truth = tx.keeps_rule("a line's history says what was done to it", is_true)
   proved require kept_truth
+
+  // Each exception can only happen once, and leaves nothing more for that side to do.
+  has_an_end = all_line_changes(before, after, tx, it => {
+    not it.prolongs_a_full_run()
+      or it.becomes(:withdrawn)
+      or (it.now.answer is :questioned and it.was?.answer != :questioned)
+  })
+
+  kept_short = tx.keeps_rule("neither side can add to a line's history without end", has_an_end)
+  proved require kept_short
 }
 
 fn check_money(before: State, after: State, edit tx: saved_state.Tx) {
@@ -162,6 +172,15 @@ fn LineChange.adds_one_event(self, user_id: Str, at: Moment) -> Bool {
   event = @now.history.last() else return false
   earlier = @was?.history else []
   event.by_id == user_id and event.at == at and @now.history[..@now.history.size - 1] == earlier
+}
+
+fn LineChange.prolongs_a_full_run(self) -> Bool {
+  was = @was else return false
+  if was.history.size < max_steps_in_a_row { return false }
+  run = was.history[was.history.size - max_steps_in_a_row..]
+  (@by_family and run.all(it => it.step is :confirmed | :questioned(_)))
+    or (@by_caseworker
+      and run.all(it => it.step is :entered(_) | :corrected(_) | :attached | :replied(_)))
 }
 
 // Whatever changed has to be named by its own step, so a step can't hide a second change.

@@ -178,6 +178,30 @@ test "a line's history can't be forged, cut short or deleted" {
   expect who_may(beds(), (current, _) => current.lines.remove(("haddad", "1"))) == []
 }
 
+fn after_repeats(line: Line, step: Step, count: Int) -> Line {
+  Line { ..line, history: List.filled(count, Event { step, by_id: "someone", at: Moment.epoch() }) }
+}
+
+test "after 20 steps in a row, a family can only take back their tick" {
+  asking: Step = :questioned(not_received)
+  (nearly, full) =
+    (after_repeats(beds(:questioned), asking, 19), after_repeats(beds(:questioned), asking, 20))
+  expect who_may_record(nearly, nearly, asking) == [:amal]
+  expect who_may_record(full, full, asking) == []
+  expect who_may_save(full, Line { ..full, answer: :confirmed }) == []
+  expect who_may_save(Line { ..full, answer: :confirmed }, full) == [:amal]
+  expect who_may_save(full, Line { ..full, answer: :waiting }) == [:cam]
+}
+
+test "after 20 steps in a row, a caseworker can only withdraw the line" {
+  (nearly, full) = (after_repeats(beds(), :attached, 19), after_repeats(beds(), :attached, 20))
+  expect who_may_save(nearly, with_receipt(nearly, "$250")) == [:cam]
+  expect who_may_save(full, each(with_receipt(full, "$250"), Line { ..full, entry: handover(5) }))
+    == []
+  expect who_may_save(full, Line { ..full, review: :withdrawn }) == [:cam]
+  expect who_may_save(full, Line { ..full, answer: :confirmed }) == [:amal]
+}
+
 // Returns the steps that anyone may record for turning one line into the other.
 fn recorded_as(was: Line?, now: Line) -> List<Action> {
   allowed = every_step(now.entry).filter(step => not who_may_record(was, now, step).is_empty())

@@ -13,7 +13,7 @@ import ../share/money { Amount, Money }
 import ../share/needs { Essential, Household, Need }
 import ../share/roles { Role }
 import ../share/steps { Step }
-import ./line { Line, Review }
+import ./line { Line, Review, max_steps_in_a_row }
 import ./sheet { Sheet }
 import ./sheet_spec { filled_by, taken_by }
 
