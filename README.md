@@ -31,6 +31,7 @@ The proofs take Stet's store and sign-in at their word, and say nothing about a 
 - Only a supervisor accepts or returns a line, and nobody accepts one that they entered or corrected.
 - A returned line stays returned until the caseworker acts. An accepted one only changes by being returned, and a withdrawn one never changes.
 - No line is deleted. Each change adds one step to its history, of the right kind, under the account that made it.
+- After 20 steps in a row on a line, a family can only take back a tick, and a caseworker can only withdraw it, until someone else takes a step.
 - A sheet never comes to more than its allowance, which is fixed once it has a line. A new release also refuses to start on a sheet that's over.
 - A handover is only added or raised if what's left would buy everything that's missing at that moment. More can be missing later, as when a family takes back a tick.
 - Only a supervisor changes the list of essentials, a family's details, or which accounts are a family's.

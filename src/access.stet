@@ -5,7 +5,7 @@ import server/backend { Staff, Tx, User }
 import server/private_rows { Private, Reader }
 import ../share/roles { Role }
 import ../share/steps { Action }
-import ./line { Line }
+import ./line { Line, max_steps_in_a_row }
 import ./sheet { Sheet }
 import ./state { Family, State }
 
@@ -156,11 +156,29 @@ pub fn Viewer.permit(self, action: Action) {
 }
 
 fn Viewer.obstacle(self, line: Line, action: Action) -> Str? {
+  // The limit on steps in a row never silences a family whose question isn't already standing.
+  claim if action is :question and line.review is :pending | :returned {
+    result is none or line.answer is :questioned
+  }
+
   if action is :accept and line.was_written_by(@user_id) {
     return "You wrote this line, so another supervisor has to accept it."
   }
 
-  line.obstacle(action)
+  if line.obstacle(action) is some(reason) { return reason }
+  is_way_out = action is :withdraw or (action is :question and line.answer is not :questioned)
+  if has_used_up_its_steps(line, @part) and not is_way_out {
+    return "That's too many changes in a row, so someone else has to answer first."
+  }
+
+  none
+}
+
+// Whether one part has taken as many steps in a row as it may.
+fn has_used_up_its_steps(line: Line, part: Part) -> Bool {
+  if line.history.size < max_steps_in_a_row { return false }
+  latest = line.history[line.history.size - max_steps_in_a_row..]
+  latest.all(event => part_for(event.step.action()) == part)
 }
 
 pub fn Viewer.has_turn(self, line: Line) -> Bool {

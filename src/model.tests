@@ -5,6 +5,7 @@ import tasks
 import server/scenarios { wait }
 import ../share/entries { Entry }
 import ../share/money { Amount, Money }
+import ./access { Part }
 import ./agency { Agency }
 import ./line { Answer, Review, goods, handover }
 import ./lines { not_received }
@@ -20,10 +21,23 @@ type Kind = bought_beds | donated_beds | donated_table | rent | cash
 data Item { kind: Kind, cost: Money }
 type Deed = correct(Item) | reply | withdraw | confirm | question | accept | send_back
 
+table Deed.part(self) -> Part {
+  :correct(_) or :reply or :withdraw => :caseworker
+  :confirm or :question              => :family
+  :accept or :send_back              => :supervisor
+}
+
 // A step names its line by position, and has the revision that its sender saw.
 type Call = enter(Item) | step(at: Int, seen: Int, deed: Deed)
 
-data Row { item: Item, answer: Answer = :waiting, review: Review = :pending, revision: Int = 1 }
+// `steps` says whose each step was, oldest first.
+data Row {
+  item: Item,
+  answer: Answer = :waiting,
+  review: Review = :pending,
+  steps: List<Part> = [:caseworker],
+}
+
 data Model { rows: List<Row> = [] }
 
 fn Model.total(self, counts: fn(Row) -> Bool) -> Money {
@@ -55,6 +69,8 @@ fn Model.allows(self, at: Int, deed: Deed) -> Bool {
   row = @rows[at]
   (is_pending, is_returned) = (row.review is :pending, row.review is :returned)
   can_be_rewritten = is_returned or (is_pending and row.answer is not :confirmed)
+  is_way_out = deed is :withdraw or (deed is :question and row.answer is :confirmed)
+  if row.steps.ends_with(List.filled(20, deed.part())) and not is_way_out { return false }
   match deed {
     :correct(item) => {
       var others = copy self
@@ -75,7 +91,7 @@ fn Model.allows(self, at: Int, deed: Deed) -> Bool {
 fn Model.apply(edit self, call: Call) -> Bool {
   match call {
     :enter(item) if @has_room_for(item) => @rows.push(Row { item })
-    :step(at, seen, deed) if seen == @rows[at].revision and @allows(at, deed) =>
+    :step(at, seen, deed) if seen == @rows[at].steps.size and @allows(at, deed) =>
       @rows[at].apply(deed)
     else => return false
   }
@@ -84,9 +100,9 @@ fn Model.apply(edit self, call: Call) -> Bool {
 }
 
 fn Row.apply(edit self, deed: Deed) {
-  @revision += 1
+  @steps.push(deed.part())
   match deed {
-    :correct(item) => self = Row { item, revision: @revision }
+    :correct(item) => self = Row { item, steps: @steps }
     :reply => {
       @review = :pending
       if @answer is :questioned { @answer = :waiting }
@@ -116,7 +132,7 @@ fn Model.shown(self) -> Shown {
     missing: @missing(),
     lines: @rows.map(row => {
       stage: Text = if row.review is :pending { row.answer.name } else { row.review.name }
-      (row.item.cost, stage, row.revision)
+      (row.item.cost, stage, row.steps.size)
     }),
   }
 }
@@ -195,7 +211,7 @@ fn Model.call_for(self, move: Move) -> Call {
   is_donated = move.kind is :donated_beds | :donated_table
   item = Item { kind: move.kind, cost: if is_donated { 0 } else { price } }
   at = Int(move.line) % @rows.size
-  :step(at, @rows[at].revision, match move.verb {
+  :step(at, @rows[at].steps.size, match move.verb {
     :enter => return :enter(item)
     :correct => :correct(item)
     :reply => :reply
@@ -218,10 +234,11 @@ fn start_both(agency: Agency) -> Model {
   _ = agency.confirmed(agency.beds(2, :bought(170)))
   _ = agency.confirmed(goods("Table", 1, :donated, agency.table_id))
   _ = agency.enter(handover(500))
+  ticked: List<Part> = [:caseworker, :family]
   Model {
     rows: [
-      Row { item: Item { kind: :bought_beds, cost: 170 }, answer: :confirmed, revision: 2 },
-      Row { item: Item { kind: :donated_table, cost: 0 }, answer: :confirmed, revision: 2 },
+      Row { item: Item { kind: :bought_beds, cost: 170 }, answer: :confirmed, steps: ticked },
+      Row { item: Item { kind: :donated_table, cost: 0 }, answer: :confirmed, steps: ticked },
       Row { item: Item { kind: :cash, cost: 500 } },
     ],
   }
@@ -233,6 +250,29 @@ test "the server saves just the calls that the model allows" (moves: [Move; 32])
     agency = Agency()
     var model = start_both(agency)
     for move in moves { call_both(agency, edit model, model.call_for(move)) }
+  })
+}
+
+// Generated calls would seldom repeat for long enough to reach the limit.
+test "the model also agrees when one side goes on and on, and the other then answers"
+    with scenarios {
+  set_time_limit(2m)
+  (first, second, answer): (Verb, Verb, Verb) = each(
+    (:question, :question, :reply),
+    (:question, :confirm, :reply),
+    (:confirm, :question, :reply),
+    (:correct, :correct, :question),
+    (:correct, :correct, :withdraw),
+  )
+  play(() => {
+    agency = Agency()
+    var model = start_both(agency)
+    for verb in List.filled(12, [first, second]).flat_map(it => copy it) + [answer, first] {
+      price: Price = if model.rows[2].item.cost == 300 { :small } else { :large }
+      call_both(agency, edit model, model.call_for(Move { verb, line: 2, kind: :rent, price }))
+    }
+
+    expect 21 <= model.rows[2].steps.size <= 24
   })
 }
 
