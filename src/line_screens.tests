@@ -72,6 +72,19 @@ test "a caseworker is told when they hand over too much, and what they typed sta
   })
 }
 
+test "tomorrow's date is refused in the afternoon, when it has come in other countries" {
+  play(() => {
+    agency = Agency()
+    wait(6h)
+    tab = open_sheet(agency, :caseworker)
+    tab.click("Hand over money")
+    tab.type("Amount ($)", "100")
+    tab.type("Date", "2027-03-02")
+    tab.click("Add to the sheet")
+    expect agency.sheet().lines.is_empty()
+  })
+}
+
 test "a line is entered once, whatever the network does" {
   play(() => {
     agency = Agency()
