@@ -1,8 +1,10 @@
 // What each person does to a line, through the page.
-import test_tabs { BrowserTab, css }
+import test_tabs { BrowserTab, css, open_blank_tab }
+import time
 import server/scenarios { becomes_true, wait }
 import ../share/steps { Action, Question, Reason }
 import ./access { Part }
+import ./account { sign_in_by_form }
 import ./agency { Agency }
 import ./line { handover }
 import ./lines { attempt, can_take, not_received }
@@ -82,6 +84,57 @@ test "tomorrow's date is refused in the afternoon, when it has come in other cou
     tab.type("Date", "2027-03-02")
     tab.click("Add to the sheet")
     expect agency.sheet().lines.is_empty()
+  })
+}
+
+// None of these changes its clocks.
+table Zone   | id: Str              | hours_ahead: Int {
+  honolulu   | "Pacific/Honolulu"   | -10
+  phoenix    | "America/Phoenix"    | -7
+  nairobi    | "Africa/Nairobi"     | 3
+  kiritimati | "Pacific/Kiritimati" | 14
+}
+
+type Hour = Int where 0 <= it < 24
+
+// Tries tomorrow and then today in the form that's open.
+fn saves_only_today(agency: Agency, tab: BrowserTab, today: time.Date, button: Str) {
+  before = agency.sheet().lines
+  tab.type("Date", "{today.plus_days(1) else panic("that is a date")}")
+  tab.click(button)
+  expect agency.sheet().lines == before
+
+  tab.type("Date", "{today}")
+  tab.click(button)
+  after = agency.sheet().lines
+  expect after != before and after.last()?.entry.date() == today
+}
+
+test "at any hour and in any zone, each form takes the caseworker's today but not their tomorrow" (
+  zone: Zone,
+  hours_later: Hour,
+) {
+  set_time_limit(2m)
+  play(() => {
+    (agency, tab) = (Agency(), open_blank_tab())
+    wait(1h * hours_later)
+    today = time.date(Clock.now() + 1h * zone.hours_ahead)
+    tab.set_time_zone(zone.id)
+    tab.visit("/families/{agency.family_id}")
+    sign_in_by_form(tab, "cam", "a-password")
+
+    tab.click("Hand over money")
+    tab.type("Amount ($)", "100")
+    saves_only_today(agency, tab, today, "Add to the sheet")
+
+    start_on_beds(tab)
+    tab.type("Total cost ($)", "170")
+    saves_only_today(agency, tab, today, "Add to the sheet")
+
+    tab.click("All lines")
+    tab.click("Correct Bed × 3")
+    tab.type("Total cost ($)", "160")
+    saves_only_today(agency, tab, today, "Save the correction")
   })
 }
 
