@@ -54,5 +54,5 @@ The brief leaves these open. Each has the answer that the app gives today.
 - A question counts as open, even on a returned line, until the caseworker replies, corrects or withdraws, or the family confirms. A line's card shows every question and return since the caseworker last answered.
 - The family can read every note on their lines, including a supervisor's.
 - A caseworker can add a receipt to a line, or replace it, until the line is accepted, and the family's tick stays. It's a photo or a PDF of up to 10 MB, and is shown as it was sent, with any location that the camera put in it.
-- A line can't be dated in the future, but can be dated before the family arrived.
+- A line can't be dated in the future, but can be dated before the family arrived. The page goes by the caseworker's own date, and the server by the latest date anywhere on Earth.
 - Amounts are in US dollars.

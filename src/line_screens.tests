@@ -87,6 +87,19 @@ test "tomorrow's date is refused in the afternoon, when it has come in other cou
   })
 }
 
+test "a form that was left open past midnight takes the new day's date" {
+  play(() => {
+    agency = Agency()
+    tab = open_sheet(agency, :caseworker)
+    tab.click("Hand over money")
+    tab.type("Amount ($)", "100")
+    wait(16h)
+    tab.type("Date", "2027-03-02")
+    tab.click("Add to the sheet")
+    expect agency.sheet().lines.map(it => "{it.entry.date()}") == ["2027-03-02"]
+  })
+}
+
 // None of these changes its clocks.
 table Zone   | id: Str              | hours_ahead: Int {
   honolulu   | "Pacific/Honolulu"   | -10

@@ -1,5 +1,7 @@
 // The fields of a line, which the forms for entering and for correcting one share.
 import editing { Draft }
+import locale
+import time
 import ../../share/entries { Goods, Handover, Method }
 import ../../share/needs { Quantity }
 import ../../src/sheets { ShownNeed }
@@ -30,7 +32,7 @@ pub view GoodsFields(edit goods: Draft<Goods>, needs: List<ShownNeed>) {
   <Field label="Description" value={edit @goods.title} required/>
   <div class="field-row">
     <Field label="How many" inputmode="numeric" value={edit @goods.quantity} required/>
-    <Field label="Date" type="date" value={edit @goods.date} required/>
+    <DateField date={edit @goods.date}/>
   </div>
   <fieldset class="choices side-by-side" aria-label="Where it came from">
     <label><input type="radio" value="bought" checked={edit @goods.origin}/>"Bought"</label>
@@ -66,7 +68,7 @@ fn option_label(need: ShownNeed) -> Text {
 pub view HandoverFields(edit handover: Draft<Handover>) {
   <div class="field-row">
     <Field label="Amount ($)" inputmode="decimal" value={edit @handover.amount} required/>
-    <Field label="Date" type="date" value={edit @handover.date} required/>
+    <DateField date={edit @handover.date}/>
   </div>
   <label>
     "Given as"
@@ -77,3 +79,20 @@ pub view HandoverFields(edit handover: Draft<Handover>) {
     </select>
   </label>
 }
+
+// Only the page knows the caseworker's time zone. The server takes any date that has come anywhere.
+view DateField(edit date: Draft<time.Date>) {
+  var latest = today()
+
+  // The form may have been left open past midnight.
+  <Field
+    label="Date"
+    type="date"
+    max="{@latest}"
+    value={edit @date}
+    on.focus={@latest = today()}
+    required
+  />
+}
+
+pub fn today() -> time.Date { locale.local_date(Clock.now()) else time.date(Clock.now()) }

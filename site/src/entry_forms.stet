@@ -2,14 +2,12 @@
 import calls
 import editing { Draft }
 import icons { Icon }
-import locale
-import time
 import widgets/toasts
 import ../../share/entries { Entry, Goods, Handover }
 import ../../src/lines
 import ../../src/sheets { ShownNeed, ShownSheet }
 import ../../src/shown_lines { ShownLine }
-import ./entry_fields { GoodsFields, HandoverFields }
+import ./entry_fields { GoodsFields, HandoverFields, today }
 import ./parts { FormButtons, FormDialog, dollars }
 
 type Form = goods | handover
@@ -98,5 +96,3 @@ fn enter(family_id: Str, entry: Entry) {
   _ = await Server.lines.enter(family_id, entry)
   toasts.show("Added. The family can confirm it now.", kind: :success)
 }
-
-fn today() -> time.Date { locale.local_date(Clock.now()) else time.date(Clock.now()) }
