@@ -1,14 +1,22 @@
 # Notes
 
 ## Open questions
-The brief leaves these open. Each has the answer that the app gives today.
+The brief leaves these open. Each has the answer that the app gives today. **Settle 6 to 8 before a release,** since they let a family lose money with no rule broken.
 
 1. **Does a purchase count before it's accepted?** Its cost is set aside as soon as it's entered, and shown as "being checked", so that spent money can't also be handed over. The item stays missing until the family confirms it, so its list price is held back as well until then. The free amount can be too low for a while, which seemed better than too high.
 2. **Does a donation need the family's tick?** The brief only says that a purchase does. Here a donation does too, since one that never arrived would free the money for a bed that's still missing.
 3. **Is money that's handed over recorded?** Yes, as a line that the family confirms and a supervisor accepts, like a purchase.
 4. **Does a new list price change a family's figures?** Not by itself. A sheet keeps the list that it was opened with, until a supervisor brings it up to date.
 5. **What about a family with no email address?** They need one to sign in. Staff can't tick for them, even at their request.
-6. **Who vouches that an address is the family's?** A supervisor, and never the caseworker who spends the money. The app can't tell if a supervisor invites an address of their own, or if an admin makes up a colleague.
+6. **Who vouches that an address is the family's?** A supervisor, and never the caseworker who spends the money. The app can't tell if a supervisor invites an address of their own, or if an admin makes up a colleague. So one supervisor can add a sign-in under a family member's name, confirm a purchase, remove the sign-in and accept the line. The history then names that member, and no screen shows the address. The alternative is to keep the address beside each tick, and not let whoever gave a sign-in accept what it confirmed, which takes two supervisors.
+7. **Can a family question a line once it's accepted?** No, not even if they ticked it by mistake or the bed turns out to be broken. They have to ask a supervisor, outside the app, to return it. The alternative is a question that reopens the line.
+8. **May a purchase use the money that's held back?** Yes, any purchase may use all that remains. So a $1,000 gift card can be entered while the beds are missing, though the same in cash is refused, and nobody is warned. The alternative is to limit what isn't a missing essential to what's free.
+9. **May a handover be accepted if an essential has gone missing since it was entered?** Yes, since the money has already gone. The alternative is to warn the supervisor first.
+10. **What if an essential is taken off the list and added again?** It's a new one. Once a sheet is brought up to date, the beds that the family confirmed are missing again, their price is held back, and the old list can't be restored. The alternative is to match essentials by name, or keep those that a line counts toward.
+11. **Is a change to a family's size or list recorded?** Not on their sheet, though it moves what's held back. Only lines have a history.
+12. **Is a receipt kept once it's replaced?** No, so a caseworker can swap the one that a supervisor has queried, and the history only says that another was added. The alternative is to keep them all. A photo also keeps any location that the camera put in it, which could be stripped.
+13. **Who is told that a family's caseworker has left?** Nobody, so their questions are on no one's to-do list until a supervisor gives them another. The alternative is to flag those families.
+14. **How much may one account save?** A family is only limited by the 20 steps in a row below, which is our number. The staff are trusted, and have no quota of lines or receipts.
 
 ## Who may see and do what
 | Person | Sees | Does |
@@ -23,7 +31,7 @@ The brief leaves these open. Each has the answer that the app gives today.
 - A line isn't accepted until the family has confirmed it.
 - A tick is for the line as the family saw it. If the line is corrected, they're asked again.
 - Only their caseworker can ask a family again, by correcting the line or by replying to their question.
-- Only the family's caseworker enters, corrects or withdraws a line, or adds or replaces its receipt. Nobody removes a receipt.
+- Only the family's caseworker enters, corrects or withdraws a line, or adds or replaces its receipt. A line that has a receipt always keeps one.
 - Once the family has confirmed a line, the caseworker can only correct or withdraw it if a supervisor returns it.
 - Only a supervisor accepts or returns a line, and nobody accepts a line that they wrote.
 - An accepted line stays as it is, unless a supervisor returns it.
@@ -44,15 +52,13 @@ The brief leaves these open. Each has the answer that the app gives today.
 ## Other rules
 - Nobody joins by themselves. Everyone is invited, and chooses their own password by a mailed link.
 - An essential is needed for each person, each adult, each child or each home. More of one than is needed doesn't make up for another.
-- An essential that's taken off the list and added again is a new one, so earlier lines don't count toward it.
 - If a caseworker leaves or is promoted, nothing can be entered for their families until a supervisor gives them another.
 - Something that the family already owns is entered as a donation.
-- A purchase that isn't on the list may use any of what remains, including what's held back.
 - A handover can be corrected to the same amount or less, even if less is free by then.
-- A family can change their answer until the line is accepted.
+- A family can change their answer until the line is accepted, within the limit on steps in a row.
 - A returned or questioned purchase stays set aside until it's corrected or withdrawn. Returning a line doesn't take away the family's tick.
 - A question counts as open, even on a returned line, until the caseworker replies, corrects or withdraws, or the family confirms. A line's card shows every question and return since the caseworker last answered.
 - The family can read every note on their lines, including a supervisor's.
-- A caseworker can add a receipt to a line, or replace it, until the line is accepted, and the family's tick stays. It's a photo or a PDF of up to 10 MB, and is shown as it was sent, with any location that the camera put in it.
+- A caseworker can add a receipt to a line, or replace it, until the line is accepted, and the family's tick stays. It's a photo or a PDF of up to 10 MB, and is shown as it was sent.
 - A line can't be dated in the future, but can be dated before the family arrived. The page goes by the caseworker's own date, and the server by the latest date anywhere on Earth.
 - Amounts are in US dollars.

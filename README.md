@@ -15,7 +15,7 @@ Open http://127.0.0.1:8081 and sign in as that admin. The server starts with no 
 
 Any admin can demote or disable the others.
 
-What a family reads is also in Spanish, French, Ukrainian and Arabic (site/catalogs). **No native speaker has checked those translations.** The staff's own screens, the emails and the rarer error messages are only in English, and what people type isn't translated.
+What a family reads is also in Spanish, French, Ukrainian and Arabic (site/catalogs). **No native speaker has checked those translations.** The staff's own screens, the emails and the rarer error messages are only in English, and what people type isn't translated, apart from the names on the standard list.
 
 ## What's proved, and what's only tested
     stet prove --thorough
@@ -27,13 +27,13 @@ The proofs take Stet's store and sign-in at their word, and say nothing about a 
 - Only one of the family's own sign-ins can mark a line as confirmed or questioned. Only their caseworker can ask them again, by a correction, or by a reply if it's a question.
 - A line isn't accepted until the family has confirmed it, and a correction takes their tick away.
 - Only the family's caseworker enters, corrects or withdraws a line, and a confirmed one has to be returned first.
-- Only that caseworker adds or replaces a receipt, and nobody removes one.
+- Only that caseworker adds or replaces a receipt, and a line that has one always keeps one. The receipt that's replaced is lost.
 - Only a supervisor accepts or returns a line, and nobody accepts one that they entered or corrected.
 - A returned line stays returned until the caseworker acts. An accepted one only changes by being returned, and a withdrawn one never changes.
 - No line is deleted. Each change adds one step to its history, of the right kind, under the account that made it.
 - After 20 steps in a row on a line, a family can only take back a tick, and a caseworker can only withdraw it, until someone else takes a step.
 - A sheet never comes to more than its allowance, which is fixed once it has a line. A new release also refuses to start on a sheet that's over.
-- A handover is only added or raised if what's left would buy everything that's missing at that moment. More can be missing later, as when a family takes back a tick.
+- A handover is only added or raised if what's left would buy everything that's missing at that moment. More can be missing later, as when a family takes back a tick. A purchase has no such limit, and may use what's held back.
 - Only a supervisor changes the list of essentials, a family's details, or which accounts are a family's.
 
 **Proved about accounts:** a family's sign-in is never given to one of the staff. Apart from the admin in the server's settings, only an admin gives a role, never the family's role, and never to an account that has a family's sign-in (`give_role` in src/people.stet). Both hold because the code tests the account on every call, and a rule checks them again as the change is saved. Accounts that an earlier release saved aren't looked at.
@@ -53,12 +53,12 @@ The proofs take Stet's store and sign-in at their word, and say nothing about a 
 **Checked on every change, but not proved:** only a supervisor sets someone else's name.
 
 **Only tested:**
-- Everything on the page, and the rest of what it's sent, such as a line's stage and history, whose turn it is, how many goods are unconfirmed, and what a newer list would hold back.
+- Everything on the page, and the rest of what it's sent, such as a line's stage and history, whose turn it is, how many questions are open or goods unconfirmed, and what a newer list would hold back.
 - That the right people's changes succeed, and save what they sent. src/model.tests compares the server with a plain model, on generated calls that come one at a time or all at once.
 - That the calls which the privacy proof leaves out leak nothing, and who may list, disable or remove the staff.
 - Stale screens, lost replies, crashes and restarts, and that no request panics.
 
-Nothing can show that the person behind an email address is the family. The supervisor who gives the sign-in vouches for that.
+Nothing can show that the person behind an email address is the family. The supervisor who gives the sign-in vouches for that, so a dishonest one could confirm for a family (question 6 in NOTES.md).
 
 ## Finding your way
 - share/ has the values that both sides use: money, essentials, entries and steps.
