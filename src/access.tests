@@ -117,7 +117,7 @@ fn set_up_users(name: Str) -> Customer {
     (invited(name, :caseworker), invited("left-{name}", :supervisor))
 
   family_id = admin.send(Server.families.open(details_for(name, user_id)))
-  family = family_member(admin, family_id, "home-{name}")
+  family = family_member(leaver, family_id, "home-{name}")
   take_every_step(family_id, name, family, user, admin)
   change_the_list(family_id, admin)
   Customer {

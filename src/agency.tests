@@ -3,8 +3,9 @@ import calls { Edit, Seen }
 import server/scenarios { TestClient }
 import ../share/entries { Entry, Origin }
 import ../share/money { Amount }
-import ../share/needs { Essential, Household, Quantity }
+import ../share/needs { Essential, Household, Need, Quantity }
 import ./access { Part }
+import ./account { signed_in }
 import ./essentials
 import ./families
 import ./line { goods, today }
@@ -20,7 +21,7 @@ import ./state { Details, UserName }
 pub data Agency {
   sue: TestClient,
   cam: TestClient,
-  amal: TestClient,  // She is one of the Haddads.
+  amal: TestClient,  // She is one of the Haddads, and the admin gave her a sign-in.
   cam_id: Text,
   family_id: Text,
   bed_id: Text,
@@ -35,8 +36,26 @@ pub fn Agency.new() -> Agency {
   table_id =
     sue.send(Server.essentials.add(Essential { name: "Table", basis: :home, list_price: 60 }))
   family_id = sue.send(Server.families.open(details_for("Haddad", cam_id)))
-  amal = family_member(sue, family_id, "amal")
+  amal = family_member(signed_in("admin"), family_id, "amal")
   Agency { sue, cam, amal, cam_id, family_id, bed_id, table_id }
+}
+
+// Here Amal is on her own, with $1,325 and the standard list. So $810 is held back, of which $140
+// is for a bed, and $515 is free.
+pub fn Agency.with_standard_list() -> Agency {
+  ((sue, _), (cam, cam_id)) = (invited("sue", :supervisor), invited("cam", :caseworker))
+  sue.send(Server.essentials.add_standard_list())
+  var details = details_for("Haddad", cam_id, allowance: 1_325)
+  details.household = Household { adults: 1, children: 0 }
+  family_id = sue.send(Server.families.open(details))
+  amal = family_member(signed_in("admin"), family_id, "amal")
+  (bed_id, table_id) = (listed(sue, "Bed").id, listed(sue, "Dining table").id)
+  Agency { sue, cam, amal, cam_id, family_id, bed_id, table_id }
+}
+
+pub fn listed(staff: TestClient, name: Str) -> Need {
+  list = staff.send(Server.essentials.list())
+  list.first_where(it => it.essential.name == name) else panic("that isn't on the list")
 }
 
 pub fn details_for(name: UserName, caseworker_id: Str, allowance: Amount = 1_000) -> Details {

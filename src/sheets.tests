@@ -25,6 +25,13 @@ test "a new sheet holds back the price of everything on the list" with test_tabs
   })
 }
 
+test "the standard list holds back $810 for one adult" {
+  play(() => {
+    figures = Agency.with_standard_list().sheet().figures
+    expect (figures.held_back, figures.free) == (810, 515)
+  })
+}
+
 test "if the allowance won't cover the list, the sheet says why nothing is free" with test_tabs {
   play(() => {
     agency = Agency()

@@ -1,5 +1,6 @@
 import test_tabs { css }
 import server/scenarios { wait }
+import ./account { signed_in }
 import ./agency { Agency, details_for }
 import ./families
 import ./line { goods }
@@ -14,7 +15,8 @@ test "a supervisor's list starts with the longest wait, and shrinks as they acce
   play(() => {
     haddads = Agency()
     family_id = haddads.sue.send(Server.families.open(details_for("Okoro", haddads.cam_id)))
-    okoros = Agency { ..haddads, family_id, amal: family_member(haddads.sue, family_id, "ada") }
+    ada = family_member(signed_in("admin"), family_id, "ada")
+    okoros = Agency { ..haddads, family_id, amal: ada }
     _ = okoros.confirmed(goods("Rug", 1, :bought(40)))
     wait(1h)
     _ = (haddads.confirmed(haddads.beds(2, :donated)), haddads.enter(haddads.beds(1, :donated)))
