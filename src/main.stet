@@ -17,6 +17,7 @@ import ./access
 import ./people
 import ./privacy
 import ./routes
+import ./sign_ins
 import ./state { database }
 
 // Only a Viewer and the rules can look inside a family's rows. This doesn't cover a copy of one.
@@ -39,6 +40,7 @@ fn main() {
     // After a deploy, a returning visitor then downloads only what has changed in the scripts.
     earlier_pages.remember(edit page, database.upload_folder().path)
     people.add_first_admin()
+    sign_ins.add_missing_records()
 
     // Up to four cores serve requests. They share what's provided above, and each has its own
     // copy of anything that's created inside this call (stet doc SERVICE.cores).

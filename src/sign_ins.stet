@@ -4,11 +4,12 @@ import calls
 import server/backend { After, Staff, Tx, User }
 import server/members
 import server/password_reset
+import server/rules
 import ../share/roles { Role }
 import ./access
 import ./account { UserName }
 import ./account_mail
-import ./state { database, SignIn, State }
+import ./state { database, SignIn, SignInRecord, State }
 
 pub data FamilyMember { key id: Text, name: Text, email: Text, is_invited: Bool }
 
@@ -54,6 +55,10 @@ Invitation is backend.Change {
     if tx.members.get(member.id)?.role != Role.family.rank { fail address_is_taken() }
     db.names.put(member.id, @name)
     db.sign_ins.put(member.id, SignIn { family_id })
+
+    var record = db.sign_in_records.get(member.id) else SignInRecord { email: member.name }
+    if not record.giver_ids.has(caller.id) { record.giver_ids.push(caller.id) }
+    db.sign_in_records.put(member.id, record)
   }
 }
 
@@ -61,7 +66,7 @@ fn address_is_taken() -> calls.CallError {
   calls.invalid("That address belongs to the staff or to another family.", field: "email")
 }
 
-// Their name is kept, for the history of the lines that they answered.
+// Their name and their record are kept, for the history of the lines that they answered.
 export mutation remove(staff: Staff, edit db: State, edit tx: Tx, id: Text) {
   access.of_change(tx).permit(:supervise)
   if not db.sign_ins.has(id) {
@@ -70,4 +75,18 @@ export mutation remove(staff: Staff, edit db: State, edit tx: Tx, id: Text) {
 
   members.remove_account(edit tx, id, members.as_staff(staff), database)
   db.sign_ins.remove(id)
+}
+
+// An earlier release kept no records. Its sign-ins' addresses are still in their accounts, but who
+// gave them isn't known.
+pub fn add_missing_records() {
+  database.change(rules.no_caller(), (db, tx) => copy_addresses(edit db, tx.members))
+}
+
+fn copy_addresses(edit db: State, accounts: members.Members) {
+  for id in db.sign_ins.all().keys() {
+    if not db.sign_in_records.has(id) and accounts.get(id) is some(member) {
+      db.sign_in_records.put(id, SignInRecord { email: member.name })
+    }
+  }
 }

@@ -1,4 +1,5 @@
 import test_tabs { css }
+import server/saved_state
 import server/scenarios { TestClient, anonymous, checkpoint }
 import ./account { mailed_code, signed_in }
 import ./agency { Agency, details_for }
@@ -92,4 +93,17 @@ test "a family can't see another's sheet or sign-ins" {
     expect agency.amal.send(Server.sign_ins.list(okoro)) fails e and e.kind is :not_found
     expect agency.amal.send(Server.sheets.list()).map(it => it.name) == ["Haddad"]
   })
+}
+
+test "a start records the address of an older sign-in, with no giver, and leaves a newer one's" {
+  var db = State {}, tx = saved_state.fake_tx("", Moment.epoch(), 0)
+  older = members.add_account(edit tx, "amal@example.com", members.no_password(), database).id
+  newer = members.add_account(edit tx, "omar@example.com", members.no_password(), database).id
+  for id in [copy older, copy newer] { db.sign_ins.put(id, SignIn { family_id: "haddad" }) }
+  by_sue = SignInRecord { email: "omar@example.com", giver_ids: ["sue"] }
+  db.sign_in_records.put(newer, by_sue)
+
+  copy_addresses(edit db, tx.members)
+  expect db.sign_in_records.get(older) == SignInRecord { email: "amal@example.com" }
+  expect db.sign_in_records.get(newer) == by_sue
 }

@@ -49,6 +49,10 @@ pub SignInIndexes is store.Indexes<Text, SignIn> {
   fn add_keys(edit self, _user_id: Text, sign_in: SignIn) { @family.add(sign_in.family_id) }
 }
 
+// What's kept of a family's sign-in, even once it's removed. `giver_ids` has whoever gave it or
+// sent it a new link, if they did so since these records began.
+pub data SignInRecord { email: Text, giver_ids: List<Text> = [] }
+
 // A private row's owner is its family's id.
 pub type State {
   // By user id. Show these to others, and not email addresses.
@@ -59,6 +63,7 @@ pub type State {
 
   // By user id.
   pub sign_ins: store.Table<Text, SignIn, store.InMemory, SignInIndexes> = store.Table(),
+  pub sign_in_records: store.Table<Text, SignInRecord> = store.Table(),
 }
 
 pub State is store.Tables
@@ -68,6 +73,14 @@ pub fn State.family_of(self, user_id: Str) -> Text? {
   claim result == @sign_ins.row(user_id)?.family_id
 
   @sign_ins.get(user_id)?.family_id
+}
+
+pub fn State.gave(self, user_id: Str, sign_in_id: Str) -> Bool {
+  // The rules and access.stet both call this, so only this claim would notice a mistake in it.
+  claim result
+    == (@sign_in_records.row(sign_in_id) is some(record) and record.giver_ids.has(user_id))
+
+  @sign_in_records.get(sign_in_id) is some(record) and record.giver_ids.has(user_id)
 }
 
 pub const database = saved_state.Database<State>.new()
@@ -93,7 +106,7 @@ pub State is saved_state.Stored {
   // nothing is saved. To add a rule, copy one of these, and test it in state.tests.
   fn rules(before: State, after: State, edit tx: saved_state.Tx) {
     // A new table won't compile until it's listed here. Give it a rule, or write `name: _`.
-    State { names, essentials, families, sign_ins, lines: _ } = after
+    State { names, essentials, families, sign_ins, sign_in_records, lines: _ } = after
     is_supervisor = tx.role >= Role.supervisor.rank
 
     only_own_name = names.all_changes(before.names, (member_id, _, _) => member_id == tx.user_id)
@@ -126,6 +139,23 @@ pub State is saved_state.Stored {
 
     kept_apart = tx.keeps_rule("none of the staff is given a family's sign-in", not_staff)
     proved require kept_apart
+
+    names_giver = sign_ins.all_changes(before.sign_ins, (id, _, sign_in) => {
+      sign_in is none or after.gave(tx.user_id, id)
+    })
+
+    kept_giver = tx.keeps_rule("whoever gives a sign-in is recorded", names_giver)
+    proved require kept_giver
+
+    only_grows = sign_in_records.all_changes(before.sign_in_records, (_, was, now) => {
+      earlier = was else return true
+      now is some(record)
+        and record.email == earlier.email
+        and earlier.giver_ids.all(id => record.giver_ids.has(id))
+    })
+
+    kept_records = tx.keeps_rule("a sign-in's address and givers are never lost", only_grows)
+    proved require kept_records
 
     check_answers(before, after, edit tx)
     check_staff(before, after, edit tx)
