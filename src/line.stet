@@ -94,3 +94,16 @@ pub fn Line.was_written_by(self, user_id: Str) -> Bool {
 
   @history.any(event => event.by_id == user_id and event.step is :entered(_) | :corrected(_))
 }
+
+// The sign-in that gave the tick which now stands, if one does.
+pub fn Line.ticked_by(self) -> Text? {
+  // The rules and access.stet both call this, so only these claims would notice a mistake in it.
+  claim if @answer is not :confirmed { result is none }
+  claim every i, event in @history {
+    is_last = every later in i + 1..@history.size { @history[later].step is not :confirmed }
+    if @answer is :confirmed and event.step is :confirmed and is_last { result == event.by_id }
+  }
+
+  if @answer is not :confirmed { return none }
+  @history.last_where(event => event.step is :confirmed)?.by_id
+}

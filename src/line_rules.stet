@@ -82,6 +82,14 @@ fn check_staff(before: State, after: State, edit tx: saved_state.Tx) {
 
   kept_second_person = tx.keeps_rule("nobody accepts a line that they wrote", second_person)
   proved require kept_second_person
+
+  anothers_tick = all_line_changes(before, after, tx, it => {
+    not (it.becomes(:accepted) and it.was?.ticked_by() is some(id) and before.gave(user_id, id))
+  })
+
+  kept_tick =
+    tx.keeps_rule("nobody accepts a line on a tick from a sign-in that they gave", anothers_tick)
+  proved require kept_tick
 }
 
 fn check_record(before: State, after: State, edit tx: saved_state.Tx) {

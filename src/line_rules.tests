@@ -20,12 +20,15 @@ fn beds(answer: Answer = :waiting, review: Review = :pending) -> Line {
   Line { entry: goods("Beds", 3, :bought(250), "bed"), answer, review }
 }
 
-// The Haddads have $1,000, of which $300 is held back for beds.
+// The Haddads have $1,000, of which $300 is held back for beds. They once had a sign-in for Omar
+// that Sue gave, and one for Zed that Ali gave.
 fn state_with(line: Line?) -> State {
   var sample = State {}
   sample.families.put("haddad", haddads())
   sample.sign_ins.put("amal", SignIn { family_id: "haddad" })
   sample.sign_ins.put("ada", SignIn { family_id: "okoro" })
+  sample.sign_in_records.put("omar", given_by(["sue"]))
+  sample.sign_in_records.put("zed", given_by(["ali"]))
   if line is some(saved) { sample.lines.put(("haddad", "1"), Private("haddad", saved)) }
   sample
 }
@@ -162,6 +165,18 @@ test "only a supervisor accepts or returns a line, and nobody accepts their own"
   entered = Event { step: :entered(beds().entry), by_id: "sue", at: Moment.epoch() }
   by_sue = Line { ..beds(:confirmed), history: [entered] }
   expect who_may_save(by_sue, Line { ..by_sue, review: :accepted }) == [:ali]
+}
+
+fn who_may_accept_after(ticker_ids: List<Text>) -> List<Person> {
+  history = ticker_ids.map(by_id => Event { step: :confirmed, by_id, at: Moment.epoch() })
+  ticked = Line { ..beds(:confirmed), history }
+  who_may_save(ticked, Line { ..ticked, review: :accepted })
+}
+
+test "nobody accepts a line on a tick from a sign-in that they gave" {
+  expect who_may_accept_after(["omar"]) == [:ali]
+  expect who_may_accept_after(["omar", "zed"]) == [:sue]
+  expect who_may_accept_after(["omar", "amal"]) == [:sue, :ali]
 }
 
 test "an accepted line only changes by being returned" {

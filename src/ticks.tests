@@ -1,12 +1,15 @@
 // Whose a tick is, and who may accept a line on it.
 import test_tabs { css }
-import server/scenarios { anonymous, checkpoint }
+import server/scenarios { TestClient, anonymous, checkpoint }
 import ./account { mailed_code, signed_in }
 import ./agency { Agency }
 import ./lines { attempt }
 import ./main { play }
+import ./people { invited }
 import ./reset
+import ./sheets
 import ./sign_ins
+import ./to_do
 
 with scenarios
 
@@ -45,4 +48,86 @@ test "a supervisor can't accept the tick of a sign-in that they gave, even once 
     expect attempt(agency, admin, id, :accept) fails e and e.message == why
     attempt(agency, agency.sue, id, :accept)
   })
+}
+
+// ## Any sign-ins, and any steps
+
+type Supervisor = sue | admin | val
+data Giving { by: Supervisor, new_link_by: Supervisor? }
+type Verb = confirm | question | remove | accept | return_and_reply
+data Move { verb: Verb, relative: u8, supervisor: Supervisor }
+
+data Relative {
+  id: Text,
+  email: Text,
+  client: TestClient,
+  giving: Giving,
+  is_removed: Bool = false,
+}
+
+fn give(agency: Agency, name: Str, giving: Giving) -> Relative {
+  email: Text = "{name}@example.com"
+  var code = ""
+  for sender in [some(giving.by), giving.new_link_by].filter_map(it => it) {
+    since = checkpoint()
+    signed_in(sender.name).send(Server.sign_ins.invite(agency.family_id, "Amal", email))
+    code = mailed_code(name, since)
+  }
+
+  anonymous().send(Server.reset.set_password(code, "a-password"))
+  listed = agency.sue.send(Server.sign_ins.list(agency.family_id))
+  Relative { id: listed[listed.size - 1].id, email, client: signed_in(name), giving }
+}
+
+test "after any steps, a ticked line is for just those supervisors who didn't give its sign-in" (
+  givings: [Giving; 3],
+  moves: [Move; 20],
+) {
+  set_time_limit(2m)
+  play(() => {
+    agency = Agency()
+    supervisors = [copy agency.sue, signed_in("admin"), invited("val", :supervisor).0]
+    var relatives = List.filled_by(3, i => give(agency, "relative-{i}", givings[i]))
+    var id = agency.enter(agency.beds(1, :donated)), tick: Giving? = none
+    for move in moves {
+      at = Int(move.relative) % 3
+      (relative, supervisor) = (copy relatives[at], supervisors[Int(move.supervisor)])
+      match move.verb {
+        :confirm | :question | :remove if relative.is_removed => continue
+        :confirm if tick is none => {
+          attempt(agency, relative.client, id, :confirm)
+          tick = relative.giving
+        }
+        :confirm => continue
+        :question => {
+          attempt(agency, relative.client, id, :question)
+          tick = none
+        }
+        :remove => {
+          supervisor.send(Server.sign_ins.remove(relative.id))
+          relatives[at].is_removed = true
+        }
+        :accept if may_accept(move.supervisor, tick) => {
+          attempt(agency, supervisor, id, :accept)
+          id = agency.enter(agency.beds(1, :donated))
+          tick = none
+        }
+        :accept => expect attempt(agency, supervisor, id, :accept) fails e and e.kind is :invalid
+        :return_and_reply => {
+          attempt(agency, supervisor, id, :send_back)
+          attempt(agency, agency.cam, id, :reply)
+        }
+      }
+
+      for person in Supervisor.all {
+        waiting = supervisors[Int(person)].send(Server.to_do.list()).flat_map(it => it.lines)
+        expected: List<Bool> = if may_accept(person, tick) { [true] } else { [] }
+        expect waiting.map(line => line.actions.has(:accept)) == expected
+      }
+    }
+  })
+}
+
+fn may_accept(person: Supervisor, tick: Giving?) -> Bool {
+  tick is some(giving) and giving.by != person and giving.new_link_by != person
 }
