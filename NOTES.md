@@ -8,7 +8,6 @@ The brief leaves these open. Each has the answer that the app gives today. **Set
 3. **Is money that's handed over recorded?** Yes, as a line that the family confirms and a supervisor accepts, like a purchase.
 4. **Does a new list price change a family's figures?** Not by itself. A sheet keeps the list that it was opened with, until a supervisor brings it up to date.
 5. **What about a family with no email address?** They need one to sign in. Staff can't tick for them, even at their request.
-6. **Who vouches that an address is the family's?** A supervisor, and never the caseworker who spends the money. The app can't tell if a supervisor invites an address of their own, or if an admin makes up a colleague. So one supervisor can add a sign-in under a family member's name, confirm a purchase, remove the sign-in and accept the line. The history then names that member, and no screen shows the address. The alternative is to keep the address beside each tick, and not let whoever gave a sign-in accept what it confirmed, which takes two supervisors.
 7. **Can a family question a line once it's accepted?** No, not even if they ticked it by mistake or the bed turns out to be broken. They have to ask a supervisor, outside the app, to return it. The alternative is a question that reopens the line.
 8. **May a purchase use the money that's held back?** Yes, any purchase may use all that remains. So a $1,000 gift card can be entered while the beds are missing, though the same in cash is refused, and nobody is warned. The alternative is to limit what isn't a missing essential to what's free.
 9. **May a handover be accepted if an essential has gone missing since it was entered?** Yes, since the money has already gone. The alternative is to warn the supervisor first.
@@ -29,6 +28,8 @@ The brief leaves these open. Each has the answer that the app gives today. **Set
 ## Rules that always hold
 - Nobody can confirm or question a line for a family.
 - A line isn't accepted until the family has confirmed it.
+- Nobody accepts a line on a tick from a sign-in that they gave or sent a new link to, even once it's removed. That includes admins. The tick that counts is the one that now stands.
+- A family's sign-in keeps its address, and the record of who gave it, even once it's removed.
 - A tick is for the line as the family saw it. If the line is corrected, they're asked again.
 - Only their caseworker can ask a family again, by correcting the line or by replying to their question.
 - Only the family's caseworker enters, corrects or withdraws a line, or adds or replaces its receipt. A line that has a receipt always keeps one.
@@ -51,6 +52,10 @@ The brief leaves these open. Each has the answer that the app gives today. **Set
 
 ## Other rules
 - Nobody joins by themselves. Everyone is invited, and chooses their own password by a mailed link.
+- A supervisor vouches that an address is the family's, and never the caseworker who spends the money.
+- A confirmed line that a supervisor may not accept stays off their to-do list, and its card says why. They can still return it. The form for giving a sign-in warns of this.
+- A line's history shows the address beside each tick and question. It's only missing for a sign-in that was removed before addresses were kept.
+- A sign-in that was given before givers were recorded bars nobody, unless someone has since sent it a new link.
 - An essential is needed for each person, each adult, each child or each home. More of one than is needed doesn't make up for another.
 - If a caseworker leaves or is promoted, nothing can be entered for their families until a supervisor gives them another.
 - Something that the family already owns is entered as a donation.

@@ -10,8 +10,10 @@ NOTES.md has the open questions, who may do what, and the rules.
 Open http://127.0.0.1:8081 and sign in as that admin. The server starts with no settings too, but then nobody can sign in. It needs Node 22.15 or later for `--watch` and for the tests.
 
 1. Under Essentials, start from the standard list and correct its prices.
-2. Under Staff, invite a caseworker. With no mail settings, each invitation's link is printed in the terminal.
+2. Under Staff, invite a caseworker and a supervisor. With no mail settings, each invitation's link is printed in the terminal.
 3. Under Families, open a sheet, and give the family a sign-in on it.
+
+**An agency needs two people who can supervise,** and an admin counts as one. Whoever gives a family a sign-in, or sends it a new link, can't accept the lines that it confirms. So with just two, let the one who gave it send any new link too.
 
 Any admin can demote or disable the others.
 
@@ -29,6 +31,7 @@ The proofs take Stet's store and sign-in at their word, and say nothing about a 
 - Only the family's caseworker enters, corrects or withdraws a line, and a confirmed one has to be returned first.
 - Only that caseworker adds or replaces a receipt, and a line that has one always keeps one. The receipt that's replaced is lost.
 - Only a supervisor accepts or returns a line, and nobody accepts one that they entered or corrected.
+- Nobody accepts a line whose standing tick came from a sign-in that they gave, even once it's removed. Whoever gives a sign-in is recorded, and neither that nor its address is ever lost. Sign-ins from before those records bar nobody. Recording who sends a new link is only tested.
 - A returned line stays returned until the caseworker acts. An accepted one only changes by being returned, and a withdrawn one never changes.
 - No line is deleted. Each change adds one step to its history, of the right kind, under the account that made it.
 - After 20 steps in a row on a line, a family can only take back a tick, and a caseworker can only withdraw it, until someone else takes a step.
@@ -58,7 +61,7 @@ The proofs take Stet's store and sign-in at their word, and say nothing about a 
 - That the calls which the privacy proof leaves out leak nothing, and who may list, disable or remove the staff.
 - Stale screens, lost replies, crashes and restarts, and that no request panics.
 
-Nothing can show that the person behind an email address is the family. The supervisor who gives the sign-in vouches for that, so a dishonest one could confirm for a family (question 6 in NOTES.md).
+**The app still can't tell whose an address is.** The supervisor who gives the sign-in vouches for that. A dishonest one could tick a line from an address of their own, but the history would show that address, and someone else would have to accept the line. An admin could still make up that colleague.
 
 ## Finding your way
 - share/ has the values that both sides use: money, essentials, entries and steps.

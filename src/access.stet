@@ -155,16 +155,26 @@ pub fn Viewer.permit(self, action: Action) {
   if part_for(action) != @part { fail calls.forbidden(part_for(action).refusal()) }
 }
 
-fn Viewer.obstacle(self, line: Line, action: Action) -> Str? {
+// Returns why it takes another supervisor to accept the line, if it does.
+pub fn Viewer.conflict(self, db: State, line: Line) -> Str? {
+  if line.was_written_by(@user_id) {
+    return "You wrote this line, so another supervisor has to accept it."
+  }
+
+  if line.ticked_by() is some(id) and db.gave(@user_id, id) {
+    return "You gave the sign-in that confirmed this, or sent it a new link, so another supervisor has to accept it."
+  }
+
+  none
+}
+
+fn Viewer.obstacle(self, db: State, line: Line, action: Action) -> Str? {
   // The limit on steps in a row never silences a family whose question isn't already standing.
   claim if action is :question and line.review is :pending | :returned {
     result is none or line.answer is :questioned
   }
 
-  if action is :accept and line.was_written_by(@user_id) {
-    return "You wrote this line, so another supervisor has to accept it."
-  }
-
+  if action is :accept and @conflict(db, line) is some(reason) { return reason }
   if line.obstacle(action) is some(reason) { return reason }
   is_way_out = action is :withdraw or (action is :question and line.answer is not :questioned)
   if has_used_up_its_steps(line, @part) and not is_way_out {
@@ -181,23 +191,23 @@ fn has_used_up_its_steps(line: Line, part: Part) -> Bool {
   latest.all(event => part_for(event.step.action()) == part)
 }
 
-pub fn Viewer.has_turn(self, line: Line) -> Bool {
+pub fn Viewer.has_turn(self, db: State, line: Line) -> Bool {
   match line.stage() {
     :waiting => @part is :family
     :questioned | :returned => @part is :caseworker
-    :confirmed => @part is :supervisor and not line.was_written_by(@user_id)
+    :confirmed => @part is :supervisor and @conflict(db, line) is none
     :accepted | :withdrawn => false
   }
 }
 
 pub fn Viewer.turn_count(self, db: State) -> Int {
   db.line_rows(@family_id)
-    .count(((_, stored)) => stored.read(@reader) is some(line) and @has_turn(line))
+    .count(((_, stored)) => stored.read(@reader) is some(line) and @has_turn(db, line))
 }
 
 // What the page offers, which is what `line_for` allows.
-pub fn Viewer.actions(self, line: Line) -> List<Action> {
-  Action.all.filter(action => part_for(action) == @part and @obstacle(line, action) is none)
+pub fn Viewer.actions(self, db: State, line: Line) -> List<Action> {
+  Action.all.filter(action => part_for(action) == @part and @obstacle(db, line, action) is none)
 }
 
 // Returns the line if the viewer can take this action on it now, and otherwise says why not.
@@ -206,6 +216,6 @@ pub fn Viewer.line_for(self, db: State, id: Str, action: Action) -> Line {
 
   @permit(action)
   line = @line(db, id)
-  if @obstacle(line, action) is some(reason) { fail calls.invalid(reason) }
+  if @obstacle(db, line, action) is some(reason) { fail calls.invalid(reason) }
   line
 }

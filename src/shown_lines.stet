@@ -8,7 +8,8 @@ import ./line { Line }
 import ./lines { Version }
 import ./state { State }
 
-pub data ShownEvent { step: Step, name: Text, at: Moment }
+// Only a family's steps have an address, since a supervisor chooses the names on their sign-ins.
+pub data ShownEvent { step: Step, name: Text, email: Text?, at: Moment }
 
 pub data ShownLine {
   version: Version,
@@ -19,6 +20,7 @@ pub data ShownLine {
   is_my_turn: Bool,
   history: List<ShownEvent>,
   actions: List<Action>,  // what this person can do to it now
+  conflict: Text?,  // why this supervisor can't accept it, though another could
 }
 
 pub fn all(db: State, viewer: Viewer, saved: [(Text, Line)]) -> List<ShownLine> {
@@ -28,14 +30,21 @@ pub fn all(db: State, viewer: Viewer, saved: [(Text, Line)]) -> List<ShownLine> 
     essential: essential_for(viewer, line),
     has_receipt: line.receipt is not none,
     stage: line.stage(),
-    is_my_turn: viewer.has_turn(line),
+    is_my_turn: viewer.has_turn(db, line),
     history: line.history.map(it => ShownEvent {
       step: it.step,
       name: account.name_of(db, it.by_id),
+      email: db.sign_in_records.get(it.by_id)?.email,
       at: it.at,
     }),
-    actions: viewer.actions(line),
+    actions: viewer.actions(db, line),
+    conflict: conflict_for(db, viewer, line),
   })
+}
+
+fn conflict_for(db: State, viewer: Viewer, line: Line) -> Text? {
+  if viewer.part is not :supervisor or line.stage() is not :confirmed { return none }
+  Text(try viewer.conflict(db, line))
 }
 
 fn essential_for(viewer: Viewer, line: Line) -> Essential? {

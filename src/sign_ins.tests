@@ -25,6 +25,10 @@ test "a supervisor gives a sign-in, which opens on the family's sheet until it's
     (agency, since) = (Agency(), checkpoint())
     office = agency.sue.open_tab("/families/{agency.family_id}")
     office.click("Give a sign-in")
+    expect office.has_text(
+      css("dialog"),
+      "You won't be able to accept a line that this sign-in confirms",
+    )
     office.type("Their name", "Omar")
     office.type("Their email", "omar@example.com")
     office.click("Send the invitation")

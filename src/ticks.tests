@@ -89,6 +89,7 @@ test "after any steps, a ticked line is for just those supervisors who didn't gi
     supervisors = [copy agency.sue, signed_in("admin"), invited("val", :supervisor).0]
     var relatives = List.filled_by(3, i => give(agency, "relative-{i}", givings[i]))
     var id = agency.enter(agency.beds(1, :donated)), tick: Giving? = none
+    var emails: List<Text> = []  // one for each tick and question on the line
     for move in moves {
       at = Int(move.relative) % 3
       (relative, supervisor) = (copy relatives[at], supervisors[Int(move.supervisor)])
@@ -97,11 +98,13 @@ test "after any steps, a ticked line is for just those supervisors who didn't gi
         :confirm if tick is none => {
           attempt(agency, relative.client, id, :confirm)
           tick = relative.giving
+          emails.push(relative.email)
         }
         :confirm => continue
         :question => {
           attempt(agency, relative.client, id, :question)
           tick = none
+          emails.push(relative.email)
         }
         :remove => {
           supervisor.send(Server.sign_ins.remove(relative.id))
@@ -111,6 +114,7 @@ test "after any steps, a ticked line is for just those supervisors who didn't gi
           attempt(agency, supervisor, id, :accept)
           id = agency.enter(agency.beds(1, :donated))
           tick = none
+          emails.clear()
         }
         :accept => expect attempt(agency, supervisor, id, :accept) fails e and e.kind is :invalid
         :return_and_reply => {
@@ -119,6 +123,7 @@ test "after any steps, a ticked line is for just those supervisors who didn't gi
         }
       }
 
+      expect agency.line(id).history.filter_map(event => copy event.email) == emails
       for person in Supervisor.all {
         waiting = supervisors[Int(person)].send(Server.to_do.list()).flat_map(it => it.lines)
         expected: List<Bool> = if may_accept(person, tick) { [true] } else { [] }

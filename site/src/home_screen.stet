@@ -50,7 +50,7 @@ view FirstSteps() {
       <li>
         "Write the agency's " <a href="/essentials">"list of essentials"</a> ", with their prices."
       </li>
-      <li>"Invite a caseworker, which an admin does under Staff."</li>
+      <li>"Invite a caseworker and a second supervisor, which an admin does under Staff."</li>
       <li>"Open a sheet for the family, with their allowance."</li>
       <li>"Give the family their own sign-in, so that they can confirm what reaches them."</li>
     </ol>

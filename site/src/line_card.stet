@@ -46,6 +46,7 @@ pub view LineCard(line: ShownLine, needs: List<ShownNeed>, ...li) {
         for i, event in line.history key i { <li><Happening event={event}/></li> }
       </ol>
     </details>
+    if line.conflict is some(reason) { <p class="muted">{reason}</p> }
     if line.actions.has(:question) {
       <AnswerButtons line={line}/>
     } else if not line.actions.is_empty() {
@@ -68,7 +69,11 @@ fn open_notes(history: [ShownEvent]) -> List<ShownEvent> {
 }
 
 view Happening(event: ShownEvent) {
-  <small><b>{line_words.who_did_what(event)}</b> " · {locale.date_time(event.at)}"</small>
+  <small>
+    <b>{line_words.who_did_what(event)}</b>
+    if event.email is some(email) { " · " <bdi>{email}</bdi> }
+    " · {locale.date_time(event.at)}"
+  </small>
   if line_words.detail(event.step) is some(detail) { <p><bdi>{detail}</bdi></p> }
 }
 
