@@ -9,7 +9,7 @@ import ./agency { Agency }
 import ./line { handover }
 import ./lines { attempt, can_take, not_received }
 import ./main { play }
-import ./sheets
+import ./sheets { shown_sum }
 
 with scenarios, test_tabs
 
@@ -233,6 +233,35 @@ test "a supervisor returns a line, and the caseworker replies or withdraws it" {
       desk.click("Withdraw the line")
       expect agency.line(id).stage is :withdrawn and free(desk) == "$640.00"
     }
+  })
+}
+
+test "a family questions an accepted line, which then needs a new tick and a new acceptance" {
+  play(() => {
+    agency = Agency.with_standard_list()
+    id = agency.accepted(agency.beds(1, :bought(140)))
+    home = agency.amal.open_tab("/")
+    settled = "$1,325.00 | − $140.00 | − $0.00 | − $0.00 | $1,185.00 | − $670.00 | $515.00"
+    expect shown_sum(home) == settled
+
+    home.click("All lines")
+    home.click("Something is wrong: Beds × 1")
+    home.click("It is broken or we cannot use it.")
+    home.click("Send the question")
+    expect shown_sum(home)
+      == "$1,325.00 | − $0.00 | − $0.00 | − $140.00 | $1,185.00 | − $810.00 | $375.00"
+    expect agency.sue.send(Server.sheets.list())[0].questions == 1
+    expect agency.cam.open_tab("/to-do").texts(css(".note p"))
+      == ["It is broken or we cannot use it."]
+    expect attempt(agency, agency.sue, id, :accept) fails e and e.kind is :invalid
+
+    attempt(agency, agency.cam, id, :reply)
+    expect attempt(agency, agency.sue, id, :accept) fails e and e.kind is :invalid
+    attempt(agency, agency.amal, id, :confirm)
+    attempt(agency, agency.sue, id, :accept)
+    home.reload()
+    expect shown_sum(home) == settled
+    expect agency.line(id).history.count(event => event.step is :accepted) == 2
   })
 }
 
