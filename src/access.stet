@@ -170,7 +170,7 @@ pub fn Viewer.conflict(self, db: State, line: Line) -> Str? {
 
 fn Viewer.obstacle(self, db: State, line: Line, action: Action) -> Str? {
   // The limit on steps in a row never silences a family whose question isn't already standing.
-  claim if action is :question and line.review is :pending | :returned {
+  claim if action is :question and line.review is not :withdrawn {
     result is none or line.answer is :questioned
   }
 

@@ -42,8 +42,8 @@ pub fn Line.obstacle(self, action: Action) -> Str? {
     (result is none) == (@answer is :confirmed and @review is :pending)
   }
 
-  // Nothing that the staff do short of accepting or withdrawing a line can silence the family.
-  claim if action is :question and @review is :pending | :returned { result is none }
+  // Nothing that the staff do short of withdrawing a line can silence the family.
+  claim if action is :question and @review is not :withdrawn { result is none }
 
   obstacles(action, @review, @answer)
 }

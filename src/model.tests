@@ -81,7 +81,7 @@ fn Model.allows(self, at: Int, deed: Deed) -> Bool {
     :reply => is_returned or (is_pending and row.answer is :questioned)
     :withdraw => can_be_rewritten
     :confirm => (is_pending or is_returned) and row.answer is not :confirmed
-    :question => is_pending or is_returned
+    :question => row.review is not :withdrawn
     :accept => is_pending and row.answer is :confirmed
     :send_back => is_pending or row.review is :accepted
   }
@@ -109,7 +109,10 @@ fn Row.apply(edit self, deed: Deed) {
     }
     :withdraw => @review = :withdrawn
     :confirm => @answer = :confirmed
-    :question => @answer = :questioned
+    :question => {
+      @answer = :questioned
+      if @review is :accepted { @review = :pending }
+    }
     :accept => @review = :accepted
     :send_back => @review = :returned
   }
