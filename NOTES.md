@@ -8,7 +8,6 @@ The brief leaves these open. Each has the answer that the app gives today. **Set
 3. **Is money that's handed over recorded?** Yes, as a line that the family confirms and a supervisor accepts, like a purchase.
 4. **Does a new list price change a family's figures?** Not by itself. A sheet keeps the list that it was opened with, until a supervisor brings it up to date.
 5. **What about a family with no email address?** They need one to sign in. Staff can't tick for them, even at their request.
-7. **Can a family question a line once it's accepted?** No, not even if they ticked it by mistake or the bed turns out to be broken. They have to ask a supervisor, outside the app, to return it. The alternative is a question that reopens the line.
 8. **May a purchase use the money that's held back?** Yes, any purchase may use all that remains. So a $1,000 gift card can be entered while the beds are missing, though the same in cash is refused, and nobody is warned. The alternative is to limit what isn't a missing essential to what's free.
 9. **May a handover be accepted if an essential has gone missing since it was entered?** Yes, since the money has already gone. The alternative is to warn the supervisor first.
 10. **What if an essential is taken off the list and added again?** It's a new one. Once a sheet is brought up to date, the beds that the family confirmed are missing again, their price is held back, and the old list can't be restored. The alternative is to match essentials by name, or keep those that a line counts toward.
@@ -35,7 +34,8 @@ The brief leaves these open. Each has the answer that the app gives today. **Set
 - Only the family's caseworker enters, corrects or withdraws a line, or adds or replaces its receipt. A line that has a receipt always keeps one.
 - Once the family has confirmed a line, the caseworker can only correct or withdraw it if a supervisor returns it.
 - Only a supervisor accepts or returns a line, and nobody accepts a line that they wrote.
-- An accepted line stays as it is, unless a supervisor returns it.
+- A family can question any of their lines that isn't withdrawn, and it's never accepted while that question stands. Only the limit on steps in a row stops them, and only from adding to a question that already stands.
+- An accepted line stays as it is, unless a supervisor returns it or the family questions it. A question takes away its acceptance, so it needs a new tick and a new acceptance.
 - A returned line stays returned until the caseworker replies, corrects it or withdraws it.
 - A withdrawn line never changes.
 - No line is ever deleted. Each change to one is added to its history, as the step that it really was, under the name of whoever made it.
@@ -60,7 +60,7 @@ The brief leaves these open. Each has the answer that the app gives today. **Set
 - If a caseworker leaves or is promoted, nothing can be entered for their families until a supervisor gives them another.
 - Something that the family already owns is entered as a donation.
 - A handover can be corrected to the same amount or less, even if less is free by then.
-- A family can change their answer until the line is accepted, within the limit on steps in a row.
+- A family can change their answer until the line is withdrawn, within the limit on steps in a row.
 - A returned or questioned purchase stays set aside until it's corrected or withdrawn. Returning a line doesn't take away the family's tick.
 - A question counts as open, even on a returned line, until the caseworker replies, corrects or withdraws, or the family confirms. A line's card shows every question and return since the caseworker last answered.
 - The family can read every note on their lines, including a supervisor's.

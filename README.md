@@ -27,17 +27,19 @@ The proofs take Stet's store and sign-in at their word, and say nothing about a 
 
 **Proved for every change that the server can make,** and checked again as each one is saved (src/state.stet and src/line_rules.stet):
 - Only one of the family's own sign-ins can mark a line as confirmed or questioned. Only their caseworker can ask them again, by a correction, or by a reply if it's a question.
-- A line isn't accepted until the family has confirmed it, and a correction takes their tick away.
+- A line isn't accepted until the family has confirmed it, nor while their question stands, and a correction takes their tick away.
 - Only the family's caseworker enters, corrects or withdraws a line, and a confirmed one has to be returned first.
 - Only that caseworker adds or replaces a receipt, and a line that has one always keeps one. The receipt that's replaced is lost.
 - Only a supervisor accepts or returns a line, and nobody accepts one that they entered or corrected.
 - Nobody accepts a line whose standing tick came from a sign-in that they gave, even once it's removed. Whoever gives a sign-in is recorded, and neither that nor its address is ever lost. Sign-ins from before those records bar nobody. Recording who sends a new link is only tested.
-- A returned line stays returned until the caseworker acts. An accepted one only changes by being returned, and a withdrawn one never changes.
+- A returned line stays returned until the caseworker acts. An accepted one only changes by being returned, or by the family's question, which takes away its acceptance, and a withdrawn one never changes.
 - No line is deleted. Each change adds one step to its history, of the right kind, under the account that made it.
 - After 20 steps in a row on a line, a family can only take back a tick, and a caseworker can only withdraw it, until someone else takes a step.
 - A sheet never comes to more than its allowance, which is fixed once it has a line. A new release also refuses to start on a sheet that's over.
 - A handover is only added or raised if what's left would buy everything that's missing at that moment. More can be missing later, as when a family takes back a tick. A purchase has no such limit, and may use what's held back.
 - Only a supervisor changes the list of essentials, a family's details, or which accounts are a family's.
+
+**Proved about questions** (src/access.stet and src/line.stet): nothing about a line's state stops its family from questioning it, unless it's withdrawn, or their question already stands. That the question is then saved, and that a second one is only refused after 20 steps in a row, is only tested.
 
 **Proved about accounts:** a family's sign-in is never given to one of the staff. Apart from the admin in the server's settings, only an admin gives a role, never the family's role, and never to an account that has a family's sign-in (`give_role` in src/people.stet). Both hold because the code tests the account on every call, and a rule checks them again as the change is saved. Accounts that an earlier release saved aren't looked at.
 

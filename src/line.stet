@@ -50,20 +50,19 @@ pub fn Line.obstacle(self, action: Action) -> Str? {
 
 // The first row that matches wins.
 table obstacles(action: Action, review: Review, answer: Answer) -> Str? {
-  :enter                | _          | _          => "This line has already been entered."
-  _                     | :withdrawn | _          => "This line has been withdrawn."
-  :send_back or :accept | :returned  | _          => "This line is back with the caseworker."
-  :send_back            | _          | _          => none
-  _                     | :accepted  | _          => "This line has already been accepted."
-  :confirm              | _          | :confirmed => "Your family has already confirmed this."
-  :attach               | _          | _          => none
-  :confirm or :question | _          | _          => none
-  :accept               | _          | :confirmed => none
-  :accept               | _          | _          => "The family has to confirm this first."
-  _                     | :returned  | _          => none
-  _                     | _          | :confirmed => "The family has confirmed this, so a supervisor has to return it first."
-  :reply                | _          | :waiting   => "There's no question to reply to."
-  _                     | _          | _          => none
+  :enter                  | _          | _          => "This line has already been entered."
+  _                       | :withdrawn | _          => "This line has been withdrawn."
+  :send_back or :accept   | :returned  | _          => "This line is back with the caseworker."
+  :send_back or :question | _          | _          => none
+  _                       | :accepted  | _          => "This line has already been accepted."
+  :confirm                | _          | :confirmed => "Your family has already confirmed this."
+  :confirm or :attach     | _          | _          => none
+  :accept                 | _          | :confirmed => none
+  :accept                 | _          | _          => "The family has to confirm this first."
+  _                       | :returned  | _          => none
+  _                       | _          | :confirmed => "The family has confirmed this, so a supervisor has to return it first."
+  :reply                  | _          | :waiting   => "There's no question to reply to."
+  _                       | _          | _          => none
 }
 
 // Returns the line as it is once the event has happened.
@@ -80,7 +79,10 @@ pub fn Line.after(self, event: Event) -> Line {
     }
     :withdrawn(_) => Line { ..self, review: :withdrawn, history }
     :confirmed => Line { ..self, answer: :confirmed, history }
-    :questioned(_) => Line { ..self, answer: :questioned, history }
+    :questioned(_) => {
+      review: Review = if @review is :accepted { :pending } else { @review }
+      Line { ..self, answer: :questioned, review, history }
+    }
     :accepted => Line { ..self, review: :accepted, history }
     :returned(_) => Line { ..self, review: :returned, history }
   }

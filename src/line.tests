@@ -38,7 +38,8 @@ test "each stage allows just the steps that make sense" {
   expect possible_after([:confirmed]) == [:attach, :question, :accept, :send_back]
   expect possible_after([:confirmed, :returned("Why?")])
     == [:correct, :attach, :reply, :withdraw, :question]
-  expect possible_after([:confirmed, :accepted]) == [:send_back]
+  expect possible_after([:confirmed, :accepted]) == [:question, :send_back]
+  expect possible_after([:confirmed, :accepted, doubt]) == possible_after([doubt])
   expect possible_after([:withdrawn("A slip")]) == []
 }
 

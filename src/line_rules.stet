@@ -94,10 +94,11 @@ fn check_staff(before: State, after: State, edit tx: saved_state.Tx) {
 
 fn check_record(before: State, after: State, edit tx: saved_state.Tx) {
   stays_accepted = all_line_changes(before, after, tx, it => {
-    it.was?.review != :accepted or it.becomes(:returned)
+    it.was?.review != :accepted or it.becomes(:returned) or it.reopens()
   })
 
-  kept_accepted = tx.keeps_rule("an accepted line only changes by being returned", stays_accepted)
+  kept_accepted =
+    tx.keeps_rule("an accepted line only changes by being returned or questioned", stays_accepted)
   proved require kept_accepted
 
   stays_withdrawn = all_line_changes(before, after, tx, it => it.was?.review != :withdrawn)
@@ -173,6 +174,11 @@ fn LineChange.becomes(self, review: Review) -> Bool {
   @now.review == review and @was?.review != review
 }
 
+// Whether a question is taking away the line's acceptance.
+fn LineChange.reopens(self) -> Bool {
+  @was?.review == :accepted and @now.review is :pending and @now.answer is :questioned
+}
+
 // Whether the line is being entered, corrected or withdrawn.
 fn LineChange.writes(self) -> Bool { @now.entry != @was?.entry or @becomes(:withdrawn) }
 
@@ -198,7 +204,9 @@ fn LineChange.is_described_by(self, step: Step) -> Bool {
     and (@now.receipt == was.receipt or step is :attached)
     and (@now.answer == was.answer
       or step is :confirmed | :questioned(_) | :corrected(_) | :replied(_))
-    and (@now.review == was.review or step is not :confirmed | :questioned(_) | :attached)
+    and (@now.review == was.review
+      or step is not :confirmed | :questioned(_) | :attached
+      or @reopens())
 
   names_changes and match step {
     :entered(_) => false

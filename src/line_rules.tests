@@ -179,10 +179,13 @@ test "nobody accepts a line on a tick from a sign-in that they gave" {
   expect who_may_accept_after(["omar", "amal"]) == [:sue, :ali]
 }
 
-test "an accepted line only changes by being returned" {
+test "an accepted line only changes by being returned or questioned" {
   accepted = beds(:confirmed, :accepted)
   expect who_may_save(accepted, beds(:confirmed, each(:pending, :withdrawn))) == []
   expect who_may_save(accepted, beds(:confirmed, :returned)) == [:sue, :ali]
+  expect who_may_save(accepted, beds(:questioned)) == [:amal]
+  expect who_may_save(accepted, each(beds(), beds(:questioned, :returned))) == []
+  expect who_may_save(accepted, with_receipt(beds(:questioned), "$250")) == []
 }
 
 test "a line's history can't be forged, cut short or deleted" {
@@ -232,6 +235,7 @@ test recorded_as {
   beds(), beds(:confirmed)                         => [:confirm]
   beds(), beds(:questioned)                        => [:question]
   beds(:confirmed), beds(:confirmed, :accepted)    => [:accept]
+  beds(:confirmed, :accepted), beds(:questioned)   => [:question]
   beds(), beds(review: :returned)                  => [:send_back]
   beds(), Line { entry: handover(5), review: :withdrawn } => []
   beds(:questioned), beds(:waiting, :withdrawn)    => []
