@@ -42,6 +42,25 @@ pub spec fn filled_by(line: Line, need: Need) -> Int {
   }
 }
 
+// The goods for this need that the family hasn't answered about yet.
+pub spec fn awaited_on(line: Line, need: Need) -> Int {
+  counts = line.answer is :waiting and line.review is not :withdrawn
+  if counts and line.entry is :goods(goods) and goods.need_id == need.id {
+    goods.quantity
+  } else {
+    0
+  }
+}
+
+pub spec fn questioned_on(line: Line, need: Need) -> Int {
+  counts = line.answer is :questioned and line.review is not :withdrawn
+  if counts and line.entry is :goods(goods) and goods.need_id == need.id {
+    goods.quantity
+  } else {
+    0
+  }
+}
+
 // ## A whole sheet
 
 pub spec fn needed(essential: Essential, household: Household) -> Int {
@@ -55,6 +74,10 @@ pub spec fn needed(essential: Essential, household: Household) -> Int {
 
 pub spec fn missing(need: Need, household: Household, lines: [Line]) -> Int {
   max(0, needed(need.essential, household) - lines.sum(line => filled_by(line, need)))
+}
+
+pub spec fn to_find(need: Need, household: Household, lines: [Line]) -> Int {
+  max(0, missing(need, household, lines) - lines.sum(line => awaited_on(line, need)))
 }
 
 pub spec fn missing_cost(needs: [Need], household: Household, lines: [Line]) -> Money {

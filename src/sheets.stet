@@ -18,6 +18,7 @@ pub data ShownNeed {
   needed: Int,
   missing: Int,
   unconfirmed: Int,  // how many of the missing ones are on the sheet, but haven't been ticked
+  to_find: Int,
   missing_cost: Money,
 }
 
@@ -91,6 +92,7 @@ fn show_need(sheet: Sheet, need: Need) -> ShownNeed {
     needed: need.essential.needed_by(sheet.household),
     missing,
     unconfirmed: min(missing, sheet.entered(need) - sheet.received(need)),
+    to_find: missing - min(missing, sheet.entered(need) - sheet.received(need)),
     missing_cost: need.essential.list_price * missing,
   }
 }
@@ -154,6 +156,7 @@ spec fn ShownNeed.describes(self, need: Need, household: Household, lines: [Line
     and @essential == need.essential
     and @needed == sheet_spec.needed(need.essential, household)
     and @missing == sheet_spec.missing(need, household, lines)
+    and @to_find == sheet_spec.to_find(need, household, lines)
     and @missing_cost == need.essential.list_price * @missing
 }
 

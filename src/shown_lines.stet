@@ -20,7 +20,7 @@ pub data ShownLine {
   is_my_turn: Bool,
   history: List<ShownEvent>,
   actions: List<Action>,  // what this person can do to it now
-  conflict: Text?,  // why this supervisor can't accept it, though another could
+  conflict: Text?,        // why this supervisor can't accept it, though another could
 }
 
 pub fn all(db: State, viewer: Viewer, saved: [(Text, Line)]) -> List<ShownLine> {

@@ -7,7 +7,6 @@ import ./lines { attempt }
 import ./main { play }
 import ./people { invited }
 import ./reset
-import ./sheets
 import ./sign_ins
 import ./to_do
 

@@ -19,7 +19,7 @@ pub view GoodsFields(edit goods: Draft<Goods>, needs: List<ShownNeed>) {
     typed = @goods.title.text()
     if not typed.is_blank() and not needs.any(other => other.essential.name == typed) { return }
     @goods.title.set(need.essential.name)
-    @goods.quantity.set(Quantity.of(still_to_find(need)) else 1)
+    @goods.quantity.set(Quantity.of(need.to_find) else 1)
   }
 
   <label>
@@ -54,10 +54,8 @@ pub view GoodsFields(edit goods: Draft<Goods>, needs: List<ShownNeed>) {
   }
 }
 
-fn still_to_find(need: ShownNeed) -> Int { need.missing - need.unconfirmed }
-
 fn option_label(need: ShownNeed) -> Text {
-  count = still_to_find(need)
+  count = need.to_find
   if count == 0 {
     "{need.essential.name} (covered)"
   } else {
