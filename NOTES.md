@@ -57,6 +57,7 @@ The brief leaves these open. Each has the answer that the app gives today. **Set
 - A line's history shows the address beside each tick and question. It's only missing for a sign-in that was removed before addresses were kept.
 - A sign-in that was given before givers were recorded bars nobody, unless someone has since sent it a new link.
 - An essential is needed for each person, each adult, each child or each home. More of one than is needed doesn't make up for another.
+- What's *still to find* is what's missing, less the goods on lines that await the family's answer, and never below zero. A returned line that they haven't answered still awaits it. Questioned goods don't lessen it, and the caseworker's picker gives their number separately.
 - If a caseworker leaves or is promoted, nothing can be entered for their families until a supervisor gives them another.
 - Something that the family already owns is entered as a donation.
 - A handover can be corrected to the same amount or less, even if less is free by then.

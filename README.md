@@ -44,7 +44,7 @@ The proofs take Stet's store and sign-in at their word, and say nothing about a 
 **Proved about accounts:** a family's sign-in is never given to one of the staff. Apart from the admin in the server's settings, only an admin gives a role, never the family's role, and never to an account that has a family's sign-in (`give_role` in src/people.stet). Both hold because the code tests the account on every call, and a rule checks them again as the change is saved. Accounts that an earlier release saved aren't looked at.
 
 **Proved about what the page is sent** (src/sheets.stet and src/sheet.stet), against src/sheet_spec.stet, which shares no code with the sums:
-- The money on a sheet, in the list of families and in the to-do list is worked out from all of that family's saved lines, and nobody else's. So is how many of each essential is needed and missing.
+- The money on a sheet, in the list of families and in the to-do list is worked out from all of that family's saved lines, and nobody else's. So is how many of each essential is needed, missing, questioned and still to find.
 - Each purchase and handover is charged just the amount on its line. That counts as spent or as handed over once it's accepted, and as being checked until then. A donation is charged nothing.
 - Confirmed goods fill their own need one for one, and no other. Unconfirmed goods fill nothing, and a withdrawn line neither fills nor costs anything.
 - The amount held back is the missing quantities times their list prices, capped at what remains, and the rest is free. So the figures add up to the allowance.

@@ -2,7 +2,7 @@
 import ../share/entries { Entry }
 import ../share/money { Amount, Money }
 import ../share/needs { Household, Need }
-import ./line { Line }
+import ./line { Answer, Line }
 import ./sheet_spec
 
 pub data Sheet { allowance: Amount, household: Household, needs: List<Need>, lines: List<Line> }
@@ -15,19 +15,21 @@ fn brought(line: Line, need_id: Str) -> Int {
   if line.entry is :goods(goods) and goods.need_id == need_id { goods.quantity } else { 0 }
 }
 
-// Only the family's tick fills a need, and it does so whether the goods were bought or donated.
-fn confirmed(line: Line, need_id: Str) -> Int {
-  if line.answer is :confirmed { brought(line, need_id) } else { 0 }
+pub fn Sheet.count(self, need: Need, answer: Answer) -> Int {
+  claim result == match answer {
+    :waiting => @lines.sum(line => sheet_spec.awaited_on(line, need))
+    :confirmed => @lines.sum(line => sheet_spec.filled_by(line, need))
+    :questioned => @lines.sum(line => sheet_spec.questioned_on(line, need))
+  }
+
+  @lines.sum(line => if line.answer == answer { brought(line, need.id) } else { 0 })
 }
 
-pub fn Sheet.entered(self, need: Need) -> Int { @lines.sum(line => brought(line, need.id)) }
-
-pub fn Sheet.received(self, need: Need) -> Int { @lines.sum(line => confirmed(line, need.id)) }
-
+// Only the family's tick fills a need, and it does so whether the goods were bought or donated.
 pub fn Sheet.missing(self, need: Need) -> Int {
   claim result == sheet_spec.missing(need, @household, @lines)
 
-  max(0, need.essential.needed_by(@household) - @received(need))
+  max(0, need.essential.needed_by(@household) - @count(need, :confirmed))
 }
 
 // ## Money

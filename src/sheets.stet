@@ -18,7 +18,8 @@ pub data ShownNeed {
   needed: Int,
   missing: Int,
   unconfirmed: Int,  // how many of the missing ones are on the sheet, but haven't been ticked
-  to_find: Int,
+  to_find: Int,  // the missing ones that the family isn't being asked about
+  questioned: Int,
   missing_cost: Money,
 }
 
@@ -85,14 +86,18 @@ fn show_needs(sheet: Sheet) -> List<ShownNeed> {
 }
 
 fn show_need(sheet: Sheet, need: Need) -> ShownNeed {
+  claim result.describes(need, sheet.household, sheet.lines)
+
   missing = sheet.missing(need)
+  (awaited, questioned) = (sheet.count(need, :waiting), sheet.count(need, :questioned))
   ShownNeed {
     id: need.id,
     essential: need.essential,
     needed: need.essential.needed_by(sheet.household),
     missing,
-    unconfirmed: min(missing, sheet.entered(need) - sheet.received(need)),
-    to_find: missing - min(missing, sheet.entered(need) - sheet.received(need)),
+    unconfirmed: min(missing, awaited + questioned),
+    to_find: max(0, missing - awaited),
+    questioned,
     missing_cost: need.essential.list_price * missing,
   }
 }
@@ -157,6 +162,7 @@ spec fn ShownNeed.describes(self, need: Need, household: Household, lines: [Line
     and @needed == sheet_spec.needed(need.essential, household)
     and @missing == sheet_spec.missing(need, household, lines)
     and @to_find == sheet_spec.to_find(need, household, lines)
+    and @questioned == lines.sum(line => sheet_spec.questioned_on(line, need))
     and @missing_cost == need.essential.list_price * @missing
 }
 

@@ -25,3 +25,15 @@ test "a bed is covered while the family is being asked, but not once they say th
     expect bed_option(agency) == "Bed (covered)"
   })
 }
+
+test "the picker counts confirmed, waiting and questioned goods apart" {
+  play(() => {
+    agency = Agency()
+    _ = agency.confirmed(agency.beds(1, :donated))
+    attempt(agency, agency.sue, agency.enter(agency.beds(1, :donated)), :send_back)
+    attempt(agency, agency.amal, agency.enter(agency.beds(4, :donated)), :question)
+    expect bed_option(agency) == "Bed (1 to find, 4 questioned)"
+    _ = agency.enter(agency.beds(2, :donated))
+    expect bed_option(agency) == "Bed (covered, 4 questioned)"
+  })
+}

@@ -55,12 +55,9 @@ pub view GoodsFields(edit goods: Draft<Goods>, needs: List<ShownNeed>) {
 }
 
 fn option_label(need: ShownNeed) -> Text {
-  count = need.to_find
-  if count == 0 {
-    "{need.essential.name} (covered)"
-  } else {
-    "{need.essential.name} ({count} to find)"
-  }
+  var state: Text = if need.to_find == 0 { "covered" } else { "{need.to_find} to find" }
+  if need.questioned > 0 { state.add(", {need.questioned} questioned") }
+  "{need.essential.name} ({state})"
 }
 
 pub view HandoverFields(edit handover: Draft<Handover>) {
