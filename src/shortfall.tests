@@ -1,11 +1,15 @@
 // What's still to find, and the warning that a line uses the money for it.
-import test_tabs { css }
-import server/scenarios
+import test_tabs { BrowserTab, css }
+import server/scenarios { becomes_true }
+import ./access { Part }
 import ./agency { Agency }
+import ./line { goods, handover }
 import ./lines { attempt }
 import ./main { play }
 
 with scenarios, test_tabs
+
+// ## Still to find
 
 // What the caseworker's picker says about beds.
 fn bed_option(agency: Agency) -> Text {
@@ -35,5 +39,68 @@ test "the picker counts confirmed, waiting and questioned goods apart" {
     expect bed_option(agency) == "Bed (1 to find, 4 questioned)"
     _ = agency.enter(agency.beds(2, :donated))
     expect bed_option(agency) == "Bed (covered, 4 questioned)"
+  })
+}
+
+// ## The warning
+
+fn warning_of(amount: Str) -> Text { "This uses {amount} of the money for essentials." }
+
+fn open_lines(agency: Agency, part: Part) -> BrowserTab {
+  tab = agency.acting_as(part).open_tab("/families/{agency.family_id}")
+  tab.click("All lines")
+  tab
+}
+
+// Each card's title, newest first, followed by its warning if it has one.
+fn cards(tab: BrowserTab) -> List<Text> { tab.texts(css(".line :is(h3, .alert)")) }
+
+test "a gift card that uses the money for essentials warns everyone, until it's accepted" {
+  play(() => {
+    agency = Agency.with_standard_list()
+    id = agency.enter(goods("Gift card", 1, :bought(1_000)))
+    warned: List<Text> = ["Gift card × 1", warning_of("$485.00")]
+    for part in Part.all { expect cards(open_lines(agency, part)) == warned }
+
+    _ = agency.enter(agency.beds(1, :bought(140)))
+    expect cards(open_lines(agency, :family)) == ["Beds × 1"] + warned
+    attempt(agency, agency.amal, id, :confirm)
+    expect cards(agency.sue.open_tab("/to-do")) == warned
+    attempt(agency, agency.sue, id, :accept)
+    expect cards(open_lines(agency, :family)) == ["Beds × 1", "Gift card × 1"]
+  })
+}
+
+test "a sheet's only line warns of just what it takes from the money for essentials" {
+  play(() => {
+    agency = Agency.with_standard_list()
+    for (entry, amount) in [
+      (goods("Rent", 1, :bought(515)), ""),
+      (goods("Rent", 1, :bought(515.01)), "$0.01"),
+      (agency.beds(1, :bought(655)), ""),
+      (agency.beds(1, :bought(700)), "$45.00"),
+      (agency.beds(1, :donated), ""),
+    ] {
+      id = agency.enter(entry)
+      expected: List<Text> = if amount == "" { [] } else { [warning_of(amount)] }
+      expect open_lines(agency, :family).texts(css(".line .alert")) == expected
+      attempt(agency, agency.cam, id, :withdraw)
+    }
+  })
+}
+
+test "a handover warns once an essential has gone missing, and can still be accepted" {
+  play(() => {
+    agency = Agency.with_standard_list()
+    bed = agency.confirmed(agency.beds(1, :donated))
+    cash = agency.enter(handover(655))
+    home = open_lines(agency, :family)
+    expect cards(home) == ["Money handed over", "Beds × 1"]
+
+    attempt(agency, agency.amal, bed, :question)
+    warned: List<Text> = ["Money handed over", warning_of("$140.00"), "Beds × 1"]
+    expect becomes_true(15s, () => cards(home) == warned)
+    attempt(agency, agency.amal, cash, :confirm)
+    attempt(agency, agency.sue, cash, :accept)
   })
 }
