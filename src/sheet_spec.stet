@@ -83,3 +83,23 @@ pub spec fn to_find(need: Need, household: Household, lines: [Line]) -> Int {
 pub spec fn missing_cost(needs: [Need], household: Household, lines: [Line]) -> Money {
   needs.sum(need => need.essential.list_price * missing(need, household, lines))
 }
+
+spec fn shortfall(allowance: Money, needs: [Need], household: Household, lines: [Line]) -> Money {
+  cost = needs.sum(need => need.essential.list_price * to_find(need, household, lines))
+  max(0, cost - (allowance - lines.sum(line => taken_by(line))))
+}
+
+// How much withdrawing the line at this position would lower the shortfall, if it's still open.
+pub spec fn warning(
+  allowance: Money,
+  needs: [Need],
+  household: Household,
+  lines: [Line],
+  at: Int,
+) -> Money {
+  require 0 <= at < lines.size
+
+  if lines[at].review is :accepted | :withdrawn { return 0 }
+  without = shortfall(allowance, needs, household, lines.without(at))
+  max(0, shortfall(allowance, needs, household, lines) - without)
+}

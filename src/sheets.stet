@@ -18,7 +18,7 @@ pub data ShownNeed {
   needed: Int,
   missing: Int,
   unconfirmed: Int,  // how many of the missing ones are on the sheet, but haven't been ticked
-  to_find: Int,  // the missing ones that the family isn't being asked about
+  to_find: Int,      // the missing ones that the family isn't being asked about
   questioned: Int,
   missing_cost: Money,
 }
@@ -39,7 +39,10 @@ pub data ShownSheet {
 
 export query get(user: User, db: State, id: Text) -> ShownSheet {
   claim if succeeds {
-    result.id == id and result.has_true_sums(db) and result.has_every_line(db)
+    result.id == id
+      and result.has_true_sums(db)
+      and result.has_every_line(db)
+      and result.has_true_warnings(db)
   }
 
   show(db, access.viewer(db, access.of_user(user), id))
@@ -49,7 +52,7 @@ export query get(user: User, db: State, id: Text) -> ShownSheet {
 export query own(user: User, db: State) -> ShownSheet? {
   claim if succeeds { result?.id == db.sign_ins.row(user.id)?.family_id }
   claim if succeeds and result is some(shown) {
-    shown.has_true_sums(db) and shown.has_every_line(db)
+    shown.has_true_sums(db) and shown.has_every_line(db) and shown.has_true_warnings(db)
   }
 
   show(db, access.viewer(db, access.of_user(user), try db.family_of(user.id)))
@@ -57,7 +60,10 @@ export query own(user: User, db: State) -> ShownSheet? {
 
 pub fn show(db: State, viewer: Viewer) -> ShownSheet {
   proved require identical(db.saved_family(viewer.family_id), some(viewer.family))
-  claim result.id == viewer.family_id and result.has_true_sums(db) and result.has_every_line(db)
+  claim result.id == viewer.family_id
+    and result.has_true_sums(db)
+    and result.has_every_line(db)
+    and result.has_true_warnings(db)
 
   sheet = viewer.sheet(db)
   ShownSheet {
@@ -171,6 +177,14 @@ spec fn ShownSheet.has_every_line(self, db: State) -> Bool {
   rows = db.saved_rows(@id)
   @lines.size == rows.size
     and every i, row in rows { @lines[i].describes(row.0, state.inside(row.1)) }
+}
+
+spec fn ShownSheet.has_true_warnings(self, db: State) -> Bool {
+  Family { details, needs } = db.saved_family(@id) else return false
+  lines = db.saved_lines(@id)
+  @lines.size == lines.size and every i, shown in @lines {
+    shown.warning == sheet_spec.warning(details.allowance, needs, details.household, lines, i)
+  }
 }
 
 spec fn Summary.has_true_sums(self, db: State) -> Bool {

@@ -1,5 +1,6 @@
 // A line as a screen shows it to one person.
 import ../share/entries { Entry }
+import ../share/money { Money }
 import ../share/needs { Essential }
 import ../share/steps { Action, Stage, Step }
 import ./access { Viewer }
@@ -15,6 +16,7 @@ pub data ShownLine {
   version: Version,
   entry: Entry,
   essential: Essential?,  // what it counts toward
+  warning: Money,         // how much it uses of the money for essentials
   has_receipt: Bool,
   stage: Stage,
   is_my_turn: Bool,
@@ -28,6 +30,7 @@ pub fn all(db: State, viewer: Viewer, saved: [(Text, Line)]) -> List<ShownLine> 
     version: Version(viewer, id, line),
     entry: line.entry,
     essential: essential_for(viewer, line),
+    warning: 0,
     has_receipt: line.receipt is not none,
     stage: line.stage(),
     is_my_turn: viewer.has_turn(db, line),
