@@ -8,8 +8,6 @@ The brief leaves these open. Each has the answer that the app gives today. **Set
 3. **Is money that's handed over recorded?** Yes, as a line that the family confirms and a supervisor accepts, like a purchase.
 4. **Does a new list price change a family's figures?** Not by itself. A sheet keeps the list that it was opened with, until a supervisor brings it up to date.
 5. **What about a family with no email address?** They need one to sign in. Staff can't tick for them, even at their request.
-8. **May a purchase use the money that's held back?** Yes, any purchase may use all that remains. So a $1,000 gift card can be entered while the beds are missing, though the same in cash is refused, and nobody is warned. The alternative is to limit what isn't a missing essential to what's free.
-9. **May a handover be accepted if an essential has gone missing since it was entered?** Yes, since the money has already gone. The alternative is to warn the supervisor first.
 10. **What if an essential is taken off the list and added again?** It's a new one. Once a sheet is brought up to date, the beds that the family confirmed are missing again, their price is held back, and the old list can't be restored. The alternative is to match essentials by name, or keep those that a line counts toward.
 11. **Is a change to a family's size or list recorded?** Not on their sheet, though it moves what's held back. Only lines have a history.
 12. **Is a receipt kept once it's replaced?** No, so a caseworker can swap the one that a supervisor has queried, and the history only says that another was added. The alternative is to keep them all. A photo also keeps any location that the camera put in it, which could be stripped.
@@ -45,6 +43,7 @@ The brief leaves these open. Each has the answer that the app gives today. **Set
 - Every cent of the allowance is spent, being checked, handed over, held back or free.
 - A sheet never comes to more than its allowance.
 - Money that's held back for essentials can't be handed over.
+- A purchase may use all that remains, but never silently. The *shortfall* is the list price of all that's still to find, less what remains, or zero if that's negative. If withdrawing a purchase or a handover would lower it, the line's card warns everyone who sees it of that amount, until the line is accepted or withdrawn.
 - An allowance is fixed once its sheet has a line.
 - Only a supervisor opens or changes a sheet, gives a family a sign-in, or changes the list of essentials.
 - No account is both a family's and the staff's, and none moves from one to the other. Only an admin gives a role.
@@ -60,7 +59,8 @@ The brief leaves these open. Each has the answer that the app gives today. **Set
 - What's *still to find* is what's missing, less the goods on lines that await the family's answer, and never below zero. A returned line that they haven't answered still awaits it. Questioned goods don't lessen it, and the caseworker's picker gives their number separately.
 - If a caseworker leaves or is promoted, nothing can be entered for their families until a supervisor gives them another.
 - Something that the family already owns is entered as a donation.
-- A handover can be corrected to the same amount or less, even if less is free by then.
+- A handover can be corrected to the same amount or less, even if less is free by then. It can still be accepted if an essential has gone missing since.
+- The warning about the money for essentials follows the sheet as it changes. It refuses nothing and moves no figure.
 - A family can change their answer until the line is withdrawn, within the limit on steps in a row.
 - A returned or questioned purchase stays set aside until it's corrected or withdrawn. Returning a line doesn't take away the family's tick.
 - A question counts as open, even on a returned line, until the caseworker replies, corrects or withdraws, or the family confirms. A line's card shows every question and return since the caseworker last answered.

@@ -49,6 +49,7 @@ The proofs take Stet's store and sign-in at their word, and say nothing about a 
 - Confirmed goods fill their own need one for one, and no other. Unconfirmed goods fill nothing, and a withdrawn line neither fills nor costs anything.
 - The amount held back is the missing quantities times their list prices, capped at what remains, and the rest is free. So the figures add up to the allowance.
 - A sheet lists each of its lines once, with what the caseworker wrote on it.
+- On a sheet, each line that isn't accepted or withdrawn comes with just the amount by which withdrawing it would lower the shortfall, and the others with none. That's never more than the line cost. Showing it as a warning, and keeping it on the to-do list, is only tested.
 
 **Proved about who sees a sheet** (src/privacy.stet):
 - A family, their caseworker and any supervisor can open the family's sheet, and have it in their list.
@@ -66,7 +67,7 @@ The proofs take Stet's store and sign-in at their word, and say nothing about a 
 **The app still can't tell whose an address is.** The supervisor who gives the sign-in vouches for that. A dishonest one could tick a line from an address of their own, but the history would show that address, and someone else would have to accept the line. An admin could still make up that colleague.
 
 ## Finding your way
-- share/ has the values that both sides use: money, essentials, entries and steps.
+- share/ has the values that both sides use: money, essentials, entries, steps and the shortfall.
 - In src/, start with line.stet (a line's life), sheet.stet (the sums) and access.stet (who may do what). state.stet is what's saved, and routes.stet lists the files that the page calls.
 - sheet_spec.stet says what each figure means, money_proofs.stet how saving a line moves them, and privacy.stet what stays hidden.
 - site/src/ is the page, from app.stet. words.stet has everything that a family reads.

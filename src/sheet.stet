@@ -2,6 +2,7 @@
 import ../share/entries { Entry }
 import ../share/money { Amount, Money }
 import ../share/needs { Household, Need }
+import ../share/shortfall { Effect, Gap, Outlook }
 import ./line { Answer, Line }
 import ./sheet_spec
 
@@ -121,6 +122,76 @@ pub fn Sheet.limit_for(self, entry: Entry, replaced: read Entry?) -> Money {
   if entry is :goods(_) { return @remaining() }
   free = @figures().free
   if replaced is some(:handover(earlier)) { max(free, earlier.amount) } else { free }
+}
+
+// ## The money for essentials
+
+pub fn Sheet.gap(self, need: Need) -> Gap {
+  claim is_gap(result, need, @household, @lines)
+
+  covered = @count(need, :confirmed) + @count(need, :waiting)
+  Gap {
+    need_id: need.id,
+    list_price: need.essential.list_price,
+    count: need.essential.needed_by(@household) - covered,
+  }
+}
+
+// How much each line uses of the money for essentials.
+pub fn Sheet.warnings(self) -> List<Money> {
+  claim result.size == @lines.size
+  claim every i, warning in result {
+    warning == sheet_spec.warning(@allowance, @needs, @household, @lines, i)
+  }
+
+  // Nobody is blamed for more than a line cost, or for a donation.
+  claim every i, warning in result { warning <= @lines[i].entry.cost() }
+
+  outlook = Outlook { remaining: @remaining(), gaps: @needs.map(need => @gap(need)) }
+  List.filled_by(@lines.size, i => @warning(outlook, i))
+}
+
+fn Sheet.warning(self, outlook: Outlook, at: Int) -> Money {
+  proved require 0 <= at < @lines.size and @has_outlook(outlook, @lines)
+  claim result == sheet_spec.warning(@allowance, @needs, @household, @lines, at)
+  claim result <= @lines[at].entry.cost()
+
+  line = @lines[at]
+  if line.review is :accepted | :withdrawn { return 0 }
+  effect = Effect(line.entry, line.answer is :questioned)
+  proof minus_is_withdrawing(self, outlook, at, effect)
+  proof shortfall_is_true(self, outlook, @lines)
+  proof shortfall_is_true(self, outlook.minus(effect), @lines.without(at))
+  outlook.used_by(effect)
+}
+
+spec fn is_gap(gap: Gap, need: Need, household: Household, lines: [Line]) -> Bool {
+  gap.need_id == need.id
+    and gap.list_price == need.essential.list_price
+    and gap.count
+      == sheet_spec.needed(need.essential, household)
+        - lines.sum(line => sheet_spec.filled_by(line, need))
+        - lines.sum(line => sheet_spec.awaited_on(line, need))
+}
+
+// Whether that's the outlook of this sheet, with these lines on it.
+spec fn Sheet.has_outlook(self, outlook: Outlook, lines: [Line]) -> Bool {
+  outlook.remaining == @allowance - lines.sum(line => sheet_spec.taken_by(line))
+    and outlook.gaps.size == @needs.size
+    and every i, need in @needs { is_gap(outlook.gaps[i], need, @household, lines) }
+}
+
+proof fn minus_is_withdrawing(sheet: Sheet, outlook: Outlook, at: Int, effect: Effect) {
+  require 0 <= at < sheet.lines.size and sheet.lines[at].review is not :withdrawn
+  require effect == Effect(sheet.lines[at].entry, sheet.lines[at].answer is :questioned)
+  require sheet.has_outlook(outlook, sheet.lines)
+  claim sheet.has_outlook(outlook.minus(effect), sheet.lines.without(at))
+}
+
+proof fn shortfall_is_true(sheet: Sheet, outlook: Outlook, lines: [Line]) {
+  require sheet.has_outlook(outlook, lines)
+  claim outlook.shortfall()
+    == sheet_spec.shortfall(sheet.allowance, sheet.needs, sheet.household, lines)
 }
 
 // ## What one more line does

@@ -84,7 +84,12 @@ pub spec fn missing_cost(needs: [Need], household: Household, lines: [Line]) -> 
   needs.sum(need => need.essential.list_price * missing(need, household, lines))
 }
 
-spec fn shortfall(allowance: Money, needs: [Need], household: Household, lines: [Line]) -> Money {
+pub spec fn shortfall(
+  allowance: Money,
+  needs: [Need],
+  household: Household,
+  lines: [Line],
+) -> Money {
   cost = needs.sum(need => need.essential.list_price * to_find(need, household, lines))
   max(0, cost - (allowance - lines.sum(line => taken_by(line))))
 }

@@ -73,7 +73,7 @@ pub fn show(db: State, viewer: Viewer) -> ShownSheet {
     part: viewer.part,
     figures: sheet.figures(),
     needs: show_needs(sheet),
-    lines: shown_lines.all(db, viewer, viewer.lines(db)),
+    lines: shown_lines.all(db, viewer, viewer.lines(db), sheet.warnings()),
     newer_list: if viewer.part is :supervisor { newer_list(db, sheet) } else { none },
   }
 }

@@ -25,12 +25,16 @@ pub data ShownLine {
   conflict: Text?,        // why this supervisor can't accept it, though another could
 }
 
-pub fn all(db: State, viewer: Viewer, saved: [(Text, Line)]) -> List<ShownLine> {
-  saved.map(((id, line)) => ShownLine {
+pub fn all(db: State, viewer: Viewer, saved: [(Text, Line)], warnings: [Money]) -> List<ShownLine> {
+  List.filled_by(saved.size, i => show(db, viewer, saved[i].0, saved[i].1, warnings[i]))
+}
+
+fn show(db: State, viewer: Viewer, id: Str, line: Line, warning: Money) -> ShownLine {
+  ShownLine {
     version: Version(viewer, id, line),
     entry: line.entry,
     essential: essential_for(viewer, line),
-    warning: 0,
+    warning,
     has_receipt: line.receipt is not none,
     stage: line.stage(),
     is_my_turn: viewer.has_turn(db, line),
@@ -42,7 +46,7 @@ pub fn all(db: State, viewer: Viewer, saved: [(Text, Line)]) -> List<ShownLine> 
     }),
     actions: viewer.actions(db, line),
     conflict: conflict_for(db, viewer, line),
-  })
+  }
 }
 
 fn conflict_for(db: State, viewer: Viewer, line: Line) -> Text? {

@@ -37,6 +37,7 @@
   "site/src/words.Say.card: Prepaid card": "بطاقة مسبقة الدفع",
   "site/src/words.Say.transfer: Bank transfer": "تحويل بنكي",
   "site/src/words.Say.counts_toward: On the list: {name}, {price} each": "في القائمة: {name}، {price} للقطعة",
+  "site/src/words.Say.uses_essentials_money: This uses {amount} of the money for essentials.": "هذا يستهلك {amount} من المال المخصص للأساسيات.",
   "site/src/words.Say.see_receipt: See the receipt": "عرض الإيصال",
   "site/src/words.Say.is_waiting: Waiting for the family": "بانتظار الأسرة",
   "site/src/words.Say.is_questioned: Questioned by the family": "لدى الأسرة سؤال",

@@ -37,6 +37,7 @@
   "site/src/words.Say.card: Prepaid card": "Tarjeta prepagada",
   "site/src/words.Say.transfer: Bank transfer": "Transferencia bancaria",
   "site/src/words.Say.counts_toward: On the list: {name}, {price} each": "En la lista: {name}, {price} por unidad",
+  "site/src/words.Say.uses_essentials_money: This uses {amount} of the money for essentials.": "Esto usa {amount} del dinero para las cosas básicas.",
   "site/src/words.Say.see_receipt: See the receipt": "Ver el recibo",
   "site/src/words.Say.is_waiting: Waiting for the family": "Esperando a la familia",
   "site/src/words.Say.is_questioned: Questioned by the family": "La familia tiene una duda",

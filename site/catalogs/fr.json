@@ -37,6 +37,7 @@
   "site/src/words.Say.card: Prepaid card": "Carte prépayée",
   "site/src/words.Say.transfer: Bank transfer": "Virement bancaire",
   "site/src/words.Say.counts_toward: On the list: {name}, {price} each": "Sur la liste : {name}, {price} l’unité",
+  "site/src/words.Say.uses_essentials_money: This uses {amount} of the money for essentials.": "Ceci utilise {amount} de l’argent prévu pour les objets essentiels.",
   "site/src/words.Say.see_receipt: See the receipt": "Voir le reçu",
   "site/src/words.Say.is_waiting: Waiting for the family": "En attente de la famille",
   "site/src/words.Say.is_questioned: Questioned by the family": "La famille a une question",

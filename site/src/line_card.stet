@@ -6,7 +6,7 @@ import ../../src/sheets { ShownNeed }
 import ../../src/shown_lines { ShownEvent, ShownLine }
 import ./answer_buttons { AnswerButtons }
 import ./line_words
-import ./parts { PictureIcon, dollars }
+import ./parts { EssentialsWarning, PictureIcon, dollars }
 import ./staff_buttons { StaffButtons }
 import ./words { item_name, say }
 
@@ -37,6 +37,7 @@ pub view LineCard(line: ShownLine, needs: List<ShownNeed>, ...li) {
         }
       </p>
     </div>
+    <EssentialsWarning amount={line.warning}/>
     for i, event in open_notes(line.history) key i {
       <div class="note"><Happening event={event}/></div>
     }

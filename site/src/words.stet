@@ -46,6 +46,7 @@ pub table Say                            | text: Literal? {
   card                                   | `Prepaid card`
   transfer                               | `Bank transfer`
   counts_toward(name: Text, price: Text) | `On the list: {name}, {price} each`
+  uses_essentials_money(amount: Text)    | `This uses {amount} of the money for essentials.`
   see_receipt                            | `See the receipt`
   is_waiting                             | `Waiting for the family`
   is_questioned                          | `Questioned by the family`
