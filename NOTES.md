@@ -60,7 +60,7 @@ The brief leaves these open. Each has the answer that the app gives today. **Set
 - If a caseworker leaves or is promoted, nothing can be entered for their families until a supervisor gives them another.
 - Something that the family already owns is entered as a donation.
 - A handover can be corrected to the same amount or less, even if less is free by then. It can still be accepted if an essential has gone missing since.
-- The warning about the money for essentials follows the sheet as it changes. It refuses nothing and moves no figure.
+- The warning about the money for essentials follows the sheet as it changes. The forms for entering and correcting a purchase give it before the line is saved. It refuses nothing and moves no figure.
 - A family can change their answer until the line is withdrawn, within the limit on steps in a row.
 - A returned or questioned purchase stays set aside until it's corrected or withdrawn. Returning a line doesn't take away the family's tick.
 - A question counts as open, even on a returned line, until the caseworker replies, corrects or withdraws, or the family confirms. A line's card shows every question and return since the caseworker last answered.

@@ -49,7 +49,7 @@ The proofs take Stet's store and sign-in at their word, and say nothing about a 
 - Confirmed goods fill their own need one for one, and no other. Unconfirmed goods fill nothing, and a withdrawn line neither fills nor costs anything.
 - The amount held back is the missing quantities times their list prices, capped at what remains, and the rest is free. So the figures add up to the allowance.
 - A sheet lists each of its lines once, with what the caseworker wrote on it.
-- On a sheet, each line that isn't accepted or withdrawn comes with just the amount by which withdrawing it would lower the shortfall, and the others with none. That's never more than the line cost. Showing it as a warning, and keeping it on the to-do list, is only tested.
+- On a sheet, each line that isn't accepted or withdrawn comes with just the amount by which withdrawing it would lower the shortfall, and the others with none. That's never more than the line cost. Showing it as a warning is only tested, as are the same warning on the to-do list and in the forms.
 
 **Proved about who sees a sheet** (src/privacy.stet):
 - A family, their caseworker and any supervisor can open the family's sheet, and have it in their list.

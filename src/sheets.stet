@@ -19,6 +19,7 @@ pub data ShownNeed {
   missing: Int,
   unconfirmed: Int,  // how many of the missing ones are on the sheet, but haven't been ticked
   to_find: Int,      // the missing ones that the family isn't being asked about
+  spare: Int,  // how many more than are needed have been confirmed, or are being asked about
   questioned: Int,
   missing_cost: Money,
 }
@@ -103,6 +104,7 @@ fn show_need(sheet: Sheet, need: Need) -> ShownNeed {
     missing,
     unconfirmed: min(missing, awaited + questioned),
     to_find: max(0, missing - awaited),
+    spare: max(0, -sheet.gap(need).count),
     questioned,
     missing_cost: need.essential.list_price * missing,
   }

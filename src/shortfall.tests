@@ -1,6 +1,7 @@
 // What's still to find, and the warning that a line uses the money for it.
 import test_tabs { BrowserTab, css }
-import server/scenarios { becomes_true }
+import server/scenarios { becomes_true, wait }
+import ../share/money { Amount, Money }
 import ./access { Part }
 import ./agency { Agency }
 import ./line { goods, handover }
@@ -58,7 +59,15 @@ fn cards(tab: BrowserTab) -> List<Text> { tab.texts(css(".line :is(h3, .alert)")
 test "a gift card that uses the money for essentials warns everyone, until it's accepted" {
   play(() => {
     agency = Agency.with_standard_list()
-    id = agency.enter(goods("Gift card", 1, :bought(1_000)))
+    desk = open_lines(agency, :caseworker)
+    desk.click("Add an item")
+    desk.type("Description", "Gift card")
+    desk.click("Bought")
+    desk.type("Total cost ($)", "1000")
+    expect desk.texts(css("dialog .alert")) == [warning_of("$485.00")]
+    desk.click("Add to the sheet")
+
+    id = agency.sheet().lines[0].version.id
     warned: List<Text> = ["Gift card × 1", warning_of("$485.00")]
     for part in Part.all { expect cards(open_lines(agency, part)) == warned }
 
@@ -102,5 +111,94 @@ test "a handover warns once an essential has gone missing, and can still be acce
     expect becomes_true(15s, () => cards(home) == warned)
     attempt(agency, agency.amal, cash, :confirm)
     attempt(agency, agency.sue, cash, :accept)
+  })
+}
+
+test "a correction's form warns of the new cost, and not of the old one as well" {
+  play(() => {
+    agency = Agency.with_standard_list()
+    id = agency.enter(agency.beds(1, :bought(700)))
+    if each(true, false) { attempt(agency, agency.amal, id, :question) }
+    desk = open_lines(agency, :caseworker)
+    desk.click("Correct Beds × 1")
+    expect desk.texts(css("dialog .alert")) == [warning_of("$45.00")]
+    desk.type("Total cost ($)", "655")
+    expect desk.count(css("dialog .alert")) == 0
+    desk.type("Essential", "Something that isn't on the list")
+    expect desk.texts(css("dialog .alert")) == [warning_of("$140.00")]
+    desk.click("Donated")
+    expect desk.count(css("dialog .alert")) == 0
+  })
+}
+
+test "a spare bed fills no need, so all of its cost can come from the money for essentials" {
+  play(() => {
+    agency = Agency.with_standard_list()
+    _ = (
+      agency.accepted(goods("Rent", 1, :bought(655))),
+      agency.confirmed(agency.beds(1, :donated)),
+    )
+    _ = agency.enter(goods("Spare", 1, :bought(100), agency.bed_id))
+    desk = open_lines(agency, :caseworker)
+    desk.click("Correct Spare × 1")
+    expect desk.texts(css("dialog .alert")) == [warning_of("$100.00")]
+  })
+}
+
+// With $650 of rent on the sheet, most of these leave too little for the beds and the table.
+type Count = Int where 1 <= it <= 4
+type Cost = Int where 1 <= it <= 85
+type Reply = nothing | confirm | question | withdraw
+data Purchase { is_beds: Bool, count: Count, cost: Cost }
+
+// Types the purchase into the form that's open, and saves it as the newest line.
+fn warns_as_its_card_will(agency: Agency, desk: BrowserTab, purchase: Purchase, button: Str) {
+  desk.type(
+    "Essential",
+    if purchase.is_beds { agency.bed_id } else { "Something that isn't on the list" },
+  )
+  desk.type("Description", "Bargain")
+  desk.type("How many", "{purchase.count}")
+  desk.click("Bought")
+  desk.type("Total cost ($)", "{purchase.cost}")
+  in_form = desk.texts(css("dialog .alert"))
+  desk.click(button)
+  expect desk.count(css("dialog")) == 0
+  expect desk.texts(css(".line:first-child .alert")) == in_form
+}
+
+test "on any sheet, each form gives the warning that the card then shows" (
+  earlier: [(Purchase, Reply); 3],
+  first: Purchase,
+  second: Purchase,
+  is_questioned: Bool,
+) {
+  set_time_limit(2m)
+  play(() => {
+    agency = Agency()
+    _ = agency.enter(goods("Rent", 1, :bought(650)))
+    for (purchase, reply) in earlier {
+      cost = Amount.of(Money(purchase.cost)) else panic("that's an amount")
+      need_id = if purchase.is_beds { agency.bed_id } else { agency.table_id }
+      id = agency.enter(goods("Goods", purchase.count, :bought(cost), need_id))
+      match reply {
+        :nothing => {}
+        :confirm => attempt(agency, agency.amal, id, :confirm)
+        :question => attempt(agency, agency.amal, id, :question)
+        :withdraw => attempt(agency, agency.cam, id, :withdraw)
+      }
+    }
+
+    desk = open_lines(agency, :caseworker)
+    desk.click("Add an item")
+    warns_as_its_card_will(agency, desk, first, "Add to the sheet")
+    if is_questioned {
+      attempt(agency, agency.amal, agency.sheet().lines[4].version.id, :question)
+      wait(15s)  // The open sheet follows the change.
+    }
+
+    desk.click("Correct Bargain × {first.count}")
+    desk.type("Shop", "Sleep Well")
+    warns_as_its_card_will(agency, desk, second, "Save the correction")
   })
 }

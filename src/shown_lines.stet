@@ -19,6 +19,7 @@ pub data ShownLine {
   warning: Money,         // how much it uses of the money for essentials
   has_receipt: Bool,
   stage: Stage,
+  is_questioned: Bool,
   is_my_turn: Bool,
   history: List<ShownEvent>,
   actions: List<Action>,  // what this person can do to it now
@@ -37,6 +38,7 @@ fn show(db: State, viewer: Viewer, id: Str, line: Line, warning: Money) -> Shown
     warning,
     has_receipt: line.receipt is not none,
     stage: line.stage(),
+    is_questioned: line.has_open_question(),
     is_my_turn: viewer.has_turn(db, line),
     history: line.history.map(it => ShownEvent {
       step: it.step,

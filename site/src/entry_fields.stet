@@ -4,13 +4,15 @@ import locale
 import time
 import ../../share/entries { Goods, Handover, Method }
 import ../../share/needs { Quantity }
+import ../../share/shortfall { Effect, Outlook }
 import ../../src/sheets { ShownNeed }
 import ./layout { Field }
 import ./line_words
-import ./parts { dollars }
+import ./parts { EssentialsWarning, dollars }
 import ./words { say }
 
-pub view GoodsFields(edit goods: Draft<Goods>, needs: List<ShownNeed>) {
+// `others` is the sheet without the line that's being written.
+pub view GoodsFields(edit goods: Draft<Goods>, needs: List<ShownNeed>, others: Outlook) {
   live chosen = needs.first_where(need => need.id == @goods.need_id.text())
 
   // Choosing an essential suggests the rest, but leaves a description that the caseworker wrote.
@@ -47,6 +49,10 @@ pub view GoodsFields(edit goods: Draft<Goods>, needs: List<ShownNeed>) {
       <p class="muted">
         "At the list price, that would be {dollars(need.essential.list_price * quantity)}."
       </p>
+    }
+    if @goods.origin.bought.value() is some(cost) and @goods.quantity.value() is some(quantity) {
+      effect = Effect { cost, need_id: @chosen?.id, quantity }
+      <EssentialsWarning amount={others.plus(effect).used_by(effect)}/>
     }
   } else if @goods.origin.value() == :donated {
     <Field label="Donor" value={edit @goods.source}/>

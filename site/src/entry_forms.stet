@@ -4,6 +4,8 @@ import editing { Draft }
 import icons { Icon }
 import widgets/toasts
 import ../../share/entries { Entry, Goods, Handover }
+import ../../share/money { Money }
+import ../../share/shortfall { Effect, Gap, Outlook }
 import ../../src/lines
 import ../../src/sheets { ShownNeed, ShownSheet }
 import ../../src/shown_lines { ShownLine }
@@ -37,7 +39,7 @@ view NewGoods(sheet: ShownSheet, on.close) {
         on.close()
       }
     >
-      <GoodsFields goods={edit @draft} needs={sheet.needs}/>
+      <GoodsFields goods={edit @draft} needs={sheet.needs} others={outlook(sheet.needs, sheet.figures.remaining)}/>
       <FormButtons submit="Add to the sheet" on.cancel={on.close()}/>
     </form>
   </FormDialog>
@@ -68,8 +70,9 @@ view NewHandover(sheet: ShownSheet, on.close) {
   </FormDialog>
 }
 
-pub view Correction(line: ShownLine, needs: List<ShownNeed>, on.close) {
+pub view Correction(line: ShownLine, needs: List<ShownNeed>, remaining: Money, on.close) {
   live decision = calls.deciding_on(line.version)
+  live others = outlook(needs, remaining).minus(Effect(line.entry, line.is_questioned))
   var draft = Draft.of(line.entry)
 
   <FormDialog title="Correct the line" on.close={on.close()}>
@@ -82,7 +85,7 @@ pub view Correction(line: ShownLine, needs: List<ShownNeed>, on.close) {
       }
     >
       if @draft.goods.is_on() {
-        <GoodsFields goods={edit @draft.goods} needs={needs}/>
+        <GoodsFields goods={edit @draft.goods} needs={needs} others={@others}/>
       } else {
         <HandoverFields handover={edit @draft.handover}/>
       }
@@ -90,6 +93,16 @@ pub view Correction(line: ShownLine, needs: List<ShownNeed>, on.close) {
       <FormButtons submit="Save the correction" on.cancel={on.close()}/>
     </form>
   </FormDialog>
+}
+
+fn outlook(needs: [ShownNeed], remaining: Money) -> Outlook {
+  gaps = needs.map(need => Gap {
+    need_id: need.id,
+    list_price: need.essential.list_price,
+    count: need.to_find - need.spare,
+  })
+
+  Outlook { remaining, gaps }
 }
 
 fn enter(family_id: Str, entry: Entry) {

@@ -1,6 +1,7 @@
 // One line of a sheet, with where it stands and how it got there.
 import icons { Icon }
 import locale
+import ../../share/money { Money }
 import ../../share/steps { Stage }
 import ../../src/sheets { ShownNeed }
 import ../../src/shown_lines { ShownEvent, ShownLine }
@@ -10,7 +11,7 @@ import ./parts { EssentialsWarning, PictureIcon, dollars }
 import ./staff_buttons { StaffButtons }
 import ./words { item_name, say }
 
-pub view LineCard(line: ShownLine, needs: List<ShownNeed>, ...li) {
+pub view LineCard(line: ShownLine, needs: List<ShownNeed>, remaining: Money, ...li) {
   <li class="line is-{line.stage.name}" tabindex="-1" ...>
     <div class="top">
       if line.entry is :handover(_) {
@@ -51,7 +52,7 @@ pub view LineCard(line: ShownLine, needs: List<ShownNeed>, ...li) {
     if line.actions.has(:question) {
       <AnswerButtons line={line}/>
     } else if not line.actions.is_empty() {
-      <StaffButtons line={line} needs={needs}/>
+      <StaffButtons line={line} needs={needs} remaining={remaining}/>
     }
   </li>
 }

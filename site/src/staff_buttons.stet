@@ -2,6 +2,7 @@
 import calls
 import icons { Icon }
 import uploads
+import ../../share/money { Money }
 import ../../share/steps { Action, Reason }
 import ../../src/lines
 import ../../src/receipts
@@ -18,7 +19,7 @@ table Noted | action: Action | button: Str | prompt: Str                        
   withdraw  | :withdraw      | "Withdraw"  | "Why shouldn't it count?"             | "Withdraw the line"
 }
 
-pub view StaffButtons(line: ShownLine, needs: List<ShownNeed>) {
+pub view StaffButtons(line: ShownLine, needs: List<ShownNeed>, remaining: Money) {
   live decision = calls.deciding_on(line.version)
   live title = line_words.title(line.entry)
   var noting: Noted? = none
@@ -56,7 +57,7 @@ pub view StaffButtons(line: ShownLine, needs: List<ShownNeed>) {
   </div>
   <uploads.UploadList group={line.version.id} class="receipt-progress"/>
   if @is_correcting {
-    <Correction line={line} needs={needs} on.close={@is_correcting = false}/>
+    <Correction line={line} needs={needs} remaining={remaining} on.close={@is_correcting = false}/>
   }
   if @noting is some(step) {
     <NoteForm
