@@ -1,6 +1,9 @@
 import test_tabs { css }
 import server/scenarios
 import ./account { signed_in }
+import ./agency { Agency, listed }
+import ./families
+import ./line { goods }
 import ./main { play }
 import ./people { invited }
 
@@ -60,5 +63,31 @@ test "a caseworker reads the list, but can't change it" with test_tabs {
       and e.kind is :forbidden
     expect cam.send(Server.essentials.remove(Seen.of(Need { id, essential: bed }))) fails e
       and e.kind is :forbidden
+  })
+}
+
+// ## Removing an essential and adding it again
+
+fn bring_up_to_date(agency: Agency) {
+  list = agency.sue.send(Server.essentials.list())
+  agency.sue.send(Server.families.renew_list(agency.family_id, Seen.of(list)))
+}
+
+test "a confirmed sofa counts again once the sofa is back on the list" {
+  play(() => {
+    agency = Agency.with_standard_list()
+    sofa = listed(agency.sue, "Sofa")
+    _ = agency.confirmed(goods("Sofa", 1, :bought(180), sofa.id))
+    expect agency.sheet().figures.held_back == 630
+
+    agency.sue.send(Server.essentials.remove(Seen.of(sofa)))
+    bring_up_to_date(agency)
+    dearer = Essential { name: "sofa", basis: :home, list_price: 200 }
+    _ = agency.sue.send(Server.essentials.add(dearer))
+    bring_up_to_date(agency)
+
+    sheet = agency.sheet()
+    expect sheet.needs.first_where(it => it.essential == dearer)?.missing == 0
+    expect (sheet.figures.held_back, sheet.figures.free) == (630, 515)
   })
 }
