@@ -1,5 +1,6 @@
 import test_tabs { css }
-import server/scenarios
+import server/scenarios { TestClient }
+import ../share/needs { Title }
 import ./account { signed_in }
 import ./agency { Agency, listed }
 import ./families
@@ -89,5 +90,76 @@ test "a confirmed sofa counts again once the sofa is back on the list" {
     sheet = agency.sheet()
     expect sheet.needs.first_where(it => it.essential == dearer)?.missing == 0
     expect (sheet.figures.held_back, sheet.figures.free) == (630, 515)
+  })
+}
+
+table Spelling  | title: Title | word: Str {
+  sofa          | "Sofa"       | "sofa"
+  padded_sofa   | " SOFA "     | "sofa"
+  etagere       | "Étagère"    | "etagere"
+  lower_etagere | "étagère"    | "etagere"
+}
+
+type Chore = add(Spelling) | remove(Spelling) | rename(Spelling) | start_again
+
+// A plain model of the ids, as `(word, id)`. `removed` is oldest first.
+data Ids { listed: List<(Text, Text)> = [], removed: List<(Text, Text)> = [] }
+
+fn Ids.expect_added(edit self, word: Str, id: Str) {
+  if @removed.find_last_where(it => it.0 == word) is some(at) {
+    expect id == @removed.remove(at).1
+  } else {
+    expect not (@listed + @removed).any(it => it.1 == id)
+  }
+
+  @listed.push((Text(word), Text(id)))
+}
+
+fn take_off(admin: TestClient, edit ids: Ids, at: Int) {
+  gone = ids.listed.remove(at)
+  for need in admin.send(Server.essentials.list()) {
+    if need.id == gone.1 { admin.send(Server.essentials.remove(Seen.of(need))) }
+  }
+
+  ids.removed.push(gone)
+}
+
+test "after any changes to the list, an added essential is the last one removed under its name" (
+  chores: [Chore; 24],
+) {
+  set_time_limit(2m)
+  play(() => {
+    admin = signed_in("admin")
+    var ids = Ids {}
+    for chore in chores {
+      match chore {
+        :add(name) | :rename(name) if ids.listed.any(it => it.0 == name.word) => continue
+        :add(name) => {
+          id = admin.send(Server.essentials.add(Essential { ..bed, name: name.title }))
+          ids.expect_added(name.word, id)
+        }
+        :remove(name) => if ids.listed.find_where(it => it.0 == name.word) is some(at) {
+          take_off(admin, edit ids, at)
+        }
+        :rename(name) => {
+          need = admin.send(Server.essentials.list()).last() else continue
+          change = Edit.of(need.essential, Essential { ..bed, name: name.title })
+          _ = admin.send(Server.essentials.update(need.id, change))
+          for edit row in ids.listed {
+            if row.1 == need.id { row.0 = name.word }
+          }
+        }
+        :start_again => {
+          while not ids.listed.is_empty() { take_off(admin, edit ids, 0) }
+          admin.send(Server.essentials.add_standard_list())
+          for need in admin.send(Server.essentials.list()) {
+            ids.expect_added(need.essential.name.lower_ascii(), need.id)
+          }
+        }
+      }
+
+      expect admin.send(Server.essentials.list()).map(it => it.id)
+        == ids.listed.map(it => it.1).sorted()
+    }
   })
 }
