@@ -8,7 +8,6 @@ The brief leaves these open. Each has the answer that the app gives today. **Set
 3. **Is money that's handed over recorded?** Yes, as a line that the family confirms and a supervisor accepts, like a purchase.
 4. **Does a new list price change a family's figures?** Not by itself. A sheet keeps the list that it was opened with, until a supervisor brings it up to date.
 5. **What about a family with no email address?** They need one to sign in. Staff can't tick for them, even at their request.
-10. **What if an essential is taken off the list and added again?** It's a new one. Once a sheet is brought up to date, the beds that the family confirmed are missing again, their price is held back, and the old list can't be restored. The alternative is to match essentials by name, or keep those that a line counts toward.
 11. **Is a change to a family's size or list recorded?** Not on their sheet, though it moves what's held back. Only lines have a history.
 12. **Is a receipt kept once it's replaced?** No, so a caseworker can swap the one that a supervisor has queried, and the history only says that another was added. The alternative is to keep them all. A photo also keeps any location that the camera put in it, which could be stripped.
 13. **Who is told that a family's caseworker has left?** Nobody, so their questions are on no one's to-do list until a supervisor gives them another. The alternative is to flag those families.
@@ -56,6 +55,7 @@ The brief leaves these open. Each has the answer that the app gives today. **Set
 - A line's history shows the address beside each tick and question. It's only missing for a sign-in that was removed before addresses were kept.
 - A sign-in that was given before givers were recorded bars nobody, unless someone has since sent it a new link.
 - An essential is needed for each person, each adult, each child or each home. More of one than is needed doesn't make up for another.
+- An essential that's added under a removed one's name is that same essential, or the last removed if there are several. So its lines count again, and it's back in its old place on the list. Names match as they do for duplicates, and the standard list counts as adding. Renaming an essential never makes it another one, and those removed before removals were recorded aren't remembered.
 - What's *still to find* is what's missing, less the goods on lines that await the family's answer, and never below zero. A returned line that they haven't answered still awaits it. Questioned goods don't lessen it, and the caseworker's picker gives their number separately.
 - If a caseworker leaves or is promoted, nothing can be entered for their families until a supervisor gives them another.
 - Something that the family already owns is entered as a donation.

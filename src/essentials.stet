@@ -5,7 +5,7 @@ import server/backend { Tx, User }
 import ../share/needs { Essential, Need }
 import ./access
 import ./standard_list
-import ./state { Listing, State }
+import ./state { Listing, Removal, State }
 
 // The list, in the order that it was written.
 pub fn as_needs(db: State) -> List<Need> {
@@ -19,7 +19,7 @@ export query list(user: User, db: State) -> List<Need> {
 
 export mutation add(edit db: State, edit tx: Tx, essential: Essential) -> Text {
   access.of_change(tx).permit(:supervise)
-  id = tx.new_id()
+  id = take_id(edit db, edit tx, essential.name)
   save(edit db, id, essential)
   id
 }
@@ -28,7 +28,8 @@ export mutation add_standard_list(edit db: State, edit tx: Tx) {
   access.of_change(tx).permit(:supervise)
   if db.essentials.size() > 0 { fail calls.invalid("Someone has already started the list.") }
   for essential in standard_list.essentials {
-    db.essentials.put(tx.new_id(), Listing { essential })
+    id = take_id(edit db, edit tx, essential.name)
+    db.essentials.put(id, Listing { essential })
   }
 }
 
@@ -46,8 +47,19 @@ export mutation update(
 
 export mutation remove(edit db: State, edit tx: Tx, seen: Seen<Need>) {
   access.of_change(tx).permit(:supervise)
-  seen.check_unchanged(find(db, seen.value.id))
-  db.essentials.remove(seen.value.id)
+  need = find(db, seen.value.id)
+  seen.check_unchanged(need)
+  db.essentials.remove(need.id)
+  db.removals.insert(tx.new_id(), Removal { essential_id: need.id, name: need.essential.name })
+}
+
+// Lines name an essential by its id, so one that's added again gets its old id back.
+fn take_id(edit db: State, edit tx: Tx, name: Str) -> Text {
+  wanted = unicode.name_key(name)
+  found = db.removals.all().to_list().last_where(((_, it)) => unicode.name_key(it.name) == wanted)
+  (key, removal) = found else return tx.new_id()
+  db.removals.remove(key)
+  removal.essential_id
 }
 
 fn find(db: State, id: Str) -> Need {

@@ -24,6 +24,9 @@ pub type UserName = Text
 // A row of the agency's list.
 pub data Listing { essential: Essential }
 
+// An essential that has been taken off the list, and hasn't been added again.
+pub data Removal { essential_id: Text, name: Text }
+
 // What a supervisor says about a family.
 pub data Details {
   name: UserName,
@@ -58,6 +61,7 @@ pub type State {
   // By user id. Show these to others, and not email addresses.
   pub names: store.Table<Text, UserName> = store.Table(),
   pub essentials: store.Table<Text, Listing> = store.Table(),           // by id
+  pub removals: store.Table<Text, Removal> = store.Table(),             // oldest first
   pub families: store.Table<Text, Private<Family>> = store.Table(),     // by id
   pub lines: store.Table<(Text, Text), Private<Line>> = store.Table(),  // by family and id
 
@@ -106,13 +110,14 @@ pub State is saved_state.Stored {
   // nothing is saved. To add a rule, copy one of these, and test it in state.tests.
   fn rules(before: State, after: State, edit tx: saved_state.Tx) {
     // A new table won't compile until it's listed here. Give it a rule, or write `name: _`.
-    State { names, essentials, families, sign_ins, sign_in_records, lines: _ } = after
+    State { names, essentials, removals, families, sign_ins, sign_in_records, lines: _ } = after
     is_supervisor = tx.role >= Role.supervisor.rank
 
     only_own_name = names.all_changes(before.names, (member_id, _, _) => member_id == tx.user_id)
     tx.guard_rule("only a supervisor can set someone else's name", only_own_name or is_supervisor)
 
     same_list = essentials.all_changes(before.essentials, (_, _, _) => false)
+      and removals.all_changes(before.removals, (_, _, _) => false)
     kept_list =
       tx.keeps_rule("only a supervisor changes the list of essentials", same_list or is_supervisor)
     proved require kept_list

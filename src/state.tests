@@ -29,7 +29,9 @@ test "only a supervisor changes the list of essentials" {
     essential: bed,
   }))
 
-  expect is_added == (role is :supervisor | :admin)
+  removal = Removal { essential_id: "bed", name: "Bed" }
+  is_removed = is_allowed("ann", role.rank, current => current.removals.put("1", removal))
+  expect is_added == (role is :supervisor | :admin) and is_removed == is_added
 }
 
 fn haddads(allowance: Amount = 1_000) -> Private<Family> {
