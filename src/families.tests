@@ -1,6 +1,6 @@
 import test_tabs { css }
-import server/scenarios { anonymous }
-import ./account { signed_in }
+import server/scenarios { anonymous, becomes_true }
+import ./account { UserName, signed_in }
 import ./agency { Agency, bed, details_for }
 import ./main { play }
 import ./people { id_of, invited }
@@ -106,5 +106,46 @@ test "a new list price only reaches a sheet when a supervisor says so" with test
     expect tab.has_text(css("main"), "With today's list, $510.00 would be held back.")
     tab.click("Use today's list")
     expect agency.sheet().figures.held_back == 510 and not tab.is_visible("Use today's list")
+  })
+}
+
+// ## A caseworker who has gone
+
+const needs_one = "Needs a caseworker"
+
+fn give_family_to(agency: Agency, caseworker_id: Str) {
+  details = agency.sheet().details
+  change = Edit.of(details, Details { ..details, caseworker_id })
+  _ = agency.sue.send(Server.families.update(agency.family_id, change))
+}
+
+// Returns the id of a caseworker who hasn't accepted their invitation.
+fn only_invited(name: UserName) -> Text {
+  admin = signed_in("admin")
+  admin.send(Server.people.invite(name, "{name}@example.com", :caseworker))
+  id_of(admin, name)
+}
+
+test "a supervisor sees that a family needs a caseworker, until they have a working one"
+    with test_tabs {
+  play(() => {
+    (agency, admin) = (Agency.with_standard_list(), signed_in("admin"))
+    tabs = [agency.sue.open_tab("/"), agency.sue.open_tab("/families/{agency.family_id}")]
+    admin.send(Server.people.set_disabled(agency.cam_id, true))
+    expect becomes_true(15s, () => tabs.all(tab => tab.is_visible(needs_one)))
+    admin.send(Server.people.set_disabled(agency.cam_id, false))
+    expect becomes_true(15s, () => not tabs.any(tab => tab.is_visible(needs_one)))
+
+    dee_id = only_invited("dee")
+    give_family_to(agency, dee_id)
+    admin.send(Server.people.withdraw(dee_id))
+    expect becomes_true(15s, () => tabs.all(tab => tab.is_visible(needs_one)))
+    expect agency.amal.open_tab("/").is_visible("1 adult · Arrival: Mar 1, 2027")
+
+    tabs[1].click("Edit details")
+    expect tabs[1].texts(css("option")) == ["Choose…", "cam", needs_one]
+    tabs[1].type("Their caseworker", "cam")
+    tabs[1].click("Save")
+    expect becomes_true(15s, () => not tabs.any(tab => tab.is_visible(needs_one)))
   })
 }
