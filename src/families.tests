@@ -1,7 +1,8 @@
 import test_tabs { css }
-import server/scenarios { anonymous, becomes_true }
+import server/scenarios { anonymous, becomes_true, wait }
 import ./account { UserName, signed_in }
 import ./agency { Agency, bed, details_for }
+import ./line { handover }
 import ./main { play }
 import ./people { id_of, invited }
 import ./sheets
@@ -147,5 +148,53 @@ test "a supervisor sees that a family needs a caseworker, until they have a work
     tabs[1].type("Their caseworker", "cam")
     tabs[1].click("Save")
     expect becomes_true(15s, () => not tabs.any(tab => tab.is_visible(needs_one)))
+  })
+}
+
+type StaffChange = disable | enable | promote | demote | withdraw | give_to_someone_new
+
+test "after any changes to the staff, each screen names a working caseworker or asks for one" (
+  changes: [StaffChange; 10],
+) with test_tabs {
+  set_time_limit(2m)
+  play(() => {
+    (agency, admin) = (Agency(), signed_in("admin"))
+    _ = agency.confirmed(handover(5))
+    tabs = ["/", "/to-do", "/families/{agency.family_id}"].map(path => agency.sue.open_tab(path))
+    var id = copy agency.cam_id, name = "cam"
+    var is_disabled = false, is_promoted = false, is_withdrawn = false
+    for number, change in changes {
+      match change {
+        :give_to_someone_new => {
+          name = "new-{number}"
+          id = only_invited(UserName.of(name) else panic("that's a name"))
+          give_family_to(agency, id)
+          (is_disabled, is_promoted, is_withdrawn) = (false, false, false)
+        }
+        _ if is_withdrawn => continue
+        :disable | :enable => {
+          is_disabled = change is :disable
+          admin.send(Server.people.set_disabled(id, is_disabled))
+        }
+        :promote | :demote => {
+          is_promoted = change is :promote
+          admin.send(
+            Server.people.set_role(id, if is_promoted { :supervisor } else { :caseworker })
+          )
+        }
+        :withdraw => {
+          if id == agency.cam_id { continue }
+          admin.send(Server.people.withdraw(id))
+          is_withdrawn = true
+        }
+      }
+
+      wait(5s)  // The open screens follow the change.
+      has_gone = is_disabled or is_promoted or is_withdrawn
+      for tab in tabs {
+        expect tab.is_visible(needs_one) == has_gone
+        expect tab.has_text(css("main"), name) != has_gone
+      }
+    }
   })
 }
