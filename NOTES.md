@@ -10,7 +10,6 @@ The brief leaves these open. Each has the answer that the app gives today. **Set
 5. **What about a family with no email address?** They need one to sign in. Staff can't tick for them, even at their request.
 11. **Is a change to a family's size or list recorded?** Not on their sheet, though it moves what's held back. Only lines have a history.
 12. **Is a receipt kept once it's replaced?** No, so a caseworker can swap the one that a supervisor has queried, and the history only says that another was added. The alternative is to keep them all. A photo also keeps any location that the camera put in it, which could be stripped.
-13. **Who is told that a family's caseworker has left?** Nobody, so their questions are on no one's to-do list until a supervisor gives them another. The alternative is to flag those families.
 14. **How much may one account save?** A family is only limited by the 20 steps in a row below, which is our number. The staff are trusted, and have no quota of lines or receipts.
 
 ## Who may see and do what
@@ -57,7 +56,7 @@ The brief leaves these open. Each has the answer that the app gives today. **Set
 - An essential is needed for each person, each adult, each child or each home. More of one than is needed doesn't make up for another.
 - An essential that's added under a removed one's name is that same essential, or the last removed if there are several. So its lines count again, and it's back in its old place on the list. Names match as they do for duplicates, and the standard list counts as adding. Renaming an essential never makes it another one, and those removed before removals were recorded aren't remembered.
 - What's *still to find* is what's missing, less the goods on lines that await the family's answer, and never below zero. A returned line that they haven't answered still awaits it. Questioned goods don't lessen it, and the caseworker's picker gives their number separately.
-- If a caseworker leaves or is promoted, nothing can be entered for their families until a supervisor gives them another.
+- If a caseworker is disabled or promoted, or their invitation is withdrawn, nothing can be entered for their families until a supervisor gives them another. Supervisors see "Needs a caseworker" in place of the name, on those sheets, in the list of families and on the to-do list. One who has only been invited counts as working. The family still sees the name, or no caseworker if the invitation was withdrawn.
 - Something that the family already owns is entered as a donation.
 - A handover can be corrected to the same amount or less, even if less is free by then. It can still be accepted if an essential has gone missing since.
 - The warning about the money for essentials follows the sheet as it changes. The forms for entering and correcting a purchase give it before the line is saved. It refuses nothing and moves no figure.

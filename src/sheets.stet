@@ -19,7 +19,7 @@ pub data ShownNeed {
   missing: Int,
   unconfirmed: Int,  // how many of the missing ones are on the sheet, but haven't been ticked
   to_find: Int,      // the missing ones that the family isn't being asked about
-  spare: Int,  // how many more than are needed have been confirmed, or are being asked about
+  spare: Int,        // how many more than are needed have been confirmed, or are being asked about
   questioned: Int,
   missing_cost: Money,
 }
@@ -114,6 +114,7 @@ pub data Summary {
   key id: Text,
   name: Text,
   arrived: time.Date,
+  caseworker_id: Text,
   caseworker: Text,
   has_sign_in: Bool,
   lines_for_me: Int,
@@ -138,6 +139,7 @@ fn summarize(db: State, viewer: Viewer) -> Summary {
     id: viewer.family_id,
     name: details.name,
     arrived: details.arrived,
+    caseworker_id: details.caseworker_id,
     caseworker: account.name_of(db, details.caseworker_id),
     has_sign_in: db.sign_ins.count_by(it => it.family, viewer.family_id) > 0,
     lines_for_me: viewer.turn_count(db),

@@ -3,6 +3,7 @@ import editing { Draft }
 import router
 import ../../src/families { Details }
 import ../../src/sheets { ShownSheet }
+import ./caseworker_views { needs_a_caseworker }
 import ./layout { Field }
 import ./parts { FormButtons, FormDialog }
 
@@ -61,7 +62,9 @@ view FamilyFields(edit details: Draft<Details>, saved: ShownSheet? = none) {
 
       // Their present caseworker may have left since.
       if saved is some(sheet) and not @caseworkers.any(it => it.id == sheet.details.caseworker_id) {
-        <option value={sheet.details.caseworker_id}>{sheet.caseworker}</option>
+        <option value={sheet.details.caseworker_id}>
+          if sheet.caseworker == "" { {needs_a_caseworker} } else { {sheet.caseworker} }
+        </option>
       }
     </select>
     if @loaded?.is_empty() == true {

@@ -4,7 +4,9 @@ import locale
 import time
 import extra/data_table { DataTable }
 import ../../share/money { Money }
+import ../../src/families { Caseworker }
 import ../../src/sheets { Summary }
+import ./caseworker_views { has_gone, needs_a_caseworker }
 import ./parts { dollars }
 
 data Row {
@@ -12,6 +14,7 @@ data Row {
   name: Text,
   arrived: time.Date,
   caseworker: Text,
+  is_unattended: Bool,
   has_sign_in: Bool,
   lines_for_me: Int,
   lines_for_family: Int,
@@ -23,12 +26,14 @@ data Row {
 
 Row is fields.Fields
 
-fn Row.new(family: Summary) -> Row {
+fn Row.new(family: Summary, working: read List<Caseworker>?) -> Row {
+  is_unattended = has_gone(family.caseworker_id, working)
   Row {
     id: family.id,
     name: family.name,
     arrived: family.arrived,
-    caseworker: family.caseworker,
+    caseworker: if is_unattended { needs_a_caseworker } else { family.caseworker },
+    is_unattended,
     has_sign_in: family.has_sign_in,
     lines_for_me: family.lines_for_me,
     lines_for_family: family.lines_for_family,
@@ -39,7 +44,13 @@ fn Row.new(family: Summary) -> Row {
   }
 }
 
-pub view FamilyTable(families: List<Summary>) {
+pub view SupervisorsTable(summaries: List<Summary>) {
+  live working = Server.families.caseworkers()
+
+  <FamilyTable summaries={summaries} working={@working}/>
+}
+
+pub view FamilyTable(summaries: List<Summary>, working: List<Caseworker>? = none) {
   live columns = [
     data_table.column("name", "Family"),
     data_table.column("arrived", "Arrival"),
@@ -51,7 +62,7 @@ pub view FamilyTable(families: List<Summary>) {
     data_table.column("free", "Free"),
   ]
   live table = data_table.table(
-    families.map(family => Row(family)),
+    summaries.map(family => Row(family, working)),
     row => row.id,
     @columns,
     default_sort: "-arrived",
@@ -62,6 +73,7 @@ pub view FamilyTable(families: List<Summary>) {
       match field {
         "name" => <a class="row-link" href="/families/{row.id}">{row.name}</a>
         "arrived" => "{locale.date(row.arrived)}"
+        "caseworker" if row.is_unattended => <span class="badge danger">{row.caseworker}</span>
         "waiting" => <Waiting row={row}/>
         "questions" => <span class.danger={row.questions > 0}>"{row.questions}"</span>
         "held_back" => "{dollars(row.held_back)}"

@@ -3,7 +3,7 @@ import icons { Icon }
 import ../../src/account
 import ../../src/sheets { Summary }
 import ./family_forms { NewFamily }
-import ./family_table { FamilyTable }
+import ./family_table { FamilyTable, SupervisorsTable }
 import ./layout { Shell }
 import ./sheet_screen { SheetPage }
 
@@ -32,7 +32,7 @@ view Families(families: List<Summary>, may_open: Bool) {
     }
   </header>
   if not families.is_empty() {
-    <FamilyTable families={families}/>
+    if may_open { <SupervisorsTable summaries={families}/> } else { <FamilyTable summaries={families}/> }
   } else if may_open {
     <FirstSteps/>
   } else {

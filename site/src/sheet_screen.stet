@@ -4,6 +4,7 @@ import icons { Icon }
 import locale
 import ../../src/families
 import ../../src/sheets { NewerList, ShownSheet }
+import ./caseworker_views { CheckedCaseworker }
 import ./entry_forms { EntryButtons }
 import ./family_forms { FamilyEditor }
 import ./layout { Shell }
@@ -56,7 +57,12 @@ pub view SheetHeading(sheet: ShownSheet) {
     <h1>{sheet.details.name}</h1>
     <p>
       "{say(:household(@household.adults, @household.children))} · "
-      "{say(:arrival(locale.date(sheet.details.arrived)))} · {say(:caseworker(sheet.caseworker))}"
+      {say(:arrival(locale.date(sheet.details.arrived)))}
+      if sheet.part is :supervisor {
+        " · " <CheckedCaseworker sheet={sheet}/>
+      } else if sheet.caseworker != "" {
+        " · {say(:caseworker(sheet.caseworker))}"
+      }
     </p>
   </hgroup>
 }

@@ -1,6 +1,7 @@
 // Every line that's waiting for a member of staff, by family.
 import ../../src/account
 import ../../src/to_do
+import ./caseworker_views { CheckedCaseworker }
 import ./layout { Shell }
 import ./line_card { LineCard }
 import ./parts { dollars }
@@ -25,7 +26,13 @@ view ToDoScreen() at "/to-do" in Shell {
     <section class="to-do">
       <div>
         <h2><a href="/families/{sheet.id}">{sheet.details.name}</a></h2>
-        <p class="muted">"Caseworker: {sheet.caseworker}"</p>
+        <p class="muted">
+          if sheet.part is :supervisor {
+            <CheckedCaseworker sheet={sheet}/>
+          } else {
+            "Caseworker: {sheet.caseworker}"
+          }
+        </p>
         <p class="muted">
           "{dollars(sheet.figures.remaining)} of {dollars(sheet.figures.allowance)} remains"
         </p>
