@@ -346,3 +346,22 @@ test "after any steps, no question or return is out of sight until it's been dea
     }
   })
 }
+
+// ## Too many steps in a row
+
+const must_wait = "That is too many changes in a row. Someone else has to answer first."
+
+test "when a family's buttons go after 20 questions, the card says why" {
+  play(() => {
+    agency = Agency()
+    id = agency.enter(agency.beds(3, :bought(270)))
+    for _ in 0..20 { attempt(agency, agency.amal, id, :question) }
+    home = agency.amal.open_tab("/")
+    home.click("All lines")
+    expect home.count(css(".line button")) == 0 and home.is_visible(must_wait)
+
+    attempt(agency, agency.cam, id, :reply)
+    expect becomes_true(15s, () => home.count(css(".line button")) == 2)
+    expect not home.is_visible(must_wait)
+  })
+}
