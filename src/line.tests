@@ -27,7 +27,7 @@ fn line_after(steps: [Step]) -> Line {
   line
 }
 
-fn possible_after(steps: [Step]) -> List<Action> {
+pub fn possible_after(steps: [Step]) -> List<Action> {
   Action.all.filter(action => line_after(steps).obstacle(action) is none)
 }
 

@@ -6,7 +6,7 @@ import ../share/steps { Action, Question, Reason }
 import ./access { Part }
 import ./account { sign_in_by_form }
 import ./agency { Agency }
-import ./line { handover }
+import ./line { handover, possible_after }
 import ./lines { attempt, can_take, not_received }
 import ./main { play }
 import ./sheets { shown_sum }
@@ -363,5 +363,36 @@ test "when a family's buttons go after 20 questions, the card says why" {
     attempt(agency, agency.cam, id, :reply)
     expect becomes_true(15s, () => home.count(css(".line button")) == 2)
     expect not home.is_visible(must_wait)
+  })
+}
+
+test "in any long run of steps, a card says to wait just when it leaves out a step" (
+  before: [Action; 3],
+  part: Part,
+  choices: [u8; 22],
+) {
+  set_time_limit(2m)
+  play(() => {
+    agency = Agency()
+    id = agency.enter(agency.beds(3, :bought(270)))
+    for action in before {
+      if action is not :withdraw and can_take(agency, id, action) {
+        _ = take_with_note(agency, id, action, 0)
+      }
+    }
+
+    tab = open_sheet(agency, part)
+    tab.click("All lines")
+    for choice in choices {
+      steps = agency.line(id).history.map(event => event.step)
+      possible = possible_after(steps).filter(action => access.part_for(action) == part)
+      offered = possible.filter(action => can_take(agency, id, action))
+      wait(2s)  // The open sheet follows the change.
+      expect tab.is_visible(must_wait) == (offered != possible)
+
+      going_on = offered.filter(action => action is not :withdraw)
+      if going_on.is_empty() { return }
+      _ = take_with_note(agency, id, going_on[Int(choice) % going_on.size], 0)
+    }
   })
 }
