@@ -35,7 +35,7 @@ The brief leaves these open. Each has the answer that the app gives today. **Set
 - A returned line stays returned until the caseworker replies, corrects it or withdraws it.
 - A withdrawn line never changes.
 - No line is ever deleted. Each change to one is added to its history, as the step that it really was, under the name of whoever made it.
-- After 20 steps in a row on one line, a family or a caseworker has to wait for someone else to take one. The family can still take back a tick, and the caseworker can still withdraw the line, if they could before.
+- After 20 steps in a row on one line, a family or a caseworker has to wait for someone else to take one. The family can still take back a tick, and the caseworker can still withdraw the line, if they could before. The card says so when it leaves a button out.
 - Donations fill needs without reducing the allowance.
 - The amount held back is the missing quantities times their list prices, capped at what remains.
 - Every cent of the allowance is spent, being checked, handed over, held back or free.

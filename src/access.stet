@@ -176,12 +176,23 @@ fn Viewer.obstacle(self, db: State, line: Line, action: Action) -> Str? {
 
   if action is :accept and @conflict(db, line) is some(reason) { return reason }
   if line.obstacle(action) is some(reason) { return reason }
-  is_way_out = action is :withdraw or (action is :question and line.answer is not :questioned)
-  if has_used_up_its_steps(line, @part) and not is_way_out {
+  if @is_one_too_many(line, action) {
     return "That's too many changes in a row, so someone else has to answer first."
   }
 
   none
+}
+
+fn Viewer.is_one_too_many(self, line: Line, action: Action) -> Bool {
+  is_way_out = action is :withdraw or (action is :question and line.answer is not :questioned)
+  has_used_up_its_steps(line, @part) and not is_way_out
+}
+
+// Whether the limit on steps in a row is keeping the viewer from one that they could otherwise take.
+pub fn Viewer.must_wait(self, line: Line) -> Bool {
+  Action.all.any(action => {
+    part_for(action) == @part and line.obstacle(action) is none and @is_one_too_many(line, action)
+  })
 }
 
 // Whether one part has taken as many steps in a row as it may.

@@ -3,6 +3,8 @@ import test_tabs { css, open_tab }
 import server/scenarios { checkpoint }
 import ./account { mailed_code, signed_in }
 import ./agency { Agency }
+import ./line { goods }
+import ./lines { attempt }
 import ./main { play }
 import ./sign_ins
 
@@ -47,5 +49,26 @@ test "a family can tick a line in each language" {
     id = agency.enter(agency.beds(3, :bought(270)))
     agency.amal.open_tab("/?lang={language}").click("{yes}: Beds × 3")
     expect agency.line(id).stage is :confirmed
+  })
+}
+
+test "a card's warning, and its request to wait, are in each language" {
+  (language, warning, waiting) = each(
+    ("es", "del dinero para las cosas básicas", "Otra persona tiene que responder primero"),
+    (
+      "fr",
+      "de l’argent prévu pour les objets essentiels",
+      "Une autre personne doit d’abord répondre",
+    ),
+    ("uk", "із грошей на необхідні речі", "Спочатку має відповісти хтось інший"),
+    ("ar", "من المال المخصص للأساسيات", "يجب أن يرد شخص آخر"),
+  )
+  play(() => {
+    agency = Agency()
+    id = agency.enter(goods("Gift card", 1, :bought(1_000)))
+    for _ in 0..20 { attempt(agency, agency.amal, id, :question) }
+    home = agency.amal.open_tab("/?lang={language}")
+    home.click(css("[role=tab]:nth-child(3)"))
+    expect home.has_text(css(".line"), warning) and home.has_text(css(".line"), waiting)
   })
 }

@@ -23,6 +23,7 @@ pub data ShownLine {
   is_my_turn: Bool,
   history: List<ShownEvent>,
   actions: List<Action>,  // what this person can do to it now
+  must_wait: Bool,  // whether the limit on steps in a row has taken any of those away
   conflict: Text?,        // why this supervisor can't accept it, though another could
 }
 
@@ -47,6 +48,7 @@ fn show(db: State, viewer: Viewer, id: Str, line: Line, warning: Money) -> Shown
       at: it.at,
     }),
     actions: viewer.actions(db, line),
+    must_wait: viewer.must_wait(line),
     conflict: conflict_for(db, viewer, line),
   }
 }

@@ -39,6 +39,7 @@
   "site/src/words.Say.counts_toward: On the list: {name}, {price} each": "في القائمة: {name}، {price} للقطعة",
   "site/src/words.Say.uses_essentials_money: This uses {amount} of the money for essentials.": "هذا يستهلك {amount} من المال المخصص للأساسيات.",
   "site/src/words.Say.see_receipt: See the receipt": "عرض الإيصال",
+  "site/src/words.Say.must_wait: That is too many changes in a row. Someone else has to answer first.": "هذه تغييرات كثيرة متتالية. يجب أن يرد شخص آخر أولًا.",
   "site/src/words.Say.is_waiting: Waiting for the family": "بانتظار الأسرة",
   "site/src/words.Say.is_questioned: Questioned by the family": "لدى الأسرة سؤال",
   "site/src/words.Say.is_confirmed: Confirmed by the family": "أكدته الأسرة",
@@ -130,6 +131,7 @@
   "text: This line has been withdrawn.": "تم سحب هذا البند.",
   "text: This line has already been accepted.": "تم قبول هذا البند من قبل.",
   "text: Your family has already confirmed this.": "أكدت أسرتكم هذا من قبل.",
+  "text: That's too many changes in a row, so someone else has to answer first.": "هذه تغييرات كثيرة متتالية. يجب أن يرد شخص آخر أولًا.",
   "text: Those details don't match an account.": "هذه البيانات لا تطابق أي حساب.",
   "text: This link has been used or has expired.": "هذا الرابط استُخدم أو انتهت صلاحيته.",
   "text: That isn't your current password.": "هذه ليست كلمة مرورك الحالية.",

@@ -39,6 +39,7 @@
   "site/src/words.Say.counts_toward: On the list: {name}, {price} each": "En la lista: {name}, {price} por unidad",
   "site/src/words.Say.uses_essentials_money: This uses {amount} of the money for essentials.": "Esto usa {amount} del dinero para las cosas básicas.",
   "site/src/words.Say.see_receipt: See the receipt": "Ver el recibo",
+  "site/src/words.Say.must_wait: That is too many changes in a row. Someone else has to answer first.": "Son demasiados cambios seguidos. Otra persona tiene que responder primero.",
   "site/src/words.Say.is_waiting: Waiting for the family": "Esperando a la familia",
   "site/src/words.Say.is_questioned: Questioned by the family": "La familia tiene una duda",
   "site/src/words.Say.is_confirmed: Confirmed by the family": "Confirmado por la familia",
@@ -130,6 +131,7 @@
   "text: This line has been withdrawn.": "Esta línea ha sido retirada.",
   "text: This line has already been accepted.": "Esta línea ya fue aceptada.",
   "text: Your family has already confirmed this.": "Su familia ya confirmó esto.",
+  "text: That's too many changes in a row, so someone else has to answer first.": "Son demasiados cambios seguidos. Otra persona tiene que responder primero.",
   "text: Those details don't match an account.": "Esos datos no corresponden a ninguna cuenta.",
   "text: This link has been used or has expired.": "Este enlace ya se usó o ha vencido.",
   "text: That isn't your current password.": "Esa no es su contraseña actual.",

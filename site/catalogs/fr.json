@@ -39,6 +39,7 @@
   "site/src/words.Say.counts_toward: On the list: {name}, {price} each": "Sur la liste : {name}, {price} l’unité",
   "site/src/words.Say.uses_essentials_money: This uses {amount} of the money for essentials.": "Ceci utilise {amount} de l’argent prévu pour les objets essentiels.",
   "site/src/words.Say.see_receipt: See the receipt": "Voir le reçu",
+  "site/src/words.Say.must_wait: That is too many changes in a row. Someone else has to answer first.": "Cela fait trop de changements à la suite. Une autre personne doit d’abord répondre.",
   "site/src/words.Say.is_waiting: Waiting for the family": "En attente de la famille",
   "site/src/words.Say.is_questioned: Questioned by the family": "La famille a une question",
   "site/src/words.Say.is_confirmed: Confirmed by the family": "Confirmé par la famille",
@@ -130,6 +131,7 @@
   "text: This line has been withdrawn.": "Cette ligne a été retirée.",
   "text: This line has already been accepted.": "Cette ligne a déjà été acceptée.",
   "text: Your family has already confirmed this.": "Votre famille a déjà confirmé ceci.",
+  "text: That's too many changes in a row, so someone else has to answer first.": "Cela fait trop de changements à la suite. Une autre personne doit d’abord répondre.",
   "text: Those details don't match an account.": "Ces informations ne correspondent à aucun compte.",
   "text: This link has been used or has expired.": "Ce lien a déjà servi ou a expiré.",
   "text: That isn't your current password.": "Ce n’est pas votre mot de passe actuel.",

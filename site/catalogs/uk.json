@@ -39,6 +39,7 @@
   "site/src/words.Say.counts_toward: On the list: {name}, {price} each": "У списку: {name}, {price} за одиницю",
   "site/src/words.Say.uses_essentials_money: This uses {amount} of the money for essentials.": "На це йде {amount} із грошей на необхідні речі.",
   "site/src/words.Say.see_receipt: See the receipt": "Переглянути квитанцію",
+  "site/src/words.Say.must_wait: That is too many changes in a row. Someone else has to answer first.": "Забагато змін поспіль. Спочатку має відповісти хтось інший.",
   "site/src/words.Say.is_waiting: Waiting for the family": "Чекає на родину",
   "site/src/words.Say.is_questioned: Questioned by the family": "У родини є запитання",
   "site/src/words.Say.is_confirmed: Confirmed by the family": "Підтверджено родиною",
@@ -130,6 +131,7 @@
   "text: This line has been withdrawn.": "Цей запис відкликано.",
   "text: This line has already been accepted.": "Цей запис уже прийнято.",
   "text: Your family has already confirmed this.": "Ваша родина вже підтвердила це.",
+  "text: That's too many changes in a row, so someone else has to answer first.": "Забагато змін поспіль. Спочатку має відповісти хтось інший.",
   "text: Those details don't match an account.": "Ці дані не відповідають жодному обліковому запису.",
   "text: This link has been used or has expired.": "Це посилання вже використано, або термін його дії минув.",
   "text: That isn't your current password.": "Це не ваш поточний пароль.",

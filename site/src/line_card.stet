@@ -48,6 +48,7 @@ pub view LineCard(line: ShownLine, needs: List<ShownNeed>, remaining: Money, ...
         for i, event in line.history key i { <li><Happening event={event}/></li> }
       </ol>
     </details>
+    if line.must_wait { <p class="muted">{say(:must_wait)}</p> }
     if line.conflict is some(reason) { <p class="muted">{reason}</p> }
     if line.actions.has(:question) {
       <AnswerButtons line={line}/>
