@@ -188,7 +188,8 @@ fn Viewer.is_one_too_many(self, line: Line, action: Action) -> Bool {
   has_used_up_its_steps(line, @part) and not is_way_out
 }
 
-// Whether the limit on steps in a row is keeping the viewer from one that they could otherwise take.
+// Whether the limit on steps in a row is keeping the viewer from one that they could otherwise
+// take.
 pub fn Viewer.must_wait(self, line: Line) -> Bool {
   Action.all.any(action => {
     part_for(action) == @part and line.obstacle(action) is none and @is_one_too_many(line, action)

@@ -23,7 +23,7 @@ pub data ShownLine {
   is_my_turn: Bool,
   history: List<ShownEvent>,
   actions: List<Action>,  // what this person can do to it now
-  must_wait: Bool,  // whether the limit on steps in a row has taken any of those away
+  must_wait: Bool,        // whether the limit on steps in a row has taken any of those away
   conflict: Text?,        // why this supervisor can't accept it, though another could
 }
 

@@ -39,7 +39,11 @@ view NewGoods(sheet: ShownSheet, on.close) {
         on.close()
       }
     >
-      <GoodsFields goods={edit @draft} needs={sheet.needs} others={outlook(sheet.needs, sheet.figures.remaining)}/>
+      <GoodsFields
+        goods={edit @draft}
+        needs={sheet.needs}
+        others={outlook(sheet.needs, sheet.figures.remaining)}
+      />
       <FormButtons submit="Add to the sheet" on.cancel={on.close()}/>
     </form>
   </FormDialog>

@@ -32,7 +32,11 @@ view Families(families: List<Summary>, may_open: Bool) {
     }
   </header>
   if not families.is_empty() {
-    if may_open { <SupervisorsTable summaries={families}/> } else { <FamilyTable summaries={families}/> }
+    if may_open {
+      <SupervisorsTable summaries={families}/>
+    } else {
+      <FamilyTable summaries={families}/>
+    }
   } else if may_open {
     <FirstSteps/>
   } else {

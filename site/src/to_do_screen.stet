@@ -38,7 +38,9 @@ view ToDoScreen() at "/to-do" in Shell {
         </p>
       </div>
       <ul class="lines">
-        for line in sheet.lines key line.version.id { <LineCard line={line} needs={sheet.needs} remaining={sheet.figures.remaining}/> }
+        for line in sheet.lines key line.version.id {
+          <LineCard line={line} needs={sheet.needs} remaining={sheet.figures.remaining}/>
+        }
       </ul>
     </section>
   }

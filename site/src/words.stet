@@ -48,7 +48,7 @@ pub table Say                            | text: Literal? {
   counts_toward(name: Text, price: Text) | `On the list: {name}, {price} each`
   uses_essentials_money(amount: Text)    | `This uses {amount} of the money for essentials.`
   see_receipt                            | `See the receipt`
-  must_wait | `That is too many changes in a row. Someone else has to answer first.`
+  must_wait                              | `That is too many changes in a row. Someone else has to answer first.`
   is_waiting                             | `Waiting for the family`
   is_questioned                          | `Questioned by the family`
   is_confirmed                           | `Confirmed by the family`
