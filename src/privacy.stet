@@ -71,12 +71,19 @@ pub fn no_leak_by_sheet(user: User, one: State, other: State, id: Text) -> Proof
   proved require look_alike(one, other, user.id, user.role)
   claim result
 
+  proof same_shown(user, one, other, id)
   agree(one, other, db => sheets.get(user, db, id))
 }
 
 pub fn no_leak_by_own_sheet(user: User, one: State, other: State) -> ProofOnly<Bool> fails nothing {
   proved require look_alike(one, other, user.id, user.role)
   claim result
+
+  proof {
+    if one.sign_ins.row(user.id) is some(sign_in) {
+      same_shown(user, one, other, sign_in.family_id)
+    }
+  }
 
   agree(one, other, db => sheets.own(user, db))
 }
@@ -110,6 +117,14 @@ pub fn no_leak_by_family_list(user: User, one: State, other: State) -> ProofOnly
   first = outcome(() => sheets.list(user, one))
   second = outcome(() => sheets.list(user, other))
   proof same_viewers(user, one, other)
+  prove every viewer in access.viewers(one, access.of_user(user)) {
+    if sheets.summarize(one, viewer) returns a and sheets.summarize(other, viewer) returns b {
+      identical(a, b)
+    }
+  } by {
+    same_summary(one, other, viewer)
+  }
+
   proof_only(identical(first, second))
 }
 
@@ -259,6 +274,27 @@ proof fn same_viewers(user: User, one: State, other: State) {
   if access.viewers(one, caller) returns first and access.viewers(other, caller) returns second {
     same_members_sorted(first, second, (a, b) => a.family_id < b.family_id)
   }
+}
+
+proof fn same_shown(user: User, one: State, other: State, id: Str) {
+  require look_alike(one, other, user.id, user.role)
+  claim if access.find_viewer(one, access.of_user(user), id) is some(viewer)
+      and sheets.show(one, viewer) returns first
+      and sheets.show(other, viewer) returns second {
+    identical(first, second)
+  }
+}
+
+proof fn same_summary(one: State, other: State, viewer: access.Viewer) {
+  require identical(one, State { ..other, families: one.families, lines: one.lines })
+  require have_same_sheet(one, other, viewer.family_id)
+  require identical(one.saved_family(viewer.family_id), some(viewer.family))
+  claim if sheets.summarize(one, viewer) returns first
+      and sheets.summarize(other, viewer) returns second {
+    identical(first, second)
+  }
+
+  prove if viewer.turn_count(one) returns a and viewer.turn_count(other) returns b { a == b }
 }
 
 proof fn same_waiting(one: State, other: State, viewer: access.Viewer) {

@@ -127,10 +127,21 @@ pub data Summary {
 export query list(user: User, db: State) -> List<Summary> {
   claim succeeds and every summary in result { summary.has_true_sums(db) }
 
-  access.viewers(db, access.of_user(user)).map(viewer => summarize(db, viewer))
+  summarize_all(db, access.viewers(db, access.of_user(user)))
 }
 
-fn summarize(db: State, viewer: Viewer) -> Summary {
+// The proof in privacy.stet needs these claims to follow the `map`.
+fn summarize_all(db: State, viewers: [Viewer]) -> List<Summary> {
+  proved require every it in viewers { identical(db.saved_family(it.family_id), some(it.family)) }
+  claim result.size == viewers.size
+  claim every i, viewer in viewers {
+    summarize(db, viewer) returns _ and identical(result[i], summarize(db, viewer))
+  }
+
+  viewers.map(viewer => summarize(db, viewer))
+}
+
+pub fn summarize(db: State, viewer: Viewer) -> Summary {
   proved require identical(db.saved_family(viewer.family_id), some(viewer.family))
   claim result.id == viewer.family_id and result.has_true_sums(db)
 
