@@ -1,16 +1,7 @@
 # Notes
 
 ## Open questions
-The brief leaves these open. Each has the answer that the app gives today. **Settle 6 to 8 before a release,** since they let a family lose money with no rule broken.
-
-1. **Does a purchase count before it's accepted?** Its cost is set aside as soon as it's entered, and shown as "being checked", so that spent money can't also be handed over. The item stays missing until the family confirms it, so its list price is held back as well until then. The free amount can be too low for a while, which seemed better than too high.
-2. **Does a donation need the family's tick?** The brief only says that a purchase does. Here a donation does too, since one that never arrived would free the money for a bed that's still missing.
-3. **Is money that's handed over recorded?** Yes, as a line that the family confirms and a supervisor accepts, like a purchase.
-4. **Does a new list price change a family's figures?** Not by itself. A sheet keeps the list that it was opened with, until a supervisor brings it up to date.
-5. **What about a family with no email address?** They need one to sign in. Staff can't tick for them, even at their request.
-11. **Is a change to a family's size or list recorded?** Not on their sheet, though it moves what's held back. Only lines have a history.
-12. **Is a receipt kept once it's replaced?** No, so a caseworker can swap the one that a supervisor has queried, and the history only says that another was added. The alternative is to keep them all. A photo also keeps any location that the camera put in it, which could be stripped.
-14. **How much may one account save?** A family is only limited by the 20 steps in a row below, which is our number. The staff are trusted, and have no quota of lines or receipts.
+None.
 
 ## Who may see and do what
 | Person | Sees | Does |
@@ -48,7 +39,7 @@ The brief leaves these open. Each has the answer that the app gives today. **Set
 - A family sees only their own sheet, and a caseworker only their own families'.
 
 ## Other rules
-- Nobody joins by themselves. Everyone is invited, and chooses their own password by a mailed link.
+- Nobody joins by themselves. Everyone is invited, and chooses their own password by a mailed link. So a family needs an email address, and the staff can't tick for them even at their request.
 - A supervisor vouches that an address is the family's, and never the caseworker who spends the money.
 - A confirmed line that a supervisor may not accept stays off their to-do list, and its card says why. They can still return it. The form for giving a sign-in warns of this.
 - A line's history shows the address beside each tick and question. It's only missing for a sign-in that was removed before addresses were kept.
@@ -57,6 +48,9 @@ The brief leaves these open. Each has the answer that the app gives today. **Set
 - An essential that's added under a removed one's name is that same essential, or the last removed if there are several. So its lines count again, and it's back in its old place on the list. Names match as they do for duplicates, and the standard list counts as adding. Renaming an essential never makes it another one, and those removed before removals were recorded aren't remembered.
 - What's *still to find* is what's missing, less the goods on lines that await the family's answer, and never below zero. A returned line that they haven't answered still awaits it. Questioned goods don't lessen it, and the caseworker's picker gives their number separately.
 - If a caseworker is disabled or promoted, or their invitation is withdrawn, nothing can be entered for their families until a supervisor gives them another. Supervisors see "Needs a caseworker" in place of the name, on those sheets, in the list of families and on the to-do list. One who has only been invited counts as working. The family still sees the name, or no caseworker if the invitation was withdrawn.
+- A purchase is set aside as soon as it's entered, and shown as "being checked". Its goods stay missing until the family confirms them, so their list price is held back as well until then.
+- A donation needs the family's tick too. Money that's handed over is a line, which the family confirms and a supervisor accepts.
+- A sheet keeps the list and the prices that it was opened with, until a supervisor brings it up to date. Neither that nor a change to the family's size is recorded on the sheet, since only lines have a history.
 - Something that the family already owns is entered as a donation.
 - A handover can be corrected to the same amount or less, even if less is free by then. It can still be accepted if an essential has gone missing since.
 - The warning about the money for essentials follows the sheet as it changes. The forms for entering and correcting a purchase give it before the line is saved. It refuses nothing and moves no figure.
@@ -64,6 +58,7 @@ The brief leaves these open. Each has the answer that the app gives today. **Set
 - A returned or questioned purchase stays set aside until it's corrected or withdrawn. Returning a line doesn't take away the family's tick.
 - A question counts as open, even on a returned line, until the caseworker replies, corrects or withdraws, or the family confirms. A line's card shows every question and return since the caseworker last answered.
 - The family can read every note on their lines, including a supervisor's.
-- A caseworker can add a receipt to a line, or replace it, until the line is accepted, and the family's tick stays. It's a photo or a PDF of up to 10 MB, and is shown as it was sent.
+- A caseworker can add a receipt to a line, or replace it, until the line is accepted, and the family's tick stays. It's a photo or a PDF of up to 10 MB, and is shown as it was sent, with any location that the camera put in it. One that's replaced isn't kept, and the history only says that another was added.
 - A line can't be dated in the future, but can be dated before the family arrived. The page goes by the caseworker's own date, and the server by the latest date anywhere on Earth.
+- The staff have no quota of lines or receipts, and a family is only limited by the 20 steps in a row.
 - Amounts are in US dollars.

@@ -2,7 +2,7 @@
 
 A caseworker's spending sheet that a newly arrived family confirms item by item. The caseworker enters what was bought, donated or handed over. The family ticks what reached them or questions it, and a supervisor accepts or returns each line. All three see the same page: which essentials are still missing, what's held back for them, and what's free to hand over.
 
-NOTES.md has the open questions, who may do what, and the rules.
+NOTES.md has who may do what, and the rules.
 
 ## Starting it
     ADMIN_EMAIL=you@example.com ADMIN_PASSWORD=a-long-password stet run --watch
