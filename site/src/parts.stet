@@ -11,7 +11,7 @@ pub fn dollars(amount: Money) -> Text { locale.money(amount, currency) }
 // Shows nothing for a line that leaves the money for essentials alone.
 pub view EssentialsWarning(amount: Money) {
   if amount > 0 {
-    <p class="alert warning">{say(:uses_essentials_money(dollars(amount)))}</p>
+    <div class="alert warning">{say(:uses_essentials_money(dollars(amount)))}</div>
   }
 }
 

@@ -85,9 +85,9 @@ view InviteForm(family_id: Str, on.close) {
       <p class="muted">
         "Get the address from the family yourself. Whoever reads its mail can confirm lines for them."
       </p>
-      <p class="alert warning">
+      <div class="alert warning">
         "You won't be able to accept a line that this sign-in confirms, so another supervisor will have to. The same goes for anyone who sends it a new link."
-      </p>
+      </div>
       <Field label="Their name" name="name" required autocomplete="off"/>
       <Field label="Their email" name="email" type="email" required autocomplete="off"/>
       <FormButtons submit="Send the invitation" on.cancel={on.close()}/>
