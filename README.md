@@ -60,6 +60,7 @@ The proofs take Stet's store and sign-in at their word, and say nothing about a 
 
 **Only tested:**
 - Everything on the page, and the rest of what it's sent, such as a line's stage and history, whose turn it is, how many questions are open or goods unconfirmed, and what a newer list would hold back.
+- The address beside each tick and question, whether a family needs a caseworker, and that an essential that's added again is the same one.
 - That the right people's changes succeed, and save what they sent. src/model.tests compares the server with a plain model, on generated calls that come one at a time or all at once.
 - That the calls which the privacy proof leaves out leak nothing, and who may list, disable or remove the staff.
 - Stale screens, lost replies, crashes and restarts, and that no request panics.
@@ -81,6 +82,6 @@ Stet's pages are experimental, and `stet doc KNOWN.pages` lists their known bugs
 For a hosting service, run `stet release --verify --target x86_64-linux-gnu` and then `stet deploy docker`, which adds a Dockerfile and out/backup. Ship everything in out/, and give it these settings. `stet doc DEPLOY BACKUPS` has the rest.
 - HOST=0.0.0.0 serves other machines, and PORT is 8080 by default. HOSTS lists the names that people call it by, separated by commas, such as notes.example.com or a router's nas.lan or nas.fritz.box. The server refuses any other, apart from an address or a local name such as localhost.
 - STET_BEHIND_PROXY=https says that a proxy in front of it handles TLS. With no proxy, as on a local network, set it to `none`. Passwords and cookies then travel unencrypted.
-- DATA is the folder that it saves in, which has to be on a disk that lasts. After the first start, set DATA_THERE=1, so that it won't start empty if that disk is missing. Back it up with `out/backup --from FOLDER --to NEW_FOLDER`, and never with cp.
+- DATA is the folder that it saves in, which has to be on a disk that lasts. After the first start, set DATA_THERE=1, so that it won't start empty if that disk is missing. Back it up with `out/backup --from FOLDER --to NEW_FOLDER`, and never with cp. Take a backup before an upgrade too, since a release won't start on data that has a table which it doesn't know.
 - ADMIN_EMAIL and ADMIN_PASSWORD add an admin. Use an address that's yours, since its mail can reset the password. If no admin can sign in, a new address adds another.
 - SMTP is the mail relay's HOST:PORT, and SMTP_LOGIN is user:password@HOST if it needs a login. MAIL_FROM is the sender's address, and SITE_URL is where a mail's links lead. Nobody can be invited without these, though SMTP=log prints each mail instead, for a trial.
