@@ -7,8 +7,8 @@ None.
 | Person | Sees | Does |
 |-|-|-|
 | A family member | Their own family's sheet | Confirms or questions each line |
-| A caseworker | The sheets of the families given to them, and the list of essentials | Enters, corrects and withdraws lines, and replies to questions |
-| A supervisor | Every sheet, and the list of essentials | Accepts or returns lines, opens sheets, gives families their sign-ins, and keeps the list of essentials |
+| A caseworker | The sheets of the families given to them, and the list of essentials | Enters, corrects and withdraws lines, replies to questions, and adds and cancels bills |
+| A supervisor | Every sheet, and the list of essentials | Accepts or returns lines, cancels bills, opens sheets, gives families their sign-ins, and keeps the list of essentials |
 | An admin | What a supervisor does, and the staff's accounts | What a supervisor does. Invites staff, gives roles and disables accounts |
 
 ## Rules that always hold
@@ -29,19 +29,26 @@ None.
 - After 20 steps in a row on one line, a family or a caseworker has to wait for someone else to take one. The family can still take back a tick, and the caseworker can still withdraw the line, if they could before. The card says so when it leaves a button out.
 - Donations fill needs without reducing the allowance.
 - The amount held back is the missing quantities times their list prices, capped at what remains.
-- Every cent of the allowance is spent, being checked, handed over, held back or free.
+- Every cent of the allowance is spent, being checked, handed over, held back, kept for bills or free.
 - A sheet never comes to more than its allowance.
-- Money that's held back for essentials can't be handed over.
+- Money that's held back for essentials, or kept for bills, can't be handed over.
 - A purchase may use all that remains, but never silently. The *shortfall* is the list price of all that's still to find, less what remains, or zero if that's negative. If withdrawing a purchase or a handover would lower it, the line's card warns everyone who sees it of that amount, until the line is accepted or withdrawn.
-- An allowance is fixed once its sheet has a line.
+- Only the family's caseworker adds a bill. It's never edited or deleted, but that caseworker or a supervisor can cancel it, for good, with a reason. It says who did each, and when.
+- A *payment* is a purchase that goes toward one of its own sheet's bills, in place of an essential. It's an ordinary line, and changing its bill is a correction. A cancelled bill takes no new payments.
+- What's *unpaid* on a bill is its amount, less its payments that aren't withdrawn, and never below zero. Overpaying one doesn't pay another, and a cancelled bill has nothing unpaid.
+- The amount *kept for bills* is all that's unpaid, capped at what remains after what's held back. Only the rest is free.
+- Paying up to what's unpaid on a bill never changes what's free.
+- The money available for bills is what remains, less the list price of all that's still to find, or zero if that's negative. If more is unpaid, the sheet tells everyone that the bills are *short by* the difference. If withdrawing a purchase or a handover would lower that, the line warns of that amount, wherever it would warn about essentials.
+- On a sheet with no bills, nothing is kept for them, and nothing warns about them.
+- An allowance is fixed once its sheet has a line. A bill isn't a line.
 - Only a supervisor opens or changes a sheet, gives a family a sign-in, or changes the list of essentials.
 - No account is both a family's and the staff's, and none moves from one to the other. Only an admin gives a role.
-- A family sees only their own sheet, and a caseworker only their own families'.
+- A family sees only their own sheet, and a caseworker only their own families'. Bills are seen by just those who see their sheet.
 
 ## Other rules
 - Nobody joins by themselves. Everyone is invited, and chooses their own password by a mailed link. So a family needs an email address, and the staff can't tick for them even at their request.
 - A supervisor vouches that an address is the family's, and never the caseworker who spends the money.
-- A confirmed line that a supervisor may not accept stays off their to-do list, and its card says why. They can still return it. The form for giving a sign-in warns of this.
+- A confirmed line that a supervisor may not accept stays off their to-do list, and its card says why. They can still return it. The form for giving a sign-in warns of this, and so does "Send a new link", before anything is sent.
 - A line's history shows the address beside each tick and question. It's only missing for a sign-in that was removed before addresses were kept.
 - A sign-in that was given before givers were recorded bars nobody, unless someone has since sent it a new link.
 - An essential is needed for each person, each adult, each child or each home. More of one than is needed doesn't make up for another.
@@ -52,8 +59,15 @@ None.
 - A donation needs the family's tick too. Money that's handed over is a line, which the family confirms and a supervisor accepts.
 - A sheet keeps the list and the prices that it was opened with, until a supervisor brings it up to date. Neither that nor a change to the family's size is recorded on the sheet, since only lines have a history.
 - Something that the family already owns is entered as a donation.
-- A handover can be corrected to the same amount or less, even if less is free by then. It can still be accepted if an essential has gone missing since.
-- The warning about the money for essentials follows the sheet as it changes. The forms for entering and correcting a purchase give it before the line is saved. It refuses nothing and moves no figure.
+- A handover can be corrected to the same amount or less, even if less is free by then. It can still be accepted if an essential has gone missing or a bill has been added since.
+- The warnings about the money for essentials and for bills follow the sheet as it changes. The forms for entering and correcting a purchase give them before the line is saved. They refuse nothing and move no figure.
+- A bill has the same limits on its name and its amount as a line, and bills may come to more than remains. Its due date is within a year of today, either way. The page goes by the caseworker's own date, and the server takes a date that's within a year of today anywhere on Earth.
+- A bill can repeat monthly, as up to 12 separate bills, each on the first one's day of the month, or on the last day of a shorter month. Only the first has to be due within a year.
+- Bills are listed earliest due first, and then in the order that they were added, on the statement too. Each shows what's unpaid, its payments, who added or cancelled it and when, and any reason. A withdrawn payment is still listed there, as withdrawn.
+- A bill is the first of these that applies: Cancelled; Questioned, if a payment has an open question; Overdue, if something is unpaid after its due date; Due, if something is unpaid; Being checked, if its accepted payments don't cover it; or Paid.
+- A bill can be cancelled even once it's paid. Its payments stay, and can be corrected to any amount. One that's moved off a cancelled bill can't be moved back.
+- "Pay" is offered while something is unpaid, and fills that in. The family's button on a payment says that it was paid. Its card names its bill and due date, and so does each entry or correction in its history.
+- A caseworker's to-do list, and the number beside it, include the bills with something unpaid that are past due or due within seven days. The list of families marks those with something unpaid past its date, even if the bill shows as Questioned. Whether a bill is late goes by the viewer's own date.
 - A family can change their answer until the line is withdrawn, within the limit on steps in a row.
 - A returned or questioned purchase stays set aside until it's corrected or withdrawn. Returning a line doesn't take away the family's tick.
 - A question counts as open, even on a returned line, until the caseworker replies, corrects or withdraws, or the family confirms. A line's card shows every question and return since the caseworker last answered.
