@@ -4,6 +4,7 @@ import server/scenarios { TestClient, anonymous, checkpoint }
 import ./account { mailed_code, signed_in }
 import ./agency { Agency, details_for }
 import ./families
+import ./lines { attempt }
 import ./main { play }
 import ./people
 import ./reset
@@ -44,6 +45,32 @@ test "a supervisor gives a sign-in, which opens on the family's sheet until it's
     office.click("Remove this sign-in")
     office.click("Remove")
     expect omar.send(Server.sheets.get(agency.family_id)) fails e and e.kind is :signed_out
+  })
+}
+
+test "a new link comes with the invitation's warning, and only bars whoever goes on to send it"
+    with test_tabs {
+  is_sent = each(true, false)
+  play(() => {
+    (agency, since) = (Agency(), checkpoint())
+    signed_in("admin").send(Server.sign_ins.invite(agency.family_id, "Omar", "omar@example.com"))
+    var code = mailed_code("omar", since)
+    office = agency.sue.open_tab("/families/{agency.family_id}")
+    office.click("Give a sign-in")
+    warning = office.texts(css("dialog .alert"))[0]
+    office.click("Cancel")
+
+    office.click("Change omar@example.com")
+    office.click("Send a new link")
+    expect office.has_text(css("dialog"), warning)
+    asked = checkpoint()
+    office.click(if is_sent { "Send the link" } else { "Cancel" })
+    if is_sent { code = mailed_code("omar", asked) }
+
+    anonymous().send(Server.reset.set_password(code, "a-password"))
+    id = agency.enter(agency.beds(1, :donated))
+    attempt(agency, signed_in("omar"), id, :confirm)
+    expect agency.line(id).actions.has(:accept) == not is_sent
   })
 }
 

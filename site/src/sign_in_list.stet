@@ -9,6 +9,9 @@ import ./layout { Field }
 import ./parts { FormButtons, FormDialog }
 import ./words { say }
 
+const giver_warning =
+  "You won't be able to accept a line that this sign-in confirms, so another supervisor will have to. The same goes for anyone who sends it a new link."
+
 pub view SignInList(family_id: Str, may_change: Bool) {
   live members = Server.sign_ins.list(family_id)
   var is_inviting = false
@@ -47,8 +50,11 @@ view MemberMenu(family_id: Str, member: FamilyMember) {
     skip if running
 
     name = UserName.of(member.name) else return
-    await Server.sign_ins.invite(family_id, name, member.email)
-    toasts.show("A new link is on its way.", kind: :success)
+    question = "Send {member.name} a new link?"
+    if await dialog.confirm(question, detail: giver_warning, accept: "Send the link") {
+      await Server.sign_ins.invite(family_id, name, member.email)
+      toasts.show("A new link is on its way.", kind: :success)
+    }
   }
 
   action remove() {
@@ -85,9 +91,7 @@ view InviteForm(family_id: Str, on.close) {
       <p class="muted">
         "Get the address from the family yourself. Whoever reads its mail can confirm lines for them."
       </p>
-      <div class="alert warning">
-        "You won't be able to accept a line that this sign-in confirms, so another supervisor will have to. The same goes for anyone who sends it a new link."
-      </div>
+      <div class="alert warning">{giver_warning}</div>
       <Field label="Their name" name="name" required autocomplete="off"/>
       <Field label="Their email" name="email" type="email" required autocomplete="off"/>
       <FormButtons submit="Send the invitation" on.cancel={on.close()}/>
