@@ -5,6 +5,7 @@ import server/backend { Staff, Tx, User }
 import server/private_rows { Private, Reader }
 import ../share/roles { Role }
 import ../share/steps { Action }
+import ./bill { Bill, SheetBill }
 import ./line { Line, max_steps_in_a_row }
 import ./sheet { Sheet }
 import ./state { Family, State }
@@ -118,9 +119,51 @@ pub fn Viewer.lines(self, db: State) -> List<(Text, Line)> {
 pub fn Viewer.sheet(self, db: State, without: Str? = none) -> Sheet {
   claim if without is none { identical(result.lines, db.saved_lines(@family_id)) }
   claim if without is some(id) { identical(result.lines, db.other_lines(@family_id, id)) }
+  claim identical(result.bills, db.saved_bills(@family_id))
 
   rows = db.line_rows(@family_id).filter(((key, _)) => key.1 != without)
-  @family.sheet(rows.map(((_, stored)) => @open(stored)))
+  @family.sheet(rows.map(((_, stored)) => @open(stored)), @bills(db))
+}
+
+// The family's bills, oldest first.
+pub fn Viewer.bills(self, db: State) -> List<SheetBill> {
+  claim identical(result, db.saved_bills(@family_id))
+
+  db.bill_rows(@family_id).map(((key, stored)) => SheetBill { id: key.1, bill: @open(stored) })
+}
+
+fn Viewer.open<T: Copy>(self, stored: Private<T>) -> T {
+  claim identical(result, state.inside(stored))
+
+  stored.read(@reader) else panic("a row's key begins with its owner")
+}
+
+// ## Bills
+
+pub type BillAction = add | cancel
+
+table bill_refusal(part: Part, action: BillAction) -> Str? {
+  :caseworker | _       => none
+  :supervisor | :cancel => none
+  _           | :add    => "Only the family's caseworker can do that."
+  _           | :cancel => "Only the family's caseworker or a supervisor can do that."
+}
+
+pub fn Viewer.permit_on_bills(self, action: BillAction) {
+  if bill_refusal(@part, action) is some(reason) { fail calls.forbidden(reason) }
+}
+
+// What the page offers, which is what `bill_to_cancel` allows.
+pub fn Viewer.may_cancel(self, bill: Bill) -> Bool {
+  bill_refusal(@part, :cancel) is none and bill.cancellation is none
+}
+
+pub fn Viewer.bill_to_cancel(self, db: State, id: Str) -> Bill {
+  @permit_on_bills(:cancel)
+  stored = db.bills.get((@family_id, id)) else fail calls.not_found("That bill isn't on the sheet.")
+  bill = @open(stored)
+  if bill.cancellation is not none { fail calls.invalid("This bill has already been cancelled.") }
+  bill
 }
 
 // ## One line
@@ -130,12 +173,6 @@ pub fn Viewer.line(self, db: State, id: Str) -> Line {
   claim if succeeds { identical(db.saved_line(@family_id, id), some(result)) }
 
   @open(db.lines.get((@family_id, id)) else fail calls.not_found("That line isn't on the sheet."))
-}
-
-fn Viewer.open(self, stored: Private<Line>) -> Line {
-  claim identical(result, state.inside(stored))
-
-  stored.read(@reader) else panic("a line's key begins with its owner")
 }
 
 // Each step belongs to just one part, so no rank lets the staff answer for a family.

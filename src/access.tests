@@ -6,6 +6,8 @@ import server/two_worlds
 import ../share/needs { Essential, Need, Title }
 import ./account { signed_in }
 import ./agency { Agency, details_for }
+import ./bill { rent }
+import ./bills
 import ./line { goods, handover }
 import ./lines { Version, not_received }
 import ./main { play }
@@ -119,6 +121,7 @@ fn set_up_users(name: Str) -> Customer {
   family_id = admin.send(Server.families.open(details_for(name, user_id)))
   family = family_member(leaver, family_id, "home-{name}")
   take_every_step(family_id, name, family, user, admin)
+  keep_bills(family_id, user)
   change_the_list(family_id, admin)
   Customer {
     people: [family, user],
@@ -142,6 +145,12 @@ fn change_the_list(family_id: Str, supervisor: TestClient) {
   listed = supervisor.send(Server.essentials.list())
   supervisor.send(Server.families.renew_list(family_id, Seen.of(listed)))
   supervisor.send(Server.essentials.remove(Seen.of(Need { id, essential })))
+}
+
+// This leaves one bill that's cancelled, and one that isn't.
+fn keep_bills(family_id: Str, caseworker: TestClient) {
+  ids = caseworker.send(Server.bills.add(family_id, rent(70), 2))
+  caseworker.send(Server.bills.cancel(family_id, ids[1], "They're moving."))
 }
 
 // This leaves lines accepted, confirmed and questioned, for the test to try as other people.

@@ -4,14 +4,17 @@ import server/scenarios { TestClient }
 import ../share/entries { Entry, Origin }
 import ../share/money { Amount }
 import ../share/needs { Essential, Household, Need, Quantity }
+import ../share/terms { Terms }
 import ./access { Part }
 import ./account { signed_in }
+import ./bills
 import ./essentials
 import ./families
 import ./line { goods, today }
 import ./lines { Version }
 import ./people { invited }
 import ./sheets { ShownSheet }
+import ./shown_bills { ShownBill }
 import ./shown_lines { ShownLine }
 import ./sign_ins { family_member }
 import ./state { Details, UserName }
@@ -42,16 +45,19 @@ pub fn Agency.new() -> Agency {
 
 // Here Amal is on her own, with $1,325 and the standard list. So $810 is held back, of which $140
 // is for a bed, and $515 is free.
-pub fn Agency.with_standard_list() -> Agency {
+pub fn Agency.with_standard_list(allowance: Amount = 1_325) -> Agency {
   ((sue, _), (cam, cam_id)) = (invited("sue", :supervisor), invited("cam", :caseworker))
   sue.send(Server.essentials.add_standard_list())
-  var details = details_for("Haddad", cam_id, allowance: 1_325)
+  var details = details_for("Haddad", cam_id, allowance: allowance)
   details.household = Household { adults: 1, children: 0 }
   family_id = sue.send(Server.families.open(details))
   amal = family_member(signed_in("admin"), family_id, "amal")
   (bed_id, table_id) = (listed(sue, "Bed").id, listed(sue, "Dining table").id)
   Agency { sue, cam, amal, cam_id, family_id, bed_id, table_id }
 }
+
+// With $2,000, $1,190 is free.
+pub fn Agency.for_bills() -> Agency { Agency.with_standard_list(allowance: 2_000) }
 
 pub fn listed(staff: TestClient, name: Str) -> Need {
   list = staff.send(Server.essentials.list())
@@ -106,4 +112,17 @@ pub fn Agency.accepted(self, entry: Entry) -> Text {
   id = @confirmed(entry)
   @sue.send(Server.lines.accept(@seen(id)))
   id
+}
+
+// Adds one bill, and returns its id.
+pub fn Agency.add_bill(self, terms: Terms) -> Text {
+  @cam.send(Server.bills.add(@family_id, terms, 1))[0]
+}
+
+pub fn Agency.bill(self, id: Str) -> ShownBill {
+  @sheet().bills.first_where(it => it.id == id) else panic("no such bill")
+}
+
+pub fn Agency.cancel_bill(self, id: Str) {
+  @sue.send(Server.bills.cancel(@family_id, id, "The landlord waived it."))
 }

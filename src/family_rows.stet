@@ -2,6 +2,7 @@
 part of state
 
 pub type LineRow = ((Text, Text), Private<Line>)
+pub type BillRow = ((Text, Text), Private<Bill>)
 
 // The rows are still private, so it takes a Viewer to read them.
 pub fn State.line_rows(self, family_id: Str) -> List<LineRow> {
@@ -38,6 +39,25 @@ pub spec fn State.other_lines(self, family_id: Str, id: Str) -> [Line] {
 
 pub spec fn State.saved_line(self, family_id: Str, id: Str) -> Line? {
   inside(try @lines.row((family_id, id)))
+}
+
+pub fn State.bill_rows(self, family_id: Str) -> List<BillRow> {
+  // It finds each of the family's bills once, in order, and nobody else's.
+  claim identical(result, @saved_bill_rows(family_id))
+
+  @bills.all().under(family_id).to_list()
+}
+
+pub spec fn State.saved_bill_rows(self, family_id: Str) -> [BillRow] {
+  @bills.entries().filter(row => row.0.0 == family_id)
+}
+
+pub spec fn State.saved_bills(self, family_id: Str) -> [SheetBill] {
+  @saved_bill_rows(family_id).map(row => SheetBill { id: row.0.1, bill: inside(row.1) })
+}
+
+pub spec fn State.saved_bill(self, family_id: Str, id: Str) -> Bill? {
+  inside(try @bills.row((family_id, id)))
 }
 
 pub spec fn State.saved_family(self, family_id: Str) -> Family? {

@@ -266,7 +266,12 @@ fn State.covers_what_is_missing(self, family_id: Str) -> Bool {
 
 fn State.whole_sheet(self, family_id: Str) -> Sheet? {
   claim if result is some(sheet) { identical(sheet.lines, @saved_lines(family_id)) }
+  claim if result is some(sheet) { identical(sheet.bills, @saved_bills(family_id)) }
 
   family = try opened(@families.get(family_id))
-  family.sheet(@line_rows(family_id).map(row => opened(some(row.1)) else never))
+  family.sheet(
+    @line_rows(family_id).map(row => opened(some(row.1)) else never),
+    @bill_rows(family_id)
+      .map(row => SheetBill { id: row.0.1, bill: opened(some(row.1)) else never }),
+  )
 }

@@ -6,41 +6,12 @@ import ../share/steps { Action }
 import ./line { Answer, Event, goods, handover }
 import ./lines { not_received }
 
-// Amal is one of the Haddads, and Ada is of another family. Cam is their caseworker, and Dee isn't.
-table Person | role: Role {
-  amal       | :family
-  ada        | :family
-  cam        | :caseworker
-  dee        | :caseworker
-  sue        | :supervisor
-  ali        | :admin
-}
-
 fn beds(answer: Answer = :waiting, review: Review = :pending) -> Line {
   Line { entry: goods("Beds", 3, :bought(250), "bed"), answer, review }
 }
 
-// The Haddads have $1,000, of which $300 is held back for beds. They once had a sign-in for Omar
-// that Sue gave, and one for Zed that Ali gave.
-fn state_with(line: Line?) -> State {
-  var sample = State {}
-  sample.families.put("haddad", haddads())
-  sample.sign_ins.put("amal", SignIn { family_id: "haddad" })
-  sample.sign_ins.put("ada", SignIn { family_id: "okoro" })
-  sample.sign_in_records.put("omar", given_by(["sue"]))
-  sample.sign_in_records.put("zed", given_by(["ali"]))
-  if line is some(saved) { sample.lines.put(("haddad", "1"), Private("haddad", saved)) }
-  sample
-}
-
 fn who_may(was: Line?, make_edit: fn(edit State, Person)) -> List<Person> {
-  Person.all.filter(person => {
-    before = state_with(was)
-    var after = copy before, tx = saved_state.fake_tx(person.name, Moment.epoch(), person.role.rank)
-    make_edit(edit after, person)
-    saved_state.run_rules(before, after, edit tx)
-    tx.broken_rule is none
-  })
+  who_may_change(state_with(was), make_edit)
 }
 
 // Returns who may turn one line into the other, if they add this step to its history.

@@ -89,7 +89,7 @@ fn take_step(edit db: State, tx: Tx, seen: Seen<Version>, step: Step) {
 }
 
 // The first place to reach a new date is this far ahead of UTC.
-const earliest_zone = 14h
+pub const earliest_zone = 14h
 
 // `others` is the sheet without the line that's being written.
 fn check_entry(entry: Entry, others: Sheet, replaced: read Entry?, now: Moment) {

@@ -3,10 +3,17 @@ import ../share/entries { Entry }
 import ../share/money { Amount, Money }
 import ../share/needs { Household, Need }
 import ../share/shortfall { Effect, Gap, Outlook }
+import ./bill { SheetBill }
 import ./line { Answer, Line }
 import ./sheet_spec
 
-pub data Sheet { allowance: Amount, household: Household, needs: List<Need>, lines: List<Line> }
+pub data Sheet {
+  allowance: Amount,
+  household: Household,
+  needs: List<Need>,
+  lines: List<Line>,
+  bills: List<SheetBill>,
+}
 
 // ## Essentials
 

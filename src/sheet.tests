@@ -10,7 +10,13 @@ const bags = Need {
 
 // Five beds and six bags come to $545.
 fn sheet_of(lines: List<Line>, allowance: Amount = 1_000) -> Sheet {
-  Sheet { allowance, household: Household { adults: 2, children: 3 }, needs: [beds, bags], lines }
+  Sheet {
+    allowance,
+    household: Household { adults: 2, children: 3 },
+    needs: [beds, bags],
+    lines,
+    bills: [],
+  }
 }
 
 fn accepted(entry: Entry) -> Line { Line { entry, answer: :confirmed, review: :accepted } }

@@ -9,6 +9,7 @@ import ./essentials
 import ./line { Line }
 import ./sheet { Figures, Sheet }
 import ./sheet_spec
+import ./shown_bills { ShownBill }
 import ./shown_lines { ShownLine }
 import ./state { Details, Family, State }
 
@@ -35,6 +36,7 @@ pub data ShownSheet {
   figures: Figures,
   needs: List<ShownNeed>,
   lines: List<ShownLine>,
+  bills: List<ShownBill>,
   newer_list: NewerList?,
 }
 
@@ -75,6 +77,7 @@ pub fn show(db: State, viewer: Viewer) -> ShownSheet {
     figures: sheet.figures(),
     needs: show_needs(sheet),
     lines: shown_lines.all(db, viewer, viewer.lines(db), sheet.warnings()),
+    bills: shown_bills.all(db, viewer, sheet),
     newer_list: if viewer.part is :supervisor { newer_list(db, sheet) } else { none },
   }
 }

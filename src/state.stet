@@ -1,5 +1,6 @@
 // What the server saves, and the rules that it follows. Rows are held in memory, and each change is
 // synced to a log on disk before the reply is sent.
+part bill_rules
 part family_rows
 part line_rules
 part money_proofs
@@ -13,6 +14,7 @@ import ../share/money { Amount, Money }
 import ../share/needs { Essential, Household, Need }
 import ../share/roles { Role }
 import ../share/steps { Step }
+import ./bill { Bill, SheetBill }
 import ./line { Line, Review, max_steps_in_a_row }
 import ./sheet { Sheet }
 import ./sheet_spec { filled_by, taken_by }
@@ -39,8 +41,14 @@ pub data Details {
 // `needs` is a copy of the agency's list, so that a new price doesn't move their figures unnoticed.
 pub data Family { details: Details, needs: List<Need> }
 
-pub fn Family.sheet(self, lines: List<Line>) -> Sheet {
-  Sheet { allowance: @details.allowance, household: @details.household, needs: @needs, lines }
+pub fn Family.sheet(self, lines: List<Line>, bills: List<SheetBill>) -> Sheet {
+  Sheet {
+    allowance: @details.allowance,
+    household: @details.household,
+    needs: @needs,
+    lines,
+    bills,
+  }
 }
 
 // Says that an account is a family's.
@@ -64,6 +72,7 @@ pub type State {
   pub removals: store.Table<Text, Removal> = store.Table(),             // oldest first
   pub families: store.Table<Text, Private<Family>> = store.Table(),     // by id
   pub lines: store.Table<(Text, Text), Private<Line>> = store.Table(),  // by family and id
+  pub bills: store.Table<(Text, Text), Private<Bill>> = store.Table(),  // by family and id
 
   // By user id.
   pub sign_ins: store.Table<Text, SignIn, store.InMemory, SignInIndexes> = store.Table(),
@@ -110,7 +119,8 @@ pub State is saved_state.Stored {
   // nothing is saved. To add a rule, copy one of these, and test it in state.tests.
   fn rules(before: State, after: State, edit tx: saved_state.Tx) {
     // A new table won't compile until it's listed here. Give it a rule, or write `name: _`.
-    State { names, essentials, removals, families, sign_ins, sign_in_records, lines: _ } = after
+    State { names, essentials, removals, families, sign_ins, sign_in_records, lines: _, bills: _ } =
+      after
     is_supervisor = tx.role >= Role.supervisor.rank
 
     only_own_name = names.all_changes(before.names, (member_id, _, _) => member_id == tx.user_id)
@@ -165,6 +175,7 @@ pub State is saved_state.Stored {
     check_answers(before, after, edit tx)
     check_staff(before, after, edit tx)
     check_record(before, after, edit tx)
+    check_bills(before, after, edit tx)
     check_money(before, after, edit tx)
   }
 
@@ -181,6 +192,13 @@ pub State is saved_state.Stored {
 
     kept_owner = checks.keeps_rule("a line belongs to the family whose sheet it's on", has_owner)
     proved require kept_owner
+
+    has_payer = after.bills.all_changes(before.bills, (key, _, now) => {
+      now is none or (now?.owner == key.0 and after.families.has(key.0))
+    })
+
+    kept_payer = checks.keeps_rule("a bill belongs to the family whose sheet it's on", has_payer)
+    proved require kept_payer
 
     // At a start every row counts as new, so this adds up each sheet once, and not for each line.
     all_fit = if before.families.size() == 0 {

@@ -104,3 +104,37 @@ test rule_broken_by_account {
   :caseworker, true, "ali"  => "no account moves between a family and the staff"
   :family, false, "ali"     => "no account moves between a family and the staff"
 }
+
+// ## What the tests of the rules on lines and on bills share
+
+// Amal is one of the Haddads, and Ada is of another family. Cam is their caseworker, and Dee isn't.
+table Person | role: Role {
+  amal       | :family
+  ada        | :family
+  cam        | :caseworker
+  dee        | :caseworker
+  sue        | :supervisor
+  ali        | :admin
+}
+
+// The Haddads have $1,000, of which $300 is held back for beds. They once had a sign-in for Omar
+// that Sue gave, and one for Zed that Ali gave.
+fn state_with(line: Line?) -> State {
+  var sample = State {}
+  sample.families.put("haddad", haddads())
+  sample.sign_ins.put("amal", SignIn { family_id: "haddad" })
+  sample.sign_ins.put("ada", SignIn { family_id: "okoro" })
+  sample.sign_in_records.put("omar", given_by(["sue"]))
+  sample.sign_in_records.put("zed", given_by(["ali"]))
+  if line is some(saved) { sample.lines.put(("haddad", "1"), Private("haddad", saved)) }
+  sample
+}
+
+fn who_may_change(before: State, make_edit: fn(edit State, Person)) -> List<Person> {
+  Person.all.filter(person => {
+    var after = copy before, tx = saved_state.fake_tx(person.name, Moment.epoch(), person.role.rank)
+    make_edit(edit after, person)
+    saved_state.run_rules(before, after, edit tx)
+    tx.broken_rule is none
+  })
+}

@@ -9,8 +9,7 @@ import ./layout { Field }
 import ./parts { FormButtons, FormDialog }
 import ./words { say }
 
-const giver_warning =
-  "You won't be able to accept a line that this sign-in confirms, so another supervisor will have to. The same goes for anyone who sends it a new link."
+const giver_warning = "You won't be able to accept a line that this sign-in confirms, so another supervisor will have to. The same goes for anyone who sends it a new link."
 
 pub view SignInList(family_id: Str, may_change: Bool) {
   live members = Server.sign_ins.list(family_id)

@@ -1,0 +1,53 @@
+// These tests break each rule about bills on purpose, as state.tests does for the others.
+import ./bill { Cancellation, rent }
+
+fn rent_from(by_id: Str) -> Bill { Bill { terms: rent(), by_id, at: Moment.epoch() } }
+
+fn cancelled(bill: Bill, by_id: Str, at: Moment = Moment.epoch()) -> Bill {
+  Bill { ..bill, cancellation: Cancellation { reason: "They moved.", by_id, at } }
+}
+
+fn state_with_bill(bill: Bill?, line: Line? = none) -> State {
+  var sample = state_with(line)
+  if bill is some(saved) {
+    sample.bills.put(("haddad", "rent"), Private("haddad", saved))
+  }
+
+  sample
+}
+
+// Returns who may turn the bill into the one that's made from their own id.
+fn who_may_write(was: Bill?, now: fn(Str) -> Bill, owner: Str = "haddad") -> List<Person> {
+  who_may_change(state_with_bill(was), (current, person) => {
+    current.bills.put(("haddad", "rent"), Private(owner, now(person.name)))
+  })
+}
+
+test "only the family's caseworker adds a bill, in their own name" {
+  expect who_may_write(none, me => rent_from(me)) == [:cam]
+  expect who_may_write(none, _ => rent_from("someone")) == []
+  expect who_may_write(none, me => Bill { ..rent_from(me), at: Moment.epoch() + 1h }) == []
+  expect who_may_write(none, me => cancelled(rent_from(me), me)) == []
+}
+
+test "a bill belongs to the family whose sheet it's on" {
+  expect who_may_write(none, me => rent_from(me), owner: "okoro") == []
+}
+
+test "the caseworker or a supervisor cancels a bill, in their own name" {
+  bill = rent_from("cam")
+  expect who_may_write(bill, me => cancelled(bill, me)) == [:cam, :sue, :ali]
+  expect who_may_write(bill, _ => cancelled(bill, "someone")) == []
+  expect who_may_write(bill, me => cancelled(bill, me, Moment.epoch() + 1h)) == []
+}
+
+test "a bill is never edited or deleted, and stays cancelled" {
+  (bill, cheaper) = (rent_from("cam"), Bill { ..rent_from("cam"), terms: rent(1) })
+  expect who_may_write(bill, _ => cheaper) == []
+  expect who_may_write(bill, me => cancelled(cheaper, me)) == []
+  expect who_may_write(cancelled(bill, "someone"), _ => bill) == []
+  expect who_may_write(cancelled(bill, "someone"), me => cancelled(bill, me)) == []
+
+  before = state_with_bill(bill)
+  expect who_may_change(before, (current, _) => current.bills.remove(("haddad", "rent"))) == []
+}

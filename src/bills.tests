@@ -1,0 +1,120 @@
+// These call the server directly, as anyone could.
+import calls { Edit }
+import server/scenarios { kill, start, wait }
+import ./account { signed_in }
+import ./agency { Agency, details_for }
+import ./bill { rent, terms_of }
+import ./families
+import ./main { play }
+import ./people { invited }
+import ./sheets
+
+with scenarios
+
+fn due_dates(agency: Agency) -> List<Text> { agency.sheet().bills.map(it => "{it.terms.due}") }
+
+test "only the family's caseworker adds a bill" {
+  play(() => {
+    agency = Agency()
+    adding = Server.bills.add(agency.family_id, rent(), 1)
+    for caller in [copy agency.amal, copy agency.sue, signed_in("admin")] {
+      expect caller.send(adding) fails e and e.kind is :forbidden
+    }
+
+    expect invited("dee", :caseworker).0.send(adding) fails e and e.kind is :not_found
+    expect agency.sheet().bills.is_empty()
+
+    id = agency.add_bill(rent())
+    kill()
+    start([])
+    expect agency.bill(id).terms == rent() and agency.bill(id).added_by == "cam"
+  })
+}
+
+test "a monthly bill keeps its day, or takes the last of a shorter month" {
+  play(() => {
+    agency = Agency()
+    _ = agency.cam.send(Server.bills.add(agency.family_id, terms_of("Rent", 700, "2027-12-31"), 12))
+    expect due_dates(agency).size == 12 and due_dates(agency)[11] == "2028-11-30"
+    expect due_dates(agency)[..5]
+      == ["2027-12-31", "2028-01-31", "2028-02-29", "2028-03-31", "2028-04-30"]
+  })
+}
+
+test "from 1 to 12 months are added at once" {
+  play(() => {
+    agency = Agency()
+    var adding = Server.bills.add(agency.family_id, rent(), 12)
+    expect adding.body.ends_with(":12}")
+    adding.body = adding.body.replace(":12}", each(":13}", ":0}"))
+    expect agency.cam.send(adding) fails e and e.kind is :invalid
+    expect agency.sheet().bills.is_empty()
+  })
+}
+
+test "bills are listed earliest due first, and then as they were added" {
+  play(() => {
+    agency = Agency()
+    for terms in [rent(), terms_of("Gas", 9, "2027-04-01"), terms_of("Water", 9, "2027-03-20")] {
+      _ = agency.add_bill(terms)
+    }
+
+    expect agency.sheet().bills.map(it => Text(it.terms.title)) == ["Water", "Rent", "Gas"]
+  })
+}
+
+fn is_taken(agency: Agency, due: Str) -> Bool {
+  _ = agency.add_bill(terms_of("Rent", 700, due)) catch refusal {
+    expect refusal.message == "Enter a due date within a year of today."
+    return false
+  }
+
+  true
+}
+
+test "a bill is due within a year of a date that it is somewhere on Earth" {
+  play(() => {
+    agency = Agency()
+    dates: List<Text> = ["2026-02-27", "2026-02-28", "2026-03-01", "2028-03-01", "2028-03-02"]
+    expect dates.map(due => is_taken(agency, due)) == [false, true, true, true, false]
+    expect not is_taken(agency, "0000-01-01") and not is_taken(agency, "9999-12-31")
+
+    wait(3h)  // It's just after noon in UTC, so 28 February is over, and 2 March has begun.
+    expect dates.map(due => is_taken(agency, due)) == [false, false, true, true, true]
+  })
+}
+
+test "the caseworker or a supervisor cancels a bill, once" {
+  play(() => {
+    agency = Agency()
+    okoro = agency.sue.send(Server.families.open(details_for("Okoro", agency.cam_id)))
+    dee = invited("dee", :caseworker).0
+    for name in ["cam", "sue"] {
+      (id, staff) = (agency.add_bill(rent()), signed_in(name))
+      cancelling = Server.bills.cancel(agency.family_id, id, "They moved.")
+      expect agency.amal.send(cancelling) fails e and e.kind is :forbidden
+      expect dee.send(cancelling) fails e and e.kind is :not_found
+      expect staff.send(Server.bills.cancel(okoro, id, "Whose?")) fails e and e.kind is :not_found
+      expect agency.bill(id).may_cancel
+
+      staff.send(cancelling)
+      expect agency.cancel_bill(id) fails e and e.message == "This bill has already been cancelled."
+      expect agency.bill(id).cancellation is some(it)
+        and it.name == name
+        and it.reason == "They moved."
+      expect not agency.bill(id).may_cancel
+    }
+  })
+}
+
+test "a bill doesn't fix the allowance, and is on no other sheet" {
+  play(() => {
+    agency = Agency()
+    okoro = agency.sue.send(Server.families.open(details_for("Okoro", agency.cam_id)))
+    _ = agency.add_bill(rent(1_000_000))
+    expect agency.sue.send(Server.sheets.get(okoro)).bills.is_empty()
+
+    change = Edit.of(agency.sheet().details, details_for("Haddad", agency.cam_id, allowance: 900))
+    expect agency.sue.send(Server.families.update(agency.family_id, change)).allowance == 900
+  })
+}
