@@ -10,6 +10,7 @@ pub type Origin = bought(Amount) | donated
 
 pub data Goods {
   need_id: Text?,  // This is none for something that isn't on the family's list.
+  bill_id: Text? = none,  // A purchase that goes toward a bill, and not an essential, is a payment.
   title: Title,
   quantity: Quantity = 1,
   origin: Origin,
@@ -39,6 +40,10 @@ pub fn Entry.date(self) -> time.Date {
     :goods(goods) => goods.date
     :handover(handover) => handover.date
   }
+}
+
+pub fn Entry.bill_id(self) -> Text? {
+  if self is :goods(goods) { goods.bill_id } else { none }
 }
 
 pub fn Entry.is_donation(self) -> Bool { self is :goods(goods) and goods.origin is :donated }

@@ -8,7 +8,7 @@ import ./account { signed_in }
 import ./agency { Agency, details_for }
 import ./bill { rent }
 import ./bills
-import ./line { goods, handover }
+import ./line { goods, handover, payment }
 import ./lines { Version, not_received }
 import ./main { play }
 import ./people { invited }
@@ -147,9 +147,10 @@ fn change_the_list(family_id: Str, supervisor: TestClient) {
   supervisor.send(Server.essentials.remove(Seen.of(Need { id, essential })))
 }
 
-// This leaves one bill that's cancelled, and one that isn't.
+// This leaves one bill that's partly paid, and one that's cancelled.
 fn keep_bills(family_id: Str, caseworker: TestClient) {
   ids = caseworker.send(Server.bills.add(family_id, rent(70), 2))
+  _ = caseworker.send(Server.lines.enter(family_id, payment(ids[0], 30)))
   caseworker.send(Server.bills.cancel(family_id, ids[1], "They're moving."))
 }
 

@@ -31,6 +31,20 @@ fn check_bills(before: State, after: State, edit tx: saved_state.Tx) {
   kept_canceller =
     tx.keeps_rule("the caseworker or a supervisor cancels a bill, in their own name", staff_cancel)
   proved require kept_canceller
+
+  pays_a_bill = all_line_changes(before, after, tx, it => {
+    :goods(goods) = it.now.entry else return true
+    id = goods.bill_id else return true
+    it.now.entry == it.was?.entry
+      or (goods.origin is :bought(_)
+        and goods.need_id is none
+        and opened(before.bills.get((it.family_id, id))) is some(bill)
+        and (bill.cancellation is none or it.was?.entry.bill_id() == id))
+  })
+
+  kept_payments =
+    tx.keeps_rule("a payment is a purchase toward an open bill of its sheet", pays_a_bill)
+  proved require kept_payments
 }
 
 // Tests each bill that was added or edited. A bill that was deleted fails every rule.

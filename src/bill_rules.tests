@@ -1,5 +1,7 @@
 // These tests break each rule about bills on purpose, as state.tests does for the others.
+import ../share/entries { Entry, Goods }
 import ./bill { Cancellation, rent }
+import ./line { Event, payment, today }
 
 fn rent_from(by_id: Str) -> Bill { Bill { terms: rent(), by_id, at: Moment.epoch() } }
 
@@ -50,4 +52,29 @@ test "a bill is never edited or deleted, and stays cancelled" {
 
   before = state_with_bill(bill)
   expect who_may_change(before, (current, _) => current.bills.remove(("haddad", "rent"))) == []
+}
+
+// Returns who may enter this line, or correct `was` to it, on a sheet with this bill.
+fn who_may_enter(bill: Bill, entry: Entry, was: Entry? = none) -> List<Person> {
+  before = state_with_bill(bill, was.map(earlier => Line { entry: earlier }))
+  step: Step = if was is none { :entered(entry) } else { :corrected(entry) }
+  who_may_change(before, (current, person) => {
+    event = Event { step, by_id: person.name, at: Moment.epoch() }
+    current.put_line("haddad", "1", Line { entry, history: [event] })
+  })
+}
+
+test "a payment is a purchase toward an open bill of its sheet" {
+  bill = rent_from("cam")
+  expect who_may_enter(bill, payment("rent", 5)) == [:cam]
+  expect who_may_enter(bill, payment("gas", 5)) == []
+
+  gift = Goods { need_id: none, bill_id: "rent", title: "Rent", origin: :donated, date: today() }
+  expect who_may_enter(bill, :goods(gift)) == []
+  expect who_may_enter(bill, :goods(Goods { ..gift, need_id: "bed", origin: :bought(5) })) == []
+
+  closed = cancelled(bill, "sue")
+  expect who_may_enter(closed, payment("rent", 5)) == []
+  expect who_may_enter(closed, payment("rent", 5), was: payment("gas", 5)) == []
+  expect who_may_enter(closed, payment("rent", 5), was: payment("rent", 4)) == [:cam]
 }

@@ -1,10 +1,14 @@
 // These call the server directly, as anyone could.
 import calls { Edit }
 import server/scenarios { kill, start, wait }
+import ../share/entries { Entry, Goods }
+import ../share/money { Money }
 import ./account { signed_in }
 import ./agency { Agency, details_for }
-import ./bill { rent, terms_of }
+import ./bill { Standing, rent, terms_of }
 import ./families
+import ./line { handover, payment }
+import ./lines { attempt }
 import ./main { play }
 import ./people { invited }
 import ./sheets
@@ -116,5 +120,114 @@ test "a bill doesn't fix the allowance, and is on no other sheet" {
 
     change = Edit.of(agency.sheet().details, details_for("Haddad", agency.cam_id, allowance: 900))
     expect agency.sue.send(Server.families.update(agency.family_id, change)).allowance == 900
+  })
+}
+
+// ## Payments
+
+fn state_of(agency: Agency, id: Str) -> (Standing, Money) {
+  bill = agency.bill(id)
+  (bill.standing, bill.unpaid)
+}
+
+test "a bill is the first that applies of cancelled, questioned, due, being checked and paid" {
+  play(() => {
+    agency = Agency.for_bills()
+    id = agency.add_bill(rent())
+    first = agency.accepted(payment(id, 300))
+    expect state_of(agency, id) == (:due, 400)
+    attempt(agency, agency.amal, first, :question)
+    attempt(agency, agency.sue, first, :send_back)
+    expect state_of(agency, id) == (:questioned, 400)
+
+    attempt(agency, agency.amal, first, :confirm)
+    _ = agency.accepted(payment(id, 400))
+    expect state_of(agency, id) == (:being_checked, 0)
+    attempt(agency, agency.cam, first, :reply)
+    attempt(agency, agency.sue, first, :accept)
+    spare = agency.enter(payment(id, 5))
+    expect state_of(agency, id) == (:paid, 0)
+
+    attempt(agency, agency.amal, spare, :question)
+    expect state_of(agency, id) == (:questioned, 0)
+    agency.cancel_bill(id)
+    expect state_of(agency, id) == (:cancelled, 0)
+  })
+}
+
+test "overpaying one bill doesn't pay another, and a withdrawn payment pays nothing" {
+  play(() => {
+    agency = Agency.for_bills()
+    (id, gas) = (agency.add_bill(rent()), agency.add_bill(terms_of("Gas", 100, "2027-03-20")))
+    line_id = agency.enter(payment(gas, 130))
+    expect state_of(agency, id) == (:due, 700) and state_of(agency, gas) == (:being_checked, 0)
+    attempt(agency, agency.amal, line_id, :question)
+    attempt(agency, agency.cam, line_id, :withdraw)
+    expect state_of(agency, gas) == (:due, 100)
+    expect agency.bill(gas).payments.map(it => it.stage) == [:withdrawn]
+    expect agency.bill(id).payments.is_empty()
+  })
+}
+
+fn altered(entry: Entry, change: fn(edit Goods)) -> Entry {
+  :goods(goods) = entry else panic("a payment is goods")
+  var changed = goods
+  change(edit changed)
+  :goods(changed)
+}
+
+test "only a purchase goes toward a bill, and only toward an open one on its own sheet" {
+  play(() => {
+    agency = Agency.for_bills()
+    okoro = agency.sue.send(Server.families.open(details_for("Okoro", agency.cam_id)))
+    theirs = agency.cam.send(Server.bills.add(okoro, rent(), 1))[0]
+    (id, cancelled) = (agency.add_bill(rent()), agency.add_bill(rent()))
+    agency.cancel_bill(cancelled)
+    line_id = agency.enter(payment(id, 10))
+
+    for (entry, why) in [
+      (payment(cancelled, 5), "That bill has been cancelled, so it takes no new payments."),
+      (payment(theirs, 5), "That bill isn't on this family's sheet."),
+      (payment("", 5), "That bill isn't on this family's sheet."),
+      (
+        altered(payment(id, 5), it => { it.origin = :donated }),
+        "A donation can't go toward a bill.",
+      ),
+      (
+        altered(payment(id, 5), it => { it.need_id = agency.bed_id }),
+        "A purchase can go toward a bill or an essential, but not both.",
+      ),
+    ] {
+      expect agency.enter(entry) fails e and e.message == why
+      expect agency.correct(line_id, entry) fails e and e.message == why
+    }
+  })
+}
+
+test "a cancelled bill keeps its payments, which can be corrected, but not moved back to it" {
+  play(() => {
+    agency = Agency.for_bills()
+    id = agency.add_bill(rent())
+    line_id = agency.enter(payment(id, 100))
+    agency.cancel_bill(id)
+    agency.correct(line_id, payment(id, 150))
+    expect agency.bill(id).payments.map(it => it.amount) == [150]
+
+    agency.correct(line_id, handover(150))
+    expect agency.bill(id).payments.is_empty()
+    expect agency.correct(line_id, payment(id, 150)) fails e and e.kind is :invalid
+  })
+}
+
+test "changing a payment's bill is a correction, so the family is asked again" {
+  play(() => {
+    agency = Agency.for_bills()
+    ids = agency.cam.send(Server.bills.add(agency.family_id, rent(), 2))
+    line_id = agency.confirmed(payment(ids[0], 700))
+    expect agency.correct(line_id, payment(ids[1], 700)) fails e and e.kind is :invalid
+    attempt(agency, agency.sue, line_id, :send_back)
+    agency.correct(line_id, payment(ids[1], 700))
+    expect agency.line(line_id).stage is :waiting
+    expect agency.sheet().bills.map(it => it.unpaid) == [700, 0]
   })
 }

@@ -2,7 +2,7 @@
 import calls { Edit, Seen }
 import time
 import server/backend { Tx }
-import ../share/entries { Entry }
+import ../share/entries { Entry, Goods }
 import ../share/steps { Action, Question, Reason, Step }
 import ./access { Viewer }
 import ./line { Event, Line }
@@ -103,6 +103,8 @@ fn check_entry(entry: Entry, others: Sheet, replaced: read Entry?, now: Moment) 
     fail calls.invalid("That essential isn't on this family's list.")
   }
 
+  if entry is :goods(goods) { check_bill(goods, others, earlier_id: replaced?.bill_id()) }
+
   limit = others.limit_for(entry, replaced)
   if entry.cost() > limit {
     most = "${limit.text().with_commas()}"
@@ -110,5 +112,20 @@ fn check_entry(entry: Entry, others: Sheet, replaced: read Entry?, now: Moment) 
       :goods(_) => "That's more than the {most} that remains of the allowance."
       :handover(_) => "That's more than the {most} that's free to hand over."
     })
+  }
+}
+
+// `earlier_id` is the bill that the line went toward before this correction.
+fn check_bill(goods: Goods, others: Sheet, earlier_id: Text?) {
+  id = goods.bill_id else return
+  if goods.origin is :donated { fail calls.invalid("A donation can't go toward a bill.") }
+  if goods.need_id is not none {
+    fail calls.invalid("A purchase can go toward a bill or an essential, but not both.")
+  }
+
+  listed = others.bills.first_where(it => it.id == id)
+    else fail calls.invalid("That bill isn't on this family's sheet.")
+  if listed.bill.cancellation is not none and earlier_id != id {
+    fail calls.invalid("That bill has been cancelled, so it takes no new payments.")
   }
 }

@@ -3,7 +3,7 @@ import ../share/entries { Entry }
 import ../share/money { Amount, Money }
 import ../share/needs { Household, Need }
 import ../share/shortfall { Effect, Gap, Outlook }
-import ./bill { SheetBill }
+import ./bill { SheetBill, Standing }
 import ./line { Answer, Line }
 import ./sheet_spec
 
@@ -38,6 +38,33 @@ pub fn Sheet.missing(self, need: Need) -> Int {
   claim result == sheet_spec.missing(need, @household, @lines)
 
   max(0, need.essential.needed_by(@household) - @count(need, :confirmed))
+}
+
+// ## Bills
+
+pub fn pays(line: Line, bill_id: Str) -> Bool {
+  line.entry is :goods(goods) and goods.bill_id == bill_id
+}
+
+fn Sheet.paid(self, bill_id: Str) -> Money {
+  claim result == @lines.sum(line => sheet_spec.paid_by(line, bill_id))
+
+  @lines.sum(line => if pays(line, bill_id) { charge(line) } else { 0 })
+}
+
+pub fn Sheet.unpaid_on(self, listed: SheetBill) -> Money {
+  claim result == sheet_spec.unpaid_on(listed, @lines)
+
+  if listed.bill.cancellation is not none { return 0 }
+  max(0, listed.bill.terms.amount - @paid(listed.id))
+}
+
+pub fn Sheet.standing(self, listed: SheetBill) -> Standing {
+  if listed.bill.cancellation is not none { return :cancelled }
+  if @lines.any(line => pays(line, listed.id) and line.has_open_question()) { return :questioned }
+  if @unpaid_on(listed) > 0 { return :due }
+  accepted = @lines.sum(line => if pays(line, listed.id) { spent(line) } else { 0 })
+  if accepted < listed.bill.terms.amount { :being_checked } else { :paid }
 }
 
 // ## Money

@@ -2,6 +2,7 @@
 // calls none of the code that it judges, so keep it apart from sheet.stet, however alike they look.
 import ../share/money { Money }
 import ../share/needs { Essential, Household, Need }
+import ./bill { SheetBill }
 import ./line { Line }
 
 // ## One line
@@ -59,6 +60,18 @@ pub spec fn questioned_on(line: Line, need: Need) -> Int {
   } else {
     0
   }
+}
+
+pub spec fn paid_by(line: Line, bill_id: Str) -> Money {
+  counts = line.review is not :withdrawn
+  if counts and line.entry is :goods(goods) and goods.bill_id == bill_id { price(line) } else { 0 }
+}
+
+// ## One bill
+
+pub spec fn unpaid_on(listed: SheetBill, lines: [Line]) -> Money {
+  if listed.bill.cancellation is not none { return 0 }
+  max(0, listed.bill.terms.amount - lines.sum(line => paid_by(line, listed.id)))
 }
 
 // ## A whole sheet

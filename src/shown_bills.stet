@@ -1,33 +1,48 @@
 // A bill as a screen shows it to one person.
-import ../share/steps { Reason }
+import time
+import ../share/money { Money }
+import ../share/steps { Reason, Stage }
 import ../share/terms { Terms }
 import ./access { Viewer }
 import ./account
-import ./bill { SheetBill }
-import ./sheet { Sheet }
+import ./bill { SheetBill, Standing }
+import ./sheet { Sheet, pays }
 import ./state { State }
 
 pub data ShownCancellation { reason: Reason, name: Text, at: Moment }
 
+pub data ShownPayment { amount: Money, date: time.Date, stage: Stage }
+
 pub data ShownBill {
   key id: Text,
   terms: Terms,
+  unpaid: Money,
+  standing: Standing,
+  payments: List<ShownPayment>,  // oldest first, with those that were withdrawn
   added_by: Text,
   added_at: Moment,
   cancellation: ShownCancellation?,
+  may_pay: Bool,
   may_cancel: Bool,
 }
 
 // The earliest due comes first, and then the first added.
 pub fn all(db: State, viewer: Viewer, sheet: Sheet) -> List<ShownBill> {
-  sheet.bills.map(listed => show(db, viewer, listed)).sorted_by(shown => shown.terms.due)
+  sheet.bills.map(listed => show(db, viewer, sheet, listed)).sorted_by(shown => shown.terms.due)
 }
 
-fn show(db: State, viewer: Viewer, listed: SheetBill) -> ShownBill {
-  bill = listed.bill
+fn show(db: State, viewer: Viewer, sheet: Sheet, listed: SheetBill) -> ShownBill {
+  (bill, unpaid) = (listed.bill, sheet.unpaid_on(listed))
   ShownBill {
     id: listed.id,
     terms: bill.terms,
+    unpaid,
+    standing: sheet.standing(listed),
+    payments: sheet.lines.filter_map(line => if pays(line, listed.id) {
+      ShownPayment { amount: line.entry.cost(), date: line.entry.date(), stage: line.stage() }
+    } else {
+      none
+    }),
     added_by: account.name_of(db, bill.by_id),
     added_at: bill.at,
     cancellation: bill.cancellation.map(it => ShownCancellation {
@@ -35,6 +50,7 @@ fn show(db: State, viewer: Viewer, listed: SheetBill) -> ShownBill {
       name: account.name_of(db, it.by_id),
       at: it.at,
     }),
+    may_pay: unpaid > 0 and viewer.part == access.part_for(:enter),
     may_cancel: viewer.may_cancel(bill),
   }
 }
