@@ -1,7 +1,7 @@
 // These tests break each rule about bills on purpose, as state.tests does for the others.
 import ../share/entries { Entry, Goods }
 import ./bill { Cancellation, rent }
-import ./line { Event, payment, today }
+import ./line { Event, handover, payment, today }
 
 fn rent_from(by_id: Str) -> Bill { Bill { terms: rent(), by_id, at: Moment.epoch() } }
 
@@ -77,4 +77,14 @@ test "a payment is a purchase toward an open bill of its sheet" {
   expect who_may_enter(closed, payment("rent", 5)) == []
   expect who_may_enter(closed, payment("rent", 5), was: payment("gas", 5)) == []
   expect who_may_enter(closed, payment("rent", 5), was: payment("rent", 4)) == [:cam]
+}
+
+// Of their $1,000, $300 is held back.
+test "money that's kept for bills can't be handed over" {
+  bill = Bill { ..rent_from("cam"), terms: rent(500) }
+  expect who_may_enter(bill, handover(200)) == [:cam]
+  expect who_may_enter(bill, handover(200.01), was: each(none, handover(5), payment("rent", 500)))
+    == []
+  expect who_may_enter(bill, handover(600), was: handover(700)) == [:cam]
+  expect who_may_enter(cancelled(bill, "sue"), handover(700)) == [:cam]
 }

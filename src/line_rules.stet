@@ -148,6 +148,13 @@ fn check_money(before: State, after: State, edit tx: saved_state.Tx) {
 
   kept_enough = tx.keeps_rule("money that's held back can't be handed over", leaves_enough)
   proved require kept_enough
+
+  leaves_the_bills = all_line_changes(before, after, tx, it => {
+    handed_over(it.now) <= handed_over(it.was) or after.covers_its_bills(it.family_id)
+  })
+
+  kept_bills = tx.keeps_rule("money that's kept for bills can't be handed over", leaves_the_bills)
+  proved require kept_bills
 }
 
 // Tests each line that was added or edited. A line that was deleted fails every rule.
@@ -262,6 +269,18 @@ fn State.covers_what_is_missing(self, family_id: Str) -> Bool {
         >= family.missing_cost(@saved_lines(family_id)))
 
   @whole_sheet(family_id) is some(sheet) and sheet.remaining() >= sheet.missing_cost()
+}
+
+fn State.covers_its_bills(self, family_id: Str) -> Bool {
+  claim result
+    == (@saved_family(family_id) is some(family)
+      and family.details.allowance
+          - @taken(family_id)
+          - family.missing_cost(@saved_lines(family_id))
+        >= sheet_spec.unpaid(@saved_bills(family_id), @saved_lines(family_id)))
+
+  @whole_sheet(family_id) is some(sheet)
+    and sheet.remaining() - sheet.missing_cost() >= sheet.unpaid()
 }
 
 fn State.whole_sheet(self, family_id: Str) -> Sheet? {

@@ -7,18 +7,19 @@ import ../share/entries { Entry }
 import ../share/money { Amount, Money }
 import ./access { Part }
 import ./agency { Agency }
-import ./line { Answer, Review, goods, handover }
+import ./bill { rent }
+import ./line { Answer, Review, goods, handover, payment }
 import ./lines { not_received }
 import ./main { play }
-import ./sheets
+import ./sheets { ShownSheet }
 import ./shown_lines { ShownLine }
 
 // ## The model
 
 type Kind = bought_beds | donated_beds | donated_table | rent | cash
 
-// Beds come two at a time. `cost` is 0 for a donation.
-data Item { kind: Kind, cost: Money }
+// Beds come two at a time. `cost` is 0 for a donation. Rent may go toward the bill at a position.
+data Item { kind: Kind, cost: Money, bill: Int? = none }
 type Deed = correct(Item) | reply | withdraw | confirm | question | accept | send_back
 
 table Deed.part(self) -> Part {
@@ -28,7 +29,11 @@ table Deed.part(self) -> Part {
 }
 
 // A step names its line by position, and has the revision that its sender saw.
-type Call = enter(Item) | step(at: Int, seen: Int, deed: Deed)
+type Call =
+  | enter(Item)
+  | step(at: Int, seen: Int, deed: Deed)
+  | add_bill(Amount)
+  | cancel_bill(at: Int)
 
 // `steps` says whose each step was, oldest first.
 data Row {
@@ -38,7 +43,8 @@ data Row {
   steps: List<Part> = [:caseworker],
 }
 
-data Model { rows: List<Row> = [] }
+data Debt { amount: Money, is_cancelled: Bool = false }
+data Model { rows: List<Row> = [], bills: List<Debt> = [] }
 
 fn Model.total(self, counts: fn(Row) -> Bool) -> Money {
   @rows.filter(row => row.review is not :withdrawn and counts(row)).sum(row => row.item.cost)
@@ -56,9 +62,31 @@ fn Model.missing(self) -> (Int, Int) {
 const bed_price: Money = 100
 const table_price: Money = 60
 
-fn Model.free(self) -> Money {
+fn Model.held_back(self) -> Money {
   (beds, tables) = @missing()
-  max(0, @remaining() - bed_price * beds - table_price * tables)
+  min(@remaining(), bed_price * beds + table_price * tables)
+}
+
+fn Model.unpaid_on(self, at: Int) -> Money {
+  if @bills[at].is_cancelled { return 0 }
+  max(0, @bills[at].amount - @total(row => row.item.bill == at))
+}
+
+fn Model.unpaid(self) -> Money { List.filled_by(@bills.size, at => @unpaid_on(at)).sum() }
+
+fn Model.free(self) -> Money { max(0, @remaining() - @held_back() - @unpaid()) }
+
+fn Model.standing(self, at: Int) -> Text {
+  payments = @rows.filter(row => row.item.bill == at and row.review is not :withdrawn)
+  if @bills[at].is_cancelled { return "cancelled" }
+  if payments.any(row => row.answer is :questioned) { return "questioned" }
+  if @unpaid_on(at) > 0 { return "due" }
+  accepted = payments.filter(row => row.review is :accepted).sum(row => row.item.cost)
+  if accepted >= @bills[at].amount { "paid" } else { "being_checked" }
+}
+
+fn Model.pays_cancelled(self, item: Item) -> Bool {
+  item.bill is some(at) and @bills[at].is_cancelled
 }
 
 fn Model.has_room_for(self, item: Item) -> Bool {
@@ -73,6 +101,7 @@ fn Model.allows(self, at: Int, deed: Deed) -> Bool {
   if row.steps.ends_with(List.filled(20, deed.part())) and not is_way_out { return false }
   match deed {
     :correct(item) => {
+      if @pays_cancelled(item) and item.bill != row.item.bill { return false }
       var others = copy self
       others.rows.remove(at)
       is_no_more_cash = item.kind is :cash and row.item.kind is :cash and item.cost <= row.item.cost
@@ -90,9 +119,11 @@ fn Model.allows(self, at: Int, deed: Deed) -> Bool {
 // Returns whether the call is saved.
 fn Model.apply(edit self, call: Call) -> Bool {
   match call {
-    :enter(item) if @has_room_for(item) => @rows.push(Row { item })
+    :enter(item) if @has_room_for(item) and not @pays_cancelled(item) => @rows.push(Row { item })
     :step(at, seen, deed) if seen == @rows[at].steps.size and @allows(at, deed) =>
       @rows[at].apply(deed)
+    :add_bill(amount) => @bills.push(Debt { amount })
+    :cancel_bill(at) if not @bills[at].is_cancelled => @bills[at].is_cancelled = true
     else => return false
   }
 
@@ -120,8 +151,13 @@ fn Row.apply(edit self, deed: Deed) {
 
 // ## What both show
 
-// `money` is what's spent, handed over, being checked, held back and free.
-data Shown { money: List<Money>, missing: (Int, Int), lines: List<(Money, Text, Int)> }
+// `money` is what's spent, handed over, being checked, held back, kept for bills and free.
+data Shown {
+  money: List<Money>,
+  missing: (Int, Int),
+  lines: List<(Money, Text, Int)>,
+  bills: List<(Money, Text)>,
+}
 
 fn Model.shown(self) -> Shown {
   Shown {
@@ -129,7 +165,8 @@ fn Model.shown(self) -> Shown {
       @total(row => row.review is :accepted and row.item.kind is not :cash),
       @total(row => row.review is :accepted and row.item.kind is :cash),
       @total(row => row.review is not :accepted),
-      @remaining() - @free(),
+      @held_back(),
+      @remaining() - @held_back() - @free(),
       @free(),
     ],
     missing: @missing(),
@@ -137,6 +174,7 @@ fn Model.shown(self) -> Shown {
       stage: Text = if row.review is :pending { row.answer.name } else { row.review.name }
       (row.item.cost, stage, row.steps.size)
     }),
+    bills: List.filled_by(@bills.size, at => (@unpaid_on(at), @standing(at))),
   }
 }
 
@@ -144,31 +182,42 @@ fn shown_by(agency: Agency) -> Shown {
   sheet = agency.amal.send(Server.sheets.get(agency.family_id))
   sums = sheet.figures
   Shown {
-    money: [sums.spent, sums.handed_over, sums.being_checked, sums.held_back, sums.free],
+    money: [
+      sums.spent,
+      sums.handed_over,
+      sums.being_checked,
+      sums.held_back,
+      sums.kept_for_bills,
+      sums.free,
+    ],
     missing: (sheet.needs[0].missing, sheet.needs[1].missing),
     lines: sheet.lines.map(it => (it.entry.cost(), "{it.stage.name}", it.version.revision)),
+    bills: sheet.bills.map(it => (it.unpaid, "{it.standing.name}")),
   }
 }
 
 // ## Making the same calls to the server
 
-fn entry_for(agency: Agency, item: Item) -> Entry {
+fn entry_for(agency: Agency, screen: ShownSheet, item: Item) -> Entry {
   amount = Amount.of(max(item.cost, 0.01)) else panic("no cost is that large")
   match item.kind {
     :bought_beds => agency.beds(2, :bought(amount))
     :donated_beds => agency.beds(2, :donated)
     :donated_table => goods("Table", 1, :donated, agency.table_id)
+    :rent if item.bill is some(at) => payment(screen.bills[at].id, amount)
     :rent => goods("Rent", 1, :bought(amount))
     :cash => handover(amount)
   }
 }
 
-// Returns whether the call is saved. `screen` is the lines as its sender last saw them.
-fn send(agency: Agency, screen: [ShownLine], call: Call) -> Bool {
+// Returns whether the call is saved. `screen` is the sheet as its sender last saw it.
+fn send(agency: Agency, screen: ShownSheet, call: Call) -> Bool {
   {
     match call {
-      :enter(item) => _ = agency.enter(entry_for(agency, item))
-      :step(at, _, deed) => send_step(agency, screen[at], deed)
+      :enter(item) => _ = agency.enter(entry_for(agency, screen, item))
+      :step(at, _, deed) => send_step(agency, screen, screen.lines[at], deed)
+      :add_bill(amount) => _ = agency.add_bill(rent(amount))
+      :cancel_bill(at) => agency.cancel_bill(screen.bills[at].id)
     }
   } catch refusal {
     expect refusal.kind is :invalid or refusal.code == "changed_elsewhere"
@@ -178,11 +227,11 @@ fn send(agency: Agency, screen: [ShownLine], call: Call) -> Bool {
   true
 }
 
-fn send_step(agency: Agency, line: ShownLine, deed: Deed) {
+fn send_step(agency: Agency, screen: ShownSheet, line: ShownLine, deed: Deed) {
   seen = Seen.of(line.version)
   match deed {
     :correct(item) => {
-      change = Edit.of(line.entry, entry_for(agency, item))
+      change = Edit.of(line.entry, entry_for(agency, screen, item))
       _ = agency.cam.send(Server.lines.correct(seen, change))
     }
     :reply => agency.cam.send(Server.lines.reply(seen, "It came today."))
@@ -201,8 +250,8 @@ type Price = small | large | all_free | over_free | all_remaining | over_remaini
 type Verb = enter | correct | reply | withdraw | confirm | question | accept | send_back
 data Move { verb: Verb, line: u8, kind: Kind, price: Price }
 
-fn Model.call_for(self, move: Move) -> Call {
-  price: Money = match move.price {
+fn Model.price_of(self, price: Price) -> Money {
+  match price {
     :small => 12.34
     :large => 300
     :all_free => max(@free(), 0.01)
@@ -210,9 +259,11 @@ fn Model.call_for(self, move: Move) -> Call {
     :all_remaining => max(@remaining(), 0.01)
     :over_remaining => @remaining() + 0.01
   }
+}
 
+fn Model.call_for(self, move: Move) -> Call {
   is_donated = move.kind is :donated_beds | :donated_table
-  item = Item { kind: move.kind, cost: if is_donated { 0 } else { price } }
+  item = Item { kind: move.kind, cost: if is_donated { 0 } else { @price_of(move.price) } }
   at = Int(move.line) % @rows.size
   :step(at, @rows[at].steps.size, match move.verb {
     :enter => return :enter(item)
@@ -228,7 +279,7 @@ fn Model.call_for(self, move: Move) -> Call {
 
 fn call_both(agency: Agency, edit model: Model, call: Call) {
   is_allowed = model.apply(call)
-  expect send(agency, agency.sheet().lines, call) == is_allowed
+  expect send(agency, agency.sheet(), call) == is_allowed
   expect shown_by(agency) == model.shown()
 }
 
@@ -279,6 +330,53 @@ test "the model also agrees when one side goes on and on, and the other then ans
   })
 }
 
+// ## With bills
+
+// A twist replaces a move, or sends whatever it writes toward a bill.
+type Twist = plain | add_bill | cancel_bill | pay | pay_unpaid
+data BillMove { move: Move, twist: Twist, bill: u8 }
+
+fn Model.call_with_bills(self, next: BillMove) -> Call {
+  (call, at) = (@call_for(next.move), Int(next.bill) % @bills.size)
+  cost: Money = match next.twist {
+    :plain => return call
+    :add_bill => return :add_bill(if next.move.price is :large { 300 } else { 45.67 })
+    :cancel_bill => return :cancel_bill(at)
+    :pay => @price_of(next.move.price)
+    :pay_unpaid => max(@unpaid_on(at), 0.01)
+  }
+
+  item = Item { kind: :rent, cost, bill: at }
+  match call {
+    :step(line, seen, :correct(_)) => :step(line, seen, :correct(item))
+    else => :enter(item)
+  }
+}
+
+// With $200 of rent, of which $60 is paid, and a smaller handover, $190 is free.
+fn start_with_bills(agency: Agency) -> Model {
+  var model = start_both(agency)
+  calls: List<Call> = [
+    :step(2, 1, :correct(Item { kind: :cash, cost: 340 })),
+    :add_bill(200),
+    :enter(Item { kind: :rent, cost: 60, bill: 0 }),
+  ]
+  for call in calls { call_both(agency, edit model, call) }
+
+  expect model.free() == 190
+  model
+}
+
+test "the server agrees with the model on a sheet that has bills" (moves: [BillMove; 32])
+    with scenarios {
+  set_time_limit(2m)
+  play(() => {
+    agency = Agency()
+    var model = start_with_bills(agency)
+    for move in moves { call_both(agency, edit model, model.call_with_bills(move)) }
+  })
+}
+
 // ## Calls at the same time
 
 // Returns whether making the calls one at a time, in some order, gives these results.
@@ -296,7 +394,7 @@ fn explains(model: Model, results: [(Call, Bool)], end: Shown) -> Bool {
 
 // Each call is sent from the same screen, after its own delay in milliseconds.
 fn race(agency: Agency, model: Model, racing: [Call], delays: [Delay]) {
-  screen = agency.sheet().lines
+  screen = agency.sheet()
   results = simulate(only: [], () => tasks.map_index(racing.size, i => {
     wait(1ms * delays[i])
     (copy racing[i], send(agency, screen, racing[i]))
@@ -317,5 +415,18 @@ test "calls at the same time end as if they had come one by one" (
     agency = Agency()
     model = start_both(agency)
     race(agency, model, moves.map(move => model.call_for(move)), delays)
+  })
+}
+
+test "bills, payments and handovers at the same time end as if they had come one by one" (
+  moves: [BillMove; 4],
+  delays: [Delay; 5],
+) with scenarios {
+  set_time_limit(2m)
+  play(() => {
+    agency = Agency()
+    model = start_with_bills(agency)
+    all_free: Call = :enter(Item { kind: :cash, cost: model.free() })
+    race(agency, model, moves.map(move => model.call_with_bills(move)) + [all_free], delays)
   })
 }

@@ -1,4 +1,4 @@
-// The sums on a family's sheet: what's missing, what's held back for it, and what's free.
+// The sums on a family's sheet: what's held back for essentials, kept for bills, and free.
 import ../share/entries { Entry }
 import ../share/money { Amount, Money }
 import ../share/needs { Household, Need }
@@ -59,6 +59,12 @@ pub fn Sheet.unpaid_on(self, listed: SheetBill) -> Money {
   max(0, listed.bill.terms.amount - @paid(listed.id))
 }
 
+pub fn Sheet.unpaid(self) -> Money {
+  claim result == sheet_spec.unpaid(@bills, @lines)
+
+  @bills.sum(listed => @unpaid_on(listed))
+}
+
 pub fn Sheet.standing(self, listed: SheetBill) -> Standing {
   if listed.bill.cancellation is not none { return :cancelled }
   if @lines.any(line => pays(line, listed.id) and line.has_open_question()) { return :questioned }
@@ -95,6 +101,9 @@ pub data Figures {
   remaining: Money,
   missing_cost: Money,  // what the missing essentials come to at their list prices
   held_back: Money,
+  has_bills: Bool,
+  unpaid: Money,
+  kept_for_bills: Money,
   free: Money,
 }
 
@@ -115,6 +124,10 @@ pub fn Sheet.figures(self) -> Figures {
   claim result.missing_cost == sheet_spec.missing_cost(@needs, @household, @lines)
   claim result.held_back == min(result.missing_cost, result.remaining)
 
+  // What's kept for bills is all that's unpaid, capped at what remains after that.
+  claim result.unpaid == sheet_spec.unpaid(@bills, @lines)
+  claim result.kept_for_bills == min(result.unpaid, result.remaining - result.held_back)
+
   // Each line is charged just what's written on it, under the right heading.
   claim result.spent == @lines.sum(line => sheet_spec.spent_on(line))
   claim result.handed_over == @lines.sum(line => sheet_spec.handed_over_on(line))
@@ -123,21 +136,27 @@ pub fn Sheet.figures(self) -> Figures {
   // Every cent of the allowance is accounted for.
   claim result.allowance == @allowance
   claim result.spent + result.handed_over + result.being_checked + result.remaining == @allowance
-  claim result.held_back + result.free == result.remaining
+  claim result.held_back + result.kept_for_bills + result.free == result.remaining
 
-  // Nothing is called free unless what's left without it would buy everything that's missing.
-  claim result.free == 0 or result.remaining - result.free >= @missing_cost()
+  // Nothing is called free unless what's left without it would buy everything that's missing, and
+  // pay every bill.
+  claim result.free == 0 or result.remaining - result.free >= @missing_cost() + @unpaid()
 
   // A family whose sheet is within its allowance is never told that they owe money.
   claim if result.remaining >= 0 { result.held_back >= 0 and result.free >= 0 }
+  claim result.kept_for_bills >= 0
 
-  // Nothing is kept from a family that has all of its essentials.
+  // Nothing is kept from a family that has all of its essentials, apart from what it has to pay.
   claim if result.remaining >= 0 and every need in @needs { @missing(need) == 0 } {
-    result.free == result.remaining
+    result.free == max(0, result.remaining - @unpaid())
   }
 
-  (remaining, missing_cost) = (@remaining(), @missing_cost())
+  // A sheet with no bills has the figures that it had before there were any.
+  claim if @bills.is_empty() { result.free == result.remaining - result.held_back }
+
+  (remaining, missing_cost, unpaid) = (@remaining(), @missing_cost(), @unpaid())
   held_back = min(missing_cost, remaining)
+  kept_for_bills = min(unpaid, remaining - held_back)
   Figures {
     allowance: @allowance,
     spent: @lines.sum(spent),
@@ -146,7 +165,10 @@ pub fn Sheet.figures(self) -> Figures {
     remaining,
     missing_cost,
     held_back,
-    free: remaining - held_back,
+    has_bills: not @bills.is_empty(),
+    unpaid,
+    kept_for_bills,
+    free: remaining - held_back - kept_for_bills,
   }
 }
 
@@ -230,15 +252,29 @@ proof fn shortfall_is_true(sheet: Sheet, outlook: Outlook, lines: [Line]) {
 
 // ## What one more line does
 
-// After a new handover that's within its limit, there's still enough for every missing essential.
+// After a new handover that's within its limit, there's still enough for every missing essential
+// and every bill.
 pub proof fn handovers_leave_enough(before: Sheet, after: Sheet, line: Line) {
   require line.entry is :handover(_) and line.entry.cost() <= before.limit_for(line.entry, none)
   require identical(after, Sheet { ..before, lines: after.lines })
     and after.lines == before.lines + [line]
-  claim after.remaining() >= after.missing_cost()
+  claim after.remaining() >= after.missing_cost() + after.unpaid()
 
   prove every need in before.needs { after.missing(need) == before.missing(need) }
   prove after.missing_cost() == before.missing_cost()
+}
+
+// Paying up to what's unpaid on a bill never changes what's free.
+pub proof fn payments_leave_what_is_free(before: Sheet, after: Sheet, line: Line, at: Int) {
+  require 0 <= at < before.bills.size
+  require every i, other in before.bills { i == at or other.id != before.bills[at].id }
+  require line.entry is :goods(goods)
+    and goods.bill_id == before.bills[at].id
+    and goods.need_id is none
+  require line.entry.cost() <= before.unpaid_on(before.bills[at])
+  require identical(after, Sheet { ..before, lines: after.lines })
+    and after.lines == before.lines + [line]
+  claim after.figures().free == before.figures().free
 }
 
 // Nothing that the staff write can make an essential stop being missing, without the family's tick.

@@ -97,6 +97,10 @@ pub spec fn missing_cost(needs: [Need], household: Household, lines: [Line]) -> 
   needs.sum(need => need.essential.list_price * missing(need, household, lines))
 }
 
+pub spec fn unpaid(bills: [SheetBill], lines: [Line]) -> Money {
+  bills.sum(listed => unpaid_on(listed, lines))
+}
+
 pub spec fn shortfall(
   allowance: Money,
   needs: [Need],

@@ -5,6 +5,7 @@ import ../share/money { Money }
 import ../share/needs { Essential, Household, Need }
 import ./access { Part, Viewer }
 import ./account
+import ./bill { SheetBill }
 import ./essentials
 import ./line { Line }
 import ./sheet { Figures, Sheet }
@@ -171,7 +172,7 @@ pub spec fn ShownSheet.has_true_sums(self, db: State) -> Bool {
   family = db.saved_family(@id) else return false
   lines = db.saved_lines(@id)
   @details == family.details
-    and are_true(@figures, family, lines)
+    and are_true(@figures, family, lines, db.saved_bills(@id))
     and describe(@needs, family.needs, family.details.household, lines)
 }
 
@@ -209,11 +210,11 @@ spec fn Summary.has_true_sums(self, db: State) -> Bool {
   family = db.saved_family(@id) else return false
   (household, lines) = (family.details.household, db.saved_lines(@id))
   @name == family.details.name
-    and are_true(@figures, family, lines)
+    and are_true(@figures, family, lines, db.saved_bills(@id))
     and @missing == family.needs.sum(need => sheet_spec.missing(need, household, lines))
 }
 
-spec fn are_true(figures: Figures, family: Family, lines: [Line]) -> Bool {
+spec fn are_true(figures: Figures, family: Family, lines: [Line], bills: [SheetBill]) -> Bool {
   figures.allowance == family.details.allowance
     and figures.spent == lines.sum(line => sheet_spec.spent_on(line))
     and figures.handed_over == lines.sum(line => sheet_spec.handed_over_on(line))
@@ -223,5 +224,8 @@ spec fn are_true(figures: Figures, family: Family, lines: [Line]) -> Bool {
     and figures.missing_cost
       == sheet_spec.missing_cost(family.needs, family.details.household, lines)
     and figures.held_back == min(figures.missing_cost, figures.remaining)
-    and figures.free == figures.remaining - figures.held_back
+    and figures.has_bills == (bills.size > 0)
+    and figures.unpaid == sheet_spec.unpaid(bills, lines)
+    and figures.kept_for_bills == min(figures.unpaid, figures.remaining - figures.held_back)
+    and figures.free == figures.remaining - figures.held_back - figures.kept_for_bills
 }
