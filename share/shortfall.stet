@@ -1,5 +1,5 @@
-// Whether what remains would buy all that's still to find. The server works this out for a saved
-// line, and a form for one that's being typed.
+// Whether what remains would buy all that's still to find, and then pay the bills. The server works
+// this out for a saved line, and a form for one that's being typed.
 import ./entries { Entry }
 import ./money { Amount, Money }
 
@@ -7,16 +7,22 @@ import ./money { Amount, Money }
 // line away again gives the right number.
 pub data Gap { need_id: Text, list_price: Amount, count: Int }
 
-pub data Outlook { remaining: Money, gaps: List<Gap> }
+// A bill's amount less its payments, which is negative in the same way if it's overpaid.
+pub data Debt { bill_id: Text, balance: Money, is_cancelled: Bool }
 
-// What one line takes from what remains, and from what's still to find.
-pub data Effect { cost: Money, need_id: Text? = none, quantity: Int = 0 }
+pub fn Debt.unpaid(self) -> Money { if @is_cancelled { 0 } else { max(0, @balance) } }
+
+pub data Outlook { remaining: Money, gaps: List<Gap>, debts: List<Debt> }
+
+// What one line takes from what remains, from what's still to find, and from a bill.
+pub data Effect { cost: Money, need_id: Text? = none, quantity: Int = 0, bill_id: Text? = none }
 
 pub fn Effect.new(entry: Entry, is_questioned: Bool) -> Effect {
+  (cost, bill_id) = (entry.cost(), entry.bill_id())
   if entry is :goods(goods) and not is_questioned {
-    Effect { cost: entry.cost(), need_id: goods.need_id, quantity: goods.quantity }
+    Effect { cost, need_id: goods.need_id, quantity: goods.quantity, bill_id }
   } else {
-    Effect { cost: entry.cost() }
+    Effect { cost, bill_id }
   }
 }
 
@@ -24,10 +30,15 @@ pub fn Effect.on(self, need_id: Str) -> Int {
   if @need_id == need_id { @quantity } else { 0 }
 }
 
+pub fn Effect.toward(self, bill_id: Str) -> Money {
+  if @bill_id == bill_id { @cost } else { 0 }
+}
+
 pub fn Outlook.plus(self, line: Effect) -> Outlook {
   Outlook {
     remaining: @remaining - line.cost,
     gaps: @gaps.map(gap => Gap { ..gap, count: gap.count - line.on(gap.need_id) }),
+    debts: @debts.map(debt => Debt { ..debt, balance: debt.balance - line.toward(debt.bill_id) }),
   }
 }
 
@@ -35,14 +46,27 @@ pub fn Outlook.minus(self, line: Effect) -> Outlook {
   Outlook {
     remaining: @remaining + line.cost,
     gaps: @gaps.map(gap => Gap { ..gap, count: gap.count + line.on(gap.need_id) }),
+    debts: @debts.map(debt => Debt { ..debt, balance: debt.balance + line.toward(debt.bill_id) }),
   }
 }
 
-pub fn Outlook.shortfall(self) -> Money {
-  max(0, @gaps.sum(gap => gap.list_price * max(0, gap.count)) - @remaining)
+// An amount of the money for essentials, and one of the money for bills.
+pub data Shortage { essentials: Money = 0, bills: Money = 0 }
+
+// The shortfall, and how short the bills are.
+pub fn Outlook.shortage(self) -> Shortage {
+  left = @remaining - @gaps.sum(gap => gap.list_price * max(0, gap.count))
+  Shortage {
+    essentials: max(0, -left),
+    bills: max(0, @debts.sum(debt => debt.unpaid()) - max(0, left)),
+  }
 }
 
-// How much one of the sheet's lines uses of the money for essentials.
-pub fn Outlook.used_by(self, line: Effect) -> Money {
-  max(0, @shortfall() - @minus(line).shortfall())
+// How much of each one of the sheet's lines uses.
+pub fn Outlook.used_by(self, line: Effect) -> Shortage {
+  (now, without) = (@shortage(), @minus(line).shortage())
+  Shortage {
+    essentials: max(0, now.essentials - without.essentials),
+    bills: max(0, now.bills - without.bills),
+  }
 }

@@ -76,6 +76,23 @@ fn Model.unpaid(self) -> Money { List.filled_by(@bills.size, at => @unpaid_on(at
 
 fn Model.free(self) -> Money { max(0, @remaining() - @held_back() - @unpaid()) }
 
+// Returns the shortfall, and how short the bills are.
+fn Model.short(self) -> (Money, Money) {
+  (beds, tables) = @missing()
+  awaited = @rows.filter(row => row.answer is :waiting and row.review is not :withdrawn)
+  beds_awaited = 2 * awaited.count(row => row.item.kind is :bought_beds | :donated_beds)
+  tables_awaited = awaited.count(row => row.item.kind is :donated_table)
+  to_find = bed_price * max(0, beds - beds_awaited) + table_price * max(0, tables - tables_awaited)
+  (max(0, to_find - @remaining()), max(0, @unpaid() - max(0, @remaining() - to_find)))
+}
+
+fn Model.warning(self, at: Int) -> (Money, Money) {
+  if @rows[at].review is :accepted { return (0, 0) }
+  var withdrawn = copy self
+  withdrawn.rows[at].review = :withdrawn
+  (max(0, @short().0 - withdrawn.short().0), max(0, @short().1 - withdrawn.short().1))
+}
+
 fn Model.standing(self, at: Int) -> Text {
   payments = @rows.filter(row => row.item.bill == at and row.review is not :withdrawn)
   if @bills[at].is_cancelled { return "cancelled" }
@@ -157,6 +174,8 @@ data Shown {
   missing: (Int, Int),
   lines: List<(Money, Text, Int)>,
   bills: List<(Money, Text)>,
+  short_by: Money,
+  warnings: List<(Money, Money)>,
 }
 
 fn Model.shown(self) -> Shown {
@@ -175,6 +194,8 @@ fn Model.shown(self) -> Shown {
       (row.item.cost, stage, row.steps.size)
     }),
     bills: List.filled_by(@bills.size, at => (@unpaid_on(at), @standing(at))),
+    short_by: @short().1,
+    warnings: List.filled_by(@rows.size, at => @warning(at)),
   }
 }
 
@@ -193,6 +214,8 @@ fn shown_by(agency: Agency) -> Shown {
     missing: (sheet.needs[0].missing, sheet.needs[1].missing),
     lines: sheet.lines.map(it => (it.entry.cost(), "{it.stage.name}", it.version.revision)),
     bills: sheet.bills.map(it => (it.unpaid, "{it.standing.name}")),
+    short_by: sheet.short_by,
+    warnings: sheet.lines.map(it => (it.warning.essentials, it.warning.bills)),
   }
 }
 

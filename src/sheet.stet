@@ -2,7 +2,7 @@
 import ../share/entries { Entry }
 import ../share/money { Amount, Money }
 import ../share/needs { Household, Need }
-import ../share/shortfall { Effect, Gap, Outlook }
+import ../share/shortfall { Debt, Effect, Gap, Outlook, Shortage }
 import ./bill { SheetBill, Standing }
 import ./line { Answer, Line }
 import ./sheet_spec
@@ -180,7 +180,7 @@ pub fn Sheet.limit_for(self, entry: Entry, replaced: read Entry?) -> Money {
   if replaced is some(:handover(earlier)) { max(free, earlier.amount) } else { free }
 }
 
-// ## The money for essentials
+// ## Running short
 
 pub fn Sheet.gap(self, need: Need) -> Gap {
   claim is_gap(result, need, @household, @lines)
@@ -193,32 +193,72 @@ pub fn Sheet.gap(self, need: Need) -> Gap {
   }
 }
 
-// How much each line uses of the money for essentials.
-pub fn Sheet.warnings(self) -> List<Money> {
+pub fn Sheet.debt(self, listed: SheetBill) -> Debt {
+  claim is_debt(result, listed, @lines)
+
+  Debt {
+    bill_id: listed.id,
+    balance: listed.bill.terms.amount - @paid(listed.id),
+    is_cancelled: listed.bill.cancellation is not none,
+  }
+}
+
+fn Sheet.outlook(self) -> Outlook {
+  claim @has_outlook(result, @lines)
+
+  Outlook {
+    remaining: @remaining(),
+    gaps: @needs.map(need => @gap(need)),
+    debts: @bills.map(listed => @debt(listed)),
+  }
+}
+
+pub fn Sheet.short_by(self) -> Money {
+  claim result == sheet_spec.short_by(@allowance, @needs, @household, @lines, @bills)
+
+  if @bills.is_empty() { return 0 }
+  outlook = @outlook()
+  proof shortage_is_true(self, outlook, @lines)
+  outlook.shortage().bills
+}
+
+// How much each line uses of the money for essentials, and of the money for bills.
+pub fn Sheet.warnings(self) -> List<Shortage> {
   claim result.size == @lines.size
   claim every i, warning in result {
-    warning == sheet_spec.warning(@allowance, @needs, @household, @lines, i)
+    warning.essentials == sheet_spec.warning(@allowance, @needs, @household, @lines, i)
+      and warning.bills == sheet_spec.bills_warning(@allowance, @needs, @household, @lines, @bills, i)
   }
 
   // Nobody is blamed for more than a line cost, or for a donation.
-  claim every i, warning in result { warning <= @lines[i].entry.cost() }
+  claim every i, warning in result { warning.essentials + warning.bills <= @lines[i].entry.cost() }
 
-  outlook = Outlook { remaining: @remaining(), gaps: @needs.map(need => @gap(need)) }
+  // Nor for bills that there aren't.
+  claim if @bills.is_empty() { every warning in result { warning.bills == 0 } }
+
+  outlook = @outlook()
   List.filled_by(@lines.size, i => @warning(outlook, i))
 }
 
-fn Sheet.warning(self, outlook: Outlook, at: Int) -> Money {
+fn Sheet.warning(self, outlook: Outlook, at: Int) -> Shortage {
   proved require 0 <= at < @lines.size and @has_outlook(outlook, @lines)
-  claim result == sheet_spec.warning(@allowance, @needs, @household, @lines, at)
-  claim result <= @lines[at].entry.cost()
+  claim result.essentials == sheet_spec.warning(@allowance, @needs, @household, @lines, at)
+  claim result.bills == sheet_spec.bills_warning(@allowance, @needs, @household, @lines, @bills, at)
+  claim result.essentials + result.bills <= @lines[at].entry.cost()
 
   line = @lines[at]
-  if line.review is :accepted | :withdrawn { return 0 }
+  if line.review is :accepted | :withdrawn { return Shortage {} }
   effect = Effect(line.entry, line.answer is :questioned)
   proof minus_is_withdrawing(self, outlook, at, effect)
-  proof shortfall_is_true(self, outlook, @lines)
-  proof shortfall_is_true(self, outlook.minus(effect), @lines.without(at))
+  proof shortage_is_true(self, outlook, @lines)
+  proof shortage_is_true(self, outlook.minus(effect), @lines.without(at))
   outlook.used_by(effect)
+}
+
+spec fn is_debt(debt: Debt, listed: SheetBill, lines: [Line]) -> Bool {
+  debt.bill_id == listed.id
+    and debt.is_cancelled == (listed.bill.cancellation is not none)
+    and debt.balance == listed.bill.terms.amount - lines.sum(line => sheet_spec.paid_by(line, listed.id))
 }
 
 spec fn is_gap(gap: Gap, need: Need, household: Household, lines: [Line]) -> Bool {
@@ -235,6 +275,8 @@ spec fn Sheet.has_outlook(self, outlook: Outlook, lines: [Line]) -> Bool {
   outlook.remaining == @allowance - lines.sum(line => sheet_spec.taken_by(line))
     and outlook.gaps.size == @needs.size
     and every i, need in @needs { is_gap(outlook.gaps[i], need, @household, lines) }
+    and outlook.debts.size == @bills.size
+    and every i, listed in @bills { is_debt(outlook.debts[i], listed, lines) }
 }
 
 proof fn minus_is_withdrawing(sheet: Sheet, outlook: Outlook, at: Int, effect: Effect) {
@@ -244,10 +286,12 @@ proof fn minus_is_withdrawing(sheet: Sheet, outlook: Outlook, at: Int, effect: E
   claim sheet.has_outlook(outlook.minus(effect), sheet.lines.without(at))
 }
 
-proof fn shortfall_is_true(sheet: Sheet, outlook: Outlook, lines: [Line]) {
+proof fn shortage_is_true(sheet: Sheet, outlook: Outlook, lines: [Line]) {
   require sheet.has_outlook(outlook, lines)
-  claim outlook.shortfall()
+  claim outlook.shortage().essentials
     == sheet_spec.shortfall(sheet.allowance, sheet.needs, sheet.household, lines)
+  claim outlook.shortage().bills
+    == sheet_spec.short_by(sheet.allowance, sheet.needs, sheet.household, lines, sheet.bills)
 }
 
 // ## What one more line does

@@ -125,3 +125,31 @@ pub spec fn warning(
   without = shortfall(allowance, needs, household, lines.without(at))
   max(0, shortfall(allowance, needs, household, lines) - without)
 }
+
+pub spec fn short_by(
+  allowance: Money,
+  needs: [Need],
+  household: Household,
+  lines: [Line],
+  bills: [SheetBill],
+) -> Money {
+  cost = needs.sum(need => need.essential.list_price * to_find(need, household, lines))
+  available = max(0, allowance - lines.sum(line => taken_by(line)) - cost)
+  max(0, unpaid(bills, lines) - available)
+}
+
+// How much less short the bills would be without the line at this position, if it's still open.
+pub spec fn bills_warning(
+  allowance: Money,
+  needs: [Need],
+  household: Household,
+  lines: [Line],
+  bills: [SheetBill],
+  at: Int,
+) -> Money {
+  require 0 <= at < lines.size
+
+  if lines[at].review is :accepted | :withdrawn { return 0 }
+  without = short_by(allowance, needs, household, lines.without(at), bills)
+  max(0, short_by(allowance, needs, household, lines, bills) - without)
+}

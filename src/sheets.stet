@@ -35,6 +35,7 @@ pub data ShownSheet {
   caseworker: Text,
   part: Part,
   figures: Figures,
+  short_by: Money,  // how short the bills are
   needs: List<ShownNeed>,
   lines: List<ShownLine>,
   bills: List<ShownBill>,
@@ -76,6 +77,7 @@ pub fn show(db: State, viewer: Viewer) -> ShownSheet {
     caseworker: account.name_of(db, viewer.family.details.caseworker_id),
     part: viewer.part,
     figures: sheet.figures(),
+    short_by: sheet.short_by(),
     needs: show_needs(sheet),
     lines: shown_lines.all(db, viewer, viewer.lines(db), sheet.warnings()),
     bills: shown_bills.all(db, viewer, sheet),
@@ -200,9 +202,12 @@ spec fn ShownSheet.has_every_line(self, db: State) -> Bool {
 
 spec fn ShownSheet.has_true_warnings(self, db: State) -> Bool {
   Family { details, needs } = db.saved_family(@id) else return false
-  lines = db.saved_lines(@id)
-  @lines.size == lines.size and every i, shown in @lines {
-    shown.warning == sheet_spec.warning(details.allowance, needs, details.household, lines, i)
+  Details { allowance, household, .. } = details
+  (lines, bills) = (db.saved_lines(@id), db.saved_bills(@id))
+  @short_by == sheet_spec.short_by(allowance, needs, household, lines, bills)
+    and @lines.size == lines.size and every i, shown in @lines {
+    shown.warning.essentials == sheet_spec.warning(allowance, needs, household, lines, i)
+      and shown.warning.bills == sheet_spec.bills_warning(allowance, needs, household, lines, bills, i)
   }
 }
 

@@ -4,6 +4,7 @@ import server/scenarios { becomes_true, wait }
 import ../share/money { Amount, Money }
 import ./access { Part }
 import ./agency { Agency }
+import ./bill { rent }
 import ./line { goods, handover }
 import ./lines { attempt }
 import ./main { play }
@@ -142,6 +143,40 @@ test "a spare bed fills no need, so all of its cost can come from the money for 
     desk = open_lines(agency, :caseworker)
     desk.click("Correct Spare × 1")
     expect desk.texts(css("dialog .alert")) == [warning_of("$100.00")]
+  })
+}
+
+fn bills_warning_of(amount: Str) -> Text { "This uses {amount} of the money for bills." }
+
+test "a gift card warns of the money for bills, and then of both, but a bed warns of neither" {
+  play(() => {
+    agency = Agency.for_bills()
+    _ = agency.add_bill(rent())
+    desk = open_lines(agency, :caseworker)
+    desk.click("Add an item")
+    desk.type("Description", "Gift card")
+    desk.click("Bought")
+    desk.type("Total cost ($)", "600")
+    expect desk.texts(css("dialog .alert")) == [bills_warning_of("$110.00")]
+    desk.click("Add to the sheet")
+    expect cards(desk) == ["Gift card × 1", bills_warning_of("$110.00")]
+
+    both: List<Text> = [warning_of("$110.00"), bills_warning_of("$700.00")]
+    desk.click("Correct Gift card × 1")
+    desk.type("Total cost ($)", "1300")
+    expect desk.texts(css("dialog .alert")) == both
+    desk.click("Save the correction")
+
+    id = agency.sheet().lines[0].version.id
+    _ = agency.enter(agency.beds(1, :bought(140)))
+    for part in Part.all {
+      expect cards(open_lines(agency, part)) == ["Beds × 1", "Gift card × 1"] + both
+    }
+
+    attempt(agency, agency.amal, id, :confirm)
+    expect cards(agency.sue.open_tab("/to-do")) == ["Gift card × 1"] + both
+    attempt(agency, agency.sue, id, :accept)
+    expect cards(open_lines(agency, :family)) == ["Beds × 1", "Gift card × 1"]
   })
 }
 

@@ -1,6 +1,7 @@
 // A bill as a screen shows it to one person.
 import time
 import ../share/money { Money }
+import ../share/shortfall { Debt }
 import ../share/steps { Reason, Stage }
 import ../share/terms { Terms }
 import ./access { Viewer }
@@ -17,6 +18,7 @@ pub data ShownBill {
   key id: Text,
   terms: Terms,
   unpaid: Money,
+  debt: Debt,  // for a form to work out its warning
   standing: Standing,
   payments: List<ShownPayment>,  // oldest first, with those that were withdrawn
   added_by: Text,
@@ -37,6 +39,7 @@ fn show(db: State, viewer: Viewer, sheet: Sheet, listed: SheetBill) -> ShownBill
     id: listed.id,
     terms: bill.terms,
     unpaid,
+    debt: sheet.debt(listed),
     standing: sheet.standing(listed),
     payments: sheet.lines.filter_map(line => if pays(line, listed.id) {
       ShownPayment { amount: line.entry.cost(), date: line.entry.date(), stage: line.stage() }

@@ -1,7 +1,7 @@
 // A line as a screen shows it to one person.
 import ../share/entries { Entry }
-import ../share/money { Money }
 import ../share/needs { Essential }
+import ../share/shortfall { Shortage }
 import ../share/steps { Action, Stage, Step }
 import ./access { Viewer }
 import ./account
@@ -16,7 +16,7 @@ pub data ShownLine {
   version: Version,
   entry: Entry,
   essential: Essential?,  // what it counts toward
-  warning: Money,         // how much it uses of the money for essentials
+  warning: Shortage,      // how much it uses of the money for essentials, and for bills
   has_receipt: Bool,
   stage: Stage,
   is_questioned: Bool,
@@ -27,11 +27,11 @@ pub data ShownLine {
   conflict: Text?,        // why this supervisor can't accept it, though another could
 }
 
-pub fn all(db: State, viewer: Viewer, saved: [(Text, Line)], warnings: [Money]) -> List<ShownLine> {
+pub fn all(db: State, viewer: Viewer, saved: [(Text, Line)], warnings: [Shortage]) -> List<ShownLine> {
   List.filled_by(saved.size, i => show(db, viewer, saved[i].0, saved[i].1, warnings[i]))
 }
 
-fn show(db: State, viewer: Viewer, id: Str, line: Line, warning: Money) -> ShownLine {
+fn show(db: State, viewer: Viewer, id: Str, line: Line, warning: Shortage) -> ShownLine {
   ShownLine {
     version: Version(viewer, id, line),
     entry: line.entry,

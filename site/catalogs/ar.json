@@ -38,6 +38,7 @@
   "site/src/words.Say.transfer: Bank transfer": "تحويل بنكي",
   "site/src/words.Say.counts_toward: On the list: {name}, {price} each": "في القائمة: {name}، {price} للقطعة",
   "site/src/words.Say.uses_essentials_money: This uses {amount} of the money for essentials.": "هذا يستهلك {amount} من المال المخصص للأساسيات.",
+  "site/src/words.Say.uses_bills_money: This uses {amount} of the money for bills.": "هذا يستهلك {amount} من المال المخصص للفواتير.",
   "site/src/words.Say.see_receipt: See the receipt": "عرض الإيصال",
   "site/src/words.Say.must_wait: That is too many changes in a row. Someone else has to answer first.": "هذه تغييرات كثيرة متتالية. يجب أن يرد شخص آخر أولًا.",
   "site/src/words.Say.is_waiting: Waiting for the family": "بانتظار الأسرة",

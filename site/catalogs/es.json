@@ -38,6 +38,7 @@
   "site/src/words.Say.transfer: Bank transfer": "Transferencia bancaria",
   "site/src/words.Say.counts_toward: On the list: {name}, {price} each": "En la lista: {name}, {price} por unidad",
   "site/src/words.Say.uses_essentials_money: This uses {amount} of the money for essentials.": "Esto usa {amount} del dinero para las cosas básicas.",
+  "site/src/words.Say.uses_bills_money: This uses {amount} of the money for bills.": "Esto usa {amount} del dinero para las facturas.",
   "site/src/words.Say.see_receipt: See the receipt": "Ver el recibo",
   "site/src/words.Say.must_wait: That is too many changes in a row. Someone else has to answer first.": "Son demasiados cambios seguidos. Otra persona tiene que responder primero.",
   "site/src/words.Say.is_waiting: Waiting for the family": "Esperando a la familia",

@@ -38,6 +38,7 @@
   "site/src/words.Say.transfer: Bank transfer": "Virement bancaire",
   "site/src/words.Say.counts_toward: On the list: {name}, {price} each": "Sur la liste : {name}, {price} l’unité",
   "site/src/words.Say.uses_essentials_money: This uses {amount} of the money for essentials.": "Ceci utilise {amount} de l’argent prévu pour les objets essentiels.",
+  "site/src/words.Say.uses_bills_money: This uses {amount} of the money for bills.": "Ceci utilise {amount} de l’argent prévu pour les factures.",
   "site/src/words.Say.see_receipt: See the receipt": "Voir le reçu",
   "site/src/words.Say.must_wait: That is too many changes in a row. Someone else has to answer first.": "Cela fait trop de changements à la suite. Une autre personne doit d’abord répondre.",
   "site/src/words.Say.is_waiting: Waiting for the family": "En attente de la famille",

@@ -38,6 +38,7 @@
   "site/src/words.Say.transfer: Bank transfer": "Банківський переказ",
   "site/src/words.Say.counts_toward: On the list: {name}, {price} each": "У списку: {name}, {price} за одиницю",
   "site/src/words.Say.uses_essentials_money: This uses {amount} of the money for essentials.": "На це йде {amount} із грошей на необхідні речі.",
+  "site/src/words.Say.uses_bills_money: This uses {amount} of the money for bills.": "На це йде {amount} із грошей на оплату рахунків.",
   "site/src/words.Say.see_receipt: See the receipt": "Переглянути квитанцію",
   "site/src/words.Say.must_wait: That is too many changes in a row. Someone else has to answer first.": "Забагато змін поспіль. Спочатку має відповісти хтось інший.",
   "site/src/words.Say.is_waiting: Waiting for the family": "Чекає на родину",

@@ -8,7 +8,7 @@ import ../../share/shortfall { Effect, Outlook }
 import ../../src/sheets { ShownNeed }
 import ./layout { Field }
 import ./line_words
-import ./parts { EssentialsWarning, dollars }
+import ./parts { Warnings, dollars }
 import ./words { say }
 
 // `others` is the sheet without the line that's being written.
@@ -52,7 +52,7 @@ pub view GoodsFields(edit goods: Draft<Goods>, needs: List<ShownNeed>, others: O
     }
     if @goods.origin.bought.value() is some(cost) and @goods.quantity.value() is some(quantity) {
       effect = Effect { cost, need_id: @chosen?.id, quantity }
-      <EssentialsWarning amount={others.plus(effect).used_by(effect)}/>
+      <Warnings used={others.plus(effect).used_by(effect)}/>
     }
   } else if @goods.origin.value() == :donated {
     <Field label="Donor" value={edit @goods.source}/>

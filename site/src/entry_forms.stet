@@ -8,6 +8,7 @@ import ../../share/money { Money }
 import ../../share/shortfall { Effect, Gap, Outlook }
 import ../../src/lines
 import ../../src/sheets { ShownNeed, ShownSheet }
+import ../../src/shown_bills { ShownBill }
 import ../../src/shown_lines { ShownLine }
 import ./entry_fields { GoodsFields, HandoverFields, today }
 import ./parts { FormButtons, FormDialog, dollars }
@@ -42,7 +43,7 @@ view NewGoods(sheet: ShownSheet, on.close) {
       <GoodsFields
         goods={edit @draft}
         needs={sheet.needs}
-        others={outlook(sheet.needs, sheet.figures.remaining)}
+        others={outlook(sheet.needs, sheet.bills, sheet.figures.remaining)}
       />
       <FormButtons submit="Add to the sheet" on.cancel={on.close()}/>
     </form>
@@ -74,9 +75,9 @@ view NewHandover(sheet: ShownSheet, on.close) {
   </FormDialog>
 }
 
-pub view Correction(line: ShownLine, needs: List<ShownNeed>, remaining: Money, on.close) {
+pub view Correction(line: ShownLine, needs: List<ShownNeed>, bills: List<ShownBill>, remaining: Money, on.close) {
   live decision = calls.deciding_on(line.version)
-  live others = outlook(needs, remaining).minus(Effect(line.entry, line.is_questioned))
+  live others = outlook(needs, bills, remaining).minus(Effect(line.entry, line.is_questioned))
   var draft = Draft.of(line.entry)
 
   <FormDialog title="Correct the line" on.close={on.close()}>
@@ -99,14 +100,14 @@ pub view Correction(line: ShownLine, needs: List<ShownNeed>, remaining: Money, o
   </FormDialog>
 }
 
-fn outlook(needs: [ShownNeed], remaining: Money) -> Outlook {
+fn outlook(needs: [ShownNeed], bills: [ShownBill], remaining: Money) -> Outlook {
   gaps = needs.map(need => Gap {
     need_id: need.id,
     list_price: need.essential.list_price,
     count: need.to_find - need.spare,
   })
 
-  Outlook { remaining, gaps }
+  Outlook { remaining, gaps, debts: bills.map(bill => copy bill.debt) }
 }
 
 fn enter(family_id: Str, entry: Entry) {

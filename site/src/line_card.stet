@@ -4,14 +4,15 @@ import locale
 import ../../share/money { Money }
 import ../../share/steps { Stage }
 import ../../src/sheets { ShownNeed }
+import ../../src/shown_bills { ShownBill }
 import ../../src/shown_lines { ShownEvent, ShownLine }
 import ./answer_buttons { AnswerButtons }
 import ./line_words
-import ./parts { EssentialsWarning, PictureIcon, dollars }
+import ./parts { Warnings, PictureIcon, dollars }
 import ./staff_buttons { StaffButtons }
 import ./words { item_name, say }
 
-pub view LineCard(line: ShownLine, needs: List<ShownNeed>, remaining: Money, ...li) {
+pub view LineCard(line: ShownLine, needs: List<ShownNeed>, bills: List<ShownBill>, remaining: Money, ...li) {
   <li class="line is-{line.stage.name}" tabindex="-1" ...>
     <div class="top">
       if line.entry is :handover(_) {
@@ -38,7 +39,7 @@ pub view LineCard(line: ShownLine, needs: List<ShownNeed>, remaining: Money, ...
         }
       </p>
     </div>
-    <EssentialsWarning amount={line.warning}/>
+    <Warnings used={line.warning}/>
     for i, event in open_notes(line.history) key i {
       <div class="note"><Happening event={event}/></div>
     }
@@ -53,7 +54,7 @@ pub view LineCard(line: ShownLine, needs: List<ShownNeed>, remaining: Money, ...
     if line.actions.has(:question) {
       <AnswerButtons line={line}/>
     } else if not line.actions.is_empty() {
-      <StaffButtons line={line} needs={needs} remaining={remaining}/>
+      <StaffButtons line={line} needs={needs} bills={bills} remaining={remaining}/>
     }
   </li>
 }

@@ -4,14 +4,18 @@ import locale
 import widgets/dialog
 import ../../share/money { Money, currency }
 import ../../share/needs { Picture }
+import ../../share/shortfall { Shortage }
 import ./words { say }
 
 pub fn dollars(amount: Money) -> Text { locale.money(amount, currency) }
 
-// Shows nothing for a line that leaves the money for essentials alone.
-pub view EssentialsWarning(amount: Money) {
-  if amount > 0 {
-    <div class="alert warning">{say(:uses_essentials_money(dollars(amount)))}</div>
+// Shows nothing for a line that leaves the money for essentials and for bills alone.
+pub view Warnings(used: Shortage) {
+  if used.essentials > 0 {
+    <div class="alert warning">{say(:uses_essentials_money(dollars(used.essentials)))}</div>
+  }
+  if used.bills > 0 {
+    <div class="alert warning">{say(:uses_bills_money(dollars(used.bills)))}</div>
   }
 }
 

@@ -64,7 +64,7 @@ view ForYou(sheet: ShownSheet) {
   }
   <ul class="lines">
     for line in @shown key line.version.id {
-      <LineCard line={line} needs={sheet.needs} remaining={sheet.figures.remaining}/>
+      <LineCard line={line} needs={sheet.needs} bills={sheet.bills} remaining={sheet.figures.remaining}/>
     }
   </ul>
   if not sheet.lines.any(line => line.is_my_turn) {
@@ -75,7 +75,7 @@ view ForYou(sheet: ShownSheet) {
 view AllLines(sheet: ShownSheet) {
   <ul class="lines">
     for line in sheet.lines.reversed() key line.version.id {
-      <LineCard line={line} needs={sheet.needs} remaining={sheet.figures.remaining}/>
+      <LineCard line={line} needs={sheet.needs} bills={sheet.bills} remaining={sheet.figures.remaining}/>
     }
   </ul>
   if sheet.lines.is_empty() { <p class="empty">{say(:no_lines)}</p> }

@@ -7,6 +7,7 @@ import ../../share/steps { Action, Reason }
 import ../../src/lines
 import ../../src/receipts
 import ../../src/sheets { ShownNeed }
+import ../../src/shown_bills { ShownBill }
 import ../../src/shown_lines { ShownLine }
 import ./entry_forms { Correction }
 import ./line_words
@@ -19,7 +20,7 @@ table Noted | action: Action | button: Str | prompt: Str                        
   withdraw  | :withdraw      | "Withdraw"  | "Why shouldn't it count?"             | "Withdraw the line"
 }
 
-pub view StaffButtons(line: ShownLine, needs: List<ShownNeed>, remaining: Money) {
+pub view StaffButtons(line: ShownLine, needs: List<ShownNeed>, bills: List<ShownBill>, remaining: Money) {
   live decision = calls.deciding_on(line.version)
   live title = line_words.title(line.entry)
   var noting: Noted? = none
@@ -57,7 +58,7 @@ pub view StaffButtons(line: ShownLine, needs: List<ShownNeed>, remaining: Money)
   </div>
   <uploads.UploadList group={line.version.id} class="receipt-progress"/>
   if @is_correcting {
-    <Correction line={line} needs={needs} remaining={remaining} on.close={@is_correcting = false}/>
+    <Correction line={line} needs={needs} bills={bills} remaining={remaining} on.close={@is_correcting = false}/>
   }
   if @noting is some(step) {
     <NoteForm

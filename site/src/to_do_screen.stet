@@ -39,7 +39,7 @@ view ToDoScreen() at "/to-do" in Shell {
       </div>
       <ul class="lines">
         for line in sheet.lines key line.version.id {
-          <LineCard line={line} needs={sheet.needs} remaining={sheet.figures.remaining}/>
+          <LineCard line={line} needs={sheet.needs} bills={sheet.bills} remaining={sheet.figures.remaining}/>
         }
       </ul>
     </section>

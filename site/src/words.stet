@@ -47,6 +47,7 @@ pub table Say                            | text: Literal? {
   transfer                               | `Bank transfer`
   counts_toward(name: Text, price: Text) | `On the list: {name}, {price} each`
   uses_essentials_money(amount: Text)    | `This uses {amount} of the money for essentials.`
+  uses_bills_money(amount: Text)         | `This uses {amount} of the money for bills.`
   see_receipt                            | `See the receipt`
   must_wait                              | `That is too many changes in a row. Someone else has to answer first.`
   is_waiting                             | `Waiting for the family`
