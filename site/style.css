@@ -21,6 +21,7 @@
 }
 
 .lines { display: grid; gap: .75rem; margin: 0; padding: 0; list-style: none }
+.lines.side-by-side { grid-template-columns: repeat(auto-fill, minmax(min(19rem, 100%), 1fr)); align-items: start }
 :is(.lines, .receipt-progress):not(:has(li)) { display: none }
 
 /* A family's two answers, which are large enough for a thumb */

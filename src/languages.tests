@@ -3,6 +3,7 @@ import test_tabs { css, open_tab }
 import server/scenarios { checkpoint }
 import ./account { mailed_code, signed_in }
 import ./agency { Agency }
+import ./bill { rent }
 import ./line { goods }
 import ./lines { attempt }
 import ./main { play }
@@ -70,5 +71,22 @@ test "a card's warning, and its request to wait, are in each language" {
     home = agency.amal.open_tab("/?lang={language}")
     home.click(css("[role=tab]:nth-child(3)"))
     expect home.has_text(css(".line"), warning) and home.has_text(css(".line"), waiting)
+  })
+}
+
+test "a bill, what's kept for it and what it's short by are in each language" {
+  (language, bills, due, kept, short) = each(
+    ("es", "Facturas", "Por pagar", "Guardado para facturas", "para pagar las facturas"),
+    ("fr", "Factures", "À payer", "Gardé pour les factures", "pour payer les factures"),
+    ("uk", "Рахунки", "До сплати", "Відкладено на рахунки", "На оплату рахунків бракує"),
+    ("ar", "الفواتير", "مستحقة", "محفوظ للفواتير", "لدفع الفواتير"),
+  )
+  play(() => {
+    agency = Agency()
+    _ = agency.add_bill(rent())
+    home = agency.amal.open_tab("/?lang={language}")
+    home.click(bills)
+    expect home.texts(css(".standing .badge")) == [Text(due)]
+    expect home.has_text(css(".sum"), kept) and home.has_text(css(".short"), short)
   })
 }

@@ -205,10 +205,12 @@ spec fn ShownSheet.has_true_warnings(self, db: State) -> Bool {
   Details { allowance, household, .. } = details
   (lines, bills) = (db.saved_lines(@id), db.saved_bills(@id))
   @short_by == sheet_spec.short_by(allowance, needs, household, lines, bills)
-    and @lines.size == lines.size and every i, shown in @lines {
-    shown.warning.essentials == sheet_spec.warning(allowance, needs, household, lines, i)
-      and shown.warning.bills == sheet_spec.bills_warning(allowance, needs, household, lines, bills, i)
-  }
+    and @lines.size == lines.size
+    and every i, shown in @lines {
+      shown.warning.essentials == sheet_spec.warning(allowance, needs, household, lines, i)
+        and shown.warning.bills
+          == sheet_spec.bills_warning(allowance, needs, household, lines, bills, i)
+    }
 }
 
 spec fn Summary.has_true_sums(self, db: State) -> Bool {

@@ -17,6 +17,9 @@
   "site/src/words.Say.held_back: Held back": "المحجوز",
   "site/src/words.Say.held_back_hint: To buy the essentials that are still missing.": "لشراء الأساسيات التي ما زالت ناقصة.",
   "site/src/words.Say.capped_hint: The missing essentials cost {cost}, so all that remains is held back.": "تكلفة الأساسيات الناقصة {cost}، لذلك يُحجز كل المبلغ المتبقي.",
+  "site/src/words.Say.kept_for_bills: Kept for bills": "محفوظ للفواتير",
+  "site/src/words.Say.kept_hint: To pay what is still unpaid on the bills.": "لدفع ما لم يُدفع بعد من الفواتير.",
+  "site/src/words.Say.kept_capped_hint: The bills need {unpaid}, so all that remains after the essentials is kept.": "تحتاج الفواتير إلى {unpaid}، لذلك يُحفظ كل ما يتبقى بعد الأساسيات.",
   "site/src/words.Say.free: Free to hand over": "متاح للتسليم",
   "site/src/words.Say.of_allowance: from an allowance of {allowance}": "من مبلغ مخصص قدره {allowance}",
   "site/src/words.Say.how_it_adds_up: How it adds up": "طريقة الحساب",
@@ -25,6 +28,18 @@
   "site/src/words.Say.have_arrived: Arrived": "وصل",
   "site/src/words.Say.count_of: {count} of {needed} received": "تم استلام {count} من {needed}",
   "site/src/words.Say.unconfirmed: Not confirmed yet: {count}": "لم يتم تأكيده بعد: {count}",
+  "site/src/words.Say.bills: Bills": "الفواتير",
+  "site/src/words.Say.short_by: The bills are short by {amount}.": "ينقص {amount} لدفع الفواتير.",
+  "site/src/words.Say.due_on: Due date: {date}": "تاريخ الاستحقاق: {date}",
+  "site/src/words.Say.unpaid: Unpaid: {amount}": "غير مدفوع: {amount}",
+  "site/src/words.Say.payment_of: Payment of {amount}": "دفعة بقيمة {amount}",
+  "site/src/words.Say.added_by: Added by {name}": "إضافة من {name}",
+  "site/src/words.Say.cancelled_by: Cancelled by {name}": "إلغاء من قِبل {name}",
+  "site/src/words.Say.bill_cancelled: Cancelled": "ملغاة",
+  "site/src/words.Say.bill_questioned: Questioned": "عليها سؤال",
+  "site/src/words.Say.bill_overdue: Overdue": "متأخرة",
+  "site/src/words.Say.bill_due: Due": "مستحقة",
+  "site/src/words.Say.bill_paid: Paid": "مدفوعة",
   "site/src/words.Say.for_you: For you": "بانتظاركم",
   "site/src/words.Say.essentials: Essentials": "الأساسيات",
   "site/src/words.Say.all_lines: All lines": "كل البنود",

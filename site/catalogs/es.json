@@ -17,6 +17,9 @@
   "site/src/words.Say.held_back: Held back": "Reservado",
   "site/src/words.Say.held_back_hint: To buy the essentials that are still missing.": "Para comprar las cosas básicas que todavía faltan.",
   "site/src/words.Say.capped_hint: The missing essentials cost {cost}, so all that remains is held back.": "Las cosas básicas que faltan cuestan {cost}, así que se reserva todo lo que queda.",
+  "site/src/words.Say.kept_for_bills: Kept for bills": "Guardado para facturas",
+  "site/src/words.Say.kept_hint: To pay what is still unpaid on the bills.": "Para pagar lo que todavía se debe de las facturas.",
+  "site/src/words.Say.kept_capped_hint: The bills need {unpaid}, so all that remains after the essentials is kept.": "Las facturas necesitan {unpaid}, así que se guarda todo lo que queda después de las cosas básicas.",
   "site/src/words.Say.free: Free to hand over": "Libre para entregar",
   "site/src/words.Say.of_allowance: from an allowance of {allowance}": "de una asignación de {allowance}",
   "site/src/words.Say.how_it_adds_up: How it adds up": "Cómo se calcula",
@@ -25,6 +28,18 @@
   "site/src/words.Say.have_arrived: Arrived": "Ya llegó",
   "site/src/words.Say.count_of: {count} of {needed} received": "Recibido: {count} de {needed}",
   "site/src/words.Say.unconfirmed: Not confirmed yet: {count}": "Sin confirmar: {count}",
+  "site/src/words.Say.bills: Bills": "Facturas",
+  "site/src/words.Say.short_by: The bills are short by {amount}.": "Faltan {amount} para pagar las facturas.",
+  "site/src/words.Say.due_on: Due date: {date}": "Fecha de pago: {date}",
+  "site/src/words.Say.unpaid: Unpaid: {amount}": "Sin pagar: {amount}",
+  "site/src/words.Say.payment_of: Payment of {amount}": "Pago de {amount}",
+  "site/src/words.Say.added_by: Added by {name}": "Añadida por {name}",
+  "site/src/words.Say.cancelled_by: Cancelled by {name}": "Anulada por {name}",
+  "site/src/words.Say.bill_cancelled: Cancelled": "Anulada",
+  "site/src/words.Say.bill_questioned: Questioned": "Con una duda",
+  "site/src/words.Say.bill_overdue: Overdue": "Vencida",
+  "site/src/words.Say.bill_due: Due": "Por pagar",
+  "site/src/words.Say.bill_paid: Paid": "Pagada",
   "site/src/words.Say.for_you: For you": "Para usted",
   "site/src/words.Say.essentials: Essentials": "Cosas básicas",
   "site/src/words.Say.all_lines: All lines": "Todo",

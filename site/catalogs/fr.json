@@ -17,6 +17,9 @@
   "site/src/words.Say.held_back: Held back": "Réservé",
   "site/src/words.Say.held_back_hint: To buy the essentials that are still missing.": "Pour acheter les objets essentiels qui manquent encore.",
   "site/src/words.Say.capped_hint: The missing essentials cost {cost}, so all that remains is held back.": "Les objets essentiels qui manquent coûtent {cost}, donc tout ce qui reste est réservé.",
+  "site/src/words.Say.kept_for_bills: Kept for bills": "Gardé pour les factures",
+  "site/src/words.Say.kept_hint: To pay what is still unpaid on the bills.": "Pour payer ce qui reste dû sur les factures.",
+  "site/src/words.Say.kept_capped_hint: The bills need {unpaid}, so all that remains after the essentials is kept.": "Il faut {unpaid} pour les factures, donc tout ce qui reste après les objets essentiels est gardé.",
   "site/src/words.Say.free: Free to hand over": "Peut être remis",
   "site/src/words.Say.of_allowance: from an allowance of {allowance}": "sur une allocation de {allowance}",
   "site/src/words.Say.how_it_adds_up: How it adds up": "Le détail du calcul",
@@ -25,6 +28,18 @@
   "site/src/words.Say.have_arrived: Arrived": "Déjà arrivé",
   "site/src/words.Say.count_of: {count} of {needed} received": "Reçu : {count} sur {needed}",
   "site/src/words.Say.unconfirmed: Not confirmed yet: {count}": "Pas encore confirmé : {count}",
+  "site/src/words.Say.bills: Bills": "Factures",
+  "site/src/words.Say.short_by: The bills are short by {amount}.": "Il manque {amount} pour payer les factures.",
+  "site/src/words.Say.due_on: Due date: {date}": "Échéance : {date}",
+  "site/src/words.Say.unpaid: Unpaid: {amount}": "Reste à payer : {amount}",
+  "site/src/words.Say.payment_of: Payment of {amount}": "Paiement de {amount}",
+  "site/src/words.Say.added_by: Added by {name}": "Ajoutée par {name}",
+  "site/src/words.Say.cancelled_by: Cancelled by {name}": "Annulée par {name}",
+  "site/src/words.Say.bill_cancelled: Cancelled": "Annulée",
+  "site/src/words.Say.bill_questioned: Questioned": "Question posée",
+  "site/src/words.Say.bill_overdue: Overdue": "En retard",
+  "site/src/words.Say.bill_due: Due": "À payer",
+  "site/src/words.Say.bill_paid: Paid": "Payée",
   "site/src/words.Say.for_you: For you": "Pour vous",
   "site/src/words.Say.essentials: Essentials": "Essentiels",
   "site/src/words.Say.all_lines: All lines": "Tout",

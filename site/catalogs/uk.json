@@ -17,6 +17,9 @@
   "site/src/words.Say.held_back: Held back": "Зарезервовано",
   "site/src/words.Say.held_back_hint: To buy the essentials that are still missing.": "На необхідні речі, яких ще бракує.",
   "site/src/words.Say.capped_hint: The missing essentials cost {cost}, so all that remains is held back.": "Речі, яких бракує, коштують {cost}, тому весь залишок зарезервовано.",
+  "site/src/words.Say.kept_for_bills: Kept for bills": "Відкладено на рахунки",
+  "site/src/words.Say.kept_hint: To pay what is still unpaid on the bills.": "Щоб сплатити те, що ще не сплачено за рахунками.",
+  "site/src/words.Say.kept_capped_hint: The bills need {unpaid}, so all that remains after the essentials is kept.": "На рахунки потрібно {unpaid}, тому відкладено все, що лишається після необхідних речей.",
   "site/src/words.Say.free: Free to hand over": "Можна видати",
   "site/src/words.Say.of_allowance: from an allowance of {allowance}": "із виділеної суми {allowance}",
   "site/src/words.Say.how_it_adds_up: How it adds up": "Як це пораховано",
@@ -25,6 +28,18 @@
   "site/src/words.Say.have_arrived: Arrived": "Отримано",
   "site/src/words.Say.count_of: {count} of {needed} received": "Отримано {count} з {needed}",
   "site/src/words.Say.unconfirmed: Not confirmed yet: {count}": "Ще не підтверджено: {count}",
+  "site/src/words.Say.bills: Bills": "Рахунки",
+  "site/src/words.Say.short_by: The bills are short by {amount}.": "На оплату рахунків бракує {amount}.",
+  "site/src/words.Say.due_on: Due date: {date}": "Термін оплати: {date}",
+  "site/src/words.Say.unpaid: Unpaid: {amount}": "Не сплачено: {amount}",
+  "site/src/words.Say.payment_of: Payment of {amount}": "Платіж на {amount}",
+  "site/src/words.Say.added_by: Added by {name}": "Додано: {name}",
+  "site/src/words.Say.cancelled_by: Cancelled by {name}": "Скасовано: {name}",
+  "site/src/words.Say.bill_cancelled: Cancelled": "Скасовано",
+  "site/src/words.Say.bill_questioned: Questioned": "Є запитання",
+  "site/src/words.Say.bill_overdue: Overdue": "Прострочено",
+  "site/src/words.Say.bill_due: Due": "До сплати",
+  "site/src/words.Say.bill_paid: Paid": "Сплачено",
   "site/src/words.Say.for_you: For you": "Для вас",
   "site/src/words.Say.essentials: Essentials": "Необхідне",
   "site/src/words.Say.all_lines: All lines": "Усі записи",

@@ -1,11 +1,11 @@
 // The fields of a line, which the forms for entering and for correcting one share.
 import editing { Draft }
-import locale
 import time
 import ../../share/entries { Goods, Handover, Method }
 import ../../share/needs { Quantity }
 import ../../share/shortfall { Effect, Outlook }
 import ../../src/sheets { ShownNeed }
+import ./calendar { today }
 import ./layout { Field }
 import ./line_words
 import ./parts { Warnings, dollars }
@@ -95,5 +95,3 @@ view DateField(edit date: Draft<time.Date>) {
     required
   />
 }
-
-pub fn today() -> time.Date { locale.local_date(Clock.now()) else time.date(Clock.now()) }

@@ -7,10 +7,12 @@ import ../../share/entries { Entry, Goods, Handover }
 import ../../share/money { Money }
 import ../../share/shortfall { Effect, Gap, Outlook }
 import ../../src/lines
+import ../../src/sheet { Figures }
 import ../../src/sheets { ShownNeed, ShownSheet }
 import ../../src/shown_bills { ShownBill }
 import ../../src/shown_lines { ShownLine }
-import ./entry_fields { GoodsFields, HandoverFields, today }
+import ./calendar { today }
+import ./entry_fields { GoodsFields, HandoverFields }
 import ./parts { FormButtons, FormDialog, dollars }
 
 type Form = goods | handover
@@ -66,13 +68,18 @@ view NewHandover(sheet: ShownSheet, on.close) {
         on.close()
       }
     >
-      <p class="muted">
-        "{dollars(sheet.figures.free)} is free, and {dollars(sheet.figures.held_back)} is held back for essentials."
-      </p>
+      <p class="muted">{what_is_free(sheet.figures)}</p>
       <HandoverFields handover={edit @draft}/>
       <FormButtons submit="Add to the sheet" on.cancel={on.close()}/>
     </form>
   </FormDialog>
+}
+
+fn what_is_free(figures: Figures) -> Text {
+  (free, held_back) = (dollars(figures.free), dollars(figures.held_back))
+  if not figures.has_bills { return "{free} is free, and {held_back} is held back for essentials." }
+  kept = dollars(figures.kept_for_bills)
+  "{free} is free, {held_back} is held back for essentials, and {kept} is kept for bills."
 }
 
 pub view Correction(line: ShownLine, needs: List<ShownNeed>, bills: List<ShownBill>, remaining: Money, on.close) {

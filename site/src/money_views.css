@@ -29,6 +29,7 @@
 .share-handed_over { background: light-dark(#6ba6d6, #4f8fc4) }
 .share-being_checked { background: repeating-linear-gradient(135deg, #8793a5 0 3px, #d5dae2 3px 6px) }
 .share-held_back { background: #e0a030 }
+.share-kept_for_bills { background: light-dark(#8e5bb5, #b48ad6) }
 .share-free { background: var(--chart-1) }
 
 .sum { break-inside: avoid }

@@ -5,13 +5,14 @@ import ./parts { dollars }
 import ./words { Say, say }
 
 // The parts that an allowance is made of.
-type Share = spent | handed_over | being_checked | held_back | free
+type Share = spent | handed_over | being_checked | held_back | kept_for_bills | free
 
 table Share.label(self) -> Say {
   :spent         => :spent
   :handed_over   => :handed_over
   :being_checked => :being_checked
   :held_back     => :held_back
+  :kept_for_bills => :kept_for_bills
   :free          => :free
 }
 
@@ -21,6 +22,7 @@ fn Share.amount(self, figures: Figures) -> Money {
     :handed_over => figures.handed_over
     :being_checked => figures.being_checked
     :held_back => figures.held_back
+    :kept_for_bills => figures.kept_for_bills
     :free => figures.free
   }
 }
@@ -60,6 +62,11 @@ pub view MoneySum(figures: Figures) {
   } else {
     :held_back_hint
   }
+  live kept_hint: Say = if figures.unpaid > figures.kept_for_bills {
+    :kept_capped_hint(dollars(figures.unpaid))
+  } else {
+    :kept_hint
+  }
 
   <div class="card sum">
     <h2>{say(:how_it_adds_up)}</h2>
@@ -76,6 +83,7 @@ pub view MoneySum(figures: Figures) {
         <dt>{say(:remaining)}</dt><dd class="amount">{dollars(figures.remaining)}</dd>
       </div>
       <Deduction share={:held_back} hint={@held_back_hint} figures={figures}/>
+      if figures.has_bills { <Deduction share={:kept_for_bills} hint={@kept_hint} figures={figures}/> }
       <div class="total result">
         <dt>{say(:free)}</dt><dd class="amount">{dollars(figures.free)}</dd>
       </div>

@@ -4,6 +4,7 @@ import icons { Icon }
 import locale
 import ../../src/families
 import ../../src/sheets { NewerList, ShownSheet }
+import ./bill_card { ShortNotice }
 import ./caseworker_views { CheckedCaseworker }
 import ./entry_forms { EntryButtons }
 import ./family_forms { FamilyEditor }
@@ -41,6 +42,7 @@ pub view SheetPage(sheet: ShownSheet) {
   }
   if sheet.newer_list is some(newer) { <NewerListNotice family_id={sheet.id} newer={newer}/> }
   <MoneyBanner figures={sheet.figures}/>
+  <ShortNotice short_by={sheet.short_by}/>
   <div class="with-sum">
     <SheetTabs sheet={sheet}/>
     <aside class="stack">

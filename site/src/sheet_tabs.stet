@@ -1,22 +1,25 @@
-// The body of a sheet: the lines that are waiting for this person, the essentials, and every line.
+// The body of a sheet: the lines that are waiting for this person, the essentials, the bills, and
+// every line.
 import widgets/tabs
 import ../../src/sheets { ShownSheet }
+import ./bill_card { BillCard }
 import ./line_card { LineCard }
 import ./need_views { Essentials }
 import ./words { say }
 
-type Tab = for_you | essentials | lines
+type Tab = for_you | essentials | bills | lines
 
 pub view SheetTabs(sheet: ShownSheet) {
   live waiting = sheet.lines.count(line => line.is_my_turn)
   live missing = sheet.needs.count(need => need.missing > 0)
+  live unpaid = sheet.bills.count(bill => bill.unpaid > 0)
   var chosen: Tab = if @waiting > 0 { :for_you } else { :essentials }
 
   <div class="stack">
     <tabs.Tabs
       id="sheet"
       aria-label={sheet.details.name}
-      items={Tab.all}
+      items={Tab.all.filter(tab => tab is not :bills or sheet.figures.has_bills)}
       selected={@chosen}
       on.select={@chosen = value}
     >
@@ -24,6 +27,7 @@ pub view SheetTabs(sheet: ShownSheet) {
         match tab {
           :for_you => <TabLabel name={say(:for_you)} count={@waiting}/>
           :essentials => <TabLabel name={say(:essentials)} count={@missing}/>
+          :bills => <TabLabel name={say(:bills)} count={@unpaid}/>
           :lines => <TabLabel name={say(:all_lines)} count={0}/>
         }
       }
@@ -32,6 +36,7 @@ pub view SheetTabs(sheet: ShownSheet) {
       match @chosen {
         :for_you => <ForYou sheet={sheet}/>
         :essentials => <Essentials sheet={sheet}/>
+        :bills => <Bills sheet={sheet}/>
         :lines => <AllLines sheet={sheet}/>
       }
     </tabs.Panel>
@@ -70,6 +75,12 @@ view ForYou(sheet: ShownSheet) {
   if not sheet.lines.any(line => line.is_my_turn) {
     <p class="empty" role="status">{say(:nothing_for_you)}</p>
   }
+}
+
+view Bills(sheet: ShownSheet) {
+  <ul class="lines">
+    for bill in sheet.bills { <BillCard bill={bill}/> }
+  </ul>
 }
 
 view AllLines(sheet: ShownSheet) {

@@ -7,6 +7,7 @@ import extra/data_table
 import ../../share/money { Money }
 import ../../src/sheets
 import ../../src/shown_lines { ShownLine }
+import ./bill_card { BillCard, ShortNotice }
 import ./layout { Shell }
 import ./line_words
 import ./money_views { MoneySum }
@@ -30,6 +31,15 @@ view StatementScreen(id: Text) at "/families/{id}/statement" in Shell {
   </header>
   <h2>"{say(:statement)} · {locale.moment_date(@opened_at)}"</h2>
   <LineTable lines={@sheet.lines.filter(line => line.stage is not :withdrawn)}/>
+  if @sheet.figures.has_bills {
+    <section class="stack">
+      <h2>{say(:bills)}</h2>
+      <ShortNotice short_by={@sheet.short_by}/>
+      <ul class="lines side-by-side">
+        for bill in @sheet.bills { <BillCard bill={bill}/> }
+      </ul>
+    </section>
+  }
   <div class="with-sum">
     <Essentials sheet={@sheet}/>
     <MoneySum figures={@sheet.figures}/>

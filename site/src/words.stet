@@ -22,6 +22,9 @@ pub table Say                            | text: Literal? {
   held_back                              | `Held back`
   held_back_hint                         | `To buy the essentials that are still missing.`
   capped_hint(cost: Text)                | `The missing essentials cost {cost}, so all that remains is held back.`
+  kept_for_bills                         | `Kept for bills`
+  kept_hint                              | `To pay what is still unpaid on the bills.`
+  kept_capped_hint(unpaid: Text)         | `The bills need {unpaid}, so all that remains after the essentials is kept.`
   free                                   | `Free to hand over`
   of_allowance(allowance: Text)          | `from an allowance of {allowance}`
   how_it_adds_up                         | `How it adds up`
@@ -32,6 +35,20 @@ pub table Say                            | text: Literal? {
   have_arrived                           | `Arrived`
   count_of(count: Int, needed: Int)      | `{count} of {needed} received`
   unconfirmed(count: Int)                | `Not confirmed yet: {count}`
+
+  // The bills
+  bills                                  | `Bills`
+  short_by(amount: Text)                 | `The bills are short by {amount}.`
+  due_on(date: Text)                     | `Due date: {date}`
+  unpaid(amount: Text)                   | `Unpaid: {amount}`
+  payment_of(amount: Text)               | `Payment of {amount}`
+  added_by(name: Text)                   | `Added by {name}`
+  cancelled_by(name: Text)               | `Cancelled by {name}`
+  bill_cancelled                         | `Cancelled`
+  bill_questioned                        | `Questioned`
+  bill_overdue                           | `Overdue`
+  bill_due                               | `Due`
+  bill_paid                              | `Paid`
 
   // The lines
   for_you                                | `For you`

@@ -1,0 +1,69 @@
+// One bill, with where it stands and what has been paid toward it.
+import icons { Icon }
+import locale
+import ../../share/money { Money }
+import ../../src/bill { Standing }
+import ../../src/shown_bills { ShownBill }
+import ./calendar { has_passed }
+import ./line_card { StageBadge }
+import ./parts { dollars }
+import ./words { Say, say }
+
+pub view BillCard(bill: ShownBill) {
+  live is_late = has_passed(bill.terms.due)
+
+  <li class="bill is-{bill.standing.name}">
+    <div class="top">
+      <span class="picture"><Icon name={icons.receipt_text}/></span>
+      <h3><bdi>{bill.terms.title}</bdi></h3>
+      <b class="price">{dollars(bill.terms.amount)}</b>
+      <p class="about">{say(:due_on(locale.date(bill.terms.due)))}</p>
+    </div>
+    <p class="row standing">
+      <span class="badge {tone(bill.standing, @is_late)}">{say(label(bill.standing, @is_late))}</span>
+      <span class="end unpaid">{say(:unpaid(dollars(bill.unpaid)))}</span>
+    </p>
+    if not bill.payments.is_empty() {
+      <ul class="payments">
+        for i, payment in bill.payments key i {
+          <li class="row">
+            <span>"{say(:payment_of(dollars(payment.amount)))} · {locale.date(payment.date)}"</span>
+            <StageBadge stage={payment.stage}/>
+          </li>
+        }
+      </ul>
+    }
+    <small><b>{say(:added_by(bill.added_by))}</b>" · {locale.date_time(bill.added_at)}"</small>
+    if bill.cancellation is some(cancellation) {
+      <div class="note">
+        <small>
+          <b>{say(:cancelled_by(cancellation.name))}</b>" · {locale.date_time(cancellation.at)}"
+        </small>
+        <p><bdi>{cancellation.reason}</bdi></p>
+      </div>
+    }
+  </li>
+}
+
+table label(standing: Standing, is_late: Bool) -> Say {
+  :cancelled     | _     => :bill_cancelled
+  :questioned    | _     => :bill_questioned
+  :due           | true  => :bill_overdue
+  :due           | false => :bill_due
+  :being_checked | _     => :being_checked
+  :paid          | _     => :bill_paid
+}
+
+table tone(standing: Standing, is_late: Bool) -> Literal {
+  :cancelled     | _     => "muted"
+  :questioned    | _     => "danger"
+  :due           | true  => "danger"
+  :due           | false => "warning"
+  :being_checked | _     => "hue-1"
+  :paid          | _     => "success"
+}
+
+// Shows nothing if there's enough for every bill.
+pub view ShortNotice(short_by: Money) {
+  if short_by > 0 { <p class="alert danger short">{say(:short_by(dollars(short_by)))}</p> }
+}

@@ -1,0 +1,137 @@
+// What the screens show of bills. Each scene starts with $810 held back and $1,190 free.
+import test_tabs { BrowserTab, css, open_blank_tab }
+import server/scenarios { becomes_true, wait }
+import ./access { Part }
+import ./account { sign_in_by_form }
+import ./agency { Agency }
+import ./bill { rent, terms_of }
+import ./line { handover, payment }
+import ./lines { attempt }
+import ./main { play }
+import ./sheets { shown_sum }
+
+with scenarios, test_tabs
+
+fn open_bills(agency: Agency, part: Part) -> BrowserTab {
+  tab = agency.acting_as(part).open_tab("/families/{agency.family_id}")
+  tab.click("Bills")
+  tab
+}
+
+pub fn open_in(zone: Str, name: Str) -> BrowserTab {
+  tab = open_blank_tab(browser: "{name} in {zone}")
+  tab.set_time_zone(zone)
+  tab.visit("/")
+  sign_in_by_form(tab, name, "a-password")
+  tab
+}
+
+// Each bill's name, due date, status and what's unpaid.
+pub fn shown_bills(tab: BrowserTab) -> List<Text> {
+  tab.texts(css(".bill :is(h3, .about, .standing > span)")).chunks(4).map(it => it.join(" | "))
+}
+
+// What's held back, kept for bills and free.
+fn split(tab: BrowserTab) -> Text { tab.texts(css(".sum .amount"))[5..].join(" | ") }
+
+fn shortness(tab: BrowserTab) -> List<Text> { tab.texts(css(".short")) }
+
+test "the rent is kept out of what's free, for everyone to see, and can't be handed over" {
+  play(() => {
+    agency = Agency.for_bills()
+    expect not agency.amal.open_tab("/").screen().lower_ascii().contains("bills")
+    _ = agency.add_bill(rent())
+    for part in Part.all {
+      tab = open_bills(agency, part)
+      expect split(tab) == "− $810.00 | − $700.00 | $490.00" and shortness(tab) == []
+      expect tab.texts(css(".legend li"))
+        == ["Held back $810.00", "Kept for bills $700.00", "Free to hand over $490.00"]
+      expect shown_bills(tab) == ["Rent | Due date: Apr 1, 2027 | Due | Unpaid: $700.00"]
+    }
+
+    refusal = "That's more than the $490.00 that's free to hand over."
+    expect agency.enter(handover(490.01)) fails e and e.message == refusal
+    desk = open_bills(agency, :caseworker)
+    desk.click("Hand over money")
+    expect desk.is_visible(
+      "$490.00 is free, $810.00 is held back for essentials, and $700.00 is kept for bills."
+    )
+    desk.type("Amount ($)", "490.01")
+    desk.click("Add to the sheet")
+    expect desk.is_visible(refusal)
+    desk.type("Amount ($)", "490")
+    desk.click("Add to the sheet")
+    desk.click("All lines")
+    expect desk.texts(css(".line :is(.price, .alert)")) == ["$490.00"]
+  })
+}
+
+test "a bill that's added after a handover is short, and the handover can only be lowered" {
+  play(() => {
+    agency = Agency.for_bills()
+    id = agency.enter(handover(1_190))
+    _ = agency.add_bill(rent())
+    home = agency.amal.open_tab("/")
+    expect split(home) == "− $810.00 | − $0.00 | $0.00"
+    expect shortness(home) == ["The bills are short by $700.00."]
+    expect home.texts(css(".line .alert")) == ["This uses $700.00 of the money for bills."]
+
+    expect agency.correct(id, handover(1_190.01)) fails e and e.kind is :invalid
+    agency.correct(id, handover(1_000))
+    home.reload()
+    expect split(home) == "− $810.00 | − $190.00 | $0.00"
+    expect home.is_visible(
+      "The bills need $700.00, so all that remains after the essentials is kept."
+    )
+    expect home.texts(css(".line .alert")) == ["This uses $510.00 of the money for bills."]
+
+    attempt(agency, agency.amal, id, :confirm)
+    attempt(agency, agency.sue, id, :accept)
+    home.reload()
+    expect shortness(home) == ["The bills are short by $510.00."]
+  })
+}
+
+test "the statement has the bills, their payments, and the same sum as the sheet" {
+  play(() => {
+    agency = Agency.for_bills()
+    (id, gas) = (agency.add_bill(rent(1_500)), agency.add_bill(terms_of("Gas", 40, "2027-02-28")))
+    _ = agency.accepted(payment(id, 300))
+    attempt(agency, agency.cam, agency.enter(payment(id, 25)), :withdraw)
+    agency.cancel_bill(gas)
+
+    tab = agency.amal.open_tab("/")
+    on_sheet = shown_sum(tab)
+    tab.click("Statement")
+    expect shown_sum(tab) == on_sheet and shortness(tab) == ["The bills are short by $310.00."]
+    expect shown_bills(tab) == [
+      "Gas | Due date: Feb 28, 2027 | Cancelled | Unpaid: $0.00",
+      "Rent | Due date: Apr 1, 2027 | Due | Unpaid: $1,200.00",
+    ]
+    expect tab.texts(css(".payments li > span")) == [
+      "Payment of $300.00 · Mar 1, 2027",
+      "Accepted",
+      "Payment of $25.00 · Mar 1, 2027",
+      "Withdrawn",
+    ]
+    expect tab.texts(css(".bill small")).map(it => Text(it.cut_text(", 9:").0)) == [
+      "Added by cam · Mar 1, 2027",
+      "Cancelled by sue · Mar 1, 2027",
+      "Added by cam · Mar 1, 2027",
+    ]
+    expect tab.texts(css(".bill .note p")) == ["The landlord waived it."]
+  })
+}
+
+test "a bill turns overdue at the viewer's own midnight, on a page that's left open" {
+  play(() => {
+    agency = Agency.for_bills()
+    _ = agency.add_bill(terms_of("Gas", 40, "2027-03-01"))
+    tab = open_in("Pacific/Kiritimati", "amal")  // It's just after 11 at night there.
+    tab.click("Bills")
+    wait(50m)
+    expect tab.texts(css(".standing .badge")) == ["Due"]
+    wait(12m)
+    expect tab.texts(css(".standing .badge")) == ["Overdue"]
+  })
+}
