@@ -3,9 +3,9 @@ import test_tabs { BrowserTab, css, open_blank_tab }
 import server/scenarios { becomes_true, wait }
 import ./access { Part }
 import ./account { sign_in_by_form }
-import ./agency { Agency }
+import ./agency { Agency, listed }
 import ./bill { rent, terms_of }
-import ./line { handover, payment }
+import ./line { goods, handover, payment }
 import ./lines { attempt }
 import ./main { play }
 import ./sheets { shown_sum }
@@ -133,5 +133,84 @@ test "a bill turns overdue at the viewer's own midnight, on a page that's left o
     expect tab.texts(css(".standing .badge")) == ["Due"]
     wait(12m)
     expect tab.texts(css(".standing .badge")) == ["Overdue"]
+  })
+}
+
+// ## Adding and cancelling
+
+fn start_a_bill(desk: BrowserTab, amount: Str, due: Str) {
+  desk.click("Add a bill")
+  desk.type("What it's for", "Rent")
+  desk.type("Amount ($)", amount)
+  desk.type("Due date", due)
+}
+
+test "three months of rent run short, less so after a donation, and less again once one is cancelled" {
+  play(() => {
+    agency = Agency.for_bills()
+    desk = agency.cam.open_tab("/families/{agency.family_id}")
+    start_a_bill(desk, "700", "2027-03-31")
+    desk.type("Repeat", "Monthly, 3 bills in all")
+    desk.click("Add the bill")
+    desk.click("Bills")
+    expect desk.texts(css(".bill .about"))
+      == ["Due date: Mar 31, 2027", "Due date: Apr 30, 2027", "Due date: May 31, 2027"]
+    expect split(desk) == "− $810.00 | − $1,190.00 | $0.00"
+    expect shortness(desk) == ["The bills are short by $910.00."]
+
+    sofa = agency.enter(goods("Sofa", 1, :donated, listed(agency.sue, "Sofa").id))
+    desk.reload()
+    expect split(desk) == "− $810.00 | − $1,190.00 | $0.00"
+    expect shortness(desk) == ["The bills are short by $730.00."]
+
+    attempt(agency, agency.amal, sofa, :confirm)
+    office = open_bills(agency, :supervisor)
+    expect split(office) == "− $630.00 | − $1,370.00 | $0.00"
+    expect shortness(office) == ["The bills are short by $730.00."]
+    expect not office.is_visible("Add a bill")
+    office.click("Cancel Rent, due May 31, 2027")
+    office.type("Why is it cancelled?", "They move in May.")
+    office.click("Cancel the bill")
+    expect office.count(css("dialog")) == 0 and office.count(css(".bill button")) == 2
+
+    home = open_bills(agency, :family)
+    expect split(home) == "− $630.00 | − $1,370.00 | $0.00"
+    expect shortness(home) == ["The bills are short by $30.00."]
+    expect shown_bills(home)[2] == "Rent | Due date: May 31, 2027 | Cancelled | Unpaid: $0.00"
+    expect home.texts(css(".bill .note :is(b, p)")) == ["Cancelled by sue", "They move in May."]
+    expect home.count(css(".bill button")) == 0 and not home.is_visible("Add a bill")
+  })
+}
+
+test "the form takes a due date within a year of the caseworker's own date" {
+  (zone, too_early, first, last, too_late) = each(
+    ("Pacific/Honolulu", "2026-02-27", "2026-02-28", "2028-02-28", "2028-02-29"),
+    ("Africa/Nairobi", "2026-02-28", "2026-03-01", "2028-03-01", "2028-03-02"),
+  )
+  play(() => {
+    agency = Agency.for_bills()
+    desk = open_in(zone, "cam")
+    desk.visit("/families/{agency.family_id}")
+    for (refused, taken) in [(too_early, first), (too_late, last)] {
+      start_a_bill(desk, "10", refused)
+      desk.click("Add the bill")
+      desk.type("Due date", taken)
+      desk.click("Add the bill")
+    }
+
+    expect agency.sheet().bills.map(it => "{it.terms.due}") == [Text(first), Text(last)]
+  })
+}
+
+test "a year of bills is added once, whatever the network does" {
+  play(() => {
+    agency = Agency.for_bills()
+    desk = agency.cam.open_tab("/families/{agency.family_id}")
+    start_a_bill(desk, "700", "2027-04-01")
+    desk.type("Repeat", "Monthly, 12 bills in all")
+    desk.set_network(each(:lost_request(1), :lost_reply(1), :repeat(5s)))
+    desk.click("Add the bill")
+    wait(1m)
+    expect agency.sheet().bills.size == 12 and desk.count(css("dialog")) == 0
   })
 }

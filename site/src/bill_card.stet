@@ -9,7 +9,7 @@ import ./line_card { StageBadge }
 import ./parts { dollars }
 import ./words { Say, say }
 
-pub view BillCard(bill: ShownBill) {
+pub view BillCard(bill: ShownBill, children: view()) {
   live is_late = has_passed(bill.terms.due)
 
   <li class="bill is-{bill.standing.name}">
@@ -42,6 +42,7 @@ pub view BillCard(bill: ShownBill) {
         <p><bdi>{cancellation.reason}</bdi></p>
       </div>
     }
+    children()
   </li>
 }
 

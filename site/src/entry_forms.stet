@@ -11,18 +11,21 @@ import ../../src/sheet { Figures }
 import ../../src/sheets { ShownNeed, ShownSheet }
 import ../../src/shown_bills { ShownBill }
 import ../../src/shown_lines { ShownLine }
+import ./bill_forms { NewBill }
 import ./calendar { today }
 import ./entry_fields { GoodsFields, HandoverFields }
 import ./parts { FormButtons, FormDialog, dollars }
 
-type Form = goods | handover
+type Form = goods | handover | bill
 
 pub view EntryButtons(sheet: ShownSheet) {
   var open: Form? = none
 
+  <button on.click={@open = :bill}><Icon name={icons.receipt_text}/>"Add a bill"</button>
   <button on.click={@open = :handover}><Icon name={icons.banknote}/>"Hand over money"</button>
   <button class="primary" on.click={@open = :goods}><Icon name={icons.plus}/>"Add an item"</button>
   if @open == :goods { <NewGoods sheet={sheet} on.close={@open = none}/> }
+  if @open == :bill { <NewBill family_id={sheet.id} on.close={@open = none}/> }
   if @open == :handover { <NewHandover sheet={sheet} on.close={@open = none}/> }
 }
 

@@ -3,6 +3,7 @@
 import widgets/tabs
 import ../../src/sheets { ShownSheet }
 import ./bill_card { BillCard }
+import ./bill_forms { BillButtons }
 import ./line_card { LineCard }
 import ./need_views { Essentials }
 import ./words { say }
@@ -79,7 +80,7 @@ view ForYou(sheet: ShownSheet) {
 
 view Bills(sheet: ShownSheet) {
   <ul class="lines">
-    for bill in sheet.bills { <BillCard bill={bill}/> }
+    for bill in sheet.bills { <BillCard bill={bill}><BillButtons family_id={sheet.id} bill={bill}/></BillCard> }
   </ul>
 }
 
