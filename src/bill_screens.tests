@@ -12,7 +12,7 @@ import ./sheets { shown_sum }
 
 with scenarios, test_tabs
 
-fn open_bills(agency: Agency, part: Part) -> BrowserTab {
+pub fn open_bills(agency: Agency, part: Part) -> BrowserTab {
   tab = agency.acting_as(part).open_tab("/families/{agency.family_id}")
   tab.click("Bills")
   tab
@@ -32,9 +32,9 @@ pub fn shown_bills(tab: BrowserTab) -> List<Text> {
 }
 
 // What's held back, kept for bills and free.
-fn split(tab: BrowserTab) -> Text { tab.texts(css(".sum .amount"))[5..].join(" | ") }
+pub fn split(tab: BrowserTab) -> Text { tab.texts(css(".sum .amount"))[5..].join(" | ") }
 
-fn shortness(tab: BrowserTab) -> List<Text> { tab.texts(css(".short")) }
+pub fn shortness(tab: BrowserTab) -> List<Text> { tab.texts(css(".short")) }
 
 test "the rent is kept out of what's free, for everyone to see, and can't be handed over" {
   play(() => {

@@ -4,7 +4,7 @@ import server/scenarios { checkpoint }
 import ./account { mailed_code, signed_in }
 import ./agency { Agency }
 import ./bill { rent }
-import ./line { goods }
+import ./line { goods, payment }
 import ./lines { attempt }
 import ./main { play }
 import ./sign_ins
@@ -88,5 +88,22 @@ test "a bill, what's kept for it and what it's short by are in each language" {
     home.click(bills)
     expect home.texts(css(".standing .badge")) == [Text(due)]
     expect home.has_text(css(".sum"), kept) and home.has_text(css(".short"), short)
+  })
+}
+
+test "a family can say that a bill was paid in each language" {
+  (language, yes, toward) = each(
+    ("es", "Sí, se pagó", "Para la factura: Rent"),
+    ("fr", "Oui, cela a été payé", "Pour la facture"),
+    ("uk", "Так, це сплачено", "За рахунком: Rent"),
+    ("ar", "نعم، تم الدفع", "للفاتورة"),
+  )
+  play(() => {
+    agency = Agency()
+    id = agency.enter(payment(agency.add_bill(rent()), 300))
+    home = agency.amal.open_tab("/?lang={language}")
+    expect home.has_text(css(".line .about"), toward)
+    home.click("{yes}: Rent × 1")
+    expect agency.line(id).stage is :confirmed
   })
 }

@@ -52,6 +52,7 @@
   "site/src/words.Say.card: Prepaid card": "بطاقة مسبقة الدفع",
   "site/src/words.Say.transfer: Bank transfer": "تحويل بنكي",
   "site/src/words.Say.counts_toward: On the list: {name}, {price} each": "في القائمة: {name}، {price} للقطعة",
+  "site/src/words.Say.toward_bill: For the bill: {name}, due {date}": "للفاتورة: {name}، تاريخ الاستحقاق {date}",
   "site/src/words.Say.uses_essentials_money: This uses {amount} of the money for essentials.": "هذا يستهلك {amount} من المال المخصص للأساسيات.",
   "site/src/words.Say.uses_bills_money: This uses {amount} of the money for bills.": "هذا يستهلك {amount} من المال المخصص للفواتير.",
   "site/src/words.Say.see_receipt: See the receipt": "عرض الإيصال",
@@ -65,6 +66,7 @@
   "site/src/words.Say.did_these_reach_you: Did these reach you?": "هل وصلتكم هذه الأشياء؟",
   "site/src/words.Say.say_yes_only: Say yes only to what you really received.": "قولوا نعم فقط لما استلمتموه فعلًا.",
   "site/src/words.Say.we_got_it: Yes, we got it": "نعم، استلمناه",
+  "site/src/words.Say.it_was_paid: Yes, it was paid": "نعم، تم الدفع",
   "site/src/words.Say.something_wrong: Something is wrong": "هناك مشكلة",
   "site/src/words.Say.what_is_wrong: What is wrong?": "ما المشكلة؟",
   "site/src/words.Say.tell_us_more: Tell us more if you wish, in any language": "أخبرونا بالمزيد إن أردتم، بأي لغة",

@@ -52,6 +52,7 @@
   "site/src/words.Say.card: Prepaid card": "Tarjeta prepagada",
   "site/src/words.Say.transfer: Bank transfer": "Transferencia bancaria",
   "site/src/words.Say.counts_toward: On the list: {name}, {price} each": "En la lista: {name}, {price} por unidad",
+  "site/src/words.Say.toward_bill: For the bill: {name}, due {date}": "Para la factura: {name}, con fecha de pago {date}",
   "site/src/words.Say.uses_essentials_money: This uses {amount} of the money for essentials.": "Esto usa {amount} del dinero para las cosas básicas.",
   "site/src/words.Say.uses_bills_money: This uses {amount} of the money for bills.": "Esto usa {amount} del dinero para las facturas.",
   "site/src/words.Say.see_receipt: See the receipt": "Ver el recibo",
@@ -65,6 +66,7 @@
   "site/src/words.Say.did_these_reach_you: Did these reach you?": "¿Recibieron estas cosas?",
   "site/src/words.Say.say_yes_only: Say yes only to what you really received.": "Digan que sí solo a lo que de verdad recibieron.",
   "site/src/words.Say.we_got_it: Yes, we got it": "Sí, lo recibimos",
+  "site/src/words.Say.it_was_paid: Yes, it was paid": "Sí, se pagó",
   "site/src/words.Say.something_wrong: Something is wrong": "Algo no está bien",
   "site/src/words.Say.what_is_wrong: What is wrong?": "¿Qué no está bien?",
   "site/src/words.Say.tell_us_more: Tell us more if you wish, in any language": "Cuéntenos más si quiere, en cualquier idioma",

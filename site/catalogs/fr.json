@@ -52,6 +52,7 @@
   "site/src/words.Say.card: Prepaid card": "Carte prépayée",
   "site/src/words.Say.transfer: Bank transfer": "Virement bancaire",
   "site/src/words.Say.counts_toward: On the list: {name}, {price} each": "Sur la liste : {name}, {price} l’unité",
+  "site/src/words.Say.toward_bill: For the bill: {name}, due {date}": "Pour la facture : {name}, échéance le {date}",
   "site/src/words.Say.uses_essentials_money: This uses {amount} of the money for essentials.": "Ceci utilise {amount} de l’argent prévu pour les objets essentiels.",
   "site/src/words.Say.uses_bills_money: This uses {amount} of the money for bills.": "Ceci utilise {amount} de l’argent prévu pour les factures.",
   "site/src/words.Say.see_receipt: See the receipt": "Voir le reçu",
@@ -65,6 +66,7 @@
   "site/src/words.Say.did_these_reach_you: Did these reach you?": "Avez-vous reçu ceci ?",
   "site/src/words.Say.say_yes_only: Say yes only to what you really received.": "Dites oui seulement pour ce que vous avez vraiment reçu.",
   "site/src/words.Say.we_got_it: Yes, we got it": "Oui, nous l’avons reçu",
+  "site/src/words.Say.it_was_paid: Yes, it was paid": "Oui, cela a été payé",
   "site/src/words.Say.something_wrong: Something is wrong": "Il y a un problème",
   "site/src/words.Say.what_is_wrong: What is wrong?": "Quel est le problème ?",
   "site/src/words.Say.tell_us_more: Tell us more if you wish, in any language": "Dites-en plus si vous voulez, dans la langue de votre choix",

@@ -52,6 +52,7 @@
   "site/src/words.Say.card: Prepaid card": "Передплачена картка",
   "site/src/words.Say.transfer: Bank transfer": "Банківський переказ",
   "site/src/words.Say.counts_toward: On the list: {name}, {price} each": "У списку: {name}, {price} за одиницю",
+  "site/src/words.Say.toward_bill: For the bill: {name}, due {date}": "За рахунком: {name}, термін оплати {date}",
   "site/src/words.Say.uses_essentials_money: This uses {amount} of the money for essentials.": "На це йде {amount} із грошей на необхідні речі.",
   "site/src/words.Say.uses_bills_money: This uses {amount} of the money for bills.": "На це йде {amount} із грошей на оплату рахунків.",
   "site/src/words.Say.see_receipt: See the receipt": "Переглянути квитанцію",
@@ -65,6 +66,7 @@
   "site/src/words.Say.did_these_reach_you: Did these reach you?": "Ви це отримали?",
   "site/src/words.Say.say_yes_only: Say yes only to what you really received.": "Кажіть «так» лише про те, що справді отримали.",
   "site/src/words.Say.we_got_it: Yes, we got it": "Так, отримали",
+  "site/src/words.Say.it_was_paid: Yes, it was paid": "Так, це сплачено",
   "site/src/words.Say.something_wrong: Something is wrong": "Щось не так",
   "site/src/words.Say.what_is_wrong: What is wrong?": "Що не так?",
   "site/src/words.Say.tell_us_more: Tell us more if you wish, in any language": "За бажанням розкажіть більше, будь-якою мовою",

@@ -12,6 +12,7 @@ pub view AnswerButtons(line: ShownLine) {
   live decision = calls.deciding_on(line.version)
   live title = line_words.title(line.entry)
   live is_ticked = not line.actions.has(:confirm)
+  live yes = say(if line.entry.bill_id() is none { :we_got_it } else { :it_was_paid })
   var is_asking = false
 
   <div class="answers">
@@ -20,10 +21,10 @@ pub view AnswerButtons(line: ShownLine) {
       class.primary={line.stage is :waiting}
       class.ticked={@is_ticked}
       disabled={@is_ticked}
-      aria-label="{say(:we_got_it)}: {@title}"
+      aria-label="{@yes}: {@title}"
       on.click={await Server.lines.confirm(@decision.seen)}
     >
-      <Icon name={icons.check}/>{say(:we_got_it)}
+      <Icon name={icons.check}/>{@yes}
     </button>
     <button aria-label="{say(:something_wrong)}: {@title}" on.click={@is_asking = true}>
       <Icon name={icons.message_circle_question_mark}/>{say(:something_wrong)}

@@ -1,10 +1,12 @@
-// The forms with which the staff add a bill and cancel one.
+// The forms with which the staff add a bill, pay it and cancel it.
 import locale
 import widgets/toasts
 import ../../share/terms { earliest_due, latest_due }
 import ../../src/bills
+import ../../src/sheets
 import ../../src/shown_bills { ShownBill }
 import ./calendar
+import ./entry_forms { NewGoods }
 import ./layout { Field }
 import ./parts { FormButtons, FormDialog }
 
@@ -46,15 +48,20 @@ pub view NewBill(family_id: Str, on.close) {
 // The server says which of these to offer.
 pub view BillButtons(family_id: Str, bill: ShownBill) {
   live about = "{bill.terms.title}, due {locale.date(bill.terms.due)}"
+  var is_paying = false
   var is_cancelling = false
 
   if bill.may_cancel {
     <div class="row">
+      if bill.may_pay {
+        <button class="small" aria-label="Pay {@about}" on.click={@is_paying = true}>"Pay"</button>
+      }
       <button class="small" aria-label="Cancel {@about}" on.click={@is_cancelling = true}>
         "Cancel"
       </button>
     </div>
   }
+  if @is_paying { <NewPayment family_id={family_id} bill={bill} on.close={@is_paying = false}/> }
   if @is_cancelling {
     <FormDialog title="Cancel: {@about}" on.close={@is_cancelling = false}>
       <form
@@ -74,4 +81,11 @@ pub view BillButtons(family_id: Str, bill: ShownBill) {
       </form>
     </FormDialog>
   }
+}
+
+// The form's warnings need the whole sheet, which the to-do list doesn't have.
+view NewPayment(family_id: Str, bill: ShownBill, on.close) {
+  live sheet = Server.sheets.get(family_id)
+
+  if @sheet is some(sheet) { <NewGoods sheet={sheet} paying={copy bill} on.close={on.close()}/> }
 }

@@ -1,36 +1,75 @@
 // The fields of a line, which the forms for entering and for correcting one share.
 import editing { Draft }
+import locale
 import time
 import ../../share/entries { Goods, Handover, Method }
-import ../../share/needs { Quantity }
+import ../../share/money { Amount }
+import ../../share/needs { Quantity, Title }
 import ../../share/shortfall { Effect, Outlook }
 import ../../src/sheets { ShownNeed }
+import ../../src/shown_bills { ShownBill }
 import ./calendar { today }
 import ./layout { Field }
 import ./line_words
 import ./parts { Warnings, dollars }
 import ./words { say }
 
-// `others` is the sheet without the line that's being written.
-pub view GoodsFields(edit goods: Draft<Goods>, needs: List<ShownNeed>, others: Outlook) {
+// `others` is the sheet without the line that's being written, and `saved_bill_id` is the bill that
+// the line already goes toward.
+pub view GoodsFields(
+  edit goods: Draft<Goods>,
+  needs: List<ShownNeed>,
+  bills: List<ShownBill>,
+  others: Outlook,
+  saved_bill_id: Text? = none,
+) {
   live chosen = needs.first_where(need => need.id == @goods.need_id.text())
+  live chosen_bill = bills.first_where(bill => bill.id == @goods.bill_id.text())
+  live offered_bills = bills.filter(bill => {
+    bill.cancellation is none or bill.id == saved_bill_id or bill.id == @goods.bill_id.text()
+  })
 
-  // Choosing an essential suggests the rest, but leaves a description that the caseworker wrote.
-  fn suggest() {
-    need = @chosen else return
+  // A choice suggests the rest, but leaves a description that the caseworker wrote.
+  fn suggest(title: Title, quantity: Quantity) {
     typed = @goods.title.text()
-    if not typed.is_blank() and not needs.any(other => other.essential.name == typed) { return }
-    @goods.title.set(need.essential.name)
-    @goods.quantity.set(Quantity.of(need.to_find) else 1)
+    was_suggested = needs.any(other => other.essential.name == typed)
+      or bills.any(other => other.terms.title == typed)
+    if not typed.is_blank() and not was_suggested { return }
+    @goods.title.set(title)
+    @goods.quantity.set(quantity)
+  }
+
+  fn choose_need() {
+    need = @chosen else return
+    @goods.bill_id.set(none)
+    suggest(need.essential.name, Quantity.of(need.to_find) else 1)
+  }
+
+  fn choose_bill() {
+    bill = @chosen_bill else return
+    @goods.need_id.set(none)
+    suggest(bill.terms.title, 1)
+    if @goods.origin.bought.value() is none and Amount.of(bill.unpaid) is some(unpaid) {
+      @goods.origin.set(:bought(unpaid))
+    }
   }
 
   <label>
     "Essential"
-    <select value={edit @goods.need_id} on.change={suggest()}>
+    <select value={edit @goods.need_id} on.change={choose_need()}>
       <option value="">"Something that isn't on the list"</option>
       for need in needs { <option value={need.id}>{option_label(need)}</option> }
     </select>
   </label>
+  if not @offered_bills.is_empty() {
+    <label>
+      "Or a bill"
+      <select value={edit @goods.bill_id} on.change={choose_bill()}>
+        <option value="">"Not toward a bill"</option>
+        for bill in @offered_bills { <option value={bill.id}>{bill_label(bill)}</option> }
+      </select>
+    </label>
+  }
   <Field label="Description" value={edit @goods.title} required/>
   <div class="field-row">
     <Field label="How many" inputmode="numeric" value={edit @goods.quantity} required/>
@@ -38,7 +77,7 @@ pub view GoodsFields(edit goods: Draft<Goods>, needs: List<ShownNeed>, others: O
   </div>
   <fieldset class="choices side-by-side" aria-label="Where it came from">
     <label><input type="radio" value="bought" checked={edit @goods.origin}/>"Bought"</label>
-    <label><input type="radio" value="donated" checked={edit @goods.origin}/>"Donated"</label>
+    <label><input type="radio" value="donated" checked={edit @goods.origin} on.change={@goods.bill_id.set(none)}/>"Donated"</label>
   </fieldset>
   if @goods.origin.bought.is_on() {
     <div class="field-row">
@@ -51,7 +90,7 @@ pub view GoodsFields(edit goods: Draft<Goods>, needs: List<ShownNeed>, others: O
       </p>
     }
     if @goods.origin.bought.value() is some(cost) and @goods.quantity.value() is some(quantity) {
-      effect = Effect { cost, need_id: @chosen?.id, quantity }
+      effect = Effect { cost, need_id: @chosen?.id, quantity, bill_id: @chosen_bill?.id }
       <Warnings used={others.plus(effect).used_by(effect)}/>
     }
   } else if @goods.origin.value() == :donated {
@@ -64,6 +103,11 @@ fn option_label(need: ShownNeed) -> Text {
   var state: Text = if need.to_find == 0 { "covered" } else { "{need.to_find} to find" }
   if need.questioned > 0 { state.add(", {need.questioned} questioned") }
   "{need.essential.name} ({state})"
+}
+
+fn bill_label(bill: ShownBill) -> Text {
+  state: Text = if bill.cancellation is none { "{dollars(bill.unpaid)} unpaid" } else { "cancelled" }
+  "{bill.terms.title}, due {locale.date(bill.terms.due)} ({state})"
 }
 
 pub view HandoverFields(edit handover: Draft<Handover>) {

@@ -4,7 +4,7 @@ import editing { Draft }
 import icons { Icon }
 import widgets/toasts
 import ../../share/entries { Entry, Goods, Handover }
-import ../../share/money { Money }
+import ../../share/money { Amount, Money }
 import ../../share/shortfall { Effect, Gap, Outlook }
 import ../../src/lines
 import ../../src/sheet { Figures }
@@ -29,25 +29,35 @@ pub view EntryButtons(sheet: ShownSheet) {
   if @open == :handover { <NewHandover sheet={sheet} on.close={@open = none}/> }
 }
 
-view NewGoods(sheet: ShownSheet, on.close) {
+// With `paying`, it starts as a payment of what's unpaid on that bill.
+pub view NewGoods(sheet: ShownSheet, paying: ShownBill? = none, on.close) {
   var opened_on = today()
-  var draft = Draft<Goods>.blank().preset((edit new) => new.date.set(@opened_on))
+  var draft = Draft<Goods>.blank().preset((edit new) => {
+    new.date.set(@opened_on)
+    if paying is some(bill) {
+      new.bill_id.set(bill.id)
+      new.title.set(bill.terms.title)
+      if Amount.of(bill.unpaid) is some(unpaid) { new.origin.set(:bought(unpaid)) }
+    }
+  })
+  live title = if paying is none { "What was bought or donated?" } else { "What was paid?" }
 
   fn save(goods: Goods) { await enter(sheet.id, :goods(goods)) }
 
-  <FormDialog title="What was bought or donated?" on.close={on.close()}>
+  <FormDialog title={@title} on.close={on.close()}>
     <form
       edits={edit @draft}
-      key={sheet.id}
+      key={paying?.id else sheet.id}
       on.submit={
         await save(form)
         form.reset()
-        on.close()
+        await on.close()
       }
     >
       <GoodsFields
         goods={edit @draft}
         needs={sheet.needs}
+        bills={sheet.bills}
         others={outlook(sheet.needs, sheet.bills, sheet.figures.remaining)}
       />
       <FormButtons submit="Add to the sheet" on.cancel={on.close()}/>
@@ -100,7 +110,7 @@ pub view Correction(line: ShownLine, needs: List<ShownNeed>, bills: List<ShownBi
       }
     >
       if @draft.goods.is_on() {
-        <GoodsFields goods={edit @draft.goods} needs={needs} others={@others}/>
+        <GoodsFields goods={edit @draft.goods} needs={needs} bills={bills} others={@others} saved_bill_id={line.entry.bill_id()}/>
       } else {
         <HandoverFields handover={edit @draft.handover}/>
       }

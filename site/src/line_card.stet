@@ -17,13 +17,15 @@ pub view LineCard(line: ShownLine, needs: List<ShownNeed>, bills: List<ShownBill
     <div class="top">
       if line.entry is :handover(_) {
         <span class="picture"><Icon name={icons.banknote}/></span>
+      } else if line.entry.bill_id() is not none {
+        <span class="picture"><Icon name={icons.receipt_text}/></span>
       } else {
         <PictureIcon picture={line.essential?.picture else :box}/>
       }
       <h3><bdi>{line_words.title(line.entry)}</bdi></h3>
       <b class="price" class.success={line.entry.is_donation()}>{line_words.price(line.entry)}</b>
       <p class="about">
-        {line_words.circumstances(line.entry)}
+        {line_words.circumstances(line.entry, bills)}
         if line.essential is some(essential) {
           " · {say(:counts_toward(item_name(essential.name), dollars(essential.list_price)))}"
         }
@@ -41,12 +43,12 @@ pub view LineCard(line: ShownLine, needs: List<ShownNeed>, bills: List<ShownBill
     </div>
     <Warnings used={line.warning}/>
     for i, event in open_notes(line.history) key i {
-      <div class="note"><Happening event={event}/></div>
+      <div class="note"><Happening event={event} bills={bills}/></div>
     }
     <details>
       <summary><StageBadge stage={line.stage}/> <span>{say(:history)}</span></summary>
       <ol class="history">
-        for i, event in line.history key i { <li><Happening event={event}/></li> }
+        for i, event in line.history key i { <li><Happening event={event} bills={bills}/></li> }
       </ol>
     </details>
     if line.must_wait { <p class="muted">{say(:must_wait)}</p> }
@@ -72,13 +74,13 @@ fn open_notes(history: [ShownEvent]) -> List<ShownEvent> {
   recent.filter(event => event.step is :replied(_) | :corrected(_) | :withdrawn(_))
 }
 
-view Happening(event: ShownEvent) {
+view Happening(event: ShownEvent, bills: List<ShownBill>) {
   <small>
     <b>{line_words.who_did_what(event)}</b>
     if event.email is some(email) { " · " <bdi>{email}</bdi> }
     " · {locale.date_time(event.at)}"
   </small>
-  if line_words.detail(event.step) is some(detail) { <p><bdi>{detail}</bdi></p> }
+  if line_words.detail(event.step, bills) is some(detail) { <p><bdi>{detail}</bdi></p> }
 }
 
 table tone(stage: Stage) -> Literal {

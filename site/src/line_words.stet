@@ -2,6 +2,7 @@
 import locale
 import ../../share/entries { Entry, Method }
 import ../../share/steps { Concern, Stage, Step }
+import ../../src/shown_bills { ShownBill }
 import ../../src/shown_lines { ShownEvent }
 import ./parts { dollars }
 import ./words { Say, item_name, say }
@@ -17,14 +18,20 @@ pub fn price(entry: Entry) -> Text {
   if entry.is_donation() { say(:donated) } else { dollars(entry.cost()) }
 }
 
-// When it came, and from where or in what form.
-pub fn circumstances(entry: Entry) -> Text {
+// When it came, from where or in what form, and toward which bill.
+pub fn circumstances(entry: Entry, bills: [ShownBill]) -> Text {
   how = match entry {
     :goods(goods) => Text(goods.source)
     :handover(handover) => say(method(handover.method))
   }
 
-  if how.is_blank() { locale.date(entry.date()) } else { "{locale.date(entry.date())} · {how}" }
+  var text = locale.date(entry.date())
+  if not how.is_blank() { text.add(" · {how}") }
+  if entry.bill_id() is some(id) and bills.first_where(it => it.id == id) is some(bill) {
+    text.add(" · {say(:toward_bill(bill.terms.title, locale.date(bill.terms.due)))}")
+  }
+
+  text
 }
 
 pub table method(of: Method) -> Say {
@@ -67,10 +74,10 @@ pub fn who_did_what(event: ShownEvent) -> Text {
 }
 
 // What was written at that step, if anything was.
-pub fn detail(step: Step) -> Text? {
+pub fn detail(step: Step, bills: [ShownBill]) -> Text? {
   match step {
     :entered(entry) | :corrected(entry) =>
-      "{title(entry)} · {price(entry)} · {circumstances(entry)}"
+      "{title(entry)} · {price(entry)} · {circumstances(entry, bills)}"
     :replied(reason) | :withdrawn(reason) | :returned(reason) => Text(reason)
     :questioned(question) => Text("{say(concern(question.concern))} {question.remark}".trim())
     :attached | :confirmed | :accepted => none

@@ -63,6 +63,7 @@ pub table Say                            | text: Literal? {
   card                                   | `Prepaid card`
   transfer                               | `Bank transfer`
   counts_toward(name: Text, price: Text) | `On the list: {name}, {price} each`
+  toward_bill(name: Text, date: Text)    | `For the bill: {name}, due {date}`
   uses_essentials_money(amount: Text)    | `This uses {amount} of the money for essentials.`
   uses_bills_money(amount: Text)         | `This uses {amount} of the money for bills.`
   see_receipt                            | `See the receipt`
@@ -78,6 +79,7 @@ pub table Say                            | text: Literal? {
   did_these_reach_you                    | `Did these reach you?`
   say_yes_only                           | `Say yes only to what you really received.`
   we_got_it                              | `Yes, we got it`
+  it_was_paid                            | `Yes, it was paid`
   something_wrong                        | `Something is wrong`
   what_is_wrong                          | `What is wrong?`
   tell_us_more                           | `Tell us more if you wish, in any language`
