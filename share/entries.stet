@@ -9,7 +9,7 @@ pub type Source = Text where it.char_count() <= 80, "Keep this to 80 characters.
 pub type Origin = bought(Amount) | donated
 
 pub data Goods {
-  need_id: Text?,  // This is none for something that isn't on the family's list.
+  need_id: Text?,         // This is none for something that isn't on the family's list.
   bill_id: Text? = none,  // A purchase that goes toward a bill, and not an essential, is a payment.
   title: Title,
   quantity: Quantity = 1,

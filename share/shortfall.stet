@@ -10,7 +10,9 @@ pub data Gap { need_id: Text, list_price: Amount, count: Int }
 // A bill's amount less its payments, which is negative in the same way if it's overpaid.
 pub data Debt { bill_id: Text, balance: Money, is_cancelled: Bool }
 
-pub fn Debt.unpaid(self) -> Money { if @is_cancelled { 0 } else { max(0, @balance) } }
+pub fn Debt.unpaid(self) -> Money {
+  if @is_cancelled { 0 } else { max(0, @balance) }
+}
 
 pub data Outlook { remaining: Money, gaps: List<Gap>, debts: List<Debt> }
 

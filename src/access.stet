@@ -153,6 +153,9 @@ pub fn Viewer.permit_on_bills(self, action: BillAction) {
   if bill_refusal(@part, action) is some(reason) { fail calls.forbidden(reason) }
 }
 
+// A payment is entered as any line is.
+pub fn Viewer.pays_bills(self) -> Bool { @part == part_for(:enter) }
+
 // What the page offers, which is what `bill_to_cancel` allows.
 pub fn Viewer.may_cancel(self, bill: Bill) -> Bool {
   bill_refusal(@part, :cancel) is none and bill.cancellation is none

@@ -9,5 +9,6 @@ pub data Bill { terms: Terms, by_id: Text, at: Moment, cancellation: Cancellatio
 // A bill on a family's sheet, with the id that its payments name.
 pub data SheetBill { id: Text, bill: Bill }
 
-// Where a bill stands. Only the page knows the viewer's date, so it says when one that's due is late.
+// Where a bill stands. Only the page knows the viewer's date, so it says when one that's due is
+// late.
 pub type Standing = cancelled | questioned | due | being_checked | paid

@@ -12,7 +12,13 @@ pub fn goods(title: Title, quantity: Quantity, origin: Origin, need_id: Text? = 
 }
 
 pub fn payment(bill_id: Str, amount: Amount, title: Title = "Rent") -> Entry {
-  :goods(Goods { need_id: none, bill_id: Text(bill_id), title, origin: :bought(amount), date: today() })
+  :goods(Goods {
+    need_id: none,
+    bill_id: Text(bill_id),
+    title,
+    origin: :bought(amount),
+    date: today(),
+  })
 }
 
 pub fn handover(amount: Amount) -> Entry { :handover(Handover { amount, date: today() }) }

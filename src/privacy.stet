@@ -2,6 +2,7 @@
 // Each function makes the same call in two worlds, and compares the replies or the refusals.
 // Add one for each new query or mutation that reads a sheet.
 import calls { Edit, Seen }
+import time
 import server/backend { Tx, User }
 import server/backend_uploads { SavedFile }
 import ../share/entries { Entry }
@@ -147,13 +148,17 @@ pub fn no_leak_by_to_do_list(user: User, one: State, other: State) -> ProofOnly<
   proof_only(identical(first, second))
 }
 
-pub fn no_leak_by_to_do_count(user: User, one: State, other: State) -> ProofOnly<Bool>
-    fails nothing {
+pub fn no_leak_by_to_do_count(
+  user: User,
+  one: State,
+  other: State,
+  today: time.Date,
+) -> ProofOnly<Bool> fails nothing {
   proved require look_alike(one, other, user.id, user.role)
   claim result
 
-  first = outcome(() => to_do.count(user, one))
-  second = outcome(() => to_do.count(user, other))
+  first = outcome(() => to_do.count(user, one, today))
+  second = outcome(() => to_do.count(user, other, today))
   proof same_viewers(user, one, other)
   proof_only(identical(first, second))
 }

@@ -227,14 +227,17 @@ pub fn Sheet.warnings(self) -> List<Shortage> {
   claim result.size == @lines.size
   claim every i, warning in result {
     warning.essentials == sheet_spec.warning(@allowance, @needs, @household, @lines, i)
-      and warning.bills == sheet_spec.bills_warning(@allowance, @needs, @household, @lines, @bills, i)
+      and warning.bills
+        == sheet_spec.bills_warning(@allowance, @needs, @household, @lines, @bills, i)
   }
 
   // Nobody is blamed for more than a line cost, or for a donation.
   claim every i, warning in result { warning.essentials + warning.bills <= @lines[i].entry.cost() }
 
   // Nor for bills that there aren't.
-  claim if @bills.is_empty() { every warning in result { warning.bills == 0 } }
+  claim if @bills.is_empty() {
+    every warning in result { warning.bills == 0 }
+  }
 
   outlook = @outlook()
   List.filled_by(@lines.size, i => @warning(outlook, i))
@@ -258,7 +261,8 @@ fn Sheet.warning(self, outlook: Outlook, at: Int) -> Shortage {
 spec fn is_debt(debt: Debt, listed: SheetBill, lines: [Line]) -> Bool {
   debt.bill_id == listed.id
     and debt.is_cancelled == (listed.bill.cancellation is not none)
-    and debt.balance == listed.bill.terms.amount - lines.sum(line => sheet_spec.paid_by(line, listed.id))
+    and debt.balance
+      == listed.bill.terms.amount - lines.sum(line => sheet_spec.paid_by(line, listed.id))
 }
 
 spec fn is_gap(gap: Gap, need: Need, household: Household, lines: [Line]) -> Bool {

@@ -127,6 +127,7 @@ pub data Summary {
   lines_for_family: Int,
   questions: Int,
   missing: Int,
+  first_unpaid: time.Date?,  // the earliest due date of a bill with something unpaid
   figures: Figures,
 }
 
@@ -163,6 +164,10 @@ pub fn summarize(db: State, viewer: Viewer) -> Summary {
     lines_for_family: sheet.lines.count(line => line.stage() is :waiting),
     questions: sheet.lines.count(line => line.has_open_question()),
     missing: sheet.needs.sum(need => sheet.missing(need)),
+    first_unpaid: sheet.bills
+      .filter(it => sheet.unpaid_on(it) > 0)
+      .map(it => it.bill.terms.due)
+      .min(),
     figures: sheet.figures(),
   }
 }

@@ -53,7 +53,7 @@ fn show(db: State, viewer: Viewer, sheet: Sheet, listed: SheetBill) -> ShownBill
       name: account.name_of(db, it.by_id),
       at: it.at,
     }),
-    may_pay: unpaid > 0 and viewer.part == access.part_for(:enter),
+    may_pay: unpaid > 0 and viewer.pays_bills(),
     may_cancel: viewer.may_cancel(bill),
   }
 }

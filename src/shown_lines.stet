@@ -27,7 +27,12 @@ pub data ShownLine {
   conflict: Text?,        // why this supervisor can't accept it, though another could
 }
 
-pub fn all(db: State, viewer: Viewer, saved: [(Text, Line)], warnings: [Shortage]) -> List<ShownLine> {
+pub fn all(
+  db: State,
+  viewer: Viewer,
+  saved: [(Text, Line)],
+  warnings: [Shortage],
+) -> List<ShownLine> {
   List.filled_by(saved.size, i => show(db, viewer, saved[i].0, saved[i].1, warnings[i]))
 }
 

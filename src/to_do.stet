@@ -1,7 +1,9 @@
-// The lines that are waiting for someone, across all of their families.
+// The lines and bills that are waiting for someone, across all of their families.
+import time
 import server/backend { User }
 import ./access { Viewer }
 import ./sheets { ShownSheet }
+import ./shown_bills { ShownBill }
 import ./state { State }
 
 // Each sheet has only those lines. The family that has waited longest comes first.
@@ -45,6 +47,36 @@ fn waiting_since(sheet: ShownSheet) -> Moment {
     else panic("a sheet is only listed if it has a line, and every line has a history")
 }
 
-export query count(user: User, db: State) -> Int {
-  access.viewers(db, access.of_user(user)).sum(viewer => viewer.turn_count(db))
+// ## Bills
+
+const days_of_notice = 7
+
+pub data DueBill { family_id: Text, family: Text, bill: ShownBill }
+
+// A caseworker's bills to pay, earliest due first. `today` is their own date.
+export query bills(user: User, db: State, today: time.Date) -> List<DueBill> {
+  viewers = access.viewers(db, access.of_user(user))
+  viewers.flat_map(viewer => due_bills(db, viewer, today)).sorted_by(it => it.bill.terms.due)
+}
+
+pub fn due_bills(db: State, viewer: Viewer, today: time.Date) -> List<DueBill> {
+  // This saves reading the lines of most sheets.
+  if not viewer.pays_bills() or not viewer.bills(db).any(it => is_near(it.bill.terms.due, today)) {
+    return []
+  }
+
+  shown_bills.all(db, viewer, viewer.sheet(db))
+    .filter(bill => bill.unpaid > 0 and is_near(bill.terms.due, today))
+    .map(bill => DueBill { family_id: viewer.family_id, family: viewer.family.details.name, bill })
+}
+
+fn is_near(due: time.Date, today: time.Date) -> Bool {
+  Int(due.day_number()) - Int(today.day_number()) <= days_of_notice
+}
+
+// ## Both
+
+export query count(user: User, db: State, today: time.Date) -> Int {
+  access.viewers(db, access.of_user(user))
+    .sum(viewer => viewer.turn_count(db) + due_bills(db, viewer, today).size)
 }

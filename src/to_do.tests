@@ -1,9 +1,12 @@
-import test_tabs { css }
+import test_tabs { BrowserTab, css }
 import server/scenarios { wait }
 import ./account { signed_in }
 import ./agency { Agency, details_for }
+import ./bill { terms_of }
+import ./bill_screens { open_bills, open_in, shown_bills }
 import ./families
-import ./line { goods }
+import ./line { goods, payment }
+import ./lines { attempt }
 import ./main { play }
 import ./people { invited }
 import ./sheets { busy_agency }
@@ -47,5 +50,85 @@ test "a question is only on the list of the family's own caseworker" {
     expect invited("dee", :caseworker).0
       .open_tab("/to-do")
       .is_visible("Nothing is waiting for you.")
+  })
+}
+
+// ## Bills
+
+// Adds four bills of $10, out of order, and returns the id of the one that's due first.
+fn add_four_bills(agency: Agency) -> Text {
+  for due in ["2027-03-09", "2027-03-01", "2027-03-08"] {
+    _ = agency.add_bill(terms_of("Gas", 10, due))
+  }
+
+  agency.add_bill(terms_of("Gas", 10, "2027-02-28"))
+}
+
+fn is_marked(tab: BrowserTab) -> Bool {
+  tab.visit("/")
+  tab.texts(css("td .badge")).has("Overdue bill")
+}
+
+test "bills that are late or due within seven days are to do, and a late one marks its family" {
+  play(() => {
+    agency = Agency.for_bills()
+    late = add_four_bills(agency)
+    expect open_bills(agency, :family).texts(css(".standing .badge"))
+      == ["Overdue", "Due", "Due", "Due"]
+
+    desk = agency.cam.open_tab("/to-do")
+    expect shown_bills(desk) == [
+      "Gas | Due date: Feb 28, 2027 | Overdue | Unpaid: $10.00",
+      "Gas | Due date: Mar 1, 2027 | Due | Unpaid: $10.00",
+      "Gas | Due date: Mar 8, 2027 | Due | Unpaid: $10.00",
+    ]
+    expect desk.texts(css("nav .badge")) == ["3"]
+      and not desk.is_visible("Nothing is waiting for you.")
+
+    office = agency.sue.open_tab("/to-do")
+    for tab in [copy office, invited("dee", :caseworker).0.open_tab("/to-do")] {
+      expect tab.is_visible("Nothing is waiting for you.") and tab.count(css("nav .badge")) == 0
+    }
+
+    expect is_marked(desk) and is_marked(office)
+    agency.cancel_bill(late)
+    expect not is_marked(desk) and not is_marked(office)
+  })
+}
+
+test "what's late and what's to do go by the viewer's own date" {
+  play(() => {
+    agency = Agency.for_bills()
+    _ = add_four_bills(agency)
+    desk = open_in("Pacific/Honolulu", "cam")  // It's just after 11 at night on 28 February there.
+    expect not is_marked(desk)
+    desk.visit("/to-do")
+    expect desk.texts(css(".standing .badge")) == ["Due", "Due"]
+      and desk.texts(css("nav .badge")) == ["2"]
+
+    wait(62m)
+    expect desk.texts(css(".standing .badge")) == ["Overdue", "Due", "Due"]
+    expect desk.texts(css("nav .badge")) == ["3"] and is_marked(desk)
+  })
+}
+
+test "a questioned bill is still late, until the rest is paid from the to-do list" {
+  play(() => {
+    agency = Agency.for_bills()
+    id = agency.add_bill(terms_of("Gas", 10, "2027-02-28"))
+    attempt(agency, agency.amal, agency.enter(payment(id, 4, "Gas")), :question)
+    okoro = agency.sue.send(Server.families.open(details_for("Okoro", agency.cam_id)))
+    _ = Agency { ..agency, family_id: okoro }.add_bill(terms_of("Water", 5, "2027-03-02"))
+
+    desk = agency.cam.open_tab("/")
+    expect is_marked(desk)
+    desk.visit("/to-do")
+    expect desk.texts(css(".bill :is(.standing .badge, a)"))
+      == ["Questioned", "Haddad", "Due", "Okoro"]
+    desk.click("Pay Gas, due Feb 28, 2027")
+    desk.click("Add to the sheet")
+    expect agency.sheet().lines[1].entry == payment(id, 6, "Gas")
+    expect desk.texts(css(".bill h3")) == ["Water"] and desk.count(css("dialog")) == 0
+    expect not is_marked(desk)
   })
 }

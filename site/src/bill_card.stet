@@ -20,7 +20,9 @@ pub view BillCard(bill: ShownBill, children: view()) {
       <p class="about">{say(:due_on(locale.date(bill.terms.due)))}</p>
     </div>
     <p class="row standing">
-      <span class="badge {tone(bill.standing, @is_late)}">{say(label(bill.standing, @is_late))}</span>
+      <span class="badge {tone(bill.standing, @is_late)}">
+        {say(label(bill.standing, @is_late))}
+      </span>
       <span class="end unpaid">{say(:unpaid(dollars(bill.unpaid)))}</span>
     </p>
     if not bill.payments.is_empty() {
@@ -66,5 +68,7 @@ table tone(standing: Standing, is_late: Bool) -> Literal {
 
 // Shows nothing if there's enough for every bill.
 pub view ShortNotice(short_by: Money) {
-  if short_by > 0 { <p class="alert danger short">{say(:short_by(dollars(short_by)))}</p> }
+  if short_by > 0 {
+    <p class="alert danger short">{say(:short_by(dollars(short_by)))}</p>
+  }
 }

@@ -36,7 +36,9 @@ pub view NewBill(family_id: Str, on.close) {
         "Repeat"
         <select name="months" value="1">
           <option value="1">"Just once"</option>
-          for months in 2..=12 { <option value="{months}">"Monthly, {months} bills in all"</option> }
+          for months in 2..=12 {
+            <option value="{months}">"Monthly, {months} bills in all"</option>
+          }
         </select>
       </label>
       <p class="muted">"A bill can't be edited. If it's wrong, cancel it and add another."</p>
@@ -61,7 +63,9 @@ pub view BillButtons(family_id: Str, bill: ShownBill) {
       </button>
     </div>
   }
-  if @is_paying { <NewPayment family_id={family_id} bill={bill} on.close={@is_paying = false}/> }
+  if @is_paying {
+    <NewPayment family_id={family_id} bill={bill} on.close={@is_paying = false}/>
+  }
   if @is_cancelling {
     <FormDialog title="Cancel: {@about}" on.close={@is_cancelling = false}>
       <form
@@ -72,8 +76,12 @@ pub view BillButtons(family_id: Str, bill: ShownBill) {
           @is_cancelling = false
         }
       >
-        <label>"Why is it cancelled?" <textarea name="reason" dir="auto" required></textarea></label>
-        <p class="muted">"The family can read this too. It can't be undone, and any payments stay."</p>
+        <label>
+          "Why is it cancelled?" <textarea name="reason" dir="auto" required></textarea>
+        </label>
+        <p class="muted">
+          "The family can read this too. It can't be undone, and any payments stay."
+        </p>
         <footer>
           <button type="button" on.click={@is_cancelling = false}>"Keep the bill"</button>
           <button class="danger">"Cancel the bill"</button>
@@ -87,5 +95,7 @@ pub view BillButtons(family_id: Str, bill: ShownBill) {
 view NewPayment(family_id: Str, bill: ShownBill, on.close) {
   live sheet = Server.sheets.get(family_id)
 
-  if @sheet is some(sheet) { <NewGoods sheet={sheet} paying={copy bill} on.close={on.close()}/> }
+  if @sheet is some(sheet) {
+    <NewGoods sheet={sheet} paying={copy bill} on.close={on.close()}/>
+  }
 }

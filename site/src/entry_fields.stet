@@ -77,7 +77,15 @@ pub view GoodsFields(
   </div>
   <fieldset class="choices side-by-side" aria-label="Where it came from">
     <label><input type="radio" value="bought" checked={edit @goods.origin}/>"Bought"</label>
-    <label><input type="radio" value="donated" checked={edit @goods.origin} on.change={@goods.bill_id.set(none)}/>"Donated"</label>
+    <label>
+      <input
+        type="radio"
+        value="donated"
+        checked={edit @goods.origin}
+        on.change={@goods.bill_id.set(none)}
+      />
+      "Donated"
+    </label>
   </fieldset>
   if @goods.origin.bought.is_on() {
     <div class="field-row">
@@ -106,7 +114,12 @@ fn option_label(need: ShownNeed) -> Text {
 }
 
 fn bill_label(bill: ShownBill) -> Text {
-  state: Text = if bill.cancellation is none { "{dollars(bill.unpaid)} unpaid" } else { "cancelled" }
+  state: Text = if bill.cancellation is none {
+    "{dollars(bill.unpaid)} unpaid"
+  } else {
+    "cancelled"
+  }
+
   "{bill.terms.title}, due {locale.date(bill.terms.due)} ({state})"
 }
 

@@ -40,6 +40,7 @@ pub view NewGoods(sheet: ShownSheet, paying: ShownBill? = none, on.close) {
       if Amount.of(bill.unpaid) is some(unpaid) { new.origin.set(:bought(unpaid)) }
     }
   })
+
   live title = if paying is none { "What was bought or donated?" } else { "What was paid?" }
 
   fn save(goods: Goods) { await enter(sheet.id, :goods(goods)) }
@@ -90,12 +91,21 @@ view NewHandover(sheet: ShownSheet, on.close) {
 
 fn what_is_free(figures: Figures) -> Text {
   (free, held_back) = (dollars(figures.free), dollars(figures.held_back))
-  if not figures.has_bills { return "{free} is free, and {held_back} is held back for essentials." }
+  if not figures.has_bills {
+    return "{free} is free, and {held_back} is held back for essentials."
+  }
+
   kept = dollars(figures.kept_for_bills)
   "{free} is free, {held_back} is held back for essentials, and {kept} is kept for bills."
 }
 
-pub view Correction(line: ShownLine, needs: List<ShownNeed>, bills: List<ShownBill>, remaining: Money, on.close) {
+pub view Correction(
+  line: ShownLine,
+  needs: List<ShownNeed>,
+  bills: List<ShownBill>,
+  remaining: Money,
+  on.close,
+) {
   live decision = calls.deciding_on(line.version)
   live others = outlook(needs, bills, remaining).minus(Effect(line.entry, line.is_questioned))
   var draft = Draft.of(line.entry)
@@ -110,7 +120,13 @@ pub view Correction(line: ShownLine, needs: List<ShownNeed>, bills: List<ShownBi
       }
     >
       if @draft.goods.is_on() {
-        <GoodsFields goods={edit @draft.goods} needs={needs} bills={bills} others={@others} saved_bill_id={line.entry.bill_id()}/>
+        <GoodsFields
+          goods={edit @draft.goods}
+          needs={needs}
+          bills={bills}
+          others={@others}
+          saved_bill_id={line.entry.bill_id()}
+        />
       } else {
         <HandoverFields handover={edit @draft.handover}/>
       }

@@ -6,6 +6,7 @@ import extra/data_table { DataTable }
 import ../../share/money { Money }
 import ../../src/families { Caseworker }
 import ../../src/sheets { Summary }
+import ./calendar { has_passed }
 import ./caseworker_views { has_gone, needs_a_caseworker }
 import ./parts { dollars }
 
@@ -16,6 +17,7 @@ data Row {
   caseworker: Text,
   is_unattended: Bool,
   has_sign_in: Bool,
+  has_overdue_bill: Bool,
   lines_for_me: Int,
   lines_for_family: Int,
   questions: Int,
@@ -35,6 +37,7 @@ fn Row.new(family: Summary, working: read List<Caseworker>?) -> Row {
     caseworker: if is_unattended { needs_a_caseworker } else { family.caseworker },
     is_unattended,
     has_sign_in: family.has_sign_in,
+    has_overdue_bill: family.first_unpaid is some(due) and has_passed(due),
     lines_for_me: family.lines_for_me,
     lines_for_family: family.lines_for_family,
     questions: family.questions,
@@ -86,6 +89,7 @@ pub view FamilyTable(summaries: List<Summary>, working: List<Caseworker>? = none
 
 view Waiting(row: Row) {
   <span>
+    if row.has_overdue_bill { <span class="badge danger">"Overdue bill"</span> " " }
     if row.lines_for_me > 0 {
       <span class="badge warning">"{row.lines_for_me} for you"</span> " "
     }

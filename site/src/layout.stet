@@ -7,6 +7,7 @@ import widgets/menus
 import widgets/toasts
 import ../../src/account { Me }
 import ../../src/to_do
+import ./calendar
 import ./languages { LanguageLinks, LanguageMenu }
 import ./sign_in { SignInAgain }
 import ./words { say }
@@ -55,7 +56,7 @@ pub view Shell(children: view()) in Layout {
 
 view StaffNav(me: Me) {
   live section = Text(router.segments().first() else "")
-  live waiting = Server.to_do.count()
+  live waiting = Server.to_do.count(calendar.date)
 
   <nav>
     <a href="/" aria-current={if @section is "" | "families" { "page" }}>

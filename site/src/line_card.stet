@@ -12,7 +12,13 @@ import ./parts { Warnings, PictureIcon, dollars }
 import ./staff_buttons { StaffButtons }
 import ./words { item_name, say }
 
-pub view LineCard(line: ShownLine, needs: List<ShownNeed>, bills: List<ShownBill>, remaining: Money, ...li) {
+pub view LineCard(
+  line: ShownLine,
+  needs: List<ShownNeed>,
+  bills: List<ShownBill>,
+  remaining: Money,
+  ...li,
+) {
   <li class="line is-{line.stage.name}" tabindex="-1" ...>
     <div class="top">
       if line.entry is :handover(_) {

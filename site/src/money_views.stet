@@ -8,12 +8,12 @@ import ./words { Say, say }
 type Share = spent | handed_over | being_checked | held_back | kept_for_bills | free
 
 table Share.label(self) -> Say {
-  :spent         => :spent
-  :handed_over   => :handed_over
-  :being_checked => :being_checked
-  :held_back     => :held_back
+  :spent          => :spent
+  :handed_over    => :handed_over
+  :being_checked  => :being_checked
+  :held_back      => :held_back
   :kept_for_bills => :kept_for_bills
-  :free          => :free
+  :free           => :free
 }
 
 fn Share.amount(self, figures: Figures) -> Money {
@@ -62,6 +62,7 @@ pub view MoneySum(figures: Figures) {
   } else {
     :held_back_hint
   }
+
   live kept_hint: Say = if figures.unpaid > figures.kept_for_bills {
     :kept_capped_hint(dollars(figures.unpaid))
   } else {
@@ -83,7 +84,9 @@ pub view MoneySum(figures: Figures) {
         <dt>{say(:remaining)}</dt><dd class="amount">{dollars(figures.remaining)}</dd>
       </div>
       <Deduction share={:held_back} hint={@held_back_hint} figures={figures}/>
-      if figures.has_bills { <Deduction share={:kept_for_bills} hint={@kept_hint} figures={figures}/> }
+      if figures.has_bills {
+        <Deduction share={:kept_for_bills} hint={@kept_hint} figures={figures}/>
+      }
       <div class="total result">
         <dt>{say(:free)}</dt><dd class="amount">{dollars(figures.free)}</dd>
       </div>

@@ -70,7 +70,12 @@ view ForYou(sheet: ShownSheet) {
   }
   <ul class="lines">
     for line in @shown key line.version.id {
-      <LineCard line={line} needs={sheet.needs} bills={sheet.bills} remaining={sheet.figures.remaining}/>
+      <LineCard
+        line={line}
+        needs={sheet.needs}
+        bills={sheet.bills}
+        remaining={sheet.figures.remaining}
+      />
     }
   </ul>
   if not sheet.lines.any(line => line.is_my_turn) {
@@ -80,14 +85,21 @@ view ForYou(sheet: ShownSheet) {
 
 view Bills(sheet: ShownSheet) {
   <ul class="lines">
-    for bill in sheet.bills { <BillCard bill={bill}><BillButtons family_id={sheet.id} bill={bill}/></BillCard> }
+    for bill in sheet.bills {
+      <BillCard bill={bill}><BillButtons family_id={sheet.id} bill={bill}/></BillCard>
+    }
   </ul>
 }
 
 view AllLines(sheet: ShownSheet) {
   <ul class="lines">
     for line in sheet.lines.reversed() key line.version.id {
-      <LineCard line={line} needs={sheet.needs} bills={sheet.bills} remaining={sheet.figures.remaining}/>
+      <LineCard
+        line={line}
+        needs={sheet.needs}
+        bills={sheet.bills}
+        remaining={sheet.figures.remaining}
+      />
     }
   </ul>
   if sheet.lines.is_empty() { <p class="empty">{say(:no_lines)}</p> }

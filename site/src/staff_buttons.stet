@@ -20,7 +20,12 @@ table Noted | action: Action | button: Str | prompt: Str                        
   withdraw  | :withdraw      | "Withdraw"  | "Why shouldn't it count?"             | "Withdraw the line"
 }
 
-pub view StaffButtons(line: ShownLine, needs: List<ShownNeed>, bills: List<ShownBill>, remaining: Money) {
+pub view StaffButtons(
+  line: ShownLine,
+  needs: List<ShownNeed>,
+  bills: List<ShownBill>,
+  remaining: Money,
+) {
   live decision = calls.deciding_on(line.version)
   live title = line_words.title(line.entry)
   var noting: Noted? = none
@@ -58,7 +63,13 @@ pub view StaffButtons(line: ShownLine, needs: List<ShownNeed>, bills: List<Shown
   </div>
   <uploads.UploadList group={line.version.id} class="receipt-progress"/>
   if @is_correcting {
-    <Correction line={line} needs={needs} bills={bills} remaining={remaining} on.close={@is_correcting = false}/>
+    <Correction
+      line={line}
+      needs={needs}
+      bills={bills}
+      remaining={remaining}
+      on.close={@is_correcting = false}
+    />
   }
   if @noting is some(step) {
     <NoteForm

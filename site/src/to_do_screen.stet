@@ -1,6 +1,9 @@
-// Every line that's waiting for a member of staff, by family.
+// Every line that's waiting for a member of staff, by family, and a caseworker's bills to pay.
 import ../../src/account
-import ../../src/to_do
+import ../../src/to_do { DueBill }
+import ./bill_card { BillCard }
+import ./bill_forms { BillButtons }
+import ./calendar
 import ./caseworker_views { CheckedCaseworker }
 import ./layout { Shell }
 import ./line_card { LineCard }
@@ -9,6 +12,7 @@ import ./parts { dollars }
 view ToDoScreen() at "/to-do" in Shell {
   live me = await Server.account.me()
   live sheets = await Server.to_do.list()
+  live bills = Server.to_do.bills(calendar.date)
 
   <title>"To do"</title>
   <hgroup>
@@ -17,11 +21,13 @@ view ToDoScreen() at "/to-do" in Shell {
       if @me.duties.has(:supervise) {
         "Lines that families have confirmed, for you to accept or return."
       } else {
-        "Lines that a family has questioned, or a supervisor has returned."
+        "Lines that a family has questioned, or a supervisor has returned, and bills to pay soon."
       }
     </p>
   </hgroup>
-  if @sheets.is_empty() { <p class="empty">"Nothing is waiting for you."</p> }
+  if @sheets.is_empty() and @bills?.is_empty() == true {
+    <p class="empty">"Nothing is waiting for you."</p>
+  }
   for sheet in @sheets key sheet.id {
     <section class="to-do">
       <div>
@@ -39,9 +45,32 @@ view ToDoScreen() at "/to-do" in Shell {
       </div>
       <ul class="lines">
         for line in sheet.lines key line.version.id {
-          <LineCard line={line} needs={sheet.needs} bills={sheet.bills} remaining={sheet.figures.remaining}/>
+          <LineCard
+            line={line}
+            needs={sheet.needs}
+            bills={sheet.bills}
+            remaining={sheet.figures.remaining}
+          />
         }
       </ul>
     </section>
   }
+  if @bills is some(bills) and not bills.is_empty() { <BillsToPay bills={bills}/> }
+}
+
+view BillsToPay(bills: List<DueBill>) {
+  <section class="to-do">
+    <div>
+      <h2>"Bills to pay"</h2>
+      <p class="muted">"Past due, or due within seven days"</p>
+    </div>
+    <ul class="lines">
+      for due in bills key due.bill.id {
+        <BillCard bill={due.bill}>
+          <a href="/families/{due.family_id}">{due.family}</a>
+          <BillButtons family_id={due.family_id} bill={due.bill}/>
+        </BillCard>
+      }
+    </ul>
+  </section>
 }
