@@ -6,9 +6,9 @@ import server/two_worlds
 import ../share/needs { Essential, Need, Title }
 import ./account { signed_in }
 import ./agency { Agency, details_for }
-import ./bill { rent }
+import ./bill { rent, terms_of }
 import ./bills
-import ./line { goods, handover, payment }
+import ./line { goods, handover, payment, today }
 import ./lines { Version, not_received }
 import ./main { play }
 import ./people { invited }
@@ -17,6 +17,7 @@ import ./essentials
 import ./families
 import ./receipts { attaching }
 import ./sheets
+import ./to_do
 
 // This fails if a user can see or change what's another's, or use what's only for staff. It finds
 // each export by itself, so keep it when you replace the example. If the app is meant to share
@@ -57,6 +58,22 @@ test "other families and caseworkers learn nothing of what's on a sheet" with sc
       () => agency.cam.post_call(
         Server.lines.enter(agency.family_id, goods("Rug", 1, :bought(40)))
       ),
+    )
+  })
+}
+
+test "other families and caseworkers learn nothing of a sheet's bills" with scenarios {
+  set_time_limit(5m)
+  two_worlds.run(play, worlds => {
+    (agency, (dee, dee_id)) = (Agency(), invited("dee", :caseworker))
+    okoro = agency.sue.send(Server.families.open(details_for("Okoro", dee_id)))
+    ada = family_member(agency.sue, okoro, "ada")
+    late = terms_of("Gas", 40, "2027-02-28")
+    _ = worlds.secretly_either(
+      owner: agency.cam,
+      outsiders: [ada, dee, anonymous()],
+      () => agency.cam.post_call(Server.bills.add(agency.family_id, rent(), 1)),
+      () => agency.cam.post_call(Server.bills.add(agency.family_id, late, 1)),
     )
   })
 }
@@ -121,7 +138,7 @@ fn set_up_users(name: Str) -> Customer {
   family_id = admin.send(Server.families.open(details_for(name, user_id)))
   family = family_member(leaver, family_id, "home-{name}")
   take_every_step(family_id, name, family, user, admin)
-  keep_bills(family_id, user)
+  keep_bills(family_id, name, user)
   change_the_list(family_id, admin)
   Customer {
     people: [family, user],
@@ -147,11 +164,13 @@ fn change_the_list(family_id: Str, supervisor: TestClient) {
   supervisor.send(Server.essentials.remove(Seen.of(Need { id, essential })))
 }
 
-// This leaves one bill that's partly paid, and one that's cancelled.
-fn keep_bills(family_id: Str, caseworker: TestClient) {
-  ids = caseworker.send(Server.bills.add(family_id, rent(70), 2))
+// This leaves one bill that's due and partly paid, and one that's cancelled.
+fn keep_bills(family_id: Str, name: Str, caseworker: TestClient) {
+  title = Title.of("{name}'s rent") else panic("that's short enough")
+  ids = caseworker.send(Server.bills.add(family_id, terms_of(title, 70, "2027-03-02"), 2))
   _ = caseworker.send(Server.lines.enter(family_id, payment(ids[0], 30)))
   caseworker.send(Server.bills.cancel(family_id, ids[1], "They're moving."))
+  _ = caseworker.send(Server.to_do.bills(today()))
 }
 
 // This leaves lines accepted, confirmed and questioned, for the test to try as other people.

@@ -21,20 +21,27 @@ export mutation add(
   access.viewer(db, access.of_change(tx), family_id).permit_on_bills(:add)
   check_due(first.due, tx.now)
 
-  var ids = List<Text>()
-  for month in 0..months {
-    id = tx.new_id()
-    terms = Terms { ..first, due: months_after(first.due, month) }
-    db.bills.insert((family_id, id), Private(family_id, Bill {
-      terms,
-      by_id: tx.user_id,
-      at: tx.now,
-    }))
-
-    ids.push(id)
-  }
-
+  series = tx.new_id()
+  ids: List<Text> = List.filled_by(months, month => "{series}-{month.zero_pad(2)}")
+  insert_monthly(edit db, tx, family_id, ids, first)
   ids
+}
+
+fn insert_monthly(edit db: State, tx: Tx, family_id: Str, ids: [Text], first: Terms) {
+  for month, id in ids {
+    // Whatever has changed is a new bill of theirs, in the caller's name.
+    invariant every key: (Text, Text) {
+      identical(db.bills.row(key), (old db).bills.row(key))
+        or (key.0 == family_id
+          and (old db).bills.row(key) is none
+          and db.saved_bill(key.0, key.1) is some(added)
+          and added == Bill { terms: added.terms, by_id: tx.user_id, at: tx.now })
+    }
+
+    terms = Terms { ..first, due: months_after(first.due, month) }
+    bill = Bill { terms, by_id: tx.user_id, at: tx.now }
+    db.bills.insert((family_id, id), Private(family_id, bill))
+  }
 }
 
 // A bill is never edited, so its id says all that the caller saw of it.

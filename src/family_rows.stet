@@ -45,7 +45,18 @@ pub fn State.bill_rows(self, family_id: Str) -> List<BillRow> {
   // It finds each of the family's bills once, in order, and nobody else's.
   claim identical(result, @saved_bill_rows(family_id))
 
-  @bills.all().under(family_id).to_list()
+  rows = @bills.all().under(family_id).to_list()
+  prove every i in 1..rows.size { rows[i - 1].0 < rows[i].0 }
+  prove every row in rows {
+    row.0.0 == family_id and identical(@bills.row(row.0), some(row.1))
+  }
+
+  prove every saved in @saved_bill_rows(family_id) {
+    any row in rows { row.0 == saved.0 }
+  }
+
+  proof same_members_sorted(rows, @saved_bill_rows(family_id), (a, b) => a.0 < b.0)
+  rows
 }
 
 pub spec fn State.saved_bill_rows(self, family_id: Str) -> [BillRow] {

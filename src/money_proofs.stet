@@ -44,6 +44,12 @@ pub fn State.put_line(edit self, family_id: Str, id: Str, line: Line) {
       == family.missing_cost((old self).other_lines(family_id, id))
   }
 
+  // Nor does it pay a bill.
+  claim if line.entry is :handover(_) {
+    sheet_spec.unpaid(@saved_bills(family_id), @saved_lines(family_id))
+      == sheet_spec.unpaid((old self).saved_bills(family_id), (old self).other_lines(family_id, id))
+  }
+
   @lines.put((family_id, id), Private(family_id, line))
   proof other_sheets_stay(old self, self, family_id, id)
   proof sum_splits(old self, family_id, id, it => taken_by(it).units)
@@ -51,6 +57,10 @@ pub fn State.put_line(edit self, family_id: Str, id: Str, line: Line) {
   proof {
     if line.entry is :handover(_) and @saved_family(family_id) is some(family) {
       a_handover_fills_nothing(old self, self, family_id, id, family)
+    }
+
+    if line.entry is :handover(_) {
+      a_handover_pays_nothing(old self, self, family_id, id, @saved_bills(family_id))
     }
   }
 }
@@ -83,6 +93,28 @@ proof fn a_handover_fills_nothing(
   } by {
     sum_splits(before, family_id, id, it => filled_by(it, need))
     sum_moves(before, after, family_id, id, it => filled_by(it, need))
+  }
+}
+
+proof fn a_handover_pays_nothing(
+  before: State,
+  after: State,
+  family_id: Str,
+  id: Str,
+  bills: [SheetBill],
+) {
+  require after.lines.differs_only_at(before.lines, (family_id, id))
+  require after.saved_line(family_id, id)?.entry is some(:handover(_))
+
+  spec lines = after.saved_lines(family_id)
+  spec others = before.other_lines(family_id, id)
+  claim sheet_spec.unpaid(bills, lines) == sheet_spec.unpaid(bills, others)
+
+  prove every listed in bills {
+    sheet_spec.unpaid_on(listed, lines) == sheet_spec.unpaid_on(listed, others)
+  } by {
+    sum_splits(before, family_id, id, it => sheet_spec.paid_by(it, listed.id).units)
+    sum_moves(before, after, family_id, id, it => sheet_spec.paid_by(it, listed.id).units)
   }
 }
 

@@ -7,8 +7,10 @@ import server/backend { Tx, User }
 import server/backend_uploads { SavedFile }
 import ../share/entries { Entry }
 import ../share/roles { Role }
-import ../share/steps { Step }
+import ../share/steps { Reason, Step }
+import ../share/terms { Months, Terms }
 import ./access
+import ./bills
 import ./lines { Version }
 import ./receipts
 import ./sheets
@@ -28,18 +30,24 @@ spec fn may_see(db: State, user_id: Str, rank: Int, family_id: Str) -> Bool {
 
 // Any sheet that the user may not see can differ in any way, or be in just one of the two worlds.
 spec fn look_alike(one: State, other: State, user_id: Str, rank: Int) -> Bool {
-  identical(one, State { ..other, families: one.families, lines: one.lines }) and every id: Text {
+  differ_only_in_sheets(one, other) and every id: Text {
     if may_see(one, user_id, rank, id) or may_see(other, user_id, rank, id) {
       have_same_sheet(one, other, id)
     }
   }
 }
 
+spec fn differ_only_in_sheets(one: State, other: State) -> Bool {
+  identical(one, State { ..other, families: one.families, lines: one.lines, bills: one.bills })
+}
+
 spec fn have_same_sheet(one: State, other: State, family_id: Str) -> Bool {
   identical(one.families.row(family_id), other.families.row(family_id))
     and identical(one.saved_rows(family_id), other.saved_rows(family_id))
+    and identical(one.saved_bill_rows(family_id), other.saved_bill_rows(family_id))
     and every id: Text {
       identical(one.lines.row((family_id, id)), other.lines.row((family_id, id)))
+        and identical(one.bills.row((family_id, id)), other.bills.row((family_id, id)))
     }
 }
 
@@ -148,6 +156,30 @@ pub fn no_leak_by_to_do_list(user: User, one: State, other: State) -> ProofOnly<
   proof_only(identical(first, second))
 }
 
+pub fn no_leak_by_due_bills(
+  user: User,
+  one: State,
+  other: State,
+  today: time.Date,
+) -> ProofOnly<Bool> fails nothing {
+  proved require look_alike(one, other, user.id, user.role)
+  claim result
+
+  first = outcome(() => to_do.bills(user, one, today))
+  second = outcome(() => to_do.bills(user, other, today))
+  proof same_viewers(user, one, other)
+  prove every viewer in access.viewers(one, access.of_user(user)) {
+    if to_do.due_bills(one, viewer, today) returns a
+        and to_do.due_bills(other, viewer, today) returns b {
+      identical(a, b)
+    }
+  } by {
+    same_due_bills(one, other, viewer, today)
+  }
+
+  proof_only(identical(first, second))
+}
+
 pub fn no_leak_by_to_do_count(
   user: User,
   one: State,
@@ -160,6 +192,19 @@ pub fn no_leak_by_to_do_count(
   first = outcome(() => to_do.count(user, one, today))
   second = outcome(() => to_do.count(user, other, today))
   proof same_viewers(user, one, other)
+  prove every viewer in access.viewers(one, access.of_user(user)) {
+    if viewer.turn_count(one) returns a and viewer.turn_count(other) returns b { a == b }
+  }
+
+  prove every viewer in access.viewers(one, access.of_user(user)) {
+    if to_do.due_bills(one, viewer, today) returns a
+        and to_do.due_bills(other, viewer, today) returns b {
+      identical(a, b)
+    }
+  } by {
+    same_due_bills(one, other, viewer, today)
+  }
+
   proof_only(identical(first, second))
 }
 
@@ -250,6 +295,46 @@ pub fn no_leak_by_other_steps(
   }))
 }
 
+pub fn no_leak_by_adding_bills(
+  caller: Tx,
+  one: State,
+  other: State,
+  id: Text,
+  first: Terms,
+  months: Months,
+) -> ProofOnly<Bool> fails nothing {
+  proved require look_alike(one, other, caller.user_id, caller.role)
+  claim result
+
+  agree(
+    one,
+    other,
+    saved => dry_run(saved, caller, (db, tx) => bills.add(edit db, edit tx, id, first, months)),
+  )
+}
+
+pub fn no_leak_by_cancelling(
+  caller: Tx,
+  one: State,
+  other: State,
+  family_id: Text,
+  id: Text,
+  reason: Reason,
+) -> ProofOnly<Bool> fails nothing {
+  proved require look_alike(one, other, caller.user_id, caller.role)
+  claim result
+
+  agree(
+    one,
+    other,
+    saved => dry_run(
+      saved,
+      caller,
+      (db, tx) => bills.cancel(edit db, edit tx, family_id, id, reason),
+    ),
+  )
+}
+
 // ## Lemmas
 
 proof fn same_viewer(user: User, one: State, other: State, id: Str) {
@@ -291,7 +376,7 @@ proof fn same_shown(user: User, one: State, other: State, id: Str) {
 }
 
 proof fn same_summary(one: State, other: State, viewer: access.Viewer) {
-  require identical(one, State { ..other, families: one.families, lines: one.lines })
+  require differ_only_in_sheets(one, other)
   require have_same_sheet(one, other, viewer.family_id)
   require identical(one.saved_family(viewer.family_id), some(viewer.family))
   claim if sheets.summarize(one, viewer) returns first
@@ -303,7 +388,7 @@ proof fn same_summary(one: State, other: State, viewer: access.Viewer) {
 }
 
 proof fn same_waiting(one: State, other: State, viewer: access.Viewer) {
-  require identical(one, State { ..other, families: one.families, lines: one.lines })
+  require differ_only_in_sheets(one, other)
   require have_same_sheet(one, other, viewer.family_id)
   require identical(one.saved_family(viewer.family_id), some(viewer.family))
   claim if to_do.waiting_for(one, viewer) returns first
@@ -314,5 +399,14 @@ proof fn same_waiting(one: State, other: State, viewer: access.Viewer) {
   prove if viewer.turn_count(one) returns a and viewer.turn_count(other) returns b { a == b }
   prove if sheets.show(one, viewer) returns a and sheets.show(other, viewer) returns b {
     identical(a, b)
+  }
+}
+
+proof fn same_due_bills(one: State, other: State, viewer: access.Viewer, today: time.Date) {
+  require differ_only_in_sheets(one, other)
+  require have_same_sheet(one, other, viewer.family_id)
+  claim if to_do.due_bills(one, viewer, today) returns first
+      and to_do.due_bills(other, viewer, today) returns second {
+    identical(first, second)
   }
 }

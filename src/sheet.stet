@@ -66,6 +66,15 @@ pub fn Sheet.unpaid(self) -> Money {
 }
 
 pub fn Sheet.standing(self, listed: SheetBill) -> Standing {
+  // A family is only told that a bill is paid if payments that they confirmed cover all of it.
+  claim if result is :paid {
+    listed.bill.terms.amount <= @lines.sum(line => if line.answer is :confirmed {
+      sheet_spec.paid_by(line, listed.id)
+    } else {
+      0
+    })
+  }
+
   if listed.bill.cancellation is not none { return :cancelled }
   if @lines.any(line => pays(line, listed.id) and line.has_open_question()) { return :questioned }
   if @unpaid_on(listed) > 0 { return :due }
@@ -253,6 +262,7 @@ fn Sheet.warning(self, outlook: Outlook, at: Int) -> Shortage {
   if line.review is :accepted | :withdrawn { return Shortage {} }
   effect = Effect(line.entry, line.answer is :questioned)
   proof minus_is_withdrawing(self, outlook, at, effect)
+  proof uses_no_more_than_it_cost(outlook, effect)
   proof shortage_is_true(self, outlook, @lines)
   proof shortage_is_true(self, outlook.minus(effect), @lines.without(at))
   outlook.used_by(effect)
@@ -296,6 +306,23 @@ proof fn shortage_is_true(sheet: Sheet, outlook: Outlook, lines: [Line]) {
     == sheet_spec.shortfall(sheet.allowance, sheet.needs, sheet.household, lines)
   claim outlook.shortage().bills
     == sheet_spec.short_by(sheet.allowance, sheet.needs, sheet.household, lines, sheet.bills)
+
+  prove every i, listed in sheet.bills {
+    outlook.debts[i].unpaid() == sheet_spec.unpaid_on(listed, lines)
+  }
+
+  prove outlook.debts.sum(debt => debt.unpaid()) == sheet_spec.unpaid(sheet.bills, lines)
+}
+
+proof fn uses_no_more_than_it_cost(outlook: Outlook, line: Effect) {
+  require line.cost >= 0 and line.quantity >= 0
+  claim outlook.used_by(line).essentials + outlook.used_by(line).bills <= line.cost
+
+  if outlook.minus(line) returns without {
+    prove outlook.debts.sum(debt => debt.unpaid()) <= without.debts.sum(debt => debt.unpaid())
+    prove outlook.gaps.sum(gap => gap.list_price * max(0, gap.count))
+      <= without.gaps.sum(gap => gap.list_price * max(0, gap.count))
+  }
 }
 
 // ## What one more line does
@@ -312,7 +339,8 @@ pub proof fn handovers_leave_enough(before: Sheet, after: Sheet, line: Line) {
   prove after.missing_cost() == before.missing_cost()
 }
 
-// Paying up to what's unpaid on a bill never changes what's free.
+// Paying up to what's unpaid on a bill never changes what's free. A bill's id is its key in the
+// store, so no other has it.
 pub proof fn payments_leave_what_is_free(before: Sheet, after: Sheet, line: Line, at: Int) {
   require 0 <= at < before.bills.size
   require every i, other in before.bills { i == at or other.id != before.bills[at].id }
@@ -323,6 +351,22 @@ pub proof fn payments_leave_what_is_free(before: Sheet, after: Sheet, line: Line
   require identical(after, Sheet { ..before, lines: after.lines })
     and after.lines == before.lines + [line]
   claim after.figures().free == before.figures().free
+
+  prove every need in before.needs { after.missing(need) == before.missing(need) }
+  prove after.missing_cost() == before.missing_cost()
+  prove every i, listed in before.bills {
+    sheet_spec.unpaid_on(listed, after.lines)
+      == sheet_spec.unpaid_on(listed, before.lines) - if i == at { charge(line) } else { 0 }
+  }
+
+  sum_differs_at(
+    before.bills,
+    at,
+    listed => sheet_spec.unpaid_on(listed, before.lines).units,
+    listed => sheet_spec.unpaid_on(listed, after.lines).units,
+  )
+  prove after.unpaid() == before.unpaid() - charge(line)
+  prove after.remaining() == before.remaining() - charge(line)
 }
 
 // Nothing that the staff write can make an essential stop being missing, without the family's tick.

@@ -47,6 +47,7 @@ export query get(user: User, db: State, id: Text) -> ShownSheet {
     result.id == id
       and result.has_true_sums(db)
       and result.has_every_line(db)
+      and result.has_every_bill(db)
       and result.has_true_warnings(db)
   }
 
@@ -57,7 +58,10 @@ export query get(user: User, db: State, id: Text) -> ShownSheet {
 export query own(user: User, db: State) -> ShownSheet? {
   claim if succeeds { result?.id == db.sign_ins.row(user.id)?.family_id }
   claim if succeeds and result is some(shown) {
-    shown.has_true_sums(db) and shown.has_every_line(db) and shown.has_true_warnings(db)
+    shown.has_true_sums(db)
+      and shown.has_every_line(db)
+      and shown.has_every_bill(db)
+      and shown.has_true_warnings(db)
   }
 
   show(db, access.viewer(db, access.of_user(user), try db.family_of(user.id)))
@@ -68,6 +72,7 @@ pub fn show(db: State, viewer: Viewer) -> ShownSheet {
   claim result.id == viewer.family_id
     and result.has_true_sums(db)
     and result.has_every_line(db)
+    and result.has_every_bill(db)
     and result.has_true_warnings(db)
 
   sheet = viewer.sheet(db)
@@ -203,6 +208,10 @@ spec fn ShownSheet.has_every_line(self, db: State) -> Bool {
   rows = db.saved_rows(@id)
   @lines.size == rows.size
     and every i, row in rows { @lines[i].describes(row.0, state.inside(row.1)) }
+}
+
+spec fn ShownSheet.has_every_bill(self, db: State) -> Bool {
+  shown_bills.are_true(@bills, db.saved_bills(@id), db.saved_lines(@id))
 }
 
 spec fn ShownSheet.has_true_warnings(self, db: State) -> Bool {

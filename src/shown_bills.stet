@@ -7,7 +7,9 @@ import ../share/terms { Terms }
 import ./access { Viewer }
 import ./account
 import ./bill { SheetBill, Standing }
+import ./line { Line }
 import ./sheet { Sheet, pays }
+import ./sheet_spec
 import ./state { State }
 
 pub data ShownCancellation { reason: Reason, name: Text, at: Moment }
@@ -30,6 +32,8 @@ pub data ShownBill {
 
 // The earliest due comes first, and then the first added.
 pub fn all(db: State, viewer: Viewer, sheet: Sheet) -> List<ShownBill> {
+  claim are_true(result, sheet.bills, sheet.lines)
+
   sheet.bills.map(listed => show(db, viewer, sheet, listed)).sorted_by(shown => shown.terms.due)
 }
 
@@ -56,4 +60,22 @@ fn show(db: State, viewer: Viewer, sheet: Sheet, listed: SheetBill) -> ShownBill
     may_pay: unpaid > 0 and viewer.pays_bills(),
     may_cancel: viewer.may_cancel(bill),
   }
+}
+
+// Each bill is listed once, earliest due first, as it was written and with what's unpaid on it.
+pub spec fn are_true(shown: [ShownBill], bills: [SheetBill], lines: [Line]) -> Bool {
+  shown.size == bills.size
+    and (every listed in bills {
+      any it in shown { it.describes(listed, lines) }
+    })
+    and (every it in shown {
+      any listed in bills { it.describes(listed, lines) }
+    })
+    and every i in 1..shown.size { shown[i - 1].terms.due <= shown[i].terms.due }
+}
+
+spec fn ShownBill.describes(self, listed: SheetBill, lines: [Line]) -> Bool {
+  @id == listed.id
+    and @terms == listed.bill.terms
+    and @unpaid == sheet_spec.unpaid_on(listed, lines)
 }

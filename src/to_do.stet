@@ -55,8 +55,21 @@ pub data DueBill { family_id: Text, family: Text, bill: ShownBill }
 
 // A caseworker's bills to pay, earliest due first. `today` is their own date.
 export query bills(user: User, db: State, today: time.Date) -> List<DueBill> {
-  viewers = access.viewers(db, access.of_user(user))
-  viewers.flat_map(viewer => due_bills(db, viewer, today)).sorted_by(it => it.bill.terms.due)
+  by_due_date(all_due(db, access.viewers(db, access.of_user(user)), today))
+}
+
+// The proof in privacy.stet needs these claims to follow the `map`.
+fn all_due(db: State, viewers: [Viewer], today: time.Date) -> List<List<DueBill>> {
+  claim result.size == viewers.size
+  claim every i, viewer in viewers {
+    due_bills(db, viewer, today) returns _ and identical(result[i], due_bills(db, viewer, today))
+  }
+
+  viewers.map(viewer => due_bills(db, viewer, today))
+}
+
+fn by_due_date(due: [List<DueBill>]) -> List<DueBill> {
+  due.flat_map(it => copy it).sorted_by(it => it.bill.terms.due)
 }
 
 pub fn due_bills(db: State, viewer: Viewer, today: time.Date) -> List<DueBill> {
@@ -77,6 +90,6 @@ fn is_near(due: time.Date, today: time.Date) -> Bool {
 // ## Both
 
 export query count(user: User, db: State, today: time.Date) -> Int {
-  access.viewers(db, access.of_user(user))
-    .sum(viewer => viewer.turn_count(db) + due_bills(db, viewer, today).size)
+  viewers = access.viewers(db, access.of_user(user))
+  viewers.sum(viewer => viewer.turn_count(db)) + all_due(db, viewers, today).sum(due => due.size)
 }
