@@ -1,5 +1,5 @@
 import test_tabs { BrowserTab, css }
-import server/scenarios { wait }
+import server/scenarios { becomes_true, wait }
 import ./account { signed_in }
 import ./agency { Agency, details_for }
 import ./bill { terms_of }
@@ -130,5 +130,18 @@ test "a questioned bill is still late, until the rest is paid from the to-do lis
     expect agency.sheet().lines[1].entry == payment(id, 6, "Gas")
     expect desk.texts(css(".bill h3")) == ["Water"] and desk.count(css("dialog")) == 0
     expect not is_marked(desk)
+  })
+}
+
+test "the list of families says what's kept for bills, on the sheets that have one" {
+  play(() => {
+    agency = Agency.for_bills()
+    _ = agency.sue.send(Server.families.open(details_for("Okoro", agency.cam_id)))
+    tab = agency.cam.open_tab("/")
+    expect not tab.is_visible("Kept for bills")
+    _ = agency.add_bill(terms_of("Rent", 700, "2027-04-01"))
+    expect becomes_true(15s, () => tab.is_visible("Kept for bills"))
+    expect tab.texts(css("tbody td")).chunks(9).map(cells => cells[6..].join(" | "))
+      == ["$810.00 | $700.00 | $490.00", "$1,000.00 |  | $0.00"]
   })
 }

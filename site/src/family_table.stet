@@ -23,6 +23,7 @@ data Row {
   questions: Int,
   missing: Int,
   held_back: Money,
+  kept_for_bills: Money?,
   free: Money,
 }
 
@@ -43,6 +44,7 @@ fn Row.new(family: Summary, working: read List<Caseworker>?) -> Row {
     questions: family.questions,
     missing: family.missing,
     held_back: family.figures.held_back,
+    kept_for_bills: if family.figures.has_bills { family.figures.kept_for_bills } else { none },
     free: family.figures.free,
   }
 }
@@ -54,6 +56,7 @@ pub view SupervisorsTable(summaries: List<Summary>) {
 }
 
 pub view FamilyTable(summaries: List<Summary>, working: List<Caseworker>? = none) {
+  live has_bills = summaries.any(family => family.figures.has_bills)
   live columns = [
     data_table.column("name", "Family"),
     data_table.column("arrived", "Arrival"),
@@ -62,8 +65,9 @@ pub view FamilyTable(summaries: List<Summary>, working: List<Caseworker>? = none
     data_table.column("questions", "Open questions"),
     data_table.column("missing", "Items missing"),
     data_table.column("held_back", "Held back"),
+    data_table.column("kept_for_bills", "Kept for bills"),
     data_table.column("free", "Free"),
-  ]
+  ].filter(column => @has_bills or column.field != "kept_for_bills")
   live table = data_table.table(
     summaries.map(family => Row(family, working)),
     row => row.id,
@@ -80,6 +84,7 @@ pub view FamilyTable(summaries: List<Summary>, working: List<Caseworker>? = none
         "waiting" => <Waiting row={row}/>
         "questions" => <span class.danger={row.questions > 0}>"{row.questions}"</span>
         "held_back" => "{dollars(row.held_back)}"
+        "kept_for_bills" => "{row.kept_for_bills.map(kept => dollars(kept)) else ""}"
         "free" => <b>{dollars(row.free)}</b>
         else => "{@table.cell_text(row, field)}"
       }
