@@ -15,13 +15,17 @@
 /* A sheet, with its sum beside it if there's room */
 .with-sum { display: grid; grid-template-columns: minmax(0, 1fr); gap: 2rem; align-items: start }
 
+/* Four tabs don't fit across a phone in every language */
+.with-sum [role=tablist] { flex-wrap: wrap; row-gap: .25rem }
+
 @media (min-width: 60rem) {
   .with-sum { grid-template-columns: minmax(0, 1fr) 23rem }
   .to-do { display: grid; grid-template-columns: 19rem minmax(0, 1fr); gap: 2rem; align-items: start }
 }
 
 .lines { display: grid; gap: .75rem; margin: 0; padding: 0; list-style: none }
-.lines.side-by-side { grid-template-columns: repeat(auto-fill, minmax(min(19rem, 100%), 1fr)); align-items: start }
+.statement-bills { margin-bottom: 2rem }
+.statement-bills .lines { grid-template-columns: repeat(auto-fill, minmax(min(19rem, 100%), 1fr)); align-items: start }
 :is(.lines, .receipt-progress):not(:has(li)) { display: none }
 
 /* A family's two answers, which are large enough for a thumb */
@@ -30,6 +34,7 @@
 .answers .ticked { border-color: transparent; background: var(--success-soft); color: var(--success); opacity: 1 }
 
 .to-do { border-top: 1px solid var(--border) }
+.to-do .whose { order: -1; justify-self: start; font-weight: 600 }
 .sign-ins { --gap: .5rem; overflow-wrap: anywhere }
 
 /* Signing in */

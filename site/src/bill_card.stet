@@ -19,12 +19,12 @@ pub view BillCard(bill: ShownBill, children: view()) {
       <b class="price">{dollars(bill.terms.amount)}</b>
       <p class="about">{say(:due_on(locale.date(bill.terms.due)))}</p>
     </div>
-    <p class="row standing">
+    <div class="row standing">
       <span class="badge {tone(bill.standing, @is_late)}">
         {say(label(bill.standing, @is_late))}
       </span>
       <span class="end unpaid">{say(:unpaid(dollars(bill.unpaid)))}</span>
-    </p>
+    </div>
     if not bill.payments.is_empty() {
       <ul class="payments">
         for i, payment in bill.payments key i {
@@ -69,6 +69,6 @@ table tone(standing: Standing, is_late: Bool) -> Literal {
 // Shows nothing if there's enough for every bill.
 pub view ShortNotice(short_by: Money) {
   if short_by > 0 {
-    <p class="alert danger short">{say(:short_by(dollars(short_by)))}</p>
+    <div class="alert danger short">{say(:short_by(dollars(short_by)))}</div>
   }
 }

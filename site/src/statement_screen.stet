@@ -32,10 +32,10 @@ view StatementScreen(id: Text) at "/families/{id}/statement" in Shell {
   <h2>"{say(:statement)} · {locale.moment_date(@opened_at)}"</h2>
   <LineTable lines={@sheet.lines.filter(line => line.stage is not :withdrawn)}/>
   if @sheet.figures.has_bills {
-    <section class="stack">
+    <section class="stack statement-bills">
       <h2>{say(:bills)}</h2>
       <ShortNotice short_by={@sheet.short_by}/>
-      <ul class="lines side-by-side">
+      <ul class="lines">
         for bill in @sheet.bills { <BillCard bill={bill}/> }
       </ul>
     </section>

@@ -67,7 +67,7 @@ view BillsToPay(bills: List<DueBill>) {
     <ul class="lines">
       for due in bills key due.bill.id {
         <BillCard bill={due.bill}>
-          <a href="/families/{due.family_id}">{due.family}</a>
+          <a class="whose" href="/families/{due.family_id}">{due.family}</a>
           <BillButtons family_id={due.family_id} bill={due.bill}/>
         </BillCard>
       }
