@@ -1,7 +1,8 @@
 # Notes
 
 ## Open questions
-None.
+- Should every bill of a monthly series be due within a year? For now only the first has to be, so the twelfth can be nearly two years away.
+- Should a correction be able to raise a payment on a cancelled bill? For now it can, since such payments "can still be corrected", and the family is asked again.
 
 ## Who may see and do what
 | Person | Sees | Does |
@@ -38,7 +39,7 @@ None.
 - What's *unpaid* on a bill is its amount, less its payments that aren't withdrawn, and never below zero. Overpaying one doesn't pay another, and a cancelled bill has nothing unpaid.
 - The amount *kept for bills* is all that's unpaid, capped at what remains after what's held back. Only the rest is free.
 - Paying up to what's unpaid on a bill never changes what's free.
-- The money available for bills is what remains, less the list price of all that's still to find, or zero if that's negative. If more is unpaid, the sheet tells everyone that the bills are *short by* the difference. If withdrawing a purchase or a handover would lower that, the line warns of that amount, wherever it would warn about essentials.
+- The money available for bills is what remains, less the list price of all that's still to find, or zero if that's negative. If more is unpaid, the sheet tells everyone that the bills are *short by* the difference. If withdrawing a purchase or a handover would lower that, the line warns of that amount, wherever a warning about essentials would appear.
 - On a sheet with no bills, nothing is kept for them, and nothing warns about them.
 - An allowance is fixed once its sheet has a line. A bill isn't a line.
 - Only a supervisor opens or changes a sheet, gives a family a sign-in, or changes the list of essentials.
@@ -67,7 +68,7 @@ None.
 - A bill is the first of these that applies: Cancelled; Questioned, if a payment has an open question; Overdue, if something is unpaid after its due date; Due, if something is unpaid; Being checked, if its accepted payments don't cover it; or Paid.
 - A bill can be cancelled even once it's paid. Its payments stay, and can be corrected to any amount. One that's moved off a cancelled bill can't be moved back.
 - "Pay" is offered while something is unpaid, and fills that in. The family's button on a payment says that it was paid. Its card names its bill and due date, and so does each entry or correction in its history.
-- A caseworker's to-do list, and the number beside it, include the bills with something unpaid that are past due or due within seven days. The list of families marks those with something unpaid past its date, even if the bill shows as Questioned. Whether a bill is late goes by the viewer's own date.
+- A caseworker's to-do list, and the number beside it, include the bills with something unpaid that are past due or due within seven days. The list of families has a column for what's kept for bills once any of them has one. It marks those with something unpaid past its date, even if the bill shows as Questioned. Whether a bill is late goes by the viewer's own date.
 - A family can change their answer until the line is withdrawn, within the limit on steps in a row.
 - A returned or questioned purchase stays set aside until it's corrected or withdrawn. Returning a line doesn't take away the family's tick.
 - A question counts as open, even on a returned line, until the caseworker replies, corrects or withdraws, or the family confirms. A line's card shows every question and return since the caseworker last answered.

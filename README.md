@@ -1,6 +1,6 @@
 # Settling-In Money Explained
 
-A caseworker's spending sheet that a newly arrived family confirms item by item. The caseworker enters what was bought, donated or handed over. The family ticks what reached them or questions it, and a supervisor accepts or returns each line. All three see the same page: which essentials are still missing, what's held back for them, and what's free to hand over.
+A caseworker's spending sheet that a newly arrived family confirms item by item. The caseworker enters what was bought, donated or handed over. The family ticks what reached them or questions it, and a supervisor accepts or returns each line. All three see the same page: which essentials are still missing, what's held back for them, what's kept for rent and other bills to come, and what's free to hand over.
 
 NOTES.md has who may do what, and the rules.
 
@@ -25,7 +25,7 @@ What a family reads is also in Spanish, French, Ukrainian and Arabic (site/catal
 
 The proofs take Stet's store and sign-in at their word, and say nothing about a call that panics.
 
-**Proved for every change that the server can make,** and checked again as each one is saved (src/state.stet and src/line_rules.stet):
+**Proved for every change that the server can make,** and checked again as each one is saved (src/state.stet, src/line_rules.stet and src/bill_rules.stet):
 - Only one of the family's own sign-ins can mark a line as confirmed or questioned. Only their caseworker can ask them again, by a correction, or by a reply if it's a question.
 - A line isn't accepted until the family has confirmed it, nor while their question stands, and a correction takes their tick away.
 - Only the family's caseworker enters, corrects or withdraws a line, and a confirmed one has to be returned first.
@@ -36,7 +36,9 @@ The proofs take Stet's store and sign-in at their word, and say nothing about a 
 - No line is deleted. Each change adds one step to its history, of the right kind, under the account that made it.
 - After 20 steps in a row on a line, a family can only take back a tick, and a caseworker can only withdraw it, until someone else takes a step.
 - A sheet never comes to more than its allowance, which is fixed once it has a line. A new release also refuses to start on a sheet that's over.
-- A handover is only added or raised if what's left would buy everything that's missing at that moment. More can be missing later, as when a family takes back a tick. A purchase has no such limit, and may use what's held back.
+- A handover is only added or raised if what's left would buy everything that's missing at that moment, and pay all that's unpaid on the bills. More can be needed later, as when a family takes back a tick or a bill is added. A purchase has no such limit, and may use what's held back or kept.
+- Only the family's caseworker adds a bill. It's never edited or deleted, and only that caseworker or a supervisor cancels it, for good. Each is recorded under the account that did it, with the time.
+- Only a purchase goes toward a bill. It's one of its own sheet's, and the purchase isn't for an essential as well. A cancelled bill gains no payments.
 - Only a supervisor changes the list of essentials, a family's details, or which accounts are a family's.
 
 **Proved about questions** (src/access.stet and src/line.stet): nothing about a line's state stops its family from questioning it, unless it's withdrawn, or their question already stands. That the question is then saved, and that a second one is only refused after 20 steps in a row, is only tested.
@@ -44,22 +46,26 @@ The proofs take Stet's store and sign-in at their word, and say nothing about a 
 **Proved about accounts:** a family's sign-in is never given to one of the staff. Apart from the admin in the server's settings, only an admin gives a role, never the family's role, and never to an account that has a family's sign-in (`give_role` in src/people.stet). Both hold because the code tests the account on every call, and a rule checks them again as the change is saved. Accounts that an earlier release saved aren't looked at.
 
 **Proved about what the page is sent** (src/sheets.stet and src/sheet.stet), against src/sheet_spec.stet, which shares no code with the sums:
-- The money on a sheet, in the list of families and in the to-do list is worked out from all of that family's saved lines, and nobody else's. So is how many of each essential is needed, missing, questioned and still to find.
+- The money on a sheet, in the list of families and in the to-do list is worked out from all of that family's saved lines and bills, and nobody else's. So is how many of each essential is needed, missing, questioned and still to find.
 - Each purchase and handover is charged just the amount on its line. That counts as spent or as handed over once it's accepted, and as being checked until then. A donation is charged nothing.
 - Confirmed goods fill their own need one for one, and no other. Unconfirmed goods fill nothing, and a withdrawn line neither fills nor costs anything.
-- The amount held back is the missing quantities times their list prices, capped at what remains, and the rest is free. So the figures add up to the allowance.
-- A sheet lists each of its lines once, with what the caseworker wrote on it.
-- On a sheet, each line that isn't accepted or withdrawn comes with just the amount by which withdrawing it would lower the shortfall, and the others with none. That's never more than the line cost. Showing it as a warning is only tested, as are the same warning on the to-do list and in the forms.
+- The amount held back is the missing quantities times their list prices, capped at what remains. What's kept for bills is all that's unpaid, capped at what remains after that, and the rest is free. So the figures add up to the allowance.
+- What's unpaid on a bill is its amount, less its own payments that aren't withdrawn, and never below zero. It's nothing once the bill is cancelled.
+- In those sums, adding a payment of up to what's unpaid on its bill never changes what's free.
+- On a sheet with no bills, all that isn't held back is free, and no line warns about bills.
+- A sheet lists each of its lines once, with what the caseworker wrote on it. It lists each of its bills once too, earliest due first, with what's unpaid on it, and has just the amount that they're short by.
+- On a sheet, each line that isn't accepted or withdrawn comes with just the amount by which withdrawing it would lower the shortfall, and the amount by which it would make the bills less short. The others come with none. Together, those are never more than the line cost. Showing them as warnings is only tested, as are the same warnings on the to-do list and in the forms.
 
 **Proved about who sees a sheet** (src/privacy.stet):
 - A family, their caseworker and any supervisor can open the family's sheet, and have it in their list.
-- For anyone else, nothing on that sheet, nor whether it exists, makes any difference to a reply or a refusal. That covers opening a sheet, the list of families, the to-do list and its count, finding a receipt or a family's accounts, and every step on a line.
+- For anyone else, nothing on that sheet, nor whether it exists, makes any difference to a reply or a refusal. That covers opening a sheet, the list of families, the to-do list with its bills and its count, finding a receipt or a family's accounts, every step on a line, and adding or cancelling a bill.
 - It covers only those calls, so a new one needs its own proof. It doesn't cover sending a receipt's file, people's names and addresses, or how long a reply takes. Nor does it cover new ids, whose gaps hint at how busy the agency is.
 
 **Checked on every change, but not proved:** only a supervisor sets someone else's name.
 
 **Only tested:**
 - Everything on the page, and the rest of what it's sent, such as a line's stage and history, whose turn it is, how many questions are open or goods unconfirmed, and what a newer list would hold back.
+- A bill's status and its list of payments, the limits on its due date, the dates of monthly ones, and which bills are on the to-do list or mark a family as late. One part is proved: the sums only call a bill paid if payments that the family confirmed cover it.
 - The address beside each tick and question, whether a family needs a caseworker, and that an essential that's added again is the same one.
 - That the right people's changes succeed, and save what they sent. src/model.tests compares the server with a plain model, on generated calls that come one at a time or all at once.
 - That the calls which the privacy proof leaves out leak nothing, and who may list, disable or remove the staff.
@@ -68,13 +74,13 @@ The proofs take Stet's store and sign-in at their word, and say nothing about a 
 **The app still can't tell whose an address is.** The supervisor who gives the sign-in vouches for that. A dishonest one could tick a line from an address of their own, but the history would show that address, and someone else would have to accept the line. An admin could still make up that colleague.
 
 ## Finding your way
-- share/ has the values that both sides use: money, essentials, entries, steps and the shortfall.
-- In src/, start with line.stet (a line's life), sheet.stet (the sums) and access.stet (who may do what). state.stet is what's saved, and routes.stet lists the files that the page calls.
+- share/ has the values that both sides use: money, essentials, entries, steps, a bill's terms and the shortfall.
+- In src/, start with line.stet (a line's life), bill.stet, sheet.stet (the sums) and access.stet (who may do what). state.stet is what's saved, and routes.stet lists the files that the page calls.
 - sheet_spec.stet says what each figure means, money_proofs.stet how saving a line moves them, and privacy.stet what stays hidden.
 - site/src/ is the page, from app.stet. words.stet has everything that a family reads.
 - package.stet limits what the server and the page can access. After changing a saved type, run `stet accept`.
 
-The page uses Stet's look, data tables, dialogs, menus, tabs, toasts, uploads and icons. Lines are cards and not a data table, since each has a conversation and large buttons, though the statement lists them in one. The combobox is left out because every list to pick from is short, and tooltips because families are mostly on phones, so each explanation is written out.
+The page uses Stet's look, data tables, dialogs, menus, tabs, toasts, uploads and icons. Lines are cards and not a data table, since each has a conversation and large buttons, though the statement lists them in one. Bills are cards too, there as well, since each has its own payments and notes. The combobox is left out because every list to pick from is short, and tooltips because families are mostly on phones, so each explanation is written out.
 
 ## Putting it online
 Stet's pages are experimental, and `stet doc KNOWN.pages` lists their known bugs.
@@ -82,6 +88,6 @@ Stet's pages are experimental, and `stet doc KNOWN.pages` lists their known bugs
 For a hosting service, run `stet release --verify --target x86_64-linux-gnu` and then `stet deploy docker`, which adds a Dockerfile and out/backup. Ship everything in out/, and give it these settings. `stet doc DEPLOY BACKUPS` has the rest.
 - HOST=0.0.0.0 serves other machines, and PORT is 8080 by default. HOSTS lists the names that people call it by, separated by commas, such as notes.example.com or a router's nas.lan or nas.fritz.box. The server refuses any other, apart from an address or a local name such as localhost.
 - STET_BEHIND_PROXY=https says that a proxy in front of it handles TLS. With no proxy, as on a local network, set it to `none`. Passwords and cookies then travel unencrypted.
-- DATA is the folder that it saves in, which has to be on a disk that lasts. After the first start, set DATA_THERE=1, so that it won't start empty if that disk is missing. Back it up with `out/backup --from FOLDER --to NEW_FOLDER`, and never with cp. Take a backup before an upgrade too, since the older release won't start again once the newer one has saved rows in a new table.
+- DATA is the folder that it saves in, which has to be on a disk that lasts. After the first start, set DATA_THERE=1, so that it won't start empty if that disk is missing. Back it up with `out/backup --from FOLDER --to NEW_FOLDER`, and never with cp. Take a backup before an upgrade too, since the older release won't start again once the newer one has saved a new table's rows or a new field.
 - ADMIN_EMAIL and ADMIN_PASSWORD add an admin. Use an address that's yours, since its mail can reset the password. If no admin can sign in, a new address adds another.
 - SMTP is the mail relay's HOST:PORT, and SMTP_LOGIN is user:password@HOST if it needs a login. MAIL_FROM is the sender's address, and SITE_URL is where a mail's links lead. Nobody can be invited without these, though SMTP=log prints each mail instead, for a trial.

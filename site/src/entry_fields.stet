@@ -90,7 +90,10 @@ pub view GoodsFields(
   if @goods.origin.bought.is_on() {
     <div class="field-row">
       <Field label="Total cost ($)" inputmode="decimal" value={edit @goods.origin.bought} required/>
-      <Field label={if @chosen_bill is none { "Shop" } else { "Paid to" }} value={edit @goods.source}/>
+      <Field
+        label={if @chosen_bill is none { "Shop" } else { "Paid to" }}
+        value={edit @goods.source}
+      />
     </div>
     if @chosen is some(need) and @goods.quantity.value() is some(quantity) {
       <p class="muted">
