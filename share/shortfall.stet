@@ -64,7 +64,7 @@ pub fn Outlook.shortage(self) -> Shortage {
   }
 }
 
-// How much of each one of the sheet's lines uses.
+// How much one of the sheet's lines uses of the money for essentials, and of the money for bills.
 pub fn Outlook.used_by(self, line: Effect) -> Shortage {
   (now, without) = (@shortage(), @minus(line).shortage())
   Shortage {
