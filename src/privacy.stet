@@ -284,6 +284,18 @@ pub fn no_leak_by_other_steps(
   proved require look_alike(one, other, caller.user_id, caller.role)
   claim result
 
+  spec family_id = seen.value.family_id
+  prove identical(
+    access.find_viewer(one, access.of_change(caller), family_id),
+    access.find_viewer(other, access.of_change(caller), family_id),
+  )
+  prove if access.find_viewer(one, access.of_change(caller), family_id) is not none {
+    identical(
+      one.lines.row((family_id, seen.value.id)),
+      other.lines.row((family_id, seen.value.id)),
+    )
+  }
+
   agree(one, other, saved => dry_run(saved, caller, (db, tx) => match step {
     :entered(_) | :corrected(_) | :attached => {}
     :replied(reason) => lines.reply(edit db, edit tx, seen, reason)
