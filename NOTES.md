@@ -1,14 +1,14 @@
 # Notes
 
 ## Open questions
-- Should every bill of a monthly series be due within a year? For now only the first has to be, so the twelfth can be nearly two years away.
-- Should a correction be able to raise a payment on a cancelled bill? For now it can, since such payments "can still be corrected", and the family is asked again.
+- Should a move be a way out of the limit of 20 steps in a row, as withdrawing is? For now it isn't, since a moved line lives on. So that's the one line which a caseworker can withdraw but not move.
+- Should the first family still be able to open the receipt of a line that was moved away? For now they can, as with a withdrawn line, though it may be the other family's. They never see one that's added later.
 
 ## Who may see and do what
 | Person | Sees | Does |
 |-|-|-|
 | A family member | Their own family's sheet | Confirms or questions each line |
-| A caseworker | The sheets of the families given to them, and the list of essentials | Enters, corrects and withdraws lines, replies to questions, and adds and cancels bills |
+| A caseworker | The sheets of the families given to them, and the list of essentials | Enters, corrects, withdraws and moves lines, replies to questions, and adds and cancels bills |
 | A supervisor | Every sheet, and the list of essentials | Accepts or returns lines, cancels bills, opens sheets, gives families their sign-ins, and keeps the list of essentials |
 | An admin | What a supervisor does, and the staff's accounts | What a supervisor does. Invites staff, gives roles and disables accounts |
 
@@ -19,15 +19,20 @@
 - A family's sign-in keeps its address, and the record of who gave it, even once it's removed.
 - A tick is for the line as the family saw it. If the line is corrected, they're asked again.
 - Only their caseworker can ask a family again, by correcting the line or by replying to their question.
-- Only the family's caseworker enters, corrects or withdraws a line, or adds or replaces its receipt. A line that has a receipt always keeps one.
-- Once the family has confirmed a line, the caseworker can only correct or withdraw it if a supervisor returns it.
-- Only a supervisor accepts or returns a line, and nobody accepts a line that they wrote.
+- Only the family's caseworker enters, corrects, withdraws or moves a line, or adds or replaces its receipt. A line that has a receipt always keeps one.
+- Once the family has confirmed a line, the caseworker can only correct, withdraw or move it if a supervisor returns it.
+- Only a supervisor accepts or returns a line, and nobody accepts a line that they wrote or moved, on any sheet that it has been on.
 - A family can question any of their lines that isn't withdrawn, and it's never accepted while that question stands. Only the limit on steps in a row stops them, and only from adding to a question that already stands.
 - An accepted line stays as it is, unless a supervisor returns it or the family questions it. A question takes away its acceptance, so it needs a new tick and a new acceptance.
-- A returned line stays returned until the caseworker replies, corrects it or withdraws it.
+- A returned line stays returned until the caseworker replies, corrects it, withdraws it or moves it.
 - A withdrawn line never changes.
+- A *move* withdraws a line from one sheet, where it stays and is marked as moved, and puts it on another of the same caseworker's. So whatever these notes say of a withdrawn line goes for the one that's left behind.
+- However often a line is moved, it never counts on two sheets. A move happens whole or not at all, and changes no third family's figures.
+- A moved line arrives as it's now written, with its date and its receipt, and waits for that family's answer. It's for the same essential if their list has it, and otherwise it's off the list. A payment arrives as a purchase toward no bill.
+- A move is refused if the line costs more than remains on the other sheet, or is a handover of more than is free there.
+- What was said about a line stays on the sheet where it was said. Only someone who may see the other sheet is told which it is, so a family never is.
 - No line is ever deleted. Each change to one is added to its history, as the step that it really was, under the name of whoever made it.
-- After 20 steps in a row on one line, a family or a caseworker has to wait for someone else to take one. The family can still take back a tick, and the caseworker can still withdraw the line, if they could before. The card says so when it leaves a button out.
+- After 20 steps in a row on one line, a family or a caseworker has to wait for someone else to take one. The family can still take back a tick, and the caseworker can still withdraw the line, if they could before. A move is one of those steps, and the count goes with the line. The card says so when it leaves a button out.
 - Donations fill needs without reducing the allowance.
 - The amount held back is the missing quantities times their list prices, capped at what remains.
 - Every cent of the allowance is spent, being checked, handed over, held back, kept for bills or free.
@@ -64,14 +69,17 @@
 - The warnings about the money for essentials and for bills follow the sheet as it changes. The forms for entering and correcting a purchase give them before the line is saved. They refuse nothing and move no figure.
 - A bill has the same limits on its name and its amount as a line, and bills may come to more than remains. Its due date is within a year of today, either way. The page goes by the caseworker's own date, and the server takes a date that's within a year of today anywhere on Earth.
 - A bill can repeat monthly, as up to 12 separate bills, each on the first one's day of the month, or on the last day of a shorter month. Only the first has to be due within a year.
-- Bills are listed earliest due first, and then in the order that they were added, on the statement too. Each shows what's unpaid, its payments, who added or cancelled it and when, and any reason. A withdrawn payment is still listed there, as withdrawn.
+- Bills are listed earliest due first, and then in the order that they were added, on the statement too. Each shows what's unpaid, its payments, who added or cancelled it and when, and any reason. A withdrawn payment is still listed there, as withdrawn or moved.
 - A bill is the first of these that applies: Cancelled; Questioned, if a payment has an open question; Overdue, if something is unpaid after its due date; Due, if something is unpaid; Being checked, if its accepted payments don't cover it; or Paid.
-- A bill can be cancelled even once it's paid. Its payments stay, and can be corrected to any amount. One that's moved off a cancelled bill can't be moved back.
+- A bill can be cancelled even once it's paid, and the caseworker needs nobody's leave. Its payments stay, and can be corrected to any amount. One that's taken off a cancelled bill can't be put back.
 - "Pay" is offered while something is unpaid, and fills that in. The family's button on a payment says that it was paid. Its card names its bill and due date, and so does each entry or correction in its history.
+- A family is asked whether a payment was paid, and with other lines beside it, one heading asks about both. Their reasons for questioning one are that it wasn't paid, that the amount looks wrong, or another question. A question keeps the words that it was asked in, whatever the line becomes. A payment only shows its quantity if that's more than one.
+- The caseworker picks the other family by name and arrival date. A card that was moved links to the line on the other sheet, with its history open. The statement leaves out a line that was moved away.
+- A line that's moved back is a new card on its first sheet, and doesn't get back a tick, a bill, or an essential that it lost on the way.
 - A caseworker's to-do list, and the number beside it, include the bills with something unpaid that are past due or due within seven days. The list of families has a column for what's kept for bills once any of them has one. It marks those with something unpaid past its date, even if the bill shows as Questioned. Whether a bill is late goes by the viewer's own date.
 - A family can change their answer until the line is withdrawn, within the limit on steps in a row.
 - A returned or questioned purchase stays set aside until it's corrected or withdrawn. Returning a line doesn't take away the family's tick.
-- A question counts as open, even on a returned line, until the caseworker replies, corrects or withdraws, or the family confirms. A line's card shows every question and return since the caseworker last answered.
+- A question counts as open, even on a returned line, until the caseworker replies, corrects, withdraws or moves it, or the family confirms. A line's card shows every question and return since the caseworker last answered.
 - The family can read every note on their lines, including a supervisor's.
 - A caseworker can add a receipt to a line, or replace it, until the line is accepted, and the family's tick stays. It's a photo or a PDF of up to 10 MB, and is shown as it was sent, with any location that the camera put in it. One that's replaced isn't kept, and the history only says that another was added.
 - A line can't be dated in the future, but can be dated before the family arrived. The page goes by the caseworker's own date, and the server by the latest date anywhere on Earth.
