@@ -46,4 +46,6 @@ pub fn Entry.bill_id(self) -> Text? {
   if self is :goods(goods) { goods.bill_id } else { none }
 }
 
+pub fn Entry.is_payment(self) -> Bool { @bill_id() is not none }
+
 pub fn Entry.is_donation(self) -> Bool { self is :goods(goods) and goods.origin is :donated }

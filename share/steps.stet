@@ -7,7 +7,15 @@ pub type Reason = Text
   where not it.is_blank() and it.char_count() <= 500, "Write a note of up to 500 characters."
 
 // A family picks one of these, so they can question a line without writing in the staff's language.
-pub type Concern = not_received | wrong_number | damaged | wrong_price | other
+// A payment has its own, so that a question reads the same if its line is later corrected.
+pub type Concern =
+  | not_received
+  | wrong_number
+  | damaged
+  | wrong_price
+  | other
+  | not_paid
+  | wrong_amount
 
 pub data Question { concern: Concern, remark: Remark = "" }
 

@@ -7,6 +7,7 @@ import ./bill { rent }
 import ./line { goods, payment }
 import ./lines { attempt }
 import ./main { play }
+import ./payment_screens { asked, reasons }
 import ./sign_ins
 
 with scenarios, test_tabs
@@ -103,7 +104,33 @@ test "a family can say that a bill was paid in each language" {
     id = agency.enter(payment(agency.add_bill(rent()), 300))
     home = agency.amal.open_tab("/?lang={language}")
     expect home.has_text(css(".line .about"), toward)
-    home.click("{yes}: Rent × 1")
+    home.click("{yes}: Rent")
     expect agency.line(id).stage is :confirmed
+  })
+}
+
+test "a family is asked about a payment, and can say that it wasn't paid, in each language" {
+  (language, heading, not_paid, both) = each(
+    ("es", "¿Se hicieron estos pagos?", "Esto no se pagó.", "se pagaron las facturas"),
+    ("fr", "Ces paiements ont-ils été faits", "Cela n’a pas été payé.", "ont-elles été payées"),
+    ("uk", "Чи це сплачено?", "Це не сплачено.", "чи сплачено рахунки"),
+    ("ar", "هل تم دفع هذه المبالغ؟", "لم يتم دفع هذا.", "وهل تم دفع الفواتير"),
+  )
+  play(() => {
+    agency = Agency()
+    id = agency.enter(payment(agency.add_bill(rent()), 300))
+    home = agency.amal.open_tab("/?lang={language}")
+    expect asked(home)[0].starts_with(heading) and home.texts(css(".line h3")) == ["Rent"]
+    home.click(css(".answers button:last-child"))
+    expect reasons(home).size == 3
+    home.click(not_paid)
+    home.click(css("dialog .primary"))
+    expect agency.line(id).history[1].step is :questioned(question)
+      and question.concern is :not_paid
+
+    _ = agency.enter(agency.beds(1, :donated))
+    _ = agency.enter(payment(agency.add_bill(rent()), 300))
+    home.reload()
+    expect asked(home)[0].contains(both)
   })
 }

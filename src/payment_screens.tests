@@ -1,10 +1,11 @@
 // Paying a bill through the page. Each scene starts with $810 held back and $1,190 free.
 import test_tabs { BrowserTab, css }
 import server/scenarios { becomes_true }
+import ../share/entries { Goods }
 import ./agency { Agency }
 import ./bill { rent, terms_of }
 import ./bill_screens { open_bills, shortness, shown_bills, split }
-import ./line { payment }
+import ./line { goods, payment, today }
 import ./lines { attempt }
 import ./main { play }
 import ./bills
@@ -71,15 +72,15 @@ test "an overpayment is moved to another bill, and stays when that's cancelled" 
     expect split(desk) == "− $810.00 | − $700.00 | $360.00"
 
     desk.click("All lines")
-    desk.click("Correct Electricity × 1")
+    desk.click("Correct Electricity")
     desk.type("Or a bill", "Rent, due Apr 1, 2027 ($700.00 unpaid)")
     desk.click("Save the correction")
     expect outline(agency)
       == "$0.00 | $130.00 | $670.00 | $390.00 | Due | Unpaid: $100.00 | Due | Unpaid: $570.00"
     desk.click(css("summary"))
     expect desk.texts(css(".history p")) == [
-      "Electricity × 1 · $130.00 · Mar 1, 2027 · For the bill: Electricity, due Mar 20, 2027",
-      "Rent × 1 · $130.00 · Mar 1, 2027 · For the bill: Rent, due Apr 1, 2027",
+      "Electricity · $130.00 · Mar 1, 2027 · For the bill: Electricity, due Mar 20, 2027",
+      "Rent · $130.00 · Mar 1, 2027 · For the bill: Rent, due Apr 1, 2027",
     ]
 
     agency.cancel_bill(rent_id)
@@ -126,7 +127,7 @@ test "the form keeps a bill apart from an essential and from a donation" {
     expect agency.sheet().lines[0].entry == payment(id, 700)
 
     desk.click("All lines")
-    desk.click("Correct Rent × 1")
+    desk.click("Correct Rent")
     if each(true, false) { desk.type("Essential", agency.bed_id) } else { desk.click("Donated") }
     desk.click("Save the correction")
     expect agency.sheet().lines[0].entry.bill_id() is none
@@ -149,7 +150,7 @@ test "a cancelled bill is only offered to a payment that it already has" {
     desk.click("Cancel")
 
     desk.click("All lines")
-    desk.click("Correct Rent × 1")
+    desk.click("Correct Rent")
     desk.type("Or a bill", "Not toward a bill")
     desk.type("Or a bill", "Rent, due Apr 1, 2027 (cancelled)")
     desk.type("Total cost ($)", "90")
@@ -204,9 +205,85 @@ test "a form warns of just the part of a payment that overpays its bill, as its 
 
     desk.click("All lines")
     expect desk.texts(css(".line .alert")) == warned + warned
-    desk.click("Correct Rent × 1")
+    desk.click("Correct Rent")
     expect desk.texts(css("dialog .alert")) == warned
     desk.type("Total cost ($)", "200")
     expect desk.count(css("dialog .alert")) == 0
+  })
+}
+
+// ## Asking the family
+
+pub fn asked(home: BrowserTab) -> List<Text> { home.texts(css("[role=tabpanel] hgroup > *")) }
+
+pub fn reasons(home: BrowserTab) -> List<Text> { home.texts(css("dialog .choices label")) }
+
+const payment_reasons: List<Text> = [
+  "This was not paid.",
+  "The amount looks wrong.",
+  "We have another question.",
+]
+
+test "a family is asked whether their rent was paid, and can say that it wasn't" {
+  play(() => {
+    agency = Agency.for_bills()
+    id = agency.enter(payment(agency.add_bill(rent()), 700))
+    home = agency.amal.open_tab("/")
+    expect asked(home) == ["Were these paid?", "Say yes only to what was really paid."]
+    expect home.texts(css(".line h3")) == ["Rent"]
+    home.click("Something is wrong: Rent")
+    expect reasons(home) == payment_reasons
+    home.click("This was not paid.")
+    home.click("Send the question")
+    expect agency.cam.open_tab("/to-do").texts(css(".note p")) == ["This was not paid."]
+
+    // The question keeps its words once the line is no longer a payment.
+    agency.correct(id, goods("Rug", 1, :bought(70)))
+    home.reload()
+    home.click(css("summary"))
+    expect home.texts(css(".history p"))[1] == "This was not paid."
+    expect asked(home) == ["Did these reach you?", "Say yes only to what you really received."]
+  })
+}
+
+test "with a bed to answer as well, the heading fits both, and each has its own reasons" {
+  play(() => {
+    agency = Agency.for_bills()
+    _ = agency.enter(payment(agency.add_bill(rent()), 700))
+    _ = agency.enter(agency.beds(1, :bought(150)))
+    home = agency.amal.open_tab("/")
+    expect asked(home) == [
+      "Did these reach you, and were the bills paid?",
+      "Say yes only to what you really received, or to what was really paid.",
+    ]
+
+    home.click("Something is wrong: Rent")
+    expect reasons(home) == payment_reasons
+    home.click("Cancel")
+    home.click("Something is wrong: Beds × 1")
+    expect reasons(home) == [
+      "We did not get this.",
+      "We got a different number or amount.",
+      "It is broken or we cannot use it.",
+      "The price looks wrong.",
+      "We have another question.",
+    ]
+  })
+}
+
+test "a payment for more than one of something still says how many" {
+  play(() => {
+    agency = Agency.for_bills()
+    bill_id = agency.add_bill(rent())
+    _ = agency.enter(:goods(Goods {
+      need_id: none,
+      bill_id,
+      title: "A week's rent",
+      quantity: 2,
+      origin: :bought(350),
+      date: today(),
+    }))
+
+    expect agency.amal.open_tab("/").texts(css(".line h3")) == ["A week's rent × 2"]
   })
 }

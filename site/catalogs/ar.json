@@ -65,6 +65,10 @@
   "site/src/words.Say.is_withdrawn: Withdrawn": "مسحوب",
   "site/src/words.Say.did_these_reach_you: Did these reach you?": "هل وصلتكم هذه الأشياء؟",
   "site/src/words.Say.say_yes_only: Say yes only to what you really received.": "قولوا نعم فقط لما استلمتموه فعلًا.",
+  "site/src/words.Say.were_these_paid: Were these paid?": "هل تم دفع هذه المبالغ؟",
+  "site/src/words.Say.say_yes_if_paid: Say yes only to what was really paid.": "قولوا نعم فقط لما تم دفعه فعلًا.",
+  "site/src/words.Say.reached_and_paid: Did these reach you, and were the bills paid?": "هل وصلتكم هذه الأشياء، وهل تم دفع الفواتير؟",
+  "site/src/words.Say.say_yes_to_either: Say yes only to what you really received, or to what was really paid.": "قولوا نعم فقط لما استلمتموه فعلًا أو لما تم دفعه فعلًا.",
   "site/src/words.Say.we_got_it: Yes, we got it": "نعم، استلمناه",
   "site/src/words.Say.it_was_paid: Yes, it was paid": "نعم، تم الدفع",
   "site/src/words.Say.something_wrong: Something is wrong": "هناك مشكلة",
@@ -87,6 +91,8 @@
   "site/src/words.Say.wrong_number: We got a different number or amount.": "استلمنا عددًا أو مبلغًا مختلفًا.",
   "site/src/words.Say.damaged: It is broken or we cannot use it.": "إنه تالف أو لا نستطيع استخدامه.",
   "site/src/words.Say.wrong_price: The price looks wrong.": "السعر يبدو غير صحيح.",
+  "site/src/words.Say.not_paid: This was not paid.": "لم يتم دفع هذا.",
+  "site/src/words.Say.wrong_amount: The amount looks wrong.": "المبلغ يبدو غير صحيح.",
   "site/src/words.Say.other_concern: We have another question.": "لدينا سؤال آخر.",
   "site/src/words.Say.statement: Statement": "كشف الحساب",
   "site/src/words.Say.print: Print": "طباعة",

@@ -65,6 +65,10 @@
   "site/src/words.Say.is_withdrawn: Withdrawn": "Retirado",
   "site/src/words.Say.did_these_reach_you: Did these reach you?": "¿Recibieron estas cosas?",
   "site/src/words.Say.say_yes_only: Say yes only to what you really received.": "Digan que sí solo a lo que de verdad recibieron.",
+  "site/src/words.Say.were_these_paid: Were these paid?": "¿Se hicieron estos pagos?",
+  "site/src/words.Say.say_yes_if_paid: Say yes only to what was really paid.": "Digan que sí solo a lo que de verdad se pagó.",
+  "site/src/words.Say.reached_and_paid: Did these reach you, and were the bills paid?": "¿Recibieron estas cosas y se pagaron las facturas?",
+  "site/src/words.Say.say_yes_to_either: Say yes only to what you really received, or to what was really paid.": "Digan que sí solo a lo que de verdad recibieron o a lo que de verdad se pagó.",
   "site/src/words.Say.we_got_it: Yes, we got it": "Sí, lo recibimos",
   "site/src/words.Say.it_was_paid: Yes, it was paid": "Sí, se pagó",
   "site/src/words.Say.something_wrong: Something is wrong": "Algo no está bien",
@@ -87,6 +91,8 @@
   "site/src/words.Say.wrong_number: We got a different number or amount.": "Recibimos una cantidad diferente.",
   "site/src/words.Say.damaged: It is broken or we cannot use it.": "Está roto o no podemos usarlo.",
   "site/src/words.Say.wrong_price: The price looks wrong.": "El precio parece incorrecto.",
+  "site/src/words.Say.not_paid: This was not paid.": "Esto no se pagó.",
+  "site/src/words.Say.wrong_amount: The amount looks wrong.": "El importe parece incorrecto.",
   "site/src/words.Say.other_concern: We have another question.": "Tenemos otra pregunta.",
   "site/src/words.Say.statement: Statement": "Estado de cuenta",
   "site/src/words.Say.print: Print": "Imprimir",

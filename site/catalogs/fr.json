@@ -65,6 +65,10 @@
   "site/src/words.Say.is_withdrawn: Withdrawn": "Retiré",
   "site/src/words.Say.did_these_reach_you: Did these reach you?": "Avez-vous reçu ceci ?",
   "site/src/words.Say.say_yes_only: Say yes only to what you really received.": "Dites oui seulement pour ce que vous avez vraiment reçu.",
+  "site/src/words.Say.were_these_paid: Were these paid?": "Ces paiements ont-ils été faits ?",
+  "site/src/words.Say.say_yes_if_paid: Say yes only to what was really paid.": "Dites oui seulement pour ce qui a vraiment été payé.",
+  "site/src/words.Say.reached_and_paid: Did these reach you, and were the bills paid?": "Avez-vous reçu ceci, et les factures ont-elles été payées ?",
+  "site/src/words.Say.say_yes_to_either: Say yes only to what you really received, or to what was really paid.": "Dites oui seulement pour ce que vous avez vraiment reçu, ou ce qui a vraiment été payé.",
   "site/src/words.Say.we_got_it: Yes, we got it": "Oui, nous l’avons reçu",
   "site/src/words.Say.it_was_paid: Yes, it was paid": "Oui, cela a été payé",
   "site/src/words.Say.something_wrong: Something is wrong": "Il y a un problème",
@@ -87,6 +91,8 @@
   "site/src/words.Say.wrong_number: We got a different number or amount.": "Nous avons reçu une autre quantité ou une autre somme.",
   "site/src/words.Say.damaged: It is broken or we cannot use it.": "C’est cassé ou nous ne pouvons pas l’utiliser.",
   "site/src/words.Say.wrong_price: The price looks wrong.": "Le prix semble incorrect.",
+  "site/src/words.Say.not_paid: This was not paid.": "Cela n’a pas été payé.",
+  "site/src/words.Say.wrong_amount: The amount looks wrong.": "Le montant semble incorrect.",
   "site/src/words.Say.other_concern: We have another question.": "Nous avons une autre question.",
   "site/src/words.Say.statement: Statement": "Relevé",
   "site/src/words.Say.print: Print": "Imprimer",

@@ -65,6 +65,10 @@
   "site/src/words.Say.is_withdrawn: Withdrawn": "Відкликано",
   "site/src/words.Say.did_these_reach_you: Did these reach you?": "Ви це отримали?",
   "site/src/words.Say.say_yes_only: Say yes only to what you really received.": "Кажіть «так» лише про те, що справді отримали.",
+  "site/src/words.Say.were_these_paid: Were these paid?": "Чи це сплачено?",
+  "site/src/words.Say.say_yes_if_paid: Say yes only to what was really paid.": "Кажіть «так» лише про те, що справді сплачено.",
+  "site/src/words.Say.reached_and_paid: Did these reach you, and were the bills paid?": "Ви це отримали, і чи сплачено рахунки?",
+  "site/src/words.Say.say_yes_to_either: Say yes only to what you really received, or to what was really paid.": "Кажіть «так» лише про те, що справді отримали або що справді сплачено.",
   "site/src/words.Say.we_got_it: Yes, we got it": "Так, отримали",
   "site/src/words.Say.it_was_paid: Yes, it was paid": "Так, це сплачено",
   "site/src/words.Say.something_wrong: Something is wrong": "Щось не так",
@@ -87,6 +91,8 @@
   "site/src/words.Say.wrong_number: We got a different number or amount.": "Ми отримали іншу кількість або суму.",
   "site/src/words.Say.damaged: It is broken or we cannot use it.": "Це зламане, або ми не можемо цим користуватися.",
   "site/src/words.Say.wrong_price: The price looks wrong.": "Ціна здається неправильною.",
+  "site/src/words.Say.not_paid: This was not paid.": "Це не сплачено.",
+  "site/src/words.Say.wrong_amount: The amount looks wrong.": "Сума здається неправильною.",
   "site/src/words.Say.other_concern: We have another question.": "У нас інше запитання.",
   "site/src/words.Say.statement: Statement": "Виписка",
   "site/src/words.Say.print: Print": "Друкувати",

@@ -12,7 +12,7 @@ pub view AnswerButtons(line: ShownLine) {
   live decision = calls.deciding_on(line.version)
   live title = line_words.title(line.entry)
   live is_ticked = not line.actions.has(:confirm)
-  live yes = say(if line.entry.bill_id() is none { :we_got_it } else { :it_was_paid })
+  live yes = say(if line.entry.is_payment() { :it_was_paid } else { :we_got_it })
   var is_asking = false
 
   <div class="answers">
@@ -33,13 +33,14 @@ pub view AnswerButtons(line: ShownLine) {
   if @is_asking {
     <QuestionForm
       about={@title}
+      concerns={line_words.concerns(line.entry)}
       on.ask={await Server.lines.question(@decision.seen, value)}
       on.close={@is_asking = false}
     />
   }
 }
 
-view QuestionForm(about: Str, on.ask: Question, on.close) {
+view QuestionForm(about: Str, concerns: List<Concern>, on.ask: Question, on.close) {
   <FormDialog title={say(:what_is_wrong)} on.close={on.close()}>
     <form
       on.submit={
@@ -49,7 +50,7 @@ view QuestionForm(about: Str, on.ask: Question, on.close) {
     >
       <fieldset class="choices" name="concern">
         <legend><bdi>{about}</bdi></legend>
-        for concern in Concern.all {
+        for concern in concerns {
           <label>
             <input type="radio" name="concern" value={concern.name} required/>
             {say(line_words.concern(concern))}

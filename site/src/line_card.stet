@@ -23,7 +23,7 @@ pub view LineCard(
     <div class="top">
       if line.entry is :handover(_) {
         <span class="picture"><Icon name={icons.banknote}/></span>
-      } else if line.entry.bill_id() is not none {
+      } else if line.entry.is_payment() {
         <span class="picture"><Icon name={icons.receipt_text}/></span>
       } else {
         <PictureIcon picture={line.essential?.picture else :box}/>

@@ -9,6 +9,7 @@ import ./words { Say, item_name, say }
 
 pub fn title(entry: Entry) -> Text {
   match entry {
+    :goods(goods) if entry.is_payment() and goods.quantity == 1 => item_name(goods.title)
     :goods(goods) => "{item_name(goods.title)} × {goods.quantity}"
     :handover(_) => say(:money_handed_over)
   }
@@ -56,6 +57,22 @@ pub table concern(of: Concern) -> Say {
   :damaged      => :damaged
   :wrong_price  => :wrong_price
   :other        => :other_concern
+  :not_paid     => :not_paid
+  :wrong_amount => :wrong_amount
+}
+
+// The reasons that a family can pick from.
+pub fn concerns(entry: Entry) -> List<Concern> {
+  if entry.is_payment() { return [:not_paid, :wrong_amount, :other] }
+  [:not_received, :wrong_number, :damaged, :wrong_price, :other]
+}
+
+// The heading above the lines that a family is asked about, and the hint under it.
+pub fn asking(entries: [Entry]) -> (Say, Say) {
+  payments = entries.count(entry => entry.is_payment())
+  if payments == 0 { return (:did_these_reach_you, :say_yes_only) }
+  if payments == entries.size { return (:were_these_paid, :say_yes_if_paid) }
+  (:reached_and_paid, :say_yes_to_either)
 }
 
 pub fn who_did_what(event: ShownEvent) -> Text {

@@ -5,6 +5,7 @@ import ../../src/sheets { ShownSheet }
 import ./bill_card { BillCard }
 import ./bill_forms { BillButtons }
 import ./line_card { LineCard }
+import ./line_words
 import ./need_views { Essentials }
 import ./words { say }
 
@@ -66,7 +67,8 @@ view ForYou(sheet: ShownSheet) {
   }
 
   if sheet.part is :family and not @shown.is_empty() {
-    <hgroup><h2>{say(:did_these_reach_you)}</h2><p>{say(:say_yes_only)}</p></hgroup>
+    (heading, hint) = line_words.asking(@shown.map(line => copy line.entry))
+    <hgroup><h2>{say(heading)}</h2><p>{say(hint)}</p></hgroup>
   }
   <ul class="lines">
     for line in @shown key line.version.id {

@@ -78,6 +78,10 @@ pub table Say                            | text: Literal? {
   // The family's answer
   did_these_reach_you                    | `Did these reach you?`
   say_yes_only                           | `Say yes only to what you really received.`
+  were_these_paid | `Were these paid?`
+  say_yes_if_paid | `Say yes only to what was really paid.`
+  reached_and_paid | `Did these reach you, and were the bills paid?`
+  say_yes_to_either | `Say yes only to what you really received, or to what was really paid.`
   we_got_it                              | `Yes, we got it`
   it_was_paid                            | `Yes, it was paid`
   something_wrong                        | `Something is wrong`
@@ -102,6 +106,8 @@ pub table Say                            | text: Literal? {
   wrong_number                           | `We got a different number or amount.`
   damaged                                | `It is broken or we cannot use it.`
   wrong_price                            | `The price looks wrong.`
+  not_paid | `This was not paid.`
+  wrong_amount | `The amount looks wrong.`
   other_concern                          | `We have another question.`
 
   // The statement
