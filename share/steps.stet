@@ -29,6 +29,8 @@ pub type Step =
   | questioned(Question)
   | accepted
   | returned(Reason)
+  | moved_out  // These two don't name the other sheet, since a family is sent every step.
+  | moved_in(Entry)
 
 // A step without its details, for asking who may take it and when.
 pub type Action =
@@ -37,6 +39,7 @@ pub type Action =
   | attach
   | reply
   | withdraw
+  | move
   | confirm
   | question
   | accept
@@ -44,11 +47,12 @@ pub type Action =
 
 pub fn Step.action(self) -> Action {
   match self {
-    :entered(_) => :enter
+    :entered(_) | :moved_in(_) => :enter
     :corrected(_) => :correct
     :attached => :attach
     :replied(_) => :reply
     :withdrawn(_) => :withdraw
+    :moved_out => :move
     :confirmed => :confirm
     :questioned(_) => :question
     :accepted => :accept
@@ -57,4 +61,4 @@ pub fn Step.action(self) -> Action {
 }
 
 // Where a line stands, which says whose turn it is.
-pub type Stage = waiting | questioned | confirmed | returned | accepted | withdrawn
+pub type Stage = waiting | questioned | confirmed | returned | accepted | withdrawn | moved

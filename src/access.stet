@@ -180,9 +180,9 @@ pub fn Viewer.line(self, db: State, id: Str) -> Line {
 
 // Each step belongs to just one part, so no rank lets the staff answer for a family.
 pub table part_for(action: Action) -> Part {
-  :confirm or :question                                => :family
-  :enter or :correct or :attach or :reply or :withdraw => :caseworker
-  :accept or :send_back                                => :supervisor
+  :confirm or :question                                         => :family
+  :enter or :correct or :attach or :reply or :withdraw or :move => :caseworker
+  :accept or :send_back                                         => :supervisor
 }
 
 table Part.refusal(self) -> Str {
@@ -248,7 +248,7 @@ pub fn Viewer.has_turn(self, db: State, line: Line) -> Bool {
     :waiting => @part is :family
     :questioned | :returned => @part is :caseworker
     :confirmed => @part is :supervisor and @conflict(db, line) is none
-    :accepted | :withdrawn => false
+    :accepted | :withdrawn | :moved => false
   }
 }
 

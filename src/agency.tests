@@ -74,6 +74,17 @@ pub fn details_for(name: UserName, caseworker_id: Str, allowance: Amount = 1_000
   }
 }
 
+// Opens a sheet like the Haddads', for another of Cam's families, and returns its id.
+pub fn Agency.open_another(self, name: UserName) -> Text {
+  @sue.send(Server.families.open(Details { ..@sheet().details, name }))
+}
+
+// The same agency, where `amal` and `family_id` are the Okafors'.
+pub fn Agency.okafors(self) -> Agency {
+  family_id = @open_another("Okafor")
+  Agency { ..self, family_id, amal: family_member(signed_in("admin"), family_id, "ada") }
+}
+
 pub fn Agency.sheet(self) -> ShownSheet { @sue.send(Server.sheets.get(@family_id)) }
 
 pub fn Agency.acting_as(self, part: Part) -> TestClient {
@@ -96,6 +107,11 @@ pub fn Agency.seen(self, id: Str) -> Seen<Version> { Seen.of(@line(id).version) 
 
 pub fn Agency.correct(self, id: Str, entry: Entry) {
   _ = @cam.send(Server.lines.correct(@seen(id), Edit.of(@line(id).entry, entry)))
+}
+
+// Returns the line's id on the other sheet.
+pub fn Agency.move(self, id: Str, to: Agency) -> Text {
+  @cam.send(Server.lines.move(@seen(id), to.family_id))
 }
 
 // These three add a line, take it as far as their names say, and return its id.

@@ -11,18 +11,31 @@ pub type Review = pending | returned | accepted | withdrawn
 
 pub data Event { step: Step, by_id: Text, at: Moment }
 
+// Where a line is saved.
+pub data Place { family_id: Text, id: Text }
+
+// What a line keeps of the sheet that it was moved from. All that was said there stays there.
+pub data Past { place: Place }
+
+// A move withdraws a line from one sheet, and puts a new one on another. Each names the other.
 pub data Line {
   entry: Entry,
   answer: Answer = :waiting,
   review: Review = :pending,
   receipt: SavedFile? = none,
   history: List<Event> = [],
-} where review is not :accepted or answer is :confirmed
+  came_from: Past? = none,
+  moved_to: Place? = none,
+}
+  where (review is not :accepted or answer is :confirmed)
+    and (moved_to is none or review is :withdrawn)
 
 // Each step saves the whole history again, so one side can't be allowed to go on for ever.
 pub const max_steps_in_a_row = 20
 
-pub fn Line.stage(self) -> Stage { stage_of(@review, @answer) }
+pub fn Line.stage(self) -> Stage {
+  if @moved_to is none { stage_of(@review, @answer) } else { :moved }
+}
 
 table stage_of(review: Review, answer: Answer) -> Stage {
   :withdrawn | _           => :withdrawn
@@ -45,6 +58,7 @@ pub fn Line.obstacle(self, action: Action) -> Str? {
   // Nothing that the staff do short of withdrawing a line can silence the family.
   claim if action is :question and @review is not :withdrawn { result is none }
 
+  if @moved_to is not none { return "This line has been moved to another sheet." }
   obstacles(action, @review, @answer)
 }
 
@@ -71,13 +85,19 @@ pub fn Line.after(self, event: Event) -> Line {
 
   history = @history + [copy event]
   match event.step {
-    :entered(entry) | :corrected(entry) => Line { entry, receipt: @receipt, history }
+    :entered(entry) | :moved_in(entry) | :corrected(entry) => Line {
+      ..self,
+      entry,
+      answer: :waiting,
+      review: :pending,
+      history,
+    }
     :attached => Line { ..self, history }
     :replied(_) => {
       answer: Answer = if @answer is :confirmed { :confirmed } else { :waiting }
       Line { ..self, answer, review: :pending, history }
     }
-    :withdrawn(_) => Line { ..self, review: :withdrawn, history }
+    :withdrawn(_) | :moved_out => Line { ..self, review: :withdrawn, history }
     :confirmed => Line { ..self, answer: :confirmed, history }
     :questioned(_) => {
       review: Review = if @review is :accepted { :pending } else { @review }

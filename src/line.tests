@@ -42,15 +42,17 @@ pub fn possible_after(steps: [Step]) -> List<Action> {
 }
 
 test "each stage allows just the steps that make sense" {
-  expect possible_after([]) == [:correct, :attach, :withdraw, :confirm, :question, :send_back]
+  expect possible_after([])
+    == [:correct, :attach, :withdraw, :move, :confirm, :question, :send_back]
   expect possible_after([doubt])
-    == [:correct, :attach, :reply, :withdraw, :confirm, :question, :send_back]
+    == [:correct, :attach, :reply, :withdraw, :move, :confirm, :question, :send_back]
   expect possible_after([:confirmed]) == [:attach, :question, :accept, :send_back]
   expect possible_after([:confirmed, :returned("Why?")])
-    == [:correct, :attach, :reply, :withdraw, :question]
+    == [:correct, :attach, :reply, :withdraw, :move, :question]
   expect possible_after([:confirmed, :accepted]) == [:question, :send_back]
   expect possible_after([:confirmed, :accepted, doubt]) == possible_after([doubt])
   expect possible_after([:withdrawn("A slip")]) == []
+  expect possible_after([:moved_out]) == []
 }
 
 test "a reply asks the family again after a question, but keeps their tick after a return" {

@@ -119,7 +119,7 @@ fn check_record(before: State, after: State, edit tx: saved_state.Tx) {
   // Each exception can only happen once, and leaves nothing more for that side to do.
   has_an_end = all_line_changes(before, after, tx, it => {
     not it.prolongs_a_full_run()
-      or it.becomes(:withdrawn)
+      or (it.becomes(:withdrawn) and it.now.moved_to is none)
       or (it.now.answer is :questioned and it.was?.answer != :questioned)
   })
 
@@ -206,9 +206,15 @@ fn LineChange.prolongs_a_full_run(self) -> Bool {
 
 // Whatever changed has to be named by its own step, so a step can't hide a second change.
 fn LineChange.is_described_by(self, step: Step) -> Bool {
-  was = @was else return step == :entered(@now.entry) and @now.review is :pending
+  was = @was else {
+    first: Step = if @now.came_from is none { :entered(@now.entry) } else { :moved_in(@now.entry) }
+    return step == first and @now.review is :pending
+  }
+
   names_changes = (@now.entry == was.entry or step is :corrected(_))
     and (@now.receipt == was.receipt or step is :attached)
+    and @now.came_from == was.came_from
+    and (@now.moved_to == was.moved_to or step is :moved_out)
     and (@now.answer == was.answer
       or step is :confirmed | :questioned(_) | :corrected(_) | :replied(_))
     and (@now.review == was.review
@@ -216,11 +222,12 @@ fn LineChange.is_described_by(self, step: Step) -> Bool {
       or @reopens())
 
   names_changes and match step {
-    :entered(_) => false
+    :entered(_) | :moved_in(_) => false
     :corrected(entry) => @by_caseworker and @now.entry == entry and @now.review is :pending
     :attached => @by_caseworker and @now.receipt is not none
     :replied(_) => @by_caseworker and @now.review is :pending
     :withdrawn(_) => @becomes(:withdrawn)
+    :moved_out => @becomes(:withdrawn) and @now.moved_to is not none
     :confirmed => @by_family and @now.answer is :confirmed
     :questioned(_) => @by_family and @now.answer is :questioned
     :accepted => @becomes(:accepted)

@@ -333,11 +333,14 @@ test "after any steps, no question or return is out of sight until it's been dea
     desk.click("All lines")
     var unanswered: List<Text> = [], is_asking = false
     for number, action in actions {
-      if agency.line(id).stage is :withdrawn { id = agency.enter(agency.beds(3, :bought(270))) }
+      if agency.line(id).stage is :withdrawn | :moved {
+        id = agency.enter(agency.beds(3, :bought(270)))
+      }
+
       if not can_take(agency, id, action) { continue }
       if take_with_note(agency, id, action, number) is some(note) { unanswered.push(note) }
-      if action is :reply | :correct | :withdraw | :accept { unanswered.clear() }
-      if action is :reply | :correct | :withdraw | :confirm { is_asking = false }
+      if action is :reply | :correct | :withdraw | :move | :accept { unanswered.clear() }
+      if action is :reply | :correct | :withdraw | :move | :confirm { is_asking = false }
       if action is :question { is_asking = true }
 
       wait(15s)  // The open sheet follows the change.
@@ -376,7 +379,7 @@ test "in any long run of steps, a card says to wait just when it leaves out a st
     agency = Agency()
     id = agency.enter(agency.beds(3, :bought(270)))
     for action in before {
-      if action is not :withdraw and can_take(agency, id, action) {
+      if action is not :withdraw | :move and can_take(agency, id, action) {
         _ = take_with_note(agency, id, action, 0)
       }
     }
@@ -390,7 +393,7 @@ test "in any long run of steps, a card says to wait just when it leaves out a st
       wait(2s)  // The open sheet follows the change.
       expect tab.is_visible(must_wait) == (offered != possible)
 
-      going_on = offered.filter(action => action is not :withdraw)
+      going_on = offered.filter(action => action is not :withdraw | :move)
       if going_on.is_empty() { return }
       _ = take_with_note(agency, id, going_on[Int(choice) % going_on.size], 0)
     }

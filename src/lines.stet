@@ -3,9 +3,10 @@ import calls { Edit, Seen }
 import time
 import server/backend { Tx }
 import ../share/entries { Entry, Goods }
+import ../share/needs { Need }
 import ../share/steps { Action, Question, Reason, Step }
 import ./access { Viewer }
-import ./line { Event, Line }
+import ./line { Event, Line, Past, Place }
 import ./sheet { Sheet }
 import ./state { State }
 
@@ -23,8 +24,7 @@ export mutation enter(edit db: State, edit tx: Tx, family_id: Text, entry: Entry
   viewer.permit(:enter)
   check_entry(entry, viewer.sheet(db), replaced: none, tx.now)
 
-  id = tx.new_id()
-  if db.lines.has((family_id, id)) { panic("a new id is never in use") }
+  id = new_line_id(db, edit tx, family_id)
   line = Line { entry, history: [Event { step: :entered(entry), by_id: tx.user_id, at: tx.now }] }
   db.put_line(family_id, id, line)
   id
@@ -54,6 +54,44 @@ export mutation reply(edit db: State, edit tx: Tx, seen: Seen<Version>, reason: 
 
 export mutation withdraw(edit db: State, edit tx: Tx, seen: Seen<Version>, reason: Reason) {
   take_step(edit db, tx, seen, :withdrawn(reason))
+}
+
+// Returns the line's id on the other sheet.
+export mutation move(edit db: State, edit tx: Tx, seen: Seen<Version>, to_family_id: Text) -> Text {
+  Version { family_id, id, .. } = seen.value
+  viewer = access.viewer(db, access.of_change(tx), family_id)
+  line = viewer.line_for(db, id, :move)
+  seen.check_unchanged(Version(viewer, id, line))
+
+  if to_family_id == family_id {
+    fail calls.invalid("The line is already on that family's sheet.")
+  }
+
+  other = access.viewer(db, access.of_change(tx), to_family_id)
+  other.permit(:enter)
+  entry = on_arrival(line.entry, other.family.needs)
+  check_entry(entry, other.sheet(db), replaced: none, tx.now)
+
+  new_id = new_line_id(db, edit tx, to_family_id)
+  var left = line.after(Event { step: :moved_out, by_id: tx.user_id, at: tx.now })
+  left.moved_to = Place { family_id: to_family_id, id: new_id }
+  db.put_line(family_id, id, left)
+  db.put_line(to_family_id, new_id, Line {
+    entry,
+    receipt: line.receipt,
+    history: [Event { step: :moved_in(entry), by_id: tx.user_id, at: tx.now }],
+    came_from: Past { place: Place { family_id, id } },
+    moved_to: none,
+  })
+
+  new_id
+}
+
+// The entry as it's written on a sheet that has these needs, and none of the first one's bills.
+fn on_arrival(entry: Entry, needs: [Need]) -> Entry {
+  :goods(goods) = entry else return entry
+  need_id = needs.first_where(need => need.id == goods.need_id)?.id
+  :goods(Goods { ..goods, need_id, bill_id: none })
 }
 
 // ## The family
@@ -86,6 +124,12 @@ fn take_step(edit db: State, tx: Tx, seen: Seen<Version>, step: Step) {
 
   changed = line.after(Event { step, by_id: tx.user_id, at: tx.now })
   db.put_line(family_id, id, changed)
+}
+
+fn new_line_id(db: State, edit tx: Tx, family_id: Str) -> Text {
+  id = tx.new_id()
+  if db.lines.has((family_id, id)) { panic("a new id is never in use") }
+  id
 }
 
 // The first place to reach a new date is this far ahead of UTC.

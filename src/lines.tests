@@ -26,6 +26,7 @@ pub fn attempt(agency: Agency, person: TestClient, id: Str, action: Action) {
     :attach => person.send(attaching(agency.family_id, id))
     :reply => person.send(Server.lines.reply(seen, "It came today."))
     :withdraw => person.send(Server.lines.withdraw(seen, "A slip"))
+    :move => _ = person.send(Server.lines.move(seen, agency.open_another("Okafor")))
     :confirm => person.send(Server.lines.confirm(seen))
     :question => person.send(Server.lines.question(seen, not_received))
     :accept => person.send(Server.lines.accept(seen))
@@ -67,8 +68,9 @@ test "at each stage, the server refuses just the steps that a person isn't offer
     [:confirm, :send_back],
     [:confirm, :accept],
     [:withdraw],
+    [:move],
   ]
-  route = routes[each(0..6)]
+  route = routes[each(0..7)]
   play(() => {
     agency = Agency()
     for person in [copy agency.amal, copy agency.cam, copy agency.sue] {

@@ -297,7 +297,7 @@ pub fn no_leak_by_other_steps(
   }
 
   agree(one, other, saved => dry_run(saved, caller, (db, tx) => match step {
-    :entered(_) | :corrected(_) | :attached => {}
+    :entered(_) | :corrected(_) | :attached | :moved_out | :moved_in(_) => {}
     :replied(reason) => lines.reply(edit db, edit tx, seen, reason)
     :withdrawn(reason) => lines.withdraw(edit db, edit tx, seen, reason)
     :confirmed => lines.confirm(edit db, edit tx, seen)

@@ -63,6 +63,7 @@
   "site/src/words.Say.is_returned: Returned to the caseworker": "أُعيد إلى مسؤول الحالة",
   "site/src/words.Say.is_accepted: Accepted": "مقبول",
   "site/src/words.Say.is_withdrawn: Withdrawn": "مسحوب",
+  "site/src/words.Say.is_moved: Moved to another sheet": "نُقل إلى كشف آخر",
   "site/src/words.Say.did_these_reach_you: Did these reach you?": "هل وصلتكم هذه الأشياء؟",
   "site/src/words.Say.say_yes_only: Say yes only to what you really received.": "قولوا نعم فقط لما استلمتموه فعلًا.",
   "site/src/words.Say.were_these_paid: Were these paid?": "هل تم دفع هذه المبالغ؟",
@@ -83,6 +84,8 @@
   "site/src/words.Say.receipt_from: Receipt added by {name}": "إيصال من {name}",
   "site/src/words.Say.reply_from: Reply from {name}": "رد من {name}",
   "site/src/words.Say.withdrawn_by: Withdrawn by {name}": "سحب من قِبل {name}",
+  "site/src/words.Say.moved_out_by: Moved to another family's sheet by {name}": "نُقل إلى كشف أسرة أخرى من قِبل {name}",
+  "site/src/words.Say.moved_in_by: Moved here from another family's sheet by {name}": "نُقل إلى هنا من كشف أسرة أخرى من قِبل {name}",
   "site/src/words.Say.confirmed_by: Confirmed by {name}": "تأكيد من {name}",
   "site/src/words.Say.questioned_by: Question from {name}": "سؤال من {name}",
   "site/src/words.Say.accepted_by: Accepted by {name}": "قبول من {name}",
@@ -153,6 +156,7 @@
   "text: Waiting for the server. Please keep this page open.": "بانتظار الخادم. أبقِ هذه الصفحة مفتوحة.",
   "text: That didn't go through, because this has changed since you saw it. Please check it and try again.": "لم يتم الحفظ لأن هذا البند تغيّر منذ أن رأيته. راجعه وحاول مرة أخرى.",
   "text: This line has been withdrawn.": "تم سحب هذا البند.",
+  "text: This line has been moved to another sheet.": "تم نقل هذا البند إلى كشف آخر.",
   "text: This line has already been accepted.": "تم قبول هذا البند من قبل.",
   "text: Your family has already confirmed this.": "أكدت أسرتكم هذا من قبل.",
   "text: That's too many changes in a row, so someone else has to answer first.": "هذه تغييرات كثيرة متتالية. يجب أن يرد شخص آخر أولًا.",

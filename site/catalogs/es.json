@@ -63,6 +63,7 @@
   "site/src/words.Say.is_returned: Returned to the caseworker": "Devuelto al trabajador social",
   "site/src/words.Say.is_accepted: Accepted": "Aceptado",
   "site/src/words.Say.is_withdrawn: Withdrawn": "Retirado",
+  "site/src/words.Say.is_moved: Moved to another sheet": "Pasado a otra hoja",
   "site/src/words.Say.did_these_reach_you: Did these reach you?": "¿Recibieron estas cosas?",
   "site/src/words.Say.say_yes_only: Say yes only to what you really received.": "Digan que sí solo a lo que de verdad recibieron.",
   "site/src/words.Say.were_these_paid: Were these paid?": "¿Se hicieron estos pagos?",
@@ -83,6 +84,8 @@
   "site/src/words.Say.receipt_from: Receipt added by {name}": "Recibo añadido por {name}",
   "site/src/words.Say.reply_from: Reply from {name}": "Respuesta de {name}",
   "site/src/words.Say.withdrawn_by: Withdrawn by {name}": "Retirado por {name}",
+  "site/src/words.Say.moved_out_by: Moved to another family's sheet by {name}": "Pasado a la hoja de otra familia por {name}",
+  "site/src/words.Say.moved_in_by: Moved here from another family's sheet by {name}": "Pasado aquí desde la hoja de otra familia por {name}",
   "site/src/words.Say.confirmed_by: Confirmed by {name}": "Confirmado por {name}",
   "site/src/words.Say.questioned_by: Question from {name}": "Pregunta de {name}",
   "site/src/words.Say.accepted_by: Accepted by {name}": "Aceptado por {name}",
@@ -153,6 +156,7 @@
   "text: Waiting for the server. Please keep this page open.": "Esperando al servidor. No cierre esta página.",
   "text: That didn't go through, because this has changed since you saw it. Please check it and try again.": "No se guardó porque esto ha cambiado desde que lo vio. Revíselo e inténtelo de nuevo.",
   "text: This line has been withdrawn.": "Esta línea ha sido retirada.",
+  "text: This line has been moved to another sheet.": "Esta línea se pasó a otra hoja.",
   "text: This line has already been accepted.": "Esta línea ya fue aceptada.",
   "text: Your family has already confirmed this.": "Su familia ya confirmó esto.",
   "text: That's too many changes in a row, so someone else has to answer first.": "Son demasiados cambios seguidos. Otra persona tiene que responder primero.",

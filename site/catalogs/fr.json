@@ -63,6 +63,7 @@
   "site/src/words.Say.is_returned: Returned to the caseworker": "Renvoyé au travailleur social",
   "site/src/words.Say.is_accepted: Accepted": "Accepté",
   "site/src/words.Say.is_withdrawn: Withdrawn": "Retiré",
+  "site/src/words.Say.is_moved: Moved to another sheet": "Déplacé vers une autre fiche",
   "site/src/words.Say.did_these_reach_you: Did these reach you?": "Avez-vous reçu ceci ?",
   "site/src/words.Say.say_yes_only: Say yes only to what you really received.": "Dites oui seulement pour ce que vous avez vraiment reçu.",
   "site/src/words.Say.were_these_paid: Were these paid?": "Ces paiements ont-ils été faits ?",
@@ -83,6 +84,8 @@
   "site/src/words.Say.receipt_from: Receipt added by {name}": "Reçu ajouté par {name}",
   "site/src/words.Say.reply_from: Reply from {name}": "Réponse de {name}",
   "site/src/words.Say.withdrawn_by: Withdrawn by {name}": "Retiré par {name}",
+  "site/src/words.Say.moved_out_by: Moved to another family's sheet by {name}": "Déplacé vers la fiche d’une autre famille par {name}",
+  "site/src/words.Say.moved_in_by: Moved here from another family's sheet by {name}": "Déplacé ici depuis la fiche d’une autre famille par {name}",
   "site/src/words.Say.confirmed_by: Confirmed by {name}": "Confirmé par {name}",
   "site/src/words.Say.questioned_by: Question from {name}": "Question de {name}",
   "site/src/words.Say.accepted_by: Accepted by {name}": "Accepté par {name}",
@@ -153,6 +156,7 @@
   "text: Waiting for the server. Please keep this page open.": "En attente du serveur. Gardez cette page ouverte.",
   "text: That didn't go through, because this has changed since you saw it. Please check it and try again.": "Rien n’a été enregistré, car ceci a changé depuis que vous l’avez vu. Vérifiez et réessayez.",
   "text: This line has been withdrawn.": "Cette ligne a été retirée.",
+  "text: This line has been moved to another sheet.": "Cette ligne a été déplacée vers une autre fiche.",
   "text: This line has already been accepted.": "Cette ligne a déjà été acceptée.",
   "text: Your family has already confirmed this.": "Votre famille a déjà confirmé ceci.",
   "text: That's too many changes in a row, so someone else has to answer first.": "Cela fait trop de changements à la suite. Une autre personne doit d’abord répondre.",

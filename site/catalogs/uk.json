@@ -63,6 +63,7 @@
   "site/src/words.Say.is_returned: Returned to the caseworker": "Повернуто працівнику",
   "site/src/words.Say.is_accepted: Accepted": "Прийнято",
   "site/src/words.Say.is_withdrawn: Withdrawn": "Відкликано",
+  "site/src/words.Say.is_moved: Moved to another sheet": "Перенесено до іншої відомості",
   "site/src/words.Say.did_these_reach_you: Did these reach you?": "Ви це отримали?",
   "site/src/words.Say.say_yes_only: Say yes only to what you really received.": "Кажіть «так» лише про те, що справді отримали.",
   "site/src/words.Say.were_these_paid: Were these paid?": "Чи це сплачено?",
@@ -83,6 +84,8 @@
   "site/src/words.Say.receipt_from: Receipt added by {name}": "Квитанцію додано: {name}",
   "site/src/words.Say.reply_from: Reply from {name}": "Відповідь: {name}",
   "site/src/words.Say.withdrawn_by: Withdrawn by {name}": "Відкликано: {name}",
+  "site/src/words.Say.moved_out_by: Moved to another family's sheet by {name}": "Перенесено до відомості іншої родини: {name}",
+  "site/src/words.Say.moved_in_by: Moved here from another family's sheet by {name}": "Перенесено сюди з відомості іншої родини: {name}",
   "site/src/words.Say.confirmed_by: Confirmed by {name}": "Підтверджено: {name}",
   "site/src/words.Say.questioned_by: Question from {name}": "Запитання: {name}",
   "site/src/words.Say.accepted_by: Accepted by {name}": "Прийнято: {name}",
@@ -153,6 +156,7 @@
   "text: Waiting for the server. Please keep this page open.": "Чекаємо на сервер. Не закривайте цю сторінку.",
   "text: That didn't go through, because this has changed since you saw it. Please check it and try again.": "Не збережено, бо запис змінився відтоді, як ви його бачили. Перевірте його і спробуйте ще раз.",
   "text: This line has been withdrawn.": "Цей запис відкликано.",
+  "text: This line has been moved to another sheet.": "Цей запис перенесено до іншої відомості.",
   "text: This line has already been accepted.": "Цей запис уже прийнято.",
   "text: Your family has already confirmed this.": "Ваша родина вже підтвердила це.",
   "text: That's too many changes in a row, so someone else has to answer first.": "Забагато змін поспіль. Спочатку має відповісти хтось інший.",

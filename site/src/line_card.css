@@ -15,7 +15,7 @@ h3, p { margin: 0 }
 h3 { font: 600 1.1rem / 1.25 var(--font-sans) }
 .about { grid-column: 2 / -1; color: var(--muted-foreground); font-size: .875rem }
 .price { font-size: 1.1rem; line-height: 1.25; font-variant-numeric: tabular-nums }
-.is-withdrawn :is(h3, .price) { color: var(--muted-foreground); text-decoration: line-through }
+:is(.is-withdrawn, .is-moved) :is(h3, .price) { color: var(--muted-foreground); text-decoration: line-through }
 
 .note { padding: .55rem .85rem; border-radius: .5rem; background: var(--secondary) }
 :is(.is-questioned, .is-returned) .note { background: var(--destructive-soft) }

@@ -71,13 +71,13 @@ pub view LineCard(
 // If none is, it shows the caseworker's last word, until the line is settled by being accepted.
 fn open_notes(history: [ShownEvent]) -> List<ShownEvent> {
   dealt_with_at = history.find_last_where(event => {
-    event.step is :replied(_) | :corrected(_) | :withdrawn(_) | :accepted
+    event.step is :replied(_) | :corrected(_) | :withdrawn(_) | :moved_out | :accepted
   })
 
   recent = history[(dealt_with_at else 0)..]
   unanswered = recent.filter(event => event.step is :questioned(_) | :returned(_))
   if not unanswered.is_empty() { return unanswered }
-  recent.filter(event => event.step is :replied(_) | :corrected(_) | :withdrawn(_))
+  recent.filter(event => event.step is :replied(_) | :corrected(_) | :withdrawn(_) | :moved_out)
 }
 
 view Happening(event: ShownEvent, bills: List<ShownBill>) {
@@ -94,7 +94,7 @@ table tone(stage: Stage) -> Literal {
   :questioned or :returned => "danger"
   :confirmed               => "hue-1"
   :accepted                => "success"
-  :withdrawn               => "muted"
+  :withdrawn or :moved     => "muted"
 }
 
 pub view StageBadge(stage: Stage) {
@@ -106,6 +106,7 @@ pub view StageBadge(stage: Stage) {
       :returned => <Icon name={icons.undo_2}/>
       :accepted => <Icon name={icons.check_check}/>
       :withdrawn => <Icon name={icons.x}/>
+      :moved => <Icon name={icons.arrow_right_left}/>
     }
     {say(line_words.stage(stage))}
   </span>

@@ -49,6 +49,7 @@ pub table stage(of: Stage) -> Say {
   :returned   => :is_returned
   :accepted   => :is_accepted
   :withdrawn  => :is_withdrawn
+  :moved      => :is_moved
 }
 
 pub table concern(of: Concern) -> Say {
@@ -83,6 +84,8 @@ pub fn who_did_what(event: ShownEvent) -> Text {
     :attached => :receipt_from(name)
     :replied(_) => :reply_from(name)
     :withdrawn(_) => :withdrawn_by(name)
+    :moved_out => :moved_out_by(name)
+    :moved_in(_) => :moved_in_by(name)
     :confirmed => :confirmed_by(name)
     :questioned(_) => :questioned_by(name)
     :accepted => :accepted_by(name)
@@ -93,10 +96,10 @@ pub fn who_did_what(event: ShownEvent) -> Text {
 // What was written at that step, if anything was.
 pub fn detail(step: Step, bills: [ShownBill]) -> Text? {
   match step {
-    :entered(entry) | :corrected(entry) =>
+    :entered(entry) | :moved_in(entry) | :corrected(entry) =>
       "{title(entry)} · {price(entry)} · {circumstances(entry, bills)}"
     :replied(reason) | :withdrawn(reason) | :returned(reason) => Text(reason)
     :questioned(question) => Text("{say(concern(question.concern))} {question.remark}".trim())
-    :attached | :confirmed | :accepted => none
+    :attached | :moved_out | :confirmed | :accepted => none
   }
 }

@@ -30,7 +30,7 @@ view StatementScreen(id: Text) at "/families/{id}/statement" in Shell {
     </div>
   </header>
   <h2>"{say(:statement)} · {locale.moment_date(@opened_at)}"</h2>
-  <LineTable lines={@sheet.lines.filter(line => line.stage is not :withdrawn)}/>
+  <LineTable lines={@sheet.lines.filter(line => line.stage is not :withdrawn | :moved)}/>
   if @sheet.figures.has_bills {
     <section class="stack statement-bills">
       <h2>{say(:bills)}</h2>

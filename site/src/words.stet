@@ -74,14 +74,15 @@ pub table Say                            | text: Literal? {
   is_returned                            | `Returned to the caseworker`
   is_accepted                            | `Accepted`
   is_withdrawn                           | `Withdrawn`
+  is_moved                               | `Moved to another sheet`
 
   // The family's answer
   did_these_reach_you                    | `Did these reach you?`
   say_yes_only                           | `Say yes only to what you really received.`
-  were_these_paid | `Were these paid?`
-  say_yes_if_paid | `Say yes only to what was really paid.`
-  reached_and_paid | `Did these reach you, and were the bills paid?`
-  say_yes_to_either | `Say yes only to what you really received, or to what was really paid.`
+  were_these_paid                        | `Were these paid?`
+  say_yes_if_paid                        | `Say yes only to what was really paid.`
+  reached_and_paid                       | `Did these reach you, and were the bills paid?`
+  say_yes_to_either                      | `Say yes only to what you really received, or to what was really paid.`
   we_got_it                              | `Yes, we got it`
   it_was_paid                            | `Yes, it was paid`
   something_wrong                        | `Something is wrong`
@@ -98,6 +99,8 @@ pub table Say                            | text: Literal? {
   receipt_from(name: Text)               | `Receipt added by {name}`
   reply_from(name: Text)                 | `Reply from {name}`
   withdrawn_by(name: Text)               | `Withdrawn by {name}`
+  moved_out_by(name: Text)               | `Moved to another family's sheet by {name}`
+  moved_in_by(name: Text)                | `Moved here from another family's sheet by {name}`
   confirmed_by(name: Text)               | `Confirmed by {name}`
   questioned_by(name: Text)              | `Question from {name}`
   accepted_by(name: Text)                | `Accepted by {name}`
@@ -106,8 +109,8 @@ pub table Say                            | text: Literal? {
   wrong_number                           | `We got a different number or amount.`
   damaged                                | `It is broken or we cannot use it.`
   wrong_price                            | `The price looks wrong.`
-  not_paid | `This was not paid.`
-  wrong_amount | `The amount looks wrong.`
+  not_paid                               | `This was not paid.`
+  wrong_amount                           | `The amount looks wrong.`
   other_concern                          | `We have another question.`
 
   // The statement
