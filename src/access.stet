@@ -225,7 +225,7 @@ fn Viewer.obstacle(self, db: State, line: Line, action: Action) -> Str? {
 
 fn Viewer.is_one_too_many(self, line: Line, action: Action) -> Bool {
   is_way_out = action is :withdraw or (action is :question and line.answer is not :questioned)
-  has_used_up_its_steps(line, @part) and not is_way_out
+  @steps_in_a_row(line) >= max_steps_in_a_row and not is_way_out
 }
 
 // Whether the limit on steps in a row is keeping the viewer from one that they could otherwise
@@ -236,11 +236,11 @@ pub fn Viewer.must_wait(self, line: Line) -> Bool {
   })
 }
 
-// Whether one part has taken as many steps in a row as it may.
-fn has_used_up_its_steps(line: Line, part: Part) -> Bool {
-  if line.history.size < max_steps_in_a_row { return false }
-  latest = line.history[line.history.size - max_steps_in_a_row..]
-  latest.all(event => part_for(event.step.action()) == part)
+// How many steps the viewer's part has taken since another took one. A move doesn't start it again.
+pub fn Viewer.steps_in_a_row(self, line: Line) -> Size {
+  at = line.history.find_last_where(event => part_for(event.step.action()) != @part)
+    else return line.history.size + (line.came_from?.steps_in_a_row else 0)
+  line.history.size - 1 - at
 }
 
 pub fn Viewer.has_turn(self, db: State, line: Line) -> Bool {

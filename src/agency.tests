@@ -85,6 +85,11 @@ pub fn Agency.okafors(self) -> Agency {
   Agency { ..self, family_id, amal: family_member(signed_in("admin"), family_id, "ada") }
 }
 
+pub fn Agency.give_to(self, caseworker_id: Str) {
+  details = @sheet().details
+  _ = @sue.send(Server.families.update(@family_id, Edit.of(details, Details { ..details, caseworker_id })))
+}
+
 pub fn Agency.sheet(self) -> ShownSheet { @sue.send(Server.sheets.get(@family_id)) }
 
 pub fn Agency.acting_as(self, part: Part) -> TestClient {

@@ -15,7 +15,11 @@ pub data Event { step: Step, by_id: Text, at: Moment }
 pub data Place { family_id: Text, id: Text }
 
 // What a line keeps of the sheet that it was moved from. All that was said there stays there.
-pub data Past { place: Place }
+pub data Past {
+  place: Place,
+  writer_ids: List<Text>,  // whoever entered, corrected or moved it, there or on an earlier sheet
+  steps_in_a_row: Size,    // how many the caseworker had taken just before the move
+}
 
 // A move withdraws a line from one sheet, and puts a new one on another. Each names the other.
 pub data Line {
@@ -110,11 +114,16 @@ pub fn Line.after(self, event: Event) -> Line {
 
 pub fn Line.was_written_by(self, user_id: Str) -> Bool {
   // The rules and access.stet both call this, so only this claim would notice a mistake in it.
-  claim result == any event in @history {
-    event.by_id == user_id and (event.step is :entered(_) or event.step is :corrected(_))
-  }
+  claim result == ((@came_from is some(past) and past.writer_ids.has(user_id)) or any event in @history {
+    event.by_id == user_id and event.step is :entered(_) | :corrected(_) | :moved_in(_)
+  })
 
-  @history.any(event => event.by_id == user_id and event.step is :entered(_) | :corrected(_))
+  @writer_ids().has(user_id)
+}
+
+pub fn Line.writer_ids(self) -> List<Text> {
+  writings = @history.filter(event => event.step is :entered(_) | :corrected(_) | :moved_in(_))
+  (@came_from?.writer_ids else []) + writings.map(event => copy event.by_id)
 }
 
 // The sign-in that gave the tick which now stands, if one does.

@@ -197,11 +197,18 @@ fn LineChange.adds_one_event(self, user_id: Str, at: Moment) -> Bool {
 
 fn LineChange.prolongs_a_full_run(self) -> Bool {
   was = @was else return false
+  if @by_caseworker { return caseworkers_run(was) >= max_steps_in_a_row }
   if was.history.size < max_steps_in_a_row { return false }
   run = was.history[was.history.size - max_steps_in_a_row..]
-  (@by_family and run.all(it => it.step is :confirmed | :questioned(_)))
-    or (@by_caseworker
-      and run.all(it => it.step is :entered(_) | :corrected(_) | :attached | :replied(_)))
+  @by_family and run.all(it => it.step is :confirmed | :questioned(_))
+}
+
+// How many steps the caseworker has taken in a row, with any that came just before a move.
+fn caseworkers_run(line: Line) -> Int {
+  at = line.history.find_last_where(
+    it => it.step is :confirmed | :questioned(_) | :accepted | :returned(_)
+  ) else return line.history.size + (line.came_from?.steps_in_a_row else 0)
+  line.history.size - 1 - at
 }
 
 // Whatever changed has to be named by its own step, so a step can't hide a second change.

@@ -80,7 +80,11 @@ export mutation move(edit db: State, edit tx: Tx, seen: Seen<Version>, to_family
     entry,
     receipt: line.receipt,
     history: [Event { step: :moved_in(entry), by_id: tx.user_id, at: tx.now }],
-    came_from: Past { place: Place { family_id, id } },
+    came_from: Past {
+      place: Place { family_id, id },
+      writer_ids: line.writer_ids(),
+      steps_in_a_row: viewer.steps_in_a_row(line),
+    },
     moved_to: none,
   })
 

@@ -1,7 +1,7 @@
 // Moving a line, by direct calls. Each family starts with $810 held back and $1,190 free.
 import calls { Seen }
 import tasks
-import server/scenarios { kill, start, wait }
+import server/scenarios { TestClient, kill, start, wait }
 import ../share/entries { Entry, Goods }
 import ../share/money { Money }
 import ../share/needs { Essential }
@@ -13,7 +13,7 @@ import ./bill { day, rent }
 import ./essentials
 import ./families
 import ./line { goods, handover, payment }
-import ./lines { attempt }
+import ./lines { attempt, can_take }
 import ./main { play }
 import ./model { Delay }
 import ./people { invited }
@@ -228,6 +228,53 @@ test "a move can't take a sheet over its allowance, or hand over what's held bac
     warning = okafors.line(haddads.move(car, okafors)).warning
     expect okafors.sheet().figures.remaining == 0
       and (warning.essentials, warning.bills) == (810, 700)
+  })
+}
+
+// ## What a move doesn't wipe away
+
+test "nobody accepts a line that they entered or moved, however far it has been moved since" {
+  play(() => {
+    ((haddads, okafors), admin) = (two_families(), signed_in("admin"))
+    var id = haddads.enter(handover(200))
+    var writers: List<(TestClient, Text)> = [(copy haddads.cam, copy haddads.cam_id)]
+    for (name, from, to) in [
+      ("dee", copy haddads, copy okafors),
+      ("eve", copy okafors, copy haddads),
+    ] {
+      (caseworker, caseworker_id) = invited(name, :caseworker)
+      for family in [copy haddads, copy okafors] { family.give_to(caseworker_id) }
+      id = Agency { ..from, cam: caseworker }.move(id, to)
+      writers.push((caseworker, caseworker_id))
+    }
+
+    attempt(haddads, haddads.amal, id, :confirm)
+    for (writer, writer_id) in writers {
+      admin.send(Server.people.set_role(writer_id, :supervisor))
+      expect attempt(haddads, writer, id, :accept) fails e
+        and e.message.starts_with("You wrote this line")
+    }
+
+    attempt(haddads, haddads.sue, id, :accept)
+  })
+}
+
+test "moving a line back and forth counts toward the limit on steps in a row" {
+  play(() => {
+    var (here, there) = two_families()
+    var id = here.enter(handover(200))
+    for _ in 0..19 {
+      id = here.move(id, there)
+      (here, there) = (there, here)
+    }
+
+    expect here.move(id, there) fails e and e.message.starts_with("That's too many changes")
+    expect Action.all.filter(it => access.part_for(it) is :caseworker and can_take(here, id, it))
+      == [:withdraw]
+
+    take_steps(here, id, [:question])
+    _ = there.move(here.move(id, there), here)
+    expect here.sheet().figures.free == 990 and there.sheet().figures.free == 1_190
   })
 }
 
