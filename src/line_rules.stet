@@ -3,7 +3,14 @@
 part of state
 
 // One line as it was and as it is, and what the person who changed it is to its family.
-data LineChange { was: Line?, now: Line, by_family: Bool, by_caseworker: Bool, family_id: Text }
+data LineChange {
+  was: Line?,
+  now: Line,
+  by_family: Bool,
+  by_caseworker: Bool,
+  family_id: Text,
+  id: Text,
+}
 
 fn check_answers(before: State, after: State, edit tx: saved_state.Tx) {
   family_answers = all_line_changes(before, after, tx, it => {
@@ -173,6 +180,7 @@ fn all_line_changes(
       by_family: tx.role < Role.caseworker.rank and before.family_of(tx.user_id) == family_id,
       by_caseworker: tx.role == Role.caseworker.rank and caseworker_id == tx.user_id,
       family_id,
+      id: key.1,
     })
   })
 }

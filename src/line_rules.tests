@@ -1,14 +1,8 @@
 // These tests break each rule about lines on purpose, as state.tests does for the others.
-import server/attachments
-import server/backend_uploads { SavedFile }
 import ../share/entries { Entry }
 import ../share/steps { Action }
-import ./line { Answer, Event, goods, handover }
+import ./line { Event, Past, goods, handover }
 import ./lines { not_received }
-
-fn beds(answer: Answer = :waiting, review: Review = :pending) -> Line {
-  Line { entry: goods("Beds", 3, :bought(250), "bed"), answer, review }
-}
 
 fn who_may(was: Line?, make_edit: fn(edit State, Person)) -> List<Person> {
   who_may_change(state_with(was), make_edit)
@@ -38,6 +32,8 @@ fn every_step(entry: Entry) -> List<Step> {
     :attached,
     :replied("Soon."),
     :withdrawn("A slip"),
+    :moved_out,
+    :moved_in(entry),
     :confirmed,
     :questioned(not_received),
     :accepted,
@@ -75,11 +71,6 @@ test "a confirmed line has to be returned before it's corrected or withdrawn" {
     each(Line { entry: goods("Beds", 3, :bought(900), "bed") }, beds(:confirmed, :withdrawn))
   expect who_may_save(beds(:confirmed), changed) == []
   expect who_may_save(beds(:confirmed, :returned), changed) == [:cam]
-}
-
-fn with_receipt(line: Line, contents: Str) -> Line {
-  file = attachments.fake_file(contents)
-  Line { ..line, receipt: SavedFile { file, name: "beds.pdf", media_type: "application/pdf" } }
 }
 
 test "only the caseworker adds or replaces a receipt, and nobody removes one" {
@@ -189,6 +180,20 @@ test "after 20 steps in a row, a caseworker can only withdraw the line" {
     == []
   expect who_may_save(full, Line { ..full, review: :withdrawn }) == [:cam]
   expect who_may_save(full, Line { ..full, answer: :confirmed }) == [:amal]
+}
+
+test "a line that was moved here keeps its past, with its writers and its steps in a row" {
+  place = Place { family_id: "okoro", id: "1" }
+  moved = Line { ..beds(), came_from: Past { place, writer_ids: ["sue"], steps_in_a_row: 19 } }
+  expect who_may_save(moved, Line { ..moved, entry: handover(5) }) == [:cam]
+  expect who_may_save(moved, Line { entry: handover(5) }) == []
+
+  ticked = Line { ..moved, answer: :confirmed }
+  expect who_may_save(ticked, Line { ..ticked, review: :accepted }) == [:ali]
+
+  full = after_repeats(moved, :attached, 1)
+  expect who_may_save(full, Line { ..full, entry: handover(5) }) == []
+  expect who_may_save(full, Line { ..full, review: :withdrawn }) == [:cam]
 }
 
 // Returns the steps that anyone may record for turning one line into the other.

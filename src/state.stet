@@ -4,18 +4,20 @@ part bill_rules
 part family_rows
 part line_rules
 part money_proofs
+part move_rules
 
 import time
 import server/members
 import server/private_rows { Private }
 import server/saved_state
 import server/store
+import ../share/entries { Entry, Goods }
 import ../share/money { Amount, Money }
 import ../share/needs { Essential, Household, Need }
 import ../share/roles { Role }
 import ../share/steps { Step }
 import ./bill { Bill, SheetBill }
-import ./line { Line, Review, max_steps_in_a_row }
+import ./line { Line, Place, Review, max_steps_in_a_row }
 import ./sheet { Sheet }
 import ./sheet_spec { filled_by, taken_by }
 
@@ -175,6 +177,7 @@ pub State is saved_state.Stored {
     check_answers(before, after, edit tx)
     check_staff(before, after, edit tx)
     check_record(before, after, edit tx)
+    check_moves(before, after, edit tx)
     check_bills(before, after, edit tx)
     check_money(before, after, edit tx)
   }

@@ -1,6 +1,9 @@
 // These tests break each rule in `State.rules` on purpose. The mutations never do, so nothing else
 // would notice if a rule were weakened or removed.
+import server/attachments
+import server/backend_uploads { SavedFile }
 import ./agency { bed, details_for }
+import ./line { Answer, goods }
 
 fn given_by(giver_ids: List<Text>, email: Str = "amal@example.com") -> SignInRecord {
   SignInRecord { email, giver_ids }
@@ -105,7 +108,7 @@ test rule_broken_by_account {
   :family, false, "ali"     => "no account moves between a family and the staff"
 }
 
-// ## What the tests of the rules on lines and on bills share
+// ## What the tests of the rules on lines, moves and bills share
 
 // Amal is one of the Haddads, and Ada is of another family. Cam is their caseworker, and Dee isn't.
 table Person | role: Role {
@@ -128,6 +131,15 @@ fn state_with(line: Line?) -> State {
   sample.sign_in_records.put("zed", given_by(["ali"]))
   if line is some(saved) { sample.lines.put(("haddad", "1"), Private("haddad", saved)) }
   sample
+}
+
+fn beds(answer: Answer = :waiting, review: Review = :pending) -> Line {
+  Line { entry: goods("Beds", 3, :bought(250), "bed"), answer, review }
+}
+
+fn with_receipt(line: Line, contents: Str) -> Line {
+  file = attachments.fake_file(contents)
+  Line { ..line, receipt: SavedFile { file, name: "beds.pdf", media_type: "application/pdf" } }
 }
 
 fn who_may_change(before: State, make_edit: fn(edit State, Person)) -> List<Person> {
