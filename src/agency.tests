@@ -87,7 +87,10 @@ pub fn Agency.okafors(self) -> Agency {
 
 pub fn Agency.give_to(self, caseworker_id: Str) {
   details = @sheet().details
-  _ = @sue.send(Server.families.update(@family_id, Edit.of(details, Details { ..details, caseworker_id })))
+  _ = @sue.send(Server.families.update(@family_id, Edit.of(details, Details {
+    ..details,
+    caseworker_id,
+  })))
 }
 
 pub fn Agency.sheet(self) -> ShownSheet { @sue.send(Server.sheets.get(@family_id)) }

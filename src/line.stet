@@ -114,9 +114,10 @@ pub fn Line.after(self, event: Event) -> Line {
 
 pub fn Line.was_written_by(self, user_id: Str) -> Bool {
   // The rules and access.stet both call this, so only this claim would notice a mistake in it.
-  claim result == ((@came_from is some(past) and past.writer_ids.has(user_id)) or any event in @history {
-    event.by_id == user_id and event.step is :entered(_) | :corrected(_) | :moved_in(_)
-  })
+  claim result
+    == ((@came_from is some(past) and past.writer_ids.has(user_id)) or any event in @history {
+      event.by_id == user_id and event.step is :entered(_) | :corrected(_) | :moved_in(_)
+    })
 
   @writer_ids().has(user_id)
 }

@@ -11,6 +11,7 @@ import ../../src/shown_bills { ShownBill }
 import ../../src/shown_lines { ShownLine }
 import ./entry_forms { Correction }
 import ./line_words
+import ./move_button { MoveButton }
 import ./parts { FormButtons, FormDialog }
 
 // The steps that need a note.
@@ -59,6 +60,13 @@ pub view StaffButtons(
       <button class="small" aria-label="{step.button} {@title}" on.click={@noting = step}>
         {step.button}
       </button>
+    }
+    if line.actions.has(:move) {
+      <MoveButton
+        family_id={line.version.family_id}
+        about={@title}
+        on.move={_ = await Server.lines.move(@decision.seen, value)}
+      />
     }
   </div>
   <uploads.UploadList group={line.version.id} class="receipt-progress"/>
