@@ -55,7 +55,7 @@ pub check Viewer {
   pub readonly family_id: Text,
   pub readonly family: Family,
   pub readonly part: Part,
-  user_id: Text,
+  pub readonly caller: Caller,
   reader: Reader,
 }
 
@@ -80,7 +80,7 @@ pub fn find_viewer(db: State, caller: Caller, family_id: Str) -> Viewer? {
     else => return none
   }
 
-  Viewer { family_id, family, part, user_id: caller.id, reader }
+  Viewer { family_id, family, part, caller, reader }
 }
 
 // Someone who may not see a sheet can't tell whether it exists.
@@ -197,11 +197,11 @@ pub fn Viewer.permit(self, action: Action) {
 
 // Returns why it takes another supervisor to accept the line, if it does.
 pub fn Viewer.conflict(self, db: State, line: Line) -> Str? {
-  if line.was_written_by(@user_id) {
+  if line.was_written_by(@caller.id) {
     return "You wrote this line, so another supervisor has to accept it."
   }
 
-  if line.ticked_by() is some(id) and db.gave(@user_id, id) {
+  if line.ticked_by() is some(id) and db.gave(@caller.id, id) {
     return "You gave the sign-in that confirmed this, or sent it a new link, so another supervisor has to accept it."
   }
 

@@ -7,6 +7,7 @@ import ./bill { rent }
 import ./line { goods, payment }
 import ./lines { attempt }
 import ./main { play }
+import ./moves { two_families }
 import ./payment_screens { asked, reasons }
 import ./sign_ins
 
@@ -132,5 +133,24 @@ test "a family is asked about a payment, and can say that it wasn't paid, in eac
     _ = agency.enter(payment(agency.add_bill(rent()), 300))
     home.reload()
     expect asked(home)[0].contains(both)
+  })
+}
+
+test "both families read of a move in each language" {
+  (language, badge, left, came) = each(
+    ("es", "Pasado a otra hoja", "Pasado a la hoja de otra familia", "Pasado aquí"),
+    ("fr", "Déplacé vers une autre fiche", "Déplacé vers la fiche", "Déplacé ici"),
+    ("uk", "Перенесено до іншої відомості", "Перенесено до відомості", "Перенесено сюди"),
+    ("ar", "نُقل إلى كشف آخر", "نُقل إلى كشف أسرة أخرى", "نُقل إلى هنا"),
+  )
+  play(() => {
+    (haddads, okafors) = two_families()
+    _ = haddads.move(haddads.enter(haddads.beds(1, :donated)), okafors)
+    first = haddads.amal.open_tab("/?lang={language}")
+    first.click(css("[role=tab]:nth-child(3)"))
+    expect first.texts(css(".line .badge")) == [Text(badge)] and first.has_text(css(".note"), left)
+    second = okafors.amal.open_tab("/?lang={language}")
+    second.click(css("summary"))
+    expect second.has_text(css(".history"), came)
   })
 }

@@ -1,13 +1,16 @@
 // Moving a line through the page. Each family starts with $810 held back and $1,190 free.
 import test_tabs { BrowserTab, css }
-import server/scenarios { becomes_true, wait }
+import server/scenarios { TestClient, becomes_true, wait }
+import ../share/steps { Question }
 import ./access { Part }
-import ./agency { Agency, details_for }
+import ./agency { Agency, details_for, listed }
 import ./families
-import ./line { handover }
+import ./line { goods, handover }
+import ./lines
 import ./main { play }
 import ./moves { take_steps, two_families }
 import ./people { invited }
+import ./sheets
 
 with scenarios, test_tabs
 
@@ -100,5 +103,99 @@ test "a line is moved once, by a double click and whatever the network does" {
     wait(45s)
     expect okafors.sheet().lines.size == 1
     expect free(haddads) == "$1,190.00" and free(okafors) == "$940.00"
+  })
+}
+
+// ## Tracing a move
+
+// The Haddads question a sofa, and two hours later it's moved. Returns its id for the Okafors.
+fn move_a_sofa(haddads: Agency, okafors: Agency) -> Text {
+  id = haddads.enter(goods("Sofa", 1, :donated, listed(haddads.sue, "Sofa").id))
+  asked = Question { concern: :not_received, remark: "We were at the clinic." }
+  haddads.amal.send(Server.lines.question(haddads.seen(id), asked))
+  wait(2h)
+  haddads.move(id, okafors)
+}
+
+fn history(tab: BrowserTab) -> List<Text> { tab.texts(css(".history :is(b, p)")) }
+
+test "a supervisor reads where a sofa went and came from, and finds what was said about it" {
+  play(() => {
+    (haddads, okafors) = two_families()
+    moved = move_a_sofa(haddads, okafors)
+    first = open_lines(haddads, :supervisor)
+    expect first.texts(css(".note")) is [note]
+      and note.starts_with("Moved to Okafor by cam · Mar 1, 2027, 11:00")
+    first.click("Went to Okafor")
+    expect first.texts(css("h1")) == ["Okafor"]
+    expect history(first) == ["Moved here from Haddad by cam", "Sofa × 1 · Donated · Mar 1, 2027"]
+
+    second = open_lines(okafors, :supervisor)
+    second.click("Came from Haddad")
+    expect second.texts(css("h1")) == ["Haddad"]
+    expect history(second) == [
+      "Entered by cam",
+      "Sofa × 1 · Donated · Mar 1, 2027",
+      "Question from amal",
+      "We did not get this. We were at the clinic.",
+      "Moved to Okafor by cam",
+    ]
+
+    take_steps(okafors, moved, [:confirm, :accept])
+    expect okafors.sheet().figures.held_back == 630 and free(okafors) == "$1,370.00"
+    expect haddads.sheet().needs.any(it => it.essential.name == "Sofa" and it.missing == 1)
+    expect open_lines(okafors, :supervisor).is_visible("Came from Haddad")
+  })
+}
+
+test "a line that was corrected and moved on is traced back, one sheet at a time" {
+  play(() => {
+    (haddads, okafors) = two_families()
+    moved = move_a_sofa(haddads, okafors)
+    okafors.correct(moved, goods("Couch", 1, :donated))
+    melnyks = Agency { ..haddads, family_id: haddads.open_another("Melnyk") }
+    _ = okafors.move(moved, melnyks)
+    office = open_lines(melnyks, :supervisor)
+    office.click("Came from Okafor")
+    expect office.is_visible("Went to Melnyk") and office.is_visible("Corrected by cam")
+    office.click("Came from Haddad")
+    expect office.is_visible("We did not get this. We were at the clinic.")
+
+    office.visit("/families/{haddads.family_id}/lines/{moved}")
+    expect office.is_visible("That line isn't on the sheet.")
+  })
+}
+
+// Whether any of these is in what the person is sent of the sheet.
+fn is_sent_any(person: TestClient, agency: Agency, secrets: List<Text>) -> Bool {
+  reply = person.post_call(Server.sheets.get(agency.family_id))
+  expect reply.contains("Sofa")
+  secrets.any(secret => reply.contains(secret))
+}
+
+test "each family reads who moved a line, and nothing of the other family" {
+  play(() => {
+    (haddads, okafors) = two_families()
+    moved = move_a_sofa(haddads, okafors)
+    take_steps(okafors, moved, [:question])
+    (first, second) = (open_lines(haddads, :family), open_lines(okafors, :family))
+    expect first.texts(css(".note b")) == ["Moved to another family's sheet by cam"]
+    second.click(css("summary"))
+    expect second.texts(css(".history b"))
+      == ["Moved here from another family's sheet by cam", "Question from ada"]
+
+    expect not is_sent_any(haddads.amal, haddads, ["Okafor", "ada@", okafors.family_id, moved])
+    expect not is_sent_any(okafors.amal, okafors, ["Haddad", "amal", "clinic", haddads.family_id])
+  })
+}
+
+test "a caseworker is only told of the other family while that's theirs too" {
+  play(() => {
+    ((haddads, okafors), (dee, dee_id)) = (two_families(), invited("dee", :caseworker))
+    _ = move_a_sofa(haddads, okafors)
+    expect is_sent_any(haddads.cam, haddads, ["Okafor"])
+    okafors.give_to(dee_id)
+    expect not is_sent_any(haddads.cam, haddads, ["Okafor", okafors.family_id])
+    expect not is_sent_any(dee, okafors, ["Haddad", "amal", "clinic", haddads.family_id])
   })
 }

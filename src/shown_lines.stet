@@ -5,12 +5,15 @@ import ../share/shortfall { Shortage }
 import ../share/steps { Action, Stage, Step }
 import ./access { Viewer }
 import ./account
-import ./line { Line }
+import ./line { Line, Place }
 import ./lines { Version }
 import ./state { State }
 
 // Only a family's steps have an address, since a supervisor chooses the names on their sign-ins.
 pub data ShownEvent { step: Step, name: Text, email: Text?, at: Moment }
+
+// Where a line went or came from. It's only sent to someone who may see that sheet too.
+pub data ShownPlace { family_id: Text, id: Text, family: Text }
 
 pub data ShownLine {
   version: Version,
@@ -22,6 +25,8 @@ pub data ShownLine {
   is_questioned: Bool,
   is_my_turn: Bool,
   history: List<ShownEvent>,
+  came_from: ShownPlace?,
+  moved_to: ShownPlace?,
   actions: List<Action>,  // what this person can do to it now
   must_wait: Bool,        // whether the limit on steps in a row has taken any of those away
   conflict: Text?,        // why this supervisor can't accept it, though another could
@@ -52,10 +57,18 @@ fn show(db: State, viewer: Viewer, id: Str, line: Line, warning: Shortage) -> Sh
       email: db.sign_in_records.get(it.by_id)?.email,
       at: it.at,
     }),
+    came_from: show_place(db, viewer, line.came_from?.place),
+    moved_to: show_place(db, viewer, line.moved_to),
     actions: viewer.actions(db, line),
     must_wait: viewer.must_wait(line),
     conflict: conflict_for(db, viewer, line),
   }
+}
+
+fn show_place(db: State, viewer: Viewer, place: Place?) -> ShownPlace? {
+  Place { family_id, id } = try place
+  other = try access.find_viewer(db, viewer.caller, family_id)
+  ShownPlace { family_id, id, family: other.family.details.name }
 }
 
 fn conflict_for(db: State, viewer: Viewer, line: Line) -> Text? {

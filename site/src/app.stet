@@ -6,6 +6,7 @@ import ./layout { Doorway, Layout }
 import ./account_screen
 import ./essentials_screen
 import ./home_screen
+import ./line_screen
 import ./people_screen
 import ./reset_screens
 import ./sheet_screen

@@ -5,7 +5,7 @@ import ../../share/money { Money }
 import ../../share/steps { Stage }
 import ../../src/sheets { ShownNeed }
 import ../../src/shown_bills { ShownBill }
-import ../../src/shown_lines { ShownEvent, ShownLine }
+import ../../src/shown_lines { ShownEvent, ShownLine, ShownPlace }
 import ./answer_buttons { AnswerButtons }
 import ./line_words
 import ./parts { Warnings, PictureIcon, dollars }
@@ -17,6 +17,7 @@ pub view LineCard(
   needs: List<ShownNeed>,
   bills: List<ShownBill>,
   remaining: Money,
+  shows_history: Bool = false,
   ...li,
 ) {
   <li class="line is-{line.stage.name}" tabindex="-1" ...>
@@ -45,16 +46,18 @@ pub view LineCard(
             {say(:see_receipt)}
           </a>
         }
+        if line.came_from is some(place) { " · " <PlaceLink label="Came from" place={place}/> }
+        if line.moved_to is some(place) { " · " <PlaceLink label="Went to" place={place}/> }
       </p>
     </div>
     <Warnings used={line.warning}/>
     for i, event in open_notes(line.history) key i {
-      <div class="note"><Happening event={event} bills={bills}/></div>
+      <div class="note"><Happening event={event} line={line} bills={bills}/></div>
     }
-    <details>
+    <details open={shows_history}>
       <summary><StageBadge stage={line.stage}/> <span>{say(:history)}</span></summary>
       <ol class="history">
-        for i, event in line.history key i { <li><Happening event={event} bills={bills}/></li> }
+        for i, event in line.history key i { <li><Happening event={event} line={line} bills={bills}/></li> }
       </ol>
     </details>
     if line.must_wait { <p class="muted">{say(:must_wait)}</p> }
@@ -80,9 +83,13 @@ fn open_notes(history: [ShownEvent]) -> List<ShownEvent> {
   recent.filter(event => event.step is :replied(_) | :corrected(_) | :withdrawn(_) | :moved_out)
 }
 
-view Happening(event: ShownEvent, bills: List<ShownBill>) {
+view PlaceLink(label: Str, place: ShownPlace) {
+  <a href="/families/{place.family_id}/lines/{place.id}">"{label} " <bdi>{place.family}</bdi></a>
+}
+
+view Happening(event: ShownEvent, line: ShownLine, bills: List<ShownBill>) {
   <small>
-    <b>{line_words.who_did_what(event)}</b>
+    <b>{line_words.who_did_what(event, line)}</b>
     if event.email is some(email) { " · " <bdi>{email}</bdi> }
     " · {locale.date_time(event.at)}"
   </small>

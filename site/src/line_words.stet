@@ -3,7 +3,7 @@ import locale
 import ../../share/entries { Entry, Method }
 import ../../share/steps { Concern, Stage, Step }
 import ../../src/shown_bills { ShownBill }
-import ../../src/shown_lines { ShownEvent }
+import ../../src/shown_lines { ShownEvent, ShownLine }
 import ./parts { dollars }
 import ./words { Say, item_name, say }
 
@@ -76,8 +76,13 @@ pub fn asking(entries: [Entry]) -> (Say, Say) {
   (:reached_and_paid, :say_yes_to_either)
 }
 
-pub fn who_did_what(event: ShownEvent) -> Text {
+pub fn who_did_what(event: ShownEvent, line: ShownLine) -> Text {
   name = event.name
+
+  // Only the staff are told which family it was, so these two aren't translated.
+  if event.step is :moved_out and line.moved_to is some(to) { return "Moved to {to.family} by {name}" }
+  if event.step is :moved_in(_) and line.came_from is some(from) { return "Moved here from {from.family} by {name}" }
+
   say(match event.step {
     :entered(_) => :entered_by(name)
     :corrected(_) => :corrected_by(name)
