@@ -7,16 +7,15 @@ import ./parts { FormButtons, FormDialog }
 // Shows nothing if they have no other family. `on.move` is given the id of the one that they pick.
 pub view MoveButton(family_id: Str, about: Str, on.move: Text) {
   live mine = Server.sheets.list()
-  live others = (@mine else []).filter(family => family.id != family_id)
   var is_moving = false
 
-  if not @others.is_empty() {
+  if @mine is some(mine) and mine.any(family => family.id != family_id) {
     <button class="small" aria-label="Move {about}" on.click={@is_moving = true}>"Move"</button>
   }
-  if @is_moving {
+  if @is_moving and @mine is some(mine) {
     <MoveForm
       about={about}
-      families={@others}
+      families={mine.filter(family => family.id != family_id)}
       on.move={await on.move(value)}
       on.close={@is_moving = false}
     />
@@ -50,7 +49,7 @@ view MoveForm(about: Str, families: List<Summary>, on.move: Text, on.close) {
           }
         </select>
       </label>
-      <p class="muted">"That family will be asked to confirm it, and can open its receipt."</p>
+      <p class="muted">"That family will be asked to confirm it, and can open any receipt."</p>
       <FormButtons submit="Move the line" on.cancel={on.close()}/>
     </form>
   </FormDialog>
