@@ -4,6 +4,7 @@ import server/request_search
 import server/scenarios { TestClient, anonymous }
 import server/two_worlds
 import ../share/needs { Essential, Need, Title }
+import ../share/steps { Question }
 import ./account { signed_in }
 import ./agency { Agency, details_for }
 import ./bill { rent, terms_of }
@@ -78,6 +79,26 @@ test "other families and caseworkers learn nothing of a sheet's bills" with scen
   })
 }
 
+test "a family that gains a line learns nothing of what was said about it before" with scenarios {
+  set_time_limit(5m)
+  two_worlds.run(play, worlds => {
+    haddads = Agency()
+    (okafors, id) = (haddads.okafors(), haddads.enter(handover(5)))
+    seen = haddads.seen(id)
+    _ = worlds.secretly_either(
+      owner: haddads.amal,
+      outsiders: [copy okafors.amal, anonymous()],
+      () => haddads.amal.post_call(Server.lines.question(seen, not_received)),
+      () => haddads.amal.post_call(Server.lines.question(seen, Question {
+        concern: :other,
+        remark: "We were ill.",
+      })),
+    )
+
+    _ = haddads.move(id, okafors)
+  })
+}
+
 // privacy.stet stops at finding the receipt, so this covers storing its file and sending it.
 test "other families and caseworkers learn nothing of a receipt" with scenarios {
   set_time_limit(5m)
@@ -139,6 +160,7 @@ fn set_up_users(name: Str) -> Customer {
   family = family_member(leaver, family_id, "home-{name}")
   take_every_step(family_id, name, family, user, admin)
   keep_bills(family_id, name, user)
+  move_a_line(admin.send(Server.families.open(details_for(name, user_id))), family_id, user)
   change_the_list(family_id, admin)
   Customer {
     people: [family, user],
@@ -171,6 +193,14 @@ fn keep_bills(family_id: Str, name: Str, caseworker: TestClient) {
   _ = caseworker.send(Server.lines.enter(family_id, payment(ids[0], 30)))
   caseworker.send(Server.bills.cancel(family_id, ids[1], "They're moving."))
   _ = caseworker.send(Server.to_do.bills(today()))
+}
+
+// This leaves a line on one sheet that came from the other.
+fn move_a_line(from_id: Str, to_id: Str, caseworker: TestClient) {
+  id = caseworker.send(Server.lines.enter(from_id, handover(6)))
+  _ = caseworker.send(
+    Server.lines.move(Seen.of(Version { family_id: from_id, id, revision: 1 }), to_id)
+  )
 }
 
 // This leaves lines accepted, confirmed and questioned, for the test to try as other people.

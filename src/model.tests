@@ -35,12 +35,14 @@ type Call =
   | add_bill(Amount)
   | cancel_bill(at: Int)
 
-// `steps` says whose each step was, oldest first.
+// `steps` says whose each step was, oldest first, and `earlier` has those on other sheets.
 data Row {
   item: Item,
   answer: Answer = :waiting,
   review: Review = :pending,
   steps: List<Part> = [:caseworker],
+  earlier: List<Part> = [],
+  is_moved: Bool = false,
 }
 
 data Debt { amount: Money, is_cancelled: Bool = false }
@@ -110,12 +112,16 @@ fn Model.has_room_for(self, item: Item) -> Bool {
   item.cost <= if item.kind is :cash { @free() } else { @remaining() }
 }
 
+fn Row.has_full_run(self, part: Part) -> Bool {
+  (@earlier + @steps).ends_with(List.filled(20, part))
+}
+
 fn Model.allows(self, at: Int, deed: Deed) -> Bool {
   row = @rows[at]
   (is_pending, is_returned) = (row.review is :pending, row.review is :returned)
   can_be_rewritten = is_returned or (is_pending and row.answer is not :confirmed)
   is_way_out = deed is :withdraw or (deed is :question and row.answer is :confirmed)
-  if row.steps.ends_with(List.filled(20, deed.part())) and not is_way_out { return false }
+  if row.has_full_run(deed.part()) and not is_way_out { return false }
   match deed {
     :correct(item) => {
       if @pays_cancelled(item) and item.bill != row.item.bill { return false }
@@ -150,7 +156,7 @@ fn Model.apply(edit self, call: Call) -> Bool {
 fn Row.apply(edit self, deed: Deed) {
   @steps.push(deed.part())
   match deed {
-    :correct(item) => self = Row { item, steps: @steps }
+    :correct(item) => self = Row { item, steps: @steps, earlier: @earlier }
     :reply => {
       @review = :pending
       if @answer is :questioned { @answer = :waiting }
@@ -190,7 +196,8 @@ fn Model.shown(self) -> Shown {
     ],
     missing: @missing(),
     lines: @rows.map(row => {
-      stage: Text = if row.review is :pending { row.answer.name } else { row.review.name }
+      var stage: Text = if row.review is :pending { row.answer.name } else { row.review.name }
+      if row.is_moved { stage = "moved" }
       (row.item.cost, stage, row.steps.size)
     }),
     bills: List.filled_by(@bills.size, at => (@unpaid_on(at), @standing(at))),
@@ -397,6 +404,69 @@ test "the server agrees with the model on a sheet that has bills" (moves: [BillM
     agency = Agency()
     var model = start_with_bills(agency)
     for move in moves { call_both(agency, edit model, model.call_with_bills(move)) }
+  })
+}
+
+// ## With two families
+
+// Returns whether the line is moved.
+fn Model.move_line(edit self, at: Int, edit other: Model) -> Bool {
+  row = copy @rows[at]
+  if not @allows(at, :withdraw) or row.has_full_run(:caseworker) { return false }
+  if not other.has_room_for(row.item) { return false }
+  @rows[at].apply(:withdraw)
+  @rows[at].is_moved = true
+  other.rows.push(Row { item: Item { ..row.item, bill: none }, earlier: row.earlier + row.steps })
+  true
+}
+
+fn move_both(from: Agency, edit model: Model, at: Int, to: Agency, edit other: Model) {
+  id = from.sheet().lines[at].version.id
+  if model.move_line(at, edit other) {
+    _ = from.move(id, to)
+  } else {
+    expect from.move(id, to) fails e and e.kind is :invalid
+  }
+
+  expect shown_by(from) == model.shown() and shown_by(to) == other.shown()
+}
+
+// Each turn may change to the other sheet first.
+type Errand = as_usual | move_any | move_newest
+data Turn { changes_sheet: Bool, errand: Errand, next: BillMove }
+
+test "the server agrees with the model as lines are moved between two sheets" (turns: [Turn; 24])
+    with scenarios {
+  set_time_limit(2m)
+  play(() => {
+    var here = Agency(), there = here.okafors()
+    var model = start_with_bills(here), other = start_with_bills(there)
+    for turn in turns {
+      if turn.changes_sheet { (here, model, there, other) = (there, other, here, model) }
+      (newest, chosen) = (model.rows.size - 1, Int(turn.next.move.line) % model.rows.size)
+      match turn.errand {
+        :as_usual => call_both(here, edit model, model.call_with_bills(turn.next))
+        :move_any => move_both(here, edit model, chosen, there, edit other)
+        :move_newest => move_both(here, edit model, newest, there, edit other)
+      }
+    }
+  })
+}
+
+test "the model also agrees when a line is moved back and forth, on and on" with scenarios {
+  set_time_limit(2m)
+  play(() => {
+    var here = Agency(), there = here.okafors()
+    var model = start_both(here), other = start_both(there)
+    call_both(here, edit model, :enter(Item { kind: :rent, cost: 10 }))
+    for _ in 0..22 {
+      move_both(here, edit model, model.rows.size - 1, there, edit other)
+      if model.rows[model.rows.size - 1].is_moved {
+        (here, model, there, other) = (there, other, here, model)
+      }
+    }
+
+    expect model.rows.count(row => row.is_moved) + other.rows.count(row => row.is_moved) == 19
   })
 }
 
