@@ -58,6 +58,24 @@ export mutation withdraw(edit db: State, edit tx: Tx, seen: Seen<Version>, reaso
 
 // Returns the line's id on the other sheet.
 export mutation move(edit db: State, edit tx: Tx, seen: Seen<Version>, to_family_id: Text) -> Text {
+  // One sheet is charged less, and the other more, by just what the line cost.
+  spec from_id = seen.value.family_id
+  claim if succeeds {
+    (old db).saved_line(from_id, seen.value.id) is some(sent)
+      and db.taken(from_id) == (old db).taken(from_id) - sent.entry.cost()
+      and db.taken(to_family_id) == (old db).taken(to_family_id) + sent.entry.cost()
+  }
+
+  // Nothing else changes, so nor do any third family's figures.
+  claim identical(db, State { ..old db, lines: db.lines })
+  claim every third_id: Text {
+    third_id == from_id
+      or third_id == to_family_id
+      or identical(db.saved_rows(third_id), (old db).saved_rows(third_id))
+  }
+
+  claim if fails { identical(db, old db) }
+
   Version { family_id, id, .. } = seen.value
   viewer = access.viewer(db, access.of_change(tx), family_id)
   line = viewer.line_for(db, id, :move)

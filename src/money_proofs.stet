@@ -38,6 +38,10 @@ pub fn State.put_line(edit self, family_id: Str, id: Str, line: Line) {
     other_id == family_id or @taken(other_id) == (old self).taken(other_id)
   }
 
+  claim every other_id: Text {
+    other_id == family_id or identical(@saved_rows(other_id), (old self).saved_rows(other_id))
+  }
+
   // A handover fills no need.
   claim if line.entry is :handover(_) and @saved_family(family_id) is some(family) {
     family.missing_cost(@saved_lines(family_id))

@@ -7,13 +7,16 @@ import server/backend { Tx, User }
 import server/backend_uploads { SavedFile }
 import ../share/entries { Entry }
 import ../share/roles { Role }
+import ../share/shortfall { Shortage }
 import ../share/steps { Reason, Step }
 import ../share/terms { Months, Terms }
 import ./access
 import ./bills
+import ./line { Line }
 import ./lines { Version }
 import ./receipts
 import ./sheets
+import ./shown_lines
 import ./sign_ins
 import ./state { State }
 import ./to_do
@@ -144,6 +147,7 @@ pub fn no_leak_by_to_do_list(user: User, one: State, other: State) -> ProofOnly<
 
   first = outcome(() => to_do.list(user, one))
   second = outcome(() => to_do.list(user, other))
+  proof same_access(user, one, other)
   proof same_viewers(user, one, other)
   prove every viewer in access.viewers(one, access.of_user(user)) {
     if to_do.waiting_for(one, viewer) returns a and to_do.waiting_for(other, viewer) returns b {
@@ -307,6 +311,45 @@ pub fn no_leak_by_other_steps(
   }))
 }
 
+pub fn no_leak_by_moving(
+  caller: Tx,
+  one: State,
+  other: State,
+  seen: Seen<Version>,
+  to_family_id: Text,
+) -> ProofOnly<Bool> fails nothing {
+  proved require look_alike(one, other, caller.user_id, caller.role)
+  claim result
+
+  spec (family_id, mover) = (seen.value.family_id, access.of_change(caller))
+  prove identical(
+    access.find_viewer(one, mover, family_id),
+    access.find_viewer(other, mover, family_id),
+  )
+  prove identical(
+    access.find_viewer(one, mover, to_family_id),
+    access.find_viewer(other, mover, to_family_id),
+  )
+  prove if access.find_viewer(one, mover, family_id) is not none {
+    identical(
+      one.lines.row((family_id, seen.value.id)),
+      other.lines.row((family_id, seen.value.id)),
+    )
+  }
+
+  prove if access.find_viewer(one, mover, to_family_id) is some(viewer)
+      and viewer.sheet(one) returns first
+      and viewer.sheet(other) returns second {
+    identical(first, second)
+  }
+
+  agree(
+    one,
+    other,
+    saved => dry_run(saved, caller, (db, tx) => lines.move(edit db, edit tx, seen, to_family_id)),
+  )
+}
+
 pub fn no_leak_by_adding_bills(
   caller: Tx,
   one: State,
@@ -367,12 +410,7 @@ proof fn same_viewers(user: User, one: State, other: State) {
       and every viewer in first { have_same_sheet(one, other, viewer.family_id) }
   }
 
-  prove every id: Text {
-    identical(access.find_viewer(one, caller, id), access.find_viewer(other, caller, id))
-  } by {
-    same_viewer(user, one, other, id)
-  }
-
+  same_access(user, one, other)
   if access.viewers(one, caller) returns first and access.viewers(other, caller) returns second {
     same_members_sorted(first, second, (a, b) => a.family_id < b.family_id)
   }
@@ -384,6 +422,66 @@ proof fn same_shown(user: User, one: State, other: State, id: Str) {
       and sheets.show(one, viewer) returns first
       and sheets.show(other, viewer) returns second {
     identical(first, second)
+  }
+
+  if access.find_viewer(one, access.of_user(user), id) is some(viewer) {
+    same_access(user, one, other)
+    same_show(one, other, viewer)
+  }
+}
+
+// A moved line names another sheet, so what's shown of it depends on who may see that one.
+spec fn have_same_access(one: State, other: State, caller: access.Caller) -> Bool {
+  every id: Text {
+    identical(access.find_viewer(one, caller, id), access.find_viewer(other, caller, id))
+  }
+}
+
+proof fn same_access(user: User, one: State, other: State) {
+  require look_alike(one, other, user.id, user.role)
+
+  spec caller = access.of_user(user)
+  claim have_same_access(one, other, caller)
+
+  prove every id: Text {
+    identical(access.find_viewer(one, caller, id), access.find_viewer(other, caller, id))
+  } by {
+    same_viewer(user, one, other, id)
+  }
+}
+
+proof fn same_show(one: State, other: State, viewer: access.Viewer) {
+  require differ_only_in_sheets(one, other) and have_same_access(one, other, viewer.caller)
+  require have_same_sheet(one, other, viewer.family_id)
+  require identical(one.saved_family(viewer.family_id), some(viewer.family))
+  claim if sheets.show(one, viewer) returns first and sheets.show(other, viewer) returns second {
+    identical(first, second)
+  }
+
+  if viewer.lines(one) returns saved and viewer.sheet(one).warnings() returns warnings {
+    same_lines(one, other, viewer, saved, warnings)
+  }
+}
+
+proof fn same_lines(
+  one: State,
+  other: State,
+  viewer: access.Viewer,
+  saved: [(Text, Line)],
+  warnings: [Shortage],
+) {
+  require differ_only_in_sheets(one, other) and have_same_access(one, other, viewer.caller)
+  require saved.size == warnings.size
+  claim if shown_lines.all(one, viewer, saved, warnings) returns first
+      and shown_lines.all(other, viewer, saved, warnings) returns second {
+    identical(first, second)
+  }
+
+  prove every i, (id, line) in saved {
+    if shown_lines.show(one, viewer, id, line, warnings[i]) returns a
+        and shown_lines.show(other, viewer, id, line, warnings[i]) returns b {
+      identical(a, b)
+    }
   }
 }
 
@@ -400,7 +498,7 @@ proof fn same_summary(one: State, other: State, viewer: access.Viewer) {
 }
 
 proof fn same_waiting(one: State, other: State, viewer: access.Viewer) {
-  require differ_only_in_sheets(one, other)
+  require differ_only_in_sheets(one, other) and have_same_access(one, other, viewer.caller)
   require have_same_sheet(one, other, viewer.family_id)
   require identical(one.saved_family(viewer.family_id), some(viewer.family))
   claim if to_do.waiting_for(one, viewer) returns first
@@ -409,9 +507,8 @@ proof fn same_waiting(one: State, other: State, viewer: access.Viewer) {
   }
 
   prove if viewer.turn_count(one) returns a and viewer.turn_count(other) returns b { a == b }
-  prove if sheets.show(one, viewer) returns a and sheets.show(other, viewer) returns b {
-    identical(a, b)
-  }
+
+  same_show(one, other, viewer)
 }
 
 proof fn same_due_bills(one: State, other: State, viewer: access.Viewer, today: time.Date) {

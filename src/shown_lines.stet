@@ -38,10 +38,17 @@ pub fn all(
   saved: [(Text, Line)],
   warnings: [Shortage],
 ) -> List<ShownLine> {
+  // The proof in privacy.stet needs these claims to follow each line.
+  claim result.size == saved.size
+  claim every i, (id, line) in saved {
+    show(db, viewer, id, line, warnings[i]) returns _
+      and identical(result[i], show(db, viewer, id, line, warnings[i]))
+  }
+
   List.filled_by(saved.size, i => show(db, viewer, saved[i].0, saved[i].1, warnings[i]))
 }
 
-fn show(db: State, viewer: Viewer, id: Str, line: Line, warning: Shortage) -> ShownLine {
+pub fn show(db: State, viewer: Viewer, id: Str, line: Line, warning: Shortage) -> ShownLine {
   ShownLine {
     version: Version(viewer, id, line),
     entry: line.entry,

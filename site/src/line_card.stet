@@ -57,7 +57,9 @@ pub view LineCard(
     <details open={shows_history}>
       <summary><StageBadge stage={line.stage}/> <span>{say(:history)}</span></summary>
       <ol class="history">
-        for i, event in line.history key i { <li><Happening event={event} line={line} bills={bills}/></li> }
+        for i, event in line.history key i {
+          <li><Happening event={event} line={line} bills={bills}/></li>
+        }
       </ol>
     </details>
     if line.must_wait { <p class="muted">{say(:must_wait)}</p> }

@@ -80,8 +80,13 @@ pub fn who_did_what(event: ShownEvent, line: ShownLine) -> Text {
   name = event.name
 
   // Only the staff are told which family it was, so these two aren't translated.
-  if event.step is :moved_out and line.moved_to is some(to) { return "Moved to {to.family} by {name}" }
-  if event.step is :moved_in(_) and line.came_from is some(from) { return "Moved here from {from.family} by {name}" }
+  if event.step is :moved_out and line.moved_to is some(to) {
+    return "Moved to {to.family} by {name}"
+  }
+
+  if event.step is :moved_in(_) and line.came_from is some(from) {
+    return "Moved here from {from.family} by {name}"
+  }
 
   say(match event.step {
     :entered(_) => :entered_by(name)
