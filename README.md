@@ -1,6 +1,6 @@
 # Settling-In Money Explained
 
-A caseworker's spending sheet that a newly arrived family confirms item by item. The caseworker enters what was bought, donated or handed over. The family ticks what reached them or questions it, and a supervisor accepts or returns each line. All three see the same page: which essentials are still missing, what's held back for them, what's kept for rent and other bills to come, and what's free to hand over.
+A caseworker's spending sheet that a newly arrived family confirms item by item. The caseworker enters what was bought, donated or handed over. The family ticks what reached them or questions it, and a supervisor accepts or returns each line. One that was put on the wrong sheet can be moved. All three see the same page: which essentials are still missing, what's held back for them, what's kept for rent and other bills to come, and what's free to hand over.
 
 NOTES.md has who may do what, and the rules.
 
@@ -25,23 +25,27 @@ What a family reads is also in Spanish, French, Ukrainian and Arabic (site/catal
 
 The proofs take Stet's store and sign-in at their word, and say nothing about a call that panics.
 
-**Proved for every change that the server can make,** and checked again as each one is saved (src/state.stet, src/line_rules.stet and src/bill_rules.stet):
+**Proved for every change that the server can make,** and checked again as each one is saved (src/state.stet, src/line_rules.stet, src/move_rules.stet and src/bill_rules.stet):
 - Only one of the family's own sign-ins can mark a line as confirmed or questioned. Only their caseworker can ask them again, by a correction, or by a reply if it's a question.
 - A line isn't accepted until the family has confirmed it, nor while their question stands, and a correction takes their tick away.
-- Only the family's caseworker enters, corrects or withdraws a line, and a confirmed one has to be returned first.
+- Only the family's caseworker enters, corrects, withdraws or moves a line, and a confirmed one has to be returned first.
 - Only that caseworker adds or replaces a receipt, and a line that has one always keeps one. The receipt that's replaced is lost.
-- Only a supervisor accepts or returns a line, and nobody accepts one that they entered or corrected.
+- Only a supervisor accepts or returns a line, and nobody accepts one that they entered, corrected or moved, on any sheet that it has been on.
 - Nobody accepts a line whose standing tick came from a sign-in that they gave, even once it's removed. Whoever gives a sign-in is recorded, and neither that nor its address is ever lost. Sign-ins from before those records bar nobody. Recording who sends a new link is only tested.
 - A returned line stays returned until the caseworker acts. An accepted one only changes by being returned, or by the family's question, which takes away its acceptance, and a withdrawn one never changes.
 - No line is deleted. Each change adds one step to its history, of the right kind, under the account that made it.
-- After 20 steps in a row on a line, a family can only take back a tick, and a caseworker can only withdraw it, until someone else takes a step.
+- After 20 steps in a row on a line, a family can only take back a tick, and a caseworker can only withdraw it, until someone else takes a step. The caseworker's count goes with a line that's moved.
+- A move withdraws a line from one sheet and adds it to another of the same caseworker's, and neither half is saved without the other. A line only leaves a sheet once, for one place, so it never counts on two. The rules about money, below, hold for the sheet that it arrives on.
+- It arrives unanswered, with its receipt and as it was written, but toward no bill, and for its essential just if the new list has that. Its history there starts with the move.
 - A sheet never comes to more than its allowance, which is fixed once it has a line. A new release also refuses to start on a sheet that's over.
 - A handover is only added or raised if what's left would buy everything that's missing at that moment, and pay all that's unpaid on the bills. More can be needed later, as when a family takes back a tick or a bill is added. A purchase has no such limit, and may use what's held back or kept.
 - Only the family's caseworker adds a bill. It's never edited or deleted, and only that caseworker or a supervisor cancels it, for good. Each is recorded under the account that did it, with the time.
 - Only a purchase goes toward a bill. It's one of its own sheet's, and the purchase isn't for an essential as well. A cancelled bill gains no payments.
 - Only a supervisor changes the list of essentials, a family's details, or which accounts are a family's.
 
-**Proved about questions** (src/access.stet and src/line.stet): nothing about a line's state stops its family from questioning it, unless it's withdrawn, or their question already stands. That the question is then saved, and that a second one is only refused after 20 steps in a row, is only tested.
+**Proved about a move** (src/lines.stet): one sheet is charged less, and the other more, by just what the line cost. No third family's rows change, and a refused move changes nothing. That a crash can't save half of one rests on the store, and is tested.
+
+**Proved about questions** (src/access.stet and src/line.stet): nothing about a line's state stops its family from questioning it, unless it's withdrawn or moved away, or their question already stands. That the question is then saved, and that a second one is only refused after 20 steps in a row, is only tested.
 
 **Proved about accounts:** a family's sign-in is never given to one of the staff. Apart from the admin in the server's settings, only an admin gives a role, never the family's role, and never to an account that has a family's sign-in (`give_role` in src/people.stet). Both hold because the code tests the account on every call, and a rule checks them again as the change is saved. Accounts that an earlier release saved aren't looked at.
 
@@ -58,7 +62,8 @@ The proofs take Stet's store and sign-in at their word, and say nothing about a 
 
 **Proved about who sees a sheet** (src/privacy.stet):
 - A family, their caseworker and any supervisor can open the family's sheet, and have it in their list.
-- For anyone else, nothing on that sheet, nor whether it exists, makes any difference to a reply or a refusal. That covers opening a sheet, the list of families, the to-do list with its bills and its count, finding a receipt or a family's accounts, every step on a line, and adding or cancelling a bill.
+- For anyone else, nothing on that sheet, nor whether it exists, makes any difference to a reply or a refusal. That covers opening a sheet, the list of families, the to-do list with its bills and its count, finding a receipt or a family's accounts, every step on a line, moving one, and adding or cancelling a bill.
+- So after a move, they can't read the other family's name, or what's said there. A line that has arrived is part of its new sheet, so the proof doesn't cover what it brought, nor the other sheet's id. That the id isn't sent to them is only tested.
 - It covers only those calls, so a new one needs its own proof. It doesn't cover sending a receipt's file, people's names and addresses, or how long a reply takes. Nor does it cover new ids, whose gaps hint at how busy the agency is.
 
 **Checked on every change, but not proved:** only a supervisor sets someone else's name.
@@ -66,8 +71,9 @@ The proofs take Stet's store and sign-in at their word, and say nothing about a 
 **Only tested:**
 - Everything on the page, and the rest of what it's sent, such as a line's stage and history, whose turn it is, how many questions are open or goods unconfirmed, and what a newer list would hold back.
 - A bill's status and its list of payments, the limits on its due date, the dates of monthly ones, and which bills are on the to-do list or mark a family as late. One part is proved: the sums only call a bill paid if payments that the family confirmed cover it.
+- That a supervisor is shown which family a line went to or came from, and the links between the two. A family's reasons for a question are only fitted to a payment by the page, so a direct call can give any.
 - The address beside each tick and question, whether a family needs a caseworker, and that an essential that's added again is the same one.
-- That the right people's changes succeed, and save what they sent. src/model.tests compares the server with a plain model, on generated calls that come one at a time or all at once.
+- That the right people's changes succeed, and save what they sent. src/model.tests compares the server with a plain model, on generated calls that come one at a time or all at once, and on moves between two sheets.
 - That the calls which the privacy proof leaves out leak nothing, and who may list, disable or remove the staff.
 - Stale screens, lost replies, crashes and restarts, and that no request panics.
 
@@ -88,6 +94,6 @@ Stet's pages are experimental, and `stet doc KNOWN.pages` lists their known bugs
 For a hosting service, run `stet release --verify --target x86_64-linux-gnu` and then `stet deploy docker`, which adds a Dockerfile and out/backup. Ship everything in out/, and give it these settings. `stet doc DEPLOY BACKUPS` has the rest.
 - HOST=0.0.0.0 serves other machines, and PORT is 8080 by default. HOSTS lists the names that people call it by, separated by commas, such as notes.example.com or a router's nas.lan or nas.fritz.box. The server refuses any other, apart from an address or a local name such as localhost.
 - STET_BEHIND_PROXY=https says that a proxy in front of it handles TLS. With no proxy, as on a local network, set it to `none`. Passwords and cookies then travel unencrypted.
-- DATA is the folder that it saves in, which has to be on a disk that lasts. After the first start, set DATA_THERE=1, so that it won't start empty if that disk is missing. Back it up with `out/backup --from FOLDER --to NEW_FOLDER`, and never with cp. Take a backup before an upgrade too, since the older release won't start again once the newer one has saved a new table's rows or a new field.
+- DATA is the folder that it saves in, which has to be on a disk that lasts. After the first start, set DATA_THERE=1, so that it won't start empty if that disk is missing. Back it up with `out/backup --from FOLDER --to NEW_FOLDER`, and never with cp. Take a backup before an upgrade too, since the older release won't start again once the newer one has saved a new table's rows, a new field or a new kind of step or question.
 - ADMIN_EMAIL and ADMIN_PASSWORD add an admin. Use an address that's yours, since its mail can reset the password. If no admin can sign in, a new address adds another.
 - SMTP is the mail relay's HOST:PORT, and SMTP_LOGIN is user:password@HOST if it needs a login. MAIL_FROM is the sender's address, and SITE_URL is where a mail's links lead. Nobody can be invited without these, though SMTP=log prints each mail instead, for a trial.
