@@ -75,6 +75,7 @@
 - "Pay" is offered while something is unpaid, and fills that in. The family's button on a payment says that it was paid. Its card names its bill and due date, and so does each entry or correction in its history.
 - A family is asked whether a payment was paid, and with other lines beside it, one heading asks about both. Their reasons for questioning one are that it wasn't paid, that the amount looks wrong, or another question. A question keeps the words that it was asked in, whatever the line becomes. A payment only shows its quantity if that's more than one.
 - The caseworker picks the other family by name and arrival date. A card that was moved links to the line on the other sheet, with its history open. The statement leaves out a line that was moved away.
+- A family's list has an essential even if they need none of it, as with a school bag and no children. So a moved line stays for that essential, and the form for correcting it says "none needed".
 - A line that's moved back is a new card on its first sheet, and doesn't get back a tick, a bill, or an essential that it lost on the way.
 - A caseworker's to-do list, and the number beside it, include the bills with something unpaid that are past due or due within seven days. The list of families has a column for what's kept for bills once any of them has one. It marks those with something unpaid past its date, even if the bill shows as Questioned. Whether a bill is late goes by the viewer's own date.
 - A family can change their answer until the line is withdrawn, within the limit on steps in a row.

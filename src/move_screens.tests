@@ -106,6 +106,20 @@ test "a line is moved once, by a double click and whatever the network does" {
   })
 }
 
+test "a school bag that's moved to a family with no children can still be corrected" {
+  play(() => {
+    (haddads, okafors) = two_families()
+    bag_id = listed(haddads.sue, "School bag").id
+    moved = haddads.move(haddads.enter(goods("Bag", 1, :bought(25), bag_id)), okafors)
+    desk = open_lines(okafors, :caseworker)
+    desk.click("Correct Bag × 1")
+    expect desk.texts(css("dialog option")).has("School bag (none needed)")
+    desk.type("Total cost ($)", "20")
+    desk.click("Save the correction")
+    expect okafors.line(moved).entry == goods("Bag", 1, :bought(20), bag_id)
+  })
+}
+
 // ## Tracing a move
 
 // The Haddads question a sofa, and two hours later it's moved. Returns its id for the Okafors.

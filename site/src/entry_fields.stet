@@ -4,7 +4,7 @@ import locale
 import time
 import ../../share/entries { Goods, Handover, Method }
 import ../../share/money { Amount }
-import ../../share/needs { Quantity, Title }
+import ../../share/needs { Need, Quantity, Title }
 import ../../share/shortfall { Effect, Outlook }
 import ../../src/sheets { ShownNeed }
 import ../../src/shown_bills { ShownBill }
@@ -14,13 +14,14 @@ import ./line_words
 import ./parts { Warnings, dollars }
 import ./words { say }
 
-// `others` is the sheet without the line that's being written, and `saved_bill_id` is the bill that
-// the line already goes toward.
+// `others` is the sheet without the line that's being written. `saved_need` and `saved_bill_id` are
+// what the line already goes toward.
 pub view GoodsFields(
   edit goods: Draft<Goods>,
   needs: List<ShownNeed>,
   bills: List<ShownBill>,
   others: Outlook,
+  saved_need: Need? = none,
   saved_bill_id: Text? = none,
 ) {
   live chosen = needs.first_where(need => need.id == @goods.need_id.text())
@@ -59,6 +60,10 @@ pub view GoodsFields(
     <select value={edit @goods.need_id} on.change={choose_need()}>
       <option value="">"Something that isn't on the list"</option>
       for need in needs { <option value={need.id}>{option_label(need)}</option> }
+      // A move can bring a school bag to a family with no children.
+      if saved_need is some(saved) and not needs.any(need => need.id == saved.id) {
+        <option value={saved.id}>"{saved.essential.name} (none needed)"</option>
+      }
     </select>
   </label>
   if not @offered_bills.is_empty() {

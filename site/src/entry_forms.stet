@@ -5,6 +5,7 @@ import icons { Icon }
 import widgets/toasts
 import ../../share/entries { Entry, Goods, Handover }
 import ../../share/money { Amount, Money }
+import ../../share/needs { Need }
 import ../../share/shortfall { Effect, Gap, Outlook }
 import ../../src/lines
 import ../../src/sheet { Figures }
@@ -125,6 +126,7 @@ pub view Correction(
           needs={needs}
           bills={bills}
           others={@others}
+          saved_need={need_of(line)}
           saved_bill_id={line.entry.bill_id()}
         />
       } else {
@@ -134,6 +136,11 @@ pub view Correction(
       <FormButtons submit="Save the correction" on.cancel={on.close()}/>
     </form>
   </FormDialog>
+}
+
+fn need_of(line: ShownLine) -> Need? {
+  :goods(goods) = line.entry else return none
+  Need { id: try goods.need_id, essential: try line.essential }
 }
 
 fn outlook(needs: [ShownNeed], bills: [ShownBill], remaining: Money) -> Outlook {
