@@ -23,7 +23,7 @@ What a family reads is also in Spanish, French, Ukrainian and Arabic (site/catal
     stet prove --thorough
     stet test --thorough --scripts
 
-The proofs take Stet's store and sign-in at their word, and say nothing about a call that panics.
+The proofs are about the server, and not the page. They trust Stet's store and sign-in, and say nothing about a call that panics. Most say what can't happen, so it's only tested that the right people's changes succeed, and save what they sent.
 
 **Proved for every change that the server can make,** and checked again as each one is saved (src/state.stet, src/line_rules.stet, src/move_rules.stet and src/bill_rules.stet):
 - Only one of the family's own sign-ins can mark a line as confirmed or questioned. Only their caseworker can ask them again, by a correction, or by a reply if it's a question.
@@ -31,50 +31,54 @@ The proofs take Stet's store and sign-in at their word, and say nothing about a 
 - Only the family's caseworker enters, corrects, withdraws or moves a line, and a confirmed one has to be returned first.
 - Only that caseworker adds or replaces a receipt, and a line that has one always keeps one. The receipt that's replaced is lost.
 - Only a supervisor accepts or returns a line, and nobody accepts one that they entered, corrected or moved, on any sheet that it has been on.
-- Nobody accepts a line whose standing tick came from a sign-in that they gave, even once it's removed. Whoever gives a sign-in is recorded, and neither that nor its address is ever lost. Sign-ins from before those records bar nobody. Recording who sends a new link is only tested.
+- Nobody accepts a line if they gave the sign-in that last confirmed it, even once that's removed. A sign-in's address, and who gave it, are recorded and never lost. Sign-ins from before those records bar nobody. Recording who sends a new link is only tested.
 - A returned line stays returned until the caseworker acts. An accepted one only changes by being returned, or by the family's question, which takes away its acceptance, and a withdrawn one never changes.
 - No line is deleted. Each change adds one step to its history, of the right kind, under the account that made it.
 - After 20 steps in a row on a line, a family can only take back a tick, and a caseworker can only withdraw it, until someone else takes a step. The caseworker's count goes with a line that's moved.
 - A move withdraws a line from one sheet and adds it to another of the same caseworker's, and neither half is saved without the other. A line only leaves a sheet once, for one place, so it never counts on two. The rules about money, below, hold for the sheet that it arrives on.
-- It arrives unanswered, with its receipt and as it was written, but toward no bill, and for its essential just if the new list has that. Its history there starts with the move.
+- A moved line arrives unanswered, as it was written and with its receipt. It no longer goes toward a bill, and only keeps its essential if the new family's list has that. Its history there starts with the move.
 - A sheet never comes to more than its allowance, which is fixed once it has a line. A new release also refuses to start on a sheet that's over.
-- A handover is only added or raised if what's left would buy everything that's missing at that moment, and pay all that's unpaid on the bills. More can be needed later, as when a family takes back a tick or a bill is added. A purchase has no such limit, and may use what's held back or kept.
+- A handover is only added or raised if what's left would buy everything that's missing, and pay all that's unpaid on the bills. That isn't asked again when it's accepted, though a family may have taken back a tick by then, or a bill been added. A purchase has no such limit, and may use what's held back or kept.
 - Only the family's caseworker adds a bill. It's never edited or deleted, and only that caseworker or a supervisor cancels it, for good. Each is recorded under the account that did it, with the time.
-- Only a purchase goes toward a bill. It's one of its own sheet's, and the purchase isn't for an essential as well. A cancelled bill gains no payments.
+- Only a purchase goes toward a bill. It's one of its own sheet's, and the purchase isn't for an essential as well. A cancelled bill takes no new payments, though those that it has can still be corrected to any amount.
 - Only a supervisor changes the list of essentials, a family's details, or which accounts are a family's.
 
 **Proved about a move** (src/lines.stet): one sheet is charged less, and the other more, by just what the line cost. No third family's rows change, and a refused move changes nothing. That a crash can't save half of one rests on the store, and is tested.
 
-**Proved about questions** (src/access.stet and src/line.stet): nothing about a line's state stops its family from questioning it, unless it's withdrawn or moved away, or their question already stands. That the question is then saved, and that a second one is only refused after 20 steps in a row, is only tested.
+**Proved about questions** (src/access.stet and src/line.stet): the rules for a line let its family question it at any stage, unless it's withdrawn or moved away, or their question already stands. It's only tested that they can add to a question, up to 20 steps in a row.
 
 **Proved about accounts:** a family's sign-in is never given to one of the staff. Apart from the admin in the server's settings, only an admin gives a role, never the family's role, and never to an account that has a family's sign-in (`give_role` in src/people.stet). Both hold because the code tests the account on every call, and a rule checks them again as the change is saved. Accounts that an earlier release saved aren't looked at.
 
 **Proved about what the page is sent** (src/sheets.stet and src/sheet.stet), against src/sheet_spec.stet, which shares no code with the sums:
-- The money on a sheet, in the list of families and in the to-do list is worked out from all of that family's saved lines and bills, and nobody else's. So is how many of each essential is needed, missing, questioned and still to find.
+- A family's totals are worked out from all of their saved lines and bills, and nobody else's. That holds on their sheet, in the list of families and on the to-do list. It also holds for how many of each essential a sheet calls needed, missing, questioned and still to find.
 - Each purchase and handover is charged just the amount on its line. That counts as spent or as handed over once it's accepted, and as being checked until then. A donation is charged nothing.
 - Confirmed goods fill their own need one for one, and no other. Unconfirmed goods fill nothing, and a withdrawn line neither fills nor costs anything.
 - The amount held back is the missing quantities times their list prices, capped at what remains. What's kept for bills is all that's unpaid, capped at what remains after that, and the rest is free. So the figures add up to the allowance.
 - What's unpaid on a bill is its amount, less its own payments that aren't withdrawn, and never below zero. It's nothing once the bill is cancelled.
-- In those sums, adding a payment of up to what's unpaid on its bill never changes what's free.
+- Adding a payment of up to what's unpaid on its bill never changes what's free.
 - On a sheet with no bills, all that isn't held back is free, and no line warns about bills.
-- A sheet lists each of its lines once, with what the caseworker wrote on it. It lists each of its bills once too, earliest due first, with what's unpaid on it, and has just the amount that they're short by.
-- On a sheet, each line that isn't accepted or withdrawn comes with just the amount by which withdrawing it would lower the shortfall, and the amount by which it would make the bills less short. The others come with none. Together, those are never more than the line cost. Showing them as warnings is only tested, as are the same warnings on the to-do list and in the forms.
+- A sheet lists each of its lines once, with what the caseworker wrote on it. It lists each of its bills once too, earliest due first, with what's unpaid on it. If the bills are short, it says by exactly how much.
+- Until a line is accepted or withdrawn, it warns of how much it uses of the money for essentials, and of the money for bills. Each amount is exactly how much less that money would be short without the line. Together, they're never more than the line cost.
+
+On the to-do list, only a family's totals are proved. The lines and bills there, with their amounts and warnings, are only tested.
 
 **Proved about who sees a sheet** (src/privacy.stet):
 - A family, their caseworker and any supervisor can open the family's sheet, and have it in their list.
-- For anyone else, nothing on that sheet, nor whether it exists, makes any difference to a reply or a refusal. That covers opening a sheet, the list of families, the to-do list with its bills and its count, finding a receipt or a family's accounts, every step on a line, moving one, and adding or cancelling a bill.
-- So after a move, they can't read the other family's name, or what's said there. A line that has arrived is part of its new sheet, so the proof doesn't cover what it brought, nor the other sheet's id. That the id isn't sent to them is only tested.
-- It covers only those calls, so a new one needs its own proof. It doesn't cover sending a receipt's file, people's names and addresses, or how long a reply takes. Nor does it cover new ids, whose gaps hint at how busy the agency is.
+- Nobody else can learn what's on that sheet, or whether it exists, from a reply or a refusal. That covers opening a sheet, the list of families, the to-do list with its bills and its count, finding a receipt, every step on a line, moving one, and adding or cancelling a bill.
+- So after a move, neither family is sent the other's name, or what's said on the other's sheet. But the line's own words and its receipt go with it, file name and all, and those may name a family. It's only tested that the other sheet's id isn't sent.
+- The proof covers only those calls, so a new one needs its own. It doesn't cover who can list a family's sign-ins, people's names and addresses, sending a receipt's file, or how long a reply takes. Nor does it cover new ids, whose gaps hint at how busy the agency is.
 
 **Checked on every change, but not proved:** only a supervisor sets someone else's name.
 
 **Only tested:**
-- Everything on the page, and the rest of what it's sent, such as a line's stage and history, whose turn it is, how many questions are open or goods unconfirmed, and what a newer list would hold back.
+- Everything on the page, including how warnings are shown, and those in its forms.
+- The rest of what the page is sent, such as a line's stage and history, whose turn it is, how many questions are open or goods unconfirmed, and what a newer list would hold back.
 - A bill's status and its list of payments, the limits on its due date, the dates of monthly ones, and which bills are on the to-do list or mark a family as late. One part is proved: the sums only call a bill paid if payments that the family confirmed cover it.
 - That a supervisor is shown which family a line went to or came from, and the links between the two. A family's reasons for a question are only fitted to a payment by the page, so a direct call can give any.
 - The address beside each tick and question, whether a family needs a caseworker, and that an essential that's added again is the same one.
-- That the right people's changes succeed, and save what they sent. src/model.tests compares the server with a plain model, on generated calls that come one at a time or all at once, and on moves between two sheets.
-- That the calls which the privacy proof leaves out leak nothing, and who may list, disable or remove the staff.
+- That the server agrees with a plain model (src/model.tests), on generated calls that come one at a time or all at once, and on moves between two sheets.
+- That only those who see a sheet can list its family's sign-ins, and that the other calls which the privacy proof leaves out leak nothing.
+- Who may list, disable or remove the staff.
 - Stale screens, lost replies, crashes and restarts, and that no request panics.
 
 **The app still can't tell whose an address is.** The supervisor who gives the sign-in vouches for that. A dishonest one could tick a line from an address of their own, but the history would show that address, and someone else would have to accept the line. An admin could still make up that colleague.
