@@ -38,3 +38,42 @@ The rules allow each of these, and I saw each happen, but it could hurt someone.
 9. **Should an allowance stay fixed when its only line was moved away?** A sheet opened with $200 in place of $2,000 then can't be put right.
 10. **Should the Move form tell apart relatives who arrive together?** Two families with one name and one arrival date are two identical choices.
 11. **Should a line's history name its essential?** A correction from Bed to Sofa reads just the same as the entry before it. And if a line's essential has left the family's list, even its price can't be corrected without dropping that essential.
+
+## 8 January 2027, a second review, at 6f7bfa8
+
+The code hasn't changed since the review above, so its bugs and questions stand. I looked where it didn't, with the built server, Chromium and scenes. These gave no wrong answer:
+- Upgrading saved data through three releases, from before bills and before moves, with a receipt and open questions. A data file that's cut short or empty stops the server, which says why.
+- A full or failing disk during a move, and then a power cut.
+- Expired and repeated invitations, one address in two spellings, and restarting with a demoted admin's or a family's address as ADMIN_EMAIL.
+- Pages left open while someone is removed, disabled, promoted or given another's family, two people in one browser, Back after signing out, and signing in again over a half-filled form.
+- A line that changes under an open form, a payment whose reply is lost or late, and double taps on "Send the question".
+- Amounts typed in French, Ukrainian and Arabic, the family's sheet and statement at 320 pixels in each language, and printing in dark mode.
+- Editing the essentials while someone else does, and sorting and searching 42 families.
+
+I couldn't try a backup, since this toolchain doesn't build out/backup.
+
+### Bugs, worst first
+
+**1. Once a receipt has failed to send, the next one that's chosen isn't sent or shown, and "Remove" then sends it.**
+- Input: the caseworker presses "Add receipt" with no connection, and chooses bed.png. After 30 seconds the card says "The server can't be reached", with "Try again" and "Remove". The connection comes back, and they press "Add receipt" again, and choose that file or another.
+- Right: the receipt is saved, since the server is there and the button was offered. At the least, it's listed as waiting. "Remove" never saves a file.
+- Seen, in Chromium and in scenes: nothing happens. The card still has only the old error, a minute later in Chromium and ten in a scene, and the line has no receipt. Pressing "Remove" then saves the file that was chosen second.
+- It can lose a receipt, in two ways that I saw in scenes:
+  - The line already has good.pdf. The caseworker picks wrong.pdf with no connection, and again once it's back. They notice that it's the wrong file, and press "Remove" beside it. wrong.pdf replaces good.pdf, which is gone for good.
+  - A supervisor accepts the line while the second file is stuck. The error leaves the card with no notice, and the line is accepted with no receipt.
+
+**2. In Arabic, a shop's name that starts with a number is turned round.** This is at the top of the card, where the dates in the first review's bug are whole.
+- Input: the caseworker enters a lamp from "7-Eleven" and a bed from "99 Cents Only". The family opens `/?lang=ar` in Chromium.
+- Right: each name as it was typed, since the family checks it against the receipt.
+- Seen: `Eleven-7` and `Cents Only 99`.
+
+### For the owner to decide
+The rules allow each of these, and I saw each happen. The numbers go on from the list above.
+
+12. **Should rent that the family says wasn't paid count as overdue?** They questioned a $700 payment with "This was not paid", and the caseworker replied "I'll look into it". Over two weeks after it was due, the bill was "Being checked". It was on neither the caseworker's nor the supervisor's to-do list, and the family had no overdue mark and no open question.
+13. **May the person who gave a family's sign-in become their caseworker?** A supervisor gave one to an address of her own, and was then made that family's caseworker. She entered a $500 handover and ticked it, and another supervisor accepted it. NOTES.md says that the caseworker who spends the money never vouches for an address.
+14. **Should a returned line still fill a need?** A supervisor returned a confirmed sofa, because the donor said that it was never sent. Its $180 stayed free, and was handed over. Once the sofa was withdrawn, $630 remained for $810 of essentials.
+15. **Should a second sheet for one family be questioned, or a sheet be closed?** One with the same name, size, arrival date and caseworker opened with no warning, and has a second $2,000. Nothing removes it.
+16. **Should "Use today's list" say what changes?** The agency replaced "Bed" with "Twin bed". The notice gave only the new total, and one press held back $140 again for a bed that had been confirmed and accepted. It can't be undone on that sheet alone.
+17. **Should "Free" always be in sight in the list of families?** Once a family has a bill and a few badges, the table is too wide at every window width from 1,280 to 2,560 pixels. "Free" is cut off or hidden until it's scrolled sideways, and with 25 rows the scroll bar is below the screen.
+18. **Does the Ukrainian for a move say who moved it?** "Перенесено сюди з відомості іншої родини: Cam" is "Moved here from another family's sheet: Cam", which can be read as naming that family. A native speaker should check it.
