@@ -1,13 +1,16 @@
 // Whose a tick is, and who may accept a line on it.
 import test_tabs { css }
 import server/scenarios { TestClient, anonymous, checkpoint }
+import ../share/money { Money }
+import ../share/roles { Role }
 import ./account { mailed_code, signed_in }
 import ./agency { Agency }
+import ./line { handover }
 import ./lines { attempt }
 import ./main { play }
 import ./people { invited }
 import ./reset
-import ./sign_ins
+import ./sign_ins { family_member }
 import ./to_do
 
 with scenarios
@@ -46,6 +49,65 @@ test "a supervisor can't accept the tick of a sign-in that they gave, even once 
 
     expect attempt(agency, admin, id, :accept) fails e and e.message == why
     attempt(agency, agency.sue, id, :accept)
+  })
+}
+
+// ## A tick that the line's own writer vouched for
+
+const nobody_may = "Nobody can accept this tick, since someone who entered, corrected or moved the line also gave the sign-in that confirmed it, or sent it a new link. Ask the family to question the line and then confirm it from a sign-in that someone else gave. If they have none, a supervisor who didn't write the line can give them one."
+
+fn set_role(id: Str, role: Role) { signed_in("admin").send(Server.people.set_role(id, role)) }
+
+fn remove_first_sign_in(agency: Agency) {
+  id = agency.sue.send(Server.sign_ins.list(agency.family_id))[0].id
+  agency.sue.send(Server.sign_ins.remove(id))
+}
+
+// What's handed over, being checked and free.
+fn money(agency: Agency) -> List<Money> {
+  figures = agency.sheet().figures
+  [figures.handed_over, figures.being_checked, figures.free]
+}
+
+test "nobody accepts a handover on the tick of a sign-in that its caseworker once gave"
+    with test_tabs {
+  is_removed = each(false, true)
+  play(() => {
+    (agency, (_, pat_id)) = (Agency.for_bills(), invited("pat", :supervisor))
+    remove_first_sign_in(agency)
+    own = family_member(signed_in("pat"), agency.family_id, "pats-own")
+    set_role(pat_id, :caseworker)
+    agency.give_to(pat_id)
+    id = signed_in("pat").send(Server.lines.enter(agency.family_id, handover(500)))
+    attempt(agency, own, id, :confirm)
+    if is_removed { remove_first_sign_in(agency) }
+
+    ticked = agency.sheet()
+    for supervisor in [copy agency.sue, signed_in("admin")] {
+      expect attempt(agency, supervisor, id, :accept) fails e and e.message == nobody_may
+      office = supervisor.open_tab("/to-do")
+      expect office.texts(css(".line button")) == ["Return"] and office.is_visible(nobody_may)
+      expect office.texts(css("nav .badge")) == ["1"]
+    }
+
+    expect agency.sheet() == ticked and money(agency) == [0, 500, 690]
+    attempt(agency, agency.sue, id, :send_back)
+    expect agency.line(id).stage is :returned
+  })
+}
+
+test "a promoted caseworker's sign-in can't tick their own line, but the family's first one can" {
+  play(() => {
+    agency = Agency.for_bills()
+    id = agency.enter(handover(500))
+    set_role(agency.cam_id, :supervisor)
+    attempt(agency, family_member(signed_in("cam"), agency.family_id, "cams-own"), id, :confirm)
+    expect attempt(agency, agency.sue, id, :accept) fails e and e.message == nobody_may
+
+    attempt(agency, agency.amal, id, :question)
+    attempt(agency, agency.amal, id, :confirm)
+    attempt(agency, agency.sue, id, :accept)
+    expect money(agency) == [500, 0, 690]
   })
 }
 
