@@ -97,6 +97,18 @@ fn check_staff(before: State, after: State, edit tx: saved_state.Tx) {
   kept_tick =
     tx.keeps_rule("nobody accepts a line on a tick from a sign-in that they gave", anothers_tick)
   proved require kept_tick
+
+  not_writers_tick = all_line_changes(before, after, tx, it => {
+    not (it.becomes(:accepted)
+      and it.was is some(was)
+      and was.ticked_by() is some(id)
+      and before.sign_in_records.get(id) is some(record)
+      and record.giver_ids.any(giver_id => was.was_written_by(giver_id)))
+  })
+
+  kept_independent =
+    tx.keeps_rule("a line isn't accepted on a tick that its writer vouched for", not_writers_tick)
+  proved require kept_independent
 }
 
 fn check_record(before: State, after: State, edit tx: saved_state.Tx) {

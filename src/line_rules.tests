@@ -141,6 +141,38 @@ test "nobody accepts a line on a tick from a sign-in that they gave" {
   expect who_may_accept_after(["omar", "amal"]) == [:sue, :ali]
 }
 
+// A line that Omar has ticked, after Sue took this step on it. She gave him his sign-in.
+fn ticked_by_omar(after: Step) -> Line {
+  history = [(copy after, "sue"), (Step.confirmed, "omar")].map(((step, by_id)) => Event {
+    step,
+    by_id,
+    at: Moment.epoch(),
+  })
+
+  Line { ..beds(:confirmed), history }
+}
+
+test "a line isn't accepted on a tick that its writer vouched for, on any sheet" {
+  entry = beds().entry
+  written = ticked_by_omar(each(:entered(entry), :corrected(entry), :moved_in(entry)))
+  expect who_may_save(written, Line { ..written, review: :accepted }) == []
+  expect who_may_save(written, Line { ..written, review: :returned }) == [:sue, :ali]
+
+  handled = ticked_by_omar(each(:attached, :replied("Soon.")))
+  expect who_may_save(handled, Line { ..handled, review: :accepted }) == [:ali]
+
+  place = Place { family_id: "okoro", id: "1" }
+  moved = Line { ..handled, came_from: Past { place, writer_ids: ["sue"], steps_in_a_row: 1 } }
+  expect who_may_save(moved, Line { ..moved, review: :accepted }) == []
+}
+
+test "a line that's already accepted on such a tick stays so, like any other" {
+  accepted = Line { ..ticked_by_omar(:entered(beds().entry)), review: :accepted }
+  expect who_may(accepted, (_, _) => {}) == Person.all
+  expect who_may_save(accepted, Line { ..accepted, review: :pending }) == []
+  expect who_may_save(accepted, Line { ..accepted, review: :returned }) == [:sue, :ali]
+}
+
 test "an accepted line only changes by being returned or questioned" {
   accepted = beds(:confirmed, :accepted)
   expect who_may_save(accepted, beds(:confirmed, each(:pending, :withdrawn))) == []

@@ -118,26 +118,25 @@ data Giving { by: Supervisor, new_link_by: Supervisor? }
 type Verb = confirm | question | remove | accept | return_and_reply
 data Move { verb: Verb, relative: u8, supervisor: Supervisor }
 
-data Relative {
-  id: Text,
-  email: Text,
-  client: TestClient,
-  giving: Giving,
-  is_removed: Bool = false,
+data Relative { id: Text, email: Text, client: TestClient, is_removed: Bool = false }
+
+fn Giving.senders(self) -> List<Text> {
+  [some(@by), @new_link_by].filter_map(it => Text((try it).name))
 }
 
-fn give(agency: Agency, name: Str, giving: Giving) -> Relative {
+// The first sender gives the sign-in, and any other sends it a new link.
+fn give(agency: Agency, name: Str, senders: [Text]) -> Relative {
   email: Text = "{name}@example.com"
   var code = ""
-  for sender in [some(giving.by), giving.new_link_by].filter_map(it => it) {
+  for sender in senders {
     since = checkpoint()
-    signed_in(sender.name).send(Server.sign_ins.invite(agency.family_id, "Amal", email))
+    signed_in(sender).send(Server.sign_ins.invite(agency.family_id, "Amal", email))
     code = mailed_code(name, since)
   }
 
   anonymous().send(Server.reset.set_password(code, "a-password"))
   listed = agency.sue.send(Server.sign_ins.list(agency.family_id))
-  Relative { id: listed[listed.size - 1].id, email, client: signed_in(name), giving }
+  Relative { id: listed[listed.size - 1].id, email, client: signed_in(name) }
 }
 
 test "after any steps, a ticked line is for just those supervisors who didn't give its sign-in" (
@@ -148,7 +147,7 @@ test "after any steps, a ticked line is for just those supervisors who didn't gi
   play(() => {
     agency = Agency()
     supervisors = [copy agency.sue, signed_in("admin"), invited("val", :supervisor).0]
-    var relatives = List.filled_by(3, i => give(agency, "relative-{i}", givings[i]))
+    var relatives = List.filled_by(3, i => give(agency, "relative-{i}", givings[i].senders()))
     var id = agency.enter(agency.beds(1, :donated)), tick: Giving? = none
     var emails: List<Text> = []  // one for each tick and question on the line
     for move in moves {
@@ -158,7 +157,7 @@ test "after any steps, a ticked line is for just those supervisors who didn't gi
         :confirm | :question | :remove if relative.is_removed => continue
         :confirm if tick is none => {
           attempt(agency, relative.client, id, :confirm)
-          tick = relative.giving
+          tick = givings[at]
           emails.push(relative.email)
         }
         :confirm => continue
@@ -186,9 +185,8 @@ test "after any steps, a ticked line is for just those supervisors who didn't gi
 
       expect agency.line(id).history.filter_map(event => copy event.email) == emails
       for person in Supervisor.all {
-        waiting = supervisors[Int(person)].send(Server.to_do.list()).flat_map(it => it.lines)
         expected: List<Bool> = if may_accept(person, tick) { [true] } else { [] }
-        expect waiting.map(line => line.actions.has(:accept)) == expected
+        expect offers(supervisors[Int(person)]) == expected
       }
     }
   })
@@ -196,4 +194,78 @@ test "after any steps, a ticked line is for just those supervisors who didn't gi
 
 fn may_accept(person: Supervisor, tick: Giving?) -> Bool {
   tick is some(giving) and giving.by != person and giving.new_link_by != person
+}
+
+// ## Any writers, and any givers
+
+type Colleague = pat | kim | lee | max | ria
+type Work = correct | move | attach
+
+data Career {
+  entered_by: Colleague,
+  work: [(Colleague, Work); 2],
+  given_by: Colleague,
+  new_link_by: Colleague?,
+  is_removed: Bool,
+}
+
+test "whoever did what, Sue can accept a line just when none of its writers vouched for the tick" (
+  career: Career,
+) {
+  set_time_limit(2m)
+  play(() => {
+    var agency = Agency()
+    ids = Colleague.all.map(person => invited(person.name, :supervisor).1)
+    var other = agency.okafors()
+
+    agency = taken_over(agency, career.entered_by, ids)
+    var id = agency.enter(handover(100)), writers: List<Colleague> = [career.entered_by]
+    for (person, work) in career.work {
+      (agency, other) = (taken_over(agency, person, ids), taken_over(other, person, ids))
+      match work {
+        :attach => attempt(agency, agency.cam, id, :attach)
+        :correct => agency.correct(id, agency.beds(1, :bought(agency.line(id).entry.cost() + 1)))
+        :move => (id, agency, other) = (agency.move(id, other), other, agency)
+      }
+
+      if work is not :attach { writers.push(person) }
+    }
+
+    for person_id in ids { set_role(person_id, :supervisor) }
+    givers = [some(career.given_by), career.new_link_by].filter_map(it => it)
+    relative = give(agency, "relative", givers.map(person => Text(person.name)))
+    attempt(agency, relative.client, id, :confirm)
+    if career.is_removed { agency.sue.send(Server.sign_ins.remove(relative.id)) }
+
+    // A line that nobody may accept is on every supervisor's list, even its writer's.
+    counts = not givers.any(person => writers.has(person))
+    for person in Colleague.all {
+      expect offers(signed_in(person.name)) == if not counts {
+        [false]
+      } else if writers.has(person) or givers.has(person) {
+        []
+      } else {
+        [true]
+      }
+    }
+
+    if counts {
+      attempt(agency, agency.sue, id, :accept)
+    } else {
+      expect attempt(agency, agency.sue, id, :accept) fails e and e.message == nobody_may
+    }
+  })
+}
+
+// Makes this person the family's caseworker, in Cam's place.
+fn taken_over(agency: Agency, person: Colleague, ids: [Text]) -> Agency {
+  cam_id = ids[Int(person)]
+  set_role(cam_id, :caseworker)
+  if agency.sheet().details.caseworker_id != cam_id { agency.give_to(cam_id) }
+  Agency { ..agency, cam: signed_in(person.name), cam_id }
+}
+
+// Whether each line on a supervisor's to-do list has Accept.
+fn offers(supervisor: TestClient) -> List<Bool> {
+  supervisor.send(Server.to_do.list()).flat_map(it => it.lines).map(it => it.actions.has(:accept))
 }
