@@ -16,6 +16,7 @@
 - Nobody can confirm or question a line for a family.
 - A line isn't accepted until the family has confirmed it.
 - Nobody accepts a line on a tick from a sign-in that they gave or sent a new link to, even once it's removed. That includes admins. The tick that counts is the one that now stands.
+- A line is never accepted on a tick that its own writer vouched for. That's one from a sign-in that was given, or sent a new link, by anyone who entered, corrected or moved the line, on any sheet, even once the sign-in is removed. A line that was already accepted on one stays so.
 - A family's sign-in keeps its address, and the record of who gave it, even once it's removed.
 - A tick is for the line as the family saw it. If the line is corrected, they're asked again.
 - Only their caseworker can ask a family again, by correcting the line or by replying to their question.
@@ -53,8 +54,9 @@
 
 ## Other rules
 - Nobody joins by themselves. Everyone is invited, and chooses their own password by a mailed link. So a family needs an email address, and the staff can't tick for them even at their request.
-- A supervisor vouches that an address is the family's, and never the caseworker who spends the money.
-- A confirmed line that a supervisor may not accept stays off their to-do list, and its card says why. They can still return it. The form for giving a sign-in warns of this, and so does "Send a new link", before anything is sent.
+- A supervisor vouches that an address is the family's. They may later become that family's caseworker, and the family then needs a sign-in from someone else for the lines that they write.
+- A confirmed line that only another supervisor may accept stays off this one's to-do list, and its card says why. They can still return it. The form for giving a sign-in warns of this, and so does "Send a new link", before anything is sent.
+- A line whose writer vouched for its tick is on every supervisor's to-do list, that writer's too. Its card tells only them why nobody may accept it, and that the family has to question it and then confirm it from another sign-in. Until then the tick fills a need as any other does.
 - A line's history shows the address beside each tick and question. It's only missing for a sign-in that was removed before addresses were kept.
 - A sign-in that was given before givers were recorded bars nobody, unless someone has since sent it a new link.
 - An essential is needed for each person, each adult, each child or each home. More of one than is needed doesn't make up for another.

@@ -13,7 +13,7 @@ Open http://127.0.0.1:8081 and sign in as that admin. The server starts with no 
 2. Under Staff, invite a caseworker and a supervisor. With no mail settings, each invitation's link is printed in the terminal.
 3. Under Families, open a sheet, and give the family a sign-in on it.
 
-**An agency needs two people who can supervise,** and an admin counts as one. Whoever gives a family a sign-in, or sends it a new link, can't accept the lines that it confirms. So with just two, let the one who gave it send any new link too.
+**An agency needs two people who can supervise,** and an admin counts as one. Whoever gives a family a sign-in, or sends it a new link, can't accept the lines that it confirms. So with just two, let the one who gave it send any new link too. If that person also entered, corrected or moved a line, as a caseworker before or since, nobody can accept it until the family confirms it from a sign-in that someone else gave.
 
 Any admin can demote or disable the others.
 
@@ -32,6 +32,7 @@ The proofs are about the server, and not the page. They trust Stet's store and s
 - Only that caseworker adds or replaces a receipt, and a line that has one always keeps one. The receipt that's replaced is lost.
 - Only a supervisor accepts or returns a line, and nobody accepts one that they entered, corrected or moved, on any sheet that it has been on.
 - Nobody accepts a line if they gave the sign-in that last confirmed it, even once that's removed. A sign-in's address, and who gave it, are recorded and never lost. Sign-ins from before those records bar nobody. Recording who sends a new link is only tested.
+- Nobody at all accepts a line if anyone who entered, corrected or moved it, on any sheet, is on that record for the sign-in that last confirmed it. Lines that an earlier release accepted aren't looked at.
 - A returned line stays returned until the caseworker acts. An accepted one only changes by being returned, or by the family's question, which takes away its acceptance, and a withdrawn one never changes.
 - No line is deleted. Each change adds one step to its history, of the right kind, under the account that made it.
 - After 20 steps in a row on a line, a family can only take back a tick, and a caseworker can only withdraw it, until someone else takes a step. The caseworker's count goes with a line that's moved.
@@ -81,7 +82,11 @@ On the to-do list, only a family's totals are proved. The lines and bills there,
 - Who may list, disable or remove the staff.
 - Stale screens, lost replies, crashes and restarts, and that no request panics.
 
-**The app still can't tell whose an address is.** The supervisor who gives the sign-in vouches for that. A dishonest one could tick a line from an address of their own, but the history would show that address, and someone else would have to accept the line. An admin could still make up that colleague.
+**The app still can't tell whose an address is.** The supervisor who gives the sign-in vouches for that. A dishonest one could tick a line from an address of their own, but the history would show that address. It's only accepted if someone else wrote the line, and someone else accepts it. That rule goes by accounts, so it doesn't stop:
+- colleagues who work together, or an admin who makes one up
+- a caseworker who talks a supervisor into giving a sign-in to the caseworker's own address
+- a tick from a sign-in that was given before givers were recorded
+- a tick that can't be accepted from marking its goods as arrived, which frees what was held back for them
 
 ## Finding your way
 - share/ has the values that both sides use: money, essentials, entries, steps, a bill's terms and the shortfall.

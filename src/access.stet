@@ -195,8 +195,19 @@ pub fn Viewer.permit(self, action: Action) {
   if part_for(action) != @part { fail calls.forbidden(part_for(action).refusal()) }
 }
 
-// Returns why it takes another supervisor to accept the line, if it does.
+// Whether one of the line's writers gave the sign-in that ticked it, or sent it a new link.
+fn has_writers_tick(db: State, line: Line) -> Bool {
+  sign_in_id = line.ticked_by() else return false
+  record = db.sign_in_records.get(sign_in_id) else return false
+  record.giver_ids.any(giver_id => line.was_written_by(giver_id))
+}
+
+// Returns why it takes another tick or another supervisor to accept the line, if it does.
 pub fn Viewer.conflict(self, db: State, line: Line) -> Str? {
+  if has_writers_tick(db, line) {
+    return "Nobody can accept this tick, since someone who entered, corrected or moved the line also gave the sign-in that confirmed it, or sent it a new link. Ask the family to question the line and then confirm it from a sign-in that someone else gave. If they have none, a supervisor who didn't write the line can give them one."
+  }
+
   if line.was_written_by(@caller.id) {
     return "You wrote this line, so another supervisor has to accept it."
   }
@@ -247,7 +258,9 @@ pub fn Viewer.has_turn(self, db: State, line: Line) -> Bool {
   match line.stage() {
     :waiting => @part is :family
     :questioned | :returned => @part is :caseworker
-    :confirmed => @part is :supervisor and @conflict(db, line) is none
+    // If nobody may accept it, any supervisor can see to getting a tick that counts.
+    :confirmed =>
+      @part is :supervisor and (@conflict(db, line) is none or has_writers_tick(db, line))
     :accepted | :withdrawn | :moved => false
   }
 }

@@ -29,7 +29,7 @@ pub data ShownLine {
   moved_to: ShownPlace?,
   actions: List<Action>,  // what this person can do to it now
   must_wait: Bool,        // whether the limit on steps in a row has taken any of those away
-  conflict: Text?,        // why this supervisor can't accept it, though another could
+  conflict: Text?,        // why this supervisor can't accept it, though it's confirmed
 }
 
 pub fn all(

@@ -240,13 +240,14 @@ test "whoever did what, Sue can accept a line just when none of its writers vouc
     // A line that nobody may accept is on every supervisor's list, even its writer's.
     counts = not givers.any(person => writers.has(person))
     for person in Colleague.all {
-      expect offers(signed_in(person.name)) == if not counts {
-        [false]
-      } else if writers.has(person) or givers.has(person) {
-        []
-      } else {
-        [true]
-      }
+      expect offers(signed_in(person.name))
+        == if not counts {
+          [false]
+        } else if writers.has(person) or givers.has(person) {
+          []
+        } else {
+          [true]
+        }
     }
 
     if counts {
