@@ -100,3 +100,81 @@ test "a file that arrives minutes late doesn't replace one that was chosen after
     expect desk.saved() == "second.pdf" and desk.receipts_added() == 1
   })
 }
+
+// ## Any presses, on any connection
+
+type Act =
+  | pick
+  | pick_offline
+  | pick_slow
+  | pick_stalled
+  | reconnect
+  | wait_a_while
+  | remove
+  | cancel
+  | try_again
+
+fn file_name(number: Int) -> Text { "file-{number}.pdf" }
+
+// Returns whether there was such a button.
+fn Desk.press(self, label: Str) -> Bool {
+  button = css(".line button", text: label)
+  is_offered = @tab.is_visible(button)
+  if is_offered { @tab.click(button) }
+  is_offered
+}
+
+test "a receipt only changes to a later file that wasn't removed, and none is lost in silence" (
+  acts: [Act; 19],  // so that the limit on steps in a row is never reached
+) {
+  set_time_limit(2m)
+  play(() => {
+    desk = Desk()
+    var chosen = 0, saved = 0, removed: List<Int> = []
+    var may_have_left = false   // Cancel can't call back a file that has left the device.
+    var clear_at = Clock.now()  // when no file is still on its way
+    for act in acts[..] + [Act.reconnect] + List.filled(4, Act.wait_a_while) {
+      match act {
+        :pick | :reconnect => desk.tab.set_network(:ok)
+        :pick_offline => desk.tab.set_network(:offline, optional: true)
+        :pick_slow => desk.tab.set_network(:late_request(5s), optional: true)
+        :pick_stalled => desk.tab.set_network(:late_request(3m), optional: true)
+        :wait_a_while => wait(2m)
+        :remove => if desk.press("Remove") { removed.push(chosen) }
+        :cancel => if not may_have_left and desk.press("Cancel") { removed.push(chosen) }
+        :try_again => _ = desk.press("Try again")
+      }
+
+      if act is :pick | :pick_offline | :pick_slow | :pick_stalled {
+        chosen += 1
+        desk.pick(file_name(chosen))
+        may_have_left = act is not :pick_offline
+      }
+
+      if act is :pick_slow | :pick_stalled { clear_at = Clock.now() + 6m }
+      if act is :reconnect { may_have_left = true }
+      if act is :pick and Clock.now() > clear_at {
+        expect becomes_true(10s, () => desk.saved() == file_name(chosen))
+      }
+
+      if desk.saved() is some(name) {
+        number = name.replace("file-", "").replace(".pdf", "").to_int() else panic("it's numbered")
+        expect number >= saved and not removed.has(number)
+        saved = number
+      }
+
+      card = desk.tab.texts(css(".line"))[0]
+      for earlier in 1..chosen { expect not card.contains(file_name(earlier)) }
+    }
+
+    attempt(desk.agency, desk.agency.sue, desk.id, :accept)
+    wait(1m)
+    screen = desk.tab.screen()
+    if saved == chosen or removed.has(chosen) {
+      expect not screen.contains("wasn't saved")
+    } else {
+      expect screen.contains("{file_name(chosen)} wasn't saved")
+        or screen.contains("{file_name(chosen)} may not have been saved")
+    }
+  })
+}
