@@ -21,6 +21,7 @@
 - A tick is for the line as the family saw it. If the line is corrected, they're asked again.
 - Only their caseworker can ask a family again, by correcting the line or by replying to their question.
 - Only the family's caseworker enters, corrects, withdraws or moves a line, or adds or replaces its receipt. A line that has a receipt always keeps one.
+- A line's receipt only changes to a file that the caseworker chose and didn't remove.
 - Once the family has confirmed a line, the caseworker can only correct, withdraw or move it if a supervisor returns it.
 - Only a supervisor accepts or returns a line, and nobody accepts a line that they wrote or moved, on any sheet that it has been on.
 - A family can question any of their lines that isn't withdrawn, and it's never accepted while that question stands. Only the limit on steps in a row stops them, and only from adding to a question that already stands.
@@ -85,6 +86,8 @@
 - A question counts as open, even on a returned line, until the caseworker replies, corrects, withdraws or moves it, or the family confirms. A line's card shows every question and return since the caseworker last answered.
 - The family can read every note on their lines, including a supervisor's.
 - A caseworker can add a receipt to a line, or replace it, until the line is accepted, and the family's tick stays. It's a photo or a PDF of up to 10 MB, and is shown as it was sent, with any location that the camera put in it. One that's replaced isn't kept, and the history only says that another was added.
+- A receipt is sent as soon as it's chosen, and takes the place of any that failed or is still on its way, even if that one arrives later. "Remove" saves nothing. A file that the server may already have can't be removed, so the card says to check the receipt, and "Cancel" only stops one that hasn't left yet.
+- If a line stops taking receipts while one is unsent, as when it's accepted, the caseworker is told that the file wasn't saved, on whichever screen that tab is showing. The notice stays until it's dismissed. An unsent file is forgotten if the page is closed or reloaded.
 - A line can't be dated in the future, but can be dated before the family arrived. The page goes by the caseworker's own date, and the server by the latest date anywhere on Earth.
 - The staff have no quota of lines or receipts, and a family is only limited by the 20 steps in a row.
 - Amounts are in US dollars.

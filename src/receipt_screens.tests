@@ -1,9 +1,11 @@
 // Choosing a receipt on the page, when the connection can't be relied on.
+import test_server { NetworkMode }
 import test_tabs { BrowserTab, css }
 import server/scenarios { becomes_true, wait }
 import ./agency { Agency }
 import ./lines { attempt }
 import ./main { play }
+import ./people { invited }
 
 with scenarios, test_tabs
 
@@ -83,9 +85,21 @@ test "a caseworker is told that a file wasn't saved if its line is accepted, on 
     attempt(desk.agency, desk.agency.sue, desk.id, :accept)
     wait(10m)
     expect desk.tab.is_visible(
-      "wrong.pdf wasn't saved, and Beds × 1 for Haddad can no longer take a receipt."
+      "wrong.pdf wasn't saved, and you can no longer add a receipt to Beds × 1 for Haddad."
     )
     expect desk.saved() == "good.pdf"
+  })
+}
+
+test "they're told too if the family is given to another caseworker" {
+  play(() => {
+    desk = Desk()
+    desk.fail_to_send("bed.pdf")
+    desk.tab.set_network(:ok)
+    desk.tab.click("To do")
+    desk.agency.give_to(invited("dee", :caseworker).1)
+    expect becomes_true(2m, () => desk.tab.screen().contains("bed.pdf wasn't saved"))
+    expect not desk.tab.screen().contains("That isn't one of your sheets.")
   })
 }
 
@@ -98,6 +112,47 @@ test "a file that arrives minutes late doesn't replace one that was chosen after
     desk.pick("second.pdf")
     wait(10m)
     expect desk.saved() == "second.pdf" and desk.receipts_added() == 1
+  })
+}
+
+test "a file that's chosen while a slow one is on its way is the one that stays" {
+  play(() => {
+    desk = Desk()
+    desk.tab.set_network(:late_request(5s))
+    desk.pick("first.pdf")
+    desk.pick("second.pdf")
+    wait(1m)
+    expect desk.saved() == "second.pdf" and not desk.tab.screen().contains(".pdf")
+  })
+}
+
+test "a file that the server may have can't be removed, and isn't called unsaved" {
+  play(() => {
+    desk = Desk()
+    desk.tab.set_network(:late_request(5m))
+    desk.pick("slow.pdf")
+    wait(2m)
+    expect desk.tab.has_text(css(".line"), "slow.pdf: This may have been saved")
+    expect desk.tab.texts(css(".line button")) == ["Add receipt", "Dismiss"]
+
+    wait(5m)
+    attempt(desk.agency, desk.agency.sue, desk.id, :accept)
+    wait(1m)
+    expect desk.tab.screen().contains("slow.pdf may not have been saved")
+    expect desk.saved() == "slow.pdf"
+  })
+}
+
+test "a caseworker is told that a file wasn't saved if its line is accepted while it's being sent" {
+  fault = each(:offline, NetworkMode.late_request(5s))
+  play(() => {
+    desk = Desk()
+    desk.tab.set_network(fault)
+    desk.pick("late.pdf")
+    attempt(desk.agency, desk.agency.sue, desk.id, :accept)
+    desk.tab.set_network(:ok)
+    wait(10m)
+    expect desk.tab.screen().contains("late.pdf wasn't saved") and desk.saved() is none
   })
 }
 

@@ -7,28 +7,35 @@ import ./access
 import ./line { Event }
 import ./state { database, State }
 
-// A second receipt replaces the first.
+// A second receipt replaces the first. `added` is how many the sender knows the line's history to
+// have, so that a file which stalled on its way can't replace a later one. A page that's still open
+// from an earlier release leaves it out.
 export mutation attach(
   _: User,
   family_id: Text,
   id: Text,
   receipt: calls.Upload<10_000_000>,
+  added: Int? = none,
 ) -> After<NewReceipt, ()> {
-  After(NewReceipt { family_id, id, receipt })
+  After(NewReceipt { family_id, id, receipt, added })
 }
 
-data NewReceipt { family_id: Text, id: Text, receipt: calls.Upload<10_000_000> }
+data NewReceipt { family_id: Text, id: Text, receipt: calls.Upload<10_000_000>, added: Int? }
 
 NewReceipt is backend_uploads.Change {
   fn save(self, _: User, edit db: State, edit tx: Tx, file: SavedFile) {
-    save_receipt(edit db, tx, @family_id, @id, file)
+    save_receipt(edit db, tx, @family_id, @id, file, @added)
   }
 }
 
-pub fn save_receipt(edit db: State, tx: Tx, family_id: Str, id: Str, file: SavedFile) {
+pub fn save_receipt(edit db: State, tx: Tx, family_id: Str, id: Str, file: SavedFile, added: Int?) {
   line = access.viewer(db, access.of_change(tx), family_id).line_for(db, id, :attach)
   if not file.is_picture() and file.media_type != "application/pdf" {
     fail calls.invalid("Choose a photo or a PDF of the receipt.")
+  }
+
+  if added is some(known) and line.history.count(event => event.step is :attached) > known {
+    fail calls.invalid("Another receipt has been added since.").with_code("overtaken")
   }
 
   var changed = line.after(Event { step: :attached, by_id: tx.user_id, at: tx.now })

@@ -9,6 +9,7 @@ import ../../src/account { Me }
 import ../../src/to_do
 import ./calendar
 import ./languages { LanguageLinks, LanguageMenu }
+import ./receipt_views { FailedReceipts }
 import ./sign_in { SignInAgain }
 import ./words { say }
 
@@ -52,6 +53,7 @@ pub view Shell(children: view()) in Layout {
   </div>
   <dialog.ConfirmDialog/>
   <toasts.ToastList/>
+  <FailedReceipts/>
 }
 
 view StaffNav(me: Me) {

@@ -1,11 +1,9 @@
 // What a caseworker or a supervisor can do to a line. The server says which of these to offer.
 import calls
 import icons { Icon }
-import uploads
 import ../../share/money { Money }
 import ../../share/steps { Action, Reason }
 import ../../src/lines
-import ../../src/receipts
 import ../../src/sheets { ShownNeed }
 import ../../src/shown_bills { ShownBill }
 import ../../src/shown_lines { ShownLine }
@@ -13,6 +11,7 @@ import ./entry_forms { Correction }
 import ./line_words
 import ./move_button { MoveButton }
 import ./parts { FormButtons, FormDialog }
+import ./receipt_views { ReceiptButton, ReceiptProgress }
 
 // The steps that need a note.
 table Noted | action: Action | button: Str | prompt: Str                           | submit: Str {
@@ -69,7 +68,7 @@ pub view StaffButtons(
       />
     }
   </div>
-  <uploads.UploadList group={line.version.id} class="receipt-progress"/>
+  <ReceiptProgress line={line}/>
   if @is_correcting {
     <Correction
       line={line}
@@ -87,23 +86,6 @@ pub view StaffButtons(
       on.close={@noting = none}
     />
   }
-}
-
-view ReceiptButton(line: ShownLine) {
-  action attach(file: File, family_id: Text, id: Text) {
-    queue if running
-
-    _ = await uploads.send(file, () => await Server.receipts.attach(family_id, id, file), group: id)
-  }
-
-  <uploads.FileButton
-    class="small"
-    accept="image/jpeg,image/png,image/webp,application/pdf"
-    multiple={false}
-    on.files={for file in value { attach(file, line.version.family_id, line.version.id) }}
-  >
-    if line.has_receipt { "Replace receipt" } else { "Add receipt" }
-  </uploads.FileButton>
 }
 
 view NoteForm(step: Noted, about: Str, on.send: Reason, on.close) {
