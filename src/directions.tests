@@ -4,11 +4,20 @@ import test_tabs { BrowserTab, css }
 import server/scenarios
 import ../share/entries { Entry, Goods, Source }
 import ../share/money { Amount }
-import ../share/needs { Title }
-import ./agency { Agency }
-import ./bill { rent }
+import ../share/needs { Essential, Title }
+import ../share/steps { Question }
+import ./access { Part }
+import ./account { signed_in }
+import ./agency { Agency, details_for }
+import ./bill { rent, terms_of }
+import ./bills
+import ./essentials
+import ./families
 import ./line { handover, payment, today }
+import ./lines { attempt }
 import ./main { play }
+import ./people { invited }
+import ./sign_ins { family_member }
 
 with scenarios, test_tabs
 
@@ -66,5 +75,79 @@ test "in English, a shop with an Arabic name leaves the date and the amount besi
 
     lefts = home.bounding_boxes(css(".history p bdi")).map(box => box.x)
     expect every i in 1..lefts.size { lefts[i - 1] < lefts[i] }
+  })
+}
+
+// ## Every screen that shows a sheet
+
+// Everything that's typed in this scene begins with "7-", and is otherwise one word.
+fn busy_agency() -> Agency {
+  ((sue, _), (cam, cam_id)) = (invited("7-sue", :supervisor), invited("7-cam", :caseworker))
+  bed_id = sue.send(Server.essentials.add(Essential { name: "7-bed", list_price: 100 }))
+  table_id =
+    sue.send(Server.essentials.add(Essential { name: "7-table", list_price: 1, basis: :home }))
+  family_id = sue.send(Server.families.open(details_for("7-haddad", cam_id)))
+  amal = family_member(signed_in("admin"), family_id, "7-amal")
+  agency = Agency { sue, cam, amal, cam_id, family_id, bed_id, table_id }
+
+  // One line goes through every step that has words, and the rest take each other form.
+  id = agency.enter(bought("7-rug", 5, "7-Eleven"))
+  agency.correct(id, bought("7-<b>mat</b>", 6, "7-سوق"))
+  attempt(agency, cam, id, :attach)
+  amal.send(Server.lines.question(agency.seen(id), Question { concern: :other, remark: "7-why" }))
+  cam.send(Server.lines.reply(agency.seen(id), "7-because"))
+  sue.send(Server.lines.send_back(agency.seen(id), "7-check"))
+  cam.send(Server.lines.withdraw(agency.seen(id), "7-slip"))
+
+  _ = agency.accepted(bought("7-desk", 1, "", table_id))
+  _ = agency.confirmed(handover(10))
+  other = Agency { ..agency, family_id: agency.open_another("7-okafor") }
+  _ = other.move(agency.move(agency.enter(bought("7-cot", 50, "", bed_id)), other), agency)
+
+  _ = agency.enter(payment(agency.add_bill(terms_of("7-rent", 700, "2027-03-02")), 20, "7-part"))
+  sue.send(
+    Server.bills.cancel(family_id, agency.add_bill(terms_of("7-gas", 9, "2027-04-01")), "7-waived")
+  )
+  attempt(agency, amal, agency.enter(bought("7-car", 900, "")), :question)
+  agency
+}
+
+fn occurrences(text: Str, part: Str) -> Int {
+  (text.size - text.replace(part, "").size) / part.size
+}
+
+// How many typed texts, dates and amounts there are in it.
+fn values_in(text: Str) -> Int { ["7-", "2027", "$"].sum(sign => occurrences(text, sign)) }
+
+fn check_pieces(tab: BrowserTab) {
+  open_histories(tab)
+  kept = pieces(tab, "main").filter(it => values_in(it) > 0)
+  expect kept.size > 0 and kept.size == values_in(tab.texts(css("main"))[0])
+  for piece in kept {
+    expect values_in(piece) == 1
+    if piece.contains("7-") { expect piece.starts_with("7-") and not piece.contains(" ") }
+  }
+}
+
+test "on every screen, each date, each amount and all that was typed is in a piece of its own" {
+  (language, part) = (each("ar", "en", "es", "fr", "uk"), each(Part.all))
+  set_time_limit(2m)
+  play(() => {
+    agency = busy_agency()
+    sheet = "/families/{agency.family_id}"
+    tab = agency.acting_as(part).open_tab("/families/{agency.family_id}?lang={language}")
+    for number in 1..=4 {
+      tab.click(css("[role=tab]:nth-child({number})"))
+      check_pieces(tab)
+    }
+
+    tab.visit("{sheet}/statement")
+    check_pieces(tab)
+    if part is :family { return }
+
+    for screen in ["/to-do", "/"] {
+      tab.visit(screen)
+      check_pieces(tab)
+    }
   })
 }
