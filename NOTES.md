@@ -90,4 +90,5 @@
 - If a line stops taking receipts while one is unsent, as when it's accepted, the caseworker is told that the file wasn't saved, on whichever screen that tab is showing. The notice stays until it's dismissed. An unsent file is forgotten if the page is closed or reloaded.
 - A line can't be dated in the future, but can be dated before the family arrived. The page goes by the caseworker's own date, and the server by the latest date anywhere on Earth.
 - The staff have no quota of lines or receipts, and a family is only limited by the 20 steps in a row.
+- In any language, each date and amount is drawn in one piece, and each name or note in the direction of its own first letter. What's around them goes in the page's direction, so in Arabic a line's quantity is to the left of its name.
 - Amounts are in US dollars.

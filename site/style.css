@@ -12,6 +12,9 @@
   :root { --background: light-dark(#fcfaf6, #171614) }
 }
 
+/* Each line of a note goes in its own direction, as it did when it was typed */
+bdi { unicode-bidi: plaintext }
+
 /* A sheet, with its sum beside it if there's room */
 .with-sum { display: grid; grid-template-columns: minmax(0, 1fr); gap: 2rem; align-items: start }
 

@@ -51,7 +51,7 @@ test "in Arabic, each date, amount and shop is in one piece, on cards, bills and
       == [march, "Rent", april, march, march, "7-Eleven", march, "99 Cents Only"]
     expect pieces(home, ".history p") == [
       "Rent", "700.00 US$", march, "Rent", april,
-      "200.00 US$", march,
+      "مال تم تسليمه", "200.00 US$", march,
       "Twin bed", "250.00 US$", march, "7-Eleven",
       "مصباح", "20.00 US$", march, "99 Cents Only",
     ]
@@ -129,25 +129,30 @@ fn check_pieces(tab: BrowserTab) {
   }
 }
 
-test "on every screen, each date, each amount and all that was typed is in a piece of its own" {
-  (language, part) = (each("ar", "en", "es", "fr", "uk"), each(Part.all))
-  set_time_limit(2m)
-  play(() => {
-    agency = busy_agency()
-    sheet = "/families/{agency.family_id}"
-    tab = agency.acting_as(part).open_tab("/families/{agency.family_id}?lang={language}")
-    for number in 1..=4 {
-      tab.click(css("[role=tab]:nth-child({number})"))
-      check_pieces(tab)
-    }
-
-    tab.visit("{sheet}/statement")
+fn check_screens(agency: Agency, part: Part, language: Str) {
+  tab = agency.acting_as(part).open_tab("/families/{agency.family_id}?lang={language}")
+  for number in 1..=4 {
+    tab.click(css("[role=tab]:nth-child({number})"))
     check_pieces(tab)
-    if part is :family { return }
+  }
 
+  tab.visit("/families/{agency.family_id}/statement")
+  check_pieces(tab)
+  if part is not :family {
     for screen in ["/to-do", "/"] {
       tab.visit(screen)
       check_pieces(tab)
     }
+  }
+
+  tab.close()
+}
+
+test "on every screen, each date, each amount and all that was typed is in a piece of its own" {
+  language = each("ar", "en", "es", "fr", "uk")
+  set_time_limit(2m)
+  play(() => {
+    agency = busy_agency()
+    for part in Part.all { check_screens(agency, part, language) }
   })
 }

@@ -1,7 +1,7 @@
 {
   "site/src/words.Say.household: {adults, plural, one {# adult} other {# adults}}{children, plural, =0 {} one {, # child} other {, # children}}": "البالغون: {adults}، الأطفال: {children}",
-  "site/src/words.Say.arrival: Arrival: {date}": "الوصول: {date}",
-  "site/src/words.Say.caseworker: Caseworker: {name}": "مسؤول الحالة: {name}",
+  "site/src/words.Say.arrival: Arrival: <bdi>{date}</bdi>": "الوصول: <bdi>{date}</bdi>",
+  "site/src/words.Say.caseworker: Caseworker: <bdi>{name}</bdi>": "مسؤول الحالة: <bdi>{name}</bdi>",
   "site/src/words.Say.who_can_confirm: Who can confirm": "من يمكنه التأكيد",
   "site/src/words.Say.only_the_family: Only the family can say what has reached them. The staff cannot do it for them.": "الأسرة وحدها تؤكد ما وصلها. لا يستطيع الموظفون فعل ذلك نيابة عنها.",
   "site/src/words.Say.invited: Invited": "تمت الدعوة",
@@ -16,12 +16,12 @@
   "site/src/words.Say.remaining: What remains": "المتبقي",
   "site/src/words.Say.held_back: Held back": "المحجوز",
   "site/src/words.Say.held_back_hint: To buy the essentials that are still missing.": "لشراء الأساسيات التي ما زالت ناقصة.",
-  "site/src/words.Say.capped_hint: The missing essentials cost {cost}, so all that remains is held back.": "تكلفة الأساسيات الناقصة {cost}، لذلك يُحجز كل المبلغ المتبقي.",
+  "site/src/words.Say.capped_hint: The missing essentials cost <bdi>{cost}</bdi>, so all that remains is held back.": "تكلفة الأساسيات الناقصة <bdi>{cost}</bdi>، لذلك يُحجز كل المبلغ المتبقي.",
   "site/src/words.Say.kept_for_bills: Kept for bills": "محفوظ للفواتير",
   "site/src/words.Say.kept_hint: To pay what is still unpaid on the bills.": "لدفع ما لم يُدفع بعد من الفواتير.",
-  "site/src/words.Say.kept_capped_hint: The bills need {unpaid}, so all that remains after the essentials is kept.": "تحتاج الفواتير إلى {unpaid}، لذلك يُحفظ كل ما يتبقى بعد الأساسيات.",
+  "site/src/words.Say.kept_capped_hint: The bills need <bdi>{unpaid}</bdi>, so all that remains after the essentials is kept.": "تحتاج الفواتير إلى <bdi>{unpaid}</bdi>، لذلك يُحفظ كل ما يتبقى بعد الأساسيات.",
   "site/src/words.Say.free: Free to hand over": "متاح للتسليم",
-  "site/src/words.Say.of_allowance: from an allowance of {allowance}": "من مبلغ مخصص قدره {allowance}",
+  "site/src/words.Say.of_allowance: from an allowance of <bdi>{allowance}</bdi>": "من مبلغ مخصص قدره <bdi>{allowance}</bdi>",
   "site/src/words.Say.how_it_adds_up: How it adds up": "طريقة الحساب",
   "site/src/words.Say.still_missing: Still missing": "ما زال ناقصًا",
   "site/src/words.Say.nothing_missing: Every essential has arrived.": "وصلت كل الأساسيات.",
@@ -29,12 +29,12 @@
   "site/src/words.Say.count_of: {count} of {needed} received": "تم استلام {count} من {needed}",
   "site/src/words.Say.unconfirmed: Not confirmed yet: {count}": "لم يتم تأكيده بعد: {count}",
   "site/src/words.Say.bills: Bills": "الفواتير",
-  "site/src/words.Say.short_by: The bills are short by {amount}.": "ينقص {amount} لدفع الفواتير.",
-  "site/src/words.Say.due_on: Due date: {date}": "تاريخ الاستحقاق: {date}",
-  "site/src/words.Say.unpaid: Unpaid: {amount}": "غير مدفوع: {amount}",
-  "site/src/words.Say.payment_of: Payment of {amount}": "دفعة بقيمة {amount}",
-  "site/src/words.Say.added_by: Added by {name}": "إضافة من {name}",
-  "site/src/words.Say.cancelled_by: Cancelled by {name}": "إلغاء من قِبل {name}",
+  "site/src/words.Say.short_by: The bills are short by <bdi>{amount}</bdi>.": "ينقص <bdi>{amount}</bdi> لدفع الفواتير.",
+  "site/src/words.Say.due_on: Due date: <bdi>{date}</bdi>": "تاريخ الاستحقاق: <bdi>{date}</bdi>",
+  "site/src/words.Say.unpaid: Unpaid: <bdi>{amount}</bdi>": "غير مدفوع: <bdi>{amount}</bdi>",
+  "site/src/words.Say.payment_of: Payment of <bdi>{amount}</bdi>": "دفعة بقيمة <bdi>{amount}</bdi>",
+  "site/src/words.Say.added_by: Added by <bdi>{name}</bdi>": "إضافة من <bdi>{name}</bdi>",
+  "site/src/words.Say.cancelled_by: Cancelled by <bdi>{name}</bdi>": "إلغاء من قِبل <bdi>{name}</bdi>",
   "site/src/words.Say.bill_cancelled: Cancelled": "ملغاة",
   "site/src/words.Say.bill_questioned: Questioned": "عليها سؤال",
   "site/src/words.Say.bill_overdue: Overdue": "متأخرة",
@@ -51,10 +51,10 @@
   "site/src/words.Say.bank_check: Check": "شيك",
   "site/src/words.Say.card: Prepaid card": "بطاقة مسبقة الدفع",
   "site/src/words.Say.transfer: Bank transfer": "تحويل بنكي",
-  "site/src/words.Say.counts_toward: On the list: {name}, {price} each": "في القائمة: {name}، {price} للقطعة",
-  "site/src/words.Say.toward_bill: For the bill: {name}, due {date}": "للفاتورة: {name}، تاريخ الاستحقاق {date}",
-  "site/src/words.Say.uses_essentials_money: This uses {amount} of the money for essentials.": "هذا يستهلك {amount} من المال المخصص للأساسيات.",
-  "site/src/words.Say.uses_bills_money: This uses {amount} of the money for bills.": "هذا يستهلك {amount} من المال المخصص للفواتير.",
+  "site/src/words.Say.counts_toward: On the list: <bdi>{name}</bdi>, <bdi>{price}</bdi> each": "في القائمة: <bdi>{name}</bdi>، <bdi>{price}</bdi> للقطعة",
+  "site/src/words.Say.toward_bill: For the bill: <bdi>{name}</bdi>, due <bdi>{date}</bdi>": "للفاتورة: <bdi>{name}</bdi>، تاريخ الاستحقاق <bdi>{date}</bdi>",
+  "site/src/words.Say.uses_essentials_money: This uses <bdi>{amount}</bdi> of the money for essentials.": "هذا يستهلك <bdi>{amount}</bdi> من المال المخصص للأساسيات.",
+  "site/src/words.Say.uses_bills_money: This uses <bdi>{amount}</bdi> of the money for bills.": "هذا يستهلك <bdi>{amount}</bdi> من المال المخصص للفواتير.",
   "site/src/words.Say.see_receipt: See the receipt": "عرض الإيصال",
   "site/src/words.Say.must_wait: That is too many changes in a row. Someone else has to answer first.": "هذه تغييرات كثيرة متتالية. يجب أن يرد شخص آخر أولًا.",
   "site/src/words.Say.is_waiting: Waiting for the family": "بانتظار الأسرة",
@@ -79,17 +79,17 @@
   "site/src/words.Say.send_question: Send the question": "إرسال السؤال",
   "site/src/words.Say.cancel: Cancel": "إلغاء",
   "site/src/words.Say.history: History": "السجل",
-  "site/src/words.Say.entered_by: Entered by {name}": "تسجيل من {name}",
-  "site/src/words.Say.corrected_by: Corrected by {name}": "تصحيح من {name}",
-  "site/src/words.Say.receipt_from: Receipt added by {name}": "إيصال من {name}",
-  "site/src/words.Say.reply_from: Reply from {name}": "رد من {name}",
-  "site/src/words.Say.withdrawn_by: Withdrawn by {name}": "سحب من قِبل {name}",
-  "site/src/words.Say.moved_out_by: Moved to another family's sheet by {name}": "نُقل إلى كشف أسرة أخرى من قِبل {name}",
-  "site/src/words.Say.moved_in_by: Moved here from another family's sheet by {name}": "نُقل إلى هنا من كشف أسرة أخرى من قِبل {name}",
-  "site/src/words.Say.confirmed_by: Confirmed by {name}": "تأكيد من {name}",
-  "site/src/words.Say.questioned_by: Question from {name}": "سؤال من {name}",
-  "site/src/words.Say.accepted_by: Accepted by {name}": "قبول من {name}",
-  "site/src/words.Say.returned_by: Returned by {name}": "إعادة من {name}",
+  "site/src/words.Say.entered_by: Entered by <bdi>{name}</bdi>": "تسجيل من <bdi>{name}</bdi>",
+  "site/src/words.Say.corrected_by: Corrected by <bdi>{name}</bdi>": "تصحيح من <bdi>{name}</bdi>",
+  "site/src/words.Say.receipt_from: Receipt added by <bdi>{name}</bdi>": "إيصال من <bdi>{name}</bdi>",
+  "site/src/words.Say.reply_from: Reply from <bdi>{name}</bdi>": "رد من <bdi>{name}</bdi>",
+  "site/src/words.Say.withdrawn_by: Withdrawn by <bdi>{name}</bdi>": "سحب من قِبل <bdi>{name}</bdi>",
+  "site/src/words.Say.moved_out_by: Moved to another family's sheet by <bdi>{name}</bdi>": "نُقل إلى كشف أسرة أخرى من قِبل <bdi>{name}</bdi>",
+  "site/src/words.Say.moved_in_by: Moved here from another family's sheet by <bdi>{name}</bdi>": "نُقل إلى هنا من كشف أسرة أخرى من قِبل <bdi>{name}</bdi>",
+  "site/src/words.Say.confirmed_by: Confirmed by <bdi>{name}</bdi>": "تأكيد من <bdi>{name}</bdi>",
+  "site/src/words.Say.questioned_by: Question from <bdi>{name}</bdi>": "سؤال من <bdi>{name}</bdi>",
+  "site/src/words.Say.accepted_by: Accepted by <bdi>{name}</bdi>": "قبول من <bdi>{name}</bdi>",
+  "site/src/words.Say.returned_by: Returned by <bdi>{name}</bdi>": "إعادة من <bdi>{name}</bdi>",
   "site/src/words.Say.not_received: We did not get this.": "لم نستلم هذا.",
   "site/src/words.Say.wrong_number: We got a different number or amount.": "استلمنا عددًا أو مبلغًا مختلفًا.",
   "site/src/words.Say.damaged: It is broken or we cannot use it.": "إنه تالف أو لا نستطيع استخدامه.",

@@ -1,7 +1,7 @@
 {
   "site/src/words.Say.household: {adults, plural, one {# adult} other {# adults}}{children, plural, =0 {} one {, # child} other {, # children}}": "{adults, plural, one {# adulto} other {# adultos}}{children, plural, =0 {} one {, # niño} other {, # niños}}",
-  "site/src/words.Say.arrival: Arrival: {date}": "Llegada: {date}",
-  "site/src/words.Say.caseworker: Caseworker: {name}": "Trabajador social: {name}",
+  "site/src/words.Say.arrival: Arrival: <bdi>{date}</bdi>": "Llegada: <bdi>{date}</bdi>",
+  "site/src/words.Say.caseworker: Caseworker: <bdi>{name}</bdi>": "Trabajador social: <bdi>{name}</bdi>",
   "site/src/words.Say.who_can_confirm: Who can confirm": "Quién puede confirmar",
   "site/src/words.Say.only_the_family: Only the family can say what has reached them. The staff cannot do it for them.": "Solo la familia puede decir qué ha recibido. El personal no puede hacerlo en su lugar.",
   "site/src/words.Say.invited: Invited": "Invitación enviada",
@@ -16,12 +16,12 @@
   "site/src/words.Say.remaining: What remains": "Lo que queda",
   "site/src/words.Say.held_back: Held back": "Reservado",
   "site/src/words.Say.held_back_hint: To buy the essentials that are still missing.": "Para comprar las cosas básicas que todavía faltan.",
-  "site/src/words.Say.capped_hint: The missing essentials cost {cost}, so all that remains is held back.": "Las cosas básicas que faltan cuestan {cost}, así que se reserva todo lo que queda.",
+  "site/src/words.Say.capped_hint: The missing essentials cost <bdi>{cost}</bdi>, so all that remains is held back.": "Las cosas básicas que faltan cuestan <bdi>{cost}</bdi>, así que se reserva todo lo que queda.",
   "site/src/words.Say.kept_for_bills: Kept for bills": "Guardado para facturas",
   "site/src/words.Say.kept_hint: To pay what is still unpaid on the bills.": "Para pagar lo que todavía se debe de las facturas.",
-  "site/src/words.Say.kept_capped_hint: The bills need {unpaid}, so all that remains after the essentials is kept.": "Las facturas necesitan {unpaid}, así que se guarda todo lo que queda después de las cosas básicas.",
+  "site/src/words.Say.kept_capped_hint: The bills need <bdi>{unpaid}</bdi>, so all that remains after the essentials is kept.": "Las facturas necesitan <bdi>{unpaid}</bdi>, así que se guarda todo lo que queda después de las cosas básicas.",
   "site/src/words.Say.free: Free to hand over": "Libre para entregar",
-  "site/src/words.Say.of_allowance: from an allowance of {allowance}": "de una asignación de {allowance}",
+  "site/src/words.Say.of_allowance: from an allowance of <bdi>{allowance}</bdi>": "de una asignación de <bdi>{allowance}</bdi>",
   "site/src/words.Say.how_it_adds_up: How it adds up": "Cómo se calcula",
   "site/src/words.Say.still_missing: Still missing": "Todavía falta",
   "site/src/words.Say.nothing_missing: Every essential has arrived.": "Han llegado todas las cosas básicas.",
@@ -29,12 +29,12 @@
   "site/src/words.Say.count_of: {count} of {needed} received": "Recibido: {count} de {needed}",
   "site/src/words.Say.unconfirmed: Not confirmed yet: {count}": "Sin confirmar: {count}",
   "site/src/words.Say.bills: Bills": "Facturas",
-  "site/src/words.Say.short_by: The bills are short by {amount}.": "Faltan {amount} para pagar las facturas.",
-  "site/src/words.Say.due_on: Due date: {date}": "Fecha de pago: {date}",
-  "site/src/words.Say.unpaid: Unpaid: {amount}": "Sin pagar: {amount}",
-  "site/src/words.Say.payment_of: Payment of {amount}": "Pago de {amount}",
-  "site/src/words.Say.added_by: Added by {name}": "Añadida por {name}",
-  "site/src/words.Say.cancelled_by: Cancelled by {name}": "Anulada por {name}",
+  "site/src/words.Say.short_by: The bills are short by <bdi>{amount}</bdi>.": "Faltan <bdi>{amount}</bdi> para pagar las facturas.",
+  "site/src/words.Say.due_on: Due date: <bdi>{date}</bdi>": "Fecha de pago: <bdi>{date}</bdi>",
+  "site/src/words.Say.unpaid: Unpaid: <bdi>{amount}</bdi>": "Sin pagar: <bdi>{amount}</bdi>",
+  "site/src/words.Say.payment_of: Payment of <bdi>{amount}</bdi>": "Pago de <bdi>{amount}</bdi>",
+  "site/src/words.Say.added_by: Added by <bdi>{name}</bdi>": "Añadida por <bdi>{name}</bdi>",
+  "site/src/words.Say.cancelled_by: Cancelled by <bdi>{name}</bdi>": "Anulada por <bdi>{name}</bdi>",
   "site/src/words.Say.bill_cancelled: Cancelled": "Anulada",
   "site/src/words.Say.bill_questioned: Questioned": "Con una duda",
   "site/src/words.Say.bill_overdue: Overdue": "Vencida",
@@ -51,10 +51,10 @@
   "site/src/words.Say.bank_check: Check": "Cheque",
   "site/src/words.Say.card: Prepaid card": "Tarjeta prepagada",
   "site/src/words.Say.transfer: Bank transfer": "Transferencia bancaria",
-  "site/src/words.Say.counts_toward: On the list: {name}, {price} each": "En la lista: {name}, {price} por unidad",
-  "site/src/words.Say.toward_bill: For the bill: {name}, due {date}": "Para la factura: {name}, con fecha de pago {date}",
-  "site/src/words.Say.uses_essentials_money: This uses {amount} of the money for essentials.": "Esto usa {amount} del dinero para las cosas básicas.",
-  "site/src/words.Say.uses_bills_money: This uses {amount} of the money for bills.": "Esto usa {amount} del dinero para las facturas.",
+  "site/src/words.Say.counts_toward: On the list: <bdi>{name}</bdi>, <bdi>{price}</bdi> each": "En la lista: <bdi>{name}</bdi>, <bdi>{price}</bdi> por unidad",
+  "site/src/words.Say.toward_bill: For the bill: <bdi>{name}</bdi>, due <bdi>{date}</bdi>": "Para la factura: <bdi>{name}</bdi>, con fecha de pago <bdi>{date}</bdi>",
+  "site/src/words.Say.uses_essentials_money: This uses <bdi>{amount}</bdi> of the money for essentials.": "Esto usa <bdi>{amount}</bdi> del dinero para las cosas básicas.",
+  "site/src/words.Say.uses_bills_money: This uses <bdi>{amount}</bdi> of the money for bills.": "Esto usa <bdi>{amount}</bdi> del dinero para las facturas.",
   "site/src/words.Say.see_receipt: See the receipt": "Ver el recibo",
   "site/src/words.Say.must_wait: That is too many changes in a row. Someone else has to answer first.": "Son demasiados cambios seguidos. Otra persona tiene que responder primero.",
   "site/src/words.Say.is_waiting: Waiting for the family": "Esperando a la familia",
@@ -79,17 +79,17 @@
   "site/src/words.Say.send_question: Send the question": "Enviar la pregunta",
   "site/src/words.Say.cancel: Cancel": "Cancelar",
   "site/src/words.Say.history: History": "Historial",
-  "site/src/words.Say.entered_by: Entered by {name}": "Anotado por {name}",
-  "site/src/words.Say.corrected_by: Corrected by {name}": "Corregido por {name}",
-  "site/src/words.Say.receipt_from: Receipt added by {name}": "Recibo añadido por {name}",
-  "site/src/words.Say.reply_from: Reply from {name}": "Respuesta de {name}",
-  "site/src/words.Say.withdrawn_by: Withdrawn by {name}": "Retirado por {name}",
-  "site/src/words.Say.moved_out_by: Moved to another family's sheet by {name}": "Pasado a la hoja de otra familia por {name}",
-  "site/src/words.Say.moved_in_by: Moved here from another family's sheet by {name}": "Pasado aquí desde la hoja de otra familia por {name}",
-  "site/src/words.Say.confirmed_by: Confirmed by {name}": "Confirmado por {name}",
-  "site/src/words.Say.questioned_by: Question from {name}": "Pregunta de {name}",
-  "site/src/words.Say.accepted_by: Accepted by {name}": "Aceptado por {name}",
-  "site/src/words.Say.returned_by: Returned by {name}": "Devuelto por {name}",
+  "site/src/words.Say.entered_by: Entered by <bdi>{name}</bdi>": "Anotado por <bdi>{name}</bdi>",
+  "site/src/words.Say.corrected_by: Corrected by <bdi>{name}</bdi>": "Corregido por <bdi>{name}</bdi>",
+  "site/src/words.Say.receipt_from: Receipt added by <bdi>{name}</bdi>": "Recibo añadido por <bdi>{name}</bdi>",
+  "site/src/words.Say.reply_from: Reply from <bdi>{name}</bdi>": "Respuesta de <bdi>{name}</bdi>",
+  "site/src/words.Say.withdrawn_by: Withdrawn by <bdi>{name}</bdi>": "Retirado por <bdi>{name}</bdi>",
+  "site/src/words.Say.moved_out_by: Moved to another family's sheet by <bdi>{name}</bdi>": "Pasado a la hoja de otra familia por <bdi>{name}</bdi>",
+  "site/src/words.Say.moved_in_by: Moved here from another family's sheet by <bdi>{name}</bdi>": "Pasado aquí desde la hoja de otra familia por <bdi>{name}</bdi>",
+  "site/src/words.Say.confirmed_by: Confirmed by <bdi>{name}</bdi>": "Confirmado por <bdi>{name}</bdi>",
+  "site/src/words.Say.questioned_by: Question from <bdi>{name}</bdi>": "Pregunta de <bdi>{name}</bdi>",
+  "site/src/words.Say.accepted_by: Accepted by <bdi>{name}</bdi>": "Aceptado por <bdi>{name}</bdi>",
+  "site/src/words.Say.returned_by: Returned by <bdi>{name}</bdi>": "Devuelto por <bdi>{name}</bdi>",
   "site/src/words.Say.not_received: We did not get this.": "No recibimos esto.",
   "site/src/words.Say.wrong_number: We got a different number or amount.": "Recibimos una cantidad diferente.",
   "site/src/words.Say.damaged: It is broken or we cannot use it.": "Está roto o no podemos usarlo.",

@@ -1,7 +1,7 @@
 {
   "site/src/words.Say.household: {adults, plural, one {# adult} other {# adults}}{children, plural, =0 {} one {, # child} other {, # children}}": "{adults, plural, one {# adulte} other {# adultes}}{children, plural, =0 {} one {, # enfant} other {, # enfants}}",
-  "site/src/words.Say.arrival: Arrival: {date}": "Arrivée : {date}",
-  "site/src/words.Say.caseworker: Caseworker: {name}": "Travailleur social : {name}",
+  "site/src/words.Say.arrival: Arrival: <bdi>{date}</bdi>": "Arrivée : <bdi>{date}</bdi>",
+  "site/src/words.Say.caseworker: Caseworker: <bdi>{name}</bdi>": "Travailleur social : <bdi>{name}</bdi>",
   "site/src/words.Say.who_can_confirm: Who can confirm": "Qui peut confirmer",
   "site/src/words.Say.only_the_family: Only the family can say what has reached them. The staff cannot do it for them.": "Seule la famille peut dire ce qu’elle a reçu. Le personnel ne peut pas le faire à sa place.",
   "site/src/words.Say.invited: Invited": "Invitation envoyée",
@@ -16,12 +16,12 @@
   "site/src/words.Say.remaining: What remains": "Ce qui reste",
   "site/src/words.Say.held_back: Held back": "Réservé",
   "site/src/words.Say.held_back_hint: To buy the essentials that are still missing.": "Pour acheter les objets essentiels qui manquent encore.",
-  "site/src/words.Say.capped_hint: The missing essentials cost {cost}, so all that remains is held back.": "Les objets essentiels qui manquent coûtent {cost}, donc tout ce qui reste est réservé.",
+  "site/src/words.Say.capped_hint: The missing essentials cost <bdi>{cost}</bdi>, so all that remains is held back.": "Les objets essentiels qui manquent coûtent <bdi>{cost}</bdi>, donc tout ce qui reste est réservé.",
   "site/src/words.Say.kept_for_bills: Kept for bills": "Gardé pour les factures",
   "site/src/words.Say.kept_hint: To pay what is still unpaid on the bills.": "Pour payer ce qui reste dû sur les factures.",
-  "site/src/words.Say.kept_capped_hint: The bills need {unpaid}, so all that remains after the essentials is kept.": "Il faut {unpaid} pour les factures, donc tout ce qui reste après les objets essentiels est gardé.",
+  "site/src/words.Say.kept_capped_hint: The bills need <bdi>{unpaid}</bdi>, so all that remains after the essentials is kept.": "Il faut <bdi>{unpaid}</bdi> pour les factures, donc tout ce qui reste après les objets essentiels est gardé.",
   "site/src/words.Say.free: Free to hand over": "Peut être remis",
-  "site/src/words.Say.of_allowance: from an allowance of {allowance}": "sur une allocation de {allowance}",
+  "site/src/words.Say.of_allowance: from an allowance of <bdi>{allowance}</bdi>": "sur une allocation de <bdi>{allowance}</bdi>",
   "site/src/words.Say.how_it_adds_up: How it adds up": "Le détail du calcul",
   "site/src/words.Say.still_missing: Still missing": "Ce qui manque",
   "site/src/words.Say.nothing_missing: Every essential has arrived.": "Tous les objets essentiels sont arrivés.",
@@ -29,12 +29,12 @@
   "site/src/words.Say.count_of: {count} of {needed} received": "Reçu : {count} sur {needed}",
   "site/src/words.Say.unconfirmed: Not confirmed yet: {count}": "Pas encore confirmé : {count}",
   "site/src/words.Say.bills: Bills": "Factures",
-  "site/src/words.Say.short_by: The bills are short by {amount}.": "Il manque {amount} pour payer les factures.",
-  "site/src/words.Say.due_on: Due date: {date}": "Échéance : {date}",
-  "site/src/words.Say.unpaid: Unpaid: {amount}": "Reste à payer : {amount}",
-  "site/src/words.Say.payment_of: Payment of {amount}": "Paiement de {amount}",
-  "site/src/words.Say.added_by: Added by {name}": "Ajoutée par {name}",
-  "site/src/words.Say.cancelled_by: Cancelled by {name}": "Annulée par {name}",
+  "site/src/words.Say.short_by: The bills are short by <bdi>{amount}</bdi>.": "Il manque <bdi>{amount}</bdi> pour payer les factures.",
+  "site/src/words.Say.due_on: Due date: <bdi>{date}</bdi>": "Échéance : <bdi>{date}</bdi>",
+  "site/src/words.Say.unpaid: Unpaid: <bdi>{amount}</bdi>": "Reste à payer : <bdi>{amount}</bdi>",
+  "site/src/words.Say.payment_of: Payment of <bdi>{amount}</bdi>": "Paiement de <bdi>{amount}</bdi>",
+  "site/src/words.Say.added_by: Added by <bdi>{name}</bdi>": "Ajoutée par <bdi>{name}</bdi>",
+  "site/src/words.Say.cancelled_by: Cancelled by <bdi>{name}</bdi>": "Annulée par <bdi>{name}</bdi>",
   "site/src/words.Say.bill_cancelled: Cancelled": "Annulée",
   "site/src/words.Say.bill_questioned: Questioned": "Question posée",
   "site/src/words.Say.bill_overdue: Overdue": "En retard",
@@ -51,10 +51,10 @@
   "site/src/words.Say.bank_check: Check": "Chèque",
   "site/src/words.Say.card: Prepaid card": "Carte prépayée",
   "site/src/words.Say.transfer: Bank transfer": "Virement bancaire",
-  "site/src/words.Say.counts_toward: On the list: {name}, {price} each": "Sur la liste : {name}, {price} l’unité",
-  "site/src/words.Say.toward_bill: For the bill: {name}, due {date}": "Pour la facture : {name}, échéance le {date}",
-  "site/src/words.Say.uses_essentials_money: This uses {amount} of the money for essentials.": "Ceci utilise {amount} de l’argent prévu pour les objets essentiels.",
-  "site/src/words.Say.uses_bills_money: This uses {amount} of the money for bills.": "Ceci utilise {amount} de l’argent prévu pour les factures.",
+  "site/src/words.Say.counts_toward: On the list: <bdi>{name}</bdi>, <bdi>{price}</bdi> each": "Sur la liste : <bdi>{name}</bdi>, <bdi>{price}</bdi> l’unité",
+  "site/src/words.Say.toward_bill: For the bill: <bdi>{name}</bdi>, due <bdi>{date}</bdi>": "Pour la facture : <bdi>{name}</bdi>, échéance le <bdi>{date}</bdi>",
+  "site/src/words.Say.uses_essentials_money: This uses <bdi>{amount}</bdi> of the money for essentials.": "Ceci utilise <bdi>{amount}</bdi> de l’argent prévu pour les objets essentiels.",
+  "site/src/words.Say.uses_bills_money: This uses <bdi>{amount}</bdi> of the money for bills.": "Ceci utilise <bdi>{amount}</bdi> de l’argent prévu pour les factures.",
   "site/src/words.Say.see_receipt: See the receipt": "Voir le reçu",
   "site/src/words.Say.must_wait: That is too many changes in a row. Someone else has to answer first.": "Cela fait trop de changements à la suite. Une autre personne doit d’abord répondre.",
   "site/src/words.Say.is_waiting: Waiting for the family": "En attente de la famille",
@@ -79,17 +79,17 @@
   "site/src/words.Say.send_question: Send the question": "Envoyer la question",
   "site/src/words.Say.cancel: Cancel": "Annuler",
   "site/src/words.Say.history: History": "Historique",
-  "site/src/words.Say.entered_by: Entered by {name}": "Inscrit par {name}",
-  "site/src/words.Say.corrected_by: Corrected by {name}": "Corrigé par {name}",
-  "site/src/words.Say.receipt_from: Receipt added by {name}": "Reçu ajouté par {name}",
-  "site/src/words.Say.reply_from: Reply from {name}": "Réponse de {name}",
-  "site/src/words.Say.withdrawn_by: Withdrawn by {name}": "Retiré par {name}",
-  "site/src/words.Say.moved_out_by: Moved to another family's sheet by {name}": "Déplacé vers la fiche d’une autre famille par {name}",
-  "site/src/words.Say.moved_in_by: Moved here from another family's sheet by {name}": "Déplacé ici depuis la fiche d’une autre famille par {name}",
-  "site/src/words.Say.confirmed_by: Confirmed by {name}": "Confirmé par {name}",
-  "site/src/words.Say.questioned_by: Question from {name}": "Question de {name}",
-  "site/src/words.Say.accepted_by: Accepted by {name}": "Accepté par {name}",
-  "site/src/words.Say.returned_by: Returned by {name}": "Renvoyé par {name}",
+  "site/src/words.Say.entered_by: Entered by <bdi>{name}</bdi>": "Inscrit par <bdi>{name}</bdi>",
+  "site/src/words.Say.corrected_by: Corrected by <bdi>{name}</bdi>": "Corrigé par <bdi>{name}</bdi>",
+  "site/src/words.Say.receipt_from: Receipt added by <bdi>{name}</bdi>": "Reçu ajouté par <bdi>{name}</bdi>",
+  "site/src/words.Say.reply_from: Reply from <bdi>{name}</bdi>": "Réponse de <bdi>{name}</bdi>",
+  "site/src/words.Say.withdrawn_by: Withdrawn by <bdi>{name}</bdi>": "Retiré par <bdi>{name}</bdi>",
+  "site/src/words.Say.moved_out_by: Moved to another family's sheet by <bdi>{name}</bdi>": "Déplacé vers la fiche d’une autre famille par <bdi>{name}</bdi>",
+  "site/src/words.Say.moved_in_by: Moved here from another family's sheet by <bdi>{name}</bdi>": "Déplacé ici depuis la fiche d’une autre famille par <bdi>{name}</bdi>",
+  "site/src/words.Say.confirmed_by: Confirmed by <bdi>{name}</bdi>": "Confirmé par <bdi>{name}</bdi>",
+  "site/src/words.Say.questioned_by: Question from <bdi>{name}</bdi>": "Question de <bdi>{name}</bdi>",
+  "site/src/words.Say.accepted_by: Accepted by <bdi>{name}</bdi>": "Accepté par <bdi>{name}</bdi>",
+  "site/src/words.Say.returned_by: Returned by <bdi>{name}</bdi>": "Renvoyé par <bdi>{name}</bdi>",
   "site/src/words.Say.not_received: We did not get this.": "Nous ne l’avons pas reçu.",
   "site/src/words.Say.wrong_number: We got a different number or amount.": "Nous avons reçu une autre quantité ou une autre somme.",
   "site/src/words.Say.damaged: It is broken or we cannot use it.": "C’est cassé ou nous ne pouvons pas l’utiliser.",

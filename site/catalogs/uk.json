@@ -1,7 +1,7 @@
 {
   "site/src/words.Say.household: {adults, plural, one {# adult} other {# adults}}{children, plural, =0 {} one {, # child} other {, # children}}": "Дорослих: {adults}, дітей: {children}",
-  "site/src/words.Say.arrival: Arrival: {date}": "Прибуття: {date}",
-  "site/src/words.Say.caseworker: Caseworker: {name}": "Соціальний працівник: {name}",
+  "site/src/words.Say.arrival: Arrival: <bdi>{date}</bdi>": "Прибуття: <bdi>{date}</bdi>",
+  "site/src/words.Say.caseworker: Caseworker: <bdi>{name}</bdi>": "Соціальний працівник: <bdi>{name}</bdi>",
   "site/src/words.Say.who_can_confirm: Who can confirm": "Хто може підтверджувати",
   "site/src/words.Say.only_the_family: Only the family can say what has reached them. The staff cannot do it for them.": "Лише родина може сказати, що вона отримала. Працівники не можуть зробити це за неї.",
   "site/src/words.Say.invited: Invited": "Запрошено",
@@ -16,12 +16,12 @@
   "site/src/words.Say.remaining: What remains": "Залишок",
   "site/src/words.Say.held_back: Held back": "Зарезервовано",
   "site/src/words.Say.held_back_hint: To buy the essentials that are still missing.": "На необхідні речі, яких ще бракує.",
-  "site/src/words.Say.capped_hint: The missing essentials cost {cost}, so all that remains is held back.": "Речі, яких бракує, коштують {cost}, тому весь залишок зарезервовано.",
+  "site/src/words.Say.capped_hint: The missing essentials cost <bdi>{cost}</bdi>, so all that remains is held back.": "Речі, яких бракує, коштують <bdi>{cost}</bdi>, тому весь залишок зарезервовано.",
   "site/src/words.Say.kept_for_bills: Kept for bills": "Відкладено на рахунки",
   "site/src/words.Say.kept_hint: To pay what is still unpaid on the bills.": "Щоб сплатити те, що ще не сплачено за рахунками.",
-  "site/src/words.Say.kept_capped_hint: The bills need {unpaid}, so all that remains after the essentials is kept.": "На рахунки потрібно {unpaid}, тому відкладено все, що лишається після необхідних речей.",
+  "site/src/words.Say.kept_capped_hint: The bills need <bdi>{unpaid}</bdi>, so all that remains after the essentials is kept.": "На рахунки потрібно <bdi>{unpaid}</bdi>, тому відкладено все, що лишається після необхідних речей.",
   "site/src/words.Say.free: Free to hand over": "Можна видати",
-  "site/src/words.Say.of_allowance: from an allowance of {allowance}": "із виділеної суми {allowance}",
+  "site/src/words.Say.of_allowance: from an allowance of <bdi>{allowance}</bdi>": "із виділеної суми <bdi>{allowance}</bdi>",
   "site/src/words.Say.how_it_adds_up: How it adds up": "Як це пораховано",
   "site/src/words.Say.still_missing: Still missing": "Ще бракує",
   "site/src/words.Say.nothing_missing: Every essential has arrived.": "Усі необхідні речі отримано.",
@@ -29,12 +29,12 @@
   "site/src/words.Say.count_of: {count} of {needed} received": "Отримано {count} з {needed}",
   "site/src/words.Say.unconfirmed: Not confirmed yet: {count}": "Ще не підтверджено: {count}",
   "site/src/words.Say.bills: Bills": "Рахунки",
-  "site/src/words.Say.short_by: The bills are short by {amount}.": "На оплату рахунків бракує {amount}.",
-  "site/src/words.Say.due_on: Due date: {date}": "Термін оплати: {date}",
-  "site/src/words.Say.unpaid: Unpaid: {amount}": "Не сплачено: {amount}",
-  "site/src/words.Say.payment_of: Payment of {amount}": "Платіж на {amount}",
-  "site/src/words.Say.added_by: Added by {name}": "Додано: {name}",
-  "site/src/words.Say.cancelled_by: Cancelled by {name}": "Скасовано: {name}",
+  "site/src/words.Say.short_by: The bills are short by <bdi>{amount}</bdi>.": "На оплату рахунків бракує <bdi>{amount}</bdi>.",
+  "site/src/words.Say.due_on: Due date: <bdi>{date}</bdi>": "Термін оплати: <bdi>{date}</bdi>",
+  "site/src/words.Say.unpaid: Unpaid: <bdi>{amount}</bdi>": "Не сплачено: <bdi>{amount}</bdi>",
+  "site/src/words.Say.payment_of: Payment of <bdi>{amount}</bdi>": "Платіж на <bdi>{amount}</bdi>",
+  "site/src/words.Say.added_by: Added by <bdi>{name}</bdi>": "Додано: <bdi>{name}</bdi>",
+  "site/src/words.Say.cancelled_by: Cancelled by <bdi>{name}</bdi>": "Скасовано: <bdi>{name}</bdi>",
   "site/src/words.Say.bill_cancelled: Cancelled": "Скасовано",
   "site/src/words.Say.bill_questioned: Questioned": "Є запитання",
   "site/src/words.Say.bill_overdue: Overdue": "Прострочено",
@@ -51,10 +51,10 @@
   "site/src/words.Say.bank_check: Check": "Банківський чек",
   "site/src/words.Say.card: Prepaid card": "Передплачена картка",
   "site/src/words.Say.transfer: Bank transfer": "Банківський переказ",
-  "site/src/words.Say.counts_toward: On the list: {name}, {price} each": "У списку: {name}, {price} за одиницю",
-  "site/src/words.Say.toward_bill: For the bill: {name}, due {date}": "За рахунком: {name}, термін оплати {date}",
-  "site/src/words.Say.uses_essentials_money: This uses {amount} of the money for essentials.": "На це йде {amount} із грошей на необхідні речі.",
-  "site/src/words.Say.uses_bills_money: This uses {amount} of the money for bills.": "На це йде {amount} із грошей на оплату рахунків.",
+  "site/src/words.Say.counts_toward: On the list: <bdi>{name}</bdi>, <bdi>{price}</bdi> each": "У списку: <bdi>{name}</bdi>, <bdi>{price}</bdi> за одиницю",
+  "site/src/words.Say.toward_bill: For the bill: <bdi>{name}</bdi>, due <bdi>{date}</bdi>": "За рахунком: <bdi>{name}</bdi>, термін оплати <bdi>{date}</bdi>",
+  "site/src/words.Say.uses_essentials_money: This uses <bdi>{amount}</bdi> of the money for essentials.": "На це йде <bdi>{amount}</bdi> із грошей на необхідні речі.",
+  "site/src/words.Say.uses_bills_money: This uses <bdi>{amount}</bdi> of the money for bills.": "На це йде <bdi>{amount}</bdi> із грошей на оплату рахунків.",
   "site/src/words.Say.see_receipt: See the receipt": "Переглянути квитанцію",
   "site/src/words.Say.must_wait: That is too many changes in a row. Someone else has to answer first.": "Забагато змін поспіль. Спочатку має відповісти хтось інший.",
   "site/src/words.Say.is_waiting: Waiting for the family": "Чекає на родину",
@@ -79,17 +79,17 @@
   "site/src/words.Say.send_question: Send the question": "Надіслати запитання",
   "site/src/words.Say.cancel: Cancel": "Скасувати",
   "site/src/words.Say.history: History": "Історія",
-  "site/src/words.Say.entered_by: Entered by {name}": "Внесено: {name}",
-  "site/src/words.Say.corrected_by: Corrected by {name}": "Виправлено: {name}",
-  "site/src/words.Say.receipt_from: Receipt added by {name}": "Квитанцію додано: {name}",
-  "site/src/words.Say.reply_from: Reply from {name}": "Відповідь: {name}",
-  "site/src/words.Say.withdrawn_by: Withdrawn by {name}": "Відкликано: {name}",
-  "site/src/words.Say.moved_out_by: Moved to another family's sheet by {name}": "Перенесено до відомості іншої родини: {name}",
-  "site/src/words.Say.moved_in_by: Moved here from another family's sheet by {name}": "Перенесено сюди з відомості іншої родини: {name}",
-  "site/src/words.Say.confirmed_by: Confirmed by {name}": "Підтверджено: {name}",
-  "site/src/words.Say.questioned_by: Question from {name}": "Запитання: {name}",
-  "site/src/words.Say.accepted_by: Accepted by {name}": "Прийнято: {name}",
-  "site/src/words.Say.returned_by: Returned by {name}": "Повернуто: {name}",
+  "site/src/words.Say.entered_by: Entered by <bdi>{name}</bdi>": "Внесено: <bdi>{name}</bdi>",
+  "site/src/words.Say.corrected_by: Corrected by <bdi>{name}</bdi>": "Виправлено: <bdi>{name}</bdi>",
+  "site/src/words.Say.receipt_from: Receipt added by <bdi>{name}</bdi>": "Квитанцію додано: <bdi>{name}</bdi>",
+  "site/src/words.Say.reply_from: Reply from <bdi>{name}</bdi>": "Відповідь: <bdi>{name}</bdi>",
+  "site/src/words.Say.withdrawn_by: Withdrawn by <bdi>{name}</bdi>": "Відкликано: <bdi>{name}</bdi>",
+  "site/src/words.Say.moved_out_by: Moved to another family's sheet by <bdi>{name}</bdi>": "Перенесено до відомості іншої родини: <bdi>{name}</bdi>",
+  "site/src/words.Say.moved_in_by: Moved here from another family's sheet by <bdi>{name}</bdi>": "Перенесено сюди з відомості іншої родини: <bdi>{name}</bdi>",
+  "site/src/words.Say.confirmed_by: Confirmed by <bdi>{name}</bdi>": "Підтверджено: <bdi>{name}</bdi>",
+  "site/src/words.Say.questioned_by: Question from <bdi>{name}</bdi>": "Запитання: <bdi>{name}</bdi>",
+  "site/src/words.Say.accepted_by: Accepted by <bdi>{name}</bdi>": "Прийнято: <bdi>{name}</bdi>",
+  "site/src/words.Say.returned_by: Returned by <bdi>{name}</bdi>": "Повернуто: <bdi>{name}</bdi>",
   "site/src/words.Say.not_received: We did not get this.": "Ми цього не отримали.",
   "site/src/words.Say.wrong_number: We got a different number or amount.": "Ми отримали іншу кількість або суму.",
   "site/src/words.Say.damaged: It is broken or we cannot use it.": "Це зламане, або ми не можемо цим користуватися.",

@@ -8,7 +8,7 @@ view AccountScreen() at "/account" in Shell {
   var is_changed = false
 
   <title>{say(:your_account)}</title>
-  <hgroup><h1>{say(:your_account)}</h1><p>{@me.name}</p></hgroup>
+  <hgroup><h1>{say(:your_account)}</h1><p><bdi>{@me.name}</bdi></p></hgroup>
   <form
     class="card short-form"
     on.submit={

@@ -1,9 +1,11 @@
 // How a family ticks a line or questions it.
 import calls
 import icons { Icon }
+import ../../share/entries { Entry }
 import ../../share/steps { Concern, Question }
 import ../../src/lines
 import ../../src/shown_lines { ShownLine }
+import ./line_views { Title }
 import ./line_words
 import ./parts { FormButtons, FormDialog }
 import ./words { say }
@@ -32,7 +34,7 @@ pub view AnswerButtons(line: ShownLine) {
   </div>
   if @is_asking {
     <QuestionForm
-      about={@title}
+      about={line.entry}
       concerns={line_words.concerns(line.entry)}
       on.ask={await Server.lines.question(@decision.seen, value)}
       on.close={@is_asking = false}
@@ -40,7 +42,7 @@ pub view AnswerButtons(line: ShownLine) {
   }
 }
 
-view QuestionForm(about: Str, concerns: List<Concern>, on.ask: Question, on.close) {
+view QuestionForm(about: Entry, concerns: List<Concern>, on.ask: Question, on.close) {
   <FormDialog title={say(:what_is_wrong)} on.close={on.close()}>
     <form
       on.submit={
@@ -49,7 +51,7 @@ view QuestionForm(about: Str, concerns: List<Concern>, on.ask: Question, on.clos
       }
     >
       <fieldset class="choices" name="concern">
-        <legend><bdi>{about}</bdi></legend>
+        <legend><Title entry={about}/></legend>
         for concern in concerns {
           <label>
             <input type="radio" name="concern" value={concern.name} required/>

@@ -6,7 +6,7 @@ import ../../src/bill { Standing }
 import ../../src/shown_bills { ShownBill }
 import ./calendar { has_passed }
 import ./line_card { StageBadge }
-import ./parts { dollars }
+import ./parts { Dollars, Said, dollars }
 import ./words { Say, say }
 
 pub view BillCard(bill: ShownBill, children: view()) {
@@ -16,30 +16,38 @@ pub view BillCard(bill: ShownBill, children: view()) {
     <div class="top">
       <span class="picture"><Icon name={icons.receipt_text}/></span>
       <h3><bdi>{bill.terms.title}</bdi></h3>
-      <b class="price">{dollars(bill.terms.amount)}</b>
-      <p class="about">{say(:due_on(locale.date(bill.terms.due)))}</p>
+      <b class="price"><Dollars amount={bill.terms.amount}/></b>
+      <p class="about"><Said message={:due_on(locale.date(bill.terms.due))}/></p>
     </div>
     <div class="row standing">
       <span class="badge {tone(bill.standing, @is_late)}">
         {say(label(bill.standing, @is_late))}
       </span>
-      <span class="end unpaid">{say(:unpaid(dollars(bill.unpaid)))}</span>
+      <span class="end unpaid"><Said message={:unpaid(dollars(bill.unpaid))}/></span>
     </div>
     if not bill.payments.is_empty() {
       <ul class="payments">
         for i, payment in bill.payments key i {
           <li class="row">
-            <span>"{say(:payment_of(dollars(payment.amount)))} · {locale.date(payment.date)}"</span>
+            <span>
+              <Said message={:payment_of(dollars(payment.amount))}/>
+              " · " <bdi>{locale.date(payment.date)}</bdi>
+            </span>
             <StageBadge stage={payment.stage}/>
           </li>
         }
       </ul>
     }
-    <small><b>{say(:added_by(bill.added_by))}</b>" · {locale.date_time(bill.added_at)}"</small>
+    <small>
+      <b><Said message={:added_by(bill.added_by)}/></b>
+      " · "
+      <bdi>{locale.date_time(bill.added_at)}</bdi>
+    </small>
     if bill.cancellation is some(cancellation) {
       <div class="note">
         <small>
-          <b>{say(:cancelled_by(cancellation.name))}</b>" · {locale.date_time(cancellation.at)}"
+          <b><Said message={:cancelled_by(cancellation.name)}/></b>
+          " · " <bdi>{locale.date_time(cancellation.at)}</bdi>
         </small>
         <p><bdi>{cancellation.reason}</bdi></p>
       </div>
@@ -69,6 +77,6 @@ table tone(standing: Standing, is_late: Bool) -> Literal {
 // Shows nothing if there's enough for every bill.
 pub view ShortNotice(short_by: Money) {
   if short_by > 0 {
-    <div class="alert danger short">{say(:short_by(dollars(short_by)))}</div>
+    <div class="alert danger short"><Said message={:short_by(dollars(short_by))}/></div>
   }
 }

@@ -1,7 +1,7 @@
 // Telling a supervisor that a family's caseworker has been disabled, promoted or removed.
 import ../../src/families { Caseworker }
 import ../../src/sheets { ShownSheet }
-import ./words { say }
+import ./parts { Said }
 
 pub const needs_a_caseworker = "Needs a caseworker"
 
@@ -17,6 +17,6 @@ pub view CheckedCaseworker(sheet: ShownSheet) {
   if has_gone(sheet.details.caseworker_id, @working) {
     <span class="badge danger">{needs_a_caseworker}</span>
   } else {
-    {say(:caseworker(sheet.caseworker))}
+    <Said message={:caseworker(sheet.caseworker)}/>
   }
 }

@@ -71,7 +71,7 @@ view EssentialsTable(list: List<Need>, may_edit: Bool) {
       listed = list.first_where(it => it.id == row.id) else return
       match field {
         "name" => <span class="pictured">
-          <PictureIcon picture={listed.essential.picture}/>{row.name}
+          <PictureIcon picture={listed.essential.picture}/><bdi>{row.name}</bdi>
         </span>
         "needed" => "{row.needed}"
         "list_price" => "{dollars(row.list_price)}"

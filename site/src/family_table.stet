@@ -8,7 +8,7 @@ import ../../src/families { Caseworker }
 import ../../src/sheets { Summary }
 import ./calendar { has_passed }
 import ./caseworker_views { has_gone, needs_a_caseworker }
-import ./parts { dollars }
+import ./parts { Dollars }
 
 data Row {
   id: Text,
@@ -78,14 +78,15 @@ pub view FamilyTable(summaries: List<Summary>, working: List<Caseworker>? = none
   <DataTable table={@table} label="Families">
     view cell(row, field) {
       match field {
-        "name" => <a class="row-link" href="/families/{row.id}">{row.name}</a>
-        "arrived" => "{locale.date(row.arrived)}"
+        "name" => <a class="row-link" href="/families/{row.id}"><bdi>{row.name}</bdi></a>
+        "arrived" => <bdi>{locale.date(row.arrived)}</bdi>
         "caseworker" if row.is_unattended => <span class="badge danger">{row.caseworker}</span>
+        "caseworker" => <bdi>{row.caseworker}</bdi>
         "waiting" => <Waiting row={row}/>
         "questions" => <span class.danger={row.questions > 0}>"{row.questions}"</span>
-        "held_back" => "{dollars(row.held_back)}"
-        "kept_for_bills" => "{row.kept_for_bills.map(kept => dollars(kept)) else ""}"
-        "free" => <b>{dollars(row.free)}</b>
+        "held_back" => <Dollars amount={row.held_back}/>
+        "kept_for_bills" => if row.kept_for_bills is some(kept) { <Dollars amount={kept}/> }
+        "free" => <b><Dollars amount={row.free}/></b>
         else => "{@table.cell_text(row, field)}"
       }
     }

@@ -19,7 +19,6 @@ h3 { font: 600 1.1rem / 1.25 var(--font-sans) }
 
 .note { padding: .55rem .85rem; border-radius: .5rem; background: var(--secondary) }
 :is(.is-questioned, .is-returned) .note { background: var(--destructive-soft) }
-.note p, .history p { white-space: pre-line }
 
 details { margin: 0; padding: 0; border: 0 }
 summary { display: flex; align-items: center; gap: .5rem; min-height: 0; padding: 0 }

@@ -1,14 +1,14 @@
 // One line of a sheet, with where it stands and how it got there.
 import icons { Icon }
-import locale
 import ../../share/money { Money }
 import ../../share/steps { Stage }
 import ../../src/sheets { ShownNeed }
 import ../../src/shown_bills { ShownBill }
 import ../../src/shown_lines { ShownEvent, ShownLine, ShownPlace }
 import ./answer_buttons { AnswerButtons }
+import ./line_views { Circumstances, Happening, Title }
 import ./line_words
-import ./parts { Warnings, PictureIcon, dollars }
+import ./parts { Warnings, PictureIcon, Said, dollars }
 import ./staff_buttons { StaffButtons }
 import ./words { item_name, say }
 
@@ -29,12 +29,15 @@ pub view LineCard(
       } else {
         <PictureIcon picture={line.essential?.picture else :box}/>
       }
-      <h3><bdi>{line_words.title(line.entry)}</bdi></h3>
-      <b class="price" class.success={line.entry.is_donation()}>{line_words.price(line.entry)}</b>
+      <h3><Title entry={line.entry}/></h3>
+      <b class="price" class.success={line.entry.is_donation()}>
+        <bdi>{line_words.price(line.entry)}</bdi>
+      </b>
       <p class="about">
-        {line_words.circumstances(line.entry, bills)}
+        <Circumstances entry={line.entry} bills={bills}/>
         if line.essential is some(essential) {
-          " · {say(:counts_toward(item_name(essential.name), dollars(essential.list_price)))}"
+          " · "
+          <Said message={:counts_toward(item_name(essential.name), dollars(essential.list_price))}/>
         }
         if line.has_receipt {
           " · "
@@ -87,15 +90,6 @@ fn open_notes(history: [ShownEvent]) -> List<ShownEvent> {
 
 view PlaceLink(label: Str, place: ShownPlace) {
   <a href="/families/{place.family_id}/lines/{place.id}">"{label} " <bdi>{place.family}</bdi></a>
-}
-
-view Happening(event: ShownEvent, line: ShownLine, bills: List<ShownBill>) {
-  <small>
-    <b>{line_words.who_did_what(event, line)}</b>
-    if event.email is some(email) { " · " <bdi>{email}</bdi> }
-    " · {locale.date_time(event.at)}"
-  </small>
-  if line_words.detail(event.step, bills) is some(detail) { <p><bdi>{detail}</bdi></p> }
 }
 
 table tone(stage: Stage) -> Literal {

@@ -1,38 +1,26 @@
 // How a line and its history are put into words.
-import locale
 import ../../share/entries { Entry, Method }
 import ../../share/steps { Concern, Stage, Step }
-import ../../src/shown_bills { ShownBill }
-import ../../src/shown_lines { ShownEvent, ShownLine }
 import ./parts { dollars }
 import ./words { Say, item_name, say }
 
+pub fn name(entry: Entry) -> Text {
+  if entry is :goods(goods) { item_name(goods.title) } else { say(:money_handed_over) }
+}
+
+// How many there were, if that's worth saying.
+pub fn count(entry: Entry) -> Int? {
+  :goods(goods) = entry else return none
+  if entry.is_payment() and goods.quantity == 1 { none } else { Int(goods.quantity) }
+}
+
+// This is for a label, which can't have markup. Elsewhere, draw a `line_views.Title`.
 pub fn title(entry: Entry) -> Text {
-  match entry {
-    :goods(goods) if entry.is_payment() and goods.quantity == 1 => item_name(goods.title)
-    :goods(goods) => "{item_name(goods.title)} × {goods.quantity}"
-    :handover(_) => say(:money_handed_over)
-  }
+  if count(entry) is some(number) { "{name(entry)} × {number}" } else { name(entry) }
 }
 
 pub fn price(entry: Entry) -> Text {
   if entry.is_donation() { say(:donated) } else { dollars(entry.cost()) }
-}
-
-// When it came, from where or in what form, and toward which bill.
-pub fn circumstances(entry: Entry, bills: [ShownBill]) -> Text {
-  how = match entry {
-    :goods(goods) => Text(goods.source)
-    :handover(handover) => say(method(handover.method))
-  }
-
-  var text = locale.date(entry.date())
-  if not how.is_blank() { text.add(" · {how}") }
-  if entry.bill_id() is some(id) and bills.first_where(it => it.id == id) is some(bill) {
-    text.add(" · {say(:toward_bill(bill.terms.title, locale.date(bill.terms.due)))}")
-  }
-
-  text
 }
 
 pub table method(of: Method) -> Say {
@@ -76,40 +64,18 @@ pub fn asking(entries: [Entry]) -> (Say, Say) {
   (:reached_and_paid, :say_yes_to_either)
 }
 
-pub fn who_did_what(event: ShownEvent, line: ShownLine) -> Text {
-  name = event.name
-
-  // Only the staff are told which family it was, so these two aren't translated.
-  if event.step is :moved_out and line.moved_to is some(to) {
-    return "Moved to {to.family} by {name}"
-  }
-
-  if event.step is :moved_in(_) and line.came_from is some(from) {
-    return "Moved here from {from.family} by {name}"
-  }
-
-  say(match event.step {
-    :entered(_) => :entered_by(name)
-    :corrected(_) => :corrected_by(name)
-    :attached => :receipt_from(name)
-    :replied(_) => :reply_from(name)
-    :withdrawn(_) => :withdrawn_by(name)
-    :moved_out => :moved_out_by(name)
-    :moved_in(_) => :moved_in_by(name)
-    :confirmed => :confirmed_by(name)
-    :questioned(_) => :questioned_by(name)
-    :accepted => :accepted_by(name)
-    :returned(_) => :returned_by(name)
-  })
-}
-
-// What was written at that step, if anything was.
-pub fn detail(step: Step, bills: [ShownBill]) -> Text? {
+pub fn who_did_what(step: Step, by: Text) -> Say {
   match step {
-    :entered(entry) | :moved_in(entry) | :corrected(entry) =>
-      "{title(entry)} · {price(entry)} · {circumstances(entry, bills)}"
-    :replied(reason) | :withdrawn(reason) | :returned(reason) => Text(reason)
-    :questioned(question) => Text("{say(concern(question.concern))} {question.remark}".trim())
-    :attached | :moved_out | :confirmed | :accepted => none
+    :entered(_) => :entered_by(by)
+    :corrected(_) => :corrected_by(by)
+    :attached => :receipt_from(by)
+    :replied(_) => :reply_from(by)
+    :withdrawn(_) => :withdrawn_by(by)
+    :moved_out => :moved_out_by(by)
+    :moved_in(_) => :moved_in_by(by)
+    :confirmed => :confirmed_by(by)
+    :questioned(_) => :questioned_by(by)
+    :accepted => :accepted_by(by)
+    :returned(_) => :returned_by(by)
   }
 }

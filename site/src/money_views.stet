@@ -1,7 +1,7 @@
 // Where a family's allowance has gone, as a bar and as a sum.
 import ../../share/money { Money }
 import ../../src/sheet { Figures }
-import ./parts { dollars }
+import ./parts { Dollars, Said, dollars }
 import ./words { Say, say }
 
 // The parts that an allowance is made of.
@@ -33,8 +33,8 @@ pub view MoneyBanner(figures: Figures) {
   <div class="banner">
     <p class="headline">
       <span>{say(:free)}</span>
-      <strong>{dollars(figures.free)}</strong>
-      <small>{say(:of_allowance(dollars(figures.allowance)))}</small>
+      <strong><Dollars amount={figures.free}/></strong>
+      <small><Said message={:of_allowance(dollars(figures.allowance))}/></small>
     </p>
     <div class="shares">
       <div class="bar" aria-hidden="true">
@@ -46,9 +46,8 @@ pub view MoneyBanner(figures: Figures) {
       <ul class="legend">
         for share in @shares {
           <li>
-            <span><Swatch share={share}/>"{say(share.label())} "</span> <b>
-              {dollars(share.amount(figures))}
-            </b>
+            <span><Swatch share={share}/>"{say(share.label())} "</span>
+            <b><Dollars amount={share.amount(figures)}/></b>
           </li>
         }
       </ul>
@@ -74,21 +73,21 @@ pub view MoneySum(figures: Figures) {
     <dl>
       <div class="total">
         <dt>{say(:allowance)}</dt>
-        <dd class="amount">{dollars(figures.allowance)}</dd>
+        <dd class="amount"><Dollars amount={figures.allowance}/></dd>
         <dd class="hint">{say(:allowance_hint)}</dd>
       </div>
       <Deduction share={:spent} hint={:spent_hint} figures={figures}/>
       <Deduction share={:handed_over} hint={:handed_over_hint} figures={figures}/>
       <Deduction share={:being_checked} hint={:being_checked_hint} figures={figures}/>
       <div class="total">
-        <dt>{say(:remaining)}</dt><dd class="amount">{dollars(figures.remaining)}</dd>
+        <dt>{say(:remaining)}</dt><dd class="amount"><Dollars amount={figures.remaining}/></dd>
       </div>
       <Deduction share={:held_back} hint={@held_back_hint} figures={figures}/>
       if figures.has_bills {
         <Deduction share={:kept_for_bills} hint={@kept_hint} figures={figures}/>
       }
       <div class="total result">
-        <dt>{say(:free)}</dt><dd class="amount">{dollars(figures.free)}</dd>
+        <dt>{say(:free)}</dt><dd class="amount"><Dollars amount={figures.free}/></dd>
       </div>
     </dl>
   </div>
@@ -97,8 +96,8 @@ pub view MoneySum(figures: Figures) {
 view Deduction(share: Share, hint: Say, figures: Figures) {
   <div>
     <dt><Swatch share={share}/>{say(share.label())}</dt>
-    <dd class="amount">"− {dollars(share.amount(figures))}"</dd>
-    <dd class="hint">{say(hint)}</dd>
+    <dd class="amount">"− " <Dollars amount={share.amount(figures)}/></dd>
+    <dd class="hint"><Said message={hint}/></dd>
   </div>
 }
 

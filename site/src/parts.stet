@@ -5,17 +5,39 @@ import widgets/dialog
 import ../../share/money { Money, currency }
 import ../../share/needs { Picture }
 import ../../share/shortfall { Shortage }
-import ./words { say }
+import ./words { Say, say, say_parts }
 
 pub fn dollars(amount: Money) -> Text { locale.money(amount, currency) }
+
+// A browser reorders a date, an amount or a name with the words beside it, if they run the other
+// way. So each is drawn in a <bdi> of its own, and never as part of a longer text.
+
+pub view Dollars(amount: Money) { <bdi>{dollars(amount)}</bdi> }
+
+pub view Said(message: Say) {
+  <span>
+    for i, part in say_parts(message) key i {
+      if part.tag == "bdi" { <bdi>{part.text}</bdi> } else { {part.text} }
+    }
+  </span>
+}
+
+pub view Counted(name: Str, count: Int?) {
+  <span>
+    <bdi>{name}</bdi>
+    if count is some(number) { " × {number}" }
+  </span>
+}
 
 // Shows nothing for a line that leaves the money for essentials and for bills alone.
 pub view Warnings(used: Shortage) {
   if used.essentials > 0 {
-    <div class="alert warning">{say(:uses_essentials_money(dollars(used.essentials)))}</div>
+    <div class="alert warning">
+      <Said message={:uses_essentials_money(dollars(used.essentials))}/>
+    </div>
   }
   if used.bills > 0 {
-    <div class="alert warning">{say(:uses_bills_money(dollars(used.bills)))}</div>
+    <div class="alert warning"><Said message={:uses_bills_money(dollars(used.bills))}/></div>
   }
 }
 

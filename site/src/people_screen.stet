@@ -53,7 +53,7 @@ view InviteForm() {
 view PersonRow(person: Person) {
   <li tabindex="-1">
     <Avatar name={person.name}/>
-    <div>{person.name} <small>{person.email}</small></div>
+    <div><bdi>{person.name}</bdi> <small><bdi>{person.email}</bdi></small></div>
     if person.is_invited { <span class="badge warning">"Invited"</span> }
     if person.is_disabled { <span class="badge danger">"Disabled"</span> }
     <span class="badge">{person.role.label}</span>

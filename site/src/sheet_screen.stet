@@ -10,7 +10,7 @@ import ./entry_forms { EntryButtons }
 import ./family_forms { FamilyEditor }
 import ./layout { Shell }
 import ./money_views { MoneyBanner, MoneySum }
-import ./parts { dollars }
+import ./parts { Dollars, Said }
 import ./sheet_tabs { SheetTabs }
 import ./sign_in_list { SignInList }
 import ./words { say }
@@ -56,14 +56,14 @@ pub view SheetHeading(sheet: ShownSheet) {
   live household = sheet.details.household
 
   <hgroup>
-    <h1>{sheet.details.name}</h1>
+    <h1><bdi>{sheet.details.name}</bdi></h1>
     <p>
       "{say(:household(@household.adults, @household.children))} · "
-      {say(:arrival(locale.date(sheet.details.arrived)))}
+      <Said message={:arrival(locale.date(sheet.details.arrived))}/>
       if sheet.part is :supervisor {
         " · " <CheckedCaseworker sheet={sheet}/>
       } else if sheet.caseworker != "" {
-        " · {say(:caseworker(sheet.caseworker))}"
+        " · " <Said message={:caseworker(sheet.caseworker)}/>
       }
     </p>
   </hgroup>
@@ -74,7 +74,8 @@ view NewerListNotice(family_id: Str, newer: NewerList) {
 
   <div class="alert notice">
     <p>
-      "The agency's list has changed. With today's list, {dollars(newer.held_back)} would be held back."
+      "The agency's list has changed. With today's list, "
+      <Dollars amount={newer.held_back}/> " would be held back."
     </p>
     <button on.click={await Server.families.renew_list(family_id, @decision.seen)}>
       "Use today's list"

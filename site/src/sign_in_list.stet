@@ -27,7 +27,7 @@ pub view SignInList(family_id: Str, may_change: Bool) {
         <ul class="list">
           for member in members {
             <li>
-              <div>{member.name} <small>{member.email}</small></div>
+              <div><bdi>{member.name}</bdi> <small><bdi>{member.email}</bdi></small></div>
               if member.is_invited { <span class="badge warning">{say(:invited)}</span> }
               if may_change { <MemberMenu family_id={family_id} member={member}/> }
             </li>

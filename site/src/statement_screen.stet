@@ -12,6 +12,7 @@ import ./layout { Shell }
 import ./line_words
 import ./money_views { MoneySum }
 import ./need_views { Essentials }
+import ./parts { Counted }
 import ./sheet_screen { SheetHeading }
 import ./words { say }
 
@@ -29,7 +30,7 @@ view StatementScreen(id: Text) at "/families/{id}/statement" in Shell {
       </button>
     </div>
   </header>
-  <h2>"{say(:statement)} · {locale.moment_date(@opened_at)}"</h2>
+  <h2>"{say(:statement)} · " <bdi>{locale.moment_date(@opened_at)}</bdi></h2>
   <LineTable lines={@sheet.lines.filter(line => line.stage is not :withdrawn | :moved)}/>
   if @sheet.figures.has_bills {
     <section class="stack statement-bills">
@@ -46,7 +47,17 @@ view StatementScreen(id: Text) at "/families/{id}/statement" in Shell {
   </div>
 }
 
-data Row { id: Text, date: time.Date, item: Text, stage: Text, cost: Money, price: Text }
+data Row {
+  id: Text,
+  date: time.Date,
+  item: Text,
+  name: Text,
+  count: Int?,
+  stage: Text,
+  cost: Money,
+  price: Text,
+}
+
 Row is fields.Fields
 
 fn Row.new(line: ShownLine) -> Row {
@@ -54,6 +65,8 @@ fn Row.new(line: ShownLine) -> Row {
     id: line.version.id,
     date: line.entry.date(),
     item: line_words.title(line.entry),
+    name: line_words.name(line.entry),
+    count: line_words.count(line.entry),
     stage: say(line_words.stage(line.stage)),
     cost: line.entry.cost(),
     price: line_words.price(line.entry),
@@ -78,10 +91,10 @@ view LineTable(lines: List<ShownLine>) {
   <data_table.Table table={@table} label={say(:statement)} empty={say(:no_lines)}>
     view cell(row, field) {
       match field {
-        "item" => <bdi>{row.item}</bdi>
-        "date" => "{locale.date(row.date)}"
+        "item" => <Counted name={row.name} count={row.count}/>
+        "date" => <bdi>{locale.date(row.date)}</bdi>
         "stage" => "{row.stage}"
-        else => "{row.price}"
+        else => <bdi>{row.price}</bdi>
       }
     }
   </data_table.Table>

@@ -7,7 +7,7 @@ import ./calendar
 import ./caseworker_views { CheckedCaseworker }
 import ./layout { Shell }
 import ./line_card { LineCard }
-import ./parts { dollars }
+import ./parts { Dollars }
 
 view ToDoScreen() at "/to-do" in Shell {
   live me = await Server.account.me()
@@ -31,16 +31,17 @@ view ToDoScreen() at "/to-do" in Shell {
   for sheet in @sheets key sheet.id {
     <section class="to-do">
       <div>
-        <h2><a href="/families/{sheet.id}">{sheet.details.name}</a></h2>
+        <h2><a href="/families/{sheet.id}"><bdi>{sheet.details.name}</bdi></a></h2>
         <p class="muted">
           if sheet.part is :supervisor {
             <CheckedCaseworker sheet={sheet}/>
           } else {
-            "Caseworker: {sheet.caseworker}"
+            "Caseworker: " <bdi>{sheet.caseworker}</bdi>
           }
         </p>
         <p class="muted">
-          "{dollars(sheet.figures.remaining)} of {dollars(sheet.figures.allowance)} remains"
+          <Dollars amount={sheet.figures.remaining}/> " of "
+          <Dollars amount={sheet.figures.allowance}/> " remains"
         </p>
       </div>
       <ul class="lines">
@@ -67,7 +68,7 @@ view BillsToPay(bills: List<DueBill>) {
     <ul class="lines">
       for due in bills key due.bill.id {
         <BillCard bill={due.bill}>
-          <a class="whose" href="/families/{due.family_id}">{due.family}</a>
+          <a class="whose" href="/families/{due.family_id}"><bdi>{due.family}</bdi></a>
           <BillButtons family_id={due.family_id} bill={due.bill}/>
         </BillCard>
       }

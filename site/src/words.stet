@@ -1,10 +1,11 @@
 // Everything that a family reads. Keep it plain, since many are reading a second language.
+// Put <bdi> round each date, amount and name, and draw such a message with `parts.Said`.
 import messages
 
 pub table Say                            | text: Literal? {
   household(adults: Int, children: Int)  | `{adults, plural, one {# adult} other {# adults}}{children, plural, =0 {} one {, # child} other {, # children}}`
-  arrival(date: Text)                    | `Arrival: {date}`
-  caseworker(name: Text)                 | `Caseworker: {name}`
+  arrival(date: Text)                    | `Arrival: <bdi>{date}</bdi>`
+  caseworker(name: Text)                 | `Caseworker: <bdi>{name}</bdi>`
   who_can_confirm                        | `Who can confirm`
   only_the_family                        | `Only the family can say what has reached them. The staff cannot do it for them.`
   invited                                | `Invited`
@@ -21,12 +22,12 @@ pub table Say                            | text: Literal? {
   remaining                              | `What remains`
   held_back                              | `Held back`
   held_back_hint                         | `To buy the essentials that are still missing.`
-  capped_hint(cost: Text)                | `The missing essentials cost {cost}, so all that remains is held back.`
+  capped_hint(cost: Text)                | `The missing essentials cost <bdi>{cost}</bdi>, so all that remains is held back.`
   kept_for_bills                         | `Kept for bills`
   kept_hint                              | `To pay what is still unpaid on the bills.`
-  kept_capped_hint(unpaid: Text)         | `The bills need {unpaid}, so all that remains after the essentials is kept.`
+  kept_capped_hint(unpaid: Text)         | `The bills need <bdi>{unpaid}</bdi>, so all that remains after the essentials is kept.`
   free                                   | `Free to hand over`
-  of_allowance(allowance: Text)          | `from an allowance of {allowance}`
+  of_allowance(allowance: Text)          | `from an allowance of <bdi>{allowance}</bdi>`
   how_it_adds_up                         | `How it adds up`
 
   // The essentials
@@ -38,12 +39,12 @@ pub table Say                            | text: Literal? {
 
   // The bills
   bills                                  | `Bills`
-  short_by(amount: Text)                 | `The bills are short by {amount}.`
-  due_on(date: Text)                     | `Due date: {date}`
-  unpaid(amount: Text)                   | `Unpaid: {amount}`
-  payment_of(amount: Text)               | `Payment of {amount}`
-  added_by(name: Text)                   | `Added by {name}`
-  cancelled_by(name: Text)               | `Cancelled by {name}`
+  short_by(amount: Text)                 | `The bills are short by <bdi>{amount}</bdi>.`
+  due_on(date: Text)                     | `Due date: <bdi>{date}</bdi>`
+  unpaid(amount: Text)                   | `Unpaid: <bdi>{amount}</bdi>`
+  payment_of(amount: Text)               | `Payment of <bdi>{amount}</bdi>`
+  added_by(name: Text)                   | `Added by <bdi>{name}</bdi>`
+  cancelled_by(name: Text)               | `Cancelled by <bdi>{name}</bdi>`
   bill_cancelled                         | `Cancelled`
   bill_questioned                        | `Questioned`
   bill_overdue                           | `Overdue`
@@ -62,10 +63,10 @@ pub table Say                            | text: Literal? {
   bank_check                             | `Check`
   card                                   | `Prepaid card`
   transfer                               | `Bank transfer`
-  counts_toward(name: Text, price: Text) | `On the list: {name}, {price} each`
-  toward_bill(name: Text, date: Text)    | `For the bill: {name}, due {date}`
-  uses_essentials_money(amount: Text)    | `This uses {amount} of the money for essentials.`
-  uses_bills_money(amount: Text)         | `This uses {amount} of the money for bills.`
+  counts_toward(name: Text, price: Text) | `On the list: <bdi>{name}</bdi>, <bdi>{price}</bdi> each`
+  toward_bill(name: Text, date: Text)    | `For the bill: <bdi>{name}</bdi>, due <bdi>{date}</bdi>`
+  uses_essentials_money(amount: Text)    | `This uses <bdi>{amount}</bdi> of the money for essentials.`
+  uses_bills_money(amount: Text)         | `This uses <bdi>{amount}</bdi> of the money for bills.`
   see_receipt                            | `See the receipt`
   must_wait                              | `That is too many changes in a row. Someone else has to answer first.`
   is_waiting                             | `Waiting for the family`
@@ -94,17 +95,17 @@ pub table Say                            | text: Literal? {
 
   // A line's history
   history                                | `History`
-  entered_by(name: Text)                 | `Entered by {name}`
-  corrected_by(name: Text)               | `Corrected by {name}`
-  receipt_from(name: Text)               | `Receipt added by {name}`
-  reply_from(name: Text)                 | `Reply from {name}`
-  withdrawn_by(name: Text)               | `Withdrawn by {name}`
-  moved_out_by(name: Text)               | `Moved to another family's sheet by {name}`
-  moved_in_by(name: Text)                | `Moved here from another family's sheet by {name}`
-  confirmed_by(name: Text)               | `Confirmed by {name}`
-  questioned_by(name: Text)              | `Question from {name}`
-  accepted_by(name: Text)                | `Accepted by {name}`
-  returned_by(name: Text)                | `Returned by {name}`
+  entered_by(name: Text)                 | `Entered by <bdi>{name}</bdi>`
+  corrected_by(name: Text)               | `Corrected by <bdi>{name}</bdi>`
+  receipt_from(name: Text)               | `Receipt added by <bdi>{name}</bdi>`
+  reply_from(name: Text)                 | `Reply from <bdi>{name}</bdi>`
+  withdrawn_by(name: Text)               | `Withdrawn by <bdi>{name}</bdi>`
+  moved_out_by(name: Text)               | `Moved to another family's sheet by <bdi>{name}</bdi>`
+  moved_in_by(name: Text)                | `Moved here from another family's sheet by <bdi>{name}</bdi>`
+  confirmed_by(name: Text)               | `Confirmed by <bdi>{name}</bdi>`
+  questioned_by(name: Text)              | `Question from <bdi>{name}</bdi>`
+  accepted_by(name: Text)                | `Accepted by <bdi>{name}</bdi>`
+  returned_by(name: Text)                | `Returned by <bdi>{name}</bdi>`
   not_received                           | `We did not get this.`
   wrong_number                           | `We got a different number or amount.`
   damaged                                | `It is broken or we cannot use it.`
