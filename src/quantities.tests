@@ -1,0 +1,77 @@
+// What picking an essential or a bill does to "How many".
+import test_tabs { BrowserTab, css }
+import server/scenarios
+import ../share/needs { Household }
+import ./account { signed_in }
+import ./agency { Agency, details_for }
+import ./bill { rent }
+import ./families
+import ./line { goods }
+import ./lines { attempt }
+import ./main { play }
+import ./sign_ins { family_member }
+
+with scenarios, test_tabs
+
+const the_rent = "Rent, due Apr 1, 2027 ($700.00 unpaid)"
+
+// They're two adults and three children with $3,000, so $1,965 is held back.
+fn okafors() -> Agency {
+  agency = Agency.with_standard_list()
+  var details = details_for("Okafor", agency.cam_id, allowance: 3_000)
+  details.household = Household { adults: 2, children: 3 }
+  family_id = agency.sue.send(Server.families.open(details))
+  Agency { ..agency, family_id, amal: family_member(signed_in("admin"), family_id, "ada") }
+}
+
+fn open_lines(agency: Agency) -> BrowserTab {
+  desk = agency.cam.open_tab("/families/{agency.family_id}")
+  desk.click("All lines")
+  desk
+}
+
+test "correcting a line's essential leaves how many were bought" {
+  play(() => {
+    agency = okafors()
+    id = agency.enter(goods("Chair", 2, :bought(40)))
+    desk = open_lines(agency)
+    desk.click("Correct Chair × 2")
+    desk.type("Essential", "Chair (5 to find)")
+    desk.click("Save the correction")
+    expect desk.texts(css(".line h3")) == ["Chair × 2"]
+
+    attempt(agency, agency.amal, id, :confirm)
+    sheet = agency.sheet()
+    expect sheet.needs.first_where(it => it.essential.name == "Chair")?.missing == 3
+    expect sheet.figures.held_back == 1_925 and sheet.figures.free == 1_035
+  })
+}
+
+test "so does picking a bill for it" {
+  play(() => {
+    agency = okafors()
+    _ = agency.add_bill(rent())
+    _ = agency.enter(goods("Chair", 2, :bought(40)))
+    desk = open_lines(agency)
+    desk.click("Correct Chair × 2")
+    desk.type("Or a bill", the_rent)
+    expect desk.value("How many") == "2"
+  })
+}
+
+test "a new line suggests how many, until the caseworker types their own" {
+  play(() => {
+    desk = open_lines(okafors())
+    desk.click("Add an item")
+    if each(true, false) {
+      desk.type("Essential", "Bed (5 to find)")
+      expect desk.value("How many") == "5"
+      desk.type("Essential", "Sofa (1 to find)")
+      expect desk.value("How many") == "1"
+    }
+
+    desk.type("How many", "2")
+    desk.type("Essential", "Chair (5 to find)")
+    expect desk.value("How many") == "2" and desk.value("Description") == "Chair"
+  })
+}
