@@ -1,7 +1,7 @@
 // What picking an essential or a bill does to "How many".
 import test_tabs { BrowserTab, css }
 import server/scenarios
-import ../share/needs { Household }
+import ../share/needs { Household, Quantity }
 import ./account { signed_in }
 import ./agency { Agency, details_for }
 import ./bill { rent }
@@ -73,5 +73,66 @@ test "a new line suggests how many, until the caseworker types their own" {
     desk.type("How many", "2")
     desk.type("Essential", "Chair (5 to find)")
     expect desk.value("How many") == "2" and desk.value("Description") == "Chair"
+  })
+}
+
+// ## Any form, filled in in any order
+
+type Form = new_item | payment | correction
+
+// A number is typed as 1 to 6, so it's often just what was suggested.
+type Change = bed | sofa | bill | off_the_list | describe | donated | number(u8)
+
+test "a line is saved with the quantity that it had or was given, and otherwise the suggestion" (
+  form: Form,
+  saved: Quantity,
+  changes: [Change; 6],
+) {
+  set_time_limit(2m)
+  play(() => {
+    agency = okafors()
+    _ = agency.add_bill(rent())
+    _ = agency.enter(goods("Chair", saved, :bought(40)))
+    desk = open_lines(agency)
+    var own: Int? = none, suggested = 1
+    match form {
+      :new_item => desk.click("Add an item")
+      :payment => {
+        desk.click("Bills")
+        desk.click("Pay Rent, due Apr 1, 2027")
+      }
+      :correction => {
+        desk.click("Correct Chair × {saved}")
+        own = Int(saved)
+      }
+    }
+
+    for change in changes {
+      match change {
+        :bed => desk.type("Essential", "Bed (5 to find)")
+        :sofa => desk.type("Essential", "Sofa (1 to find)")
+        :bill => desk.type("Or a bill", the_rent)
+        :off_the_list => desk.type("Essential", "Something that isn't on the list")
+        :describe => desk.type("Description", "Second-hand")
+        :donated => desk.click("Donated")
+        :number(drawn) => {
+          desk.type("How many", "{drawn % 6 + 1}")
+          own = Int(drawn % 6 + 1)
+        }
+      }
+
+      if change is :bed | :sofa | :bill {
+        suggested = if change is :bed { 5 } else { 1 }
+      }
+
+      expect desk.value("How many") == "{own else suggested}"
+    }
+
+    desk.type("Description", "As saved")
+    desk.click("Donated")
+    desk.click(css("dialog .primary"))
+    expect agency.sheet().lines.last()?.entry is some(:goods(written))
+      and written.title == "As saved"
+      and written.quantity == (own else suggested)
   })
 }
