@@ -19,6 +19,7 @@
 - A line is never accepted on a tick that its own writer vouched for. That's one from a sign-in that was given, or sent a new link, by anyone who entered, corrected or moved the line, on any sheet, even once the sign-in is removed. A line that was already accepted on one stays so.
 - A family's sign-in keeps its address, and the record of who gave it, even once it's removed.
 - A tick is for the line as the family saw it. If the line is corrected, they're asked again.
+- A correction never changes a quantity that the caseworker didn't touch.
 - Only their caseworker can ask a family again, by correcting the line or by replying to their question.
 - Only the family's caseworker enters, corrects, withdraws or moves a line, or adds or replaces its receipt. A line that has a receipt always keeps one.
 - A line's receipt only changes to a file that the caseworker chose and didn't remove.
@@ -67,6 +68,7 @@
 - A purchase is set aside as soon as it's entered, and shown as "being checked". Its goods stay missing until the family confirms them, so their list price is held back as well until then.
 - A donation needs the family's tick too. Money that's handed over is a line, which the family confirms and a supervisor accepts.
 - A sheet keeps the list and the prices that it was opened with, until a supervisor brings it up to date. Neither that nor a change to the family's size is recorded on the sheet, since only lines have a history.
+- On a new line, picking an essential suggests how many are still to find, or 1 if none are, and picking a bill suggests 1. That stops once the caseworker types in "How many", and doesn't depend on whether they've written a description.
 - Something that the family already owns is entered as a donation.
 - A handover can be corrected to the same amount or less, even if less is free by then. It can still be accepted if an essential has gone missing or a bill has been added since.
 - The warnings about the money for essentials and for bills follow the sheet as it changes. The forms for entering and correcting a purchase give them before the line is saved. They refuse nothing and move no figure.

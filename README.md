@@ -72,7 +72,7 @@ On the to-do list, only a family's totals are proved. The lines and bills there,
 **Checked on every change, but not proved:** only a supervisor sets someone else's name.
 
 **Only tested:**
-- Everything on the page, including how warnings are shown, and those in its forms.
+- Everything on the page, including how warnings are shown, and those in its forms. So is that picking an essential or a bill leaves a saved or typed quantity alone, and that dates, amounts and names stay in one piece in Arabic.
 - That a receipt only changes to a file that was chosen and not removed, and never to an earlier one that stalled on its way.
 - The rest of what the page is sent, such as a line's stage and history, whose turn it is, how many questions are open or goods unconfirmed, and what a newer list would hold back.
 - A bill's status and its list of payments, the limits on its due date, the dates of monthly ones, and which bills are on the to-do list or mark a family as late. One part is proved: the sums only call a bill paid if payments that the family confirmed cover it.

@@ -21,6 +21,7 @@ pub view GoodsFields(
   needs: List<ShownNeed>,
   bills: List<ShownBill>,
   others: Outlook,
+  is_new: Bool,
   saved_need: Need? = none,
   saved_bill_id: Text? = none,
 ) {
@@ -30,14 +31,17 @@ pub view GoodsFields(
     bill.cancellation is none or bill.id == saved_bill_id or bill.id == @goods.bill_id.text()
   })
 
-  // A choice suggests the rest, but leaves a description that the caseworker wrote.
+  // The field's text can't say this, since they may type just what was suggested.
+  var has_own_quantity = not is_new
+
+  // A choice suggests the rest, but leaves a description or a quantity that the caseworker wrote.
   fn suggest(title: Title, quantity: Quantity) {
+    if not @has_own_quantity { @goods.quantity.set(quantity) }
+
     typed = @goods.title.text()
     was_suggested = needs.any(other => other.essential.name == typed)
       or bills.any(other => other.terms.title == typed)
-    if not typed.is_blank() and not was_suggested { return }
-    @goods.title.set(title)
-    @goods.quantity.set(quantity)
+    if typed.is_blank() or was_suggested { @goods.title.set(title) }
   }
 
   fn choose_need() {
@@ -77,7 +81,7 @@ pub view GoodsFields(
   }
   <Field label="Description" value={edit @goods.title} required/>
   <div class="field-row">
-    <Field label="How many" inputmode="numeric" value={edit @goods.quantity} required/>
+    <Field label="How many" inputmode="numeric" value={edit @goods.quantity} on.input={@has_own_quantity = true} required/>
     <DateField date={edit @goods.date}/>
   </div>
   <fieldset class="choices side-by-side" aria-label="Where it came from">

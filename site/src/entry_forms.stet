@@ -61,6 +61,7 @@ pub view NewGoods(sheet: ShownSheet, paying: ShownBill? = none, on.close) {
         needs={sheet.needs}
         bills={sheet.bills}
         others={outlook(sheet.needs, sheet.bills, sheet.figures.remaining)}
+        is_new={true}
       />
       <FormButtons submit="Add to the sheet" on.cancel={on.close()}/>
     </form>
@@ -126,6 +127,7 @@ pub view Correction(
           needs={needs}
           bills={bills}
           others={@others}
+          is_new={false}
           saved_need={need_of(line)}
           saved_bill_id={line.entry.bill_id()}
         />
