@@ -1,0 +1,43 @@
+// The list of families has to fit a laptop's window.
+import test_tabs { BrowserTab, css }
+import server/scenarios
+import ./account { signed_in }
+import ./agency { Agency, details_for }
+import ./bill { terms_of }
+import ./families
+import ./line { handover }
+import ./main { play }
+import ./people { invited }
+
+with scenarios, test_tabs
+
+fn check_all_in_sight(office: BrowserTab) {
+  for width in [1_280, 1_440, 2_560] {
+    office.resize(width, 900)
+    expect office.count(css("thead th")) == 9
+    expect office.bounding_boxes(css("th, td"))
+      .all(box => { box.x >= 0 and box.x + box.width <= F64(width) })
+
+    expect not office.overflows_horizontally(css("html, main, main div:has(table), th, td"))
+  }
+}
+
+test "what's free is in sight beside a bill and three badges, and a long name" {
+  play(() => {
+    agency = Agency.for_bills()
+    _ = agency.add_bill(terms_of("Rent", 700, "2027-02-20"))
+    _ = agency.confirmed(handover(10))
+    _ = agency.enter(handover(20))
+    office = agency.sue.open_tab("/")
+    expect office.texts(css("td .badge")) == ["Overdue bill", "1 for you", "1 for the family"]
+    expect office.texts(css("tr > :last-child")) == ["Free", "$460.00"]
+    check_all_in_sight(office)
+
+    dee_id = invited("dee", :caseworker).1
+    _ = agency.sue.send(Server.families.open(details_for("Abdulrahman Al-Hashimi Okonkwo", dee_id)))
+    signed_in("admin").send(Server.people.set_disabled(dee_id, true))
+    office.reload()
+    expect office.is_visible("Needs a caseworker") and office.is_visible("No sign-in yet")
+    check_all_in_sight(office)
+  })
+}
