@@ -1,13 +1,15 @@
 // The list of families has to fit a laptop's window.
 import test_tabs { BrowserTab, css }
 import server/scenarios
-import ./account { signed_in }
+import ../share/needs { Essential }
+import ./account { UserName, signed_in }
 import ./agency { Agency, details_for }
 import ./bill { terms_of }
+import ./essentials
 import ./families
 import ./line { handover }
 import ./main { play }
-import ./people { invited }
+import ./people { id_of, invited }
 
 with scenarios, test_tabs
 
@@ -39,5 +41,37 @@ test "what's free is in sight beside a bill and three badges, and a long name" {
     office.reload()
     expect office.is_visible("Needs a caseworker") and office.is_visible("No sign-in yet")
     check_all_in_sight(office)
+  })
+}
+
+test "every column is in sight with the longest names and the widest amounts, in each language" {
+  word = each("W", "Wm Okonkwo")
+  set_time_limit(2m)
+  play(() => {
+    (agency, admin) = (Agency.for_bills(), signed_in("admin"))
+    _ = agency.add_bill(terms_of("Rent", 700, "2027-02-20"))
+    _ = agency.confirmed(handover(10))
+    _ = agency.enter(handover(20))
+
+    name = UserName.of(word.repeat(100 / word.size)) else panic("that's the longest name")
+    admin.send(Server.people.invite(name, "dee@example.com", :caseworker))
+    _ = admin.send(Server.essentials.add(Essential {
+      name: "House",
+      basis: :home,
+      list_price: 300_000,
+    }))
+
+    family_id =
+      admin.send(Server.families.open(details_for(name, agency.cam_id, allowance: 1_000_000)))
+    rich = Agency { ..agency, family_id }
+    _ = rich.add_bill(terms_of("Rent", 300_000, "2027-02-20"))
+    rich.give_to(id_of(admin, "dee"))
+
+    office = agency.sue.open_tab("/")
+    for language in ["en", "es", "fr", "uk", "ar"] {
+      office.visit("/?lang={language}")
+      expect office.count(css("td", text: name)) == 2
+      check_all_in_sight(office)
+    }
   })
 }
