@@ -83,6 +83,7 @@
 - A family's list has an essential even if they need none of it, as with a school bag and no children. So a moved line stays for that essential, and the form for correcting it says "none needed".
 - A line that's moved back is a new card on its first sheet, and doesn't get back a tick, a bill, or an essential that it lost on the way.
 - A caseworker's to-do list, and the number beside it, include the bills with something unpaid that are past due or due within seven days. The list of families has a column for what's kept for bills once any of them has one. It marks those with something unpaid past its date, even if the bill shows as Questioned. Whether a bill is late goes by the viewer's own date.
+- In a window of 1,280 pixels or more, every column of the list of families is in sight without scrolling sideways. Names, badges and headings wrap to make room.
 - A family can change their answer until the line is withdrawn, within the limit on steps in a row.
 - A returned or questioned purchase stays set aside until it's corrected or withdrawn. Returning a line doesn't take away the family's tick.
 - A question counts as open, even on a returned line, until the caseworker replies, corrects, withdraws or moves it, or the family confirms. A line's card shows every question and return since the caseworker last answered.

@@ -40,6 +40,11 @@ bdi { unicode-bidi: plaintext }
 .to-do .whose { order: -1; justify-self: start; font-weight: 600 }
 .sign-ins { --gap: .5rem; overflow-wrap: anywhere }
 
+/* Names, badges and headings wrap, so that the last column is in sight on a laptop */
+.families td.wrap { min-width: 6rem; overflow-wrap: anywhere }
+.families th button { height: auto; padding-block: .3rem; line-height: 1.2; text-align: inherit; white-space: normal }
+.families .badge { height: auto; margin-block: .1rem; overflow-wrap: normal; white-space: normal }
+
 /* Signing in */
 .doorway { max-width: 27rem; padding-top: 8vh }
 .doorway .brand { display: flex; align-items: center; gap: .75rem; color: var(--primary-text); font: 700 1.4rem var(--font-heading); text-decoration: none }

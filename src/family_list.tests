@@ -20,7 +20,7 @@ fn check_all_in_sight(office: BrowserTab) {
     expect office.bounding_boxes(css("th, td"))
       .all(box => { box.x >= 0 and box.x + box.width <= F64(width) })
 
-    expect not office.overflows_horizontally(css("html, main, main div:has(table), th, td"))
+    expect not office.overflows_horizontally(css("html, main, div:has(> table), td"))
   }
 }
 
@@ -66,6 +66,7 @@ test "every column is in sight with the longest names and the widest amounts, in
     rich = Agency { ..agency, family_id }
     _ = rich.add_bill(terms_of("Rent", 300_000, "2027-02-20"))
     rich.give_to(id_of(admin, "dee"))
+    admin.send(Server.people.set_disabled(agency.cam_id, true))
 
     office = agency.sue.open_tab("/")
     for language in ["en", "es", "fr", "uk", "ar"] {

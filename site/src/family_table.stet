@@ -58,10 +58,10 @@ pub view SupervisorsTable(summaries: List<Summary>) {
 pub view FamilyTable(summaries: List<Summary>, working: List<Caseworker>? = none) {
   live has_bills = summaries.any(family => family.figures.has_bills)
   live columns = [
-    data_table.column("name", "Family"),
+    data_table.column("name", "Family", cell_class: "wrap"),
     data_table.column("arrived", "Arrival"),
-    data_table.column("caseworker", "Caseworker", filter: true),
-    data_table.column("waiting", "Waiting", has_data: false),
+    data_table.column("caseworker", "Caseworker", filter: true, cell_class: "wrap"),
+    data_table.column("waiting", "Waiting", cell_class: "wrap", has_data: false),
     data_table.column("questions", "Open questions"),
     data_table.column("missing", "Items missing"),
     data_table.column("held_back", "Held back"),
@@ -75,7 +75,7 @@ pub view FamilyTable(summaries: List<Summary>, working: List<Caseworker>? = none
     default_sort: "-arrived",
   )
 
-  <DataTable table={@table} label="Families">
+  <DataTable table={@table} label="Families" class="families">
     view cell(row, field) {
       match field {
         "name" => <a class="row-link" href="/families/{row.id}"><bdi>{row.name}</bdi></a>
