@@ -1,8 +1,7 @@
 # Notes
 
 ## Open questions
-- Should a move be a way out of the limit of 20 steps in a row, as withdrawing is? For now it isn't, since a moved line lives on. So that's the one line which a caseworker can withdraw but not move.
-- Should the first family still be able to open the receipt of a line that was moved away? For now they can, as with a withdrawn line, though it may be the other family's. They never see one that's added later.
+- Should a tick that its line's writer vouched for still fill a need? For now it does, as any tick does, though the line can't be accepted. So what was held back for those goods becomes free, and could be handed over on a tick that does count.
 
 ## Who may see and do what
 | Person | Sees | Does |
@@ -58,7 +57,7 @@
 - Nobody joins by themselves. Everyone is invited, and chooses their own password by a mailed link. So a family needs an email address, and the staff can't tick for them even at their request.
 - A supervisor vouches that an address is the family's. They may later become that family's caseworker, and the family then needs a sign-in from someone else for the lines that they write.
 - A confirmed line that only another supervisor may accept stays off this one's to-do list, and its card says why. They can still return it. The form for giving a sign-in warns of this, and so does "Send a new link", before anything is sent.
-- A line whose writer vouched for its tick is on every supervisor's to-do list, that writer's too. Its card tells only them why nobody may accept it, and that the family has to question it and then confirm it from another sign-in. Until then the tick fills a need as any other does.
+- A line whose writer vouched for its tick is on every supervisor's to-do list, that writer's too. Its card tells only them why nobody may accept it, and that the family has to question it and then confirm it from another sign-in.
 - A line's history shows the address beside each tick and question. It's only missing for a sign-in that was removed before addresses were kept.
 - A sign-in that was given before givers were recorded bars nobody, unless someone has since sent it a new link.
 - An essential is needed for each person, each adult, each child or each home. More of one than is needed doesn't make up for another.
@@ -81,6 +80,8 @@
 - A family is asked whether a payment was paid, and with other lines beside it, one heading asks about both. Their reasons for questioning one are that it wasn't paid, that the amount looks wrong, or another question. A question keeps the words that it was asked in, whatever the line becomes. A payment only shows its quantity if that's more than one.
 - The caseworker picks the other family by name and arrival date. A card that was moved links to the line on the other sheet, with its history open. The statement leaves out a line that was moved away.
 - A family's list has an essential even if they need none of it, as with a school bag and no children. So a moved line stays for that essential, and the form for correcting it says "none needed".
+- A move is no way out of the limit on steps in a row, so a line at that limit can be withdrawn but not moved.
+- The first family can still open the receipt of a line that was moved away, as with a withdrawn one. They never see one that's added later.
 - A line that's moved back is a new card on its first sheet, and doesn't get back a tick, a bill, or an essential that it lost on the way.
 - A caseworker's to-do list, and the number beside it, include the bills with something unpaid that are past due or due within seven days. The list of families has a column for what's kept for bills once any of them has one. It marks those with something unpaid past its date, even if the bill shows as Questioned. Whether a bill is late goes by the viewer's own date.
 - In a window of 1,280 pixels or more, every column of the list of families is in sight without scrolling sideways. Names, badges and headings wrap to make room.
