@@ -81,7 +81,13 @@ pub view GoodsFields(
   }
   <Field label="Description" value={edit @goods.title} required/>
   <div class="field-row">
-    <Field label="How many" inputmode="numeric" value={edit @goods.quantity} on.input={@has_own_quantity = true} required/>
+    <Field
+      label="How many"
+      inputmode="numeric"
+      value={edit @goods.quantity}
+      on.input={@has_own_quantity = true}
+      required
+    />
     <DateField date={edit @goods.date}/>
   </div>
   <fieldset class="choices side-by-side" aria-label="Where it came from">
