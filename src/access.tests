@@ -214,7 +214,7 @@ fn take_every_step(
   title = Title.of("{name}'s rug") else panic("that's short enough")
   (rug, cheaper) = (goods(title, 1, :bought(40)), goods(title, 1, :bought(30)))
   id = caseworker.send(Server.lines.enter(family_id, rug))
-  caseworker.send(attaching(family_id, id, "%PDF-1.4 {title}"))
+  caseworker.send(attaching(family_id, id, "%PDF-1.4 {title}", added: 0))
   family.send(Server.lines.question(newest_line(family), not_received))
   caseworker.send(Server.lines.reply(newest_line(family), "It came today."))
   supervisor.send(Server.lines.send_back(newest_line(family), "Check the price."))

@@ -1,4 +1,5 @@
 import calls { ExportCall }
+import tasks
 import test_tabs { css }
 import server/scenarios { anonymous, becomes_true }
 import ./agency { Agency }
@@ -10,12 +11,18 @@ with scenarios
 
 const pdf: Str = "%PDF-1.4 Three beds, $270"
 
-pub fn attaching(family_id: Str, id: Str, bytes: [u8] = pdf.bytes) -> ExportCall<()> {
-  Server.receipts.attach(family_id, id, calls.Upload {
-    client_file_name: "beds.pdf",
-    client_content_type: "application/pdf",
-    bytes,
-  })
+pub fn attaching(
+  family_id: Str,
+  id: Str,
+  bytes: [u8] = pdf.bytes,
+  added: Int? = none,
+) -> ExportCall<()> {
+  Server.receipts.attach(
+    family_id,
+    id,
+    calls.Upload { client_file_name: "beds.pdf", client_content_type: "application/pdf", bytes },
+    added,
+  )
 }
 
 test "the family can open a receipt that their caseworker adds, and outsiders can't"
@@ -63,5 +70,24 @@ test "a receipt can't be swapped behind the supervisor's back, or after they've 
     agency.sue.send(Server.lines.accept(agency.seen(id)))
     expect agency.cam.send(attaching(agency.family_id, id)) fails e
       and e.message == "This line has already been accepted."
+  })
+}
+
+test "of receipts that are sent at the same time to replace the same one, just one is saved" {
+  play(() => {
+    agency = Agency()
+    id = agency.enter(agency.beds(3, :bought(270)))
+    saved = tasks.map_index(3, i => {
+      agency.cam.send(attaching(agency.family_id, id, "%PDF-1.4 Copy {i}", added: 0)) catch e {
+        expect e.code == "overtaken"
+        return false
+      }
+
+      true
+    })
+
+    expect saved.count(it => it) == 1 and agency.line(id).history.size == 2
+    expect agency.amal.get("/receipts/{agency.family_id}/{id}")
+      .contains("Copy {saved.find(true) else panic("one was saved")}")
   })
 }
