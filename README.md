@@ -72,7 +72,8 @@ On the to-do list, only a family's totals are proved. The lines and bills there,
 **Checked on every change, but not proved:** only a supervisor sets someone else's name.
 
 **Only tested:**
-- Everything on the page, including how warnings are shown, and those in its forms. So is that picking an essential or a bill leaves a saved or typed quantity alone, and that dates, amounts and names stay in one piece in Arabic.
+- Everything on the page, including how warnings are shown, and those in its forms.
+- That picking an essential or a bill leaves a saved or typed quantity alone, and that dates, amounts and names stay in one piece in Arabic.
 - That a receipt only changes to a file that was chosen and not removed, and never to an earlier one that stalled on its way.
 - The rest of what the page is sent, such as a line's stage and history, whose turn it is, how many questions are open or goods unconfirmed, and what a newer list would hold back.
 - A bill's status and its list of payments, the limits on its due date, the dates of monthly ones, and which bills are on the to-do list or mark a family as late. One part is proved: the sums only call a bill paid if payments that the family confirmed cover it.
@@ -87,7 +88,8 @@ On the to-do list, only a family's totals are proved. The lines and bills there,
 - colleagues who work together, or an admin who makes one up
 - a caseworker who talks a supervisor into giving a sign-in to the caseworker's own address
 - a tick from a sign-in that was given before givers were recorded
-- a tick that can't be accepted from marking its goods as arrived, which frees what was held back for them
+
+It only stops the acceptance, too. Such a tick still marks its goods as arrived, which frees what was held back for them.
 
 ## Finding your way
 - share/ has the values that both sides use: money, essentials, entries, steps, a bill's terms and the shortfall.
@@ -96,7 +98,7 @@ On the to-do list, only a family's totals are proved. The lines and bills there,
 - site/src/ is the page, from app.stet. words.stet has everything that a family reads.
 - package.stet limits what the server and the page can access. After changing a saved type, run `stet accept`.
 
-The page uses Stet's look, data tables, dialogs, menus, tabs, toasts, uploads and icons. Lines are cards and not a data table, since each has a conversation and large buttons, though the statement lists them in one. A receipt that the server may already have gets a notice in place of the upload list, which would offer to remove it. Bills are cards too, there as well, since each has its own payments and notes. The combobox is left out because every list to pick from is short, and tooltips because families are mostly on phones, so each explanation is written out.
+The page uses Stet's look, data tables, dialogs, menus, tabs, toasts, uploads and icons. Lines are cards and not a data table, since each has a conversation and large buttons, though the statement lists them in one. Bills are cards too, there as well, since each has its own payments and notes. A receipt that the server may already have gets a notice in place of the upload list, which would offer to remove it. The combobox is left out because every list to pick from is short, and tooltips because families are mostly on phones, so each explanation is written out.
 
 ## Putting it online
 Stet's pages are experimental, and `stet doc KNOWN.pages` lists their known bugs.
