@@ -44,6 +44,7 @@ pub view AnswerButtons(line: ShownLine) {
 
 view QuestionForm(about: Entry, concerns: List<Concern>, on.ask: Question, on.close) {
   <FormDialog title={say(:what_is_wrong)} on.close={on.close()}>
+    // allow(unchecked-edit): the line is only named here, and every field starts blank.
     <form
       on.submit={
         await on.ask(form)
