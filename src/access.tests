@@ -5,20 +5,19 @@ import server/scenarios { TestClient, anonymous }
 import server/two_worlds
 import ../share/needs { Essential, Need, Title }
 import ../share/steps { Question }
-import ./account { signed_in }
-import ./agency { Agency, details_for }
-import ./bill { rent, terms_of }
 import ./bills
-import ./line { goods, handover, payment, today }
-import ./lines { Version, not_received }
-import ./main { play }
-import ./people { invited }
-import ./sign_ins { family_member }
 import ./essentials
 import ./families
-import ./receipts { attaching }
+import ./lines { Version }
+import ./main { play }
+import ./people
 import ./sheets
 import ./to_do
+import ./helpers/accounts { family_member, invited, signed_in }
+import ./helpers/agency { Agency, attaching }
+import ./helpers/samples {
+  details_for, goods, handover, not_received, payment, rent, terms_of, today,
+}
 
 // This fails if a user can see or change what's another's, or use what's only for staff. It finds
 // each export by itself, so keep it when you replace the example. If the app is meant to share

@@ -1,7 +1,8 @@
 // These tests break each rule about bills on purpose, as state.tests does for the others.
 import ../share/entries { Entry, Goods }
-import ./bill { Cancellation, rent }
-import ./line { Event, handover, payment, today }
+import ./bill { Cancellation }
+import ./line { Event }
+import ./helpers/samples { handover, payment, rent, today }
 
 fn rent_from(by_id: Str) -> Bill { Bill { terms: rent(), by_id, at: Moment.epoch() } }
 

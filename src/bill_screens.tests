@@ -2,39 +2,12 @@
 import test_tabs { BrowserTab, css, open_blank_tab }
 import server/scenarios { becomes_true, wait }
 import ./access { Part }
-import ./account { sign_in_by_form }
-import ./agency { Agency, listed }
-import ./bill { rent, terms_of }
-import ./line { goods, handover, payment }
-import ./lines { attempt }
 import ./main { play }
-import ./sheets { shown_sum }
+import ./helpers/agency { Agency, attempt, listed }
+import ./helpers/samples { goods, handover, payment, rent, terms_of }
+import ./helpers/screens { open_bills, open_in, shortness, shown_bills, shown_sum, split }
 
 with scenarios, test_tabs
-
-pub fn open_bills(agency: Agency, part: Part) -> BrowserTab {
-  tab = agency.acting_as(part).open_tab("/families/{agency.family_id}")
-  tab.click("Bills")
-  tab
-}
-
-pub fn open_in(zone: Str, name: Str) -> BrowserTab {
-  tab = open_blank_tab(browser: "{name} in {zone}")
-  tab.set_time_zone(zone)
-  tab.visit("/")
-  sign_in_by_form(tab, name, "a-password")
-  tab
-}
-
-// Each bill's name, due date, status and what's unpaid.
-pub fn shown_bills(tab: BrowserTab) -> List<Text> {
-  tab.texts(css(".bill :is(h3, .about, .standing > span)")).chunks(4).map(it => it.join(" | "))
-}
-
-// What's held back, kept for bills and free.
-pub fn split(tab: BrowserTab) -> Text { tab.texts(css(".sum .amount"))[5..].join(" | ") }
-
-pub fn shortness(tab: BrowserTab) -> List<Text> { tab.texts(css(".short")) }
 
 test "the rent is kept out of what's free, for everyone to see, and can't be handed over" {
   play(() => {

@@ -3,15 +3,13 @@ import calls { Edit }
 import server/scenarios { kill, start, wait }
 import ../share/entries { Entry, Goods }
 import ../share/money { Money }
-import ./account { signed_in }
-import ./agency { Agency, details_for }
-import ./bill { Standing, rent, terms_of }
+import ./bill { Standing }
 import ./families
-import ./line { handover, payment }
-import ./lines { attempt }
 import ./main { play }
-import ./people { invited }
 import ./sheets
+import ./helpers/accounts { invited, signed_in }
+import ./helpers/agency { Agency, attempt }
+import ./helpers/samples { details_for, handover, payment, rent, terms_of }
 
 with scenarios
 

@@ -7,17 +7,14 @@ import ../share/money { Amount }
 import ../share/needs { Essential, Title }
 import ../share/steps { Question }
 import ./access { Part }
-import ./account { signed_in }
-import ./agency { Agency, details_for }
-import ./bill { rent, terms_of }
 import ./bills
 import ./essentials
 import ./families
-import ./line { handover, payment, today }
-import ./lines { attempt }
+import ./lines
 import ./main { play }
-import ./people { invited }
-import ./sign_ins { family_member }
+import ./helpers/accounts { family_member, invited, signed_in }
+import ./helpers/agency { Agency, attempt }
+import ./helpers/samples { details_for, handover, payment, rent, terms_of, today }
 
 with scenarios, test_tabs
 

@@ -1,12 +1,11 @@
 import test_tabs { css }
 import server/scenarios { TestClient }
 import ../share/needs { Title }
-import ./account { signed_in }
-import ./agency { Agency, listed }
 import ./families
-import ./line { goods }
 import ./main { play }
-import ./people { invited }
+import ./helpers/accounts { invited, signed_in }
+import ./helpers/agency { Agency, listed }
+import ./helpers/samples { goods }
 
 with scenarios
 

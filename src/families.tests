@@ -1,11 +1,12 @@
 import test_tabs { css }
 import server/scenarios { anonymous, becomes_true, wait }
-import ./account { UserName, signed_in }
-import ./agency { Agency, bed, details_for }
-import ./line { handover }
+import ./account { UserName }
 import ./main { play }
-import ./people { id_of, invited }
+import ./people
 import ./sheets
+import ./helpers/accounts { id_of, invited, signed_in }
+import ./helpers/agency { Agency }
+import ./helpers/samples { bed, details_for, handover }
 
 with scenarios
 

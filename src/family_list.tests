@@ -2,14 +2,14 @@
 import test_tabs { BrowserTab, css }
 import server/scenarios
 import ../share/needs { Essential }
-import ./account { UserName, signed_in }
-import ./agency { Agency, details_for }
-import ./bill { terms_of }
+import ./account { UserName }
 import ./essentials
 import ./families
-import ./line { handover }
 import ./main { play }
-import ./people { id_of, invited }
+import ./people
+import ./helpers/accounts { id_of, invited, signed_in }
+import ./helpers/agency { Agency }
+import ./helpers/samples { details_for, handover, terms_of }
 
 with scenarios, test_tabs
 

@@ -1,15 +1,13 @@
 // A family that doesn't read English.
 import test_tabs { css, open_tab }
 import server/scenarios { checkpoint }
-import ./account { mailed_code, signed_in }
-import ./agency { Agency }
-import ./bill { rent }
-import ./line { goods, payment }
-import ./lines { attempt }
+import ./account
 import ./main { play }
-import ./moves { two_families }
-import ./payment_screens { asked, reasons }
 import ./sign_ins
+import ./helpers/accounts { mailed_code, signed_in }
+import ./helpers/agency { Agency, attempt, two_families }
+import ./helpers/samples { goods, payment, rent }
+import ./helpers/screens { asked, reasons }
 
 with scenarios, test_tabs
 

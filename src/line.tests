@@ -1,45 +1,7 @@
-import time
-import ../share/entries { Goods, Handover, Origin }
-import ../share/money { Amount }
-import ../share/needs { Quantity, Title }
 import ../share/steps { Question }
-
-// Scenes start on this day.
-pub fn today() -> time.Date { time.Date.of(2027, 3, 1) else panic("that's a date") }
-
-pub fn goods(title: Title, quantity: Quantity, origin: Origin, need_id: Text? = none) -> Entry {
-  :goods(Goods { need_id, title, quantity, origin, date: today() })
-}
-
-pub fn payment(bill_id: Str, amount: Amount, title: Title = "Rent") -> Entry {
-  :goods(Goods {
-    need_id: none,
-    bill_id: Text(bill_id),
-    title,
-    origin: :bought(amount),
-    date: today(),
-  })
-}
-
-pub fn handover(amount: Amount) -> Entry { :handover(Handover { amount, date: today() }) }
+import ./helpers/samples { goods, line_after, possible_after }
 
 const doubt: Step = :questioned(Question { concern: :not_received })
-
-// Takes each of the steps that's possible when its turn comes.
-fn line_after(steps: [Step]) -> Line {
-  var line = Line { entry: goods("Bed", 1, :bought(100)) }
-  for step in steps {
-    if line.obstacle(step.action()) is none {
-      line = line.after(Event { step, by_id: "someone", at: Moment.epoch() })
-    }
-  }
-
-  line
-}
-
-pub fn possible_after(steps: [Step]) -> List<Action> {
-  Action.all.filter(action => line_after(steps).obstacle(action) is none)
-}
 
 test "each stage allows just the steps that make sense" {
   expect possible_after([])

@@ -1,8 +1,8 @@
 // These tests break each rule about lines on purpose, as state.tests does for the others.
 import ../share/entries { Entry }
 import ../share/steps { Action }
-import ./line { Event, Past, goods, handover }
-import ./lines { not_received }
+import ./line { Event, Past }
+import ./helpers/samples { goods, handover, not_received }
 
 fn who_may(was: Line?, make_edit: fn(edit State, Person)) -> List<Person> {
   who_may_change(state_with(was), make_edit)

@@ -4,18 +4,14 @@ import time
 import server/scenarios { becomes_true, wait }
 import ../share/steps { Action, Question, Reason }
 import ./access { Part }
-import ./account { sign_in_by_form }
-import ./agency { Agency }
-import ./line { handover, possible_after }
-import ./lines { attempt, can_take, not_received }
+import ./lines
 import ./main { play }
-import ./sheets { shown_sum }
+import ./sheets
+import ./helpers/agency { Agency, attempt, can_take }
+import ./helpers/samples { handover, not_received, possible_after }
+import ./helpers/screens { open_sheet, shown_sum, sign_in_by_form }
 
 with scenarios, test_tabs
-
-fn open_sheet(agency: Agency, part: Part) -> BrowserTab {
-  agency.acting_as(part).open_tab("/families/{agency.family_id}")
-}
 
 fn free(tab: BrowserTab) -> Text { tab.texts(css(".headline strong")).join("") }
 

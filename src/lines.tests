@@ -2,43 +2,15 @@
 import tasks
 import server/scenarios { TestClient, kill, start, wait }
 import ../share/entries { Handover }
-import ./account { signed_in }
-import ./agency { Agency, details_for }
 import ./families
-import ./line { goods, handover, today }
 import ./main { play }
-import ./model { Delay }
-import ./people { invited }
-import ./receipts { attaching }
+import ./people
 import ./sheets
-import ./sign_ins { family_member }
+import ./helpers/accounts { family_member, invited, signed_in }
+import ./helpers/agency { Agency, attempt }
+import ./helpers/samples { Delay, details_for, goods, handover, not_received, today }
 
 with scenarios
-
-pub const not_received = Question { concern: :not_received }
-
-// Takes the action on the line as it now is.
-pub fn attempt(agency: Agency, person: TestClient, id: Str, action: Action) {
-  (seen, rug) = (agency.seen(id), goods("Rug", 1, :bought(5)))
-  match action {
-    :enter => _ = person.send(Server.lines.enter(agency.family_id, rug))
-    :correct => _ = person.send(Server.lines.correct(seen, Edit.of(agency.line(id).entry, rug)))
-    :attach => person.send(attaching(agency.family_id, id))
-    :reply => person.send(Server.lines.reply(seen, "It came today."))
-    :withdraw => person.send(Server.lines.withdraw(seen, "A slip"))
-    :move => _ = person.send(Server.lines.move(seen, agency.open_another("Okafor")))
-    :confirm => person.send(Server.lines.confirm(seen))
-    :question => person.send(Server.lines.question(seen, not_received))
-    :accept => person.send(Server.lines.accept(seen))
-    :send_back => person.send(Server.lines.send_back(seen, "Why?"))
-  }
-}
-
-// Whether the page offers the action to the person whose step it is.
-pub fn can_take(agency: Agency, id: Str, action: Action) -> Bool {
-  shown = agency.acting_as(access.part_for(action)).send(Server.sheets.get(agency.family_id))
-  shown.lines.any(it => it.version.id == id and it.actions.has(action))
-}
 
 test "nothing is accepted until the family confirms it, and nobody can confirm for them" {
   play(() => {

@@ -6,13 +6,13 @@ import server/scenarios { wait }
 import ../share/entries { Entry }
 import ../share/money { Amount, Money }
 import ./access { Part }
-import ./agency { Agency }
-import ./bill { rent }
-import ./line { Answer, Review, goods, handover, payment }
-import ./lines { not_received }
+import ./line { Answer, Review }
+import ./lines
 import ./main { play }
 import ./sheets { ShownSheet }
 import ./shown_lines { ShownLine }
+import ./helpers/agency { Agency }
+import ./helpers/samples { Delay, goods, handover, not_received, payment, rent }
 
 // ## The model
 
@@ -495,9 +495,6 @@ fn race(agency: Agency, model: Model, racing: [Call], delays: [Delay]) {
 
   expect explains(model, results, shown_by(agency))
 }
-
-// A scene is too long for `simulate` to try many orders by itself, so each race generates these.
-pub type Delay = Int where 0 <= it <= 3
 
 test "calls at the same time end as if they had come one by one" (
   moves: [Move; 5],

@@ -1,6 +1,6 @@
 // These tests break each rule about moves on purpose, as state.tests does for the others.
-import ./agency { bed, details_for }
-import ./line { Event, Past, goods, handover }
+import ./line { Event, Past }
+import ./helpers/samples { bed, details_for, goods, handover }
 
 const here = Place { family_id: "haddad", id: "1" }
 const there = Place { family_id: "okoro", id: "2" }

@@ -3,14 +3,13 @@ import test_tabs { BrowserTab, css }
 import server/scenarios { TestClient, becomes_true, wait }
 import ../share/steps { Question }
 import ./access { Part }
-import ./agency { Agency, details_for, listed }
 import ./families
-import ./line { goods, handover }
 import ./lines
 import ./main { play }
-import ./moves { take_steps, two_families }
-import ./people { invited }
 import ./sheets
+import ./helpers/accounts { invited }
+import ./helpers/agency { Agency, listed, take_steps, two_families }
+import ./helpers/samples { details_for, goods, handover }
 
 with scenarios, test_tabs
 

@@ -7,26 +7,17 @@ import ../share/money { Money }
 import ../share/needs { Essential }
 import ../share/steps { Action }
 import ./access
-import ./account { signed_in }
-import ./agency { Agency, details_for, listed }
-import ./bill { day, rent }
 import ./essentials
 import ./families
-import ./line { goods, handover, payment }
-import ./lines { attempt, can_take }
+import ./lines
 import ./main { play }
-import ./model { Delay }
-import ./people { invited }
-import ./receipts { attaching }
+import ./people
 import ./sheets
+import ./helpers/accounts { invited, signed_in }
+import ./helpers/agency { Agency, attaching, attempt, can_take, take_steps, two_families }
+import ./helpers/samples { Delay, day, details_for, goods, handover, payment, rent }
 
 with scenarios
-
-pub fn two_families() -> (Agency, Agency) {
-  haddads = Agency.for_bills()
-  okafors = haddads.okafors()
-  (haddads, okafors)
-}
 
 // What's spent, being checked, held back and free.
 fn money(agency: Agency) -> List<Money> {
@@ -112,13 +103,6 @@ test "a crib is off the list for a family whose list doesn't have one" {
     attempt(okafors, okafors.amal, moved, :confirm)
     expect money(okafors) == [0, 90, 810, 1_100]
   })
-}
-
-// Takes each of the steps, as the person whose step it is.
-pub fn take_steps(agency: Agency, id: Str, actions: [Action]) {
-  for action in actions {
-    attempt(agency, agency.acting_as(access.part_for(action)), id, action)
-  }
 }
 
 test "a line that was questioned or returned waits for nobody where it was, and arrives unanswered" {

@@ -2,13 +2,11 @@
 import test_tabs { BrowserTab, css }
 import server/scenarios { becomes_true }
 import ../share/entries { Goods }
-import ./agency { Agency }
-import ./bill { rent, terms_of }
-import ./bill_screens { open_bills, shortness, shown_bills, split }
-import ./line { goods, payment, today }
-import ./lines { attempt }
-import ./main { play }
 import ./bills
+import ./main { play }
+import ./helpers/agency { Agency, attempt }
+import ./helpers/samples { goods, payment, rent, terms_of, today }
+import ./helpers/screens { asked, open_bills, reasons, shortness, split }
 
 with scenarios, test_tabs
 
@@ -213,10 +211,6 @@ test "a form warns of just the part of a payment that overpays its bill, as its 
 }
 
 // ## Asking the family
-
-pub fn asked(home: BrowserTab) -> List<Text> { home.texts(css("[role=tabpanel] hgroup > *")) }
-
-pub fn reasons(home: BrowserTab) -> List<Text> { home.texts(css("dialog .choices label")) }
 
 const payment_reasons: List<Text> = [
   "This was not paid.",

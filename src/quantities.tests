@@ -2,14 +2,11 @@
 import test_tabs { BrowserTab, css }
 import server/scenarios
 import ../share/needs { Household, Quantity }
-import ./account { signed_in }
-import ./agency { Agency, details_for }
-import ./bill { rent }
 import ./families
-import ./line { goods }
-import ./lines { attempt }
 import ./main { play }
-import ./sign_ins { family_member }
+import ./helpers/accounts { family_member, signed_in }
+import ./helpers/agency { Agency, attempt }
+import ./helpers/samples { bed, details_for, goods, rent }
 
 with scenarios, test_tabs
 

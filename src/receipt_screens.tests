@@ -2,10 +2,9 @@
 import test_server { NetworkMode }
 import test_tabs { BrowserTab, css }
 import server/scenarios { becomes_true, wait }
-import ./agency { Agency }
-import ./lines { attempt }
 import ./main { play }
-import ./people { invited }
+import ./helpers/accounts { invited }
+import ./helpers/agency { Agency, attempt }
 
 with scenarios, test_tabs
 

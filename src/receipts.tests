@@ -2,28 +2,12 @@ import calls { ExportCall }
 import tasks
 import test_tabs { css }
 import server/scenarios { anonymous, becomes_true }
-import ./agency { Agency }
 import ./lines
 import ./main { play }
-import ./people { invited }
+import ./helpers/accounts { invited }
+import ./helpers/agency { Agency, attaching, pdf }
 
 with scenarios
-
-const pdf: Str = "%PDF-1.4 Three beds, $270"
-
-pub fn attaching(
-  family_id: Str,
-  id: Str,
-  bytes: [u8] = pdf.bytes,
-  added: Int? = none,
-) -> ExportCall<()> {
-  Server.receipts.attach(
-    family_id,
-    id,
-    calls.Upload { client_file_name: "beds.pdf", client_content_type: "application/pdf", bytes },
-    added,
-  )
-}
 
 test "the family can open a receipt that their caseworker adds, and outsiders can't"
     with test_tabs {

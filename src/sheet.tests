@@ -1,5 +1,5 @@
 import ../share/needs { Essential }
-import ./line { goods, handover }
+import ./helpers/samples { goods, handover }
 
 const beds = Need { id: "bed", essential: Essential { name: "Bed", list_price: 100 } }
 

@@ -2,16 +2,13 @@
 import calls { Seen }
 import test_tabs { BrowserTab, css }
 import server/scenarios
-import ./agency { Agency, details_for }
 import ./families
-import ./line { goods, handover }
-import ./lines { not_received }
 import ./main { play }
+import ./helpers/agency { Agency, busy_agency }
+import ./helpers/samples { details_for, goods, handover }
+import ./helpers/screens { shown_sum }
 
 with scenarios
-
-// The allowance, then what's spent, handed over, being checked, remaining, held back and free.
-pub fn shown_sum(tab: BrowserTab) -> Text { tab.texts(css(".sum .amount")).join(" | ") }
 
 test "a new sheet holds back the price of everything on the list" with test_tabs {
   play(() => {
@@ -41,23 +38,6 @@ test "if the allowance won't cover the list, the sheet says why nothing is free"
     expect tab.texts(css(".missing-total")) == ["$360.00"]
     expect tab.is_visible("The missing essentials cost $360.00, so all that remains is held back.")
   })
-}
-
-// $170 is spent, $50 handed over, and $95 + $24.50 being checked, which leaves $660.50. One bed is
-// missing, since the family has questioned it, and the table was a gift.
-pub fn busy_agency() -> Agency {
-  agency = Agency()
-  _ = agency.accepted(agency.beds(2, :bought(170)))
-  _ = agency.confirmed(goods("Oak table", 1, :donated, agency.table_id))
-  _ = agency.accepted(handover(50))
-  agency.amal.send(
-    Server.lines.question(agency.seen(agency.enter(agency.beds(1, :bought(95)))), not_received)
-  )
-  agency.cam.send(
-    Server.lines.withdraw(agency.seen(agency.enter(goods("Fan", 1, :bought(33)))), "Wrong family")
-  )
-  _ = agency.enter(goods("Rug", 1, :bought(24.50)))
-  agency
 }
 
 test "the family, the caseworker and the supervisor all see the same figures" with test_tabs {

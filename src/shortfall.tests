@@ -3,11 +3,9 @@ import test_tabs { BrowserTab, css }
 import server/scenarios { becomes_true, wait }
 import ../share/money { Amount, Money }
 import ./access { Part }
-import ./agency { Agency }
-import ./bill { rent }
-import ./line { goods, handover }
-import ./lines { attempt }
 import ./main { play }
+import ./helpers/agency { Agency, attempt }
+import ./helpers/samples { goods, handover, rent }
 
 with scenarios, test_tabs
 

@@ -1,24 +1,16 @@
 import test_tabs { css }
 import server/saved_state
 import server/scenarios { TestClient, anonymous, checkpoint }
-import ./account { mailed_code, signed_in }
-import ./agency { Agency, details_for }
 import ./families
-import ./lines { attempt }
 import ./main { play }
 import ./people
 import ./reset
 import ./sheets
+import ./helpers/accounts { mailed_code, signed_in }
+import ./helpers/agency { Agency, attempt }
+import ./helpers/samples { details_for }
 
 with scenarios
-
-// Returns a member of the family, who has been invited and has chosen a password.
-pub fn family_member(supervisor: TestClient, family_id: Str, name: Str) -> TestClient {
-  since = checkpoint()
-  supervisor.send(Server.sign_ins.invite(family_id, name, "{name}@example.com"))
-  anonymous().send(Server.reset.set_password(mailed_code(name, since), "a-password"))
-  signed_in(name)
-}
 
 test "a supervisor gives a sign-in, which opens on the family's sheet until it's removed"
     with test_tabs {

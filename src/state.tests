@@ -2,8 +2,8 @@
 // would notice if a rule were weakened or removed.
 import server/attachments
 import server/backend_uploads { SavedFile }
-import ./agency { bed, details_for }
-import ./line { Answer, goods }
+import ./line { Answer }
+import ./helpers/samples { bed, details_for, goods }
 
 fn given_by(giver_ids: List<Text>, email: Str = "amal@example.com") -> SignInRecord {
   SignInRecord { email, giver_ids }

@@ -3,15 +3,15 @@ import test_tabs { css }
 import server/scenarios { TestClient, anonymous, checkpoint }
 import ../share/money { Money }
 import ../share/roles { Role }
-import ./account { mailed_code, signed_in }
-import ./agency { Agency }
-import ./line { handover }
-import ./lines { attempt }
+import ./lines
 import ./main { play }
-import ./people { invited }
+import ./people
 import ./reset
-import ./sign_ins { family_member }
+import ./sign_ins
 import ./to_do
+import ./helpers/accounts { family_member, invited, mailed_code, signed_in }
+import ./helpers/agency { Agency, attempt }
+import ./helpers/samples { handover }
 
 with scenarios
 

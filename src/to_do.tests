@@ -1,16 +1,11 @@
 import test_tabs { BrowserTab, css }
 import server/scenarios { becomes_true, wait }
-import ./account { signed_in }
-import ./agency { Agency, details_for }
-import ./bill { terms_of }
-import ./bill_screens { open_bills, open_in, shown_bills }
 import ./families
-import ./line { goods, payment }
-import ./lines { attempt }
 import ./main { play }
-import ./people { invited }
-import ./sheets { busy_agency }
-import ./sign_ins { family_member }
+import ./helpers/accounts { family_member, invited, signed_in }
+import ./helpers/agency { Agency, attempt, busy_agency }
+import ./helpers/samples { details_for, goods, payment, terms_of }
+import ./helpers/screens { open_bills, open_in, shown_bills }
 
 with scenarios, test_tabs
 

@@ -1,23 +1,23 @@
 // The agency that the scenes begin with.
-import calls { Edit, Seen }
+import calls { Edit, ExportCall, Seen }
 import server/scenarios { TestClient }
-import ../share/entries { Entry, Origin }
-import ../share/money { Amount }
-import ../share/needs { Essential, Household, Need, Quantity }
-import ../share/terms { Terms }
-import ./access { Part }
-import ./account { signed_in }
-import ./bills
-import ./essentials
-import ./families
-import ./line { goods, today }
-import ./lines { Version }
-import ./people { invited }
-import ./sheets { ShownSheet }
-import ./shown_bills { ShownBill }
-import ./shown_lines { ShownLine }
-import ./sign_ins { family_member }
-import ./state { Details, UserName }
+import ../../share/entries { Entry, Origin }
+import ../../share/money { Amount }
+import ../../share/needs { Essential, Household, Need, Quantity }
+import ../../share/steps { Action }
+import ../../share/terms { Terms }
+import ../access { Part }
+import ../bills
+import ../essentials
+import ../families
+import ../lines { Version }
+import ../receipts
+import ../sheets { ShownSheet }
+import ../shown_bills { ShownBill }
+import ../shown_lines { ShownLine }
+import ../state { Details, UserName }
+import ./accounts { family_member, invited, signed_in }
+import ./samples { bed, details_for, goods, handover, not_received }
 
 // Sue supervises, and Cam is the Haddads' caseworker. The Haddads are two adults and a child, and
 // have $1,000. They need three beds at $100 and a table at $60, which come to $360.
@@ -30,8 +30,6 @@ pub data Agency {
   bed_id: Text,
   table_id: Text,
 }
-
-pub const bed = Essential { name: "Bed", picture: :bed, list_price: 100 }
 
 pub fn Agency.new() -> Agency {
   ((sue, _), (cam, cam_id)) = (invited("sue", :supervisor), invited("cam", :caseworker))
@@ -62,16 +60,6 @@ pub fn Agency.for_bills() -> Agency { Agency.with_standard_list(allowance: 2_000
 pub fn listed(staff: TestClient, name: Str) -> Need {
   list = staff.send(Server.essentials.list())
   list.first_where(it => it.essential.name == name) else panic("that isn't on the list")
-}
-
-pub fn details_for(name: UserName, caseworker_id: Str, allowance: Amount = 1_000) -> Details {
-  Details {
-    name,
-    household: Household { adults: 2, children: 1 },
-    arrived: today(),
-    caseworker_id,
-    allowance,
-  }
 }
 
 // Opens a sheet like the Haddads', for another of Cam's families, and returns its id.
@@ -149,4 +137,75 @@ pub fn Agency.bill(self, id: Str) -> ShownBill {
 
 pub fn Agency.cancel_bill(self, id: Str) {
   @sue.send(Server.bills.cancel(@family_id, id, "The landlord waived it."))
+}
+
+pub fn two_families() -> (Agency, Agency) {
+  haddads = Agency.for_bills()
+  okafors = haddads.okafors()
+  (haddads, okafors)
+}
+
+// $170 is spent, $50 handed over, and $95 + $24.50 being checked, which leaves $660.50. One bed is
+// missing, since the family has questioned it, and the table was a gift.
+pub fn busy_agency() -> Agency {
+  agency = Agency()
+  _ = agency.accepted(agency.beds(2, :bought(170)))
+  _ = agency.confirmed(goods("Oak table", 1, :donated, agency.table_id))
+  _ = agency.accepted(handover(50))
+  agency.amal.send(
+    Server.lines.question(agency.seen(agency.enter(agency.beds(1, :bought(95)))), not_received)
+  )
+  agency.cam.send(
+    Server.lines.withdraw(agency.seen(agency.enter(goods("Fan", 1, :bought(33)))), "Wrong family")
+  )
+  _ = agency.enter(goods("Rug", 1, :bought(24.50)))
+  agency
+}
+
+// ## Any step
+
+// Takes the action on the line as it now is.
+pub fn attempt(agency: Agency, person: TestClient, id: Str, action: Action) {
+  (seen, rug) = (agency.seen(id), goods("Rug", 1, :bought(5)))
+  match action {
+    :enter => _ = person.send(Server.lines.enter(agency.family_id, rug))
+    :correct => _ = person.send(Server.lines.correct(seen, Edit.of(agency.line(id).entry, rug)))
+    :attach => person.send(attaching(agency.family_id, id))
+    :reply => person.send(Server.lines.reply(seen, "It came today."))
+    :withdraw => person.send(Server.lines.withdraw(seen, "A slip"))
+    :move => _ = person.send(Server.lines.move(seen, agency.open_another("Okafor")))
+    :confirm => person.send(Server.lines.confirm(seen))
+    :question => person.send(Server.lines.question(seen, not_received))
+    :accept => person.send(Server.lines.accept(seen))
+    :send_back => person.send(Server.lines.send_back(seen, "Why?"))
+  }
+}
+
+// Takes each of the steps, as the person whose step it is.
+pub fn take_steps(agency: Agency, id: Str, actions: [Action]) {
+  for action in actions {
+    attempt(agency, agency.acting_as(access.part_for(action)), id, action)
+  }
+}
+
+// Whether the page offers the action to the person whose step it is.
+pub fn can_take(agency: Agency, id: Str, action: Action) -> Bool {
+  shown = agency.acting_as(access.part_for(action)).send(Server.sheets.get(agency.family_id))
+  shown.lines.any(it => it.version.id == id and it.actions.has(action))
+}
+
+pub const pdf: Str = "%PDF-1.4 Three beds, $270"
+
+pub fn attaching(
+  family_id: Str,
+  id: Str,
+  bytes: [u8] = pdf.bytes,
+  added: Int? = none,
+) -> ExportCall<()> {
+  Server.receipts.attach(
+    family_id,
+    id,
+    calls.Upload { client_file_name: "beds.pdf", client_content_type: "application/pdf", bytes },
+    added,
+  )
 }
