@@ -48,12 +48,11 @@ test "only an admin can tell what a colleague's email address is" with scenarios
 test "other families and caseworkers learn nothing of what's on a sheet" with scenarios {
   set_time_limit(5m)
   two_worlds.run(play, worlds => {
-    (agency, (dee, dee_id)) = (Agency(), invited("dee", :caseworker))
-    okoro = agency.sue.send(Server.families.open(details_for("Okoro", dee_id)))
-    ada = family_member(agency.sue, okoro, "ada")
+    agency = Agency()
+    okoros = agency.add_outsiders()
     _ = worlds.secretly_either(
       owner: agency.cam,
-      outsiders: [ada, dee, anonymous()],
+      outsiders: [copy okoros.amal, copy okoros.cam, anonymous()],
       () => agency.cam.post_call(Server.lines.enter(agency.family_id, agency.beds(3, :donated))),
       () => agency.cam.post_call(
         Server.lines.enter(agency.family_id, goods("Rug", 1, :bought(40)))
@@ -65,13 +64,12 @@ test "other families and caseworkers learn nothing of what's on a sheet" with sc
 test "other families and caseworkers learn nothing of a sheet's bills" with scenarios {
   set_time_limit(5m)
   two_worlds.run(play, worlds => {
-    (agency, (dee, dee_id)) = (Agency(), invited("dee", :caseworker))
-    okoro = agency.sue.send(Server.families.open(details_for("Okoro", dee_id)))
-    ada = family_member(agency.sue, okoro, "ada")
+    agency = Agency()
+    okoros = agency.add_outsiders()
     late = terms_of("Gas", 40, "2027-02-28")
     _ = worlds.secretly_either(
       owner: agency.cam,
-      outsiders: [ada, dee, anonymous()],
+      outsiders: [copy okoros.amal, copy okoros.cam, anonymous()],
       () => agency.cam.post_call(Server.bills.add(agency.family_id, rent(), 1)),
       () => agency.cam.post_call(Server.bills.add(agency.family_id, late, 1)),
     )
@@ -102,16 +100,15 @@ test "a family that gains a line learns nothing of what was said about it before
 test "other families and caseworkers learn nothing of a receipt" with scenarios {
   set_time_limit(5m)
   two_worlds.run(play, worlds => {
-    (agency, (dee, dee_id)) = (Agency(), invited("dee", :caseworker))
-    okoro = agency.sue.send(Server.families.open(details_for("Okoro", dee_id)))
-    ada = family_member(agency.sue, okoro, "ada")
+    agency = Agency()
+    okoros = agency.add_outsiders()
     id = agency.enter(agency.beds(3, :bought(270)))
-    rug = dee.send(Server.lines.enter(okoro, goods("Rug", 1, :bought(40))))
+    rug = okoros.enter(goods("Rug", 1, :bought(40)))
 
     // A server's first upload is a few milliseconds slower, whoever sends it, so it's made here.
-    dee.send(attaching(okoro, rug, "%PDF-1.4 A rug"))
-    ada.send(Server.lines.question(newest_line(ada), not_received))
-    outsiders = [ada, copy dee, anonymous()]
+    okoros.cam.send(attaching(okoros.family_id, rug, "%PDF-1.4 A rug"))
+    okoros.amal.send(Server.lines.question(newest_line(okoros.amal), not_received))
+    outsiders = [copy okoros.amal, copy okoros.cam, anonymous()]
     _ = worlds.secretly(
       owner: agency.cam,
       outsiders: outsiders,
@@ -120,9 +117,9 @@ test "other families and caseworkers learn nothing of a receipt" with scenarios 
 
     for outsider in outsiders {
       _ = outsider.get("/receipts/{agency.family_id}/{id}")
-      _ = outsider.get("/receipts/{okoro}/{id}")
+      _ = outsider.get("/receipts/{okoros.family_id}/{id}")
       _ = outsider.post_call(attaching(agency.family_id, id))
-      _ = outsider.post_call(attaching(okoro, rug))  // This has the same bytes as the secret.
+      _ = outsider.post_call(attaching(okoros.family_id, rug))  // This has the secret's bytes.
     }
   })
 }

@@ -5,7 +5,9 @@ import ./access { Part }
 import ./main { play }
 import ./helpers/agency { Agency, attempt, listed }
 import ./helpers/samples { goods, handover, payment, rent, terms_of }
-import ./helpers/screens { open_bills, open_in, shortness, shown_bills, shown_sum, split }
+import ./helpers/screens {
+  open_bills, open_in, open_sheet, shortness, shown_bills, shown_sum, split,
+}
 
 with scenarios, test_tabs
 
@@ -121,7 +123,7 @@ fn start_a_bill(desk: BrowserTab, amount: Str, due: Str) {
 test "three months of rent run short, less so after a donation, and less again once one is cancelled" {
   play(() => {
     agency = Agency.for_bills()
-    desk = agency.cam.open_tab("/families/{agency.family_id}")
+    desk = open_sheet(agency, :caseworker)
     start_a_bill(desk, "700", "2027-03-31")
     desk.type("Repeat", "Monthly, 3 bills in all")
     desk.click("Add the bill")
@@ -178,7 +180,7 @@ test "the form takes a due date within a year of the caseworker's own date" {
 test "a year of bills is added once, whatever the network does" {
   play(() => {
     agency = Agency.for_bills()
-    desk = agency.cam.open_tab("/families/{agency.family_id}")
+    desk = open_sheet(agency, :caseworker)
     start_a_bill(desk, "700", "2027-04-01")
     desk.type("Repeat", "Monthly, 12 bills in all")
     desk.set_network(each(:lost_request(1), :lost_reply(1), :repeat(5s)))

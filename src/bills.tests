@@ -89,7 +89,7 @@ test "a bill is due within a year of a date that it is somewhere on Earth" {
 test "the caseworker or a supervisor cancels a bill, once" {
   play(() => {
     agency = Agency()
-    okoro = agency.sue.send(Server.families.open(details_for("Okoro", agency.cam_id)))
+    okoro = agency.open_for_okoros(agency.cam_id)
     dee = invited("dee", :caseworker).0
     for name in ["cam", "sue"] {
       (id, staff) = (agency.add_bill(rent()), signed_in(name))
@@ -112,7 +112,7 @@ test "the caseworker or a supervisor cancels a bill, once" {
 test "a bill doesn't fix the allowance, and is on no other sheet" {
   play(() => {
     agency = Agency()
-    okoro = agency.sue.send(Server.families.open(details_for("Okoro", agency.cam_id)))
+    okoro = agency.open_for_okoros(agency.cam_id)
     _ = agency.add_bill(rent(1_000_000))
     expect agency.sue.send(Server.sheets.get(okoro)).bills.is_empty()
 
@@ -177,7 +177,7 @@ fn altered(entry: Entry, change: fn(edit Goods)) -> Entry {
 test "only a purchase goes toward a bill, and only toward an open one on its own sheet" {
   play(() => {
     agency = Agency.for_bills()
-    okoro = agency.sue.send(Server.families.open(details_for("Okoro", agency.cam_id)))
+    okoro = agency.open_for_okoros(agency.cam_id)
     theirs = agency.cam.send(Server.bills.add(okoro, rent(), 1))[0]
     (id, cancelled) = (agency.add_bill(rent()), agency.add_bill(rent()))
     agency.cancel_bill(cancelled)

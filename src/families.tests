@@ -7,6 +7,7 @@ import ./sheets
 import ./helpers/accounts { id_of, invited, signed_in }
 import ./helpers/agency { Agency }
 import ./helpers/samples { bed, details_for, handover }
+import ./helpers/screens { open_sheet }
 
 with scenarios
 
@@ -83,7 +84,7 @@ test "a new child needs a bed too, though the allowance stays fixed" with test_t
   play(() => {
     agency = Agency()
     _ = agency.enter(agency.beds(1, :donated))
-    tab = agency.sue.open_tab("/families/{agency.family_id}")
+    tab = open_sheet(agency, :supervisor)
     tab.click("Edit details")
     expect tab.is_disabled("Allowance ($)")
     tab.type("Children", "2")
@@ -104,7 +105,7 @@ test "a new list price only reaches a sheet when a supervisor says so" with test
     expect agency.cam.send(renewing) fails e and e.kind is :forbidden
     expect agency.sheet().figures.held_back == 360
 
-    tab = agency.sue.open_tab("/families/{agency.family_id}")
+    tab = open_sheet(agency, :supervisor)
     expect tab.has_text(css("main"), "With today's list, $510.00 would be held back.")
     tab.click("Use today's list")
     expect agency.sheet().figures.held_back == 510 and not tab.is_visible("Use today's list")
@@ -114,12 +115,6 @@ test "a new list price only reaches a sheet when a supervisor says so" with test
 // ## A caseworker who has gone
 
 const needs_one = "Needs a caseworker"
-
-fn give_family_to(agency: Agency, caseworker_id: Str) {
-  details = agency.sheet().details
-  change = Edit.of(details, Details { ..details, caseworker_id })
-  _ = agency.sue.send(Server.families.update(agency.family_id, change))
-}
 
 // Returns the id of a caseworker who hasn't accepted their invitation.
 fn only_invited(name: UserName) -> Text {
@@ -132,14 +127,14 @@ test "a supervisor sees that a family needs a caseworker, until they have a work
     with test_tabs {
   play(() => {
     (agency, admin) = (Agency.with_standard_list(), signed_in("admin"))
-    tabs = [agency.sue.open_tab("/"), agency.sue.open_tab("/families/{agency.family_id}")]
+    tabs = [agency.sue.open_tab("/"), open_sheet(agency, :supervisor)]
     admin.send(Server.people.set_disabled(agency.cam_id, true))
     expect becomes_true(15s, () => tabs.all(tab => tab.is_visible(needs_one)))
     admin.send(Server.people.set_disabled(agency.cam_id, false))
     expect becomes_true(15s, () => not tabs.any(tab => tab.is_visible(needs_one)))
 
     dee_id = only_invited("dee")
-    give_family_to(agency, dee_id)
+    agency.give_to(dee_id)
     admin.send(Server.people.withdraw(dee_id))
     expect becomes_true(15s, () => tabs.all(tab => tab.is_visible(needs_one)))
     expect agency.amal.open_tab("/").is_visible("1 adult · Arrival: Mar 1, 2027")
@@ -169,7 +164,7 @@ test "after any changes to the staff, each screen names a working caseworker or 
         :give_to_someone_new => {
           name = "new-{number}"
           id = only_invited(UserName.of(name) else panic("that's a name"))
-          give_family_to(agency, id)
+          agency.give_to(id)
           (is_disabled, is_promoted, is_withdrawn) = (false, false, false)
         }
         _ if is_withdrawn => continue

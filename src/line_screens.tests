@@ -9,11 +9,9 @@ import ./main { play }
 import ./sheets
 import ./helpers/agency { Agency, attempt, can_take }
 import ./helpers/samples { handover, not_received, possible_after }
-import ./helpers/screens { open_sheet, shown_sum, sign_in_by_form }
+import ./helpers/screens { open_lines, open_sheet, shown_free, shown_sum, sign_in_by_form }
 
 with scenarios, test_tabs
-
-fn free(tab: BrowserTab) -> Text { tab.texts(css(".headline strong")).join("") }
 
 fn start_on_beds(tab: BrowserTab) {
   tab.click("Add an item")
@@ -33,7 +31,7 @@ test "a caseworker enters a purchase, starting from what's missing" {
     tab.type("Total cost ($)", "170")
     tab.type("Shop", "Sleep Well")
     tab.click("Add to the sheet")
-    expect free(tab) == "$470.00"
+    expect shown_free(tab) == "$470.00"
 
     tab.click("All lines")
     expect tab.texts(css(".line .top :is(h3, p, b)"))
@@ -51,7 +49,7 @@ test "a cost that was typed isn't charged once the item is marked as donated" {
     tab.type("Total cost ($)", "170")
     tab.click("Donated")
     tab.click("Add to the sheet")
-    expect agency.sheet().lines[0].entry.is_donation() and free(tab) == "$640.00"
+    expect agency.sheet().lines[0].entry.is_donation() and shown_free(tab) == "$640.00"
   })
 }
 
@@ -66,7 +64,7 @@ test "a caseworker is told when they hand over too much, and what they typed sta
     expect tab.value("Amount ($)") == "700"
     tab.type("Amount ($)", "600")
     tab.click("Add to the sheet")
-    expect free(tab) == "$40.00"
+    expect shown_free(tab) == "$40.00"
   })
 }
 
@@ -156,7 +154,7 @@ test "a line is entered once, whatever the network does" {
     tab.set_network(each(:lost_request(1), :lost_reply(1), :repeat(5s)))
     tab.click("Add to the sheet")
     wait(45s)
-    expect agency.sheet().lines.size == 1 and free(tab) == "$540.00"
+    expect agency.sheet().lines.size == 1 and shown_free(tab) == "$540.00"
   })
 }
 
@@ -168,15 +166,15 @@ test "the family's tick frees what was held back, and lets the supervisor accept
     id = agency.enter(agency.beds(3, :bought(270)))
     (home, office) = (agency.amal.open_tab("/"), open_sheet(agency, :supervisor))
     office.click("All lines")
-    expect free(home) == "$370.00" and office.texts(css(".line button")) == ["Return"]
+    expect shown_free(home) == "$370.00" and office.texts(css(".line button")) == ["Return"]
 
     home.click("Yes, we got it: Beds × 3")
-    expect free(home) == "$670.00" and home.is_disabled("Yes, we got it: Beds × 3")
+    expect shown_free(home) == "$670.00" and home.is_disabled("Yes, we got it: Beds × 3")
     expect home.is_visible("Nothing is waiting for you.")
 
     expect becomes_true(15s, () => office.is_visible("Accept Beds × 3"))
     office.click("Accept Beds × 3")
-    expect agency.line(id).stage is :accepted and free(office) == "$670.00"
+    expect agency.line(id).stage is :accepted and shown_free(office) == "$670.00"
   })
 }
 
@@ -199,7 +197,7 @@ test "a question reaches the caseworker, whose correction goes back to the famil
 
     home.reload()
     home.click("Yes, we got it: Beds × 2")
-    expect free(home) == "$660.00"
+    expect shown_free(home) == "$660.00"
     home.click(css("summary"))
     expect home.texts(css(".history b"))
       == ["Entered by cam", "Question from amal", "Corrected by cam", "Confirmed by amal"]
@@ -222,12 +220,12 @@ test "a supervisor returns a line, and the caseworker replies or withdraws it" {
       desk.click("Reply Money handed over")
       desk.type("Your reply", "No, there were two.")
       desk.click("Send the reply")
-      expect agency.line(id).stage is :confirmed and free(desk) == "$540.00"
+      expect agency.line(id).stage is :confirmed and shown_free(desk) == "$540.00"
     } else {
       desk.click("Withdraw Money handed over")
       desk.type("Why shouldn't it count?", "Yes, sorry.")
       desk.click("Withdraw the line")
-      expect agency.line(id).stage is :withdrawn and free(desk) == "$640.00"
+      expect agency.line(id).stage is :withdrawn and shown_free(desk) == "$640.00"
     }
   })
 }
@@ -325,8 +323,7 @@ test "after any steps, no question or return is out of sight until it's been dea
   play(() => {
     agency = Agency()
     var id = agency.enter(agency.beds(3, :bought(270)))
-    desk = open_sheet(agency, :caseworker)
-    desk.click("All lines")
+    desk = open_lines(agency, :caseworker)
     var unanswered: List<Text> = [], is_asking = false
     for number, action in actions {
       if agency.line(id).stage is :withdrawn | :moved {
@@ -380,8 +377,7 @@ test "in any long run of steps, a card says to wait just when it leaves out a st
       }
     }
 
-    tab = open_sheet(agency, part)
-    tab.click("All lines")
+    tab = open_lines(agency, part)
     for choice in choices {
       steps = agency.line(id).history.map(event => event.step)
       possible = possible_after(steps).filter(action => access.part_for(action) == part)

@@ -4,9 +4,8 @@ import server/scenarios { TestClient, kill, start, wait }
 import ../share/entries { Handover }
 import ./families
 import ./main { play }
-import ./people
 import ./sheets
-import ./helpers/accounts { family_member, invited, signed_in }
+import ./helpers/accounts { family_member, set_role, signed_in }
 import ./helpers/agency { Agency, attempt }
 import ./helpers/samples { Delay, details_for, goods, handover, not_received, today }
 
@@ -63,16 +62,12 @@ test "at each stage, the server refuses just the steps that a person isn't offer
 
 test "another family and another caseworker can't take any step" {
   play(() => {
-    (agency, (dee, dee_id)) = (Agency(), invited("dee", :caseworker))
-    ada = family_member(
-      agency.sue,
-      agency.sue.send(Server.families.open(details_for("Okoro", dee_id))),
-      "ada",
-    )
+    agency = Agency()
+    okoros = agency.add_outsiders()
     id = agency.enter(agency.beds(3, :bought(270)))
     for action in Action.all {
-      expect attempt(agency, ada, id, action) fails e and e.kind is :not_found
-      expect attempt(agency, dee, id, action) fails e and e.kind is :not_found
+      expect attempt(agency, okoros.amal, id, action) fails e and e.kind is :not_found
+      expect attempt(agency, okoros.cam, id, action) fails e and e.kind is :not_found
     }
   })
 }
@@ -81,7 +76,7 @@ test "a caseworker who is promoted can't accept what they entered" {
   play(() => {
     agency = Agency()
     id = agency.confirmed(agency.beds(3, :bought(270)))
-    signed_in("admin").send(Server.people.set_role(agency.cam_id, :supervisor))
+    set_role(agency.cam_id, :supervisor)
     expect attempt(agency, agency.cam, id, :accept) fails e
       and e.message.starts_with("You wrote this line")
     attempt(agency, agency.sue, id, :accept)

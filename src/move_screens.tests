@@ -2,26 +2,17 @@
 import test_tabs { BrowserTab, css }
 import server/scenarios { TestClient, becomes_true, wait }
 import ../share/steps { Question }
-import ./access { Part }
-import ./families
 import ./lines
 import ./main { play }
 import ./sheets
 import ./helpers/accounts { invited }
 import ./helpers/agency { Agency, listed, take_steps, two_families }
-import ./helpers/samples { details_for, goods, handover }
+import ./helpers/samples { goods, handover }
+import ./helpers/screens { open_lines, shown_free }
 
 with scenarios, test_tabs
 
-fn open_lines(agency: Agency, part: Part) -> BrowserTab {
-  tab = agency.acting_as(part).open_tab("/families/{agency.family_id}")
-  tab.click("All lines")
-  tab
-}
-
-fn free(agency: Agency) -> Text {
-  agency.amal.open_tab("/").texts(css(".headline strong")).join("")
-}
+fn free_at_home(agency: Agency) -> Text { shown_free(agency.amal.open_tab("/")) }
 
 fn pick_the_okafors(desk: BrowserTab) {
   desk.click("Move Money handed over")
@@ -32,21 +23,21 @@ test "a caseworker picks another of their own families, and the line goes there"
   play(() => {
     (haddads, okafors) = two_families()
     _ = haddads.open_another("Melnyk")
-    _ = haddads.sue.send(Server.families.open(details_for("Okoro", invited("dee", :caseworker).1)))
+    _ = haddads.open_for_okoros(invited("dee", :caseworker).1)
     _ = haddads.enter(handover(250))
     desk = open_lines(haddads, :caseworker)
     desk.click("Move Money handed over")
     expect desk.texts(css("dialog option"))
       == ["Choose a family", "Melnyk (arrived Mar 1, 2027)", "Okafor (arrived Mar 1, 2027)"]
     desk.click("Move the line")
-    expect free(haddads) == "$940.00"
+    expect free_at_home(haddads) == "$940.00"
 
     desk.type("Whose is it?", "Okafor (arrived Mar 1, 2027)")
     desk.click("Move the line")
     expect desk.is_visible("Moved. The other family can confirm it now.")
     expect desk.count(css("dialog")) == 0 and desk.count(css(".line button")) == 0
     expect desk.texts(css(".line .badge")) == ["Moved to another sheet"]
-    expect free(haddads) == "$1,190.00" and free(okafors) == "$940.00"
+    expect free_at_home(haddads) == "$1,190.00" and free_at_home(okafors) == "$940.00"
     expect okafors.amal.open_tab("/").is_visible("Yes, we got it: Money handed over")
     expect haddads.amal.open_tab("/families/{haddads.family_id}/statement")
       .is_visible("Nothing has been entered yet.")
@@ -56,7 +47,7 @@ test "a caseworker picks another of their own families, and the line goes there"
 test "only a caseworker who has another family has the button, on a line that they could withdraw" {
   play(() => {
     haddads = Agency.for_bills()
-    _ = haddads.sue.send(Server.families.open(details_for("Okoro", invited("dee", :caseworker).1)))
+    _ = haddads.open_for_okoros(invited("dee", :caseworker).1)
     id = haddads.enter(handover(250))
     desk = open_lines(haddads, :caseworker)
     expect desk.texts(css(".line button")) == ["Correct", "Add receipt", "Withdraw"]
@@ -76,7 +67,7 @@ test "a questioned line is moved from the to-do list, and leaves it" {
     desk = haddads.cam.open_tab("/to-do")
     pick_the_okafors(desk)
     desk.click("Move the line")
-    expect desk.is_visible("Nothing is waiting for you.") and free(okafors) == "$940.00"
+    expect desk.is_visible("Nothing is waiting for you.") and free_at_home(okafors) == "$940.00"
   })
 }
 
@@ -101,7 +92,7 @@ test "a line is moved once, by a double click and whatever the network does" {
     desk.double_click("Move the line")
     wait(45s)
     expect okafors.sheet().lines.size == 1
-    expect free(haddads) == "$1,190.00" and free(okafors) == "$940.00"
+    expect free_at_home(haddads) == "$1,190.00" and free_at_home(okafors) == "$940.00"
   })
 }
 
@@ -155,7 +146,7 @@ test "a supervisor reads where a sofa went and came from, and finds what was sai
     ]
 
     take_steps(okafors, moved, [:confirm, :accept])
-    expect okafors.sheet().figures.held_back == 630 and free(okafors) == "$1,370.00"
+    expect okafors.sheet().figures.held_back == 630 and free_at_home(okafors) == "$1,370.00"
     expect haddads.sheet().needs.any(it => it.essential.name == "Sofa" and it.missing == 1)
     expect open_lines(okafors, :supervisor).is_visible("Came from Haddad")
   })

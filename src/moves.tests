@@ -14,16 +14,10 @@ import ./main { play }
 import ./people
 import ./sheets
 import ./helpers/accounts { invited, signed_in }
-import ./helpers/agency { Agency, attaching, attempt, can_take, take_steps, two_families }
-import ./helpers/samples { Delay, day, details_for, goods, handover, payment, rent }
+import ./helpers/agency { Agency, Totals, attaching, attempt, can_take, take_steps, two_families }
+import ./helpers/samples { Delay, day, goods, handover, payment, rent }
 
 with scenarios
-
-// What's spent, being checked, held back and free.
-fn money(agency: Agency) -> List<Money> {
-  figures = agency.sheet().figures
-  [figures.spent, figures.being_checked, figures.held_back, figures.free]
-}
 
 fn to_answer(agency: Agency) -> Int {
   agency.amal.send(Server.sheets.get(agency.family_id)).lines.count(line => line.is_my_turn)
@@ -46,16 +40,17 @@ test "a bed is moved with its shop, date and receipt, and is then the other fami
 
     id = haddads.enter(bed)
     haddads.cam.send(attaching(haddads.family_id, id))
-    expect money(haddads) == [0, 150, 810, 1_040]
+    expect haddads.totals() == Totals { being_checked: 150, held_back: 810, free: 1_040 }
 
     moved = haddads.move(id, okafors)
-    expect money(haddads) == [0, 0, 810, 1_190] and to_answer(haddads) == 0
-    expect money(okafors) == [0, 150, 810, 1_040] and to_answer(okafors) == 1
+    expect haddads.totals() == Totals { held_back: 810, free: 1_190 } and to_answer(haddads) == 0
+    expect okafors.totals() == Totals { being_checked: 150, held_back: 810, free: 1_040 }
+      and to_answer(okafors) == 1
     expect okafors.line(moved).entry == bed and receipt(okafors, moved).contains("Three beds")
 
     attempt(okafors, okafors.amal, moved, :confirm)
     attempt(okafors, okafors.sue, moved, :accept)
-    expect money(okafors) == [150, 0, 670, 1_180]
+    expect okafors.totals() == Totals { spent: 150, held_back: 670, free: 1_180 }
   })
 }
 
@@ -84,7 +79,8 @@ test "a payment arrives as a purchase toward no bill, and its bill is due again"
     expect figures.kept_for_bills == 700 and figures.free == 490
 
     expect okafors.line(moved).entry == goods("Rent", 1, :bought(700))
-    expect money(okafors) == [0, 700, 810, 490] and okafors.sheet().bills.is_empty()
+    expect okafors.totals() == Totals { being_checked: 700, held_back: 810, free: 490 }
+      and okafors.sheet().bills.is_empty()
   })
 }
 
@@ -98,10 +94,10 @@ test "a crib is off the list for a family whose list doesn't have one" {
     sue.send(Server.families.renew_list(haddads.family_id, newer))
 
     moved = haddads.move(haddads.enter(goods("Crib", 1, :bought(90), crib)), okafors)
-    expect money(haddads) == [0, 0, 910, 1_090]
+    expect haddads.totals() == Totals { held_back: 910, free: 1_090 }
     expect okafors.line(moved).entry == goods("Crib", 1, :bought(90))
     attempt(okafors, okafors.amal, moved, :confirm)
-    expect money(okafors) == [0, 90, 810, 1_100]
+    expect okafors.totals() == Totals { being_checked: 90, held_back: 810, free: 1_100 }
   })
 }
 
@@ -113,7 +109,8 @@ test "a line that was questioned or returned waits for nobody where it was, and 
     id = haddads.enter(haddads.beds(1, :bought(150)))
     take_steps(haddads, id, route)
     moved = haddads.move(id, okafors)
-    expect money(haddads) == [0, 0, 810, 1_190] and okafors.line(moved).stage is :waiting
+    expect haddads.totals() == Totals { held_back: 810, free: 1_190 }
+      and okafors.line(moved).stage is :waiting
     for person in [copy haddads.amal, copy haddads.cam, copy haddads.sue] {
       summary = person.send(Server.sheets.list())[0]
       expect (summary.lines_for_me, summary.lines_for_family, summary.questions) == (0, 0, 0)
@@ -142,7 +139,7 @@ test "a receipt that's replaced after a move is the new family's alone" {
 test "only the caseworker moves a line, and only to another of their own families" {
   play(() => {
     ((haddads, okafors), (dee, dee_id)) = (two_families(), invited("dee", :caseworker))
-    okoro = haddads.sue.send(Server.families.open(details_for("Okoro", dee_id)))
+    okoro = haddads.open_for_okoros(dee_id)
     seen = haddads.seen(haddads.enter(handover(200)))
     before = (haddads.sheet(), haddads.sue.send(Server.sheets.list()))
     for person in [copy haddads.amal, copy haddads.sue, signed_in("admin")] {

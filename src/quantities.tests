@@ -7,6 +7,7 @@ import ./main { play }
 import ./helpers/accounts { family_member, signed_in }
 import ./helpers/agency { Agency, attempt }
 import ./helpers/samples { bed, details_for, goods, rent }
+import ./helpers/screens { open_lines }
 
 with scenarios, test_tabs
 
@@ -21,17 +22,11 @@ fn okafors() -> Agency {
   Agency { ..agency, family_id, amal: family_member(signed_in("admin"), family_id, "ada") }
 }
 
-fn open_lines(agency: Agency) -> BrowserTab {
-  desk = agency.cam.open_tab("/families/{agency.family_id}")
-  desk.click("All lines")
-  desk
-}
-
 test "correcting a line's essential leaves how many were bought" {
   play(() => {
     agency = okafors()
     id = agency.enter(goods("Chair", 2, :bought(40)))
-    desk = open_lines(agency)
+    desk = open_lines(agency, :caseworker)
     desk.click("Correct Chair × 2")
     desk.type("Essential", "Chair (5 to find)")
     desk.click("Save the correction")
@@ -49,7 +44,7 @@ test "so does picking a bill for it" {
     agency = okafors()
     _ = agency.add_bill(rent())
     _ = agency.enter(goods("Chair", 2, :bought(40)))
-    desk = open_lines(agency)
+    desk = open_lines(agency, :caseworker)
     desk.click("Correct Chair × 2")
     desk.type("Or a bill", the_rent)
     expect desk.value("How many") == "2"
@@ -58,7 +53,7 @@ test "so does picking a bill for it" {
 
 test "a new line suggests how many, until the caseworker types their own" {
   play(() => {
-    desk = open_lines(okafors())
+    desk = open_lines(okafors(), :caseworker)
     desk.click("Add an item")
     if each(true, false) {
       desk.type("Essential", "Bed (5 to find)")
@@ -90,7 +85,7 @@ test "a line is saved with the quantity that it had or was given, and otherwise 
     agency = okafors()
     _ = agency.add_bill(rent())
     _ = agency.enter(goods("Chair", saved, :bought(40)))
-    desk = open_lines(agency)
+    desk = open_lines(agency, :caseworker)
     var own: Int? = none, suggested = 1
     match form {
       :new_item => desk.click("Add an item")

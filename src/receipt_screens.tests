@@ -5,6 +5,7 @@ import server/scenarios { becomes_true, wait }
 import ./main { play }
 import ./helpers/accounts { invited }
 import ./helpers/agency { Agency, attempt }
+import ./helpers/screens { open_lines }
 
 with scenarios, test_tabs
 
@@ -16,8 +17,7 @@ data Desk { agency: Agency, id: Text, tab: BrowserTab }
 fn Desk.new() -> Desk {
   agency = Agency.for_bills()
   id = agency.confirmed(agency.beds(1, :bought(140)))
-  tab = agency.cam.open_tab("/families/{agency.family_id}")
-  tab.click("All lines")
+  tab = open_lines(agency, :caseworker)
   Desk { agency, id, tab }
 }
 

@@ -6,6 +6,7 @@ import ./lines
 import ./main { play }
 import ./helpers/accounts { invited }
 import ./helpers/agency { Agency, attaching, pdf }
+import ./helpers/screens { open_lines }
 
 with scenarios
 
@@ -14,8 +15,7 @@ test "the family can open a receipt that their caseworker adds, and outsiders ca
   play(() => {
     agency = Agency()
     id = agency.confirmed(agency.beds(3, :bought(270)))
-    desk = agency.cam.open_tab("/families/{agency.family_id}")
-    desk.click("All lines")
+    desk = open_lines(agency, :caseworker)
     desk.add_file("beds.pdf", "application/pdf", pdf.bytes)
     desk.type(css("input[type=file]"), "beds.pdf")
     expect becomes_true(15s, () => desk.is_visible("See the receipt"))

@@ -6,14 +6,14 @@ import ./families
 import ./main { play }
 import ./helpers/agency { Agency, busy_agency }
 import ./helpers/samples { details_for, goods, handover }
-import ./helpers/screens { shown_sum }
+import ./helpers/screens { open_sheet, shown_sum }
 
 with scenarios
 
 test "a new sheet holds back the price of everything on the list" with test_tabs {
   play(() => {
     agency = Agency()
-    tab = agency.cam.open_tab("/families/{agency.family_id}")
+    tab = open_sheet(agency, :caseworker)
     expect tab.is_visible("2 adults, 1 child · Arrival: Mar 1, 2027 · Caseworker: cam")
     expect tab.texts(css(".headline strong")) == ["$640.00"]
     expect shown_sum(tab)
@@ -43,7 +43,7 @@ test "if the allowance won't cover the list, the sheet says why nothing is free"
 test "the family, the caseworker and the supervisor all see the same figures" with test_tabs {
   play(() => {
     agency = busy_agency()
-    tab = agency.acting_as(each(Part.all)).open_tab("/families/{agency.family_id}")
+    tab = open_sheet(agency, each(Part.all))
     expect tab.texts(css(".headline strong")) == ["$560.50"]
     expect shown_sum(tab)
       == "$1,000.00 | − $170.00 | − $50.00 | − $119.50 | $660.50 | − $100.00 | $560.50"
@@ -91,12 +91,8 @@ test "every line is listed, newest first, with its price and where it stands" wi
 test "a sheet opens on the lines that are waiting for whoever opened it" with test_tabs {
   play(() => {
     agency = busy_agency()
-    first_seen = Part.all.map(part => {
-      agency.acting_as(part)
-        .open_tab("/families/{agency.family_id}")
-        .texts(css(".line h3"))
-        .join(", ")
-    })
+    first_seen =
+      Part.all.map(part => { open_sheet(agency, part).texts(css(".line h3")).join(", ") })
 
     expect first_seen == ["Rug × 1", "Beds × 1", "Oak table × 1"]
   })

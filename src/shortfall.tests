@@ -6,6 +6,7 @@ import ./access { Part }
 import ./main { play }
 import ./helpers/agency { Agency, attempt }
 import ./helpers/samples { goods, handover, rent }
+import ./helpers/screens { open_lines, open_sheet }
 
 with scenarios, test_tabs
 
@@ -13,7 +14,7 @@ with scenarios, test_tabs
 
 // What the caseworker's picker says about beds.
 fn bed_option(agency: Agency) -> Text {
-  desk = agency.cam.open_tab("/families/{agency.family_id}")
+  desk = open_sheet(agency, :caseworker)
   desk.click("Add an item")
   desk.texts(css("option[value='{agency.bed_id}']")).join("")
 }
@@ -45,12 +46,6 @@ test "the picker counts confirmed, waiting and questioned goods apart" {
 // ## The warning
 
 fn warning_of(amount: Str) -> Text { "This uses {amount} of the money for essentials." }
-
-fn open_lines(agency: Agency, part: Part) -> BrowserTab {
-  tab = agency.acting_as(part).open_tab("/families/{agency.family_id}")
-  tab.click("All lines")
-  tab
-}
 
 // Each card's title, newest first, followed by its warning if it has one.
 fn cards(tab: BrowserTab) -> List<Text> { tab.texts(css(".line :is(h3, .alert)")) }

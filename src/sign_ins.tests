@@ -1,14 +1,13 @@
 import test_tabs { css }
 import server/saved_state
 import server/scenarios { TestClient, anonymous, checkpoint }
-import ./families
 import ./main { play }
 import ./people
 import ./reset
 import ./sheets
 import ./helpers/accounts { mailed_code, signed_in }
 import ./helpers/agency { Agency, attempt }
-import ./helpers/samples { details_for }
+import ./helpers/screens { open_sheet }
 
 with scenarios
 
@@ -16,7 +15,7 @@ test "a supervisor gives a sign-in, which opens on the family's sheet until it's
     with test_tabs {
   play(() => {
     (agency, since) = (Agency(), checkpoint())
-    office = agency.sue.open_tab("/families/{agency.family_id}")
+    office = open_sheet(agency, :supervisor)
     office.click("Give a sign-in")
     expect office.has_text(
       css("dialog"),
@@ -47,7 +46,7 @@ test "a new link comes with the invitation's warning, and only bars whoever goes
     (agency, since) = (Agency(), checkpoint())
     signed_in("admin").send(Server.sign_ins.invite(agency.family_id, "Omar", "omar@example.com"))
     var code = mailed_code("omar", since)
-    office = agency.sue.open_tab("/families/{agency.family_id}")
+    office = open_sheet(agency, :supervisor)
     office.click("Give a sign-in")
     warning = office.texts(css("dialog .alert"))[0]
     office.click("Cancel")
@@ -84,7 +83,7 @@ test "the staff's addresses and another family's can't be given to a family" {
   play(() => {
     agency = Agency()
     signed_in("admin").send(Server.people.invite("New", "new@example.com", :caseworker))
-    okoro = agency.sue.send(Server.families.open(details_for("Okoro", agency.cam_id)))
+    okoro = agency.open_for_okoros(agency.cam_id)
     for name in ["cam", "sue", "NEW", "amal"] {
       expect agency.sue.send(Server.sign_ins.invite(okoro, "Ada", "{name}@example.com")) fails e
         and e.message == "That address belongs to the staff or to another family."
@@ -111,7 +110,7 @@ test "not even an admin can move an account between a family and the staff" {
 test "a family can't see another's sheet or sign-ins" {
   play(() => {
     agency = Agency()
-    okoro = agency.sue.send(Server.families.open(details_for("Okoro", agency.cam_id)))
+    okoro = agency.open_for_okoros(agency.cam_id)
     expect agency.amal.send(Server.sheets.get(okoro)) fails e and e.kind is :not_found
     expect agency.amal.send(Server.sign_ins.list(okoro)) fails e and e.kind is :not_found
     expect agency.amal.send(Server.sheets.list()).map(it => it.name) == ["Haddad"]

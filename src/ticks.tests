@@ -1,16 +1,13 @@
 // Whose a tick is, and who may accept a line on it.
 import test_tabs { css }
 import server/scenarios { TestClient, anonymous, checkpoint }
-import ../share/money { Money }
-import ../share/roles { Role }
 import ./lines
 import ./main { play }
-import ./people
 import ./reset
 import ./sign_ins
 import ./to_do
-import ./helpers/accounts { family_member, invited, mailed_code, signed_in }
-import ./helpers/agency { Agency, attempt }
+import ./helpers/accounts { family_member, invited, mailed_code, set_role, signed_in }
+import ./helpers/agency { Agency, Totals, attempt }
 import ./helpers/samples { handover }
 
 with scenarios
@@ -56,17 +53,9 @@ test "a supervisor can't accept the tick of a sign-in that they gave, even once 
 
 const nobody_may = "Nobody can accept this tick, since someone who entered, corrected or moved the line also gave the sign-in that confirmed it, or sent it a new link. Ask the family to question the line and then confirm it from a sign-in that someone else gave. If they have none, a supervisor who didn't write the line can give them one."
 
-fn set_role(id: Str, role: Role) { signed_in("admin").send(Server.people.set_role(id, role)) }
-
 fn remove_first_sign_in(agency: Agency) {
   id = agency.sue.send(Server.sign_ins.list(agency.family_id))[0].id
   agency.sue.send(Server.sign_ins.remove(id))
-}
-
-// What's handed over, being checked and free.
-fn money(agency: Agency) -> List<Money> {
-  figures = agency.sheet().figures
-  [figures.handed_over, figures.being_checked, figures.free]
 }
 
 test "nobody accepts a handover on the tick of a sign-in that its caseworker once gave"
@@ -90,7 +79,8 @@ test "nobody accepts a handover on the tick of a sign-in that its caseworker onc
       expect office.texts(css("nav .badge")) == ["1"]
     }
 
-    expect agency.sheet() == ticked and money(agency) == [0, 500, 690]
+    expect agency.sheet() == ticked
+      and agency.totals() == Totals { being_checked: 500, held_back: 810, free: 690 }
     attempt(agency, agency.sue, id, :send_back)
     expect agency.line(id).stage is :returned
   })
@@ -107,7 +97,7 @@ test "a promoted caseworker's sign-in can't tick their own line, but the family'
     attempt(agency, agency.amal, id, :question)
     attempt(agency, agency.amal, id, :confirm)
     attempt(agency, agency.sue, id, :accept)
-    expect money(agency) == [500, 0, 690]
+    expect agency.totals() == Totals { handed_over: 500, held_back: 810, free: 690 }
   })
 }
 

@@ -1,10 +1,9 @@
 import test_tabs { BrowserTab, css }
 import server/scenarios { becomes_true, wait }
-import ./families
 import ./main { play }
 import ./helpers/accounts { family_member, invited, signed_in }
 import ./helpers/agency { Agency, attempt, busy_agency }
-import ./helpers/samples { details_for, goods, payment, terms_of }
+import ./helpers/samples { goods, payment, terms_of }
 import ./helpers/screens { open_bills, open_in, shown_bills }
 
 with scenarios, test_tabs
@@ -12,7 +11,7 @@ with scenarios, test_tabs
 test "a supervisor's list starts with the longest wait, and shrinks as they accept" {
   play(() => {
     haddads = Agency()
-    family_id = haddads.sue.send(Server.families.open(details_for("Okoro", haddads.cam_id)))
+    family_id = haddads.open_for_okoros(haddads.cam_id)
     ada = family_member(signed_in("admin"), family_id, "ada")
     okoros = Agency { ..haddads, family_id, amal: ada }
     _ = okoros.confirmed(goods("Rug", 1, :bought(40)))
@@ -112,7 +111,7 @@ test "a questioned bill is still late, until the rest is paid from the to-do lis
     agency = Agency.for_bills()
     id = agency.add_bill(terms_of("Gas", 10, "2027-02-28"))
     attempt(agency, agency.amal, agency.enter(payment(id, 4, "Gas")), :question)
-    okoro = agency.sue.send(Server.families.open(details_for("Okoro", agency.cam_id)))
+    okoro = agency.open_for_okoros(agency.cam_id)
     _ = Agency { ..agency, family_id: okoro }.add_bill(terms_of("Water", 5, "2027-03-02"))
 
     desk = agency.cam.open_tab("/")
@@ -131,7 +130,7 @@ test "a questioned bill is still late, until the rest is paid from the to-do lis
 test "the list of families says what's kept for bills, on the sheets that have one" {
   play(() => {
     agency = Agency.for_bills()
-    _ = agency.sue.send(Server.families.open(details_for("Okoro", agency.cam_id)))
+    _ = agency.open_for_okoros(agency.cam_id)
     tab = agency.cam.open_tab("/")
     expect not tab.is_visible("Kept for bills")
     _ = agency.add_bill(terms_of("Rent", 700, "2027-04-01"))

@@ -30,6 +30,8 @@ pub fn family_member(supervisor: TestClient, family_id: Str, name: Str) -> TestC
   signed_in(name)
 }
 
+pub fn set_role(id: Str, role: Role) { signed_in("admin").send(Server.people.set_role(id, role)) }
+
 pub fn id_of(staff: TestClient, name: Str) -> Text {
   everyone = staff.send(Server.people.list())
   copy (everyone.first_where(it => it.email == "{name}@example.com") else panic("not listed")).id

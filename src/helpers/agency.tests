@@ -2,7 +2,7 @@
 import calls { Edit, ExportCall, Seen }
 import server/scenarios { TestClient }
 import ../../share/entries { Entry, Origin }
-import ../../share/money { Amount }
+import ../../share/money { Amount, Money }
 import ../../share/needs { Essential, Household, Need, Quantity }
 import ../../share/steps { Action }
 import ../../share/terms { Terms }
@@ -12,6 +12,7 @@ import ../essentials
 import ../families
 import ../lines { Version }
 import ../receipts
+import ../sheet { Figures }
 import ../sheets { ShownSheet }
 import ../shown_bills { ShownBill }
 import ../shown_lines { ShownLine }
@@ -73,6 +74,24 @@ pub fn Agency.okafors(self) -> Agency {
   Agency { ..self, family_id, amal: family_member(signed_in("admin"), family_id, "ada") }
 }
 
+// Opens a sheet for two adults and a child with $1,000, and returns its id.
+pub fn Agency.open_for_okoros(self, caseworker_id: Str) -> Text {
+  @sue.send(Server.families.open(details_for("Okoro", caseworker_id)))
+}
+
+// The Okoros have nothing to do with the Haddads. Dee is their caseworker, and Ada is one of them.
+pub fn Agency.add_outsiders(self) -> Agency {
+  (dee, dee_id) = invited("dee", :caseworker)
+  family_id = @open_for_okoros(dee_id)
+  Agency {
+    ..self,
+    cam: dee,
+    cam_id: dee_id,
+    family_id,
+    amal: family_member(@sue, family_id, "ada"),
+  }
+}
+
 pub fn Agency.give_to(self, caseworker_id: Str) {
   details = @sheet().details
   _ = @sue.send(Server.families.update(@family_id, Edit.of(details, Details {
@@ -82,6 +101,22 @@ pub fn Agency.give_to(self, caseworker_id: Str) {
 }
 
 pub fn Agency.sheet(self) -> ShownSheet { @sue.send(Server.sheets.get(@family_id)) }
+
+// Where the allowance stands. Whatever a test leaves out has to be zero.
+pub data Totals {
+  spent: Money = 0,
+  handed_over: Money = 0,
+  being_checked: Money = 0,
+  held_back: Money = 0,
+  kept_for_bills: Money = 0,
+  free: Money = 0,
+}
+
+pub fn Agency.totals(self) -> Totals {
+  Figures { spent, handed_over, being_checked, held_back, kept_for_bills, free, .. } =
+    @sheet().figures
+  Totals { spent, handed_over, being_checked, held_back, kept_for_bills, free }
+}
 
 pub fn Agency.acting_as(self, part: Part) -> TestClient {
   match part {

@@ -21,13 +21,21 @@ pub fn open_sheet(agency: Agency, part: Part) -> BrowserTab {
   agency.acting_as(part).open_tab("/families/{agency.family_id}")
 }
 
+pub fn open_lines(agency: Agency, part: Part) -> BrowserTab {
+  tab = open_sheet(agency, part)
+  tab.click("All lines")
+  tab
+}
+
 pub fn open_bills(agency: Agency, part: Part) -> BrowserTab {
-  tab = agency.acting_as(part).open_tab("/families/{agency.family_id}")
+  tab = open_sheet(agency, part)
   tab.click("Bills")
   tab
 }
 
 // ## Reading
+
+pub fn shown_free(tab: BrowserTab) -> Text { tab.texts(css(".headline strong")).join("") }
 
 // The allowance, then what's spent, handed over, being checked, remaining, held back and free.
 pub fn shown_sum(tab: BrowserTab) -> Text { tab.texts(css(".sum .amount")).join(" | ") }
