@@ -51,10 +51,12 @@ test "other families and caseworkers learn nothing of what's on a sheet" with sc
     agency = Agency()
     okoros = agency.add_outsiders()
     _ = worlds.secretly_either(
-      owner: agency.cam,
-      outsiders: [copy okoros.amal, copy okoros.cam, anonymous()],
-      () => agency.cam.post_call(Server.lines.enter(agency.family_id, agency.beds(3, :donated))),
-      () => agency.cam.post_call(
+      owner: agency.caseworker,
+      outsiders: [copy okoros.family, copy okoros.caseworker, anonymous()],
+      () => agency.caseworker.post_call(
+        Server.lines.enter(agency.family_id, agency.beds(3, :donated))
+      ),
+      () => agency.caseworker.post_call(
         Server.lines.enter(agency.family_id, goods("Rug", 1, :bought(40)))
       ),
     )
@@ -68,10 +70,10 @@ test "other families and caseworkers learn nothing of a sheet's bills" with scen
     okoros = agency.add_outsiders()
     late = terms_of("Gas", 40, "2027-02-28")
     _ = worlds.secretly_either(
-      owner: agency.cam,
-      outsiders: [copy okoros.amal, copy okoros.cam, anonymous()],
-      () => agency.cam.post_call(Server.bills.add(agency.family_id, rent(), 1)),
-      () => agency.cam.post_call(Server.bills.add(agency.family_id, late, 1)),
+      owner: agency.caseworker,
+      outsiders: [copy okoros.family, copy okoros.caseworker, anonymous()],
+      () => agency.caseworker.post_call(Server.bills.add(agency.family_id, rent(), 1)),
+      () => agency.caseworker.post_call(Server.bills.add(agency.family_id, late, 1)),
     )
   })
 }
@@ -80,13 +82,13 @@ test "a family that gains a line learns nothing of what was said about it before
   set_time_limit(5m)
   two_worlds.run(play, worlds => {
     haddads = Agency()
-    (okafors, id) = (haddads.okafors(), haddads.enter(handover(5)))
+    (okafors, id) = (haddads.add_okafors(), haddads.enter(handover(5)))
     seen = haddads.seen(id)
     _ = worlds.secretly_either(
-      owner: haddads.amal,
-      outsiders: [copy okafors.amal, anonymous()],
-      () => haddads.amal.post_call(Server.lines.question(seen, not_received)),
-      () => haddads.amal.post_call(Server.lines.question(seen, Question {
+      owner: haddads.family,
+      outsiders: [copy okafors.family, anonymous()],
+      () => haddads.family.post_call(Server.lines.question(seen, not_received)),
+      () => haddads.family.post_call(Server.lines.question(seen, Question {
         concern: :other,
         remark: "We were ill.",
       })),
@@ -106,13 +108,13 @@ test "other families and caseworkers learn nothing of a receipt" with scenarios 
     rug = okoros.enter(goods("Rug", 1, :bought(40)))
 
     // A server's first upload is a few milliseconds slower, whoever sends it, so it's made here.
-    okoros.cam.send(attaching(okoros.family_id, rug, "%PDF-1.4 A rug"))
-    okoros.amal.send(Server.lines.question(newest_line(okoros.amal), not_received))
-    outsiders = [copy okoros.amal, copy okoros.cam, anonymous()]
+    okoros.caseworker.send(attaching(okoros.family_id, rug, "%PDF-1.4 A rug"))
+    okoros.family.send(Server.lines.question(newest_line(okoros.family), not_received))
+    outsiders = [copy okoros.family, copy okoros.caseworker, anonymous()]
     _ = worlds.secretly(
-      owner: agency.cam,
+      owner: agency.caseworker,
       outsiders: outsiders,
-      () => agency.cam.post_call(attaching(agency.family_id, id)),
+      () => agency.caseworker.post_call(attaching(agency.family_id, id)),
     )
 
     for outsider in outsiders {

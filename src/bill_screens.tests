@@ -13,8 +13,8 @@ with scenarios, test_tabs
 
 test "the rent is kept out of what's free, for everyone to see, and can't be handed over" {
   play(() => {
-    agency = Agency.for_bills()
-    expect not agency.amal.open_tab("/").screen().lower_ascii().contains("bills")
+    agency = Agency.with_standard_list(allowance: 2_000)
+    expect not agency.family.open_tab("/").screen().lower_ascii().contains("bills")
     _ = agency.add_bill(rent())
     for part in Part.all {
       tab = open_bills(agency, part)
@@ -43,10 +43,10 @@ test "the rent is kept out of what's free, for everyone to see, and can't be han
 
 test "a bill that's added after a handover is short, and the handover can only be lowered" {
   play(() => {
-    agency = Agency.for_bills()
+    agency = Agency.with_standard_list(allowance: 2_000)
     id = agency.enter(handover(1_190))
     _ = agency.add_bill(rent())
-    home = agency.amal.open_tab("/")
+    home = agency.family.open_tab("/")
     expect split(home) == "− $810.00 | − $0.00 | $0.00"
     expect shortness(home) == ["The bills are short by $700.00."]
     expect home.texts(css(".line .alert")) == ["This uses $700.00 of the money for bills."]
@@ -60,8 +60,8 @@ test "a bill that's added after a handover is short, and the handover can only b
     )
     expect home.texts(css(".line .alert")) == ["This uses $510.00 of the money for bills."]
 
-    attempt(agency, agency.amal, id, :confirm)
-    attempt(agency, agency.sue, id, :accept)
+    attempt(agency, agency.family, id, :confirm)
+    attempt(agency, agency.supervisor, id, :accept)
     home.reload()
     expect shortness(home) == ["The bills are short by $510.00."]
   })
@@ -69,13 +69,13 @@ test "a bill that's added after a handover is short, and the handover can only b
 
 test "the statement has the bills, their payments, and the same sum as the sheet" {
   play(() => {
-    agency = Agency.for_bills()
+    agency = Agency.with_standard_list(allowance: 2_000)
     (id, gas) = (agency.add_bill(rent(1_500)), agency.add_bill(terms_of("Gas", 40, "2027-02-28")))
     _ = agency.accepted(payment(id, 300))
-    attempt(agency, agency.cam, agency.enter(payment(id, 25)), :withdraw)
+    attempt(agency, agency.caseworker, agency.enter(payment(id, 25)), :withdraw)
     agency.cancel_bill(gas)
 
-    tab = agency.amal.open_tab("/")
+    tab = agency.family.open_tab("/")
     on_sheet = shown_sum(tab)
     tab.click("Statement")
     expect shown_sum(tab) == on_sheet and shortness(tab) == ["The bills are short by $310.00."]
@@ -100,7 +100,7 @@ test "the statement has the bills, their payments, and the same sum as the sheet
 
 test "a bill turns overdue at the viewer's own midnight, on a page that's left open" {
   play(() => {
-    agency = Agency.for_bills()
+    agency = Agency.with_standard_list(allowance: 2_000)
     _ = agency.add_bill(terms_of("Gas", 40, "2027-03-01"))
     tab = open_in("Pacific/Kiritimati", "amal")  // It's just after 11 at night there.
     tab.click("Bills")
@@ -122,7 +122,7 @@ fn start_a_bill(desk: BrowserTab, amount: Str, due: Str) {
 
 test "three months of rent run short, less so after a donation, and less again once one is cancelled" {
   play(() => {
-    agency = Agency.for_bills()
+    agency = Agency.with_standard_list(allowance: 2_000)
     desk = open_sheet(agency, :caseworker)
     start_a_bill(desk, "700", "2027-03-31")
     desk.type("Repeat", "Monthly, 3 bills in all")
@@ -133,12 +133,12 @@ test "three months of rent run short, less so after a donation, and less again o
     expect split(desk) == "− $810.00 | − $1,190.00 | $0.00"
     expect shortness(desk) == ["The bills are short by $910.00."]
 
-    sofa = agency.enter(goods("Sofa", 1, :donated, listed(agency.sue, "Sofa").id))
+    sofa = agency.enter(goods("Sofa", 1, :donated, listed(agency.supervisor, "Sofa").id))
     desk.reload()
     expect split(desk) == "− $810.00 | − $1,190.00 | $0.00"
     expect shortness(desk) == ["The bills are short by $730.00."]
 
-    attempt(agency, agency.amal, sofa, :confirm)
+    attempt(agency, agency.family, sofa, :confirm)
     office = open_bills(agency, :supervisor)
     expect split(office) == "− $630.00 | − $1,370.00 | $0.00"
     expect shortness(office) == ["The bills are short by $730.00."]
@@ -163,7 +163,7 @@ test "the form takes a due date within a year of the caseworker's own date" {
     ("Africa/Nairobi", "2026-02-28", "2026-03-01", "2028-03-01", "2028-03-02"),
   )
   play(() => {
-    agency = Agency.for_bills()
+    agency = Agency.with_standard_list(allowance: 2_000)
     desk = open_in(zone, "cam")
     desk.visit("/families/{agency.family_id}")
     for (refused, taken) in [(too_early, first), (too_late, last)] {
@@ -179,7 +179,7 @@ test "the form takes a due date within a year of the caseworker's own date" {
 
 test "a year of bills is added once, whatever the network does" {
   play(() => {
-    agency = Agency.for_bills()
+    agency = Agency.with_standard_list(allowance: 2_000)
     desk = open_sheet(agency, :caseworker)
     start_a_bill(desk, "700", "2027-04-01")
     desk.type("Repeat", "Monthly, 12 bills in all")

@@ -19,7 +19,7 @@ test "only the family's caseworker adds a bill" {
   play(() => {
     agency = Agency()
     adding = Server.bills.add(agency.family_id, rent(), 1)
-    for caller in [copy agency.amal, copy agency.sue, signed_in("admin")] {
+    for caller in [copy agency.family, copy agency.supervisor, signed_in("admin")] {
       expect caller.send(adding) fails e and e.kind is :forbidden
     }
 
@@ -36,7 +36,9 @@ test "only the family's caseworker adds a bill" {
 test "a monthly bill keeps its day, or takes the last of a shorter month" {
   play(() => {
     agency = Agency()
-    _ = agency.cam.send(Server.bills.add(agency.family_id, terms_of("Rent", 700, "2027-12-31"), 12))
+    _ = agency.caseworker.send(
+      Server.bills.add(agency.family_id, terms_of("Rent", 700, "2027-12-31"), 12)
+    )
     expect due_dates(agency).size == 12 and due_dates(agency)[11] == "2028-11-30"
     expect due_dates(agency)[..5]
       == ["2027-12-31", "2028-01-31", "2028-02-29", "2028-03-31", "2028-04-30"]
@@ -49,7 +51,7 @@ test "from 1 to 12 months are added at once" {
     var adding = Server.bills.add(agency.family_id, rent(), 12)
     expect adding.body.ends_with(":12}")
     adding.body = adding.body.replace(":12}", each(":13}", ":0}"))
-    expect agency.cam.send(adding) fails e and e.kind is :invalid
+    expect agency.caseworker.send(adding) fails e and e.kind is :invalid
     expect agency.sheet().bills.is_empty()
   })
 }
@@ -89,12 +91,12 @@ test "a bill is due within a year of a date that it is somewhere on Earth" {
 test "the caseworker or a supervisor cancels a bill, once" {
   play(() => {
     agency = Agency()
-    okoro = agency.open_for_okoros(agency.cam_id)
+    okoro = agency.open_for_okoros(agency.caseworker_id)
     dee = invited("dee", :caseworker).0
     for name in ["cam", "sue"] {
       (id, staff) = (agency.add_bill(rent()), signed_in(name))
       cancelling = Server.bills.cancel(agency.family_id, id, "They moved.")
-      expect agency.amal.send(cancelling) fails e and e.kind is :forbidden
+      expect agency.family.send(cancelling) fails e and e.kind is :forbidden
       expect dee.send(cancelling) fails e and e.kind is :not_found
       expect staff.send(Server.bills.cancel(okoro, id, "Whose?")) fails e and e.kind is :not_found
       expect agency.bill(id).may_cancel
@@ -112,12 +114,13 @@ test "the caseworker or a supervisor cancels a bill, once" {
 test "a bill doesn't fix the allowance, and is on no other sheet" {
   play(() => {
     agency = Agency()
-    okoro = agency.open_for_okoros(agency.cam_id)
+    okoro = agency.open_for_okoros(agency.caseworker_id)
     _ = agency.add_bill(rent(1_000_000))
-    expect agency.sue.send(Server.sheets.get(okoro)).bills.is_empty()
+    expect agency.supervisor.send(Server.sheets.get(okoro)).bills.is_empty()
 
-    change = Edit.of(agency.sheet().details, details_for("Haddad", agency.cam_id, allowance: 900))
-    expect agency.sue.send(Server.families.update(agency.family_id, change)).allowance == 900
+    change =
+      Edit.of(agency.sheet().details, details_for("Haddad", agency.caseworker_id, allowance: 900))
+    expect agency.supervisor.send(Server.families.update(agency.family_id, change)).allowance == 900
   })
 }
 
@@ -130,23 +133,23 @@ fn state_of(agency: Agency, id: Str) -> (Standing, Money) {
 
 test "a bill is the first that applies of cancelled, questioned, due, being checked and paid" {
   play(() => {
-    agency = Agency.for_bills()
+    agency = Agency.with_standard_list(allowance: 2_000)
     id = agency.add_bill(rent())
     first = agency.accepted(payment(id, 300))
     expect state_of(agency, id) == (:due, 400)
-    attempt(agency, agency.amal, first, :question)
-    attempt(agency, agency.sue, first, :send_back)
+    attempt(agency, agency.family, first, :question)
+    attempt(agency, agency.supervisor, first, :send_back)
     expect state_of(agency, id) == (:questioned, 400)
 
-    attempt(agency, agency.amal, first, :confirm)
+    attempt(agency, agency.family, first, :confirm)
     _ = agency.accepted(payment(id, 400))
     expect state_of(agency, id) == (:being_checked, 0)
-    attempt(agency, agency.cam, first, :reply)
-    attempt(agency, agency.sue, first, :accept)
+    attempt(agency, agency.caseworker, first, :reply)
+    attempt(agency, agency.supervisor, first, :accept)
     spare = agency.enter(payment(id, 5))
     expect state_of(agency, id) == (:paid, 0)
 
-    attempt(agency, agency.amal, spare, :question)
+    attempt(agency, agency.family, spare, :question)
     expect state_of(agency, id) == (:questioned, 0)
     agency.cancel_bill(id)
     expect state_of(agency, id) == (:cancelled, 0)
@@ -155,12 +158,12 @@ test "a bill is the first that applies of cancelled, questioned, due, being chec
 
 test "overpaying one bill doesn't pay another, and a withdrawn payment pays nothing" {
   play(() => {
-    agency = Agency.for_bills()
+    agency = Agency.with_standard_list(allowance: 2_000)
     (id, gas) = (agency.add_bill(rent()), agency.add_bill(terms_of("Gas", 100, "2027-03-20")))
     line_id = agency.enter(payment(gas, 130))
     expect state_of(agency, id) == (:due, 700) and state_of(agency, gas) == (:being_checked, 0)
-    attempt(agency, agency.amal, line_id, :question)
-    attempt(agency, agency.cam, line_id, :withdraw)
+    attempt(agency, agency.family, line_id, :question)
+    attempt(agency, agency.caseworker, line_id, :withdraw)
     expect state_of(agency, gas) == (:due, 100)
     expect agency.bill(gas).payments.map(it => it.stage) == [:withdrawn]
     expect agency.bill(id).payments.is_empty()
@@ -176,9 +179,9 @@ fn altered(entry: Entry, change: fn(edit Goods)) -> Entry {
 
 test "only a purchase goes toward a bill, and only toward an open one on its own sheet" {
   play(() => {
-    agency = Agency.for_bills()
-    okoro = agency.open_for_okoros(agency.cam_id)
-    theirs = agency.cam.send(Server.bills.add(okoro, rent(), 1))[0]
+    agency = Agency.with_standard_list(allowance: 2_000)
+    okoro = agency.open_for_okoros(agency.caseworker_id)
+    theirs = agency.caseworker.send(Server.bills.add(okoro, rent(), 1))[0]
     (id, cancelled) = (agency.add_bill(rent()), agency.add_bill(rent()))
     agency.cancel_bill(cancelled)
     line_id = agency.enter(payment(id, 10))
@@ -204,7 +207,7 @@ test "only a purchase goes toward a bill, and only toward an open one on its own
 
 test "a cancelled bill keeps its payments, which can be corrected, but not moved back to it" {
   play(() => {
-    agency = Agency.for_bills()
+    agency = Agency.with_standard_list(allowance: 2_000)
     id = agency.add_bill(rent())
     line_id = agency.enter(payment(id, 100))
     agency.cancel_bill(id)
@@ -219,11 +222,11 @@ test "a cancelled bill keeps its payments, which can be corrected, but not moved
 
 test "changing a payment's bill is a correction, so the family is asked again" {
   play(() => {
-    agency = Agency.for_bills()
-    ids = agency.cam.send(Server.bills.add(agency.family_id, rent(), 2))
+    agency = Agency.with_standard_list(allowance: 2_000)
+    ids = agency.caseworker.send(Server.bills.add(agency.family_id, rent(), 2))
     line_id = agency.confirmed(payment(ids[0], 700))
     expect agency.correct(line_id, payment(ids[1], 700)) fails e and e.kind is :invalid
-    attempt(agency, agency.sue, line_id, :send_back)
+    attempt(agency, agency.supervisor, line_id, :send_back)
     agency.correct(line_id, payment(ids[1], 700))
     expect agency.line(line_id).stage is :waiting
     expect agency.sheet().bills.map(it => it.unpaid) == [700, 0]

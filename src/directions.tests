@@ -33,12 +33,12 @@ fn open_histories(tab: BrowserTab) {
 
 test "in Arabic, each date, amount and shop is in one piece, on cards, bills and the statement" {
   play(() => {
-    agency = Agency.for_bills()
+    agency = Agency.with_standard_list(allowance: 2_000)
     _ = agency.enter(payment(agency.add_bill(rent()), 700))
     _ = agency.enter(handover(200))
     _ = agency.enter(bought("Twin bed", 250, "7-Eleven"))
     _ = agency.enter(bought("Lamp", 20, "99 Cents Only"))
-    home = agency.amal.open_tab("/?lang=ar")
+    home = agency.family.open_tab("/?lang=ar")
     open_histories(home)
 
     // These are in the order that they're read, from the right. So each date is drawn as
@@ -64,9 +64,9 @@ test "in Arabic, each date, amount and shop is in one piece, on cards, bills and
 
 test "in English, a shop with an Arabic name leaves the date and the amount beside it whole" {
   play(() => {
-    agency = Agency.for_bills()
+    agency = Agency.with_standard_list(allowance: 2_000)
     _ = agency.enter(bought("سرير 2", 250, "سوق 24"))
-    home = agency.amal.open_tab("/")
+    home = agency.family.open_tab("/")
     open_histories(home)
     expect pieces(home, ".history p") == ["سرير 2", "$250.00", "Mar 1, 2027", "سوق 24"]
 
@@ -78,14 +78,22 @@ test "in English, a shop with an Arabic name leaves the date and the amount besi
 // ## Every screen that shows a sheet
 
 // Everything that's typed in this scene begins with "7-", and is otherwise one word.
-fn busy_agency() -> Agency {
+fn agency_with_marked_text() -> Agency {
   ((sue, _), (cam, cam_id)) = (invited("7-sue", :supervisor), invited("7-cam", :caseworker))
   bed_id = sue.send(Server.essentials.add(Essential { name: "7-bed", list_price: 100 }))
   table_id =
     sue.send(Server.essentials.add(Essential { name: "7-table", list_price: 1, basis: :home }))
   family_id = sue.send(Server.families.open(details_for("7-haddad", cam_id)))
   amal = family_member(signed_in("admin"), family_id, "7-amal")
-  agency = Agency { sue, cam, amal, cam_id, family_id, bed_id, table_id }
+  agency = Agency {
+    supervisor: sue,
+    caseworker: cam,
+    family: amal,
+    caseworker_id: cam_id,
+    family_id,
+    bed_id,
+    table_id,
+  }
 
   // One line goes through every step that has words, and the rest take each other form.
   id = agency.enter(bought("7-rug", 5, "7-Eleven"))
@@ -149,7 +157,7 @@ test "on every screen, each date, each amount and all that was typed is in a pie
   language = each("ar", "en", "es", "fr", "uk")
   set_time_limit(2m)
   play(() => {
-    agency = busy_agency()
+    agency = agency_with_marked_text()
     for part in Part.all { check_screens(agency, part, language) }
   })
 }

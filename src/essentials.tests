@@ -69,21 +69,21 @@ test "a caseworker reads the list, but can't change it" with test_tabs {
 // ## Removing an essential and adding it again
 
 fn bring_up_to_date(agency: Agency) {
-  list = agency.sue.send(Server.essentials.list())
-  agency.sue.send(Server.families.renew_list(agency.family_id, Seen.of(list)))
+  list = agency.supervisor.send(Server.essentials.list())
+  agency.supervisor.send(Server.families.renew_list(agency.family_id, Seen.of(list)))
 }
 
 test "a confirmed sofa counts again once the sofa is back on the list" {
   play(() => {
     agency = Agency.with_standard_list()
-    sofa = listed(agency.sue, "Sofa")
+    sofa = listed(agency.supervisor, "Sofa")
     _ = agency.confirmed(goods("Sofa", 1, :bought(180), sofa.id))
     expect agency.sheet().figures.held_back == 630
 
-    agency.sue.send(Server.essentials.remove(Seen.of(sofa)))
+    agency.supervisor.send(Server.essentials.remove(Seen.of(sofa)))
     bring_up_to_date(agency)
     dearer = Essential { name: "sofa", basis: :home, list_price: 200 }
-    _ = agency.sue.send(Server.essentials.add(dearer))
+    _ = agency.supervisor.send(Server.essentials.add(dearer))
     bring_up_to_date(agency)
 
     sheet = agency.sheet()

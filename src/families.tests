@@ -15,35 +15,35 @@ test "a sheet is seen by its own caseworker, and follows the family to a new one
   play(() => {
     (agency, (dee, dee_id)) = (Agency(), invited("dee", :caseworker))
     reading = Server.sheets.get(agency.family_id)
-    expect agency.cam.send(reading).figures.free == 640
+    expect agency.caseworker.send(reading).figures.free == 640
     expect dee.send(reading) fails e and e.kind is :not_found
     expect dee.send(Server.sheets.list()).is_empty()
     expect anonymous().send(reading) fails e and e.kind is :signed_out
 
     handing_on = Edit.of(agency.sheet().details, details_for("Haddad", dee_id))
-    _ = agency.sue.send(Server.families.update(agency.family_id, handing_on))
+    _ = agency.supervisor.send(Server.families.update(agency.family_id, handing_on))
     expect dee.send(reading).caseworker == "dee"
-    expect agency.cam.send(reading) fails e and e.kind is :not_found
+    expect agency.caseworker.send(reading) fails e and e.kind is :not_found
   })
 }
 
 test "a caseworker can't open a sheet, or change an allowance" {
   play(() => {
     agency = Agency()
-    richer = details_for("Haddad", agency.cam_id, allowance: 9_000)
+    richer = details_for("Haddad", agency.caseworker_id, allowance: 9_000)
     raising = Server.families.update(agency.family_id, Edit.of(agency.sheet().details, richer))
-    expect agency.cam.send(Server.families.open(richer)) fails e and e.kind is :forbidden
-    expect agency.cam.send(raising) fails e and e.message == "Only a supervisor can do that."
+    expect agency.caseworker.send(Server.families.open(richer)) fails e and e.kind is :forbidden
+    expect agency.caseworker.send(raising) fails e and e.message == "Only a supervisor can do that."
   })
 }
 
 test "a family is only given to someone who is working as a caseworker" {
   play(() => {
     (agency, admin) = (Agency(), signed_in("admin"))
-    admin.send(Server.people.set_disabled(agency.cam_id, true))
-    expect agency.sue.send(Server.families.caseworkers()).is_empty()
-    for id in [copy agency.cam_id, id_of(admin, "sue"), "nobody"] {
-      expect agency.sue.send(Server.families.open(details_for("Okoro", id))) fails e
+    admin.send(Server.people.set_disabled(agency.caseworker_id, true))
+    expect agency.supervisor.send(Server.families.caseworkers()).is_empty()
+    for id in [copy agency.caseworker_id, id_of(admin, "sue"), "nobody"] {
+      expect agency.supervisor.send(Server.families.open(details_for("Okoro", id))) fails e
         and e.message == "Choose someone who is working as a caseworker."
     }
   })
@@ -61,7 +61,7 @@ test "a sheet isn't opened before there's a list of essentials" {
 
 test "a supervisor opens a sheet, and finds it in the list of families" with test_tabs {
   play(() => {
-    tab = Agency().sue.open_tab("/")
+    tab = Agency().supervisor.open_tab("/")
     tab.click("Open a sheet")
     tab.type("Family's name", "Okoro")
     tab.type("Adults", "1")
@@ -97,12 +97,12 @@ test "a new list price only reaches a sheet when a supervisor says so" with test
   play(() => {
     agency = Agency()
     dearer = needs.Essential { ..bed, list_price: 150 }
-    _ = agency.sue.send(Server.essentials.update(agency.bed_id, Edit.of(bed, dearer)))
+    _ = agency.supervisor.send(Server.essentials.update(agency.bed_id, Edit.of(bed, dearer)))
     renewing = Server.families.renew_list(
       agency.family_id,
-      Seen.of(agency.cam.send(Server.essentials.list())),
+      Seen.of(agency.caseworker.send(Server.essentials.list())),
     )
-    expect agency.cam.send(renewing) fails e and e.kind is :forbidden
+    expect agency.caseworker.send(renewing) fails e and e.kind is :forbidden
     expect agency.sheet().figures.held_back == 360
 
     tab = open_sheet(agency, :supervisor)
@@ -127,17 +127,17 @@ test "a supervisor sees that a family needs a caseworker, until they have a work
     with test_tabs {
   play(() => {
     (agency, admin) = (Agency.with_standard_list(), signed_in("admin"))
-    tabs = [agency.sue.open_tab("/"), open_sheet(agency, :supervisor)]
-    admin.send(Server.people.set_disabled(agency.cam_id, true))
+    tabs = [agency.supervisor.open_tab("/"), open_sheet(agency, :supervisor)]
+    admin.send(Server.people.set_disabled(agency.caseworker_id, true))
     expect becomes_true(15s, () => tabs.all(tab => tab.is_visible(needs_one)))
-    admin.send(Server.people.set_disabled(agency.cam_id, false))
+    admin.send(Server.people.set_disabled(agency.caseworker_id, false))
     expect becomes_true(15s, () => not tabs.any(tab => tab.is_visible(needs_one)))
 
     dee_id = only_invited("dee")
     agency.give_to(dee_id)
     admin.send(Server.people.withdraw(dee_id))
     expect becomes_true(15s, () => tabs.all(tab => tab.is_visible(needs_one)))
-    expect agency.amal.open_tab("/").is_visible("1 adult · Arrival: Mar 1, 2027")
+    expect agency.family.open_tab("/").is_visible("1 adult · Arrival: Mar 1, 2027")
 
     tabs[1].click("Edit details")
     expect tabs[1].texts(css("option")) == ["Choose…", "cam", needs_one]
@@ -156,8 +156,9 @@ test "after any changes to the staff, each screen names a working caseworker or 
   play(() => {
     (agency, admin) = (Agency(), signed_in("admin"))
     _ = agency.confirmed(handover(5))
-    tabs = ["/", "/to-do", "/families/{agency.family_id}"].map(path => agency.sue.open_tab(path))
-    var id = copy agency.cam_id, name = "cam"
+    tabs =
+      ["/", "/to-do", "/families/{agency.family_id}"].map(path => agency.supervisor.open_tab(path))
+    var id = copy agency.caseworker_id, name = "cam"
     var is_disabled = false, is_promoted = false, is_withdrawn = false
     for number, change in changes {
       match change {
@@ -179,7 +180,7 @@ test "after any changes to the staff, each screen names a working caseworker or 
           )
         }
         :withdraw => {
-          if id == agency.cam_id { continue }
+          if id == agency.caseworker_id { continue }
           admin.send(Server.people.withdraw(id))
           is_withdrawn = true
         }

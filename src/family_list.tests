@@ -26,17 +26,19 @@ fn check_all_in_sight(office: BrowserTab) {
 
 test "what's free is in sight beside a bill and three badges, and a long name" {
   play(() => {
-    agency = Agency.for_bills()
+    agency = Agency.with_standard_list(allowance: 2_000)
     _ = agency.add_bill(terms_of("Rent", 700, "2027-02-20"))
     _ = agency.confirmed(handover(10))
     _ = agency.enter(handover(20))
-    office = agency.sue.open_tab("/")
+    office = agency.supervisor.open_tab("/")
     expect office.texts(css("td .badge")) == ["Overdue bill", "1 for you", "1 for the family"]
     expect office.texts(css("tr > :last-child")) == ["Free", "$460.00"]
     check_all_in_sight(office)
 
     dee_id = invited("dee", :caseworker).1
-    _ = agency.sue.send(Server.families.open(details_for("Abdulrahman Al-Hashimi Okonkwo", dee_id)))
+    _ = agency.supervisor.send(
+      Server.families.open(details_for("Abdulrahman Al-Hashimi Okonkwo", dee_id))
+    )
     signed_in("admin").send(Server.people.set_disabled(dee_id, true))
     office.reload()
     expect office.is_visible("Needs a caseworker") and office.is_visible("No sign-in yet")
@@ -48,7 +50,7 @@ test "every column is in sight with the longest names and the widest amounts, in
   word = each("W", "Wm Okonkwo")
   set_time_limit(2m)
   play(() => {
-    (agency, admin) = (Agency.for_bills(), signed_in("admin"))
+    (agency, admin) = (Agency.with_standard_list(allowance: 2_000), signed_in("admin"))
     _ = agency.add_bill(terms_of("Rent", 700, "2027-02-20"))
     _ = agency.confirmed(handover(10))
     _ = agency.enter(handover(20))
@@ -61,14 +63,15 @@ test "every column is in sight with the longest names and the widest amounts, in
       list_price: 300_000,
     }))
 
-    family_id =
-      admin.send(Server.families.open(details_for(name, agency.cam_id, allowance: 1_000_000)))
+    family_id = admin.send(
+      Server.families.open(details_for(name, agency.caseworker_id, allowance: 1_000_000))
+    )
     rich = Agency { ..agency, family_id }
     _ = rich.add_bill(terms_of("Rent", 300_000, "2027-02-20"))
     rich.give_to(id_of(admin, "dee"))
-    admin.send(Server.people.set_disabled(agency.cam_id, true))
+    admin.send(Server.people.set_disabled(agency.caseworker_id, true))
 
-    office = agency.sue.open_tab("/")
+    office = agency.supervisor.open_tab("/")
     for language in ["en", "es", "fr", "uk", "ar"] {
       office.visit("/?lang={language}")
       expect office.count(css("td", text: name)) == 2

@@ -15,21 +15,21 @@ test "a question that's asked in Spanish reaches the caseworker in English" {
   play(() => {
     agency = Agency()
     _ = agency.enter(agency.beds(3, :bought(270)))
-    home = agency.amal.open_tab("/")
+    home = agency.family.open_tab("/")
     home.click("Language: English")
     home.click("Español")
     home.click("Algo no está bien: Beds × 3")
     home.click("No recibimos esto.")
     home.click("Enviar la pregunta")
     expect home.texts(css(".about"))[0].contains("En la lista: Cama")
-    expect agency.cam.open_tab("/to-do").texts(css(".note p")) == ["We did not get this."]
+    expect agency.caseworker.open_tab("/to-do").texts(css(".note p")) == ["We did not get this."]
   })
 }
 
 test "an invitation's link still works after its reader chooses a language" {
   play(() => {
     (agency, since) = (Agency(), checkpoint())
-    agency.sue.send(Server.sign_ins.invite(agency.family_id, "Omar", "omar@example.com"))
+    agency.supervisor.send(Server.sign_ins.invite(agency.family_id, "Omar", "omar@example.com"))
     tab = open_tab("/reset#{mailed_code("omar", since)}")
     tab.click("Español")
     tab.type("Contraseña", "a-password")
@@ -48,7 +48,7 @@ test "a family can tick a line in each language" {
   play(() => {
     agency = Agency()
     id = agency.enter(agency.beds(3, :bought(270)))
-    agency.amal.open_tab("/?lang={language}").click("{yes}: Beds × 3")
+    agency.family.open_tab("/?lang={language}").click("{yes}: Beds × 3")
     expect agency.line(id).stage is :confirmed
   })
 }
@@ -67,8 +67,8 @@ test "a card's warning, and its request to wait, are in each language" {
   play(() => {
     agency = Agency()
     id = agency.enter(goods("Gift card", 1, :bought(1_000)))
-    for _ in 0..20 { attempt(agency, agency.amal, id, :question) }
-    home = agency.amal.open_tab("/?lang={language}")
+    for _ in 0..20 { attempt(agency, agency.family, id, :question) }
+    home = agency.family.open_tab("/?lang={language}")
     home.click(css("[role=tab]:nth-child(3)"))
     expect home.has_text(css(".line"), warning) and home.has_text(css(".line"), waiting)
   })
@@ -84,7 +84,7 @@ test "a bill, what's kept for it and what it's short by are in each language" {
   play(() => {
     agency = Agency()
     _ = agency.add_bill(rent())
-    home = agency.amal.open_tab("/?lang={language}")
+    home = agency.family.open_tab("/?lang={language}")
     home.click(bills)
     expect home.texts(css(".standing .badge")) == [Text(due)]
     expect home.has_text(css(".sum"), kept) and home.has_text(css(".short"), short)
@@ -101,7 +101,7 @@ test "a family can say that a bill was paid in each language" {
   play(() => {
     agency = Agency()
     id = agency.enter(payment(agency.add_bill(rent()), 300))
-    home = agency.amal.open_tab("/?lang={language}")
+    home = agency.family.open_tab("/?lang={language}")
     expect home.has_text(css(".line .about"), toward)
     home.click("{yes}: Rent")
     expect agency.line(id).stage is :confirmed
@@ -118,7 +118,7 @@ test "a family is asked about a payment, and can say that it wasn't paid, in eac
   play(() => {
     agency = Agency()
     id = agency.enter(payment(agency.add_bill(rent()), 300))
-    home = agency.amal.open_tab("/?lang={language}")
+    home = agency.family.open_tab("/?lang={language}")
     expect asked(home)[0].starts_with(heading) and home.texts(css(".line h3")) == ["Rent"]
     home.click(css(".answers button:last-child"))
     expect reasons(home).size == 3
@@ -144,10 +144,10 @@ test "both families read of a move in each language" {
   play(() => {
     (haddads, okafors) = two_families()
     _ = haddads.move(haddads.enter(haddads.beds(1, :donated)), okafors)
-    first = haddads.amal.open_tab("/?lang={language}")
+    first = haddads.family.open_tab("/?lang={language}")
     first.click(css("[role=tab]:nth-child(3)"))
     expect first.texts(css(".line .badge")) == [Text(badge)] and first.has_text(css(".note"), left)
-    second = okafors.amal.open_tab("/?lang={language}")
+    second = okafors.family.open_tab("/?lang={language}")
     second.click(css("summary"))
     expect second.has_text(css(".history"), came)
   })

@@ -164,7 +164,7 @@ test "the family's tick frees what was held back, and lets the supervisor accept
   play(() => {
     agency = Agency()
     id = agency.enter(agency.beds(3, :bought(270)))
-    (home, office) = (agency.amal.open_tab("/"), open_sheet(agency, :supervisor))
+    (home, office) = (agency.family.open_tab("/"), open_sheet(agency, :supervisor))
     office.click("All lines")
     expect shown_free(home) == "$370.00" and office.texts(css(".line button")) == ["Return"]
 
@@ -182,7 +182,7 @@ test "a question reaches the caseworker, whose correction goes back to the famil
   play(() => {
     agency = Agency()
     _ = agency.enter(agency.beds(3, :bought(270)))
-    home = agency.amal.open_tab("/")
+    home = agency.family.open_tab("/")
     home.click("Something is wrong: Beds × 3")
     home.click("We got a different number or amount.")
     home.type("Tell us more if you wish, in any language", "Only two came.")
@@ -234,7 +234,7 @@ test "a family questions an accepted line, which then needs a new tick and a new
   play(() => {
     agency = Agency.with_standard_list()
     id = agency.accepted(agency.beds(1, :bought(140)))
-    home = agency.amal.open_tab("/")
+    home = agency.family.open_tab("/")
     settled = "$1,325.00 | − $140.00 | − $0.00 | − $0.00 | $1,185.00 | − $670.00 | $515.00"
     expect shown_sum(home) == settled
 
@@ -244,15 +244,15 @@ test "a family questions an accepted line, which then needs a new tick and a new
     home.click("Send the question")
     expect shown_sum(home)
       == "$1,325.00 | − $0.00 | − $0.00 | − $140.00 | $1,185.00 | − $810.00 | $375.00"
-    expect agency.sue.send(Server.sheets.list())[0].questions == 1
-    expect agency.cam.open_tab("/to-do").texts(css(".note p"))
+    expect agency.supervisor.send(Server.sheets.list())[0].questions == 1
+    expect agency.caseworker.open_tab("/to-do").texts(css(".note p"))
       == ["It is broken or we cannot use it."]
-    expect attempt(agency, agency.sue, id, :accept) fails e and e.kind is :invalid
+    expect attempt(agency, agency.supervisor, id, :accept) fails e and e.kind is :invalid
 
-    attempt(agency, agency.cam, id, :reply)
-    expect attempt(agency, agency.sue, id, :accept) fails e and e.kind is :invalid
-    attempt(agency, agency.amal, id, :confirm)
-    attempt(agency, agency.sue, id, :accept)
+    attempt(agency, agency.caseworker, id, :reply)
+    expect attempt(agency, agency.supervisor, id, :accept) fails e and e.kind is :invalid
+    attempt(agency, agency.family, id, :confirm)
+    attempt(agency, agency.supervisor, id, :accept)
     home.reload()
     expect shown_sum(home) == settled
     expect agency.line(id).history.count(event => event.step is :accepted) == 2
@@ -263,7 +263,7 @@ test "a tick is stopped once if the amount changed while the family was looking 
   play(() => {
     agency = Agency()
     id = agency.enter(handover(50))
-    home = agency.amal.open_tab("/")
+    home = agency.family.open_tab("/")
     agency.correct(id, handover(500))
     expect becomes_true(15s, () => home.texts(css(".price")) == ["$500.00"])
 
@@ -282,16 +282,16 @@ test "a question and a return on one line are both shown, and the question is co
     agency = Agency()
     id = agency.enter(agency.beds(3, :bought(270)))
     if is_questioned_first {
-      agency.amal.send(Server.lines.question(agency.seen(id), not_received))
+      agency.family.send(Server.lines.question(agency.seen(id), not_received))
     }
 
-    agency.sue.send(Server.lines.send_back(agency.seen(id), "Add the receipt."))
+    agency.supervisor.send(Server.lines.send_back(agency.seen(id), "Add the receipt."))
     if not is_questioned_first {
-      agency.amal.send(Server.lines.question(agency.seen(id), not_received))
+      agency.family.send(Server.lines.question(agency.seen(id), not_received))
     }
 
-    notes = agency.cam.open_tab("/to-do").texts(css(".note p")).sorted()
-    questions = agency.sue.send(Server.sheets.list())[0].questions
+    notes = agency.caseworker.open_tab("/to-do").texts(css(".note p")).sorted()
+    questions = agency.supervisor.send(Server.sheets.list())[0].questions
     expect notes == ["Add the receipt.", "We did not get this."] and questions == 1
   })
 }
@@ -302,11 +302,11 @@ fn take_with_note(agency: Agency, id: Str, action: Action, number: Int) -> Text?
   match action {
     :question => {
       asked = Question { concern: :not_received, remark: Text(note) }
-      agency.amal.send(Server.lines.question(agency.seen(id), asked))
+      agency.family.send(Server.lines.question(agency.seen(id), asked))
       return "We did not get this. {note}"
     }
     :send_back => {
-      agency.sue.send(Server.lines.send_back(agency.seen(id), note))
+      agency.supervisor.send(Server.lines.send_back(agency.seen(id), note))
       return Text(note)
     }
     :correct => agency.correct(id, agency.beds(3, :bought(agency.line(id).entry.cost() + 1)))
@@ -338,7 +338,8 @@ test "after any steps, no question or return is out of sight until it's been dea
 
       wait(15s)  // The open sheet follows the change.
       expect desk.texts(css(".note p")).filter(it => it.contains("Note ")) == unanswered
-      expect agency.sue.send(Server.sheets.list())[0].questions == if is_asking { 1 } else { 0 }
+      expect agency.supervisor.send(Server.sheets.list())[0].questions
+        == if is_asking { 1 } else { 0 }
     }
   })
 }
@@ -351,12 +352,12 @@ test "when a family's buttons go after 20 questions, the card says why" {
   play(() => {
     agency = Agency()
     id = agency.enter(agency.beds(3, :bought(270)))
-    for _ in 0..20 { attempt(agency, agency.amal, id, :question) }
-    home = agency.amal.open_tab("/")
+    for _ in 0..20 { attempt(agency, agency.family, id, :question) }
+    home = agency.family.open_tab("/")
     home.click("All lines")
     expect home.count(css(".line button")) == 0 and home.is_visible(must_wait)
 
-    attempt(agency, agency.cam, id, :reply)
+    attempt(agency, agency.caseworker, id, :reply)
     expect becomes_true(15s, () => home.count(css(".line button")) == 2)
     expect not home.is_visible(must_wait)
   })

@@ -16,15 +16,15 @@ test "nothing is accepted until the family confirms it, and nobody can confirm f
     agency = Agency()
     for entry in [agency.beds(3, :bought(270)), agency.beds(1, :donated), handover(20)] {
       id = agency.enter(entry)
-      for staff in [copy agency.cam, copy agency.sue, signed_in("admin")] {
+      for staff in [copy agency.caseworker, copy agency.supervisor, signed_in("admin")] {
         expect attempt(agency, staff, id, :confirm) fails e
           and e.message == "Only the family can say what has reached them."
       }
 
-      expect attempt(agency, agency.sue, id, :accept) fails e
+      expect attempt(agency, agency.supervisor, id, :accept) fails e
         and e.message == "The family has to confirm this first."
-      attempt(agency, agency.amal, id, :confirm)
-      attempt(agency, agency.sue, id, :accept)
+      attempt(agency, agency.family, id, :confirm)
+      attempt(agency, agency.supervisor, id, :accept)
       expect agency.line(id).stage is :accepted
     }
   })
@@ -44,7 +44,7 @@ test "at each stage, the server refuses just the steps that a person isn't offer
   route = routes[each(0..7)]
   play(() => {
     agency = Agency()
-    for person in [copy agency.amal, copy agency.cam, copy agency.sue] {
+    for person in [copy agency.family, copy agency.caseworker, copy agency.supervisor] {
       for action in Action.all.filter(it => it is not :enter) {
         id = agency.enter(agency.beds(1, :bought(1)))
         for earlier in route {
@@ -66,8 +66,8 @@ test "another family and another caseworker can't take any step" {
     okoros = agency.add_outsiders()
     id = agency.enter(agency.beds(3, :bought(270)))
     for action in Action.all {
-      expect attempt(agency, okoros.amal, id, action) fails e and e.kind is :not_found
-      expect attempt(agency, okoros.cam, id, action) fails e and e.kind is :not_found
+      expect attempt(agency, okoros.family, id, action) fails e and e.kind is :not_found
+      expect attempt(agency, okoros.caseworker, id, action) fails e and e.kind is :not_found
     }
   })
 }
@@ -76,10 +76,10 @@ test "a caseworker who is promoted can't accept what they entered" {
   play(() => {
     agency = Agency()
     id = agency.confirmed(agency.beds(3, :bought(270)))
-    set_role(agency.cam_id, :supervisor)
-    expect attempt(agency, agency.cam, id, :accept) fails e
+    set_role(agency.caseworker_id, :supervisor)
+    expect attempt(agency, agency.caseworker, id, :accept) fails e
       and e.message.starts_with("You wrote this line")
-    attempt(agency, agency.sue, id, :accept)
+    attempt(agency, agency.supervisor, id, :accept)
   })
 }
 
@@ -104,7 +104,7 @@ test "only what's free is handed over, and a donation frees nothing until it's c
     expect agency.enter(handover(640.01)) fails e
       and e.message == "That's more than the $640.00 that's free to hand over."
     expect agency.correct(beds, handover(640.01)) fails e and e.kind is :invalid
-    attempt(agency, agency.amal, beds, :confirm)
+    attempt(agency, agency.family, beds, :confirm)
     _ = agency.enter(handover(940))
     expect agency.sheet().figures.held_back == 60 and agency.sheet().figures.free == 0
   })
@@ -115,7 +115,7 @@ test "a handover can be corrected downward after an essential turns out to be mi
     agency = Agency()
     beds = agency.confirmed(agency.beds(3, :donated))
     cash = agency.enter(handover(940))
-    attempt(agency, agency.amal, beds, :question)
+    attempt(agency, agency.family, beds, :question)
     agency.correct(cash, handover(900))
     expect agency.correct(cash, handover(901)) fails e and e.kind is :invalid
     expect agency.sheet().figures.held_back == 100
@@ -140,11 +140,12 @@ test "a line can be dated in the past but not the future, and has to name a real
 test "an allowance can be corrected until the first line is entered" {
   play(() => {
     agency = Agency()
-    (first, second) = (agency.sheet().details, details_for("Haddad", agency.cam_id, 1_100))
-    _ = agency.sue.send(Server.families.update(agency.family_id, Edit.of(first, second)))
+    (first, second) = (agency.sheet().details, details_for("Haddad", agency.caseworker_id, 1_100))
+    _ = agency.supervisor.send(Server.families.update(agency.family_id, Edit.of(first, second)))
     _ = agency.enter(agency.beds(1, :donated))
-    expect agency.sue.send(Server.families.update(agency.family_id, Edit.of(second, first))) fails e
-      and e.message == "The allowance is fixed, now that the sheet has a line."
+    expect agency.supervisor.send(
+      Server.families.update(agency.family_id, Edit.of(second, first))
+    ) fails e and e.message == "The allowance is fixed, now that the sheet has a line."
   })
 }
 
@@ -152,8 +153,8 @@ test "a family that questions a line over and over is stopped" {
   play(() => {
     agency = Agency()
     id = agency.enter(agency.beds(3, :bought(270)))
-    for _ in 0..20 { attempt(agency, agency.amal, id, :question) }
-    expect attempt(agency, agency.amal, id, :question) fails e and e.kind is :invalid
+    for _ in 0..20 { attempt(agency, agency.family, id, :question) }
+    expect attempt(agency, agency.family, id, :question) fails e and e.kind is :invalid
   })
 }
 
@@ -165,7 +166,7 @@ test "a tick for a line that has since been corrected isn't saved" {
     id = agency.enter(agency.beds(3, :bought(270)))
     seen = agency.seen(id)
     agency.correct(id, agency.beds(3, :bought(720)))
-    expect agency.amal.send(Server.lines.confirm(seen)) fails e and e.code == "changed_elsewhere"
+    expect agency.family.send(Server.lines.confirm(seen)) fails e and e.code == "changed_elsewhere"
     expect agency.line(id).stage is :waiting
   })
 }
@@ -175,8 +176,8 @@ test "a late tick doesn't overrule a relative's question" {
     agency = Agency()
     id = agency.enter(agency.beds(3, :bought(270)))
     seen = agency.seen(id)
-    attempt(agency, family_member(agency.sue, agency.family_id, "omar"), id, :question)
-    expect agency.amal.send(Server.lines.confirm(seen)) fails e and e.code == "changed_elsewhere"
+    attempt(agency, family_member(agency.supervisor, agency.family_id, "omar"), id, :question)
+    expect agency.family.send(Server.lines.confirm(seen)) fails e and e.code == "changed_elsewhere"
   })
 }
 
@@ -188,7 +189,7 @@ test "a late correction doesn't clear a question or a return that the caseworker
     correcting = Server.lines.correct(agency.seen(id), Edit.of(first, second))
     action: Action = each(:question, :send_back)
     attempt(agency, agency.acting_as(access.part_for(action)), id, action)
-    expect agency.cam.send(correcting) fails e and e.code == "changed_elsewhere"
+    expect agency.caseworker.send(correcting) fails e and e.code == "changed_elsewhere"
   })
 }
 
@@ -198,7 +199,7 @@ test "of four handovers that are sent at once, only those that fit are saved" (d
     handing_over = Server.lines.enter(agency.family_id, handover(300))
     replies = simulate(only: [], () => tasks.map_index(4, i => {
       wait(1ms * delays[i])
-      agency.cam.post_call(handing_over)
+      agency.caseworker.post_call(handing_over)
     }))
 
     expect replies.count(it => it.status() == 200) == 2 and agency.sheet().figures.free == 40
@@ -213,8 +214,8 @@ test "if a line is questioned as it's being accepted, just one of those is saved
     id = agency.confirmed(agency.beds(3, :bought(270)))
     seen = agency.seen(id)
     both = [
-      (copy agency.sue, Server.lines.accept(seen)),
-      (copy agency.amal, Server.lines.question(seen, not_received)),
+      (copy agency.supervisor, Server.lines.accept(seen)),
+      (copy agency.family, Server.lines.question(seen, not_received)),
     ]
     are_saved = simulate(only: [], () => {
       tasks.map_index(2, i => {
@@ -231,7 +232,7 @@ test "if a line is questioned as it's being accepted, just one of those is saved
 test "a purchase is charged once, even if the server crashes or its disk fails" {
   play(() => {
     agency = Agency()
-    same_call = agency.cam.with_header("idempotency-key", "beds")
+    same_call = agency.caseworker.with_header("idempotency-key", "beds")
     entering = Server.lines.enter(agency.family_id, agency.beds(3, :bought(270)))
     _ = simulate(() => same_call.post_call(entering))
     _ = same_call.send(entering)
@@ -243,9 +244,9 @@ test "a sheet is the same after a restart" {
   play(() => {
     agency = Agency()
     _ = (agency.accepted(agency.beds(2, :bought(170))), agency.confirmed(handover(50)))
-    before = agency.amal.send(Server.sheets.own())
+    before = agency.family.send(Server.sheets.own())
     kill()
     start([])
-    expect agency.amal.send(Server.sheets.own()) == before and before?.figures.free == 620
+    expect agency.family.send(Server.sheets.own()) == before and before?.figures.free == 620
   })
 }

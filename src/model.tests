@@ -207,7 +207,7 @@ fn Model.shown(self) -> Shown {
 }
 
 fn shown_by(agency: Agency) -> Shown {
-  sheet = agency.amal.send(Server.sheets.get(agency.family_id))
+  sheet = agency.family.send(Server.sheets.get(agency.family_id))
   sums = sheet.figures
   Shown {
     money: [
@@ -262,14 +262,14 @@ fn send_step(agency: Agency, screen: ShownSheet, line: ShownLine, deed: Deed) {
   match deed {
     :correct(item) => {
       change = Edit.of(line.entry, entry_for(agency, screen, item))
-      _ = agency.cam.send(Server.lines.correct(seen, change))
+      _ = agency.caseworker.send(Server.lines.correct(seen, change))
     }
-    :reply => agency.cam.send(Server.lines.reply(seen, "It came today."))
-    :withdraw => agency.cam.send(Server.lines.withdraw(seen, "A slip"))
-    :confirm => agency.amal.send(Server.lines.confirm(seen))
-    :question => agency.amal.send(Server.lines.question(seen, not_received))
-    :accept => agency.sue.send(Server.lines.accept(seen))
-    :send_back => agency.sue.send(Server.lines.send_back(seen, "Why?"))
+    :reply => agency.caseworker.send(Server.lines.reply(seen, "It came today."))
+    :withdraw => agency.caseworker.send(Server.lines.withdraw(seen, "A slip"))
+    :confirm => agency.family.send(Server.lines.confirm(seen))
+    :question => agency.family.send(Server.lines.question(seen, not_received))
+    :accept => agency.supervisor.send(Server.lines.accept(seen))
+    :send_back => agency.supervisor.send(Server.lines.send_back(seen, "Why?"))
   }
 }
 
@@ -278,7 +278,9 @@ fn send_step(agency: Agency, screen: ShownSheet, line: ShownLine, deed: Deed) {
 // A generated amount would seldom be at a limit, so these are worked out from the model.
 type Price = small | large | all_free | over_free | all_remaining | over_remaining
 type Verb = enter | correct | reply | withdraw | confirm | question | accept | send_back
-data Move { verb: Verb, line: u8, kind: Kind, price: Price }
+
+// What someone sets out to do, which `call_for` turns into a call on the sheet as it then is.
+data Plan { verb: Verb, line: u8, kind: Kind, price: Price }
 
 fn Model.price_of(self, price: Price) -> Money {
   match price {
@@ -291,11 +293,11 @@ fn Model.price_of(self, price: Price) -> Money {
   }
 }
 
-fn Model.call_for(self, move: Move) -> Call {
-  is_donated = move.kind is :donated_beds | :donated_table
-  item = Item { kind: move.kind, cost: if is_donated { 0 } else { @price_of(move.price) } }
-  at = Int(move.line) % @rows.size
-  :step(at, @rows[at].steps.size, match move.verb {
+fn Model.call_for(self, plan: Plan) -> Call {
+  is_donated = plan.kind is :donated_beds | :donated_table
+  item = Item { kind: plan.kind, cost: if is_donated { 0 } else { @price_of(plan.price) } }
+  at = Int(plan.line) % @rows.size
+  :step(at, @rows[at].steps.size, match plan.verb {
     :enter => return :enter(item)
     :correct => :correct(item)
     :reply => :reply
@@ -328,12 +330,12 @@ fn start_both(agency: Agency) -> Model {
   }
 }
 
-test "the server saves just the calls that the model allows" (moves: [Move; 32]) with scenarios {
+test "the server saves just the calls that the model allows" (plans: [Plan; 32]) with scenarios {
   set_time_limit(2m)
   play(() => {
     agency = Agency()
     var model = start_both(agency)
-    for move in moves { call_both(agency, edit model, model.call_for(move)) }
+    for plan in plans { call_both(agency, edit model, model.call_for(plan)) }
   })
 }
 
@@ -353,7 +355,7 @@ test "the model also agrees when one side goes on and on, and the other then ans
     var model = start_both(agency)
     for verb in List.filled(12, [first, second]).flat_map(it => copy it) + [answer, first] {
       price: Price = if model.rows[2].item.cost == 300 { :small } else { :large }
-      call_both(agency, edit model, model.call_for(Move { verb, line: 2, kind: :rent, price }))
+      call_both(agency, edit model, model.call_for(Plan { verb, line: 2, kind: :rent, price }))
     }
 
     expect 21 <= model.rows[2].steps.size <= 24
@@ -362,17 +364,17 @@ test "the model also agrees when one side goes on and on, and the other then ans
 
 // ## With bills
 
-// A twist replaces a move, or sends whatever it writes toward a bill.
+// A twist replaces a plan, or sends whatever it writes toward a bill.
 type Twist = plain | add_bill | cancel_bill | pay | pay_unpaid
-data BillMove { move: Move, twist: Twist, bill: u8 }
+data BillPlan { plan: Plan, twist: Twist, bill: u8 }
 
-fn Model.call_with_bills(self, next: BillMove) -> Call {
-  (call, at) = (@call_for(next.move), Int(next.bill) % @bills.size)
+fn Model.call_with_bills(self, next: BillPlan) -> Call {
+  (call, at) = (@call_for(next.plan), Int(next.bill) % @bills.size)
   cost: Money = match next.twist {
     :plain => return call
-    :add_bill => return :add_bill(if next.move.price is :large { 300 } else { 45.67 })
+    :add_bill => return :add_bill(if next.plan.price is :large { 300 } else { 45.67 })
     :cancel_bill => return :cancel_bill(at)
-    :pay => @price_of(next.move.price)
+    :pay => @price_of(next.plan.price)
     :pay_unpaid => max(@unpaid_on(at), 0.01)
   }
 
@@ -397,13 +399,13 @@ fn start_with_bills(agency: Agency) -> Model {
   model
 }
 
-test "the server agrees with the model on a sheet that has bills" (moves: [BillMove; 32])
+test "the server agrees with the model on a sheet that has bills" (plans: [BillPlan; 32])
     with scenarios {
   set_time_limit(2m)
   play(() => {
     agency = Agency()
     var model = start_with_bills(agency)
-    for move in moves { call_both(agency, edit model, model.call_with_bills(move)) }
+    for plan in plans { call_both(agency, edit model, model.call_with_bills(plan)) }
   })
 }
 
@@ -433,17 +435,17 @@ fn move_both(from: Agency, edit model: Model, at: Int, to: Agency, edit other: M
 
 // Each turn may change to the other sheet first.
 type Errand = as_usual | move_any | move_newest
-data Turn { changes_sheet: Bool, errand: Errand, next: BillMove }
+data Turn { changes_sheet: Bool, errand: Errand, next: BillPlan }
 
 test "the server agrees with the model as lines are moved between two sheets" (turns: [Turn; 24])
     with scenarios {
   set_time_limit(2m)
   play(() => {
-    var here = Agency(), there = here.okafors()
+    var here = Agency(), there = here.add_okafors()
     var model = start_with_bills(here), other = start_with_bills(there)
     for turn in turns {
       if turn.changes_sheet { (here, model, there, other) = (there, other, here, model) }
-      (newest, chosen) = (model.rows.size - 1, Int(turn.next.move.line) % model.rows.size)
+      (newest, chosen) = (model.rows.size - 1, Int(turn.next.plan.line) % model.rows.size)
       match turn.errand {
         :as_usual => call_both(here, edit model, model.call_with_bills(turn.next))
         :move_any => move_both(here, edit model, chosen, there, edit other)
@@ -456,7 +458,7 @@ test "the server agrees with the model as lines are moved between two sheets" (t
 test "the model also agrees when a line is moved back and forth, on and on" with scenarios {
   set_time_limit(2m)
   play(() => {
-    var here = Agency(), there = here.okafors()
+    var here = Agency(), there = here.add_okafors()
     var model = start_both(here), other = start_both(there)
     call_both(here, edit model, :enter(Item { kind: :rent, cost: 10 }))
     for _ in 0..22 {
@@ -497,19 +499,19 @@ fn race(agency: Agency, model: Model, racing: [Call], delays: [Delay]) {
 }
 
 test "calls at the same time end as if they had come one by one" (
-  moves: [Move; 5],
+  plans: [Plan; 5],
   delays: [Delay; 5],
 ) with scenarios {
   set_time_limit(2m)
   play(() => {
     agency = Agency()
     model = start_both(agency)
-    race(agency, model, moves.map(move => model.call_for(move)), delays)
+    race(agency, model, plans.map(plan => model.call_for(plan)), delays)
   })
 }
 
 test "bills, payments and handovers at the same time end as if they had come one by one" (
-  moves: [BillMove; 4],
+  plans: [BillPlan; 4],
   delays: [Delay; 5],
 ) with scenarios {
   set_time_limit(2m)
@@ -517,6 +519,6 @@ test "bills, payments and handovers at the same time end as if they had come one
     agency = Agency()
     model = start_with_bills(agency)
     all_free: Call = :enter(Item { kind: :cash, cost: model.free() })
-    race(agency, model, moves.map(move => model.call_with_bills(move)) + [all_free], delays)
+    race(agency, model, plans.map(plan => model.call_with_bills(plan)) + [all_free], delays)
   })
 }

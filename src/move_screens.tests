@@ -12,7 +12,7 @@ import ./helpers/screens { open_lines, shown_free }
 
 with scenarios, test_tabs
 
-fn free_at_home(agency: Agency) -> Text { shown_free(agency.amal.open_tab("/")) }
+fn free_at_home(agency: Agency) -> Text { shown_free(agency.family.open_tab("/")) }
 
 fn pick_the_okafors(desk: BrowserTab) {
   desk.click("Move Money handed over")
@@ -38,21 +38,21 @@ test "a caseworker picks another of their own families, and the line goes there"
     expect desk.count(css("dialog")) == 0 and desk.count(css(".line button")) == 0
     expect desk.texts(css(".line .badge")) == ["Moved to another sheet"]
     expect free_at_home(haddads) == "$1,190.00" and free_at_home(okafors) == "$940.00"
-    expect okafors.amal.open_tab("/").is_visible("Yes, we got it: Money handed over")
-    expect haddads.amal.open_tab("/families/{haddads.family_id}/statement")
+    expect okafors.family.open_tab("/").is_visible("Yes, we got it: Money handed over")
+    expect haddads.family.open_tab("/families/{haddads.family_id}/statement")
       .is_visible("Nothing has been entered yet.")
   })
 }
 
 test "only a caseworker who has another family has the button, on a line that they could withdraw" {
   play(() => {
-    haddads = Agency.for_bills()
+    haddads = Agency.with_standard_list(allowance: 2_000)
     _ = haddads.open_for_okoros(invited("dee", :caseworker).1)
     id = haddads.enter(handover(250))
     desk = open_lines(haddads, :caseworker)
     expect desk.texts(css(".line button")) == ["Correct", "Add receipt", "Withdraw"]
 
-    _ = haddads.okafors()
+    _ = haddads.add_okafors()
     expect becomes_true(15s, () => desk.is_visible("Move Money handed over"))
     expect not open_lines(haddads, each(:family, :supervisor)).is_visible("Move Money handed over")
     take_steps(haddads, id, [:confirm])
@@ -64,7 +64,7 @@ test "a questioned line is moved from the to-do list, and leaves it" {
   play(() => {
     (haddads, okafors) = two_families()
     take_steps(haddads, haddads.enter(handover(250)), [:question])
-    desk = haddads.cam.open_tab("/to-do")
+    desk = haddads.caseworker.open_tab("/to-do")
     pick_the_okafors(desk)
     desk.click("Move the line")
     expect desk.is_visible("Nothing is waiting for you.") and free_at_home(okafors) == "$940.00"
@@ -99,7 +99,7 @@ test "a line is moved once, by a double click and whatever the network does" {
 test "a school bag that's moved to a family with no children can still be corrected" {
   play(() => {
     (haddads, okafors) = two_families()
-    bag_id = listed(haddads.sue, "School bag").id
+    bag_id = listed(haddads.supervisor, "School bag").id
     moved = haddads.move(haddads.enter(goods("Bag", 1, :bought(25), bag_id)), okafors)
     desk = open_lines(okafors, :caseworker)
     desk.click("Correct Bag × 1")
@@ -114,9 +114,9 @@ test "a school bag that's moved to a family with no children can still be correc
 
 // The Haddads question a sofa, and two hours later it's moved. Returns its id for the Okafors.
 fn move_a_sofa(haddads: Agency, okafors: Agency) -> Text {
-  id = haddads.enter(goods("Sofa", 1, :donated, listed(haddads.sue, "Sofa").id))
+  id = haddads.enter(goods("Sofa", 1, :donated, listed(haddads.supervisor, "Sofa").id))
   asked = Question { concern: :not_received, remark: "We were at the clinic." }
-  haddads.amal.send(Server.lines.question(haddads.seen(id), asked))
+  haddads.family.send(Server.lines.question(haddads.seen(id), asked))
   wait(2h)
   haddads.move(id, okafors)
 }
@@ -188,8 +188,8 @@ test "each family reads who moved a line, and nothing of the other family" {
     expect second.texts(css(".history b"))
       == ["Moved here from another family's sheet by cam", "Question from ada"]
 
-    expect not is_sent_any(haddads.amal, haddads, ["Okafor", "ada@", okafors.family_id, moved])
-    expect not is_sent_any(okafors.amal, okafors, ["Haddad", "amal", "clinic", haddads.family_id])
+    expect not is_sent_any(haddads.family, haddads, ["Okafor", "ada@", okafors.family_id, moved])
+    expect not is_sent_any(okafors.family, okafors, ["Haddad", "amal", "clinic", haddads.family_id])
   })
 }
 
@@ -197,9 +197,9 @@ test "a caseworker is only told of the other family while that's theirs too" {
   play(() => {
     ((haddads, okafors), (dee, dee_id)) = (two_families(), invited("dee", :caseworker))
     _ = move_a_sofa(haddads, okafors)
-    expect is_sent_any(haddads.cam, haddads, ["Okafor"])
+    expect is_sent_any(haddads.caseworker, haddads, ["Okafor"])
     okafors.give_to(dee_id)
-    expect not is_sent_any(haddads.cam, haddads, ["Okafor", okafors.family_id])
+    expect not is_sent_any(haddads.caseworker, haddads, ["Okafor", okafors.family_id])
     expect not is_sent_any(dee, okafors, ["Haddad", "amal", "clinic", haddads.family_id])
   })
 }

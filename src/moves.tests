@@ -20,11 +20,11 @@ import ./helpers/samples { Delay, day, goods, handover, payment, rent }
 with scenarios
 
 fn to_answer(agency: Agency) -> Int {
-  agency.amal.send(Server.sheets.get(agency.family_id)).lines.count(line => line.is_my_turn)
+  agency.family.send(Server.sheets.get(agency.family_id)).lines.count(line => line.is_my_turn)
 }
 
 fn receipt(agency: Agency, id: Str) -> scenarios.Reply {
-  agency.amal.get("/receipts/{agency.family_id}/{id}")
+  agency.family.get("/receipts/{agency.family_id}/{id}")
 }
 
 test "a bed is moved with its shop, date and receipt, and is then the other family's to answer" {
@@ -39,7 +39,7 @@ test "a bed is moved with its shop, date and receipt, and is then the other fami
     })
 
     id = haddads.enter(bed)
-    haddads.cam.send(attaching(haddads.family_id, id))
+    haddads.caseworker.send(attaching(haddads.family_id, id))
     expect haddads.totals() == Totals { being_checked: 150, held_back: 810, free: 1_040 }
 
     moved = haddads.move(id, okafors)
@@ -48,8 +48,8 @@ test "a bed is moved with its shop, date and receipt, and is then the other fami
       and to_answer(okafors) == 1
     expect okafors.line(moved).entry == bed and receipt(okafors, moved).contains("Three beds")
 
-    attempt(okafors, okafors.amal, moved, :confirm)
-    attempt(okafors, okafors.sue, moved, :accept)
+    attempt(okafors, okafors.family, moved, :confirm)
+    attempt(okafors, okafors.supervisor, moved, :accept)
     expect okafors.totals() == Totals { spent: 150, held_back: 670, free: 1_180 }
   })
 }
@@ -87,7 +87,7 @@ test "a payment arrives as a purchase toward no bill, and its bill is due again"
 test "a crib is off the list for a family whose list doesn't have one" {
   play(() => {
     (haddads, okafors) = two_families()
-    sue = haddads.sue
+    sue = haddads.supervisor
     crib =
       sue.send(Server.essentials.add(Essential { name: "Crib", basis: :home, list_price: 100 }))
     newer = Seen.of(sue.send(Server.essentials.list()))
@@ -96,7 +96,7 @@ test "a crib is off the list for a family whose list doesn't have one" {
     moved = haddads.move(haddads.enter(goods("Crib", 1, :bought(90), crib)), okafors)
     expect haddads.totals() == Totals { held_back: 910, free: 1_090 }
     expect okafors.line(moved).entry == goods("Crib", 1, :bought(90))
-    attempt(okafors, okafors.amal, moved, :confirm)
+    attempt(okafors, okafors.family, moved, :confirm)
     expect okafors.totals() == Totals { being_checked: 90, held_back: 810, free: 1_100 }
   })
 }
@@ -111,7 +111,7 @@ test "a line that was questioned or returned waits for nobody where it was, and 
     moved = haddads.move(id, okafors)
     expect haddads.totals() == Totals { held_back: 810, free: 1_190 }
       and okafors.line(moved).stage is :waiting
-    for person in [copy haddads.amal, copy haddads.cam, copy haddads.sue] {
+    for person in [copy haddads.family, copy haddads.caseworker, copy haddads.supervisor] {
       summary = person.send(Server.sheets.list())[0]
       expect (summary.lines_for_me, summary.lines_for_family, summary.questions) == (0, 0, 0)
     }
@@ -122,15 +122,15 @@ test "a receipt that's replaced after a move is the new family's alone" {
   play(() => {
     (haddads, okafors) = two_families()
     id = haddads.enter(haddads.beds(1, :bought(150)))
-    haddads.cam.send(attaching(haddads.family_id, id))
+    haddads.caseworker.send(attaching(haddads.family_id, id))
     moved = haddads.move(id, okafors)
-    okafors.cam.send(attaching(okafors.family_id, moved, "%PDF-1.4 One bed"))
+    okafors.caseworker.send(attaching(okafors.family_id, moved, "%PDF-1.4 One bed"))
     wait(48h)
     kill()
     start([])
     expect receipt(haddads, id).contains("Three beds")
       and receipt(okafors, moved).contains("One bed")
-    expect haddads.amal.get("/receipts/{okafors.family_id}/{moved}").status() == 404
+    expect haddads.family.get("/receipts/{okafors.family_id}/{moved}").status() == 404
   })
 }
 
@@ -141,21 +141,21 @@ test "only the caseworker moves a line, and only to another of their own familie
     ((haddads, okafors), (dee, dee_id)) = (two_families(), invited("dee", :caseworker))
     okoro = haddads.open_for_okoros(dee_id)
     seen = haddads.seen(haddads.enter(handover(200)))
-    before = (haddads.sheet(), haddads.sue.send(Server.sheets.list()))
-    for person in [copy haddads.amal, copy haddads.sue, signed_in("admin")] {
+    before = (haddads.sheet(), haddads.supervisor.send(Server.sheets.list()))
+    for person in [copy haddads.family, copy haddads.supervisor, signed_in("admin")] {
       expect person.send(Server.lines.move(seen, okafors.family_id)) fails e
         and e.kind is :forbidden
     }
 
     expect dee.send(Server.lines.move(seen, okoro)) fails e and e.kind is :not_found
-    expect haddads.cam.send(Server.lines.move(seen, haddads.family_id)) fails e
+    expect haddads.caseworker.send(Server.lines.move(seen, haddads.family_id)) fails e
       and e.kind is :invalid
     for family_id in [okoro, "nobody"] {
-      expect haddads.cam.send(Server.lines.move(seen, family_id)) fails e
+      expect haddads.caseworker.send(Server.lines.move(seen, family_id)) fails e
         and e.message == "That isn't one of your sheets."
     }
 
-    expect (haddads.sheet(), haddads.sue.send(Server.sheets.list())) == before
+    expect (haddads.sheet(), haddads.supervisor.send(Server.sheets.list())) == before
   })
 }
 
@@ -178,13 +178,13 @@ test "a move from a screen that doesn't show a question, or an earlier move, is 
     id = haddads.enter(handover(200))
     unaware = Server.lines.move(haddads.seen(id), okafors.family_id)
     take_steps(haddads, id, [:question])
-    expect haddads.cam.send(unaware) fails e and e.code == "changed_elsewhere"
+    expect haddads.caseworker.send(unaware) fails e and e.code == "changed_elsewhere"
 
     moving = Server.lines.move(haddads.seen(id), okafors.family_id)
-    moved = haddads.cam.send(moving)
+    moved = haddads.caseworker.send(moving)
     if each(true, false) { _ = okafors.move(moved, haddads) }
     before = (haddads.sheet(), okafors.sheet())
-    expect haddads.cam.send(moving) fails e
+    expect haddads.caseworker.send(moving) fails e
       and e.message == "This line has been moved to another sheet."
     expect (haddads.sheet(), okafors.sheet()) == before
   })
@@ -218,25 +218,25 @@ test "nobody accepts a line that they entered or moved, however far it has been 
   play(() => {
     ((haddads, okafors), admin) = (two_families(), signed_in("admin"))
     var id = haddads.enter(handover(200))
-    var writers: List<(TestClient, Text)> = [(copy haddads.cam, copy haddads.cam_id)]
+    var writers: List<(TestClient, Text)> = [(copy haddads.caseworker, copy haddads.caseworker_id)]
     for (name, from, to) in [
       ("dee", copy haddads, copy okafors),
       ("eve", copy okafors, copy haddads),
     ] {
       (caseworker, caseworker_id) = invited(name, :caseworker)
       for family in [copy haddads, copy okafors] { family.give_to(caseworker_id) }
-      id = Agency { ..from, cam: caseworker }.move(id, to)
+      id = Agency { ..from, caseworker }.move(id, to)
       writers.push((caseworker, caseworker_id))
     }
 
-    attempt(haddads, haddads.amal, id, :confirm)
+    attempt(haddads, haddads.family, id, :confirm)
     for (writer, writer_id) in writers {
       admin.send(Server.people.set_role(writer_id, :supervisor))
       expect attempt(haddads, writer, id, :accept) fails e
         and e.message.starts_with("You wrote this line")
     }
 
-    attempt(haddads, haddads.sue, id, :accept)
+    attempt(haddads, haddads.supervisor, id, :accept)
   })
 }
 
@@ -262,7 +262,7 @@ test "moving a line back and forth counts toward the limit on steps in a row" {
 // ## Whole or not at all
 
 fn being_checked(agency: Agency) -> List<Money> {
-  agency.sue.send(Server.sheets.list()).map(summary => summary.figures.being_checked)
+  agency.supervisor.send(Server.sheets.list()).map(summary => summary.figures.being_checked)
 }
 
 test "of three moves and a tick that are sent at once, just one is saved" (delays: [Delay; 4]) {
@@ -274,10 +274,10 @@ test "of three moves and a tick that are sent at once, just one is saved" (delay
     saved = simulate(only: [], () => tasks.map_index(4, i => {
       wait(1ms * delays[i])
       if i == 3 {
-        return haddads.amal.post_call(Server.lines.confirm(seen)).status() == 200
+        return haddads.family.post_call(Server.lines.confirm(seen)).status() == 200
       }
 
-      haddads.cam.post_call(Server.lines.move(seen, targets[i])).status() == 200
+      haddads.caseworker.post_call(Server.lines.move(seen, targets[i])).status() == 200
     }))
 
     expect saved.count(it => it) == 1
@@ -290,8 +290,8 @@ test "a line counts on just one sheet, even if the server crashes or its disk fa
   set_time_limit(2m)
   play(() => {
     (haddads, okafors) = two_families()
-    _ = haddads.cam.send(Server.lines.enter(haddads.open_another("Melnyk"), handover(7)))
-    same_call = haddads.cam.with_header("idempotency-key", "move")
+    _ = haddads.caseworker.send(Server.lines.enter(haddads.open_another("Melnyk"), handover(7)))
+    same_call = haddads.caseworker.with_header("idempotency-key", "move")
     moving = Server.lines.move(haddads.seen(haddads.enter(handover(200))), okafors.family_id)
     _ = simulate(() => same_call.post_call(moving))
     expect being_checked(haddads) is [200, 0, 7] | [0, 200, 7]

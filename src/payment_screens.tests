@@ -23,7 +23,7 @@ fn line_id(agency: Agency, at: Int) -> Text { agency.sheet().lines[at].version.i
 
 test "the rent is paid in two parts, and what's free never moves" {
   play(() => {
-    agency = Agency.for_bills()
+    agency = Agency.with_standard_list(allowance: 2_000)
     _ = agency.add_bill(rent())
     desk = open_bills(agency, :caseworker)
     desk.click(pay_the_rent)
@@ -38,27 +38,27 @@ test "the rent is paid in two parts, and what's free never moves" {
     expect desk.count(css("dialog")) == 0 and not desk.is_visible(pay_the_rent)
     expect outline(agency) == "$0.00 | $700.00 | $0.00 | $490.00 | Being checked | Unpaid: $0.00"
 
-    home = agency.amal.open_tab("/")
+    home = agency.family.open_tab("/")
     expect home.texts(css(".line .about"))
       == List.filled(2, Text("Mar 1, 2027 · For the bill: Rent, due Apr 1, 2027"))
     expect home.texts(css(".line:first-child .answers button"))
       == ["Yes, it was paid", "Something is wrong"]
     for at in 0..2 {
       home.click(css(".line:nth-child({at + 1}) .answers .primary"))
-      attempt(agency, agency.sue, line_id(agency, at), :accept)
+      attempt(agency, agency.supervisor, line_id(agency, at), :accept)
     }
 
     expect outline(agency) == "$700.00 | $0.00 | $0.00 | $490.00 | Paid | Unpaid: $0.00"
-    attempt(agency, agency.amal, line_id(agency, 1), :question)
+    attempt(agency, agency.family, line_id(agency, 1), :question)
     expect outline(agency) == "$300.00 | $400.00 | $0.00 | $490.00 | Questioned | Unpaid: $0.00"
-    attempt(agency, agency.cam, line_id(agency, 1), :withdraw)
+    attempt(agency, agency.caseworker, line_id(agency, 1), :withdraw)
     expect outline(agency) == "$300.00 | $0.00 | $400.00 | $490.00 | Due | Unpaid: $400.00"
   })
 }
 
 test "an overpayment is moved to another bill, and stays when that's cancelled" {
   play(() => {
-    agency = Agency.for_bills()
+    agency = Agency.with_standard_list(allowance: 2_000)
     rent_id = agency.add_bill(rent())
     _ = agency.add_bill(terms_of("Electricity", 100, "2027-03-20"))
     desk = open_bills(agency, :caseworker)
@@ -84,14 +84,14 @@ test "an overpayment is moved to another bill, and stays when that's cancelled" 
     agency.cancel_bill(rent_id)
     expect outline(agency)
       == "$0.00 | $130.00 | $100.00 | $960.00 | Due | Unpaid: $100.00 | Cancelled | Unpaid: $0.00"
-    attempt(agency, agency.amal, line_id(agency, 0), :confirm)
-    attempt(agency, agency.sue, line_id(agency, 0), :accept)
+    attempt(agency, agency.family, line_id(agency, 0), :confirm)
+    attempt(agency, agency.supervisor, line_id(agency, 0), :accept)
   })
 }
 
 test "a payment may use the money for essentials, but no more than remains" {
   play(() => {
-    agency = Agency.for_bills()
+    agency = Agency.with_standard_list(allowance: 2_000)
     _ = agency.add_bill(rent(1_500))
     desk = open_bills(agency, :caseworker)
     expect split(desk) == "− $810.00 | − $1,190.00 | $0.00"
@@ -113,7 +113,7 @@ test "a payment may use the money for essentials, but no more than remains" {
 
 test "the form keeps a bill apart from an essential and from a donation" {
   play(() => {
-    agency = Agency.for_bills()
+    agency = Agency.with_standard_list(allowance: 2_000)
     id = agency.add_bill(rent())
     desk = open_bills(agency, :caseworker)
     desk.click("Add an item")
@@ -138,7 +138,7 @@ fn bill_options(desk: BrowserTab) -> List<Text> {
 
 test "a cancelled bill is only offered to a payment that it already has" {
   play(() => {
-    agency = Agency.for_bills()
+    agency = Agency.with_standard_list(allowance: 2_000)
     id = agency.add_bill(rent())
     _ = agency.enter(payment(id, 100))
     agency.cancel_bill(id)
@@ -159,7 +159,7 @@ test "a cancelled bill is only offered to a payment that it already has" {
 
 test "a payment that's typed while its bill is cancelled is refused, and says why" {
   play(() => {
-    agency = Agency.for_bills()
+    agency = Agency.with_standard_list(allowance: 2_000)
     id = agency.add_bill(rent())
     desk = open_bills(agency, :caseworker)
     desk.click(pay_the_rent)
@@ -173,8 +173,8 @@ test "a payment that's typed while its bill is cancelled is refused, and says wh
 
 test "what was typed toward one bill doesn't turn up in another form" {
   play(() => {
-    agency = Agency.for_bills()
-    _ = agency.cam.send(Server.bills.add(agency.family_id, rent(), 2))
+    agency = Agency.with_standard_list(allowance: 2_000)
+    _ = agency.caseworker.send(Server.bills.add(agency.family_id, rent(), 2))
     desk = open_bills(agency, :caseworker)
     desk.click(pay_the_rent)
     desk.type("Total cost ($)", "300")
@@ -190,7 +190,7 @@ test "what was typed toward one bill doesn't turn up in another form" {
 // With $2,100 of bills, whatever is paid beyond a bill comes out of the other's money.
 test "a form warns of just the part of a payment that overpays its bill, as its card then does" {
   play(() => {
-    agency = Agency.for_bills()
+    agency = Agency.with_standard_list(allowance: 2_000)
     (id, _) = (agency.add_bill(rent()), agency.add_bill(terms_of("Deposit", 1_400, "2027-04-02")))
     _ = agency.enter(payment(id, 500, "First part"))
     desk = open_bills(agency, :caseworker)
@@ -220,16 +220,16 @@ const payment_reasons: List<Text> = [
 
 test "a family is asked whether their rent was paid, and can say that it wasn't" {
   play(() => {
-    agency = Agency.for_bills()
+    agency = Agency.with_standard_list(allowance: 2_000)
     id = agency.enter(payment(agency.add_bill(rent()), 700))
-    home = agency.amal.open_tab("/")
+    home = agency.family.open_tab("/")
     expect asked(home) == ["Were these paid?", "Say yes only to what was really paid."]
     expect home.texts(css(".line h3")) == ["Rent"]
     home.click("Something is wrong: Rent")
     expect reasons(home) == payment_reasons
     home.click("This was not paid.")
     home.click("Send the question")
-    expect agency.cam.open_tab("/to-do").texts(css(".note p")) == ["This was not paid."]
+    expect agency.caseworker.open_tab("/to-do").texts(css(".note p")) == ["This was not paid."]
 
     // The question keeps its words once the line is no longer a payment.
     agency.correct(id, goods("Rug", 1, :bought(70)))
@@ -242,10 +242,10 @@ test "a family is asked whether their rent was paid, and can say that it wasn't"
 
 test "with a bed to answer as well, the heading fits both, and each has its own reasons" {
   play(() => {
-    agency = Agency.for_bills()
+    agency = Agency.with_standard_list(allowance: 2_000)
     _ = agency.enter(payment(agency.add_bill(rent()), 700))
     _ = agency.enter(agency.beds(1, :bought(150)))
-    home = agency.amal.open_tab("/")
+    home = agency.family.open_tab("/")
     expect asked(home) == [
       "Did these reach you, and were the bills paid?",
       "Say yes only to what you really received, or to what was really paid.",
@@ -267,7 +267,7 @@ test "with a bed to answer as well, the heading fits both, and each has its own 
 
 test "a payment for more than one of something still says how many" {
   play(() => {
-    agency = Agency.for_bills()
+    agency = Agency.with_standard_list(allowance: 2_000)
     bill_id = agency.add_bill(rent())
     _ = agency.enter(:goods(Goods {
       need_id: none,
@@ -278,6 +278,6 @@ test "a payment for more than one of something still says how many" {
       date: today(),
     }))
 
-    expect agency.amal.open_tab("/").texts(css(".line h3")) == ["A week's rent × 2"]
+    expect agency.family.open_tab("/").texts(css(".line h3")) == ["A week's rent × 2"]
   })
 }

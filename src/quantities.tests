@@ -14,17 +14,17 @@ with scenarios, test_tabs
 const the_rent = "Rent, due Apr 1, 2027 ($700.00 unpaid)"
 
 // They're two adults and three children with $3,000, so $1,965 is held back.
-fn okafors() -> Agency {
+fn family_of_five() -> Agency {
   agency = Agency.with_standard_list()
-  var details = details_for("Okafor", agency.cam_id, allowance: 3_000)
+  var details = details_for("Okafor", agency.caseworker_id, allowance: 3_000)
   details.household = Household { adults: 2, children: 3 }
-  family_id = agency.sue.send(Server.families.open(details))
-  Agency { ..agency, family_id, amal: family_member(signed_in("admin"), family_id, "ada") }
+  family_id = agency.supervisor.send(Server.families.open(details))
+  Agency { ..agency, family_id, family: family_member(signed_in("admin"), family_id, "ada") }
 }
 
 test "correcting a line's essential leaves how many were bought" {
   play(() => {
-    agency = okafors()
+    agency = family_of_five()
     id = agency.enter(goods("Chair", 2, :bought(40)))
     desk = open_lines(agency, :caseworker)
     desk.click("Correct Chair × 2")
@@ -32,7 +32,7 @@ test "correcting a line's essential leaves how many were bought" {
     desk.click("Save the correction")
     expect desk.texts(css(".line h3")) == ["Chair × 2"]
 
-    attempt(agency, agency.amal, id, :confirm)
+    attempt(agency, agency.family, id, :confirm)
     sheet = agency.sheet()
     expect sheet.needs.first_where(it => it.essential.name == "Chair")?.missing == 3
     expect sheet.figures.held_back == 1_925 and sheet.figures.free == 1_035
@@ -41,7 +41,7 @@ test "correcting a line's essential leaves how many were bought" {
 
 test "so does picking a bill for it" {
   play(() => {
-    agency = okafors()
+    agency = family_of_five()
     _ = agency.add_bill(rent())
     _ = agency.enter(goods("Chair", 2, :bought(40)))
     desk = open_lines(agency, :caseworker)
@@ -53,7 +53,7 @@ test "so does picking a bill for it" {
 
 test "a new line suggests how many, until the caseworker types their own" {
   play(() => {
-    desk = open_lines(okafors(), :caseworker)
+    desk = open_lines(family_of_five(), :caseworker)
     desk.click("Add an item")
     if each(true, false) {
       desk.type("Essential", "Bed (5 to find)")
@@ -82,7 +82,7 @@ test "a line is saved with the quantity that it had or was given, and otherwise 
 ) {
   set_time_limit(2m)
   play(() => {
-    agency = okafors()
+    agency = family_of_five()
     _ = agency.add_bill(rent())
     _ = agency.enter(goods("Chair", saved, :bought(40)))
     desk = open_lines(agency, :caseworker)

@@ -15,7 +15,7 @@ const no_connection = "The server can't be reached. Please try again."
 data Desk { agency: Agency, id: Text, tab: BrowserTab }
 
 fn Desk.new() -> Desk {
-  agency = Agency.for_bills()
+  agency = Agency.with_standard_list(allowance: 2_000)
   id = agency.confirmed(agency.beds(1, :bought(140)))
   tab = open_lines(agency, :caseworker)
   Desk { agency, id, tab }
@@ -36,7 +36,7 @@ fn Desk.fail_to_send(self, name: Str) {
 
 // The name in the receipt that the family opens.
 fn Desk.saved(self) -> Text? {
-  reply = @agency.amal.get("/receipts/{@agency.family_id}/{@id}")
+  reply = @agency.family.get("/receipts/{@agency.family_id}/{@id}")
   if reply.status() == 404 { return none }
   Text(try reply.body.utf8_lossy().strip_prefix("%PDF-1.4 "))
 }
@@ -81,7 +81,7 @@ test "a caseworker is told that a file wasn't saved if its line is accepted, on 
     desk.fail_to_send("wrong.pdf")
     desk.tab.set_network(:ok)
     desk.tab.click(screen)
-    attempt(desk.agency, desk.agency.sue, desk.id, :accept)
+    attempt(desk.agency, desk.agency.supervisor, desk.id, :accept)
     wait(10m)
     expect desk.tab.is_visible(
       "wrong.pdf wasn't saved, and you can no longer add a receipt to Beds × 1 for Haddad."
@@ -135,7 +135,7 @@ test "a file that the server may have can't be removed, and isn't called unsaved
     expect desk.tab.texts(css(".line button")) == ["Add receipt", "Dismiss"]
 
     wait(5m)
-    attempt(desk.agency, desk.agency.sue, desk.id, :accept)
+    attempt(desk.agency, desk.agency.supervisor, desk.id, :accept)
     wait(1m)
     expect desk.tab.screen().contains("slow.pdf may not have been saved")
     expect desk.saved() == "slow.pdf"
@@ -148,7 +148,7 @@ test "a caseworker is told that a file wasn't saved if its line is accepted whil
     desk = Desk()
     desk.tab.set_network(fault)
     desk.pick("late.pdf")
-    attempt(desk.agency, desk.agency.sue, desk.id, :accept)
+    attempt(desk.agency, desk.agency.supervisor, desk.id, :accept)
     desk.tab.set_network(:ok)
     wait(10m)
     expect desk.tab.screen().contains("late.pdf wasn't saved") and desk.saved() is none
@@ -221,7 +221,7 @@ test "a receipt only changes to a later file that wasn't removed, and none is lo
       for earlier in 1..chosen { expect not card.contains(file_name(earlier)) }
     }
 
-    attempt(desk.agency, desk.agency.sue, desk.id, :accept)
+    attempt(desk.agency, desk.agency.supervisor, desk.id, :accept)
     wait(1m)
     screen = desk.tab.screen()
     if saved == chosen or removed.has(chosen) {

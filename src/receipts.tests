@@ -22,7 +22,7 @@ test "the family can open a receipt that their caseworker adds, and outsiders ca
     expect agency.line(id).stage is :confirmed
 
     address = desk.attribute("See the receipt", "href") else ""
-    expect agency.amal.get(address).contains("Three beds")
+    expect agency.family.get(address).contains("Three beds")
     expect invited("dee", :caseworker).0.get(address).status() == 404
     expect anonymous().get(address).status() == 401
   })
@@ -32,12 +32,12 @@ test "only the caseworker adds a receipt, which is a photo or a PDF and outlasts
   play(() => {
     agency = Agency()
     (family_id, id) = (copy agency.family_id, agency.enter(agency.beds(3, :bought(270))))
-    expect agency.amal.send(attaching(family_id, id)) fails e and e.kind is :forbidden
-    expect agency.sue.send(attaching(family_id, id)) fails e and e.kind is :forbidden
-    expect agency.cam.send(attaching(family_id, id, "<script>")) fails e
+    expect agency.family.send(attaching(family_id, id)) fails e and e.kind is :forbidden
+    expect agency.supervisor.send(attaching(family_id, id)) fails e and e.kind is :forbidden
+    expect agency.caseworker.send(attaching(family_id, id, "<script>")) fails e
       and e.message == "Choose a photo or a PDF of the receipt."
 
-    agency.cam.send(attaching(family_id, id))
+    agency.caseworker.send(attaching(family_id, id))
     agency.correct(id, agency.beds(3, :bought(207)))
     expect agency.line(id).has_receipt
   })
@@ -48,11 +48,12 @@ test "a receipt can't be swapped behind the supervisor's back, or after they've 
     agency = Agency()
     id = agency.confirmed(agency.beds(3, :bought(270)))
     seen = agency.seen(id)
-    agency.cam.send(attaching(agency.family_id, id))
-    expect agency.sue.send(Server.lines.accept(seen)) fails e and e.code == "changed_elsewhere"
+    agency.caseworker.send(attaching(agency.family_id, id))
+    expect agency.supervisor.send(Server.lines.accept(seen)) fails e
+      and e.code == "changed_elsewhere"
 
-    agency.sue.send(Server.lines.accept(agency.seen(id)))
-    expect agency.cam.send(attaching(agency.family_id, id)) fails e
+    agency.supervisor.send(Server.lines.accept(agency.seen(id)))
+    expect agency.caseworker.send(attaching(agency.family_id, id)) fails e
       and e.message == "This line has already been accepted."
   })
 }
@@ -62,7 +63,9 @@ test "of receipts that are sent at the same time to replace the same one, just o
     agency = Agency()
     id = agency.enter(agency.beds(3, :bought(270)))
     saved = tasks.map_index(3, i => {
-      agency.cam.send(attaching(agency.family_id, id, "%PDF-1.4 Copy {i}", added: 0)) catch e {
+      agency.caseworker.send(
+        attaching(agency.family_id, id, "%PDF-1.4 Copy {i}", added: 0)
+      ) catch e {
         expect e.code == "overtaken"
         return false
       }
@@ -71,7 +74,7 @@ test "of receipts that are sent at the same time to replace the same one, just o
     })
 
     expect saved.count(it => it) == 1 and agency.line(id).history.size == 2
-    expect agency.amal.get("/receipts/{agency.family_id}/{id}")
+    expect agency.family.get("/receipts/{agency.family_id}/{id}")
       .contains("Copy {saved.find(true) else panic("one was saved")}")
   })
 }

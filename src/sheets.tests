@@ -32,8 +32,10 @@ test "the standard list holds back $810 for one adult" {
 test "if the allowance won't cover the list, the sheet says why nothing is free" with test_tabs {
   play(() => {
     agency = Agency()
-    id = agency.sue.send(Server.families.open(details_for("Okoro", agency.cam_id, allowance: 250)))
-    tab = agency.cam.open_tab("/families/{id}")
+    id = agency.supervisor.send(
+      Server.families.open(details_for("Okoro", agency.caseworker_id, allowance: 250))
+    )
+    tab = agency.caseworker.open_tab("/families/{id}")
     expect shown_sum(tab).ends_with("$250.00 | − $250.00 | $0.00")
     expect tab.texts(css(".missing-total")) == ["$360.00"]
     expect tab.is_visible("The missing essentials cost $360.00, so all that remains is held back.")
@@ -70,7 +72,7 @@ test "the family, the caseworker and the supervisor all see the same figures" wi
 
 test "every line is listed, newest first, with its price and where it stands" with test_tabs {
   play(() => {
-    tab = busy_agency().amal.open_tab("/")
+    tab = busy_agency().family.open_tab("/")
     tab.click("All lines")
     expect tab.texts(css(".line h3"))
       == ["Rug × 1", "Fan × 1", "Beds × 1", "Money handed over", "Oak table × 1", "Beds × 2"]
@@ -100,7 +102,7 @@ test "a sheet opens on the lines that are waiting for whoever opened it" with te
 
 test "the statement has every line that counts, and the same sum as the sheet" with test_tabs {
   play(() => {
-    tab = busy_agency().amal.open_tab("/")
+    tab = busy_agency().family.open_tab("/")
     on_sheet = shown_sum(tab)
     tab.click("Statement")
     expect tab.texts(css("tbody td")).chunks(4).map(cells => cells.join(" | ")) == [
@@ -121,27 +123,30 @@ test "the tabs and tiles count what's received, unconfirmed and missing apart" w
     _ = (agency.confirmed(agency.beds(1, :donated)), agency.enter(agency.beds(1, :donated)))
     _ = (agency.enter(handover(5)), agency.enter(handover(6)))
 
-    home = agency.amal.open_tab("/")
+    home = agency.family.open_tab("/")
     expect home.texts(css("[role=tab] .badge")) == ["3", "1"]
     home.click(css("[role=tab]:nth-child(2)"))
     expect home.texts(css(".need p"))
       == ["1 of 3 received", "2 × $100.00 = $200.00", "Not confirmed yet: 1"]
-    expect agency.sue.open_tab("/").texts(css("td .badge")) == ["2 for you", "3 for the family"]
+    expect agency.supervisor.open_tab("/").texts(css("td .badge"))
+      == ["2 for you", "3 for the family"]
   })
 }
 
 test "a family with no children isn't shown a child's essentials" with test_tabs {
   play(() => {
     agency = Agency()
-    _ = agency.sue.send(Server.essentials.add(Essential {
+    _ = agency.supervisor.send(Server.essentials.add(Essential {
       name: "Bag",
       basis: :child,
       list_price: 25,
     }))
 
-    var details = details_for("Okoro", agency.cam_id)
+    var details = details_for("Okoro", agency.caseworker_id)
     details.household.children = 0
-    tab = agency.cam.open_tab("/families/{agency.sue.send(Server.families.open(details))}")
+    tab = agency.caseworker.open_tab(
+      "/families/{agency.supervisor.send(Server.families.open(details))}"
+    )
     expect tab.texts(css(".need h3, .arrived li")) == ["Bed", "Table"]
   })
 }

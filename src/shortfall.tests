@@ -24,9 +24,9 @@ test "a bed is covered while the family is being asked, but not once they say th
     agency = Agency.with_standard_list()
     id = agency.enter(agency.beds(1, :bought(140)))
     expect bed_option(agency) == "Bed (covered)"
-    attempt(agency, agency.amal, id, :question)
+    attempt(agency, agency.family, id, :question)
     expect bed_option(agency) == "Bed (1 to find, 1 questioned)"
-    attempt(agency, agency.cam, id, :reply)
+    attempt(agency, agency.caseworker, id, :reply)
     expect bed_option(agency) == "Bed (covered)"
   })
 }
@@ -35,8 +35,8 @@ test "the picker counts confirmed, waiting and questioned goods apart" {
   play(() => {
     agency = Agency()
     _ = agency.confirmed(agency.beds(1, :donated))
-    attempt(agency, agency.sue, agency.enter(agency.beds(1, :donated)), :send_back)
-    attempt(agency, agency.amal, agency.enter(agency.beds(4, :donated)), :question)
+    attempt(agency, agency.supervisor, agency.enter(agency.beds(1, :donated)), :send_back)
+    attempt(agency, agency.family, agency.enter(agency.beds(4, :donated)), :question)
     expect bed_option(agency) == "Bed (1 to find, 4 questioned)"
     _ = agency.enter(agency.beds(2, :donated))
     expect bed_option(agency) == "Bed (covered, 4 questioned)"
@@ -67,9 +67,9 @@ test "a gift card that uses the money for essentials warns everyone, until it's 
 
     _ = agency.enter(agency.beds(1, :bought(140)))
     expect cards(open_lines(agency, :family)) == ["Beds × 1"] + warned
-    attempt(agency, agency.amal, id, :confirm)
-    expect cards(agency.sue.open_tab("/to-do")) == warned
-    attempt(agency, agency.sue, id, :accept)
+    attempt(agency, agency.family, id, :confirm)
+    expect cards(agency.supervisor.open_tab("/to-do")) == warned
+    attempt(agency, agency.supervisor, id, :accept)
     expect cards(open_lines(agency, :family)) == ["Beds × 1", "Gift card × 1"]
   })
 }
@@ -87,7 +87,7 @@ test "a sheet's only line warns of just what it takes from the money for essenti
       id = agency.enter(entry)
       expected: List<Text> = if amount == "" { [] } else { [warning_of(amount)] }
       expect open_lines(agency, :family).texts(css(".line .alert")) == expected
-      attempt(agency, agency.cam, id, :withdraw)
+      attempt(agency, agency.caseworker, id, :withdraw)
     }
   })
 }
@@ -100,11 +100,11 @@ test "a handover warns once an essential has gone missing, and can still be acce
     home = open_lines(agency, :family)
     expect cards(home) == ["Money handed over", "Beds × 1"]
 
-    attempt(agency, agency.amal, bed, :question)
+    attempt(agency, agency.family, bed, :question)
     warned: List<Text> = ["Money handed over", warning_of("$140.00"), "Beds × 1"]
     expect becomes_true(15s, () => cards(home) == warned)
-    attempt(agency, agency.amal, cash, :confirm)
-    attempt(agency, agency.sue, cash, :accept)
+    attempt(agency, agency.family, cash, :confirm)
+    attempt(agency, agency.supervisor, cash, :accept)
   })
 }
 
@@ -112,7 +112,7 @@ test "a correction's form warns of the new cost, and not of the old one as well"
   play(() => {
     agency = Agency.with_standard_list()
     id = agency.enter(agency.beds(1, :bought(700)))
-    if each(true, false) { attempt(agency, agency.amal, id, :question) }
+    if each(true, false) { attempt(agency, agency.family, id, :question) }
     desk = open_lines(agency, :caseworker)
     desk.click("Correct Beds × 1")
     expect desk.texts(css("dialog .alert")) == [warning_of("$45.00")]
@@ -143,7 +143,7 @@ fn bills_warning_of(amount: Str) -> Text { "This uses {amount} of the money for 
 
 test "a gift card warns of the money for bills, and then of both, but a bed warns of neither" {
   play(() => {
-    agency = Agency.for_bills()
+    agency = Agency.with_standard_list(allowance: 2_000)
     _ = agency.add_bill(rent())
     desk = open_lines(agency, :caseworker)
     desk.click("Add an item")
@@ -166,9 +166,9 @@ test "a gift card warns of the money for bills, and then of both, but a bed warn
       expect cards(open_lines(agency, part)) == ["Beds × 1", "Gift card × 1"] + both
     }
 
-    attempt(agency, agency.amal, id, :confirm)
-    expect cards(agency.sue.open_tab("/to-do")) == ["Gift card × 1"] + both
-    attempt(agency, agency.sue, id, :accept)
+    attempt(agency, agency.family, id, :confirm)
+    expect cards(agency.supervisor.open_tab("/to-do")) == ["Gift card × 1"] + both
+    attempt(agency, agency.supervisor, id, :accept)
     expect cards(open_lines(agency, :family)) == ["Beds × 1", "Gift card × 1"]
   })
 }
@@ -211,9 +211,9 @@ test "on any sheet, each form gives the warning that the card then shows" (
       id = agency.enter(goods("Goods", purchase.count, :bought(cost), need_id))
       match reply {
         :nothing => {}
-        :confirm => attempt(agency, agency.amal, id, :confirm)
-        :question => attempt(agency, agency.amal, id, :question)
-        :withdraw => attempt(agency, agency.cam, id, :withdraw)
+        :confirm => attempt(agency, agency.family, id, :confirm)
+        :question => attempt(agency, agency.family, id, :question)
+        :withdraw => attempt(agency, agency.caseworker, id, :withdraw)
       }
     }
 
@@ -221,7 +221,7 @@ test "on any sheet, each form gives the warning that the card then shows" (
     desk.click("Add an item")
     warns_as_its_card_will(agency, desk, first, "Add to the sheet")
     if is_questioned {
-      attempt(agency, agency.amal, agency.sheet().lines[4].version.id, :question)
+      attempt(agency, agency.family, agency.sheet().lines[4].version.id, :question)
       wait(15s)  // The open sheet follows the change.
     }
 

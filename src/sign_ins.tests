@@ -68,14 +68,15 @@ test "a new link comes with the invitation's warning, and only bars whoever goes
 test "neither a caseworker nor the family can give a sign-in or remove one" {
   play(() => {
     agency = Agency()
-    amal_id = agency.cam.send(Server.sign_ins.list(agency.family_id))[0].id
+    amal_id = agency.caseworker.send(Server.sign_ins.list(agency.family_id))[0].id
     inviting = Server.sign_ins.invite(agency.family_id, "Me", "me@example.com")
-    for caller in [copy agency.cam, copy agency.amal] {
+    for caller in [copy agency.caseworker, copy agency.family] {
       expect caller.send(inviting) fails e and e.kind is :forbidden
       expect caller.send(Server.sign_ins.remove(amal_id)) fails e and e.kind is :forbidden
     }
 
-    expect agency.sue.send(Server.sign_ins.remove(agency.cam_id)) fails e and e.kind is :not_found
+    expect agency.supervisor.send(Server.sign_ins.remove(agency.caseworker_id)) fails e
+      and e.kind is :not_found
   })
 }
 
@@ -83,10 +84,11 @@ test "the staff's addresses and another family's can't be given to a family" {
   play(() => {
     agency = Agency()
     signed_in("admin").send(Server.people.invite("New", "new@example.com", :caseworker))
-    okoro = agency.open_for_okoros(agency.cam_id)
+    okoro = agency.open_for_okoros(agency.caseworker_id)
     for name in ["cam", "sue", "NEW", "amal"] {
-      expect agency.sue.send(Server.sign_ins.invite(okoro, "Ada", "{name}@example.com")) fails e
-        and e.message == "That address belongs to the staff or to another family."
+      expect agency.supervisor.send(
+        Server.sign_ins.invite(okoro, "Ada", "{name}@example.com")
+      ) fails e and e.message == "That address belongs to the staff or to another family."
     }
   })
 }
@@ -97,7 +99,8 @@ test "not even an admin can move an account between a family and the staff" {
     amal_id = admin.send(Server.sign_ins.list(agency.family_id))[0].id
     admin.send(Server.sign_ins.invite(agency.family_id, "Omar", "omar@example.com"))
     expect admin.send(Server.people.set_role(amal_id, :caseworker)) fails e and e.kind is :invalid
-    expect admin.send(Server.people.set_role(agency.cam_id, :family)) fails e and e.kind is :invalid
+    expect admin.send(Server.people.set_role(agency.caseworker_id, :family)) fails e
+      and e.kind is :invalid
     expect admin.send(Server.people.invite("Omar", "omar@example.com", :caseworker)) fails e
       and e.kind is :invalid
 
@@ -110,10 +113,10 @@ test "not even an admin can move an account between a family and the staff" {
 test "a family can't see another's sheet or sign-ins" {
   play(() => {
     agency = Agency()
-    okoro = agency.open_for_okoros(agency.cam_id)
-    expect agency.amal.send(Server.sheets.get(okoro)) fails e and e.kind is :not_found
-    expect agency.amal.send(Server.sign_ins.list(okoro)) fails e and e.kind is :not_found
-    expect agency.amal.send(Server.sheets.list()).map(it => it.name) == ["Haddad"]
+    okoro = agency.open_for_okoros(agency.caseworker_id)
+    expect agency.family.send(Server.sheets.get(okoro)) fails e and e.kind is :not_found
+    expect agency.family.send(Server.sign_ins.list(okoro)) fails e and e.kind is :not_found
+    expect agency.family.send(Server.sheets.list()).map(it => it.name) == ["Haddad"]
   })
 }
 

@@ -17,24 +17,24 @@ test "a supervisor can't accept the tick of a sign-in that they gave, even once 
   play(() => {
     (agency, admin, since) = (Agency.with_standard_list(), signed_in("admin"), checkpoint())
     id = agency.enter(agency.beds(1, :bought(140)))
-    agency.sue.send(Server.sign_ins.invite(agency.family_id, "Amal", "other@example.com"))
+    agency.supervisor.send(Server.sign_ins.invite(agency.family_id, "Amal", "other@example.com"))
     anonymous().send(Server.reset.set_password(mailed_code("other", since), "a-password"))
     attempt(agency, signed_in("other"), id, :confirm)
-    other_id = agency.sue.send(Server.sign_ins.list(agency.family_id))[1].id
-    agency.sue.send(Server.sign_ins.remove(other_id))
+    other_id = agency.supervisor.send(Server.sign_ins.list(agency.family_id))[1].id
+    agency.supervisor.send(Server.sign_ins.remove(other_id))
 
     why = "You gave the sign-in that confirmed this, or sent it a new link, so another supervisor has to accept it."
-    expect attempt(agency, agency.sue, id, :accept) fails e and e.message == why
-    office = agency.sue.open_tab("/to-do")
+    expect attempt(agency, agency.supervisor, id, :accept) fails e and e.message == why
+    office = agency.supervisor.open_tab("/to-do")
     expect office.is_visible("Nothing is waiting for you.") and office.count(css("nav .badge")) == 0
     office.visit("/families/{agency.family_id}")
     office.click("All lines")
     expect office.texts(css(".line button")) == ["Return"] and office.is_visible(why)
     expect admin.open_tab("/to-do").is_visible("Accept Beds × 1")
 
-    attempt(agency, agency.amal, id, :question)
-    attempt(agency, agency.amal, id, :confirm)
-    home = agency.amal.open_tab("/")
+    attempt(agency, agency.family, id, :question)
+    attempt(agency, agency.family, id, :confirm)
+    home = agency.family.open_tab("/")
     home.click("All lines")
     home.click(css("summary"))
     expect home.texts(css(".history small")).map(it => Text(it.cut_text(" · Mar").0)) == [
@@ -45,7 +45,7 @@ test "a supervisor can't accept the tick of a sign-in that they gave, even once 
     ]
 
     expect attempt(agency, admin, id, :accept) fails e and e.message == why
-    attempt(agency, agency.sue, id, :accept)
+    attempt(agency, agency.supervisor, id, :accept)
   })
 }
 
@@ -54,15 +54,16 @@ test "a supervisor can't accept the tick of a sign-in that they gave, even once 
 const nobody_may = "Nobody can accept this tick, since someone who entered, corrected or moved the line also gave the sign-in that confirmed it, or sent it a new link. Ask the family to question the line and then confirm it from a sign-in that someone else gave. If they have none, a supervisor who didn't write the line can give them one."
 
 fn remove_first_sign_in(agency: Agency) {
-  id = agency.sue.send(Server.sign_ins.list(agency.family_id))[0].id
-  agency.sue.send(Server.sign_ins.remove(id))
+  id = agency.supervisor.send(Server.sign_ins.list(agency.family_id))[0].id
+  agency.supervisor.send(Server.sign_ins.remove(id))
 }
 
 test "nobody accepts a handover on the tick of a sign-in that its caseworker once gave"
     with test_tabs {
   is_removed = each(false, true)
   play(() => {
-    (agency, (_, pat_id)) = (Agency.for_bills(), invited("pat", :supervisor))
+    (agency, (_, pat_id)) =
+      (Agency.with_standard_list(allowance: 2_000), invited("pat", :supervisor))
     remove_first_sign_in(agency)
     own = family_member(signed_in("pat"), agency.family_id, "pats-own")
     set_role(pat_id, :caseworker)
@@ -72,7 +73,7 @@ test "nobody accepts a handover on the tick of a sign-in that its caseworker onc
     if is_removed { remove_first_sign_in(agency) }
 
     ticked = agency.sheet()
-    for supervisor in [copy agency.sue, signed_in("admin")] {
+    for supervisor in [copy agency.supervisor, signed_in("admin")] {
       expect attempt(agency, supervisor, id, :accept) fails e and e.message == nobody_may
       office = supervisor.open_tab("/to-do")
       expect office.texts(css(".line button")) == ["Return"] and office.is_visible(nobody_may)
@@ -81,22 +82,22 @@ test "nobody accepts a handover on the tick of a sign-in that its caseworker onc
 
     expect agency.sheet() == ticked
       and agency.totals() == Totals { being_checked: 500, held_back: 810, free: 690 }
-    attempt(agency, agency.sue, id, :send_back)
+    attempt(agency, agency.supervisor, id, :send_back)
     expect agency.line(id).stage is :returned
   })
 }
 
 test "a promoted caseworker's sign-in can't tick their own line, but the family's first one can" {
   play(() => {
-    agency = Agency.for_bills()
+    agency = Agency.with_standard_list(allowance: 2_000)
     id = agency.enter(handover(500))
-    set_role(agency.cam_id, :supervisor)
+    set_role(agency.caseworker_id, :supervisor)
     attempt(agency, family_member(signed_in("cam"), agency.family_id, "cams-own"), id, :confirm)
-    expect attempt(agency, agency.sue, id, :accept) fails e and e.message == nobody_may
+    expect attempt(agency, agency.supervisor, id, :accept) fails e and e.message == nobody_may
 
-    attempt(agency, agency.amal, id, :question)
-    attempt(agency, agency.amal, id, :confirm)
-    attempt(agency, agency.sue, id, :accept)
+    attempt(agency, agency.family, id, :question)
+    attempt(agency, agency.family, id, :confirm)
+    attempt(agency, agency.supervisor, id, :accept)
     expect agency.totals() == Totals { handed_over: 500, held_back: 810, free: 690 }
   })
 }
@@ -106,7 +107,7 @@ test "a promoted caseworker's sign-in can't tick their own line, but the family'
 type Supervisor = sue | admin | val
 data Giving { by: Supervisor, new_link_by: Supervisor? }
 type Verb = confirm | question | remove | accept | return_and_reply
-data Move { verb: Verb, relative: u8, supervisor: Supervisor }
+data Incident { verb: Verb, relative: u8, supervisor: Supervisor }
 
 data Relative { id: Text, email: Text, client: TestClient, is_removed: Bool = false }
 
@@ -125,25 +126,25 @@ fn give(agency: Agency, name: Str, senders: [Text]) -> Relative {
   }
 
   anonymous().send(Server.reset.set_password(code, "a-password"))
-  listed = agency.sue.send(Server.sign_ins.list(agency.family_id))
+  listed = agency.supervisor.send(Server.sign_ins.list(agency.family_id))
   Relative { id: listed[listed.size - 1].id, email, client: signed_in(name) }
 }
 
 test "after any steps, a ticked line is for just those supervisors who didn't give its sign-in" (
   givings: [Giving; 3],
-  moves: [Move; 20],
+  incidents: [Incident; 20],
 ) {
   set_time_limit(2m)
   play(() => {
     agency = Agency()
-    supervisors = [copy agency.sue, signed_in("admin"), invited("val", :supervisor).0]
+    supervisors = [copy agency.supervisor, signed_in("admin"), invited("val", :supervisor).0]
     var relatives = List.filled_by(3, i => give(agency, "relative-{i}", givings[i].senders()))
     var id = agency.enter(agency.beds(1, :donated)), tick: Giving? = none
     var emails: List<Text> = []  // one for each tick and question on the line
-    for move in moves {
-      at = Int(move.relative) % 3
-      (relative, supervisor) = (copy relatives[at], supervisors[Int(move.supervisor)])
-      match move.verb {
+    for incident in incidents {
+      at = Int(incident.relative) % 3
+      (relative, supervisor) = (copy relatives[at], supervisors[Int(incident.supervisor)])
+      match incident.verb {
         :confirm | :question | :remove if relative.is_removed => continue
         :confirm if tick is none => {
           attempt(agency, relative.client, id, :confirm)
@@ -160,7 +161,7 @@ test "after any steps, a ticked line is for just those supervisors who didn't gi
           supervisor.send(Server.sign_ins.remove(relative.id))
           relatives[at].is_removed = true
         }
-        :accept if may_accept(move.supervisor, tick) => {
+        :accept if may_accept(incident.supervisor, tick) => {
           attempt(agency, supervisor, id, :accept)
           id = agency.enter(agency.beds(1, :donated))
           tick = none
@@ -169,7 +170,7 @@ test "after any steps, a ticked line is for just those supervisors who didn't gi
         :accept => expect attempt(agency, supervisor, id, :accept) fails e and e.kind is :invalid
         :return_and_reply => {
           attempt(agency, supervisor, id, :send_back)
-          attempt(agency, agency.cam, id, :reply)
+          attempt(agency, agency.caseworker, id, :reply)
         }
       }
 
@@ -206,14 +207,14 @@ test "whoever did what, Sue can accept a line just when none of its writers vouc
   play(() => {
     var agency = Agency()
     ids = Colleague.all.map(person => invited(person.name, :supervisor).1)
-    var other = agency.okafors()
+    var other = agency.add_okafors()
 
     agency = taken_over(agency, career.entered_by, ids)
     var id = agency.enter(handover(100)), writers: List<Colleague> = [career.entered_by]
     for (person, work) in career.work {
       (agency, other) = (taken_over(agency, person, ids), taken_over(other, person, ids))
       match work {
-        :attach => attempt(agency, agency.cam, id, :attach)
+        :attach => attempt(agency, agency.caseworker, id, :attach)
         :correct => agency.correct(id, agency.beds(1, :bought(agency.line(id).entry.cost() + 1)))
         :move => (id, agency, other) = (agency.move(id, other), other, agency)
       }
@@ -225,7 +226,7 @@ test "whoever did what, Sue can accept a line just when none of its writers vouc
     givers = [some(career.given_by), career.new_link_by].filter_map(it => it)
     relative = give(agency, "relative", givers.map(person => Text(person.name)))
     attempt(agency, relative.client, id, :confirm)
-    if career.is_removed { agency.sue.send(Server.sign_ins.remove(relative.id)) }
+    if career.is_removed { agency.supervisor.send(Server.sign_ins.remove(relative.id)) }
 
     // A line that nobody may accept is on every supervisor's list, even its writer's.
     counts = not givers.any(person => writers.has(person))
@@ -241,19 +242,19 @@ test "whoever did what, Sue can accept a line just when none of its writers vouc
     }
 
     if counts {
-      attempt(agency, agency.sue, id, :accept)
+      attempt(agency, agency.supervisor, id, :accept)
     } else {
-      expect attempt(agency, agency.sue, id, :accept) fails e and e.message == nobody_may
+      expect attempt(agency, agency.supervisor, id, :accept) fails e and e.message == nobody_may
     }
   })
 }
 
 // Makes this person the family's caseworker, in Cam's place.
 fn taken_over(agency: Agency, person: Colleague, ids: [Text]) -> Agency {
-  cam_id = ids[Int(person)]
-  set_role(cam_id, :caseworker)
-  if agency.sheet().details.caseworker_id != cam_id { agency.give_to(cam_id) }
-  Agency { ..agency, cam: signed_in(person.name), cam_id }
+  caseworker_id = ids[Int(person)]
+  set_role(caseworker_id, :caseworker)
+  if agency.sheet().details.caseworker_id != caseworker_id { agency.give_to(caseworker_id) }
+  Agency { ..agency, caseworker: signed_in(person.name), caseworker_id }
 }
 
 // Whether each line on a supervisor's to-do list has Accept.

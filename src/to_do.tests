@@ -11,14 +11,14 @@ with scenarios, test_tabs
 test "a supervisor's list starts with the longest wait, and shrinks as they accept" {
   play(() => {
     haddads = Agency()
-    family_id = haddads.open_for_okoros(haddads.cam_id)
+    family_id = haddads.open_for_okoros(haddads.caseworker_id)
     ada = family_member(signed_in("admin"), family_id, "ada")
-    okoros = Agency { ..haddads, family_id, amal: ada }
+    okoros = Agency { ..haddads, family_id, family: ada }
     _ = okoros.confirmed(goods("Rug", 1, :bought(40)))
     wait(1h)
     _ = (haddads.confirmed(haddads.beds(2, :donated)), haddads.enter(haddads.beds(1, :donated)))
 
-    tab = haddads.sue.open_tab("/to-do")
+    tab = haddads.supervisor.open_tab("/to-do")
     expect tab.texts(css("main :is(h2, h3)")) == ["Okoro", "Rug × 1", "Haddad", "Beds × 2"]
     expect tab.is_visible("$960.00 of $1,000.00 remains") and tab.texts(css("nav .badge")) == ["2"]
     tab.click("Accept Rug × 1")
@@ -28,7 +28,7 @@ test "a supervisor's list starts with the longest wait, and shrinks as they acce
 
 test "a question is only on the list of the family's own caseworker" {
   play(() => {
-    tab = busy_agency().cam.open_tab("/to-do")
+    tab = busy_agency().caseworker.open_tab("/to-do")
     expect tab.texts(css("main h3")) == ["Beds × 1"]
     tab.visit("/")
     expect tab.texts(css("tbody td")) == [
@@ -65,12 +65,12 @@ fn is_marked(tab: BrowserTab) -> Bool {
 
 test "bills that are late or due within seven days are to do, and a late one marks its family" {
   play(() => {
-    agency = Agency.for_bills()
+    agency = Agency.with_standard_list(allowance: 2_000)
     late = add_four_bills(agency)
     expect open_bills(agency, :family).texts(css(".standing .badge"))
       == ["Overdue", "Due", "Due", "Due"]
 
-    desk = agency.cam.open_tab("/to-do")
+    desk = agency.caseworker.open_tab("/to-do")
     expect shown_bills(desk) == [
       "Gas | Due date: Feb 28, 2027 | Overdue | Unpaid: $10.00",
       "Gas | Due date: Mar 1, 2027 | Due | Unpaid: $10.00",
@@ -79,7 +79,7 @@ test "bills that are late or due within seven days are to do, and a late one mar
     expect desk.texts(css("nav .badge")) == ["3"]
       and not desk.is_visible("Nothing is waiting for you.")
 
-    office = agency.sue.open_tab("/to-do")
+    office = agency.supervisor.open_tab("/to-do")
     for tab in [copy office, invited("dee", :caseworker).0.open_tab("/to-do")] {
       expect tab.is_visible("Nothing is waiting for you.") and tab.count(css("nav .badge")) == 0
     }
@@ -92,7 +92,7 @@ test "bills that are late or due within seven days are to do, and a late one mar
 
 test "what's late and what's to do go by the viewer's own date" {
   play(() => {
-    agency = Agency.for_bills()
+    agency = Agency.with_standard_list(allowance: 2_000)
     _ = add_four_bills(agency)
     desk = open_in("Pacific/Honolulu", "cam")  // It's just after 11 at night on 28 February there.
     expect not is_marked(desk)
@@ -108,13 +108,13 @@ test "what's late and what's to do go by the viewer's own date" {
 
 test "a questioned bill is still late, until the rest is paid from the to-do list" {
   play(() => {
-    agency = Agency.for_bills()
+    agency = Agency.with_standard_list(allowance: 2_000)
     id = agency.add_bill(terms_of("Gas", 10, "2027-02-28"))
-    attempt(agency, agency.amal, agency.enter(payment(id, 4, "Gas")), :question)
-    okoro = agency.open_for_okoros(agency.cam_id)
+    attempt(agency, agency.family, agency.enter(payment(id, 4, "Gas")), :question)
+    okoro = agency.open_for_okoros(agency.caseworker_id)
     _ = Agency { ..agency, family_id: okoro }.add_bill(terms_of("Water", 5, "2027-03-02"))
 
-    desk = agency.cam.open_tab("/")
+    desk = agency.caseworker.open_tab("/")
     expect is_marked(desk)
     desk.visit("/to-do")
     expect desk.texts(css(".bill :is(.standing .badge, a)"))
@@ -129,9 +129,9 @@ test "a questioned bill is still late, until the rest is paid from the to-do lis
 
 test "the list of families says what's kept for bills, on the sheets that have one" {
   play(() => {
-    agency = Agency.for_bills()
-    _ = agency.open_for_okoros(agency.cam_id)
-    tab = agency.cam.open_tab("/")
+    agency = Agency.with_standard_list(allowance: 2_000)
+    _ = agency.open_for_okoros(agency.caseworker_id)
+    tab = agency.caseworker.open_tab("/")
     expect not tab.is_visible("Kept for bills")
     _ = agency.add_bill(terms_of("Rent", 700, "2027-04-01"))
     expect becomes_true(15s, () => tab.is_visible("Kept for bills"))

@@ -20,63 +20,94 @@ import ../state { Details, UserName }
 import ./accounts { family_member, invited, signed_in }
 import ./samples { bed, details_for, goods, handover, not_received }
 
-// Sue supervises, and Cam is the Haddads' caseworker. The Haddads are two adults and a child, and
-// have $1,000. They need three beds at $100 and a table at $60, which come to $360.
+// One family's sheet, and the three people who act on it.
 pub data Agency {
-  sue: TestClient,
-  cam: TestClient,
-  amal: TestClient,  // She is one of the Haddads, and the admin gave her a sign-in.
-  cam_id: Text,
+  supervisor: TestClient,
+  caseworker: TestClient,
+  family: TestClient,
+  caseworker_id: Text,
   family_id: Text,
   bed_id: Text,
   table_id: Text,
 }
 
+// Sue supervises, and Cam is the Haddads' caseworker. Amal is one of the Haddads, and the admin
+// gave her a sign-in. They're two adults and a child, and have $1,000. They need three beds at $100
+// and a table at $60, which come to $360.
 pub fn Agency.new() -> Agency {
-  ((sue, _), (cam, cam_id)) = (invited("sue", :supervisor), invited("cam", :caseworker))
-  bed_id = sue.send(Server.essentials.add(bed))
-  table_id =
-    sue.send(Server.essentials.add(Essential { name: "Table", basis: :home, list_price: 60 }))
-  family_id = sue.send(Server.families.open(details_for("Haddad", cam_id)))
-  amal = family_member(signed_in("admin"), family_id, "amal")
-  Agency { sue, cam, amal, cam_id, family_id, bed_id, table_id }
+  (supervisor, _) = invited("sue", :supervisor)
+  (caseworker, caseworker_id) = invited("cam", :caseworker)
+  bed_id = supervisor.send(Server.essentials.add(bed))
+  table_id = supervisor.send(Server.essentials.add(Essential {
+    name: "Table",
+    basis: :home,
+    list_price: 60,
+  }))
+
+  family_id = supervisor.send(Server.families.open(details_for("Haddad", caseworker_id)))
+  family = family_member(signed_in("admin"), family_id, "amal")
+  Agency { supervisor, caseworker, family, caseworker_id, family_id, bed_id, table_id }
 }
 
-// Here Amal is on her own, with $1,325 and the standard list. So $810 is held back, of which $140
-// is for a bed, and $515 is free.
+// Here Amal is on her own, with the standard list. So $810 is held back, of which $140 is for a
+// bed. That leaves $515 of $1,325 free, or $1,190 of $2,000.
 pub fn Agency.with_standard_list(allowance: Amount = 1_325) -> Agency {
-  ((sue, _), (cam, cam_id)) = (invited("sue", :supervisor), invited("cam", :caseworker))
-  sue.send(Server.essentials.add_standard_list())
-  var details = details_for("Haddad", cam_id, allowance: allowance)
+  (supervisor, _) = invited("sue", :supervisor)
+  (caseworker, caseworker_id) = invited("cam", :caseworker)
+  supervisor.send(Server.essentials.add_standard_list())
+  var details = details_for("Haddad", caseworker_id, allowance: allowance)
   details.household = Household { adults: 1, children: 0 }
-  family_id = sue.send(Server.families.open(details))
-  amal = family_member(signed_in("admin"), family_id, "amal")
-  (bed_id, table_id) = (listed(sue, "Bed").id, listed(sue, "Dining table").id)
-  Agency { sue, cam, amal, cam_id, family_id, bed_id, table_id }
+  family_id = supervisor.send(Server.families.open(details))
+  family = family_member(signed_in("admin"), family_id, "amal")
+  (bed_id, table_id) = (listed(supervisor, "Bed").id, listed(supervisor, "Dining table").id)
+  Agency { supervisor, caseworker, family, caseworker_id, family_id, bed_id, table_id }
 }
 
-// With $2,000, $1,190 is free.
-pub fn Agency.for_bills() -> Agency { Agency.with_standard_list(allowance: 2_000) }
+// $170 is spent, $50 handed over, and $95 + $24.50 being checked, which leaves $660.50. One bed is
+// missing, since the family has questioned it, and the table was a gift.
+pub fn busy_agency() -> Agency {
+  agency = Agency()
+  _ = agency.accepted(agency.beds(2, :bought(170)))
+  _ = agency.confirmed(goods("Oak table", 1, :donated, agency.table_id))
+  _ = agency.accepted(handover(50))
+  agency.family.send(
+    Server.lines.question(agency.seen(agency.enter(agency.beds(1, :bought(95)))), not_received)
+  )
+  agency.caseworker.send(
+    Server.lines.withdraw(agency.seen(agency.enter(goods("Fan", 1, :bought(33)))), "Wrong family")
+  )
+  _ = agency.enter(goods("Rug", 1, :bought(24.50)))
+  agency
+}
 
 pub fn listed(staff: TestClient, name: Str) -> Need {
   list = staff.send(Server.essentials.list())
   list.first_where(it => it.essential.name == name) else panic("that isn't on the list")
 }
 
+// ## Other families
+
 // Opens a sheet like the Haddads', for another of Cam's families, and returns its id.
 pub fn Agency.open_another(self, name: UserName) -> Text {
-  @sue.send(Server.families.open(Details { ..@sheet().details, name }))
+  @supervisor.send(Server.families.open(Details { ..@sheet().details, name }))
 }
 
-// The same agency, where `amal` and `family_id` are the Okafors'.
-pub fn Agency.okafors(self) -> Agency {
+// The Okafors are another of Cam's families, and Ada is one of them.
+pub fn Agency.add_okafors(self) -> Agency {
   family_id = @open_another("Okafor")
-  Agency { ..self, family_id, amal: family_member(signed_in("admin"), family_id, "ada") }
+  Agency { ..self, family_id, family: family_member(signed_in("admin"), family_id, "ada") }
+}
+
+// The Haddads and the Okafors, who each have $810 held back and $1,190 free.
+pub fn two_families() -> (Agency, Agency) {
+  haddads = Agency.with_standard_list(allowance: 2_000)
+  okafors = haddads.add_okafors()
+  (haddads, okafors)
 }
 
 // Opens a sheet for two adults and a child with $1,000, and returns its id.
 pub fn Agency.open_for_okoros(self, caseworker_id: Str) -> Text {
-  @sue.send(Server.families.open(details_for("Okoro", caseworker_id)))
+  @supervisor.send(Server.families.open(details_for("Okoro", caseworker_id)))
 }
 
 // The Okoros have nothing to do with the Haddads. Dee is their caseworker, and Ada is one of them.
@@ -85,22 +116,24 @@ pub fn Agency.add_outsiders(self) -> Agency {
   family_id = @open_for_okoros(dee_id)
   Agency {
     ..self,
-    cam: dee,
-    cam_id: dee_id,
+    caseworker: dee,
+    caseworker_id: dee_id,
     family_id,
-    amal: family_member(@sue, family_id, "ada"),
+    family: family_member(@supervisor, family_id, "ada"),
   }
 }
 
+// ## The sheet
+
 pub fn Agency.give_to(self, caseworker_id: Str) {
   details = @sheet().details
-  _ = @sue.send(Server.families.update(@family_id, Edit.of(details, Details {
+  _ = @supervisor.send(Server.families.update(@family_id, Edit.of(details, Details {
     ..details,
     caseworker_id,
   })))
 }
 
-pub fn Agency.sheet(self) -> ShownSheet { @sue.send(Server.sheets.get(@family_id)) }
+pub fn Agency.sheet(self) -> ShownSheet { @supervisor.send(Server.sheets.get(@family_id)) }
 
 // Where the allowance stands. Whatever a test leaves out has to be zero.
 pub data Totals {
@@ -120,11 +153,13 @@ pub fn Agency.totals(self) -> Totals {
 
 pub fn Agency.acting_as(self, part: Part) -> TestClient {
   match part {
-    :family => @amal
-    :caseworker => @cam
-    :supervisor => @sue
+    :family => @family
+    :caseworker => @caseworker
+    :supervisor => @supervisor
   }
 }
+
+// ## Lines
 
 pub fn Agency.beds(self, quantity: Quantity, origin: Origin) -> Entry {
   goods("Beds", quantity, origin, @bed_id)
@@ -137,67 +172,31 @@ pub fn Agency.line(self, id: Str) -> ShownLine {
 pub fn Agency.seen(self, id: Str) -> Seen<Version> { Seen.of(@line(id).version) }
 
 pub fn Agency.correct(self, id: Str, entry: Entry) {
-  _ = @cam.send(Server.lines.correct(@seen(id), Edit.of(@line(id).entry, entry)))
+  _ = @caseworker.send(Server.lines.correct(@seen(id), Edit.of(@line(id).entry, entry)))
 }
 
 // Returns the line's id on the other sheet.
 pub fn Agency.move(self, id: Str, to: Agency) -> Text {
-  @cam.send(Server.lines.move(@seen(id), to.family_id))
+  @caseworker.send(Server.lines.move(@seen(id), to.family_id))
 }
 
 // These three add a line, take it as far as their names say, and return its id.
 
-pub fn Agency.enter(self, entry: Entry) -> Text { @cam.send(Server.lines.enter(@family_id, entry)) }
+pub fn Agency.enter(self, entry: Entry) -> Text {
+  @caseworker.send(Server.lines.enter(@family_id, entry))
+}
 
 pub fn Agency.confirmed(self, entry: Entry) -> Text {
   id = @enter(entry)
-  @amal.send(Server.lines.confirm(@seen(id)))
+  @family.send(Server.lines.confirm(@seen(id)))
   id
 }
 
 pub fn Agency.accepted(self, entry: Entry) -> Text {
   id = @confirmed(entry)
-  @sue.send(Server.lines.accept(@seen(id)))
+  @supervisor.send(Server.lines.accept(@seen(id)))
   id
 }
-
-// Adds one bill, and returns its id.
-pub fn Agency.add_bill(self, terms: Terms) -> Text {
-  @cam.send(Server.bills.add(@family_id, terms, 1))[0]
-}
-
-pub fn Agency.bill(self, id: Str) -> ShownBill {
-  @sheet().bills.first_where(it => it.id == id) else panic("no such bill")
-}
-
-pub fn Agency.cancel_bill(self, id: Str) {
-  @sue.send(Server.bills.cancel(@family_id, id, "The landlord waived it."))
-}
-
-pub fn two_families() -> (Agency, Agency) {
-  haddads = Agency.for_bills()
-  okafors = haddads.okafors()
-  (haddads, okafors)
-}
-
-// $170 is spent, $50 handed over, and $95 + $24.50 being checked, which leaves $660.50. One bed is
-// missing, since the family has questioned it, and the table was a gift.
-pub fn busy_agency() -> Agency {
-  agency = Agency()
-  _ = agency.accepted(agency.beds(2, :bought(170)))
-  _ = agency.confirmed(goods("Oak table", 1, :donated, agency.table_id))
-  _ = agency.accepted(handover(50))
-  agency.amal.send(
-    Server.lines.question(agency.seen(agency.enter(agency.beds(1, :bought(95)))), not_received)
-  )
-  agency.cam.send(
-    Server.lines.withdraw(agency.seen(agency.enter(goods("Fan", 1, :bought(33)))), "Wrong family")
-  )
-  _ = agency.enter(goods("Rug", 1, :bought(24.50)))
-  agency
-}
-
-// ## Any step
 
 // Takes the action on the line as it now is.
 pub fn attempt(agency: Agency, person: TestClient, id: Str, action: Action) {
@@ -243,4 +242,19 @@ pub fn attaching(
     calls.Upload { client_file_name: "beds.pdf", client_content_type: "application/pdf", bytes },
     added,
   )
+}
+
+// ## Bills
+
+// Adds one bill, and returns its id.
+pub fn Agency.add_bill(self, terms: Terms) -> Text {
+  @caseworker.send(Server.bills.add(@family_id, terms, 1))[0]
+}
+
+pub fn Agency.bill(self, id: Str) -> ShownBill {
+  @sheet().bills.first_where(it => it.id == id) else panic("no such bill")
+}
+
+pub fn Agency.cancel_bill(self, id: Str) {
+  @supervisor.send(Server.bills.cancel(@family_id, id, "The landlord waived it."))
 }
