@@ -15,9 +15,7 @@ import ./sheets
 import ./to_do
 import ./helpers/accounts { family_member, invited, signed_in }
 import ./helpers/agency { Agency, attaching }
-import ./helpers/samples {
-  details_for, goods, handover, not_received, payment, rent, terms_of, today,
-}
+import ./helpers/samples { details_for, goods, handover, not_received, payment, rent, terms_of, today }
 
 // This fails if a user can see or change what's another's, or use what's only for staff. It finds
 // each export by itself, so keep it when you replace the example. If the app is meant to share

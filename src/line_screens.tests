@@ -68,6 +68,30 @@ test "a caseworker is told when they hand over too much, and what they typed sta
   })
 }
 
+test "how a handover was given can be corrected, but a correction has to change something" {
+  play(() => {
+    desk = open_lines(Agency.with_standard_list(allowance: 2_000), :caseworker)
+    desk.click("Hand over money")
+    desk.type("Amount ($)", "50")
+    desk.type("Given as", "Prepaid card")
+    desk.click("Add to the sheet")
+    expect desk.texts(css(".line .about")) == ["Mar 1, 2027 · Prepaid card"]
+
+    desk.click("Correct Money handed over")
+    desk.click("Save the correction")
+    expect desk.is_visible("You haven't changed anything.")
+    desk.type("Given as", "Bank transfer")
+    desk.click("Save the correction")
+    expect desk.texts(css(".line .about")) == ["Mar 1, 2027 · Bank transfer"]
+    desk.click(css("summary"))
+    expect desk.texts(css(".history p")) == [
+      "Money handed over · $50.00 · Mar 1, 2027 · Prepaid card",
+      "Money handed over · $50.00 · Mar 1, 2027 · Bank transfer",
+    ]
+    expect shown_free(desk) == "$1,140.00"
+  })
+}
+
 test "tomorrow's date is refused in the afternoon, when it has come in other countries" {
   play(() => {
     agency = Agency()

@@ -6,7 +6,7 @@ import ./bills
 import ./main { play }
 import ./helpers/agency { Agency, attempt }
 import ./helpers/samples { goods, payment, rent, terms_of, today }
-import ./helpers/screens { asked, open_bills, reasons, shortness, split }
+import ./helpers/screens { asked, open_bills, reasons, shortness, shown_bills, shown_free, split }
 
 with scenarios, test_tabs
 
@@ -129,6 +129,34 @@ test "the form keeps a bill apart from an essential and from a donation" {
     if each(true, false) { desk.type("Essential", agency.bed_id) } else { desk.click("Donated") }
     desk.click("Save the correction")
     expect agency.sheet().lines[0].entry.bill_id() is none
+  })
+}
+
+test "a bill that's kept after all is paid to someone, whom its card names as it would a donor" {
+  play(() => {
+    agency = Agency.with_standard_list(allowance: 2_000)
+    _ = agency.add_bill(rent())
+    desk = open_bills(agency, :caseworker)
+    desk.click("Cancel Rent, due Apr 1, 2027")
+    desk.type("Why is it cancelled?", "They may move.")
+    desk.click("Keep the bill")
+    expect desk.count(css("dialog")) == 0 and shown_free(desk) == "$490.00"
+    expect shown_bills(desk) == ["Rent | Due date: Apr 1, 2027 | Due | Unpaid: $700.00"]
+
+    desk.click(pay_the_rent)
+    expect not desk.is_visible("Shop")
+    desk.type("Paid to", "Oak Lettings")
+    desk.click("Add to the sheet")
+    desk.click("Add an item")
+    desk.type("Essential", "Sofa (1 to find)")
+    desk.click("Donated")
+    desk.type("Donor", "Food bank")
+    desk.click("Add to the sheet")
+    desk.click("All lines")
+    expect desk.texts(css(".line .about")) == [
+      "Mar 1, 2027 · Food bank · On the list: Sofa, $180.00 each",
+      "Mar 1, 2027 · Oak Lettings · For the bill: Rent, due Apr 1, 2027",
+    ]
   })
 }
 

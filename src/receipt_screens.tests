@@ -1,4 +1,5 @@
 // Choosing a receipt on the page, when the connection can't be relied on.
+import codec
 import test_server { NetworkMode }
 import test_tabs { BrowserTab, css }
 import server/scenarios { becomes_true, wait }
@@ -53,6 +54,27 @@ test "a file that's chosen after one has failed is sent straight away, in its pl
     expect not desk.tab.screen().contains(no_connection)
     wait(10m)
     expect desk.saved() == "second.pdf" and desk.receipts_added() == 1
+  })
+}
+
+// A PNG of one pixel.
+const photo =
+  "iVBORw0KGgoAAAANSUhEUgAAAAEAAAABCAYAAAAfFcSJAAAADUlEQVR42mP8z8BQDwAEhQGAhKmMIQAAAABJRU5ErkJggg=="
+
+test "a photo that failed is sent by Try again, and the family opens it just as it was" {
+  play(() => {
+    (desk, bytes) = (Desk(), codec.from_base64(photo) else panic("that's base64"))
+    desk.tab.set_network(:offline)
+    desk.tab.add_file("bed.png", "image/png", bytes)
+    desk.tab.type(css("input[type=file]"), "bed.png")
+    expect becomes_true(1m, () => desk.tab.has_text(css(".line"), no_connection))
+    desk.tab.set_network(:ok)
+    expect desk.press("Try again")
+    expect becomes_true(15s, () => desk.tab.texts(css(".line button")) == ["Replace receipt"])
+
+    reply = desk.agency.family.get("/receipts/{desk.agency.family_id}/{desk.id}")
+    expect reply.header("content-type") == "image/png" and reply.bytes() == bytes
+    expect desk.receipts_added() == 1 and desk.agency.line(desk.id).stage is :confirmed
   })
 }
 

@@ -4,7 +4,7 @@ import test_tabs { BrowserTab, css }
 import server/scenarios
 import ./families
 import ./main { play }
-import ./helpers/agency { Agency, busy_agency }
+import ./helpers/agency { Agency, busy_agency, listed }
 import ./helpers/samples { details_for, goods, handover }
 import ./helpers/screens { open_sheet, shown_sum }
 
@@ -113,6 +113,23 @@ test "the statement has every line that counts, and the same sum as the sheet" w
       "Rug × 1 | Mar 1, 2027 | Waiting for the family | $24.50",
     ]
     expect shown_sum(tab) == on_sheet
+  })
+}
+
+test "the statement lists lines as they were entered, and sorts them by amount or by item"
+    with test_tabs {
+  play(() => {
+    agency = Agency.with_standard_list(allowance: 2_000)
+    _ = agency.enter(goods("Rug", 1, :bought(100)))
+    _ = agency.enter(goods("Sofa", 1, :donated, listed(agency.supervisor, "Sofa").id))
+    _ = agency.enter(goods("Fan", 2, :bought(24.50)))
+    tab = agency.family.open_tab("/families/{agency.family_id}/statement")
+    items = css("tbody td:first-child")
+    expect tab.texts(items) == ["Rug × 1", "Sofa × 1", "Fan × 2"]
+    tab.click(css("th button", text: "Amount"))
+    expect tab.texts(items) == ["Sofa × 1", "Fan × 2", "Rug × 1"]
+    tab.click(css("th button", text: "Item"))
+    expect tab.texts(items) == ["Fan × 2", "Rug × 1", "Sofa × 1"]
   })
 }
 

@@ -4,7 +4,7 @@ import server/scenarios { becomes_true, wait }
 import ../share/money { Amount, Money }
 import ./access { Part }
 import ./main { play }
-import ./helpers/agency { Agency, attempt }
+import ./helpers/agency { Agency, attempt, listed }
 import ./helpers/samples { goods, handover, rent }
 import ./helpers/screens { open_lines, open_sheet }
 
@@ -170,6 +170,26 @@ test "a gift card warns of the money for bills, and then of both, but a bed warn
     expect cards(agency.supervisor.open_tab("/to-do")) == ["Gift card × 1"] + both
     attempt(agency, agency.supervisor, id, :accept)
     expect cards(open_lines(agency, :family)) == ["Beds × 1", "Gift card × 1"]
+  })
+}
+
+test "a correction's form goes by the whole sheet, even where only its own line is shown" {
+  play(() => {
+    agency = Agency.with_standard_list(allowance: 2_000)
+    _ = agency.add_bill(rent())
+    _ = agency.confirmed(goods("Sofa", 1, :donated, listed(agency.supervisor, "Sofa").id))
+    id = agency.enter(goods("Gift card", 1, :bought(800)))
+    attempt(agency, agency.family, id, :question)
+
+    desk = agency.caseworker.open_tab(each("/to-do", "/families/{agency.family_id}/lines/{id}"))
+    expect desk.texts(css(".line h3")) == ["Gift card × 1"]
+    desk.click("Correct Gift card × 1")
+    expect desk.texts(css("dialog option")).has("Sofa (covered)")
+    expect desk.texts(css("dialog .alert")) == [bills_warning_of("$130.00")]
+    desk.type("Total cost ($)", "670")
+    expect desk.count(css("dialog .alert")) == 0
+    desk.type("Total cost ($)", "1400")
+    expect desk.texts(css("dialog .alert")) == [warning_of("$30.00"), bills_warning_of("$700.00")]
   })
 }
 

@@ -12,6 +12,9 @@ import ./helpers/samples { handover }
 
 with scenarios
 
+const you_wrote_it = "You wrote this line, so another supervisor has to accept it."
+const you_gave_it = "You gave the sign-in that confirmed this, or sent it a new link, so another supervisor has to accept it."
+
 test "a supervisor can't accept the tick of a sign-in that they gave, even once it's removed"
     with test_tabs {
   play(() => {
@@ -23,13 +26,12 @@ test "a supervisor can't accept the tick of a sign-in that they gave, even once 
     other_id = agency.supervisor.send(Server.sign_ins.list(agency.family_id))[1].id
     agency.supervisor.send(Server.sign_ins.remove(other_id))
 
-    why = "You gave the sign-in that confirmed this, or sent it a new link, so another supervisor has to accept it."
-    expect attempt(agency, agency.supervisor, id, :accept) fails e and e.message == why
+    expect attempt(agency, agency.supervisor, id, :accept) fails e and e.message == you_gave_it
     office = agency.supervisor.open_tab("/to-do")
     expect office.is_visible("Nothing is waiting for you.") and office.count(css("nav .badge")) == 0
     office.visit("/families/{agency.family_id}")
     office.click("All lines")
-    expect office.texts(css(".line button")) == ["Return"] and office.is_visible(why)
+    expect office.texts(css(".line button")) == ["Return"] and office.is_visible(you_gave_it)
     expect admin.open_tab("/to-do").is_visible("Accept Beds × 1")
 
     attempt(agency, agency.family, id, :question)
@@ -44,8 +46,36 @@ test "a supervisor can't accept the tick of a sign-in that they gave, even once 
       "Confirmed by amal · amal@example.com",
     ]
 
-    expect attempt(agency, admin, id, :accept) fails e and e.message == why
+    expect attempt(agency, admin, id, :accept) fails e and e.message == you_gave_it
     attempt(agency, agency.supervisor, id, :accept)
+  })
+}
+
+// What the line's card tells this person about why it can't be accepted.
+fn reasons_given(agency: Agency, person: TestClient) -> List<Text> {
+  tab = person.open_tab("/families/{agency.family_id}")
+  tab.click("All lines")
+  expect tab.count(css(".line")) == 1
+  tab.texts(css(".line > p"))
+}
+
+test "a line's writer and the giver of its tick are each told why it's left to the admin"
+    with test_tabs {
+  play(() => {
+    (agency, admin) = (Agency.with_standard_list(allowance: 2_000), signed_in("admin"))
+    id = agency.enter(handover(100))
+    set_role(agency.caseworker_id, :supervisor)
+    attempt(agency, family_member(agency.supervisor, agency.family_id, "omar"), id, :confirm)
+
+    (cam, sue) = (signed_in("cam"), agency.supervisor)
+    expect reasons_given(agency, cam) == [Text(you_wrote_it)]
+    expect reasons_given(agency, sue) == [Text(you_gave_it)]
+    for person in [cam, copy sue] {
+      expect person.open_tab("/to-do").is_visible("Nothing is waiting for you.")
+    }
+
+    admin.open_tab("/to-do").click("Accept Money handed over")
+    expect agency.totals() == Totals { handed_over: 100, held_back: 810, free: 1_090 }
   })
 }
 
@@ -99,6 +129,19 @@ test "a promoted caseworker's sign-in can't tick their own line, but the family'
     attempt(agency, agency.family, id, :confirm)
     attempt(agency, agency.supervisor, id, :accept)
     expect agency.totals() == Totals { handed_over: 500, held_back: 810, free: 690 }
+  })
+}
+
+test "a writer who vouched for the tick is told that nobody can accept it, but it fills its need"
+    with test_tabs {
+  play(() => {
+    agency = Agency.with_standard_list(allowance: 2_000)
+    id = agency.enter(agency.beds(1, :donated))
+    set_role(agency.caseworker_id, :supervisor)
+    attempt(agency, family_member(signed_in("cam"), agency.family_id, "omar"), id, :confirm)
+    expect reasons_given(agency, signed_in("cam")) == [Text(nobody_may)]
+    expect reasons_given(agency, agency.family) == []
+    expect agency.totals() == Totals { held_back: 670, free: 1_330 }
   })
 }
 
