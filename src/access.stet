@@ -195,37 +195,13 @@ pub fn Viewer.permit(self, action: Action) {
   if part_for(action) != @part { fail calls.forbidden(part_for(action).refusal()) }
 }
 
-// Whether one of the line's writers gave the sign-in that ticked it, or sent it a new link.
-fn has_writers_tick(db: State, line: Line) -> Bool {
-  sign_in_id = line.ticked_by() else return false
-  record = db.sign_in_records.get(sign_in_id) else return false
-  record.giver_ids.any(giver_id => line.was_written_by(giver_id))
-}
-
-// Returns why it takes another tick or another supervisor to accept the line, if it does.
-pub fn Viewer.conflict(self, db: State, line: Line) -> Str? {
-  if has_writers_tick(db, line) {
-    return "Nobody can accept this tick, since someone who entered, corrected or moved the line also gave the sign-in that confirmed it, or sent it a new link. Ask the family to question the line and then confirm it from a sign-in that someone else gave. If they have none, a supervisor who didn't write the line can give them one."
-  }
-
-  if line.was_written_by(@caller.id) {
-    return "You wrote this line, so another supervisor has to accept it."
-  }
-
-  if line.ticked_by() is some(id) and db.gave(@caller.id, id) {
-    return "You gave the sign-in that confirmed this, or sent it a new link, so another supervisor has to accept it."
-  }
-
-  none
-}
-
 fn Viewer.obstacle(self, db: State, line: Line, action: Action) -> Str? {
   // The limit on steps in a row never silences a family whose question isn't already standing.
   claim if action is :question and line.review is not :withdrawn {
     result is none or line.answer is :questioned
   }
 
-  if action is :accept and @conflict(db, line) is some(reason) { return reason }
+  if action is :accept and @bar_to_accepting(db, line) is some(bar) { return bar.reason() }
   if line.obstacle(action) is some(reason) { return reason }
   if @is_one_too_many(line, action) {
     return "That's too many changes in a row, so someone else has to answer first."
@@ -259,8 +235,7 @@ pub fn Viewer.has_turn(self, db: State, line: Line) -> Bool {
     :waiting => @part is :family
     :questioned | :returned => @part is :caseworker
     // If nobody may accept it, any supervisor can see to getting a tick that counts.
-    :confirmed =>
-      @part is :supervisor and (@conflict(db, line) is none or has_writers_tick(db, line))
+    :confirmed => @part is :supervisor and @bar_to_accepting(db, line) is none | some(:writers_tick)
     :accepted | :withdrawn | :moved => false
   }
 }
@@ -283,4 +258,32 @@ pub fn Viewer.line_for(self, db: State, id: Str, action: Action) -> Line {
   line = @line(db, id)
   if @obstacle(db, line, action) is some(reason) { fail calls.invalid(reason) }
   line
+}
+
+// ## Who may accept a line
+
+// A sign-in's givers are whoever gave it or sent it a new link.
+pub type Bar =
+  | writers_tick  // One of the line's writers is a giver of the sign-in that ticked it.
+  | own_line      // The viewer is one of its writers.
+  | own_sign_in   // The viewer is one of those givers.
+
+pub table Bar.reason(self) -> Str {
+  :writers_tick => "Nobody can accept this tick, since someone who entered, corrected or moved the line also gave the sign-in that confirmed it, or sent it a new link. Ask the family to question the line and then confirm it from a sign-in that someone else gave. If they have none, a supervisor who didn't write the line can give them one."
+  :own_line => "You wrote this line, so another supervisor has to accept it."
+  :own_sign_in => "You gave the sign-in that confirmed this, or sent it a new link, so another supervisor has to accept it."
+}
+
+// The bar on everyone comes first, since the other two send the viewer to another supervisor.
+pub fn Viewer.bar_to_accepting(self, db: State, line: Line) -> Bar? {
+  givers = givers_of_tick(db, line)
+  if givers.any(giver_id => line.was_written_by(giver_id)) { return :writers_tick }
+  if line.was_written_by(@caller.id) { return :own_line }
+  if givers.has(@caller.id) { return :own_sign_in }
+  none
+}
+
+fn givers_of_tick(db: State, line: Line) -> List<Text> {
+  sign_in_id = line.ticked_by() else return []
+  db.sign_in_records.get(sign_in_id)?.giver_ids else []
 }

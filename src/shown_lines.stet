@@ -80,7 +80,7 @@ fn show_place(db: State, viewer: Viewer, place: Place?) -> ShownPlace? {
 
 fn conflict_for(db: State, viewer: Viewer, line: Line) -> Text? {
   if viewer.part is not :supervisor or line.stage() is not :confirmed { return none }
-  Text(try viewer.conflict(db, line))
+  Text((try viewer.bar_to_accepting(db, line)).reason())
 }
 
 fn essential_for(viewer: Viewer, line: Line) -> Essential? {

@@ -91,7 +91,7 @@ pub fn State.family_of(self, user_id: Str) -> Text? {
 }
 
 pub fn State.gave(self, user_id: Str, sign_in_id: Str) -> Bool {
-  // The rules and access.stet both call this, so only this claim would notice a mistake in it.
+  // Two rules rest on this, so it says for itself what it means.
   claim result
     == (@sign_in_records.row(sign_in_id) is some(record) and record.giver_ids.has(user_id))
 
