@@ -54,9 +54,7 @@ fn check_answers(before: State, after: State, edit tx: saved_state.Tx) {
   proved require kept_confirmed
 }
 
-fn check_staff(before: State, after: State, edit tx: saved_state.Tx) {
-  (user_id, is_supervisor) = (copy tx.user_id, tx.role >= Role.supervisor.rank)
-
+fn check_caseworker(before: State, after: State, edit tx: saved_state.Tx) {
   caseworker_writes = all_line_changes(before, after, tx, it => it.by_caseworker or not it.writes())
   kept_writer = tx.keeps_rule("only the family's caseworker writes a line", caseworker_writes)
   proved require kept_writer
@@ -75,6 +73,11 @@ fn check_staff(before: State, after: State, edit tx: saved_state.Tx) {
 
   kept_return = tx.keeps_rule("a returned line waits for the caseworker", caseworker_responds)
   proved require kept_return
+}
+
+// The last three rules are the bars in access.stet, written apart from it so that they check it.
+fn check_who_accepts(before: State, after: State, edit tx: saved_state.Tx) {
+  (user_id, is_supervisor) = (copy tx.user_id, tx.role >= Role.supervisor.rank)
 
   supervisor_decides = all_line_changes(before, after, tx, it => {
     is_supervisor or not (it.becomes(:accepted) or it.becomes(:returned))

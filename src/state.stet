@@ -5,6 +5,7 @@ part family_rows
 part line_rules
 part money_proofs
 part move_rules
+part sign_in_rules
 
 import time
 import server/members
@@ -90,14 +91,6 @@ pub fn State.family_of(self, user_id: Str) -> Text? {
   @sign_ins.get(user_id)?.family_id
 }
 
-pub fn State.gave(self, user_id: Str, sign_in_id: Str) -> Bool {
-  // Two rules rest on this, so it says for itself what it means.
-  claim result
-    == (@sign_in_records.row(sign_in_id) is some(record) and record.giver_ids.has(user_id))
-
-  @sign_in_records.get(sign_in_id) is some(record) and record.giver_ids.has(user_id)
-}
-
 pub const database = saved_state.Database<State>.new()
 
 // Users sign in with an email address that they've shown is theirs. Their session is in a cookie.
@@ -121,8 +114,17 @@ pub State is saved_state.Stored {
   // nothing is saved. To add a rule, copy one of these, and test it in state.tests.
   fn rules(before: State, after: State, edit tx: saved_state.Tx) {
     // A new table won't compile until it's listed here. Give it a rule, or write `name: _`.
-    State { names, essentials, removals, families, sign_ins, sign_in_records, lines: _, bills: _ } =
-      after
+    State {
+      names,
+      essentials,
+      removals,
+      families,
+      sign_ins: _,
+      sign_in_records: _,
+      lines: _,
+      bills: _,
+    } = after
+
     is_supervisor = tx.role >= Role.supervisor.rank
 
     only_own_name = names.all_changes(before.names, (member_id, _, _) => member_id == tx.user_id)
@@ -139,43 +141,10 @@ pub State is saved_state.Stored {
       tx.keeps_rule("only a supervisor opens or changes a sheet", same_families or is_supervisor)
     proved require kept_families
 
-    same_sign_ins = sign_ins.all_changes(before.sign_ins, (_, _, _) => false)
-    kept_sign_ins =
-      tx.keeps_rule("only a supervisor gives a family a sign-in", same_sign_ins or is_supervisor)
-    proved require kept_sign_ins
-
-    // A proof doesn't know that a change begins with no new roles, so `people.give_role` has the
-    // claim for this one.
-    stay_apart = tx.members.new_roles()
-      .all(given => given.role > Role.family.rank and not sign_ins.has(given.id))
-    tx.guard_rule("no account moves between a family and the staff", stay_apart)
-
-    not_staff = sign_ins.all_changes(before.sign_ins, (id, _, sign_in) => {
-      sign_in is none or tx.members.get(id)?.role == Role.family.rank
-    })
-
-    kept_apart = tx.keeps_rule("none of the staff is given a family's sign-in", not_staff)
-    proved require kept_apart
-
-    names_giver = sign_ins.all_changes(before.sign_ins, (id, _, sign_in) => {
-      sign_in is none or after.gave(tx.user_id, id)
-    })
-
-    kept_giver = tx.keeps_rule("whoever gives a sign-in is recorded", names_giver)
-    proved require kept_giver
-
-    only_grows = sign_in_records.all_changes(before.sign_in_records, (_, was, now) => {
-      earlier = was else return true
-      now is some(record)
-        and record.email == earlier.email
-        and earlier.giver_ids.all(id => record.giver_ids.has(id))
-    })
-
-    kept_records = tx.keeps_rule("a sign-in's address and givers are never lost", only_grows)
-    proved require kept_records
-
+    check_sign_ins(before, after, edit tx)
     check_answers(before, after, edit tx)
-    check_staff(before, after, edit tx)
+    check_caseworker(before, after, edit tx)
+    check_who_accepts(before, after, edit tx)
     check_record(before, after, edit tx)
     check_moves(before, after, edit tx)
     check_bills(before, after, edit tx)
