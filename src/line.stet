@@ -83,25 +83,20 @@ table obstacles(action: Action, review: Review, answer: Answer) -> Str? {
   _                       | _          | _          => none
 }
 
-// Returns the line as it is once the event has happened.
+// Returns the line as it is once the event has happened. A step doesn't say which file was attached
+// or where a line was moved, so those two have the functions below.
 pub fn Line.after(self, event: Event) -> Line {
-  require @obstacle(event.step.action()) is none
+  require @obstacle(event.step.action()) is none and event.step is not :attached | :moved_out
 
   history = @history + [copy event]
   match event.step {
-    :entered(entry) | :moved_in(entry) | :corrected(entry) => Line {
-      ..self,
-      entry,
-      answer: :waiting,
-      review: :pending,
-      history,
-    }
-    :attached => Line { ..self, history }
+    :entered(_) | :moved_in(_) | :attached | :moved_out => never
+    :corrected(entry) => Line { ..self, entry, answer: :waiting, review: :pending, history }
     :replied(_) => {
       answer: Answer = if @answer is :confirmed { :confirmed } else { :waiting }
       Line { ..self, answer, review: :pending, history }
     }
-    :withdrawn(_) | :moved_out => Line { ..self, review: :withdrawn, history }
+    :withdrawn(_) => Line { ..self, review: :withdrawn, history }
     :confirmed => Line { ..self, answer: :confirmed, history }
     :questioned(_) => {
       review: Review = if @review is :accepted { :pending } else { @review }
@@ -110,6 +105,20 @@ pub fn Line.after(self, event: Event) -> Line {
     :accepted => Line { ..self, review: :accepted, history }
     :returned(_) => Line { ..self, review: :returned, history }
   }
+}
+
+pub fn Line.after_attaching(self, file: SavedFile, by_id: Str, at: Moment) -> Line {
+  require @obstacle(:attach) is none
+
+  Line { ..self, receipt: copy file, history: @history + [Event { step: :attached, by_id, at }] }
+}
+
+// Returns the line that's left behind.
+pub fn Line.after_moving(self, to: Place, by_id: Str, at: Moment) -> Line {
+  require @obstacle(:move) is none
+
+  history = @history + [Event { step: :moved_out, by_id, at }]
+  Line { ..self, review: :withdrawn, moved_to: copy to, history }
 }
 
 pub fn Line.was_written_by(self, user_id: Str) -> Bool {

@@ -13,8 +13,8 @@ import ./state { State }
 // A line as someone saw it when they decided. Every step adds 1 to its revision.
 pub data Version { family_id: Text, id: Text, revision: Int }
 
-pub fn Version.new(viewer: Viewer, id: Str, line: Line) -> Version {
-  Version { family_id: viewer.family_id, id, revision: line.history.size }
+pub fn Version.new(family_id: Str, id: Str, line: Line) -> Version {
+  Version { family_id, id, revision: line.history.size }
 }
 
 // ## The caseworker
@@ -37,14 +37,12 @@ export mutation correct(
   seen: Seen<Version>,
   change: Edit<Entry>,
 ) -> Entry {
-  Version { family_id, id, .. } = seen.value
-  viewer = access.viewer(db, access.of_change(tx), family_id)
-  line = viewer.line_for(db, id, :correct)
+  (viewer, line) = find_line(db, tx, seen, :correct)
   entry = change.over(line.entry)
   if entry == line.entry { fail calls.invalid("You haven't changed anything.") }
-  check_entry(entry, viewer.sheet(db, without: id), replaced: line.entry, tx.now)
+  check_entry(entry, viewer.sheet(db, without: seen.value.id), replaced: line.entry, tx.now)
 
-  take_step(edit db, tx, seen, :corrected(entry))
+  save_step(edit db, tx, seen, line, :corrected(entry))
   entry
 }
 
@@ -76,11 +74,10 @@ export mutation move(edit db: State, edit tx: Tx, seen: Seen<Version>, to_family
 
   claim if fails { identical(db, old db) }
 
-  Version { family_id, id, .. } = seen.value
-  viewer = access.viewer(db, access.of_change(tx), family_id)
-  line = viewer.line_for(db, id, :move)
-  seen.check_unchanged(Version(viewer, id, line))
+  (viewer, line) = find_line(db, tx, seen, :move)
+  check_is_as_seen(line, seen)
 
+  Version { family_id, id, .. } = seen.value
   if to_family_id == family_id {
     fail calls.invalid("The line is already on that family's sheet.")
   }
@@ -91,9 +88,8 @@ export mutation move(edit db: State, edit tx: Tx, seen: Seen<Version>, to_family
   check_entry(entry, other.sheet(db), replaced: none, tx.now)
 
   new_id = new_line_id(db, edit tx, to_family_id)
-  var left = line.after(Event { step: :moved_out, by_id: tx.user_id, at: tx.now })
-  left.moved_to = Place { family_id: to_family_id, id: new_id }
-  db.put_line(family_id, id, left)
+  to = Place { family_id: to_family_id, id: new_id }
+  db.put_line(family_id, id, line.after_moving(to, tx.user_id, tx.now))
   db.put_line(to_family_id, new_id, Line {
     entry,
     receipt: line.receipt,
@@ -139,13 +135,25 @@ export mutation send_back(edit db: State, edit tx: Tx, seen: Seen<Version>, reas
 // ## What they share
 
 fn take_step(edit db: State, tx: Tx, seen: Seen<Version>, step: Step) {
-  Version { family_id, id, .. } = seen.value
-  viewer = access.viewer(db, access.of_change(tx), family_id)
-  line = viewer.line_for(db, id, step.action())
-  seen.check_unchanged(Version(viewer, id, line))
+  (_, line) = find_line(db, tx, seen, step.action())
+  save_step(edit db, tx, seen, line, step)
+}
 
+// Refuses a caller who can't take this action on the line now.
+fn find_line(db: State, tx: Tx, seen: Seen<Version>, action: Action) -> (Viewer, Line) {
+  viewer = access.viewer(db, access.of_change(tx), seen.value.family_id)
+  line = viewer.line_for(db, seen.value.id, action)
+  (viewer, line)
+}
+
+fn save_step(edit db: State, tx: Tx, seen: Seen<Version>, line: Line, step: Step) {
+  check_is_as_seen(line, seen)
   changed = line.after(Event { step, by_id: tx.user_id, at: tx.now })
-  db.put_line(family_id, id, changed)
+  db.put_line(seen.value.family_id, seen.value.id, changed)
+}
+
+fn check_is_as_seen(line: Line, seen: Seen<Version>) {
+  seen.check_unchanged(Version(seen.value.family_id, seen.value.id, line))
 }
 
 fn new_line_id(db: State, edit tx: Tx, family_id: Str) -> Text {

@@ -4,7 +4,6 @@ import server/backend { After, Request, Tx, User }
 import server/backend_uploads { SavedFile }
 import server/http
 import ./access
-import ./line { Event }
 import ./state { database, State }
 
 // A second receipt replaces the first. `added` is how many the sender knows the line's history to
@@ -38,9 +37,7 @@ pub fn save_receipt(edit db: State, tx: Tx, family_id: Str, id: Str, file: Saved
     fail calls.invalid("Another receipt has been added since.").with_code("overtaken")
   }
 
-  var changed = line.after(Event { step: :attached, by_id: tx.user_id, at: tx.now })
-  changed.receipt = copy file
-  db.put_line(family_id, id, changed)
+  db.put_line(family_id, id, line.after_attaching(file, tx.user_id, tx.now))
 }
 
 pub fn send(

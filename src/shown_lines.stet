@@ -50,7 +50,7 @@ pub fn all(
 
 pub fn show(db: State, viewer: Viewer, id: Str, line: Line, warning: Shortage) -> ShownLine {
   ShownLine {
-    version: Version(viewer, id, line),
+    version: Version(viewer.family_id, id, line),
     entry: line.entry,
     essential: essential_for(viewer, line),
     warning,

@@ -3,7 +3,7 @@
 import server/attachments
 import server/backend_uploads { SavedFile }
 import ./line { Answer }
-import ./helpers/samples { bed, details_for, goods }
+import ./helpers/samples { bed, details_for, goods, saved_receipt }
 
 test "only a supervisor can set someone else's name" {
   expect is_allowed("ann", current => current.names.put("ann", "Ann"))
@@ -88,8 +88,7 @@ fn beds(answer: Answer = :waiting, review: Review = :pending) -> Line {
 }
 
 fn with_receipt(line: Line, contents: Str) -> Line {
-  file = attachments.fake_file(contents)
-  Line { ..line, receipt: SavedFile { file, name: "beds.pdf", media_type: "application/pdf" } }
+  Line { ..line, receipt: saved_receipt(contents) }
 }
 
 fn who_may_change(before: State, make_edit: fn(edit State, Person)) -> List<Person> {

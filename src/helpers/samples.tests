@@ -1,11 +1,13 @@
 // Plain values for any test, which need no server.
 import time
+import server/attachments
+import server/backend_uploads { SavedFile }
 import ../../share/entries { Entry, Goods, Handover, Origin }
 import ../../share/money { Amount }
 import ../../share/needs { Essential, Household, Quantity, Title }
 import ../../share/steps { Action, Question, Step }
 import ../../share/terms { Terms }
-import ../line { Event, Line }
+import ../line { Event, Line, Place }
 import ../state { Details, UserName }
 
 // Scenes start on this day.
@@ -49,12 +51,20 @@ pub fn rent(amount: Amount = 700) -> Terms { terms_of("Rent", amount, "2027-04-0
 
 pub const not_received = Question { concern: :not_received }
 
+pub fn saved_receipt(contents: Str) -> SavedFile {
+  SavedFile { file: attachments.fake_file(contents), name: "beds.pdf", media_type: "application/pdf" }
+}
+
 // Takes each of the steps that's possible when its turn comes.
 pub fn line_after(steps: [Step]) -> Line {
   var line = Line { entry: goods("Bed", 1, :bought(100)) }
+  (by_id, at) = ("someone", Moment.epoch())
   for step in steps {
-    if line.obstacle(step.action()) is none {
-      line = line.after(Event { step, by_id: "someone", at: Moment.epoch() })
+    if line.obstacle(step.action()) is not none { continue }
+    line = match step {
+      :attached => line.after_attaching(saved_receipt("$100"), by_id, at)
+      :moved_out => line.after_moving(Place { family_id: "okoro", id: "1" }, by_id, at)
+      else => line.after(Event { step, by_id, at })
     }
   }
 
