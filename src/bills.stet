@@ -7,7 +7,7 @@ import ../share/steps { Reason }
 import ../share/terms { Months, Terms, earliest_due, latest_due, months_after }
 import ./access
 import ./bill { Bill, Cancellation }
-import ./lines { earliest_zone }
+import ./dates { earliest_today, latest_today }
 import ./state { State }
 
 // Adds one bill for each month, and returns their ids.
@@ -51,13 +51,8 @@ export mutation cancel(edit db: State, edit tx: Tx, family_id: Text, id: Text, r
   db.bills.put((family_id, id), Private(family_id, Bill { ..bill, cancellation }))
 }
 
-// The last place to reach a new date is this far behind UTC.
-const latest_zone = 12h
-
-// Only the page knows the caseworker's date, so this takes whatever is within a year anywhere.
 fn check_due(due: time.Date, now: Moment) {
-  if due < earliest_due(time.date(now - latest_zone))
-      or due > latest_due(time.date(now + earliest_zone)) {
+  if due < earliest_due(earliest_today(now)) or due > latest_due(latest_today(now)) {
     fail calls.invalid("Enter a due date within a year of today.")
   }
 }

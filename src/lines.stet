@@ -1,11 +1,11 @@
 // Each step that someone can take on a line. access.stet says who may, and line.stet says when.
 import calls { Edit, Seen }
-import time
 import server/backend { Tx }
 import ../share/entries { Entry, Goods }
 import ../share/needs { Need }
 import ../share/steps { Action, Question, Reason, Step }
 import ./access { Viewer }
+import ./dates { latest_today }
 import ./line { Event, Line, Past, Place }
 import ./sheet { Sheet }
 import ./state { State }
@@ -162,12 +162,9 @@ fn new_line_id(db: State, edit tx: Tx, family_id: Str) -> Text {
   id
 }
 
-// The first place to reach a new date is this far ahead of UTC.
-pub const earliest_zone = 14h
-
 // `others` is the sheet without the line that's being written.
 fn check_entry(entry: Entry, others: Sheet, replaced: read Entry?, now: Moment) {
-  if entry.date() > time.date(now + earliest_zone) {
+  if entry.date() > latest_today(now) {
     fail calls.invalid("That date hasn't come yet. Enter the line once it has happened.")
   }
 
