@@ -18,8 +18,7 @@ import ./helpers/agency { Agency, attaching }
 import ./helpers/samples { details_for, goods, handover, not_received, payment, rent, terms_of, today }
 
 // This fails if a user can see or change what's another's, or use what's only for staff. It finds
-// each export by itself, so keep it when you replace the example. If the app is meant to share
-// something, list that here.
+// each export by itself. Only resetting a password and reading the list of essentials are shared.
 test "each route keeps users apart" with scenarios {
   set_time_limit(5m)
   access_test.run(play_with_list, set_up_users, [
@@ -28,8 +27,7 @@ test "each route keeps users apart" with scenarios {
 }
 
 // The test above lets a `:shared` route send anything. This one plays a scene twice, changing only
-// a secret, and fails if any route then sends an outsider something different. Copy it for each
-// thing that your app hides, such as a private title or a bid.
+// a secret, and fails if any route then sends an outsider something different. So do the next four.
 test "only an admin can tell what a colleague's email address is" with scenarios {
   set_time_limit(5m)
   two_worlds.run(play, worlds => {
@@ -144,8 +142,8 @@ fn play_with_list(scene: fn()) {
   })
 }
 
-// This is called for each of two users, on one server. If the test can't make an export work, it
-// prints a line to add here, and a release waits for that.
+// This is called for each of two users, on one server. It makes the calls that the tests above
+// couldn't work out for themselves.
 fn set_up_users(name: Str) -> Customer {
   (admin, (signed_out, _)) = (signed_in("admin"), invited("old-{name}", :caseworker))
   expect signed_out.post("/_calls/sign_out", "").status() == 204

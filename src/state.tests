@@ -1,7 +1,5 @@
 // These tests break each rule in `State.rules` on purpose. The mutations never do, so nothing else
 // would notice if a rule were weakened or removed.
-import server/attachments
-import server/backend_uploads { SavedFile }
 import ./line { Answer }
 import ./helpers/samples { bed, details_for, goods, saved_receipt }
 

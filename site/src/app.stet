@@ -1,5 +1,4 @@
-// The page. Each screen is a view with an address. To add one, write it in a file of its own and
-// import that file here.
+// The page. Each screen is a view with an address, in a file that has to be imported here.
 import calls { CallError }
 import site
 import ./layout { Doorway, Layout }
@@ -15,7 +14,6 @@ import ./statement_screen
 import ./to_do_screen
 import ./words { say }
 
-// The page's settings, which an ordinary app leaves as they are.
 const config = site.Config {}
 
 // This takes a screen's place if there's no such address, or if a query that the screen awaits is
