@@ -270,8 +270,8 @@ pub type Bar =
 
 pub table Bar.reason(self) -> Str {
   :writers_tick => "Nobody can accept this tick, since someone who entered, corrected or moved the line also gave the sign-in that confirmed it, or sent it a new link. Ask the family to question the line and then confirm it from a sign-in that someone else gave. If they have none, a supervisor who didn't write the line can give them one."
-  :own_line => "You wrote this line, so another supervisor has to accept it."
-  :own_sign_in => "You gave the sign-in that confirmed this, or sent it a new link, so another supervisor has to accept it."
+  :own_line     => "You wrote this line, so another supervisor has to accept it."
+  :own_sign_in  => "You gave the sign-in that confirmed this, or sent it a new link, so another supervisor has to accept it."
 }
 
 // The bar on everyone comes first, since the other two send the viewer to another supervisor.

@@ -15,7 +15,9 @@ import ./sheets
 import ./to_do
 import ./helpers/accounts { family_member, invited, signed_in }
 import ./helpers/agency { Agency, attaching }
-import ./helpers/samples { details_for, goods, handover, not_received, payment, rent, terms_of, today }
+import ./helpers/samples {
+  details_for, goods, handover, not_received, payment, rent, terms_of, today,
+}
 
 // This fails if a user can see or change what's another's, or use what's only for staff. It finds
 // each export by itself. Only resetting a password and reading the list of essentials are shared.

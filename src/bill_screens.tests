@@ -5,7 +5,9 @@ import ./access { Part }
 import ./main { play }
 import ./helpers/agency { Agency, attempt, listed }
 import ./helpers/samples { goods, handover, payment, rent, terms_of }
-import ./helpers/screens { open_bills, open_in, open_sheet, shortness, shown_bills, shown_sum, split }
+import ./helpers/screens {
+  open_bills, open_in, open_sheet, shortness, shown_bills, shown_sum, split,
+}
 
 with scenarios, test_tabs
 

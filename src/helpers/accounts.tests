@@ -1,5 +1,7 @@
 // The people in a scene, who are invited and choose their passwords as anyone would.
-import server/scenarios { Checkpoint, TestClient, anonymous, as_user, becomes_true, checkpoint, last_as_reply }
+import server/scenarios {
+  Checkpoint, TestClient, anonymous, as_user, becomes_true, checkpoint, last_as_reply,
+}
 import ../../share/roles { Role }
 import ../account
 import ../people

@@ -52,7 +52,11 @@ pub fn rent(amount: Amount = 700) -> Terms { terms_of("Rent", amount, "2027-04-0
 pub const not_received = Question { concern: :not_received }
 
 pub fn saved_receipt(contents: Str) -> SavedFile {
-  SavedFile { file: attachments.fake_file(contents), name: "beds.pdf", media_type: "application/pdf" }
+  SavedFile {
+    file: attachments.fake_file(contents),
+    name: "beds.pdf",
+    media_type: "application/pdf",
+  }
 }
 
 // Takes each of the steps that's possible when its turn comes.
