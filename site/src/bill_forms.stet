@@ -5,6 +5,7 @@ import ../../share/terms { earliest_due, latest_due }
 import ../../src/bills
 import ../../src/sheets
 import ../../src/shown_bills { ShownBill }
+import ./budget { Budget }
 import ./calendar
 import ./entry_forms { NewGoods }
 import ./layout { Field }
@@ -96,6 +97,6 @@ view NewPayment(family_id: Str, bill: ShownBill, on.close) {
   live sheet = Server.sheets.get(family_id)
 
   if @sheet is some(sheet) {
-    <NewGoods sheet={sheet} paying={copy bill} on.close={on.close()}/>
+    <NewGoods budget={Budget(sheet)} paying={copy bill} on.close={on.close()}/>
   }
 }

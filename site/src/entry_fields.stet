@@ -5,42 +5,38 @@ import time
 import ../../share/entries { Goods, Handover, Method }
 import ../../share/money { Amount }
 import ../../share/needs { Need, Quantity, Title }
-import ../../share/shortfall { Effect, Outlook }
+import ../../share/shortfall { Effect }
 import ../../src/sheets { ShownNeed }
 import ../../src/shown_bills { ShownBill }
+import ../../src/shown_lines { ShownLine }
+import ./budget { Budget }
 import ./calendar { today }
 import ./layout { Field }
 import ./line_words
 import ./parts { Warnings, dollars }
 import ./words { say }
 
-// `others` is the sheet without the line that's being written. `saved_need` and `saved_bill_id` are
-// what the line already goes toward.
-pub view GoodsFields(
-  edit goods: Draft<Goods>,
-  needs: List<ShownNeed>,
-  bills: List<ShownBill>,
-  others: Outlook,
-  is_new: Bool,
-  saved_need: Need? = none,
-  saved_bill_id: Text? = none,
-) {
-  live chosen = needs.first_where(need => need.id == @goods.need_id.text())
-  live chosen_bill = bills.first_where(bill => bill.id == @goods.bill_id.text())
-  live offered_bills = bills.filter(bill => {
-    bill.cancellation is none or bill.id == saved_bill_id or bill.id == @goods.bill_id.text()
+// `correcting` is the line as it's saved, or none for a new one.
+pub view GoodsFields(edit goods: Draft<Goods>, budget: Budget, correcting: ShownLine? = none) {
+  live others = budget.outlook(without: correcting)
+  live chosen = budget.needs.first_where(need => need.id == @goods.need_id.text())
+  live chosen_bill = budget.bills.first_where(bill => bill.id == @goods.bill_id.text())
+  live offered_bills = budget.bills.filter(bill => {
+    bill.cancellation is none
+      or bill.id == correcting?.entry.bill_id()
+      or bill.id == @goods.bill_id.text()
   })
 
   // The field's text can't say this, since they may type just what was suggested.
-  var has_own_quantity = not is_new
+  var has_own_quantity = correcting is not none
 
   // A choice suggests the rest, but leaves a description or a quantity that the caseworker wrote.
   fn suggest(title: Title, quantity: Quantity) {
     if not @has_own_quantity { @goods.quantity.set(quantity) }
 
     typed = @goods.title.text()
-    was_suggested = needs.any(other => other.essential.name == typed)
-      or bills.any(other => other.terms.title == typed)
+    was_suggested = budget.needs.any(other => other.essential.name == typed)
+      or budget.bills.any(other => other.terms.title == typed)
     if typed.is_blank() or was_suggested { @goods.title.set(title) }
   }
 
@@ -63,9 +59,9 @@ pub view GoodsFields(
     "Essential"
     <select value={edit @goods.need_id} on.change={choose_need()}>
       <option value="">"Something that isn't on the list"</option>
-      for need in needs { <option value={need.id}>{option_label(need)}</option> }
+      for need in budget.needs { <option value={need.id}>{option_label(need)}</option> }
       // A move can bring a school bag to a family with no children.
-      if saved_need is some(saved) and not needs.any(need => need.id == saved.id) {
+      if need_of(correcting) is some(saved) and not budget.needs.any(need => need.id == saved.id) {
         <option value={saved.id}>"{saved.essential.name} (none needed)"</option>
       }
     </select>
@@ -117,12 +113,18 @@ pub view GoodsFields(
     }
     if @goods.origin.bought.value() is some(cost) and @goods.quantity.value() is some(quantity) {
       effect = Effect { cost, need_id: @chosen?.id, quantity, bill_id: @chosen_bill?.id }
-      <Warnings used={others.plus(effect).used_by(effect)}/>
+      <Warnings used={@others.plus(effect).used_by(effect)}/>
     }
   } else if @goods.origin.value() == :donated {
     <Field label="Donor" value={edit @goods.source}/>
     <p class="muted">"A donation takes nothing from the allowance."</p>
   }
+}
+
+fn need_of(saved: ShownLine?) -> Need? {
+  line = try saved
+  :goods(goods) = line.entry else return none
+  Need { id: try goods.need_id, essential: try line.essential }
 }
 
 fn option_label(need: ShownNeed) -> Text {

@@ -4,15 +4,14 @@ import editing { Draft }
 import icons { Icon }
 import widgets/toasts
 import ../../share/entries { Entry, Goods, Handover }
-import ../../share/money { Amount, Money }
-import ../../share/needs { Need }
-import ../../share/shortfall { Effect, Gap, Outlook }
+import ../../share/money { Amount }
 import ../../src/lines
 import ../../src/sheet { Figures }
-import ../../src/sheets { ShownNeed, ShownSheet }
+import ../../src/sheets { ShownSheet }
 import ../../src/shown_bills { ShownBill }
 import ../../src/shown_lines { ShownLine }
 import ./bill_forms { NewBill }
+import ./budget { Budget }
 import ./calendar { today }
 import ./entry_fields { GoodsFields, HandoverFields }
 import ./parts { FormButtons, FormDialog, dollars }
@@ -25,13 +24,15 @@ pub view EntryButtons(sheet: ShownSheet) {
   <button on.click={@open = :bill}><Icon name={icons.receipt_text}/>"Add a bill"</button>
   <button on.click={@open = :handover}><Icon name={icons.banknote}/>"Hand over money"</button>
   <button class="primary" on.click={@open = :goods}><Icon name={icons.plus}/>"Add an item"</button>
-  if @open == :goods { <NewGoods sheet={sheet} on.close={@open = none}/> }
+  if @open == :goods {
+    <NewGoods budget={Budget(sheet)} on.close={@open = none}/>
+  }
   if @open == :bill { <NewBill family_id={sheet.id} on.close={@open = none}/> }
   if @open == :handover { <NewHandover sheet={sheet} on.close={@open = none}/> }
 }
 
 // With `paying`, it starts as a payment of what's unpaid on that bill.
-pub view NewGoods(sheet: ShownSheet, paying: ShownBill? = none, on.close) {
+pub view NewGoods(budget: Budget, paying: ShownBill? = none, on.close) {
   var opened_on = today()
   var draft = Draft<Goods>.blank().preset((edit new) => {
     new.date.set(@opened_on)
@@ -44,25 +45,19 @@ pub view NewGoods(sheet: ShownSheet, paying: ShownBill? = none, on.close) {
 
   live title = if paying is none { "What was bought or donated?" } else { "What was paid?" }
 
-  fn save(goods: Goods) { await enter(sheet.id, :goods(goods)) }
+  fn save(goods: Goods) { await enter(budget.family_id, :goods(goods)) }
 
   <FormDialog title={@title} on.close={on.close()}>
     <form
       edits={edit @draft}
-      key={paying?.id else sheet.id}
+      key={paying?.id else budget.family_id}
       on.submit={
         await save(form)
         form.reset()
         await on.close()
       }
     >
-      <GoodsFields
-        goods={edit @draft}
-        needs={sheet.needs}
-        bills={sheet.bills}
-        others={outlook(sheet.needs, sheet.bills, sheet.figures.remaining)}
-        is_new={true}
-      />
+      <GoodsFields goods={edit @draft} budget={budget}/>
       <FormButtons submit="Add to the sheet" on.cancel={on.close()}/>
     </form>
   </FormDialog>
@@ -101,15 +96,8 @@ fn what_is_free(figures: Figures) -> Text {
   "{free} is free, {held_back} is held back for essentials, and {kept} is kept for bills."
 }
 
-pub view Correction(
-  line: ShownLine,
-  needs: List<ShownNeed>,
-  bills: List<ShownBill>,
-  remaining: Money,
-  on.close,
-) {
+pub view Correction(line: ShownLine, budget: Budget, on.close) {
   live decision = calls.deciding_on(line.version)
-  live others = outlook(needs, bills, remaining).minus(Effect(line.entry, line.is_questioned))
   var draft = Draft.of(line.entry)
 
   <FormDialog title="Correct the line" on.close={on.close()}>
@@ -122,15 +110,7 @@ pub view Correction(
       }
     >
       if @draft.goods.is_on() {
-        <GoodsFields
-          goods={edit @draft.goods}
-          needs={needs}
-          bills={bills}
-          others={@others}
-          is_new={false}
-          saved_need={need_of(line)}
-          saved_bill_id={line.entry.bill_id()}
-        />
+        <GoodsFields goods={edit @draft.goods} budget={budget} correcting={copy line}/>
       } else {
         <HandoverFields handover={edit @draft.handover}/>
       }
@@ -138,21 +118,6 @@ pub view Correction(
       <FormButtons submit="Save the correction" on.cancel={on.close()}/>
     </form>
   </FormDialog>
-}
-
-fn need_of(line: ShownLine) -> Need? {
-  :goods(goods) = line.entry else return none
-  Need { id: try goods.need_id, essential: try line.essential }
-}
-
-fn outlook(needs: [ShownNeed], bills: [ShownBill], remaining: Money) -> Outlook {
-  gaps = needs.map(need => Gap {
-    need_id: need.id,
-    list_price: need.essential.list_price,
-    count: need.to_find - need.spare,
-  })
-
-  Outlook { remaining, gaps, debts: bills.map(bill => copy bill.debt) }
 }
 
 fn enter(family_id: Str, entry: Entry) {

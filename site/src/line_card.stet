@@ -1,26 +1,29 @@
 // One line of a sheet, with where it stands and how it got there.
 import icons { Icon }
-import ../../share/money { Money }
 import ../../share/steps { Stage }
-import ../../src/sheets { ShownNeed }
-import ../../src/shown_bills { ShownBill }
+import ../../src/sheets { ShownSheet }
 import ../../src/shown_lines { ShownEvent, ShownLine, ShownPlace }
 import ./answer_buttons { AnswerButtons }
+import ./budget { Budget }
 import ./line_views { Circumstances, Happening, Title }
 import ./line_words
 import ./parts { Warnings, PictureIcon, Said, dollars }
 import ./staff_buttons { StaffButtons }
 import ./words { item_name, say }
 
-pub view LineCard(
-  line: ShownLine,
-  needs: List<ShownNeed>,
-  bills: List<ShownBill>,
-  remaining: Money,
-  shows_history: Bool = false,
-  ...li,
-) {
-  <li class="line is-{line.stage.name}" tabindex="-1" ...>
+// `lines` are those of the sheet's that are to be shown.
+pub view LineCards(sheet: ShownSheet, lines: List<ShownLine>, shows_history: Bool = false) {
+  live budget = Budget(sheet)
+
+  <ul class="lines">
+    for line in lines key line.version.id {
+      <LineCard line={line} budget={@budget} shows_history={shows_history}/>
+    }
+  </ul>
+}
+
+view LineCard(line: ShownLine, budget: Budget, shows_history: Bool) {
+  <li class="line is-{line.stage.name}" tabindex="-1">
     <div class="top">
       if line.entry is :handover(_) {
         <span class="picture"><Icon name={icons.banknote}/></span>
@@ -34,7 +37,7 @@ pub view LineCard(
         <bdi>{line_words.price(line.entry)}</bdi>
       </b>
       <p class="about">
-        <Circumstances entry={line.entry} bills={bills}/>
+        <Circumstances entry={line.entry} bills={budget.bills}/>
         if line.essential is some(essential) {
           " · "
           <Said message={:counts_toward(item_name(essential.name), dollars(essential.list_price))}/>
@@ -55,13 +58,13 @@ pub view LineCard(
     </div>
     <Warnings used={line.warning}/>
     for i, event in open_notes(line.history) key i {
-      <div class="note"><Happening event={event} line={line} bills={bills}/></div>
+      <div class="note"><Happening event={event} line={line} bills={budget.bills}/></div>
     }
     <details open={shows_history}>
       <summary><StageBadge stage={line.stage}/> <span>{say(:history)}</span></summary>
       <ol class="history">
         for i, event in line.history key i {
-          <li><Happening event={event} line={line} bills={bills}/></li>
+          <li><Happening event={event} line={line} bills={budget.bills}/></li>
         }
       </ol>
     </details>
@@ -70,7 +73,7 @@ pub view LineCard(
     if line.actions.has(:question) {
       <AnswerButtons line={line}/>
     } else if not line.actions.is_empty() {
-      <StaffButtons line={line} needs={needs} bills={bills} remaining={remaining}/>
+      <StaffButtons line={line} budget={budget}/>
     }
   </li>
 }

@@ -1,7 +1,7 @@
 // One line with its history open, which is where a moved line's links lead.
 import ../../src/sheets
 import ./layout { Shell }
-import ./line_card { LineCard }
+import ./line_card { LineCards }
 import ./sheet_screen { SheetHeading }
 
 view LineScreen(id: Text, line_id: Text) at "/families/{id}/lines/{line_id}" in Shell {
@@ -13,15 +13,7 @@ view LineScreen(id: Text, line_id: Text) at "/families/{id}/lines/{line_id}" in 
     <a class="button" href="/families/{id}">"Open the whole sheet"</a>
   </header>
   if @sheet.lines.first_where(it => it.version.id == line_id) is some(line) {
-    <ul class="lines">
-      <LineCard
-        line={line}
-        needs={@sheet.needs}
-        bills={@sheet.bills}
-        remaining={@sheet.figures.remaining}
-        shows_history={true}
-      />
-    </ul>
+    <LineCards sheet={@sheet} lines={[copy line]} shows_history={true}/>
   } else {
     <p class="empty">"That line isn't on the sheet."</p>
   }

@@ -4,7 +4,7 @@ import widgets/tabs
 import ../../src/sheets { ShownSheet }
 import ./bill_card { BillCard }
 import ./bill_forms { BillButtons }
-import ./line_card { LineCard }
+import ./line_card { LineCards }
 import ./line_words
 import ./need_views { Essentials }
 import ./words { say }
@@ -70,16 +70,7 @@ view ForYou(sheet: ShownSheet) {
     (heading, hint) = line_words.asking(@shown.map(line => copy line.entry))
     <hgroup><h2>{say(heading)}</h2><p>{say(hint)}</p></hgroup>
   }
-  <ul class="lines">
-    for line in @shown key line.version.id {
-      <LineCard
-        line={line}
-        needs={sheet.needs}
-        bills={sheet.bills}
-        remaining={sheet.figures.remaining}
-      />
-    }
-  </ul>
+  <LineCards sheet={sheet} lines={@shown}/>
   if not sheet.lines.any(line => line.is_my_turn) {
     <p class="empty" role="status">{say(:nothing_for_you)}</p>
   }
@@ -94,15 +85,6 @@ view Bills(sheet: ShownSheet) {
 }
 
 view AllLines(sheet: ShownSheet) {
-  <ul class="lines">
-    for line in sheet.lines.reversed() key line.version.id {
-      <LineCard
-        line={line}
-        needs={sheet.needs}
-        bills={sheet.bills}
-        remaining={sheet.figures.remaining}
-      />
-    }
-  </ul>
+  <LineCards sheet={sheet} lines={sheet.lines.reversed()}/>
   if sheet.lines.is_empty() { <p class="empty">{say(:no_lines)}</p> }
 }

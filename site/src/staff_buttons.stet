@@ -1,12 +1,10 @@
 // What a caseworker or a supervisor can do to a line. The server says which of these to offer.
 import calls
 import icons { Icon }
-import ../../share/money { Money }
 import ../../share/steps { Action, Reason }
 import ../../src/lines
-import ../../src/sheets { ShownNeed }
-import ../../src/shown_bills { ShownBill }
 import ../../src/shown_lines { ShownLine }
+import ./budget { Budget }
 import ./entry_forms { Correction }
 import ./line_words
 import ./move_button { MoveButton }
@@ -20,12 +18,7 @@ table Noted | action: Action | button: Str | prompt: Str                        
   withdraw  | :withdraw      | "Withdraw"  | "Why shouldn't it count?"             | "Withdraw the line"
 }
 
-pub view StaffButtons(
-  line: ShownLine,
-  needs: List<ShownNeed>,
-  bills: List<ShownBill>,
-  remaining: Money,
-) {
+pub view StaffButtons(line: ShownLine, budget: Budget) {
   live decision = calls.deciding_on(line.version)
   live title = line_words.title(line.entry)
   var noting: Noted? = none
@@ -70,13 +63,7 @@ pub view StaffButtons(
   </div>
   <ReceiptProgress line={line}/>
   if @is_correcting {
-    <Correction
-      line={line}
-      needs={needs}
-      bills={bills}
-      remaining={remaining}
-      on.close={@is_correcting = false}
-    />
+    <Correction line={line} budget={budget} on.close={@is_correcting = false}/>
   }
   if @noting is some(step) {
     <NoteForm

@@ -6,7 +6,7 @@ import ./bill_forms { BillButtons }
 import ./calendar
 import ./caseworker_views { CheckedCaseworker }
 import ./layout { Shell }
-import ./line_card { LineCard }
+import ./line_card { LineCards }
 import ./parts { Dollars }
 
 view ToDoScreen() at "/to-do" in Shell {
@@ -44,16 +44,7 @@ view ToDoScreen() at "/to-do" in Shell {
           <Dollars amount={sheet.figures.allowance}/> " remains"
         </p>
       </div>
-      <ul class="lines">
-        for line in sheet.lines key line.version.id {
-          <LineCard
-            line={line}
-            needs={sheet.needs}
-            bills={sheet.bills}
-            remaining={sheet.figures.remaining}
-          />
-        }
-      </ul>
+      <LineCards sheet={sheet} lines={sheet.lines}/>
     </section>
   }
   if @bills is some(bills) and not bills.is_empty() { <BillsToPay bills={bills}/> }
