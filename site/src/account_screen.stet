@@ -1,6 +1,7 @@
 // A user's own account.
 import ../../src/account
-import ./layout { Field, Shell }
+import ./form_parts { Field }
+import ./layout { Shell }
 import ./words { say }
 
 view AccountScreen() at "/account" in Shell {

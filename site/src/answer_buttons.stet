@@ -5,9 +5,9 @@ import ../../share/entries { Entry }
 import ../../share/steps { Concern, Question }
 import ../../src/lines
 import ../../src/shown_lines { ShownLine }
+import ./form_parts { FormButtons, FormDialog }
 import ./line_views { Title }
 import ./line_words
-import ./parts { FormButtons, FormDialog }
 import ./words { say }
 
 pub view AnswerButtons(line: ShownLine) {

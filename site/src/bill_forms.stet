@@ -8,8 +8,7 @@ import ../../src/shown_bills { ShownBill }
 import ./budget { Budget }
 import ./calendar
 import ./entry_forms { NewGoods }
-import ./layout { Field }
-import ./parts { FormButtons, FormDialog }
+import ./form_parts { Field, FormButtons, FormDialog }
 
 pub view NewBill(family_id: Str, on.close) {
   <FormDialog title="What will have to be paid?" on.close={on.close()}>

@@ -11,7 +11,7 @@ import ../../src/shown_bills { ShownBill }
 import ../../src/shown_lines { ShownLine }
 import ./budget { Budget }
 import ./calendar { today }
-import ./layout { Field }
+import ./form_parts { Field }
 import ./line_words
 import ./parts { Warnings, dollars }
 import ./words { say }

@@ -14,7 +14,8 @@ import ./bill_forms { NewBill }
 import ./budget { Budget }
 import ./calendar { today }
 import ./entry_fields { GoodsFields, HandoverFields }
-import ./parts { FormButtons, FormDialog, dollars }
+import ./form_parts { FormButtons, FormDialog }
+import ./parts { dollars }
 
 type Form = goods | handover | bill
 

@@ -5,8 +5,8 @@ import icons { Icon }
 import widgets/dialog
 import ../../share/needs { Basis, Essential, Need, Picture }
 import ../../src/essentials
-import ./layout { Field }
-import ./parts { FormButtons, FormDialog, PictureIcon }
+import ./form_parts { Field, FormButtons, FormDialog }
+import ./parts { PictureIcon }
 
 pub view NewEssential(on.close) {
   var draft = Draft<Essential>.blank()

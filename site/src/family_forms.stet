@@ -4,8 +4,7 @@ import router
 import ../../src/families { Details }
 import ../../src/sheets { ShownSheet }
 import ./caseworker_views { needs_a_caseworker }
-import ./layout { Field }
-import ./parts { FormButtons, FormDialog }
+import ./form_parts { Field, FormButtons, FormDialog }
 
 pub view NewFamily(on.close) {
   var draft = Draft<Details>.blank()

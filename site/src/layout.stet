@@ -82,7 +82,3 @@ view StaffNav(me: Me) {
 view Brand() {
   <a class="brand" href="/"><Icon name={icons.house_heart}/>"Settling-In Money"</a>
 }
-
-// An input and its label. If what's typed is refused, Stet puts the reason after the label, inside
-// the div.
-pub view Field(label: Str, ...input) {<div><label>{label} <input .../></label></div>}

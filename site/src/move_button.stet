@@ -2,7 +2,7 @@
 import locale
 import widgets/toasts
 import ../../src/sheets { Summary }
-import ./parts { FormButtons, FormDialog }
+import ./form_parts { FormButtons, FormDialog }
 
 // Shows nothing if they have no other family. `on.move` is given the id of the one that they pick.
 pub view MoveButton(family_id: Str, about: Str, on.move: Text) {

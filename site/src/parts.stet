@@ -1,7 +1,6 @@
 // Small pieces that several screens draw.
 import icons { Icon }
 import locale
-import widgets/dialog
 import ../../share/money { Money, currency }
 import ../../share/needs { Picture }
 import ../../share/shortfall { Shortage }
@@ -78,19 +77,4 @@ view TableIcon() {
   >
     <path d="M2 11l4-5h12l4 5zM4 11v8M20 11v8M8 11v4M16 11v4"/>
   </svg>
-}
-
-// A dialog for a form, which a stray click outside doesn't close.
-pub view FormDialog(title: Str, children: view(), on.close) {
-  <dialog.AlertDialog class="form-dialog" aria-label={title} on.close={on.close()}>
-    <h2>{title}</h2>
-    children()
-  </dialog.AlertDialog>
-}
-
-pub view FormButtons(submit: Str, on.cancel) {
-  <footer>
-    <button type="button" on.click={on.cancel()}>{say(:cancel)}</button>
-    <button class="primary">{submit}</button>
-  </footer>
 }

@@ -5,7 +5,8 @@ import widgets/menus
 import widgets/toasts
 import ../../share/roles { staff_roles }
 import ../../src/people { Person }
-import ./layout { Field, Shell }
+import ./form_parts { Field }
+import ./layout { Shell }
 
 view PeopleScreen() at "/people" in Shell {
   live everyone = await Server.people.list()

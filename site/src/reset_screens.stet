@@ -1,7 +1,8 @@
 // A form that asks for a link by email, and the form that a reset link or an invitation opens.
 import router
 import ../../src/reset
-import ./layout { Doorway, Field, Layout }
+import ./form_parts { Field }
+import ./layout { Doorway, Layout }
 import ./words { say }
 
 view ResetLayout(children: view()) in Layout { <Doorway>children()</Doorway> }

@@ -1,6 +1,6 @@
 // Signing in, which loads the page afresh at the same address.
 import ../../src/account
-import ./layout { Field }
+import ./form_parts { Field }
 import ./words { say }
 
 pub view SignInForm() {

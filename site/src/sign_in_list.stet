@@ -5,8 +5,7 @@ import widgets/menus
 import widgets/toasts
 import ../../src/account { UserName }
 import ../../src/sign_ins { FamilyMember }
-import ./layout { Field }
-import ./parts { FormButtons, FormDialog }
+import ./form_parts { Field, FormButtons, FormDialog }
 import ./words { say }
 
 const giver_warning = "You won't be able to accept a line that this sign-in confirms, so another supervisor will have to. The same goes for anyone who sends it a new link."

@@ -6,9 +6,9 @@ import ../../src/lines
 import ../../src/shown_lines { ShownLine }
 import ./budget { Budget }
 import ./entry_forms { Correction }
+import ./form_parts { FormButtons, FormDialog }
 import ./line_words
 import ./move_button { MoveButton }
-import ./parts { FormButtons, FormDialog }
 import ./receipt_views { ReceiptButton, ReceiptProgress }
 
 // The steps that need a note.
