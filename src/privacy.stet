@@ -263,7 +263,7 @@ pub fn no_leak_by_attaching(
   family_id: Str,
   id: Str,
   file: SavedFile,
-  added: Int?,
+  receipts_known: Int?,
 ) -> ProofOnly<Bool> fails nothing {
   proved require look_alike(one, other, caller.user_id, caller.role)
   claim result
@@ -274,7 +274,7 @@ pub fn no_leak_by_attaching(
     saved => dry_run(
       saved,
       caller,
-      (db, tx) => receipts.save_receipt(edit db, tx, family_id, id, file, added),
+      (db, tx) => receipts.save_receipt(edit db, tx, family_id, id, file, receipts_known),
     ),
   )
 }

@@ -164,6 +164,20 @@ test "a file that the server may have can't be removed, and isn't called unsaved
   })
 }
 
+test "the doubt about one file doesn't pass to the next that's chosen" {
+  play(() => {
+    desk = Desk()
+    desk.tab.set_network(:late_request(5m))
+    desk.pick("slow.pdf")
+    wait(2m)
+    expect desk.tab.texts(css(".line button")) == ["Add receipt", "Dismiss"]
+    desk.fail_to_send("next.pdf")
+    expect desk.tab.texts(css(".line button")) == ["Add receipt", "Try again", "Remove"]
+    wait(5m)
+    expect desk.saved() == "slow.pdf"
+  })
+}
+
 test "a caseworker is told that a file wasn't saved if its line is accepted while it's being sent" {
   fault = each(:offline, NetworkMode.late_request(5s))
   play(() => {

@@ -2,44 +2,60 @@
 import calls { CallError }
 import uploads
 import widgets/toasts
+import ../../src/lines { Version }
 import ../../src/receipts
 import ../../src/sheets
 import ../../src/shown_lines { ShownLine }
 import ./line_words
 
-// Marks the page's uploads as this line's. `FailedReceipt` reads the family's id back.
-fn group_of(line: ShownLine) -> Text { "{line.version.family_id}/{line.version.id}" }
+// An upload only keeps the name of its group, which here is its line's id, and the words of its
+// failure. This is the rest of what's known of the file that was last chosen for a line.
+data Chosen {
+  family_id: Text,
+  is_in_doubt: Bool = false,  // whether its last failure leaves open that the server has it
+}
+
+var chosen = Map<Text, Chosen>()  // by the line's id
 
 pub view ReceiptButton(line: ShownLine) {
   <uploads.FileButton
     class="small"
     accept="image/jpeg,image/png,image/webp,application/pdf"
     multiple={false}
-    on.files={for file in value { attach(group_of(line), line, file) }}
+    on.files={for file in value { attach(line.version.id, line, file) }}
   >
     if line.has_receipt { "Replace receipt" } else { "Add receipt" }
   </uploads.FileButton>
 }
 
 // A line has one file on its way at most, so nothing is ever waiting behind one that has failed.
-action attach(group: Text, line: ShownLine, file: File) {
-  restart if running for group
+action attach(line_id: Text, line: ShownLine, file: File) {
+  restart if running for line_id
 
-  for earlier in uploads.queue.filter(it => it.group == group) { uploads.cancel(earlier.id) }
-  _ = await uploads.send(file, () => await save(line, file), group: group)
+  for earlier in uploads.queue.filter(it => it.group == line_id) { uploads.cancel(earlier.id) }
+  @chosen[line_id] = Chosen { family_id: line.version.family_id }
+  _ = await uploads.send(file, () => await save_or_fail(line, file), group: line_id)
 }
 
 const in_doubt = "This may have been saved, or may still arrive. Check the receipt, and choose a file again if it's wrong."
 
-// The server refuses a file if another has been added since it set out. That's for one which the
-// page has given up on, so this one, which is still wanted, is sent again.
+fn save_or_fail(line: ShownLine, file: File) {
+  await save(line, file) catch e {
+    @chosen[line.version.id].is_in_doubt = e.kind is :uncertain
+    fail if e.kind is :uncertain { CallError { ..e, message: in_doubt } } else { e }
+  }
+}
+
+// The server refuses a file if the line has had more receipts than its sender knew of. That stops
+// one which the page has given up on, but this one is still wanted. The refusal only says that
+// there has been at least one more, so this allows for one more, and sends it again.
 fn save(line: ShownLine, file: File) {
-  var added = line.history.count(event => event.step is :attached)
+  Version { family_id, id, .. } = line.version
+  var receipts_known = line.history.count(event => event.step is :attached)
   loop {
-    await Server.receipts.attach(line.version.family_id, line.version.id, file, added) catch e {
-      if e.kind is :uncertain { fail CallError { ..e, message: in_doubt } }
+    await Server.receipts.attach(family_id, id, file, receipts_known) catch e {
       if e.code != "overtaken" { fail e }
-      added += 1
+      receipts_known += 1
       continue
     }
 
@@ -48,11 +64,11 @@ fn save(line: ShownLine, file: File) {
 }
 
 fn is_in_doubt(upload: uploads.Entry) -> Bool {
-  upload.stage is :failed(message, _) and message == in_doubt
+  upload.stage is :failed(_, _) and @chosen.get(upload.group)?.is_in_doubt == true
 }
 
 pub view ReceiptProgress(line: ShownLine) {
-  live group = group_of(line)
+  live group = line.version.id
 
   // The list would offer to remove it, which nothing can once the server may have it.
   if uploads.queue.first_where(it => it.group == @group and is_in_doubt(it)) is some(upload) {
@@ -67,12 +83,13 @@ pub view ReceiptProgress(line: ShownLine) {
 
 // This goes in the layout, since a line can be accepted while its card isn't on the screen.
 pub view FailedReceipts() {
-  for upload in uploads.queue if upload.stage is :failed(_, _) { <FailedReceipt upload={upload}/> }
+  for upload in uploads.queue if upload.stage is :failed(_, _) {
+    <FailedReceipt upload={upload} family_id={@chosen[upload.group].family_id}/>
+  }
 }
 
-view FailedReceipt(upload: uploads.Entry) {
-  live family_id = Text(upload.group.cut('/').0)
-  live sheet = Server.sheets.get(@family_id)
+view FailedReceipt(upload: uploads.Entry, family_id: Str) {
+  live sheet = Server.sheets.get(family_id)
 
   fn give_up(about: Str) {
     fate = if is_in_doubt(upload) { "may not have been saved" } else { "wasn't saved" }
@@ -87,7 +104,7 @@ view FailedReceipt(upload: uploads.Entry) {
     if @sheet.failure?.kind == :not_found {
       give_up("that family's sheet")
     } else if @sheet is some(sheet)
-        and sheet.lines.first_where(it => group_of(it) == upload.group) is some(line)
+        and sheet.lines.first_where(it => it.version.id == upload.group) is some(line)
         and not line.actions.has(:attach) {
       give_up("{line_words.title(line.entry)} for {sheet.details.name}")
     }
