@@ -31,6 +31,27 @@ bdi { unicode-bidi: plaintext }
 .statement-bills .lines { grid-template-columns: repeat(auto-fill, minmax(min(19rem, 100%), 1fr)); align-items: start }
 :is(.lines, .receipt-progress):not(:has(li)) { display: none }
 
+/* The card of a line or a bill */
+.line, .bill {
+  display: grid;
+  grid-template-columns: minmax(0, 1fr);
+  gap: .75rem;
+  margin: 0;
+  padding: 1rem;
+  border: 1px solid var(--border);
+  border-radius: var(--radius);
+  background: var(--card);
+  overflow-wrap: anywhere;
+}
+:is(.line, .bill) > .top { display: grid; grid-template-columns: auto minmax(0, 1fr) auto; align-items: start; gap: .1rem .85rem }
+:is(.line, .bill) > .top > .picture { grid-row: span 2 }
+:is(.line, .bill) > .top > h3 { margin: 0; font: 600 1.1rem / 1.25 var(--font-sans) }
+:is(.line, .bill) > .top > .price { font-size: 1.1rem; line-height: 1.25; font-variant-numeric: tabular-nums }
+:is(.line, .bill) > .top > .about { grid-column: 2 / -1; margin: 0; color: var(--muted-foreground); font-size: .875rem }
+:is(.is-withdrawn, .is-moved, .is-cancelled) > .top > :is(h3, .price) { color: var(--muted-foreground); text-decoration: line-through }
+:is(.line, .bill) > .note { padding: .55rem .85rem; border-radius: .5rem; background: var(--secondary) }
+:is(.history, .payments) > li { margin: 0; padding-inline-start: .85rem; border-inline-start: 2px solid var(--border) }
+
 /* A family's two answers, which are large enough for a thumb */
 .answers { display: grid; grid-template-columns: repeat(auto-fit, minmax(13rem, 1fr)); gap: .5rem }
 .answers button { height: auto; min-height: 3rem; font-size: 1.05rem; white-space: normal }
